@@ -1,0 +1,172 @@
+// Reads and writes lengths as decimal text. No floats are involved, so nothing is rounded twice.
+
+import ./grid { Length }
+
+const eight_zeros: u64 = 0x3030_3030_3030_3030
+const powers_of_ten = [1, 10, 100, 1000, 10_000, 100_000, 1_000_000, 10_000_000, 100_000_000]
+
+// The Lengths on each side of a number, which are equal if it has at most nine places.
+pub data Bracket { floor: Length, ceiling: Length }
+
+// Reads a number such as 12, -.5 or 1.25e+01. Returns none if it isn't one, or is a billion or
+// more.
+pub fn parse(text: [u8]) -> Bracket? {
+  is_negative = text.starts_with("-")
+  unsigned = if is_negative or text.starts_with("+") { text[1..] } else { text }
+  (mantissa, exponent_text) = unsigned.cut_in(exponent_marks)
+  (whole, after_point) = mantissa.cut('.')
+  fraction = after_point else []
+  exponent = if exponent_text is some(digits) { try i32.of(try digits.to_int()) } else { 0 }
+  if whole.is_empty() and fraction.is_empty() { return none }
+
+  var magnitude = 0, digits_left = whole.size + exponent + grid.places, has_more = false
+  for part in [whole, fraction] {
+    for character in part {
+      if not character.is_digit() { return none }
+      if digits_left > 0 {
+        magnitude = try append_digit(magnitude, character - '0')
+        digits_left -= 1
+      } else if character != '0' {
+        has_more = true
+      }
+    }
+  }
+
+  while digits_left > 0 and magnitude > 0 {
+    magnitude = try append_digit(magnitude, 0)
+    digits_left -= 1
+  }
+
+  outer = magnitude + Int(has_more)
+  if is_negative {
+    Bracket { floor: -outer, ceiling: -magnitude }
+  } else {
+    Bracket { floor: magnitude, ceiling: outer }
+  }
+}
+
+const exponent_marks = ascii_set("eE")
+
+inline fn append_digit(number: Int, digit: u8) -> Int? {
+  if number >= grid.input_limit / 10 { none } else { number * 10 + digit }
+}
+
+// Reads the word at `at` as `parse` does, returns its floor, and moves `at` to the word's end.
+// Up to seven digits on each side of the point, which is nearly every coordinate, take no loop.
+pub inline fn read(text: [u8], edit at: Size) -> Length? {
+  require at <= text.size
+
+  if at + 18 <= text.size {
+    is_negative = text[at] == '-'
+    start = at + Int(is_negative)
+    (whole, whole_size) = leading_digits(text.load_le64(start))
+    point = start + whole_size
+    (fraction, places) = leading_digits(text.load_le64(point + 1))
+    end = point + 1 + places
+    if text[point] == '.' and whole_size > 0 and is_gap(text[end]) {
+      at = end
+      magnitude = whole * grid.one + fraction * 10 * powers_of_ten[8 - places]
+      return if is_negative { -magnitude } else { magnitude }
+    }
+  }
+
+  parse(read_word(text, edit at))?.floor
+}
+
+// Reads the word at `at` as a whole number, and moves `at` to the word's end.
+pub inline fn read_whole(text: [u8], edit at: Size) -> Int? {
+  require at <= text.size
+
+  if at + 9 <= text.size {
+    is_negative = text[at] == '-'
+    start = at + Int(is_negative)
+    (magnitude, size) = leading_digits(text.load_le64(start))
+    if size > 0 and is_gap(text[start + size]) {
+      at = start + size
+      return if is_negative { -magnitude } else { magnitude }
+    }
+  }
+
+  read_word(text, edit at).to_int()
+}
+
+pub inline fn read_word(text: [u8], edit at: Size) -> [u8] {
+  require at <= text.size
+
+  start = at
+  while at < text.size and not is_gap(text[at]) { at += 1 }
+  text[start..at]
+}
+
+// Whether a byte ends a word.
+pub inline fn is_gap(byte: u8) -> Bool { byte <= ' ' }
+
+type DigitCount = Int where 0 <= it <= 7
+
+// Returns the value and the count of the digits that eight bytes of text begin with, up to seven.
+inline fn leading_digits(bytes: u64) -> (Size, DigitCount) {
+  values = bytes ^ eight_zeros
+  not_digits = ((values +% 0x7676_7676_7676_7676) | values) & 0x8080_8080_8080_8080
+  count = (not_digits | (1 << 63)).trailing_zeros() / 8
+
+  // Each multiplication joins neighbors: digits into pairs, pairs into fours, and then the fours.
+  digits = (values <<% 8) <<% (56 - 8 * count)
+  pairs = ((digits *% (1 + (10 << 8))) >> 8) & 0x00ff_00ff_00ff_00ff
+  fours = ((pairs *% (1 + (100 << 16))) >> 16) & 0x0000_ffff_0000_ffff
+  (Int((fours *% (1 + (10_000 << 32))) >> 32), count)
+}
+
+// Writes a length exactly, with no trailing zeros.
+pub inline fn write(length: Length, edit output: List<u8>) {
+  write_sign(length < 0, edit output)
+  magnitude = u64(length.abs())
+  write_digits(magnitude / grid.one, edit output)
+
+  fraction = magnitude % grid.one
+  if fraction == 0 { return }
+  output.put_le16('.' + (u16('0' + fraction / 100_000_000) << 8))
+  rest = eight_digits(fraction % 100_000_000)
+  output.put_le64(rest | eight_zeros)
+  output.truncate(output.size - rest.leading_zeros() / 8)
+}
+
+pub inline fn write_whole(number: i32, edit output: List<u8>) {
+  write_sign(number < 0, edit output)
+  write_digits(u64(Int(number).abs()), edit output)
+}
+
+// Signs are hard to predict, so this has no branch.
+inline fn write_sign(is_negative: Bool, edit output: List<u8>) {
+  output.push('-')
+  output.truncate(output.size - Int(not is_negative))
+}
+
+inline fn write_digits(number: u64, edit output: List<u8>) {
+  if number >= 100_000_000 {
+    output.extend_number(Int(number), 10)
+    return
+  }
+
+  digits = eight_digits(number)
+  zero_count = (digits | (1 << 56)).trailing_zeros() / 8
+  output.put_le64((digits | eight_zeros) >> (8 * zero_count))
+  output.truncate(output.size - zero_count)
+}
+
+// Returns a number's digits, one to a byte, with the first in the lowest byte.
+inline fn eight_digits(number: u64) -> u64 {
+  require number < 100_000_000
+
+  // Each multiplication and shift divides all the lanes at once, by 100 and then by 10.
+  fours = (number / 10_000) | ((number % 10_000) << 32)
+  hundreds = ((fours *% 10_486) >> 20) & 0x0000_007f_0000_007f
+  pairs = hundreds | ((fours -% hundreds *% 100) <<% 16)
+  tens = ((pairs *% 103) >> 10) & 0x000f_000f_000f_000f
+  tens | ((pairs -% tens *% 10) <<% 8)
+}
+
+pub fn text_of(length: Length) -> Text {
+  var output = List<u8>()
+  write(length, edit output)
+  output.utf8_lossy()
+}
