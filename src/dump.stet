@@ -1,0 +1,222 @@
+// Reads LAMMPS text dumps. A dump is a series of frames like this one:
+//
+//   ITEM: TIMESTEP
+//   100
+//   ITEM: NUMBER OF ATOMS
+//   2
+//   ITEM: BOX BOUNDS pp pp pp
+//   0 10
+//   0 10
+//   0 10
+//   ITEM: ATOMS id type x y z ix iy iz
+//   1 1 0.5 2.25 9.9 0 0 -1
+//   2 1 1.5 2.25 0.1 0 0 0
+
+import arrays
+import ./decimal
+import ./frames { Frame, Heading, Place }
+import ./grid { Axis, Step }
+import ./roster { Columns, Roster }
+
+const count_title = "ITEM: NUMBER OF ATOMS"
+const box_title = "ITEM: BOX BOUNDS"
+const atoms_title = "ITEM: ATOMS"
+
+// No atom has this row, so it marks one that hasn't been seen yet.
+const unseen: u32 = 0xffff_ffff
+
+// `row` counts the frame's atoms from 1, and is none if the problem isn't with one of them.
+pub data Invalid { row: Int? = none, reason: Text }
+
+// Knows a dump's atoms and columns from its first frame, and holds the other frames to them.
+pub type Parser {
+  pub readonly roster: Roster,
+  pub readonly atoms_by_id: Map<Int, u32>,
+  ids: List<Int>,
+  id_column: Size,
+  step: Step,
+}
+
+// Returns the size of the frame that the text begins with, once the next one has begun too.
+pub fn frame_size(text: [u8]) -> Size? {
+  atoms_at = try text.find_bytes(atoms_title)
+  atoms_at + (try text[atoms_at..].find_bytes("\nITEM:")) + 1
+}
+
+pub fn Parser.new(first_frame: [u8], step: Step, dropped: [Text]) -> Parser {
+  parts = split(first_frame, step)
+  columns = Columns.of(parts.names, dropped) catch e { fail Invalid { reason: "{e}" } }
+  id_column = columns.find("id") else panic("Columns has an id")
+  var roster = Roster.new(columns), ids = List<Int>(), atoms_by_id = Map<Int, u32>()
+  var at: Size = 0
+  for row in 0..parts.atom_count {
+    if at == parts.body.size { fail too_few_atoms(row) }
+    var words = List<[u8]>()
+    for _ in parts.names {
+      skip_blanks(parts.body, edit at)
+      words.push(decimal.read_word(parts.body, edit at))
+    }
+
+    if words.any(word => word.is_empty()) { fail in_row(row, "there are too few columns") }
+    if not end_line(parts.body, edit at) { fail in_row(row, "there are too many columns") }
+    id = words[id_column].to_int() else fail in_row(row, "the id isn't a whole number")
+    if atoms_by_id.has(id) { fail in_row(row, "atom {id} is listed twice") }
+    atoms_by_id[id] = u32(row)
+    ids.push(id)
+    roster.add(words)
+  }
+
+  Parser { roster, atoms_by_id, ids, id_column, step }
+}
+
+pub fn Parser.parse(self, text: [u8]) -> Frame {
+  parts = split(text, @step)
+  if parts.names != @roster.columns.names {
+    fail Invalid { reason: "the columns differ from the first frame's" }
+  }
+
+  if parts.atom_count != @ids.size {
+    fail Invalid { reason: "it has {parts.atom_count} atoms, but the first frame has {@ids.size}" }
+  }
+
+  var places = List.filled(@ids.size, Place { row: unseen }), at: Size = 0
+  for row in 0..@ids.size {
+    if at == parts.body.size { fail too_few_atoms(row) }
+    atom = @identify(parts.body, at, row)
+    if places[atom].row != unseen { fail in_row(row, "atom {@ids[atom]} is listed twice") }
+    @read_row(parts.body, edit at, row, atom, edit places[atom])
+  }
+
+  if not parts.body[at..].trim().is_empty() {
+    fail Invalid { reason: "there's more after its {@ids.size} atoms" }
+  }
+
+  Frame { heading: parts.heading, places }
+}
+
+// Returns the number of the atom whose line begins at `start`.
+inline fn Parser.identify(self, body: [u8], start: Size, row: Size) -> Size {
+  var at: Size = start
+  for _ in 0..@id_column {
+    skip_blanks(body, edit at)
+    _ = decimal.read_word(body, edit at)
+  }
+
+  skip_blanks(body, edit at)
+  id = decimal.read_whole(body, edit at) else fail in_row(row, "the id isn't a whole number")
+  if id == @ids[row] { return row }
+  @atoms_by_id.get(id) else fail in_row(row, "atom {id} isn't in the first frame")
+}
+
+inline fn Parser.read_row(
+  self,
+  body: [u8],
+  edit at: Size,
+  row: Size,
+  atom: Size,
+  edit place: Place,
+) {
+  place.row = u32(row)
+  var label_at: Size = @roster.labels_start(atom)
+  for column, role in @roster.columns.roles {
+    skip_blanks(body, edit at)
+    if decimal.is_gap(body[at]) { fail in_row(row, "there are too few columns") }
+    match role {
+      :position(axis) => place.position[axis] = decimal.read(body, edit at)
+        else fail @in_column(row, column, "isn't a number between -1e9 and 1e9")
+      :image(axis) => place.image[axis] = read_image(body, edit at)
+        else fail @in_column(row, column, "isn't a whole number that fits in 32 bits")
+      :label => if decimal.read_word(body, edit at) != @roster.next_label(edit label_at) {
+        fail @in_column(row, column, "has changed since the first frame (--drop leaves it out)")
+      }
+      :dropped => _ = decimal.read_word(body, edit at)
+    }
+  }
+
+  if not end_line(body, edit at) { fail in_row(row, "there are too many columns") }
+}
+
+inline fn read_image(body: [u8], edit at: Size) -> i32? {
+  i32.of(try decimal.read_whole(body, edit at))
+}
+
+// A frame's body ends with a newline, so these two never pass its end.
+inline fn skip_blanks(body: [u8], edit at: Size) {
+  while body[at] is ' ' | '\t' | '\r' { at += 1 }
+}
+
+inline fn end_line(body: [u8], edit at: Size) -> Bool {
+  skip_blanks(body, edit at)
+  at += 1
+  body[at - 1] == '\n'
+}
+
+fn in_row(row: Size, reason: Str) -> Invalid { Invalid { row: row + 1, reason } }
+
+fn Parser.in_column(self, row: Size, column: Size, reason: Str) -> Invalid {
+  in_row(row, "{@roster.columns.names[column]} {reason}")
+}
+
+fn too_few_atoms(count: Size) -> Invalid {
+  Invalid { reason: "it ends after {count.with_noun("atom", "atoms")}" }
+}
+
+// `body` has the atoms' lines.
+type Parts { heading: Heading, atom_count: u32, names: List<Text>, body: [u8] }
+
+fn split(text: [u8], step: Step) -> Parts {
+  if not text.starts_with("ITEM:") { fail Invalid { reason: "this isn't a LAMMPS text dump" } }
+
+  // A number that lost its last digits would still look like a number.
+  if not text.ends_with("\n") { fail Invalid { reason: "its last line is cut short" } }
+  atoms_at = text.find_bytes(atoms_title) else fail Invalid { reason: "it has no {atoms_title}" }
+  (names_line, some(body)) =
+    text[atoms_at + atoms_title.size..].cut('\n') else panic("the text ends with a newline")
+
+  lines = text[..atoms_at].lines()
+  count_at = lines.size - 6
+  if count_at < 0
+      or lines[count_at].trim() != count_title.bytes
+      or not lines[count_at + 2].starts_with(box_title) {
+    fail Invalid { reason: "expected {count_title}, {box_title} and {atoms_title}, in that order" }
+  }
+
+  count = lines[count_at + 1].trim().parse_digits_max(10, Int(unseen))
+    else fail Invalid { reason: "the number of atoms isn't a count that fits in 32 bits" }
+  box_lines = lines[count_at + 2..]
+  is_periodic = periodic_axes(box_lines[0])
+  heading = Heading {
+    preamble: join_lines(lines[..count_at]),
+    box_text: join_lines(box_lines),
+    axes: arrays.map([0, 1, 2], axis => read_axis(box_lines[1 + axis], is_periodic[axis], step)),
+  }
+
+  Parts {
+    heading,
+    atom_count: u32(count),
+    names: names_line.words().map(w => w.utf8_lossy()),
+    body,
+  }
+}
+
+fn join_lines(lines: [[u8]]) -> List<u8> { lines.flat_map(line => concat([line, "\n"])) }
+
+// Reads the line that begins a box. Old dumps don't say which axes wrap around, and then all do.
+fn periodic_axes(title_line: [u8]) -> [Bool; 3] {
+  match title_line[box_title.size..].words().list() {
+    [] => [true; 3]
+    [x, y, z] if x != "xy".bytes => [x == "pp".bytes, y == "pp".bytes, z == "pp".bytes]
+    else => fail Invalid { reason: "the box isn't rectangular" }
+  }
+}
+
+fn read_axis(line: [u8], is_periodic: Bool, step: Step) -> Axis {
+  [some(low), some(high)] = line.words().map(word => decimal.parse(word))
+    else fail Invalid { reason: "a line of the box isn't two numbers between -1e9 and 1e9" }
+
+  // With the walls rounded up, a Length is inside them exactly when it's inside the real ones.
+  // Nothing crosses a wall that doesn't wrap, so a box that's flat that way can be given some room.
+  end = if is_periodic { high.ceiling } else { max(high.ceiling, low.ceiling + step) }
+  Axis.of(low.ceiling, end, step)
+    else fail Invalid { reason: "the box has to be from 1 to {grid.max_cells - 1} grid steps wide" }
+}

@@ -1,0 +1,109 @@
+const step = 1_000_000
+const box = "ITEM: BOX BOUNDS pp pp pp\n0 10\n-5.0e+00 4.9999999999999993e+00\n0 10\n"
+
+fn frame_text(rows: Str, columns: Str = "id type x y z ix iy iz", box_text: Str = box) -> Text {
+  "ITEM: TIMESTEP\n100\nITEM: NUMBER OF ATOMS\n2\n{box_text}ITEM: ATOMS {columns}\n{rows}"
+}
+
+const first = frame_text("7 O 0.5 2.25 9.9 0 0 -1\n3 H 1.5e0 -2 0.1 0 4 0\n")
+
+fn parse_after_first(text: Str) -> Frame { Parser.new(first, step, []).parse(text) }
+
+// Returns why a frame is refused, when it comes first and when it comes second.
+fn problems(text: Str) -> (Text, Text) {
+  (problem(() => Parser.new(text, step, []).parse(text)), problem(() => parse_after_first(text)))
+}
+
+fn problem(attempt: fn() -> Frame fails Invalid) -> Text {
+  _ = attempt() catch e { return "{e.row else 0}: {e.reason}" }
+  ""
+}
+
+test "a frame's places and heading" {
+  frame = parse_after_first(first)
+  expect frame.places == [
+    Place { position: [500_000_000, 2_250_000_000, 9_900_000_000], image: [0, 0, -1], row: 0 },
+    Place { position: [1_500_000_000, -2_000_000_000, 100_000_000], image: [0, 4, 0], row: 1 },
+  ]
+  expect frame.heading.preamble == "ITEM: TIMESTEP\n100\n".bytes
+  expect frame.heading.box_text == box.bytes
+  expect frame.heading.axes[1] == Axis.of(-5 * grid.one, 5 * grid.one, step)
+}
+
+test "line endings, padding and blank lines at the end make no difference" {
+  untidy = first.replace("\n3 H ", " \n  3\tH   ").replace("\n", "\r\n") + "\n"
+  expect parse_after_first(untidy) == parse_after_first(first)
+}
+
+test "atoms are known by their ids when their rows change" {
+  frame = parse_after_first(frame_text("3 H 1 1 1 0 0 0\n7 O 2 2 2 0 0 0\n"))
+  expect frame.places.map(place => (place.row, place.position[0] / grid.one)) == [(1, 2), (0, 1)]
+}
+
+test "columns can be in any order, and dropped ones can change" {
+  columns = "zu vx yu id xu"
+  parser = Parser.new(frame_text("1 9 2 7 3\n4 9 5 3 6\n", columns), step, ["vx"])
+  frame = parser.parse(frame_text("4 nan 5 3 6\n1 8 2 7 3\n", columns))
+  expect frame.places[0] == Place { position: [3 * grid.one, 2 * grid.one, grid.one], row: 1 }
+  for name in ["id", "xu", "vy"] {
+    expect problem(() => Parser.new(frame_text("", columns), step, [name]).parse(first))
+      == "0: can't drop {name}, since it isn't a column or has to be kept"
+  }
+}
+
+test "a frame ends where the next one begins" {
+  expect frame_size(first) is none
+  expect frame_size(first + "ITEM: TIME\n") == first.size
+}
+
+test "a frame that's cut short anywhere is refused" {
+  for size in 0..first.size {
+    (as_first, as_second) = problems(first[..size])
+    expect as_first != "" and as_second != ""
+  }
+}
+
+test "mistakes in any frame" {
+  for (from, to, expected) in [
+    ("0.5", "nan", "1: x isn't a number between -1e9 and 1e9"),
+    (" 4 ", " 2147483648 ", "2: iy isn't a whole number that fits in 32 bits"),
+    (" 4 ", " ", "2: there are too few columns"),
+    (" 4 ", " 4 4 ", "2: there are too many columns"),
+    ("3 H", "7 O", "2: atom 7 is listed twice"),
+    ("3 H", "3.5 H", "2: the id isn't a whole number"),
+    ("3 H 1.5e0 -2 0.1 0 4 0\n", "", "0: it ends after 1 atom"),
+    ("4 0\n", "4 0\n9 H 1 1 1 0 0 0\n", "0: there's more after its 2 atoms"),
+    ("BOUNDS", "BOUNDS xy xz yz", "0: the box isn't rectangular"),
+    ("-5.0e+00", "5", "0: the box has to be from 1 to 1073741823 grid steps wide"),
+    ("-5.0e+00", "", "0: a line of the box isn't two numbers between -1e9 and 1e9"),
+    ("\n2\n", "\n-2\n", "0: the number of atoms isn't a count that fits in 32 bits"),
+  ] {
+    expect problems(first.replace(from, to)) == (expected, expected)
+  }
+}
+
+test "later frames have to agree with the first" {
+  for (from, to, expected) in [
+    ("3 H", "3 He", "2: type has changed since the first frame (--drop leaves it out)"),
+    ("3 H", "4 H", "2: atom 4 isn't in the first frame"),
+    ("type", "element", "0: the columns differ from the first frame's"),
+    ("\n2\n", "\n3\n", "0: it has 3 atoms, but the first frame has 2"),
+  ] {
+    expect problems(first.replace(from, to)).1 == expected
+  }
+}
+
+test "columns that can't be used" {
+  for (columns, expected) in [
+    ("type x y z", "0: there's no id column"),
+    ("id xs ys zs", "0: there have to be columns x, y and z, or xu, yu and zu"),
+    ("id x y z x", "0: there are two columns named x"),
+    ("id x y z ix", "0: there have to be all of the columns ix, iy and iz, or none of them"),
+  ] {
+    expect problems(frame_text("", columns)).0 == expected
+  }
+}
+
+test "a box may be flat along an axis that doesn't wrap" {
+  expect problems(first.replace("pp pp pp", "pp ss pp").replace("-5.0e+00", "5")) == ("", "")
+}

@@ -1,0 +1,94 @@
+// What stays the same throughout a dump: its columns, and each atom's labels. A label is any column
+// that isn't a coordinate or an image flag, such as the id or the type.
+
+import ./decimal
+
+pub type AxisNumber = u8 where it < 3
+pub type Role = label | position(AxisNumber) | image(AxisNumber) | dropped
+
+const wrapped_names = ["x", "y", "z"]
+const unwrapped_names = ["xu", "yu", "zu"]
+const image_names = ["ix", "iy", "iz"]
+
+pub type Columns { pub readonly names: List<Text>, pub readonly roles: List<Role> }
+  where names.size == roles.size
+
+pub type ColumnError = repeated(Text) | no_id | no_positions | some_images | not_droppable(Text)
+
+ColumnError is Shown {
+  fn text(self) -> Text {
+    match self {
+      :repeated(name) => "there are two columns named {name}"
+      :no_id => "there's no id column"
+      :no_positions => "there have to be columns x, y and z, or xu, yu and zu"
+      :some_images => "there have to be all of the columns ix, iy and iz, or none of them"
+      :not_droppable(name) => "can't drop {name}, since it isn't a column or has to be kept"
+    }
+  }
+}
+
+pub fn Columns.of(take names: List<Text>, dropped: [Text] = []) -> Columns {
+  var seen = Set<Text>()
+  for name in names {
+    if seen.has(name) { fail ColumnError.repeated(name) }
+    seen.add(name)
+  }
+
+  is_wrapped = wrapped_names.all(name => seen.has(name))
+  position_names = if is_wrapped { wrapped_names } else { unwrapped_names }
+  if not seen.has("id") { fail ColumnError.no_id }
+  if not position_names.all(name => seen.has(name)) { fail ColumnError.no_positions }
+  if image_names.count(name => seen.has(name)) is 1 | 2 { fail ColumnError.some_images }
+
+  var roles = names.map(name => role_of(name, position_names))
+  for name in dropped {
+    column = names.find(name) else fail ColumnError.not_droppable(name)
+    if name == "id" or roles[column] is :position(_) | :image(_) {
+      fail ColumnError.not_droppable(name)
+    }
+
+    roles[column] = :dropped
+  }
+
+  Columns { names, roles }
+}
+
+fn role_of(name: Str, position_names: [Str; 3]) -> Role {
+  if position_names.find(name) is some(axis) { return :position(u8(axis)) }
+  if image_names.find(name) is some(axis) { return :image(u8(axis)) }
+  :label
+}
+
+pub fn Columns.find(self, name: Str) -> Size? { @names.find_where(each_name => each_name == name) }
+
+// Each atom's labels, with a space after each one. `starts` has where each atom's labels begin.
+pub type Roster {
+  pub readonly columns: Columns,
+  pub readonly labels: List<u8> = [],
+  starts: List<Size> = [],
+}
+
+pub fn Roster.new(take columns: Columns) -> Roster { Roster { columns } }
+
+pub fn Roster.atom_count(self) -> Size { @starts.size }
+
+// Adds an atom, given a word for each column.
+pub fn Roster.add(edit self, words: [[u8]]) {
+  require words.size == @columns.roles.size
+
+  @starts.push(@labels.size)
+  for column, word in words {
+    if @columns.roles[column] is not :label { continue }
+    @labels.extend(word)
+    @labels.push(' ')
+  }
+}
+
+// Returns where an atom's first label is, for `next_label`.
+pub inline fn Roster.labels_start(self, atom: Size) -> Size { @starts[atom] }
+
+pub inline fn Roster.next_label(self, edit at: Size) -> [u8] {
+  label = decimal.read_word(@labels, edit at)
+  at += 1
+  label
+}
