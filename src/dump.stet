@@ -1,4 +1,4 @@
-// Reads LAMMPS text dumps. A dump is a series of frames like this one:
+// Reads and writes LAMMPS text dumps. A dump is a series of frames like this one:
 //
 //   ITEM: TIMESTEP
 //   100
@@ -219,4 +219,42 @@ fn read_axis(line: [u8], is_periodic: Bool, step: Step) -> Axis {
   end = if is_periodic { high.ceiling } else { max(high.ceiling, low.ceiling + step) }
   Axis.of(low.ceiling, end, step)
     else fail Invalid { reason: "the box has to be from 1 to {grid.max_cells - 1} grid steps wide" }
+}
+
+// Returns the text of a frame whose places are those of `atoms`, in the order of their rows.
+// `columns` are the roster's own, or ones that were made from those.
+pub fn format(frame: Frame, atoms: [u32], roster: Roster, columns: Columns) -> List<u8> {
+  require atoms.size == frame.places.size
+
+  var text = concat([
+    frame.heading.preamble,
+    "{count_title}\n{atoms.size}\n",
+    frame.heading.box_text,
+    "{atoms_title} {columns.names.join(" ")}\n",
+  ])
+
+  var order = List.filled_by(atoms.size, i => u32(i))
+  if not (every i in 1..atoms.size { frame.places[i - 1].row < frame.places[i].row }) {
+    order.sort_by_int(i => frame.places[i].row)
+  }
+
+  text.reserve(atoms.size * columns.roles.size * 8)
+  for i in order {
+    place = frame.places[i]
+    var label_at: Size = roster.labels_start(atoms[i])
+    for role in columns.roles {
+      match role {
+        :position(axis) => decimal.write(place.position[axis], edit text)
+        :image(axis) => decimal.write_whole(place.image[axis], edit text)
+        :label => text.extend(roster.next_label(edit label_at))
+        :dropped => panic("only columns that were kept are written")
+      }
+
+      text.push(' ')
+    }
+
+    text[text.size - 1] = '\n'
+  }
+
+  text
 }

@@ -61,6 +61,11 @@ fn role_of(name: Str, position_names: [Str; 3]) -> Role {
 
 pub fn Columns.find(self, name: Str) -> Size? { @names.find_where(each_name => each_name == name) }
 
+pub fn Columns.without_dropped(self) -> Columns {
+  kept = List.filled_by(@names.size, i => i).filter(i => @roles[i] is not :dropped)
+  Columns { names: kept.map(i => @names[i]), roles: kept.map(i => @roles[i]) }
+}
+
 // Each atom's labels, with a space after each one. `starts` has where each atom's labels begin.
 pub type Roster {
   pub readonly columns: Columns,
