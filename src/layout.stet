@@ -16,6 +16,14 @@ pub data Bundle { atoms: List<u32>, partners: List<u8> }
 // `molecules` has each atom's molecule. Every atom is in exactly one bundle.
 pub data Layout { molecules: List<Int>, bundles: List<Bundle> }
 
+// Returns none if those don't make a bundle.
+pub fn Bundle.of(take atoms: List<u32>, take partners: List<u8>) -> Bundle? {
+  free_count = atoms.size - partners.size
+  if free_count < 1 or atoms.size > max_bundle_size { return none }
+  if not (every i in 0..partners.size { partners[i] < free_count + i }) { return none }
+  Bundle { atoms, partners }
+}
+
 // The atoms with no partner are one group, and those with one are another.
 pub fn Bundle.groups(self) -> List<Group> {
   free = Group { start: 0, size: u8(@atoms.size - @partners.size) }

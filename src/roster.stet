@@ -75,6 +75,21 @@ pub type Roster {
 
 pub fn Roster.new(take columns: Columns) -> Roster { Roster { columns } }
 
+// Returns none unless `labels` is a whole number of atoms' labels.
+pub fn Roster.of(take columns: Columns, take labels: List<u8>) -> Roster? {
+  label_count = columns.roles.count(role => role is :label)
+  var starts = List<Size>(), at: Size = 0
+  while at < labels.size {
+    starts.push(at)
+    for _ in 0..label_count {
+      if decimal.read_word(labels, edit at).is_empty() or labels.get(at) != ' ' { return none }
+      at += 1
+    }
+  }
+
+  Roster { columns, labels, starts }
+}
+
 pub fn Roster.atom_count(self) -> Size { @starts.size }
 
 // Adds an atom, given a word for each column.
