@@ -37,6 +37,8 @@ pub type Parser {
   step: Step,
 }
 
+pub fn may_begin_frame(text: [u8]) -> Bool { text.starts_with("ITEM:") }
+
 // Returns the size of the frame that the text begins with, once the next one has begun too.
 pub fn frame_size(text: [u8]) -> Size? {
   atoms_at = try text.find_bytes(atoms_title)
@@ -165,7 +167,7 @@ fn too_few_atoms(count: Size) -> Invalid {
 type Parts { heading: Heading, atom_count: u32, names: List<Text>, body: [u8] }
 
 fn split(text: [u8], step: Step) -> Parts {
-  if not text.starts_with("ITEM:") { fail Invalid { reason: "this isn't a LAMMPS text dump" } }
+  if not may_begin_frame(text) { fail Invalid { reason: "this isn't a LAMMPS text dump" } }
 
   // A number that lost its last digits would still look like a number.
   if not text.ends_with("\n") { fail Invalid { reason: "its last line is cut short" } }

@@ -1,0 +1,168 @@
+// The archive file, which is written in one pass and read a part at a time:
+//
+//   4 bytes    "PTQ" and the format's version
+//   section    the manifest (sections.stet)
+//   for each stretch of time
+//     section    for each bundle, its chunk (chunk.stet)
+//     section    the stretch's directory (sections.stet)
+//   section    the index: the manifest's size, and then for each stretch, its count of frames, the
+//              size of all its chunks and the size of its directory, as varints
+//   8 bytes    the index's size, lowest byte first
+//
+// A section ends with a CRC-32C, which its size includes. The checksum starts from the section's
+// offset, so a section that's in the wrong place is noticed too.
+
+import crc
+import cursor
+import io
+import parallel
+import ./bitpack { Malformed }
+import ./chunk
+import ./frames { Frame, Heading }
+import ./sections { Directory, Manifest, put_size }
+
+const signature: [u8] = [u8('P'), 'T', 'Q', 1]
+const checksum_size = 4
+const trailer_size = 8
+
+pub type StretchSize = Int where 1 <= it <= 1024
+
+pub type Unreadable = not_an_archive | damaged
+
+Unreadable is Shown {
+  fn text(self) -> Text {
+    match self {
+      :not_an_archive => "this isn't an archive that this version of ptq can read"
+      :damaged => "the archive is damaged or cut short"
+    }
+  }
+}
+
+pub type Writer { manifest: Manifest, offset: Size, index: List<u8> = [] }
+
+pub fn Writer.start(take manifest: Manifest, add: fn([u8]) fails io.Error) -> Writer {
+  add(signature)
+  var writer = Writer { manifest, offset: signature.size }
+  size = writer.add_section(writer.manifest.encode(), add)
+  put_size(size, edit writer.index)
+  writer
+}
+
+pub fn Writer.add_stretch(edit self, stretch: [Frame], add: fn([u8]) fails io.Error) {
+  require StretchSize.of(stretch.size) is not none
+
+  chunks = parallel.map(@manifest.layout.bundles, bundle => chunk.encode(bundle, stretch))
+  var directory = Directory { headings: stretch.map(frame => frame.heading), chunk_sizes: [] }
+  for bytes in chunks { directory.chunk_sizes.push(@add_section(bytes, add)) }
+  directory_size = @add_section(directory.encode(), add)
+  for size in [stretch.size, directory.chunk_sizes.sum(), directory_size] {
+    put_size(size, edit @index)
+  }
+}
+
+pub fn Writer.finish(edit self, add: fn([u8]) fails io.Error) {
+  add(u64(@add_section(@index, add)).le_bytes())
+}
+
+// Returns the section's size.
+fn Writer.add_section(edit self, contents: [u8], add: fn([u8]) fails io.Error) -> Size {
+  add(contents)
+  add(checksum(contents, @offset).le_bytes())
+  @offset += contents.size + checksum_size
+  contents.size + checksum_size
+}
+
+fn checksum(contents: [u8], offset: Size) -> u32 { crc.crc32c(u32.wrap(offset), contents) }
+
+// Where one stretch is, in time and in the file.
+pub data Stretch {
+  first_frame: Size,
+  frame_count: StretchSize,
+  start: Size,
+  directory_start: Size,
+  end: Size,
+}
+
+pub type Reader {
+  file: io.File,
+  pub readonly manifest: Manifest,
+  pub readonly stretches: List<Stretch>,
+}
+
+// The decoded chunks of some bundles, for one stretch.
+pub data Contents { headings: List<Heading>, chunks: List<chunk.Decoded> }
+
+pub fn Reader.open(take file: io.File) -> Reader {
+  if file.read_exact(0, signature.size) != signature { fail Unreadable.not_an_archive }
+  index_end = file.size() - trailer_size
+  if index_end < signature.size { fail Unreadable.damaged }
+  trailer = file.read_exact(index_end, trailer_size) else fail Unreadable.damaged
+  if trailer.load_le64(0) > u64(index_end) { fail Unreadable.damaged }
+  index_start = index_end - Int(trailer.load_le64(0))
+
+  index = read_section(file, index_start, index_end)
+  (manifest_end, stretches) = decode_index(index, index_start) catch _ { fail Unreadable.damaged }
+  manifest_bytes = read_section(file, signature.size, manifest_end)
+  manifest = Manifest.decode(manifest_bytes) catch _ { fail Unreadable.damaged }
+  Reader { file, manifest, stretches }
+}
+
+// Returns where the manifest ends, and the stretches, which have to fill the file up to the index.
+fn decode_index(index: [u8], index_start: Size) -> (Size, List<Stretch>) {
+  var input = cursor.new(index), stretches = List<Stretch>(), first_frame = 0
+  manifest_end = offset_after(signature.size, input.varint_size(), index_start)
+  var start = manifest_end
+  while not input.is_at_end() {
+    frame_count = StretchSize.of(input.varint_size()) else fail Malformed {}
+    directory_start = offset_after(start, input.varint_size(), index_start)
+    end = offset_after(directory_start, input.varint_size(), index_start)
+    stretches.push(Stretch { first_frame, frame_count, start, directory_start, end })
+    first_frame += frame_count
+    start = end
+  }
+
+  if start != index_start { fail Malformed {} }
+  (manifest_end, stretches)
+}
+
+fn offset_after(start: Size, size: Size, limit: Size) -> Size {
+  if size > limit - start { fail Malformed {} }
+  start + size
+}
+
+// Reads just the chunks of these bundles, which are given by their positions in the layout.
+pub fn Reader.read(self, stretch: Stretch, bundle_numbers: [Size]) -> Contents {
+  bundles = @manifest.layout.bundles
+  bytes = read_section(@file, stretch.directory_start, stretch.end)
+  directory = Directory.decode(bytes, stretch.frame_count, bundles.size, @manifest.step) catch _ {
+    fail Unreadable.damaged
+  }
+
+  var bounds: List<Size> = [stretch.start]
+  for number, size in directory.chunk_sizes {
+    end = offset_after(bounds[number], size, stretch.directory_start) catch _ {
+      fail Unreadable.damaged
+    }
+
+    bounds.push(end)
+  }
+
+  sections = bundle_numbers.map(number => read_section(@file, bounds[number], bounds[number + 1]))
+  headings = directory.headings
+  chunks = parallel.filled_by(sections.size, i => {
+    chunk.decode(sections[i], bundles[bundle_numbers[i]], headings)
+  }) catch _ {
+    fail Unreadable.damaged
+  }
+
+  Contents { headings, chunks }
+}
+
+fn read_section(file: io.File, start: Size, end: Size) -> List<u8> {
+  size = end - start - checksum_size
+  if size < 0 { fail Unreadable.damaged }
+  var contents = file.read_exact(start, end - start) else fail Unreadable.damaged
+  if contents.le32(size) != checksum(contents[..size], start) { fail Unreadable.damaged }
+  contents.truncate(size)
+  contents
+}
