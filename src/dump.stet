@@ -29,9 +29,11 @@ const unseen: u32 = 0xffff_ffff
 pub data Invalid { row: Int? = none, reason: Text }
 
 // Knows a dump's atoms and columns from its first frame, and holds the other frames to them.
+// `molecules` has each atom's, if there's a mol column.
 pub type Parser {
   pub readonly roster: Roster,
   pub readonly atoms_by_id: Map<Int, u32>,
+  pub readonly molecules: List<Int>?,
   ids: List<Int>,
   id_column: Size,
   step: Step,
@@ -49,6 +51,8 @@ pub fn Parser.new(first_frame: [u8], step: Step, dropped: [Text]) -> Parser {
   parts = split(first_frame, step)
   columns = Columns.of(parts.names, dropped) catch e { fail Invalid { reason: "{e}" } }
   id_column = columns.find("id") else panic("Columns has an id")
+  molecule_column = columns.find("mol")
+  var molecules = List<Int>()
   var roster = Roster.new(columns), ids = List<Int>(), atoms_by_id = Map<Int, u32>()
   var at: Size = 0
   for row in 0..parts.atom_count {
@@ -66,9 +70,13 @@ pub fn Parser.new(first_frame: [u8], step: Step, dropped: [Text]) -> Parser {
     atoms_by_id[id] = u32(row)
     ids.push(id)
     roster.add(words)
+    if molecule_column is some(column) {
+      molecules.push(words[column].to_int() else fail in_row(row, "mol isn't a whole number"))
+    }
   }
 
-  Parser { roster, atoms_by_id, ids, id_column, step }
+  named_molecules = if molecule_column is none { none } else { some(molecules) }
+  Parser { roster, atoms_by_id, molecules: named_molecules, ids, id_column, step }
 }
 
 pub fn Parser.parse(self, text: [u8]) -> Frame {

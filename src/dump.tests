@@ -119,3 +119,10 @@ test "a frame is written in its own order, without the dropped columns" {
   expect format(just_one, [1], parser.roster, columns)
     == frame_text("3 1.5 -0.1 1 0 12 0\n", "id x y z ix iy iz").replace("\n2\n", "\n1\n").bytes
 }
+
+test "molecules come from the mol column" {
+  expect Parser.new(first, step, []).molecules is none
+  with_molecules = first.replace("type", "mol").replace(" O ", " 12 ")
+  expect Parser.new(with_molecules.replace(" H ", " 4 "), step, []).molecules == [12, 4]
+  expect problems(with_molecules).0 == "2: mol isn't a whole number"
+}

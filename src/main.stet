@@ -4,6 +4,7 @@ import cli
 import io
 import system
 import ./archive { StretchSize }
+import ./bonds
 import ./decimal
 import ./grid { Step }
 import ./pack
@@ -17,10 +18,11 @@ type Command =
   | unpack(archive: cli.File, UnpackOptions)  // turn an archive back into a dump
 
 data PackOptions {
-  out: cli.File,              // the archive to write
-  grid: Grid,                 // snap coordinates to multiples of this, in the dump's units
+  out: cli.File,  // the archive to write
+  grid: Grid,  // snap coordinates to multiples of this, in the dump's units
+  bonds: cli.File?,  // a LAMMPS data file, whose bonds let atoms be predicted from their partners
   stretch: StretchSize = 32,  // how many frames are stored together
-  drop: List<Text>,           // leave out this column
+  drop: List<Text>,  // leave out this column
 }
 
 data UnpackOptions {
@@ -62,10 +64,12 @@ fn check_apart(input: Path?, output: Path?) {
 
 fn run_pack(dump: cli.FileOrDash, options: PackOptions) {
   check_apart(dump.path(), options.out.path())
+  check_apart(options.bonds?.path(), options.out.path())
   settings = pack.Settings {
     step: options.grid.step,
     stretch_size: options.stretch,
     dropped: options.drop,
+    bonded_ids: if options.bonds is some(file) { bonds.parse(io.read(file.path())) } else { [] },
   }
 
   io.save_or_print(options.out.path(), add => {
@@ -96,6 +100,7 @@ fn main() -> u8 {
   run(options.command) catch failure {
     return match failure {
       pack.BadFrame(e) => report(1, "{e}")
+      bonds.Invalid(e) => report(1, "{e}")
       archive.Unreadable(e) => report(1, "{e}")
       OutputIsInput(_) => report(2, "--out is one of the inputs")
       io.Error(e) => report(3, "{e}")

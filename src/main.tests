@@ -101,3 +101,33 @@ test "whatever fails, the output is the old file or the new one" with scenarios 
   command = each("pack in -o a --grid 0.01", "unpack a -o in")
   with_tool(() => check_all_or_nothing(command))
 }
+
+// Twenty pairs of atoms, each of which jumps about as one.
+const pairs = List
+  .filled_by(8, time => {
+    rows = List.filled_by(40, atom => {
+      jump = (time * 40 + atom / 2 + 7).pow(3) % 899
+      "{atom + 1} {jump / 100 + atom % 2}.{jump % 100}1 {jump % 7}.{jump}1 0.{jump}1"
+    })
+
+    frame_text(time, rows, "id x y z")
+  })
+  .join("")
+
+const pair_bonds =
+  "Bonds\n\n" + List.filled_by(20, i => "{i + 1} 1 {2 * i + 1} {2 * i + 2}\n").join("")
+
+test "bonds make an archive smaller, and change nothing that comes back" with scenarios {
+  with_tool(() => {
+    write_file("bonds", pair_bonds)
+    expect run_command("pack - -o a --grid 0.0001", input: pairs) == CommandResult {}
+    expect run_command("pack - -o b --grid 0.0001 --bonds bonds", input: pairs) == CommandResult {}
+    expect run_command("unpack a").stdout == pairs and run_command("unpack b").stdout == pairs
+    expect 4 * bytes_of("b").size < 3 * bytes_of("a").size
+
+    expect run_command("pack in -o b --grid 1 --bonds in")
+      == refusal(1, "the bonds file has no Bonds section")
+    expect run_command("pack in -o bonds --grid 1 --bonds bonds")
+      == refusal(2, "--out is one of the inputs")
+  })
+}

@@ -3,6 +3,7 @@
 import io
 import parallel
 import ./archive { StretchSize }
+import ./bonds
 import ./dump
 import ./frames { Frame }
 import ./grid { Step }
@@ -13,7 +14,12 @@ import ./sections { Manifest }
 const batch_bytes = 1 << 22
 const batch_frames = 8
 
-pub data Settings { step: Step, stretch_size: StretchSize, dropped: List<Text> }
+pub data Settings {
+  step: Step,
+  stretch_size: StretchSize,
+  dropped: List<Text>,
+  bonded_ids: List<(Int, Int)>,
+}
 
 // Frames are counted from 1 here, as rows are.
 pub data BadFrame { number: Int, problem: dump.Invalid }
@@ -35,13 +41,7 @@ pub fn run(take input: io.Reader, settings: Settings, add: fn([u8]) fails io.Err
     fail BadFrame { number: 1, problem }
   }
 
-  molecules = layout.molecules_from_bonds(parser.roster.atom_count(), [])
-  manifest = Manifest {
-    step: settings.step,
-    roster: parser.roster,
-    layout: layout.plan(molecules, []),
-  }
-
+  manifest = manifest_for(parser, settings)
   var writer = archive.Writer.start(manifest, add), stretch = List<Frame>(), frame_count = 0
   while input.fill(1) > 0 {
     bounds = next_frames(edit input, max(batch_bytes, batch_frames * first_size))
@@ -59,6 +59,17 @@ pub fn run(take input: io.Reader, settings: Settings, add: fn([u8]) fails io.Err
 
   if not stretch.is_empty() { writer.add_stretch(stretch, add) }
   writer.finish(add)
+}
+
+fn manifest_for(parser: dump.Parser, settings: Settings) -> Manifest {
+  known_bonds = bonds.among(settings.bonded_ids, parser.atoms_by_id)
+  molecules =
+    parser.molecules else layout.molecules_from_bonds(parser.roster.atom_count(), known_bonds)
+  Manifest {
+    step: settings.step,
+    roster: parser.roster,
+    layout: layout.plan(molecules, known_bonds),
+  }
 }
 
 // Buffers at least one frame, and returns 0 and then where each frame in the buffer ends. Whatever
