@@ -17,7 +17,7 @@ import cursor
 import io
 import parallel
 import ./bitpack { Malformed }
-import ./chunk
+import ./chunk { Span }
 import ./frames { Frame, Heading }
 import ./sections { Directory, Manifest, put_size }
 
@@ -89,7 +89,7 @@ pub type Reader {
   pub readonly stretches: List<Stretch>,
 }
 
-// The decoded chunks of some bundles, for one stretch.
+// The decoded chunks of some bundles, for some frames of one stretch.
 pub data Contents { headings: List<Heading>, chunks: List<chunk.Decoded> }
 
 pub fn Reader.open(take file: io.File) -> Reader {
@@ -105,6 +105,10 @@ pub fn Reader.open(take file: io.File) -> Reader {
   manifest_bytes = read_section(file, signature.size, manifest_end)
   manifest = Manifest.decode(manifest_bytes) catch _ { fail Unreadable.damaged }
   Reader { file, manifest, stretches }
+}
+
+pub fn Reader.frame_count(self) -> Size {
+  if @stretches.last() is some(last) { last.first_frame + last.frame_count } else { 0 }
 }
 
 // Returns where the manifest ends, and the stretches, which have to fill the file up to the index.
@@ -131,7 +135,7 @@ fn offset_after(start: Size, size: Size, limit: Size) -> Size {
 }
 
 // Reads just the chunks of these bundles, which are given by their positions in the layout.
-pub fn Reader.read(self, stretch: Stretch, bundle_numbers: [Size]) -> Contents {
+pub fn Reader.read(self, stretch: Stretch, span: Span, bundle_numbers: [Size]) -> Contents {
   bundles = @manifest.layout.bundles
   bytes = read_section(@file, stretch.directory_start, stretch.end)
   directory = Directory.decode(bytes, stretch.frame_count, bundles.size, @manifest.step) catch _ {
@@ -150,12 +154,12 @@ pub fn Reader.read(self, stretch: Stretch, bundle_numbers: [Size]) -> Contents {
   sections = bundle_numbers.map(number => read_section(@file, bounds[number], bounds[number + 1]))
   headings = directory.headings
   chunks = parallel.filled_by(sections.size, i => {
-    chunk.decode(sections[i], bundles[bundle_numbers[i]], headings)
+    chunk.decode(sections[i], bundles[bundle_numbers[i]], headings, span)
   }) catch _ {
     fail Unreadable.damaged
   }
 
-  Contents { headings, chunks }
+  Contents { headings: headings[span.start..span.end], chunks }
 }
 
 fn read_section(file: io.File, start: Size, end: Size) -> List<u8> {

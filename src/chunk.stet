@@ -15,8 +15,11 @@ import ./grid { CellCount, Snapped }
 import ./layout { Bundle }
 import ./predict { Predictor, Tracks }
 
-// `places` has the bundle's atoms for the first frame, then for the second, and so on.
+// `places` has the bundle's atoms for the first frame that was asked for, then the next, and so on.
 pub data Decoded { places: List<Place>, predictors: List<Predictor> }
+
+// The frames start..end of a stretch.
+pub data Span { start: Size, end: Size } where start <= end
 
 pub fn encode(bundle: Bundle, stretch: [Frame]) -> List<u8> {
   size = bundle.atoms.size
@@ -45,7 +48,9 @@ pub fn encode(bundle: Bundle, stretch: [Frame]) -> List<u8> {
   output
 }
 
-pub fn decode(bytes: [u8], bundle: Bundle, headings: [Heading]) -> Decoded {
+pub fn decode(bytes: [u8], bundle: Bundle, headings: [Heading], span: Span) -> Decoded {
+  require span.end <= headings.size
+
   size = bundle.atoms.size
   var input = cursor.new(bytes)
   var tracks = Tracks.new(u8(size), headings.flat_map(heading => cell_counts(heading)))
@@ -55,10 +60,11 @@ pub fn decode(bytes: [u8], bundle: Bundle, headings: [Heading]) -> Decoded {
   row_shifts = changes.read(edit input, headings.size * size, size)
   if not input.is_at_end() { fail Malformed {} }
 
-  var places = List.filled(headings.size * size, Place {})
-  for time, heading in headings {
+  var places = List.filled((span.end - span.start) * size, Place {})
+  for time in span.start..span.end {
+    heading = headings[time]
     for i, atom in bundle.atoms {
-      edit place = places[time * size + i]
+      edit place = places[(time - span.start) * size + i]
       shifted = row_shifts[time * size + i].checked_add(atom) else fail Malformed {}
       place.row = u32.of(shifted) else fail Malformed {}
       for axis in 0..3 {

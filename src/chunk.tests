@@ -24,9 +24,13 @@ fn frame_of(scene: Scene) -> Frame {
   Frame { heading: Heading { preamble: [], box_text: [], axes }, places }
 }
 
+fn decode_all(bytes: [u8], headings: [Heading]) -> Decoded {
+  decode(bytes, water, headings, Span { start: 0, end: headings.size })
+}
+
 test "coordinates come back within half a step, and all else exactly" (scenes: List<Scene>) {
   stretch = scenes.map(scene => frame_of(scene))
-  decoded = decode(encode(water, stretch), water, stretch.map(frame => frame.heading))
+  decoded = decode_all(encode(water, stretch), stretch.map(frame => frame.heading))
   expect decoded.places.size == 3 * scenes.size
   for time, scene in scenes {
     for i, atom in water.atoms {
@@ -46,9 +50,9 @@ test "a changed chunk never crashes the decoder" (scenes: [Scene; 3], at: u16, b
   stretch = scenes.map(scene => frame_of(scene))
   headings = stretch.map(frame => frame.heading)
   var bytes = encode(water, stretch)
-  expect decode(bytes + [0], water, headings) fails Malformed {}
-  expect decode(bytes[..Int(at) % bytes.size], water, headings) fails _
+  expect decode_all(bytes + [0], headings) fails Malformed {}
+  expect decode_all(bytes[..Int(at) % bytes.size], headings) fails _
 
   bytes[Int(at) % bytes.size] = byte
-  _ = decode(bytes, water, headings) catch _ { return }
+  _ = decode_all(bytes, headings) catch _ { return }
 }

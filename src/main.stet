@@ -27,6 +27,8 @@ data PackOptions {
 
 data UnpackOptions {
   out: cli.File?,  // the dump to write, in place of standard output
+  frame: Int?,     // just this frame, counting from 1
+  molecule: Int?,  // just this molecule
 }
 
 Options is cli.Cli { command as "COMMAND" }
@@ -80,7 +82,8 @@ fn run_pack(dump: cli.FileOrDash, options: PackOptions) {
 fn run_unpack(file: cli.File, options: UnpackOptions) {
   check_apart(file.path(), options.out?.path())
   reader = archive.Reader.open(io.open(file.path()))
-  io.save_or_print(options.out?.path(), add => unpack.run(reader, add))
+  request = unpack.Request { frame: options.frame, molecule: options.molecule }
+  io.save_or_print(options.out?.path(), add => unpack.run(reader, request, add))
 }
 
 fn run(command: Command) {
@@ -102,6 +105,7 @@ fn main() -> u8 {
       pack.BadFrame(e) => report(1, "{e}")
       bonds.Invalid(e) => report(1, "{e}")
       archive.Unreadable(e) => report(1, "{e}")
+      unpack.Absent(e) => report(2, "{e}")
       OutputIsInput(_) => report(2, "--out is one of the inputs")
       io.Error(e) => report(3, "{e}")
     }

@@ -1,4 +1,5 @@
 // These tests run the real main on a simulated machine.
+import leb128
 import server/scenarios { CommandResult, check_all_or_nothing, read_file, read_file_bytes }
 import server/scenarios { run_command, write_file }
 
@@ -130,4 +131,65 @@ test "bonds make an archive smaller, and change nothing that comes back" with sc
     expect run_command("pack in -o bonds --grid 1 --bonds bonds")
       == refusal(2, "--out is one of the inputs")
   })
+}
+
+test "each frame can be had by itself" with scenarios {
+  with_tool(() => {
+    for i, expected in snapped_frames {
+      expect run_command("unpack a --frame {i + 1}") == CommandResult { stdout: expected }
+    }
+
+    for number in [0, 4] {
+      expect run_command("unpack a --frame {number}")
+        == refusal(2, "there's no frame {number}, since they go from 1 to 3")
+    }
+  })
+}
+
+test "without a mol column, bonds say what a molecule is" with scenarios {
+  with_tool(() => {
+    expect run_command("unpack a --frame 2 --molecule 2").stdout
+      == frame_text(10, ["2 H 9.1 1.1 -0.2 0 0 3"])
+    write_file("bonds", "Bonds\n1 1 2 5\n")
+    expect run_command("pack in -o a --grid 0.1 --bonds bonds") == CommandResult {}
+    expect run_command("unpack a --molecule 1").stdout == snapped_frames.join("")
+    expect run_command("unpack a --molecule 2") == refusal(2, "there's no molecule 2")
+  })
+}
+
+// Molecule 7 needs two bundles, and 8 has a third. The rows are in a new order each time.
+fn mixed_frame(time: Int, molecule: Int? = none) -> Text {
+  atoms = List.filled_by(257, row => (row * (time + 1) + time) % 257)
+  rows = atoms.filter_map(atom => {
+    own = if atom % 5 == 1 { 8 } else { 7 }
+    if (molecule else own) == own { "{atom} {own} {atom % 10} {time} -1" } else { none }
+  })
+
+  frame_text(time, rows, "id mol x y z")
+}
+
+test "a molecule keeps its atoms' order, and is read without the others" with scenarios {
+  with_tool(() => {
+    input = List.filled_by(3, time => mixed_frame(time)).join("")
+    expect run_command("pack - -o a --grid 1 --stretch 2", input: input) == CommandResult {}
+    expect run_command("unpack a").stdout == input
+    for molecule in [7, 8] {
+      expect run_command("unpack a --molecule {molecule}").stdout
+        == List.filled_by(3, time => mixed_frame(time, molecule)).join("")
+    }
+
+    // Damage to the first chunk only stops what needs that chunk.
+    var bytes = bytes_of("a")
+    bytes[first_chunk_offset(bytes)] ^= 1
+    write_file("a", bytes)
+    expect run_command("unpack a --molecule 7") == refusal(1, "the archive is damaged or cut short")
+    expect run_command("unpack a --molecule 8 --frame 1").stdout == mixed_frame(0, 8)
+    expect run_command("unpack a --frame 3").stdout == mixed_frame(2)
+  })
+}
+
+// The manifest comes after the signature, and the index begins with its size.
+fn first_chunk_offset(bytes: [u8]) -> Int {
+  var at = bytes.size - 8 - Int(bytes.load_le64(bytes.size - 8))
+  4 + Int(leb128.read(bytes, edit at) else panic("the archive is whole"))
 }
