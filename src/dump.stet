@@ -211,9 +211,9 @@ fn split(text: [u8], step: Step) -> Parts {
 
 fn join_lines(lines: [[u8]]) -> List<u8> { lines.flat_map(line => concat([line, "\n"])) }
 
-// Reads the line that begins a box. Old dumps don't say which axes wrap around, and then all do.
-fn periodic_axes(title_line: [u8]) -> [Bool; 3] {
-  match title_line[box_title.size..].words().list() {
+// Reads the first line of a box. Old dumps don't say which axes wrap around, and then all do.
+pub fn periodic_axes(box_text: [u8]) -> [Bool; 3] {
+  match box_text.cut('\n').0[box_title.size..].words().list() {
     [] => [true; 3]
     [x, y, z] if x != "xy".bytes => [x == "pp".bytes, y == "pp".bytes, z == "pp".bytes]
     else => fail Invalid { reason: "the box isn't rectangular" }

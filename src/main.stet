@@ -29,6 +29,7 @@ data UnpackOptions {
   out: cli.File?,  // the dump to write, in place of standard output
   frame: Int?,     // just this frame, counting from 1
   molecule: Int?,  // just this molecule
+  images: Bool,    // add the crossings that were counted, as ix iy iz, if the dump had just x y z
 }
 
 Options is cli.Cli { command as "COMMAND" }
@@ -82,7 +83,12 @@ fn run_pack(dump: cli.FileOrDash, options: PackOptions) {
 fn run_unpack(file: cli.File, options: UnpackOptions) {
   check_apart(file.path(), options.out?.path())
   reader = archive.Reader.open(io.open(file.path()))
-  request = unpack.Request { frame: options.frame, molecule: options.molecule }
+  request = unpack.Request {
+    frame: options.frame,
+    molecule: options.molecule,
+    adds_images: options.images,
+  }
+
   io.save_or_print(options.out?.path(), add => unpack.run(reader, request, add))
 }
 

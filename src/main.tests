@@ -193,3 +193,41 @@ fn first_chunk_offset(bytes: [u8]) -> Int {
   var at = bytes.size - 8 - Int(bytes.load_le64(bytes.size - 8))
   4 + Int(leb128.read(bytes, edit at) else panic("the archive is whole"))
 }
+
+fn path_text(rows: [Str], columns: Str) -> Text {
+  List.filled_by(rows.size, time => frame_text(time, [rows[time]], columns)).join("")
+}
+
+// The last jump along x is just over half of the box, and is exactly half once it's snapped.
+test "crossings are counted before snapping, if the dump has no image flags" with scenarios {
+  with_tool(() => {
+    input = path_text(["1 9 1 4", "1 1 9 -4", "1 5 5 0", "1 9.02 1 4", "1 3.99 9 4"], "id x y z")
+      .replace("pp pp pp", "pp pp fm")
+    expect run_command("pack - -o a --grid 0.1 --stretch 2", input: input) == CommandResult {}
+    expect run_command("unpack a").stdout == input.replace("9.02", "9").replace("3.99", "4")
+
+    rows = [
+      "1 9 1 4 0 0 0", "1 1 9 -4 1 -1 0", "1 5 5 0 1 -1 0", "1 9 1 4 1 -1 0", "1 4 9 4 2 -2 0",
+    ]
+    expect run_command("unpack a --images").stdout
+      == path_text(rows, "id x y z ix iy iz").replace("pp pp pp", "pp pp fm")
+  })
+}
+
+test "a dump that has its own crossings keeps them" with scenarios {
+  with_tool(() => {
+    expect run_command("unpack a --images").stdout == snapped_frames.join("")
+    input = path_text(["1 29.99 -0.01 5", "1 -999999999.99 30.01 999999999.99"], "id xu yu zu")
+    expect run_command("pack - -o a --grid 0.1", input: input) == CommandResult {}
+    expect run_command("unpack a --images").stdout
+      == path_text(["1 29.95 -0.05 5", "1 -1000000000 30 1000000000"], "id xu yu zu")
+  })
+}
+
+test "more crossings than can be counted are refused" with scenarios {
+  with_tool(() => {
+    input = path_text(["1 0 0 0", "1 9e8 0 0"], "id x y z").replace("1.0e+01", "0.1")
+    expect run_command("pack - -o a --grid 0.1", input: input)
+      == refusal(1, "frame 2: an atom has crossed more often than 32 bits can count")
+  })
+}

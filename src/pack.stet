@@ -4,6 +4,7 @@ import io
 import parallel
 import ./archive { StretchSize }
 import ./bonds
+import ./crossings
 import ./dump
 import ./frames { Frame }
 import ./grid { Step }
@@ -43,10 +44,15 @@ pub fn run(take input: io.Reader, settings: Settings, add: fn([u8]) fails io.Err
 
   manifest = manifest_for(parser, settings)
   var writer = archive.Writer.start(manifest, add), stretch = List<Frame>(), frame_count = 0
+  var counter = crossings.Counter.new()
   while input.fill(1) > 0 {
     bounds = next_frames(edit input, max(batch_bytes, batch_frames * first_size))
-    batch = parse_frames(parser, input.buffered(), bounds, frame_count)
+    var batch = parse_frames(parser, input.buffered(), bounds, frame_count)
     input.skip(bounds[batch.size])
+    if parser.roster.columns.lacks_crossings() {
+      count_crossings(edit counter, edit batch, frame_count)
+    }
+
     frame_count += batch.size
     for frame in take batch {
       stretch.push(frame)
@@ -97,4 +103,14 @@ fn parse_frames(parser: dump.Parser, text: [u8], bounds: [Size], done: Size) -> 
       fail BadFrame { number: done + i + 1, problem }
     }
   })
+}
+
+fn count_crossings(edit counter: crossings.Counter, edit batch: [Frame], done: Size) {
+  for i, edit frame in batch {
+    is_periodic = dump.periodic_axes(frame.heading.box_text) catch _ { panic("it was parsed") }
+    counter.count(edit frame, is_periodic) catch _ {
+      problem = dump.Invalid { reason: "an atom has crossed more often than 32 bits can count" }
+      fail BadFrame { number: done + i + 1, problem }
+    }
+  }
 }

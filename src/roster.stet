@@ -61,6 +61,19 @@ fn role_of(name: Str, position_names: [Str; 3]) -> Role {
 
 pub fn Columns.find(self, name: Str) -> Size? { @names.find_where(each_name => each_name == name) }
 
+// Whether the dump doesn't say when atoms cross, either by image flags or by unwrapped coordinates.
+pub fn Columns.lacks_crossings(self) -> Bool {
+  @find("ix") is none and @find("x") is some(column) and @roles[column] is :position(_)
+}
+
+pub fn Columns.with_crossings(self) -> Columns {
+  if not @lacks_crossings() { return self }
+  Columns {
+    names: @names + image_names.map(name => "{name}"),
+    roles: @roles + List<Role>.filled_by(3, axis => :image(u8(axis))),
+  }
+}
+
 pub fn Columns.without_dropped(self) -> Columns {
   kept = List.filled_by(@names.size, i => i).filter(i => @roles[i] is not :dropped)
   Columns { names: kept.map(i => @names[i]), roles: kept.map(i => @roles[i]) }

@@ -9,7 +9,7 @@ import ./frames { Frame }
 import ./layout { Layout }
 
 // Frames are counted from 1, and none asks for them all.
-pub data Request { frame: Int?, molecule: Int? }
+pub data Request { frame: Int?, molecule: Int?, adds_images: Bool }
 
 pub type Absent = frame(number: Int, count: Size) | molecule(Int)
 
@@ -38,12 +38,13 @@ pub fn run(reader: archive.Reader, request: Request, add: fn([u8]) fails io.Erro
   }
 
   roster = reader.manifest.roster
+  columns = if request.adds_images { roster.columns.with_crossings() } else { roster.columns }
   selection = select(reader.manifest.layout, request.molecule)
   for stretch in reader.stretches {
     span = wanted_span(stretch, request.frame) else continue
     contents = reader.read(stretch, span, selection.bundle_numbers)
     texts = parallel.filled_by(contents.headings.size, time => {
-      dump.format(selection.frame(contents, time), selection.atoms, roster, roster.columns)
+      dump.format(selection.frame(contents, time), selection.atoms, roster, columns)
     })
 
     for text in texts { add(text) }
