@@ -85,6 +85,7 @@ pub data Stretch {
 
 pub type Reader {
   file: io.File,
+  pub readonly size: Size,
   pub readonly manifest: Manifest,
   pub readonly stretches: List<Stretch>,
 }
@@ -94,7 +95,8 @@ pub data Contents { headings: List<Heading>, chunks: List<chunk.Decoded> }
 
 pub fn Reader.open(take file: io.File) -> Reader {
   if file.read_exact(0, signature.size) != signature { fail Unreadable.not_an_archive }
-  index_end = file.size() - trailer_size
+  size = file.size()
+  index_end = size - trailer_size
   if index_end < signature.size { fail Unreadable.damaged }
   trailer = file.read_exact(index_end, trailer_size) else fail Unreadable.damaged
   if trailer.load_le64(0) > u64(index_end) { fail Unreadable.damaged }
@@ -104,7 +106,7 @@ pub fn Reader.open(take file: io.File) -> Reader {
   (manifest_end, stretches) = decode_index(index, index_start) catch _ { fail Unreadable.damaged }
   manifest_bytes = read_section(file, signature.size, manifest_end)
   manifest = Manifest.decode(manifest_bytes) catch _ { fail Unreadable.damaged }
-  Reader { file, manifest, stretches }
+  Reader { file, size, manifest, stretches }
 }
 
 pub fn Reader.frame_count(self) -> Size {

@@ -7,6 +7,7 @@ import ./archive { StretchSize }
 import ./bonds
 import ./decimal
 import ./grid { Step }
+import ./info
 import ./pack
 import ./unpack
 
@@ -16,6 +17,7 @@ data Options { command: Command }
 type Command =
   | pack(dump: cli.FileOrDash, PackOptions)  // compress a LAMMPS text dump, or - for standard input
   | unpack(archive: cli.File, UnpackOptions)  // turn an archive back into a dump
+  | info(archive: cli.File)  // check an archive for damage, and say what's in it
 
 data PackOptions {
   out: cli.File,  // the archive to write
@@ -96,6 +98,7 @@ fn run(command: Command) {
   match command {
     :pack(dump, options) => run_pack(dump, options)
     :unpack(file, options) => run_unpack(file, options)
+    :info(file) => io.write_stdout(info.report(archive.Reader.open(io.open(file.path()))))
   }
 }
 

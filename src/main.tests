@@ -93,6 +93,7 @@ test "an archive with any byte changed, or cut short anywhere, is refused" with 
       for damaged in [copy whole[..at], concat([whole[..at], [byte ^ 1], whole[at + 1..]])] {
         write_file("b", damaged)
         expect run_command("unpack b -o out").exit_code == 1 and read_file("out") is none
+        expect run_command("info b").exit_code == 1
       }
     }
   })
@@ -229,5 +230,34 @@ test "more crossings than can be counted are refused" with scenarios {
     input = path_text(["1 0 0 0", "1 9e8 0 0"], "id x y z").replace("1.0e+01", "0.1")
     expect run_command("pack - -o a --grid 0.1", input: input)
       == refusal(1, "frame 2: an atom has crossed more often than 32 bits can count")
+  })
+}
+
+test "info says what's in an archive" with scenarios {
+  with_tool(() => {
+    write_file("bonds", pair_bonds)
+    expect run_command("pack - -o a --grid 0.0001 --bonds bonds", input: pairs) == CommandResult {}
+    expect run_command("info a").stdout == """
+      columns: id x y z
+      grid: 0.0001
+      frames: 8
+      atoms: 40
+      molecules: 20
+      bits per coordinate: {(F64(8 * bytes_of("a").size) / 960.0).to_fixed(2)}
+      groups predicted by last position: 1
+      groups predicted by steady motion: 0
+      groups predicted by partner's motion: 1
+      groups predicted by partner's position: 0
+
+      """
+  })
+}
+
+test "frames may have no atoms" with scenarios {
+  with_tool(() => {
+    input = frame_text(0, []).replace("\n\n", "\n").repeat(2)
+    expect run_command("pack - -o a --grid 1", input: input) == CommandResult {}
+    expect run_command("unpack a").stdout == input
+    expect run_command("info a").stdout.contains("frames: 2\natoms: 0\nmolecules: 0\ngroups")
   })
 }
