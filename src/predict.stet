@@ -56,8 +56,17 @@ pub fn read_group(edit input: Cursor, edit tracks: Tracks, group: Group) -> Pred
     starts = row_starts(tracks, row)
     for i, code in codes[row * group.size..(row + 1) * group.size] {
       if code >= cell_count { fail Malformed {} }
-      predicted = prediction(predictor, tracks.cells, starts, group, i, cell_count)
-      tracks.cells[starts.now + group.start + i] = from_code(code, predicted, cell_count)
+      atom = group.start + i
+      partner = if predictor.needs_partner { Int(group.partners[i]) } else { atom }
+      clues = Clues {
+        last: tracks.cells[starts.last + atom],
+        second_last: tracks.cells[starts.second_last + atom],
+        partner_now: tracks.cells[starts.now + partner],
+        partner_last: tracks.cells[starts.last + partner],
+      }
+
+      predicted = prediction(predictor, clues, cell_count)
+      tracks.cells[starts.now + atom] = from_code(code, predicted, cell_count)
     }
   }
 
@@ -85,17 +94,39 @@ fn cheapest(tracks: Tracks, group: Group) -> (Predictor, List<u32>) {
 }
 
 simd fn codes_for(predictor: Predictor, tracks: Tracks, group: Group) -> List<u32> {
-  var codes = List.filled(tracks.cell_counts.size * group.size, u32(0))
+  size = Int(group.size)
+  var codes = List.filled(tracks.cell_counts.size * size, u32(0))
+
+  // With the partners' cells copied into rows, every predictor is a plain loop over vectors.
+  var partners_now = List<Cell>.filled(size, 0), partners_last = List<Cell>.filled(size, 0)
   for row, cell_count in tracks.cell_counts {
     starts = row_starts(tracks, row)
-    for i in 0..Int(group.size) {
-      predicted = prediction(predictor, tracks.cells, starts, group, i, cell_count)
-      cell = tracks.cells[starts.now + group.start + i]
-      codes[row * group.size + i] = to_code(cell, predicted, cell_count)
+    if predictor.needs_partner { gather(tracks.cells[starts.now..], group, edit partners_now) }
+    if predictor is :partner_motion {
+      gather(tracks.cells[starts.last..], group, edit partners_last)
+    }
+
+    now = tracks.cells[starts.now + group.start..][..size]
+    last = tracks.cells[starts.last + group.start..][..size]
+    second_last = tracks.cells[starts.second_last + group.start..][..size]
+    edit row_codes = codes[row * size..][..size]
+    for i in 0..size {
+      clues = Clues {
+        last: last[i],
+        second_last: second_last[i],
+        partner_now: partners_now[i],
+        partner_last: partners_last[i],
+      }
+
+      row_codes[i] = to_code(now[i], prediction(predictor, clues, cell_count), cell_count)
     }
   }
 
   codes
+}
+
+inline fn gather(row: [Cell], group: Group, edit partner_cells: [Cell]) {
+  for i, partner in group.partners { partner_cells[i] = row[partner] }
 }
 
 // Where one axis's rows begin, for a frame and the two before it.
@@ -111,25 +142,18 @@ inline fn row_starts(tracks: Tracks, row: Size) -> RowStarts {
   }
 }
 
-// Predicts the cell of the group's atom number `i`.
-inline fn prediction(
-  predictor: Predictor,
-  cells: [Cell],
-  starts: RowStarts,
-  group: Group,
-  i: Size,
-  cell_count: CellCount,
-) -> Cell {
-  atom = group.start + i
-  last = cells[starts.last + atom]
+// The cells that an atom's is predicted from: its own in the last two frames, and its partner's in
+// this frame and the last.
+data Clues { last: Cell, second_last: Cell, partner_now: Cell, partner_last: Cell }
+
+inline fn prediction(predictor: Predictor, clues: Clues, cell_count: CellCount) -> Cell {
+  claim result < cell_count
+
   guess = match predictor {
-    :last_position => last
-    :steady_motion => last + last - cells[starts.second_last + atom]
-    :partner_motion => {
-      partner = group.partners[i]
-      last + cells[starts.now + partner] - cells[starts.last + partner]
-    }
-    :partner_position => cells[starts.now + group.partners[i]]
+    :last_position => clues.last
+    :steady_motion => clues.last + clues.last - clues.second_last
+    :partner_motion => clues.last + clues.partner_now - clues.partner_last
+    :partner_position => clues.partner_now
   }
 
   // A guess that's still outside comes from a box that has shrunk a lot, and any cell will do.
