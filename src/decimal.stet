@@ -80,6 +80,13 @@ pub inline fn read_whole(text: [u8], edit at: Size) -> Int? {
   if at + 9 <= text.size {
     is_negative = text[at] == '-'
     start = at + Int(is_negative)
+
+    // Most image flags have one digit.
+    if text[start].is_digit() and is_gap(text[start + 1]) {
+      at = start + 1
+      return Int(text[start] - '0') * (1 - 2 * Int(is_negative))
+    }
+
     (magnitude, size) = leading_digits(text.load_le64(start))
     if size > 0 and is_gap(text[start + size]) {
       at = start + size
@@ -116,41 +123,50 @@ inline fn leading_digits(bytes: u64) -> (Size, DigitCount) {
   (Int((fours *% (1 + (10_000 << 32))) >> 32), count)
 }
 
-// Writes a length exactly, with no trailing zeros.
-pub inline fn write(length: Length, edit output: List<u8>) {
-  write_sign(length < 0, edit output)
+// Writing a number may touch this many bytes, which leaves room for a space after the longest.
+pub const write_room = 24
+
+// Writes a length exactly, with no trailing zeros. These write at `start`, and return their end.
+pub inline fn write(length: Length, edit text: [u8], start: Size) -> Size {
+  require start + write_room <= text.size
+
   magnitude = u64(length.abs())
-  write_digits(magnitude / grid.one, edit output)
-
+  point = write_digits(length < 0, u32(magnitude / grid.one), edit text, start)
   fraction = magnitude % grid.one
-  if fraction == 0 { return }
-  output.put_le16('.' + (u16('0' + fraction / 100_000_000) << 8))
+  if fraction == 0 { return point }
+  text.store_le16(point, '.' + (u16('0' + fraction / 100_000_000) << 8))
   rest = eight_digits(fraction % 100_000_000)
-  output.put_le64(rest | eight_zeros)
-  output.truncate(output.size - rest.leading_zeros() / 8)
+  text.store_le64(point + 2, rest | eight_zeros)
+  point + 10 - rest.leading_zeros() / 8
 }
 
-pub inline fn write_whole(number: i32, edit output: List<u8>) {
-  write_sign(number < 0, edit output)
-  write_digits(u64(Int(number).abs()), edit output)
+pub inline fn write_whole(number: i32, edit text: [u8], start: Size) -> Size {
+  require start + write_room <= text.size
+
+  write_digits(number < 0, u32(Int(number).abs()), edit text, start)
 }
 
-// Signs are hard to predict, so this has no branch.
-inline fn write_sign(is_negative: Bool, edit output: List<u8>) {
-  output.push('-')
-  output.truncate(output.size - Int(not is_negative))
-}
+inline fn write_digits(is_negative: Bool, number: u32, edit text: [u8], start: Size) -> Size {
+  require start + write_room <= text.size
 
-inline fn write_digits(number: u64, edit output: List<u8>) {
+  // Signs are hard to predict, so one is always written, and the digits may cover it.
+  text[start] = '-'
+  at = start + Int(is_negative)
+  if number < 10 {
+    text[at] = '0' + u8(number)
+    return at + 1
+  }
+
   if number >= 100_000_000 {
-    output.extend_number(Int(number), 10)
-    return
+    digits = "{number}"
+    text[at..at + digits.size].copy_from(digits)
+    return at + digits.size
   }
 
   digits = eight_digits(number)
   zero_count = (digits | (1 << 56)).trailing_zeros() / 8
-  output.put_le64((digits | eight_zeros) >> (8 * zero_count))
-  output.truncate(output.size - zero_count)
+  text.store_le64(at, (digits | eight_zeros) >> (8 * zero_count))
+  at + 8 - zero_count
 }
 
 // Returns a number's digits, one to a byte, with the first in the lowest byte.
@@ -166,7 +182,7 @@ inline fn eight_digits(number: u64) -> u64 {
 }
 
 pub fn text_of(length: Length) -> Text {
-  var output = List<u8>()
-  write(length, edit output)
-  output.utf8_lossy()
+  var text = [u8(0); write_room]
+  end = write(length, edit text, 0)
+  text[..end].utf8_lossy()
 }

@@ -71,9 +71,9 @@ test "writing agrees with a plain version" (length: Length, number: i32) {
     }
   }
 
-  var output = List<u8>()
-  write_whole(number, edit output)
-  expect output == "{number}".bytes
+  var text = [u8(0); write_room]
+  end = write_whole(number, edit text, 0)
+  expect text[..end] == "{number}".bytes
 }
 
 test "every group of four digits is written correctly, in both halves of a word" {

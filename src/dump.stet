@@ -16,7 +16,7 @@ import arrays
 import ./decimal
 import ./frames { Frame, Heading, Place }
 import ./grid { Axis, Step }
-import ./roster { Columns, Roster }
+import ./roster { Columns, Role, Roster, next_label }
 
 const count_title = "ITEM: NUMBER OF ATOMS"
 const box_title = "ITEM: BOX BOUNDS"
@@ -79,7 +79,7 @@ pub fn Parser.new(first_frame: [u8], step: Step, dropped: [Text]) -> Parser {
   Parser { roster, atoms_by_id, molecules: named_molecules, ids, id_column, step }
 }
 
-pub fn Parser.parse(self, text: [u8]) -> Frame {
+pub simd fn Parser.parse(self, text: [u8]) -> Frame {
   parts = split(text, @step)
   if parts.names != @roster.columns.names {
     fail Invalid { reason: "the columns differ from the first frame's" }
@@ -89,12 +89,23 @@ pub fn Parser.parse(self, text: [u8]) -> Frame {
     fail Invalid { reason: "it has {parts.atom_count} atoms, but the first frame has {@ids.size}" }
   }
 
+  leading_label_count = @roster.columns.leading_label_count()
   var places = List.filled(@ids.size, Place { row: unseen }), at: Size = 0
   for row in 0..@ids.size {
     if at == parts.body.size { fail too_few_atoms(row) }
-    atom = @identify(parts.body, at, row)
+
+    // Usually the line begins just as it did in the first frame, and only its numbers are left.
+    var atom: Size = row, first_column: Size = 0
+    labels = @roster.labels_of(row)
+    if leading_label_count is some(count) and parts.body[at..].starts_with(labels) {
+      at += labels.size
+      first_column = count
+    } else {
+      atom = @identify(parts.body, at, row)
+    }
+
     if places[atom].row != unseen { fail in_row(row, "atom {@ids[atom]} is listed twice") }
-    @read_row(parts.body, edit at, row, atom, edit places[atom])
+    @read_row(parts.body, edit at, row, first_column, @roster.labels_of(atom), edit places[atom])
   }
 
   if not parts.body[at..].trim().is_empty() {
@@ -123,20 +134,22 @@ inline fn Parser.read_row(
   body: [u8],
   edit at: Size,
   row: Size,
-  atom: Size,
+  first_column: Size,
+  labels: [u8],
   edit place: Place,
 ) {
   place.row = u32(row)
-  var label_at: Size = @roster.labels_start(atom)
-  for column, role in @roster.columns.roles {
+  roles = @roster.columns.roles
+  var label_at: Size = 0
+  for column in first_column..roles.size {
     skip_blanks(body, edit at)
     if decimal.is_gap(body[at]) { fail in_row(row, "there are too few columns") }
-    match role {
+    match roles[column] {
       :position(axis) => place.position[axis] = decimal.read(body, edit at)
         else fail @in_column(row, column, "isn't a number between -1e9 and 1e9")
       :image(axis) => place.image[axis] = read_image(body, edit at)
         else fail @in_column(row, column, "isn't a whole number that fits in 32 bits")
-      :label => if decimal.read_word(body, edit at) != @roster.next_label(edit label_at) {
+      :label => if decimal.read_word(body, edit at) != next_label(labels, edit label_at) {
         fail @in_column(row, column, "has changed since the first frame (--drop leaves it out)")
       }
       :dropped => _ = decimal.read_word(body, edit at)
@@ -248,23 +261,42 @@ pub fn format(frame: Frame, atoms: [u32], roster: Roster, columns: Columns) -> L
     order.sort_by_int(i => frame.places[i].row)
   }
 
+  leading_label_count = columns.leading_label_count()
+  other_roles = columns.roles[(leading_label_count else 0)..]
+  var at: Size = text.size
   text.reserve(atoms.size * columns.roles.size * 8)
   for i in order {
-    place = frame.places[i]
-    var label_at: Size = roster.labels_start(atoms[i])
-    for role in columns.roles {
-      match role {
-        :position(axis) => decimal.write(place.position[axis], edit text)
-        :image(axis) => decimal.write_whole(place.image[axis], edit text)
-        :label => text.extend(roster.next_label(edit label_at))
-        :dropped => panic("only columns that were kept are written")
-      }
-
-      text.push(' ')
-    }
-
-    text[text.size - 1] = '\n'
+    labels = roster.labels_of(atoms[i])
+    room = labels.size + other_roles.size * decimal.write_room
+    if at + room > text.size { text.grow_by(room + 4096, 0) }
+    if leading_label_count is not none { at = put(labels, edit text, at) }
+    at = put_row(frame.places[i], labels, other_roles, edit text, at)
   }
 
+  text.truncate(at)
   text
+}
+
+// This and `put` write at `start`, and return where they ended.
+inline fn put_row(place: Place, labels: [u8], roles: [Role], edit text: [u8], start: Size) -> Size {
+  var at: Size = start, label_at: Size = 0
+  for role in roles {
+    at = match role {
+      :position(axis) => decimal.write(place.position[axis], edit text, at)
+      :image(axis) => decimal.write_whole(place.image[axis], edit text, at)
+      :label => put(next_label(labels, edit label_at), edit text, at)
+      :dropped => panic("only columns that were kept are written")
+    }
+
+    text[at] = ' '
+    at += 1
+  }
+
+  text[at - 1] = '\n'
+  at
+}
+
+inline fn put(bytes: [u8], edit text: [u8], start: Size) -> Size {
+  text[start..start + bytes.size].copy_from(bytes)
+  start + bytes.size
 }

@@ -79,6 +79,13 @@ pub fn Columns.without_dropped(self) -> Columns {
   Columns { names: kept.map(i => @names[i]), roles: kept.map(i => @roles[i]) }
 }
 
+// If the labels all come before the other columns, as they do in most dumps, returns how many there
+// are. A line then begins with its atom's labels, which can be compared or copied in one piece.
+pub fn Columns.leading_label_count(self) -> Size? {
+  count = @roles.count(role => role is :label)
+  if @roles[..count].all(role => role is :label) { count } else { none }
+}
+
 // Each atom's labels, with a space after each one. `starts` has where each atom's labels begin.
 pub type Roster {
   pub readonly columns: Columns,
@@ -117,11 +124,12 @@ pub fn Roster.add(edit self, words: [[u8]]) {
   }
 }
 
-// Returns where an atom's first label is, for `next_label`.
-pub inline fn Roster.labels_start(self, atom: Size) -> Size { @starts[atom] }
+pub inline fn Roster.labels_of(self, atom: Size) -> [u8] {
+  @labels[@starts[atom]..(@starts.get(atom + 1) else @labels.size)]
+}
 
-pub inline fn Roster.next_label(self, edit at: Size) -> [u8] {
-  label = decimal.read_word(@labels, edit at)
+pub inline fn next_label(labels: [u8], edit at: Size) -> [u8] {
+  label = decimal.read_word(labels, edit at)
   at += 1
   label
 }
