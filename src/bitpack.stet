@@ -21,23 +21,29 @@ pub data Malformed {}
 
 // Returns the number of bytes that `pack` would add.
 pub simd fn packed_size(codes: [u32]) -> Int {
-  var size = 0
-  for start in 0..codes.size by block_size {
-    invariant 0 <= size <= 5 * start
+  claim result == size_from(codes, 0)
 
-    block = codes[start..min(start + block_size, codes.size)]
+  var size = 0, start: Size = 0
+  while start < codes.size {
+    invariant 0 <= size <= 5 * start and start <= codes.size
+    invariant size + size_from(codes, start) == size_from(codes, 0)
+
+    block = block_at(codes, start)
     size += 1 + body_size(block.size, width_needed(block))
+    start += block.size
   }
 
   size
 }
 
 pub simd fn pack(codes: [u32], edit output: List<u8>) {
-  tested claim output.size == (old output).size + packed_size(codes)
+  claim output.size == (old output).size + packed_size(codes)
 
-  var body = [u8(0); padded_size]
-  for start in 0..codes.size by block_size {
-    block = codes[start..min(start + block_size, codes.size)]
+  var body = [u8(0); padded_size], start: Size = 0
+  while start < codes.size {
+    invariant output.size + size_from(codes, start) == (old output).size + size_from(codes, 0)
+
+    block = block_at(codes, start)
     width = width_needed(block)
 
     // Each code is stored along with the unfinished byte before it, so the loop has no branch.
@@ -51,7 +57,21 @@ pub simd fn pack(codes: [u32], edit output: List<u8>) {
 
     output.push(u8(width))
     output.extend(body[..body_size(block.size, width)])
+    start += block.size
   }
+}
+
+// How many bytes the blocks from `start` on take.
+spec fn size_from(codes: [u32], start: Int) -> Int {
+  if not (0 <= start < codes.size <= 1 << 48) { return 0 }
+  block = block_at(codes, start)
+  1 + body_size(block.size, width_needed(block)) + size_from(codes, start + block.size)
+}
+
+inline fn block_at(codes: [u32], start: Size) -> [u32] {
+  require start < codes.size
+
+  codes[start..min(start + block_size, codes.size)]
 }
 
 // Fills `codes` from the input.

@@ -40,6 +40,13 @@ pub fn Group.offers(self, predictor: Predictor) -> Bool {
 }
 
 pub fn write_group(tracks: Tracks, group: Group, edit output: List<u8>) {
+  // It writes as few bytes as any offered predictor would need.
+  claim every other: Predictor {
+    if group.offers(other) {
+      output.size <= (old output).size + 1 + bitpack.packed_size(codes_for(other, tracks, group))
+    }
+  }
+
   (predictor, codes) = cheapest(tracks, group)
   output.push(u8(Int(predictor)))
   bitpack.pack(codes, edit output)
@@ -75,7 +82,8 @@ pub fn read_group(edit input: Cursor, edit tracks: Tracks, group: Group) -> Pred
 
 // Tries every predictor that's offered, and returns the one that packs smallest, with its codes.
 fn cheapest(tracks: Tracks, group: Group) -> (Predictor, List<u32>) {
-  tested claim every other: Predictor {
+  claim group.offers(result.0) and result.1 == codes_for(result.0, tracks, group)
+  claim every other: Predictor {
     if group.offers(other) {
       bitpack.packed_size(result.1) <= bitpack.packed_size(codes_for(other, tracks, group))
     }
