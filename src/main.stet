@@ -67,8 +67,19 @@ fn check_apart(input: Path?, output: Path?) {
   }
 }
 
+// Standard input may be a file too, as in `< dump`, and then it mustn't be the output either.
+fn open_dump(dump: Path?, output: Path) -> io.Reader {
+  if dump is some(path) {
+    check_apart(path, output)
+    return io.reader(path)
+  }
+
+  file = io.open_stdin() else return io.stdin()
+  if io.stat(output) is some(stat) and stat.is_same_file(file.stat()) { fail OutputIsInput {} }
+  file.into_reader()
+}
+
 fn run_pack(dump: cli.FileOrDash, options: PackOptions) {
-  check_apart(dump.path(), options.out.path())
   check_apart(options.bonds?.path(), options.out.path())
   settings = pack.Settings {
     step: options.grid.step,
@@ -78,7 +89,7 @@ fn run_pack(dump: cli.FileOrDash, options: PackOptions) {
   }
 
   io.save_or_print(options.out.path(), add => {
-    pack.run(io.reader_or_stdin(dump.path()), settings, add)
+    pack.run(open_dump(dump.path(), options.out.path()), settings, add)
   })
 }
 

@@ -10,3 +10,9 @@ frame() {
 { frame 0 '1.234 9.999 0'; frame 5 '1.236 0.004 5'; } | "$PROGRAM" pack - -o run.ptq --grid 0.01
 { frame 0 '1.23 9.995 0'; frame 5 '1.24 0 5'; } > expected
 "$PROGRAM" unpack run.ptq | diff expected -
+
+# A dump that's redirected to standard input can be packed, but can't be replaced by its archive.
+"$PROGRAM" pack - -o again.ptq --grid 0.001 < expected
+if "$PROGRAM" pack - -o expected --grid 0.001 < expected 2> err; then exit 1; fi
+grep -q 'one of the inputs' err
+"$PROGRAM" unpack again.ptq | diff expected -
