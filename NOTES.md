@@ -17,3 +17,23 @@
 5. One frame or one molecule is exactly that part of the whole run, and comes without reading it all.
 6. A damaged archive, or a dump that can't be kept faithfully, is refused. It's never turned into
    wrong positions, and never costs me a file that I already had.
+
+## Other rules
+- The grid's points are the multiples of its step, and a tie goes up. A step is from 0.00000001 to
+  1000, with at most eight decimal places.
+- Coordinates and walls have to be between -1e9 and 1e9. A wall's place is taken to nine decimals.
+- The box has to be from one to about a billion grid steps wide. It may be flatter along an axis that
+  doesn't wrap. Tilted boxes and scaled coordinates (`xs ys zs`) are refused.
+- Every frame has to have the first frame's atoms and columns. A dump's last line has to end with a
+  newline, since otherwise its last number may have been cut short.
+- Coordinates are never rewrapped: one that was outside the box comes back outside it.
+- If a dump has neither image flags nor unwrapped coordinates, an atom is taken to have gone the
+  shortest way between frames. A jump of exactly half the box isn't a crossing.
+- Labels, time steps and the box's lines come back as they were written. Coordinates come back with no
+  exponent or trailing zeros, with one space between columns, and lines end with LF.
+- A molecule is a value of the `mol` column. Without that column, it's the atoms that bonds connect,
+  and molecules are numbered from 1 in the order of their first atoms.
+- Bonds to atoms that aren't in the dump are ignored, and bonds between molecules give no partner.
+- Frames and rows are counted from 1. A frame's number isn't its time step.
+- An output replaces a file of the same name, unless that's one of the inputs.
+- `unpack` to standard output stops at the first damaged part, after printing the stretches before it.
