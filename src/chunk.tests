@@ -1,4 +1,3 @@
-import arrays
 import ./grid { Axis }
 
 type Position = Int where -grid.input_limit <= it < grid.input_limit
@@ -12,7 +11,7 @@ const step = 100
 const water = Bundle { atoms: [2, 0, 1], partners: [0, 1] }
 
 fn frame_of(scene: Scene) -> Frame {
-  axes = arrays.map(scene.widths, width => {
+  axes = scene.widths.map(width => {
     Axis.of(scene.low, scene.low + width, step) else panic("the widths fit the grid")
   })
 
@@ -21,7 +20,10 @@ fn frame_of(scene: Scene) -> Frame {
     Place { position: [x, y, z], image: sample.image, row: sample.row }
   })
 
-  Frame { heading: Heading { preamble: [], box_text: [], axes }, places }
+  Frame {
+    heading: Heading { preamble: [], box_text: [], axes: [axes[0], axes[1], axes[2]] },
+    places,
+  }
 }
 
 fn decode_all(bytes: [u8], headings: [Heading]) -> Decoded {

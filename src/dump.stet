@@ -12,7 +12,6 @@
 //   1 1 0.5 2.25 9.9 0 0 -1
 //   2 1 1.5 2.25 0.1 0 0 0
 
-import arrays
 import ./decimal
 import ./frames { Frame, Heading, Place }
 import ./grid { Axis, Step }
@@ -211,7 +210,11 @@ fn split(text: [u8], step: Step) -> Parts {
   heading = Heading {
     preamble: join_lines(lines[..count_at]),
     box_text: join_lines(box_lines),
-    axes: arrays.map([0, 1, 2], axis => read_axis(box_lines[1 + axis], is_periodic[axis], step)),
+    axes: [
+      read_axis(box_lines[1], is_periodic[0], step),
+      read_axis(box_lines[2], is_periodic[1], step),
+      read_axis(box_lines[3], is_periodic[2], step),
+    ],
   }
 
   Parts {

@@ -1,7 +1,6 @@
 // The parts of an archive that describe its chunks. Numbers are LEB128 varints, in zigzag form if
 // they can be negative, and text has its size before it.
 
-import arrays
 import cursor { Cursor }
 import leb128
 import ./bitpack { Malformed }
@@ -105,17 +104,19 @@ pub fn Directory.decode(
     read_text(edit input, edit previous.preamble)
     read_text(edit input, edit previous.box_text)
     for edit length in previous.walls { read_length(edit input, edit length) }
-    axes = arrays.map([0, 2, 4], i => {
-      high = Length.of(previous.walls[i] + previous.walls[i + 1]) else fail Malformed {}
-      Axis.of(previous.walls[i], high, step) else fail Malformed {}
-    })
-
+    axes = [previous.axis(0, step), previous.axis(1, step), previous.axis(2, step)]
     headings.push(Heading { preamble: previous.preamble, box_text: previous.box_text, axes })
   }
 
   chunk_sizes = List<Size>.filled_by(bundle_count, _ => input.varint_size())
   if not input.is_at_end() { fail Malformed {} }
   Directory { headings, chunk_sizes }
+}
+
+fn Previous.axis(self, number: Size, step: Step) -> Axis {
+  low = @walls[2 * number]
+  high = Length.of(low + @walls[2 * number + 1]) else fail Malformed {}
+  Axis.of(low, high, step) else fail Malformed {}
 }
 
 pub fn put_size(size: Size, edit output: List<u8>) { leb128.put(edit output, u64(size)) }

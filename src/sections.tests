@@ -1,5 +1,3 @@
-import arrays
-
 fn sample_manifest() -> Manifest {
   var roster = Roster.new(Columns.of(["id", "element", "x", "y", "z"]) catch _ { panic("valid") })
   for line in ["7 H 0 0 0", "8 O 0 0 0", "10 Na 0 0 0"] { roster.add(line.bytes.words().list()) }
@@ -10,8 +8,8 @@ fn sample_manifest() -> Manifest {
 fn directory_of(texts: [(List<u8>, List<u8>)]) -> Directory {
   var headings = List<Heading>()
   for i, (preamble, box_text) in texts {
-    axes = arrays.map([1, -2, 3], n => Axis.of(n * i, 900 + n, 10) else panic("it's wide enough"))
-    headings.push(Heading { preamble, box_text, axes })
+    axes = [1, -2, 3].map(n => Axis.of(n * i, 900 + n, 10) else panic("it's wide enough"))
+    headings.push(Heading { preamble, box_text, axes: [axes[0], axes[1], axes[2]] })
   }
 
   Directory { headings, chunk_sizes: [300, 5] }
