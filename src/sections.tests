@@ -37,9 +37,11 @@ test "text that's much like the last frame's takes a few bytes" {
 }
 
 // Checksums keep accidents from getting this far, but someone could make a file on purpose.
-test "changed bytes never crash a decoder" {
+test "a section that's cut short is refused, and changed bytes never crash a decoder" {
   manifest = sample_manifest().encode()
   directory = directory_of([("step 1".bytes, "box".bytes), ("step 2".bytes, "box".bytes)]).encode()
+  for size in 0..manifest.size { expect Manifest.decode(manifest[..size]) fails _ }
+  for size in 0..directory.size { expect Directory.decode(directory[..size], 2, 2, 10) fails _ }
   for byte in [u8(0), 1, 2, 32, 127, 128, 255] {
     for at in 0..manifest.size {
       _ = Manifest.decode(concat([manifest[..at], [byte], manifest[at + 1..]])) catch _ {}
