@@ -27,7 +27,7 @@ come in a new order in each frame. Other columns are stored once, so they can't 
 `pack -` reads standard input. The exit code is 1 for a bad dump, bonds file or archive, 2 for a bad
 command line, and 3 if a file can't be read or written. src/archive.stet describes the format.
 
-On four cores, a 2.2 GB dump of 100,000 atoms and 500 frames packs in about 4 s and unpacks in 3 s.
+On four cores, a 2.2 GB dump of 100,000 atoms and 500 frames packs in 4 or 5 s and unpacks in 3 s.
 One frame takes 0.1 s, and one molecule 0.02 s. Memory doesn't depend on a run's length, apart from a
 small index: it's about 0.3 GB for those atoms, and 2.7 GB for a million.
 
