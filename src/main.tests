@@ -2,6 +2,7 @@
 import leb128
 import server/scenarios { CommandResult, check_all_or_nothing, read_file, read_file_bytes }
 import server/scenarios { run_command, write_file }
+import ./plain
 
 fn frame_text(timestep: Int, rows: [Str], columns: Str = "id type x y z ix iy iz") -> Text {
   """
@@ -260,4 +261,44 @@ test "frames may have no atoms" with scenarios {
     expect run_command("unpack a").stdout == input
     expect run_command("info a").stdout.contains("frames: 2\natoms: 0\nmolecules: 0\ngroups")
   })
+}
+
+fn expect_plain_answers(run: plain.Run, stretch_size: Int) {
+  scenarios.run(main, autostart: false, () => {
+    write_file("in", run.text())
+    write_file("bonds", run.bonds_text())
+    options = "--grid {decimal.text_of(run.step)} --bonds bonds --stretch {stretch_size}"
+    expect run_command("pack in -o a {options}") == CommandResult {}
+    expect bytes_of("a") == run.archive(stretch_size)
+
+    frames = List.filled_by(run.frames.size, time => run.restored(time))
+    expect run_command("unpack a") == CommandResult { stdout: frames.join("") }
+    expect run_command("unpack a -o out") == CommandResult {}
+      and read_file("out") == frames.join("")
+    for time, frame in frames {
+      expect run_command("unpack a --frame {time + 1}").stdout == frame
+    }
+
+    molecule = run.molecule_of(run.atom_count() / 2)
+    expect run_command("unpack a --molecule {molecule}").stdout
+      == List.filled_by(frames.size, time => run.restored(time, molecule)).join("")
+    expect run_command("info a").exit_code == 0
+  })
+}
+
+type FrameCount = Int where 1 <= it <= 7
+
+test "any run gives the plain version's archive and dumps" (
+  seed: u32,
+  atoms: u8,
+  frame_count: FrameCount,
+  stretch_size: FrameCount,
+) with scenarios {
+  set_time_limit(120s)
+  expect_plain_answers(plain.any_run(seed, Int(atoms) + 1, frame_count), stretch_size)
+}
+
+test "runs of several bundles give the plain version's archives and dumps" with scenarios {
+  set_time_limit(120s)
+  expect_plain_answers(plain.any_run(each(0..24), 300, 5), 4)
 }
