@@ -12,13 +12,16 @@
 // A section ends with a CRC-32C, which its size includes. The checksum starts from the section's
 // offset, so a section that's in the wrong place is noticed too.
 
+import cores
 import crc
 import cursor
 import io
 import parallel
 import ./bitpack { Malformed }
-import ./chunk { Span }
+import ./chunk { Band, Span }
 import ./frames { Frame, Heading }
+import ./grid { CellCount }
+import ./layout { Bundle }
 import ./sections { Directory, Manifest, put_size }
 
 const signature: [u8] = [u8('P'), 'T', 'Q', 1]
@@ -90,8 +93,11 @@ pub type Reader {
   pub readonly stretches: List<Stretch>,
 }
 
-// The decoded chunks of some bundles, for some frames of one stretch.
-pub data Contents { headings: List<Heading>, chunks: List<chunk.Decoded> }
+// The bundles start..end of the layout, whose chunks are read and decoded together as a Band.
+pub data Range { start: Size, end: Size }
+
+// A band for each range that was asked for, with some frames of one stretch.
+pub data Contents { headings: List<Heading>, bands: List<Band> }
 
 pub fn Reader.open(take file: io.File) -> Reader {
   if file.read_exact(0, signature.size) != signature { fail Unreadable.not_an_archive }
@@ -136,8 +142,8 @@ fn offset_after(start: Size, size: Size, limit: Size) -> Size {
   start + size
 }
 
-// Reads just the chunks of these bundles, which are given by their positions in the layout.
-pub fn Reader.read(self, stretch: Stretch, span: Span, bundle_numbers: [Size]) -> Contents {
+// Reads just the chunks in these ranges.
+pub fn Reader.read(self, stretch: Stretch, span: Span, ranges: [Range]) -> Contents {
   bundles = @manifest.layout.bundles
   bytes = read_section(@file, stretch.directory_start, stretch.end)
   directory = Directory.decode(bytes, stretch.frame_count, bundles.size, @manifest.step) catch _ {
@@ -153,22 +159,49 @@ pub fn Reader.read(self, stretch: Stretch, span: Span, bundle_numbers: [Size]) -
     bounds.push(end)
   }
 
-  sections = bundle_numbers.map(number => read_section(@file, bounds[number], bounds[number + 1]))
-  headings = directory.headings
-  chunks = parallel.filled_by(sections.size, i => {
-    chunk.decode(sections[i], bundles[bundle_numbers[i]], headings, span)
-  }) catch _ {
-    fail Unreadable.damaged
+  counts = chunk.cell_counts(directory.headings)
+  bands = cores.map(ranges, range => {
+    read_band(
+      @file,
+      bounds[range.start..range.end + 1],
+      bundles[range.start..range.end],
+      counts,
+      span,
+    )
+  })
+
+  Contents { headings: directory.headings[span.start..span.end], bands }
+}
+
+// `bounds` has where each bundle's chunk begins in the file, and where the last one ends.
+fn read_band(
+  file: io.File,
+  bounds: [Size],
+  bundles: [Bundle],
+  counts: [CellCount],
+  span: Span,
+) -> Band {
+  start = bounds[0]
+  bytes = file.read_exact(start, bounds[bundles.size] - start) else fail Unreadable.damaged
+  var band = Band.new(bundles.sum(bundle => bundle.atoms.size), span), first = 0
+  for i, bundle in bundles {
+    contents = checked(bytes[bounds[i] - start..bounds[i + 1] - start], bounds[i])
+    band.decode(contents, bundle, first, counts, span) catch _ { fail Unreadable.damaged }
+    first += bundle.atoms.size
   }
 
-  Contents { headings: headings[span.start..span.end], chunks }
+  band
 }
 
 fn read_section(file: io.File, start: Size, end: Size) -> List<u8> {
-  size = end - start - checksum_size
-  if size < 0 { fail Unreadable.damaged }
-  var contents = file.read_exact(start, end - start) else fail Unreadable.damaged
-  if contents.le32(size) != checksum(contents[..size], start) { fail Unreadable.damaged }
-  contents.truncate(size)
-  contents
+  var section = file.read_exact(start, end - start) else fail Unreadable.damaged
+  section.truncate(checked(section, start).size)
+  section
+}
+
+// Returns a section without its checksum.
+fn checked(section: [u8], offset: Size) -> [u8] {
+  size = section.size - checksum_size
+  if size < 0 or section.le32(size) != checksum(section[..size], offset) { fail Unreadable.damaged }
+  section[..size]
 }

@@ -7,23 +7,35 @@
 //
 // The first two tables have a row for each frame, which has every atom's x, then y, then z.
 
-import cursor
+import cursor { Cursor }
 import ./bitpack { Malformed }
 import ./changes
-import ./frames { Frame, Heading, Place }
-import ./grid { CellCount, Snapped }
-import ./layout { Bundle }
-import ./predict { Predictor, Tracks }
+import ./coordinates { Coordinate, Coordinates }
+import ./frames { Frame, Heading }
+import ./grid { CellCount }
+import ./layout { Bundle, max_bundle_size }
+import ./predict { Recent, Tracks }
 
-// `places` has the bundle's atoms for the first frame that was asked for, then the next, and so on.
-pub data Decoded { places: List<Place>, predictors: List<Predictor> }
+// Some bundles' atoms, one bundle after another, decoded for a span of frames.
+// - `coordinates`: has all of the first frame's, then all of the next one's, and so on.
+// - `moves`: for each frame, the atoms that aren't in the rows they had in the frame before. Before
+//   the span's first frame, an atom's row is its number.
+// - `group_counts`: how many groups use each predictor.
+pub data Band {
+  atom_count: Size,
+  coordinates: Coordinates,
+  moves: List<List<Move>>,
+  group_counts: [Int; 4] = [0; 4],
+}
+
+pub data Move { atom: u32, row: u32 }
 
 // The frames start..end of a stretch.
 pub data Span { start: Size, end: Size } where start <= end
 
 pub fn encode(bundle: Bundle, stretch: [Frame]) -> List<u8> {
   size = bundle.atoms.size
-  var tracks = Tracks.new(u8(size), stretch.flat_map(frame => cell_counts(frame.heading)))
+  var tracks = Tracks.new(u8(size), cell_counts(stretch.map(frame => frame.heading)))
   var boxes = List.filled(stretch.size * 3 * size, 0), images = List.filled(boxes.size, 0)
   var row_shifts = List.filled(stretch.size * size, 0)
   for time, frame in stretch {
@@ -48,36 +60,160 @@ pub fn encode(bundle: Bundle, stretch: [Frame]) -> List<u8> {
   output
 }
 
-pub fn decode(bytes: [u8], bundle: Bundle, headings: [Heading], span: Span) -> Decoded {
-  require span.end <= headings.size
-
-  size = bundle.atoms.size
-  var input = cursor.new(bytes)
-  var tracks = Tracks.new(u8(size), headings.flat_map(heading => cell_counts(heading)))
-  predictors = bundle.groups().map(group => predict.read_group(edit input, edit tracks, group))
-  boxes = changes.read(edit input, headings.size * 3 * size, 3 * size)
-  images = changes.read(edit input, headings.size * 3 * size, 3 * size)
-  row_shifts = changes.read(edit input, headings.size * size, size)
-  if not input.is_at_end() { fail Malformed {} }
-
-  var places = List.filled((span.end - span.start) * size, Place {})
-  for time in span.start..span.end {
-    heading = headings[time]
-    for i, atom in bundle.atoms {
-      edit place = places[(time - span.start) * size + i]
-      shifted = row_shifts[time * size + i].checked_add(atom) else fail Malformed {}
-      place.row = u32.of(shifted) else fail Malformed {}
-      for axis in 0..3 {
-        row = 3 * time + axis
-        cell = tracks.cells[tracks.row_start(row) + i]
-        snapped = Snapped { box: boxes[row * size + i], cell }
-        place.position[axis] = heading.axes[axis].restore(snapped) else fail Malformed {}
-        place.image[axis] = i32.of(images[row * size + i]) else fail Malformed {}
-      }
-    }
-  }
-
-  Decoded { places, predictors }
+// Returns how many cells go around the box, for each axis of each frame.
+pub fn cell_counts(headings: [Heading]) -> List<CellCount> {
+  List.filled_by(3 * headings.size, row => headings[row / 3].axes[row % 3].cell_count)
 }
 
-fn cell_counts(heading: Heading) -> List<CellCount> { heading.axes.map(axis => axis.cell_count) }
+pub fn Band.new(atom_count: Size, span: Span) -> Band {
+  frame_count = span.end - span.start
+  Band {
+    atom_count,
+    coordinates: Coordinates.new(3 * atom_count * frame_count),
+    moves: List.filled(frame_count, List<Move>()),
+  }
+}
+
+// Checks a whole chunk, and decodes the span's frames. `first` is where its atoms go in the band.
+pub simd fn Band.decode(
+  edit self,
+  bytes: [u8],
+  bundle: Bundle,
+  first: Size,
+  counts: [CellCount],
+  span: Span,
+) {
+  require 3 * span.end <= counts.size, first + bundle.atoms.size <= @atom_count
+
+  (size, groups) = (bundle.atoms.size, bundle.groups())
+  var input = cursor.new(bytes)
+  remainders = groups.map(group => predict.read_group(edit input, group, counts, span.end))
+  for used in remainders { @group_counts[Int(used.predictor)] += 1 }
+  var windings = Windings {
+    box_changes: read_changes(edit input, counts.size * size, 3 * span.end * size),
+    image_changes: read_changes(edit input, counts.size * size, 3 * span.end * size),
+  }
+
+  read_moves(edit input, bundle, counts.size / 3, span, edit @moves)
+  if not input.is_at_end() { fail Malformed {} }
+
+  var recent = Recent.new()
+  for time in 0..span.end {
+    own_counts = counts[3 * time..][..3]
+    for i, group in groups { recent.advance(time, group, remainders[i], own_counts) }
+    windings.advance(3 * time * size, 3 * size)
+    if time < span.start { continue }
+
+    start = 3 * ((time - span.start) * @atom_count + first)
+    if windings.has_spilled or own_counts.any(count => count > coordinates.cell_limit) {
+      for at in 0..3 * size {
+        cell = recent.row(time, at / size)[at % size]
+        @coordinates.set(start + 3 * (at % size) + at / size, Coordinate {
+          ..windings.whole[at],
+          cell,
+        })
+      }
+    } else {
+      join_words(
+        recent,
+        time,
+        windings.words[..3 * size],
+        edit @coordinates.words[start..][..3 * size],
+      )
+    }
+  }
+}
+
+// `winding_words` has all the atoms' x, then y, then z, whereas `words` has one atom at a time.
+inline fn join_words(recent: Recent, time: Size, winding_words: [u32], edit words: [u32]) {
+  size = words.size / 3
+  (x, y, z) =
+    (recent.row(time, 0)[..size], recent.row(time, 1)[..size], recent.row(time, 2)[..size])
+  (x_winding, y_winding, z_winding) =
+    (winding_words[..size], winding_words[size..][..size], winding_words[2 * size..][..size])
+  for i in 0..size {
+    words[3 * i] = u32(x[i]) | x_winding[i]
+    words[3 * i + 1] = u32(y[i]) | y_winding[i]
+    words[3 * i + 2] = u32(z[i]) | z_winding[i]
+  }
+}
+
+data Change { at: Size, difference: Int }
+
+// Returns the changes to a table's first entries, last first.
+inline fn read_changes(edit input: Cursor, size: Size, wanted: Size) -> List<Change> {
+  var found = List<Change>()
+  changes.visit_each(edit input, size, (at, difference) => {
+    if at < wanted { found.push(Change { at, difference }) }
+  })
+
+  found.reverse()
+  found
+}
+
+// The boxes and image flags of a bundle's coordinates in one frame, and the changes that are left.
+// `whole` has them with cells of 0, and `words` has those as words.
+type Windings {
+  box_changes: List<Change>,
+  image_changes: List<Change>,
+  whole: [Coordinate; 3 * max_bundle_size] = [Coordinate {}; 3 * max_bundle_size],
+  words: [u32; 3 * max_bundle_size] = [0; 3 * max_bundle_size],
+  has_spilled: Bool = false,
+}
+
+// Applies the changes in the tables' next row, which is start..start + size.
+inline fn Windings.advance(edit self, start: Size, size: Size) {
+  while @box_changes.last() is some(change) and change.at < start + size {
+    edit coordinate = @whole[change.at - start]
+    coordinate.box = coordinate.box +% change.difference
+    @refresh(change.at - start)
+    @box_changes.pop()
+  }
+
+  while @image_changes.last() is some(change) and change.at < start + size {
+    edit coordinate = @whole[change.at - start]
+    coordinate.image = i32.of(Int(coordinate.image) +% change.difference) else fail Malformed {}
+    @refresh(change.at - start)
+    @image_changes.pop()
+  }
+}
+
+inline fn Windings.refresh(edit self, at: Size) {
+  @words[at] = @whole[at].word()
+  if @words[at] == coordinates.spilled { @has_spilled = true }
+}
+
+inline fn read_moves(
+  edit input: Cursor,
+  bundle: Bundle,
+  frame_count: Size,
+  span: Span,
+  edit moves: [List<Move>],
+) {
+  size = bundle.atoms.size
+  var rows = bundle.atoms.map(atom => Int(atom)), time = 0, row_start = 0
+  var first_rows = List<Int>()
+  changes.visit_each(edit input, frame_count * size, (at, difference) => {
+    if at >= span.end * size { return }
+    while at >= row_start + size {
+      if time == span.start { first_rows = rows }
+      time += 1
+      row_start += size
+    }
+
+    i = at - row_start
+    rows[i] = rows[i] +% difference
+    if time > span.start {
+      moves[time - span.start].push(move_of(bundle.atoms[i], rows[i]))
+    }
+  })
+
+  if time <= span.start { first_rows = rows }
+  for i, atom in bundle.atoms {
+    if first_rows[i] != atom { moves[0].push(move_of(atom, first_rows[i])) }
+  }
+}
+
+inline fn move_of(atom: u32, row: Int) -> Move {
+  Move { atom, row: u32.of(row) else fail Malformed {} }
+}

@@ -1,4 +1,5 @@
-import ./grid { Axis }
+import ./frames { Place }
+import ./grid { Axis, Snapped }
 
 type Position = Int where -grid.input_limit <= it < grid.input_limit
 type Wall = Int where -1_000_000 <= it <= 1_000_000
@@ -26,23 +27,56 @@ fn frame_of(scene: Scene) -> Frame {
   }
 }
 
-fn decode_all(bytes: [u8], headings: [Heading]) -> Decoded {
-  decode(bytes, water, headings, Span { start: 0, end: headings.size })
+// Returns the bundle's atoms for the span's first frame, then the next, and so on.
+fn decode_span(bytes: [u8], headings: [Heading], span: Span) -> List<Place> {
+  var band = Band.new(3, span), places = List<Place>(), rows = [u32(0), 1, 2]
+  band.decode(bytes, water, 0, cell_counts(headings), span)
+  for time, heading in headings[span.start..span.end] {
+    for move in band.moves[time] { rows[move.atom] = move.row }
+    for i, atom in water.atoms {
+      var place = Place { row: rows[atom] }
+      for axis in 0..3 {
+        Coordinate { cell, image, box } = band.coordinates.get(9 * time + 3 * i + axis)
+        place.position[axis] = heading.axes[axis].restore(Snapped { box, cell })
+          else fail Malformed {}
+        place.image[axis] = image
+      }
+
+      places.push(place)
+    }
+  }
+
+  places
+}
+
+fn decode_all(bytes: [u8], headings: [Heading]) -> List<Place> {
+  decode_span(bytes, headings, Span { start: 0, end: headings.size })
 }
 
 test "coordinates come back within half a step, and all else exactly" (scenes: List<Scene>) {
   stretch = scenes.map(scene => frame_of(scene))
   decoded = decode_all(encode(water, stretch), stretch.map(frame => frame.heading))
-  expect decoded.places.size == 3 * scenes.size
+  expect decoded.size == 3 * scenes.size
   for time, scene in scenes {
     for i, atom in water.atoms {
-      (sample, place) = (scene.samples[atom], decoded.places[3 * time + i])
+      (sample, place) = (scene.samples[atom], decoded[3 * time + i])
       expect place.image == sample.image and place.row == sample.row
       for axis, width in scene.widths {
         expect (place.position[axis] - sample.position[axis]).abs() <= step / 2
         expect (place.position[axis] - scene.low).floor_div(width)
           == (sample.position[axis] - scene.low).floor_div(width)
       }
+    }
+  }
+}
+
+test "any span of frames is that part of the whole" (scenes: [Scene; 4]) {
+  stretch = scenes.map(scene => frame_of(scene))
+  (bytes, headings) = (encode(water, stretch), stretch.map(frame => frame.heading))
+  for end in 0..=4 {
+    for start in 0..end {
+      expect decode_span(bytes, headings, Span { start, end })
+        == decode_all(bytes, headings)[3 * start..3 * end]
     }
   }
 }

@@ -1,4 +1,4 @@
-// Reads and writes LAMMPS text dumps. A dump is a series of frames like this one:
+// Reads LAMMPS text dumps, and writes their headings. A dump is a series of frames like this one:
 //
 //   ITEM: TIMESTEP
 //   100
@@ -15,7 +15,7 @@
 import ./decimal
 import ./frames { Frame, Heading, Place }
 import ./grid { Axis, Step }
-import ./roster { Columns, Role, Roster, next_label }
+import ./roster { Columns, Roster, next_label }
 
 const count_title = "ITEM: NUMBER OF ATOMS"
 const box_title = "ITEM: BOX BOUNDS"
@@ -247,59 +247,16 @@ fn read_axis(line: [u8], is_periodic: Bool, step: Step) -> Axis {
     else fail Invalid { reason: "the box has to be from 1 to {grid.max_cells - 1} grid steps wide" }
 }
 
-// Returns the text of a frame whose places are those of `atoms`, in the order of their rows.
-// `columns` are the roster's own, or ones that were made from those.
-pub fn format(frame: Frame, atoms: [u32], roster: Roster, columns: Columns) -> List<u8> {
-  require atoms.size == frame.places.size
-
-  var text = concat([
-    frame.heading.preamble,
-    "{count_title}\n{atoms.size}\n",
-    frame.heading.box_text,
-    "{atoms_title} {columns.names.join(" ")}\n",
-  ])
-
-  var order = List.filled_by(atoms.size, i => u32(i))
-  if not (every i in 1..atoms.size { frame.places[i - 1].row < frame.places[i].row }) {
-    order.sort_by_int(i => frame.places[i].row)
+// Adds the lines that come before a frame's atoms.
+pub fn put_heading(heading: Heading, atom_count: Size, columns: Columns, edit text: List<u8>) {
+  text.extend(heading.preamble)
+  text.extend("{count_title}\n{atom_count}\n")
+  text.extend(heading.box_text)
+  text.extend(atoms_title)
+  for name in columns.names {
+    text.push(' ')
+    text.extend(name)
   }
 
-  leading_label_count = columns.leading_label_count()
-  other_roles = columns.roles[(leading_label_count else 0)..]
-  var at: Size = text.size
-  text.reserve(atoms.size * columns.roles.size * 8)
-  for i in order {
-    labels = roster.labels_of(atoms[i])
-    room = labels.size + other_roles.size * decimal.write_room
-    if at + room > text.size { text.grow_by(room + 4096, 0) }
-    if leading_label_count is not none { at = put(labels, edit text, at) }
-    at = put_row(frame.places[i], labels, other_roles, edit text, at)
-  }
-
-  text.truncate(at)
-  text
-}
-
-// This and `put` write at `start`, and return where they ended.
-inline fn put_row(place: Place, labels: [u8], roles: [Role], edit text: [u8], start: Size) -> Size {
-  var at: Size = start, label_at: Size = 0
-  for role in roles {
-    at = match role {
-      :position(axis) => decimal.write(place.position[axis], edit text, at)
-      :image(axis) => decimal.write_whole(place.image[axis], edit text, at)
-      :label => put(next_label(labels, edit label_at), edit text, at)
-      :dropped => panic("only columns that were kept are written")
-    }
-
-    text[at] = ' '
-    at += 1
-  }
-
-  text[at - 1] = '\n'
-  at
-}
-
-inline fn put(bytes: [u8], edit text: [u8], start: Size) -> Size {
-  text[start..start + bytes.size].copy_from(bytes)
-  start + bytes.size
+  text.push('\n')
 }

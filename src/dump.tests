@@ -108,18 +108,6 @@ test "a box may be flat along an axis that doesn't wrap" {
   expect problems(first.replace("pp pp pp", "pp ss pp").replace("-5.0e+00", "5")) == ("", "")
 }
 
-test "a frame is written in its own order, without the dropped columns" {
-  parser = Parser.new(first, step, ["type"])
-  frame = parser.parse(frame_text("3 H 1.50 -1e-1 1 0 12 0\n7 O 2 2 2 0 0 -3\n"))
-  columns = parser.roster.columns.without_dropped()
-  expect format(frame, [0, 1], parser.roster, columns)
-    == frame_text("3 1.5 -0.1 1 0 12 0\n7 2 2 2 0 0 -3\n", "id x y z ix iy iz").bytes
-
-  just_one = Frame { heading: frame.heading, places: [frame.places[1]] }
-  expect format(just_one, [1], parser.roster, columns)
-    == frame_text("3 1.5 -0.1 1 0 12 0\n", "id x y z ix iy iz").replace("\n2\n", "\n1\n").bytes
-}
-
 test "molecules come from the mol column" {
   expect Parser.new(first, step, []).molecules is none
   with_molecules = first.replace("type", "mol").replace(" O ", " 12 ")

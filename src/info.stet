@@ -4,14 +4,15 @@ import ./archive
 import ./chunk { Span }
 import ./decimal
 import ./predict { Predictor }
+import ./selection
 
 pub fn report(reader: archive.Reader) -> Text {
   manifest = reader.manifest
-  all_bundles = List<Size>.filled_by(manifest.layout.bundles.size, number => number)
+  ranges = selection.of(manifest, none).ranges
   var group_counts = List.filled(Predictor.all.size, 0)
   for stretch in reader.stretches {
-    for decoded in reader.read(stretch, Span { start: 0, end: 0 }, all_bundles).chunks {
-      for predictor in decoded.predictors { group_counts[Int(predictor)] += 1 }
+    for band in reader.read(stretch, Span { start: 0, end: 0 }, ranges).bands {
+      for predictor, count in band.group_counts { group_counts[predictor] += count }
     }
   }
 

@@ -66,6 +66,18 @@ test "a column that changes has to be dropped" with scenarios {
   })
 }
 
+test "a frame is written in its own order, without the dropped columns" with scenarios {
+  with_tool(() => {
+    input = frame_text(0, ["7 O 0.5 2.25 4.9 0 0 -1", "3 H 1.5e0 2 0.1 0 4 0"])
+      + frame_text(1, ["3 H 1.50 -1e-1 1 0 12 0", "7 O 2 2 2 0 0 -3"])
+    expect run_command("pack - -o b --grid 0.001 --drop type", input: input) == CommandResult {}
+    expect run_command("unpack b --frame 2").stdout
+      == frame_text(1, ["3 1.5 -0.1 1 0 12 0", "7 2 2 2 0 0 -3"], "id x y z ix iy iz")
+    expect run_command("unpack b --frame 2 --molecule 2").stdout
+      == frame_text(1, ["3 1.5 -0.1 1 0 12 0"], "id x y z ix iy iz")
+  })
+}
+
 test "a refused command leaves every file as it was" with scenarios {
   with_tool(() => {
     before = bytes_of("a")

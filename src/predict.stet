@@ -5,7 +5,8 @@
 // the prediction to the atom's cell.
 
 import cursor { Cursor }
-import ./bitpack { Malformed }
+import hint
+import ./bitpack { Malformed, block_size }
 import ./grid { Cell, CellCount }
 
 // The order is part of the format, and a tie goes to the earlier one.
@@ -52,32 +53,174 @@ pub fn write_group(tracks: Tracks, group: Group, edit output: List<u8>) {
   bitpack.pack(codes, edit output)
 }
 
-// Fills in the group's cells, and returns the predictor that it used. Its partners from other
-// groups have to be filled in already.
-pub fn read_group(edit input: Cursor, edit tracks: Tracks, group: Group) -> Predictor {
+// What was read for a group. `codes` has some frames' codes, and then padding for a vector to read.
+pub type Remainders { pub readonly predictor: Predictor, codes: List<u32> }
+
+// Checks the whole group, but only keeps the codes of its first frames. `cell_counts` has how many
+// cells go around the box, for each axis of each frame.
+pub simd fn read_group(
+  edit input: Cursor,
+  group: Group,
+  cell_counts: [CellCount],
+  frames_wanted: Size,
+) -> Remainders {
   predictor = Predictor.all.get(input.u8()) else fail Malformed {}
   if not group.offers(predictor) { fail Malformed {} }
-  codes = bitpack.unpack_list(edit input, tracks.cell_counts.size * group.size)
-  for row in 0..tracks.cell_counts.size {
-    cell_count = tracks.cell_counts[row]
-    starts = row_starts(tracks, row)
-    for i, code in codes[row * group.size..(row + 1) * group.size] {
-      if code >= cell_count { fail Malformed {} }
-      atom = group.start + i
-      partner = if predictor.needs_partner { Int(group.partners[i]) } else { atom }
-      clues = Clues {
-        last: tracks.cells[starts.last + atom],
-        second_last: tracks.cells[starts.second_last + atom],
-        partner_now: tracks.cells[starts.now + partner],
-        partner_last: tracks.cells[starts.last + partner],
-      }
+  (count, wanted) = (cell_counts.size * group.size, 3 * frames_wanted * group.size)
+  fewest_cells = cell_counts.min() else 1
+  var codes = List.filled(wanted + block_size, u32(0)), suspects = [u32(0); block_size]
+  for start in 0..count by block_size {
+    block = bitpack.next_block(edit input, count - start)
+    if start < wanted { block.unpack(edit codes[start..start + block_size]) }
 
-      predicted = prediction(predictor, clues, cell_count)
-      tracks.cells[starts.now + atom] = from_code(code, predicted, cell_count)
+    // Few blocks are wide enough to hold a code that's larger than the box.
+    if 1 << block.width <= fewest_cells { continue }
+    block.unpack(edit suspects)
+    var largest = u32(0)
+    for i in 0..block_size { largest = max(largest, suspects[i]) }
+    if largest < fewest_cells { continue }
+    for at in start..min(start + block_size, count) {
+      if suspects[at - start] >= cell_counts[at / group.size] { fail Malformed {} }
     }
   }
 
-  predictor
+  Remainders { predictor, codes }
+}
+
+// Rows are worked out this many cells at a time, so they have room for a last vector's spare lanes.
+const lanes = 16
+const row_room = 256 + lanes
+
+// The cells of some atoms in the latest three frames, with a row for each axis of each.
+pub type Recent { cells: [Cell; 9 * row_room] = [0; 9 * row_room] }
+
+pub fn Recent.new() -> Recent { Recent {} }
+
+pub inline fn Recent.row(self, time: Size, axis: Size) -> [Cell] {
+  require axis < 3
+
+  @cells[frame_start(time) + axis * row_room..][..row_room]
+}
+
+// The frame before the first is in the last place, which is still all zeros then.
+inline fn frame_start(time: Int) -> Size {
+  require -1 <= time <= 1 << 56
+  claim result <= 6 * row_room
+
+  (time + 3) % 3 * 3 * row_room
+}
+
+// Works out a group's cells in the next frame, which has to be done for earlier groups first.
+pub inline fn Recent.advance(
+  edit self,
+  time: Size,
+  group: Group,
+  remainders: Remainders,
+  cell_counts: [CellCount],
+) {
+  require cell_counts.size == 3
+
+  codes = remainders.codes[3 * time * group.size..]
+  is_chain = group.partners.any(partner => partner >= group.start)
+  match remainders.predictor {
+    :last_position => @advance_together(:last_position, time, group, codes, cell_counts)
+    :steady_motion => @advance_together(:steady_motion, time, group, codes, cell_counts)
+    :partner_motion if is_chain =>
+      @advance_in_turn(:partner_motion, time, group, codes, cell_counts)
+    :partner_motion => @advance_together(:partner_motion, time, group, codes, cell_counts)
+    :partner_position if is_chain =>
+      @advance_in_turn(:partner_position, time, group, codes, cell_counts)
+    :partner_position => @advance_together(:partner_position, time, group, codes, cell_counts)
+  }
+}
+
+// For atoms that don't depend on each other.
+inline fn Recent.advance_together(
+  edit self,
+  predictor: Predictor,
+  time: Size,
+  group: Group,
+  codes: [u32],
+  cell_counts: [CellCount],
+) {
+  // Until two frames have been seen there's no speed, so the last one stands for both.
+  second_time = if time < 2 { time - 1 } else { time - 2 }
+  for axis, cell_count in cell_counts {
+    now = frame_start(time) + axis * row_room
+    last = frame_start(time - 1) + axis * row_room
+    second_last = frame_start(second_time) + axis * row_room
+    var partners_now: [Cell; row_room] = [0; row_room]
+    var partners_last: [Cell; row_room] = [0; row_room]
+    if predictor.needs_partner {
+      for i, partner in group.partners {
+        partners_now[i] = @cells[now + partner]
+        if predictor is :partner_motion { partners_last[i] = @cells[last + partner] }
+      }
+    }
+
+    for first in 0..Int(group.size) by lanes {
+      atom = group.start + first
+      own_codes = codes[axis * group.size + first..][..lanes]
+      lasts = @cells[last + atom..][..lanes]
+      second_lasts = @cells[second_last + atom..][..lanes]
+      var cells: [Cell; lanes] = [0; lanes]
+      for k in 0..lanes {
+        clues = Clues {
+          last: lasts[k],
+          second_last: second_lasts[k],
+          partner_now: partners_now[first + k],
+          partner_last: partners_last[first + k],
+        }
+
+        // Only a spare lane, whose cell is never used, can have a code that's too large.
+        code = min(own_codes[k], u32(cell_count - 1))
+        cells[k] = from_code(code, prediction(predictor, clues, cell_count), cell_count)
+      }
+
+      edit found = @cells[now + atom..][..lanes]
+      for k in 0..lanes { found[k] = cells[k] }
+    }
+  }
+}
+
+// For atoms that wait for each other. The three axes' waits overlap.
+inline fn Recent.advance_in_turn(
+  edit self,
+  predictor: Predictor,
+  time: Size,
+  group: Group,
+  codes: [u32],
+  cell_counts: [CellCount],
+) {
+  require cell_counts.size == 3
+
+  (now, last) = (frame_start(time), frame_start(time - 1))
+  for i, partner in group.partners {
+    atom = group.start + u8(i)
+    for axis in 0..3 {
+      clues = Clues {
+        last: @cells[last + axis * row_room + atom],
+        second_last: 0,
+        partner_now: @cells[now + axis * row_room + partner],
+        partner_last: @cells[last + axis * row_room + partner],
+      }
+
+      code = codes[axis * group.size + i]
+      @cells[now + axis * row_room + atom] = follow(predictor, clues, code, cell_counts[axis])
+    }
+  }
+}
+
+// Takes a short cut unless a wall is near.
+inline fn follow(predictor: Predictor, clues: Clues, code: u32, cell_count: CellCount) -> Cell {
+  require code < cell_count
+  claim result == from_code(code, prediction(predictor, clues, cell_count), cell_count)
+
+  guessed = Int(guess(predictor, clues))
+  cell = guessed + remainder_of(code)
+  if 0 <= guessed < cell_count and 0 <= cell < cell_count { return i32(cell) }
+  hint.cold_path()
+  from_code(code, prediction(predictor, clues, cell_count), cell_count)
 }
 
 // Tries every predictor that's offered, and returns the one that packs smallest, with its codes.
@@ -157,15 +300,17 @@ data Clues { last: Cell, second_last: Cell, partner_now: Cell, partner_last: Cel
 inline fn prediction(predictor: Predictor, clues: Clues, cell_count: CellCount) -> Cell {
   claim result < cell_count
 
-  guess = match predictor {
+  // A guess that's still outside comes from a box that has shrunk a lot, and any cell will do.
+  wrap_once(guess(predictor, clues), cell_count).clamp(0, cell_count - 1)
+}
+
+inline fn guess(predictor: Predictor, clues: Clues) -> i32 {
+  match predictor {
     :last_position => clues.last
     :steady_motion => clues.last + clues.last - clues.second_last
     :partner_motion => clues.last + clues.partner_now - clues.partner_last
     :partner_position => clues.partner_now
   }
-
-  // A guess that's still outside comes from a box that has shrunk a lot, and any cell will do.
-  wrap_once(guess, cell_count).clamp(0, cell_count - 1)
 }
 
 // What leaves by one side of the box comes back in by the other.
@@ -192,6 +337,7 @@ inline fn from_code(code: u32, predicted: Cell, cell_count: CellCount) -> Cell {
   require code < cell_count, predicted < cell_count
   claim result < cell_count
 
-  half = i32(code / 2)
-  wrap_once(predicted + if code % 2 == 0 { half } else { -half - 1 }, cell_count)
+  wrap_once(predicted + remainder_of(code), cell_count)
 }
+
+inline fn remainder_of(code: u32) -> i32 { i32(code >> 1) ^ -i32(code & 1) }

@@ -14,17 +14,30 @@ fn tracks_of(atom_count: u8, frame_count: Size, cell: fn(Int, Int) -> Int) -> Tr
 
 // Writes the groups and reads them back. Returns the last one's predictor and size.
 fn round_trip(tracks: Tracks, groups: [Group]) -> (Predictor, Int) {
-  var copied = Tracks.new(tracks.atom_count, tracks.cell_counts)
-  var last = (Predictor.last_position, 0)
+  frame_count = tracks.cell_counts.size / 3
+  var last = (Predictor.last_position, 0), remainders = List<Remainders>()
   for group in groups {
     var output = List<u8>()
     write_group(tracks, group, edit output)
     var input = cursor.new(output)
-    last = (read_group(edit input, edit copied, group), output.size)
+    found = read_group(edit input, group, tracks.cell_counts, frame_count)
+    last = (found.predictor, output.size)
+    remainders.push(found)
     expect input.is_at_end()
   }
 
-  expect copied == tracks
+  var recent = Recent.new()
+  for time in 0..frame_count {
+    for i, group in groups {
+      recent.advance(time, group, remainders[i], tracks.cell_counts[3 * time..][..3])
+    }
+
+    for axis in 0..3 {
+      expect recent.row(time, axis)[..tracks.atom_count]
+        == tracks.cells[tracks.row_start(3 * time + axis)..][..tracks.atom_count]
+    }
+  }
+
   last
 }
 
@@ -129,6 +142,11 @@ test "a group takes as few bytes as the best offered predictor, and comes back e
 
 test "a predictor that isn't offered, or a code that's larger than the box, is refused" {
   bytes: List<u8> = each([2, 0], [4, 0], [0, 2, 3])
-  var input = cursor.new(bytes), tracks = Tracks.new(1, [3, 3, 3])
-  expect read_group(edit input, edit tracks, Group { start: 0, size: 1 }) fails Malformed {}
+  var input = cursor.new(bytes)
+  expect read_group(
+    edit input,
+    Group { start: 0, size: 1 },
+    [3, 3, 3],
+    each(0, 1),
+  ) fails Malformed {}
 }

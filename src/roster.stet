@@ -124,6 +124,17 @@ pub fn Roster.add(edit self, words: [[u8]]) {
   }
 }
 
+// Returns a roster of just these atoms.
+pub fn Roster.only(self, atoms: [u32]) -> Roster {
+  var roster = Roster.new(@columns)
+  for atom in atoms {
+    roster.starts.push(roster.labels.size)
+    roster.labels.extend(@labels_of(atom))
+  }
+
+  roster
+}
+
 pub inline fn Roster.labels_of(self, atom: Size) -> [u8] {
   @labels[@starts[atom]..(@starts.get(atom + 1) else @labels.size)]
 }

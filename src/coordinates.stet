@@ -1,0 +1,67 @@
+// Keeps many snapped coordinates in little memory. Nearly every one fits in a 32-bit word:
+//
+//   bits 0..22    its cell
+//   bits 22..25   the copy of the box that it's in, from -3 to 3
+//   bits 25..32   its image flag, from -64 to 63
+//
+// Any other has the word `spilled`, and is kept in a second list.
+
+import ./grid { Cell }
+
+pub const cell_limit = 1 << 22
+pub const cell_mask: u32 = cell_limit - 1
+pub const box_mask: u32 = 7 << 22
+pub const image_shift = 25
+
+// Its box would be -4.
+pub const spilled: u32 = 4 << 22
+
+// `image` counts the atom's crossings along this axis.
+pub data Coordinate { cell: Cell = 0, image: i32 = 0, box: Int = 0 }
+
+// Each atom has three in a row: x, y and z. `spills` is empty until it's needed.
+pub data Coordinates { words: List<u32>, spills: List<Coordinate> = [] }
+
+pub fn Coordinates.new(count: Size) -> Coordinates {
+  Coordinates { words: List.filled(count, u32(0)) }
+}
+
+pub inline fn Coordinates.get(self, at: Size) -> Coordinate {
+  word = @words[at]
+  if word == spilled { @spills[at] } else { from_word(word) }
+}
+
+pub inline fn Coordinates.set(edit self, at: Size, coordinate: Coordinate) {
+  word = coordinate.word()
+  @words[at] = word
+  if word == spilled {
+    if @spills.is_empty() { @spills = List.filled(@words.size, Coordinate {}) }
+    @spills[at] = coordinate
+  }
+}
+
+pub inline fn Coordinate.word(self) -> u32 {
+  if @cell >= cell_limit or not (-3 <= @box <= 3) or not (-64 <= @image <= 63) { return spilled }
+  u32(@cell) | (u32(@box & 7) << 22) | (u32.wrap(@image) <<% image_shift)
+}
+
+pub inline fn from_word(word: u32) -> Coordinate {
+  Coordinate {
+    cell: i32(word & cell_mask),
+    image: i32.wrap(word) >> image_shift,
+    box: i32.wrap(word <<% 7) >> 29,
+  }
+}
+
+test "a coordinate comes back exactly, whether or not it fits in a word" (any: Coordinate) {
+  var list = Coordinates.new(2)
+  for cell in [0, cell_limit - 1, cell_limit, Int(any.cell)] {
+    for box in [-4, -3, -1, 0, 3, 4, any.box] {
+      for image in [-65, -64, 0, 63, 64, Int(any.image)] {
+        coordinate = Coordinate { cell: i32(cell), image: i32(image), box }
+        list.set(1, coordinate)
+        expect list.get(1) == coordinate and list.get(0) == Coordinate {}
+      }
+    }
+  }
+}
