@@ -1,12 +1,15 @@
 // Turns decoded frames into dump text, a batch of pages at a time.
 
 import io
+import masks
+import parallel
 import ./archive { Contents, Unreadable }
 import ./decimal
 import ./dump
-import ./grid { Axis, Snapped }
+import ./grid { Snapped, Step }
 import ./roster { Columns, Role, next_label }
-import ./selection { Selection, band_room }
+import ./selection { Lines, Selection, band_room }
+import ./spelling { Speller }
 
 // One core writes a page, which has rows of just one frame.
 const page_rows = 1 << 13
@@ -14,17 +17,28 @@ const batch_rows = 6 * page_rows
 
 // How rows are written. `columns` are the roster's own, or ones that were made from those.
 // If the labels lead, they're copied in one piece, and `roles` has just the columns after them.
-pub type Style { columns: Columns, labels_lead: Bool, roles: List<Role> }
-
-pub fn Style.new(take columns: Columns) -> Style {
-  label_count = columns.leading_label_count()
-  roles = copy columns.roles[(label_count else 0)..]
-  Style { columns, labels_lead: label_count is not none, roles }
+// There's a `speller` if the columns are the usual ones, and the grid isn't too fine for it.
+pub type Style {
+  columns: Columns,
+  labels_lead: Bool,
+  roles: List<Role>,
+  speller: Speller?,
+  has_images: Bool,
 }
 
-// The rows start..end of a frame. `order` has the member in each row, or is empty if that's the
-// row's own number.
-type Page { time: Size, start: Size, end: Size, order: Frozen<List<u32>> }
+pub fn Style.new(take columns: Columns, step: Step) -> Style {
+  (label_count, usual) = (columns.leading_label_count(), columns.usual())
+  Style {
+    labels_lead: label_count is not none,
+    roles: copy columns.roles[(label_count else 0)..],
+    speller: if usual is none { none } else { Speller.of(step) },
+    has_images: usual?.has_images else false,
+    columns,
+  }
+}
+
+// The rows start..end of a frame. They're the selection's own lines, unless atoms have moved.
+type Page { time: Size, start: Size, end: Size, moved_lines: Frozen<Lines>? }
 
 // The text is `bytes[..size]`. The rest is room, which is kept from one page to the next.
 type Buffer { bytes: List<u8> = [], size: Size = 0 }
@@ -37,7 +51,8 @@ pub inline fn Batch.each_text(self, add: fn([u8]) fails io.Error) {
   for buffer in @buffers[..@count] { add(buffer.bytes[..buffer.size]) }
 }
 
-// `time` and `row` are the next to be printed. `rows` has each member's, once any has moved.
+// `time` and `row` are the next to be printed. Once any member has moved, `rows` has each one's
+// row, and `moved_lines` has each page's lines.
 pub type Printer {
   contents: read Contents,
   selection: read Selection,
@@ -45,11 +60,11 @@ pub type Printer {
   time: Size = 0,
   row: Size = 0,
   rows: List<u32> = [],
-  order: Frozen<List<u32>>,
+  moved_lines: List<Frozen<Lines>> = [],
 }
 
 pub fn Printer.new(contents: Contents, selection: Selection, style: Style) -> Printer {
-  Printer { contents, selection, style, order: Frozen.of(List<u32>()) }
+  Printer { contents, selection, style }
 }
 
 // Replaces the batch's text with the next pages. Returns false if there were none left.
@@ -78,9 +93,9 @@ pub fn Printer.fill(edit self, edit batch: Batch) -> Bool {
 
 fn Printer.next_page(edit self) -> Page {
   if @row == 0 { @apply_moves() }
-  end = min(@row + page_rows, @selection.slots.size)
-  page = Page { time: @time, start: @row, end, order: @order }
-  (@time, @row) = if end == @selection.slots.size { (@time + 1, 0) } else { (@time, end) }
+  end = min(@row + page_rows, @selection.size())
+  page = Page { time: @time, start: @row, end, moved_lines: @moved_lines.get(@row / page_rows) }
+  (@time, @row) = if end == @selection.size() { (@time + 1, 0) } else { (@time, end) }
   page
 }
 
@@ -93,7 +108,10 @@ fn Printer.apply_moves(edit self) {
     }
   }
 
-  @order = Frozen.of(order_of(@rows))
+  (selection, order) = (@selection, order_of(@rows))
+  @moved_lines.clear()
+  lines = parallel.map(order.chunks(page_rows).list(), members => selection.lines_of(members))
+  for page_lines in take lines { @moved_lines.push(Frozen.of(page_lines)) }
 }
 
 // Returns the members in the order of their rows. A whole frame has one in each, and needs no sort.
@@ -118,20 +136,143 @@ fn Page.write(self, contents: Contents, selection: Selection, style: Style, edit
   var buffer = Buffer { bytes: shared.bytes.take() }
   if @start == 0 {
     var text = List<u8>()
-    dump.put_heading(contents.headings[@time], selection.slots.size, style.columns, edit text)
+    dump.put_heading(contents.headings[@time], selection.size(), style.columns, edit text)
     buffer.make_room(text.size)
     buffer.size = put(text, edit buffer.bytes, 0)
   }
 
-  for row in @start..@end {
-    write_row(@member_in(row), @time, contents, selection, style, edit buffer)
+  if @moved_lines is some(lines) {
+    write_rows(lines, 0, lines.slots.size, @time, contents, style, edit buffer)
+  } else {
+    write_rows(selection.lines, @start, @end, @time, contents, style, edit buffer)
   }
 
   shared = buffer
 }
 
-inline fn Page.member_in(self, row: Size) -> Size {
-  if @order.is_empty() { row } else { Int(@order[row]) }
+// Rows are spelled in lots, each stage for all of them at once. The lookups, which may be all over
+// memory, then overlap, and the arithmetic is done in vectors.
+const lot_size = 64
+
+// Labels are copied as this many bytes, and a line may touch `line_room`.
+const label_room = 32
+const line_room = label_room + 9 * spelling.snippet_room + 1
+
+type LabelSize = Int where 0 <= it <= label_room
+
+type Lot {
+  label_starts: [Int; lot_size] = [0; lot_size],
+  label_sizes: [Int; lot_size] = [0; lot_size],
+  words: [[u32; lot_size]; 3] = [[0; lot_size]; 3],
+  wholes: [[u32; lot_size]; 3] = [[0; lot_size]; 3],
+  fractions: [[u32; lot_size]; 3] = [[0; lot_size]; 3],
+}
+
+// Writes the lines start..end for one frame.
+simd fn write_rows(
+  lines: Lines,
+  start: Size,
+  end: Size,
+  time: Size,
+  contents: Contents,
+  style: Style,
+  edit buffer: Buffer,
+) {
+  speller = style.speller else {
+    for line in start..end { write_row(lines, line, time, contents, style, edit buffer) }
+    return
+  }
+
+  axes = contents.headings[time].axes
+  reaches = [speller.reach(axes[0]), speller.reach(axes[1]), speller.reach(axes[2])]
+  labels = lines.roster.labels[..]
+  bands = contents.bands.map(band => band.coordinates.words.chunk(time, 3 * band.atom_count))
+  var lot = Lot {}
+  for first in start..end by lot_size {
+    count = min(end - first, lot_size)
+    lot.look_up(lines, first, count, bands)
+    var usual = masks.bitmask_x64(i => {
+      (lot.label_sizes[i] <= label_room) & (lot.label_starts[i] <= labels.size - label_room)
+    })
+
+    for axis, reach in reaches {
+      usual &= masks.bitmask_x64(i => reach.has(lot.words[axis][i]))
+      for i in 0..lot_size {
+        (whole, fraction) = speller.split(reach, lot.words[axis][i])
+        lot.wholes[axis][i] = whole
+        lot.fractions[axis][i] = fraction
+      }
+    }
+
+    var others = ~usual, done = 0
+    while done < count {
+      other = min(masks.first_set_bit(others), count)
+      buffer.make_room((other - done) * line_room)
+      buffer.size =
+        lot.spell(done, other, speller, labels, style.has_images, edit buffer.bytes, buffer.size)
+      if other < count {
+        write_row(lines, first + other, time, contents, style, edit buffer)
+      }
+
+      (others, done) = (masks.clear_first_set_bit(others), other + 1)
+    }
+  }
+}
+
+// `bands` has each one's words for this frame.
+inline fn Lot.look_up(edit self, lines: Lines, first: Size, count: Size, bands: [[u32]]) {
+  require count <= lot_size
+
+  bounds = lines.roster.bounds[first..][..count + 1]
+  for i in 0..count {
+    @label_starts[i] = bounds[i]
+    @label_sizes[i] = bounds[i + 1] - bounds[i]
+  }
+
+  for i, slot in lines.slots[first..][..count] {
+    words = bands[slot / band_room].chunk(slot % band_room, 3)
+    for axis in 0..3 { @words[axis][i] = words[axis] }
+  }
+
+  for slot in lines.slots[first + count..].first_items(lot_size) {
+    bands[slot / band_room].prefetch(3 * (slot % band_room))
+  }
+}
+
+// Writes the rows first..end at `start`, and returns where they ended.
+simd fn Lot.spell(
+  self,
+  first: Size,
+  end: Size,
+  speller: Speller,
+  labels: [u8],
+  has_images: Bool,
+  edit text: [u8],
+  start: Size,
+) -> Size {
+  require end <= lot_size
+
+  var line_start: Size = start
+  for i in first..end {
+    edit line = text[line_start..][..line_room]
+    line[..label_room].copy_from(labels[@label_starts[i]..][..label_room])
+    var at: Size = LabelSize(@label_sizes[i])
+    for axis in 0..3 {
+      spelling.put(spelling.whole_text(@wholes[axis][i]), edit line, edit at)
+      spelling.put(speller.fraction_text(@fractions[axis][i]), edit line, edit at)
+    }
+
+    if has_images {
+      for axis in 0..3 {
+        spelling.put(spelling.image_text(@words[axis][i]), edit line, edit at)
+      }
+    }
+
+    line_start += at
+    text[line_start - 1] = '\n'
+  }
+
+  line_start
 }
 
 inline fn Buffer.make_room(edit self, room: Size) {
@@ -139,14 +280,14 @@ inline fn Buffer.make_room(edit self, room: Size) {
 }
 
 fn write_row(
-  member: Size,
+  lines: Lines,
+  line: Size,
   time: Size,
   contents: Contents,
-  selection: Selection,
   style: Style,
   edit buffer: Buffer,
 ) {
-  (labels, slot) = (selection.roster.labels_of(member), selection.slots[member])
+  (labels, slot) = (lines.roster.labels_of(line), lines.slots[line])
   band = contents.bands[slot / band_room]
   first = 3 * (time * band.atom_count + slot % band_room)
   axes = contents.headings[time].axes

@@ -68,10 +68,7 @@ pub fn Columns.lacks_crossings(self) -> Bool {
 
 pub fn Columns.with_crossings(self) -> Columns {
   if not @lacks_crossings() { return self }
-  Columns {
-    names: @names + image_names.map(name => "{name}"),
-    roles: @roles + List<Role>.filled_by(3, axis => :image(u8(axis))),
-  }
+  Columns { names: @names + image_names.map(name => "{name}"), roles: @roles + image_roles() }
 }
 
 pub fn Columns.without_dropped(self) -> Columns {
@@ -86,11 +83,28 @@ pub fn Columns.leading_label_count(self) -> Size? {
   if @roles[..count].all(role => role is :label) { count } else { none }
 }
 
-// Each atom's labels, with a space after each one. `starts` has where each atom's labels begin.
+// Most dumps have their labels, then x, y and z, and then perhaps ix, iy and iz.
+pub data UsualColumns { label_count: Size, has_images: Bool }
+
+pub fn Columns.usual(self) -> UsualColumns? {
+  label_count = try @leading_label_count()
+  positions = List<Role>.filled_by(3, axis => :position(u8(axis)))
+  has_images = @roles[label_count..] == positions + image_roles()
+  if has_images or @roles[label_count..] == positions {
+    UsualColumns { label_count, has_images }
+  } else {
+    none
+  }
+}
+
+fn image_roles() -> List<Role> { List<Role>.filled_by(3, axis => :image(u8(axis))) }
+
+// Each atom's labels, with a space after each one. `bounds` has where each atom's labels begin, and
+// where the last one's end.
 pub type Roster {
   pub readonly columns: Columns,
   pub readonly labels: List<u8> = [],
-  starts: List<Size> = [],
+  pub readonly bounds: List<Size> = [0],
 }
 
 pub fn Roster.new(take columns: Columns) -> Roster { Roster { columns } }
@@ -98,45 +112,61 @@ pub fn Roster.new(take columns: Columns) -> Roster { Roster { columns } }
 // Returns none unless `labels` is a whole number of atoms' labels.
 pub fn Roster.of(take columns: Columns, take labels: List<u8>) -> Roster? {
   label_count = columns.roles.count(role => role is :label)
-  var starts = List<Size>(), at: Size = 0
+  var bounds: List<Size> = [0], at: Size = 0
   while at < labels.size {
-    starts.push(at)
     for _ in 0..label_count {
       if decimal.read_word(labels, edit at).is_empty() or labels.get(at) != ' ' { return none }
       at += 1
     }
+
+    bounds.push(at)
   }
 
-  Roster { columns, labels, starts }
+  Roster { columns, labels, bounds }
 }
 
-pub fn Roster.atom_count(self) -> Size { @starts.size }
+pub fn Roster.atom_count(self) -> Size { @bounds.size - 1 }
 
 // Adds an atom, given a word for each column.
 pub fn Roster.add(edit self, words: [[u8]]) {
   require words.size == @columns.roles.size
 
-  @starts.push(@labels.size)
   for column, word in words {
     if @columns.roles[column] is not :label { continue }
     @labels.extend(word)
     @labels.push(' ')
   }
+
+  @bounds.push(@labels.size)
 }
 
-// Returns a roster of just these atoms.
-pub fn Roster.only(self, atoms: [u32]) -> Roster {
-  var roster = Roster.new(@columns)
-  for atom in atoms {
-    roster.starts.push(roster.labels.size)
-    roster.labels.extend(@labels_of(atom))
+// Returns a roster of just these atoms. They may be anywhere, so they're all found before any is
+// copied, which lets the waits for memory overlap.
+pub simd fn Roster.only(self, atoms: [u32]) -> Roster {
+  var starts = List<Size>.filled(atoms.size, 0), bounds = List<Size>.filled(atoms.size + 1, 0)
+  var size: Size = 0
+  for i, atom in atoms {
+    starts[i] = @bounds[atom]
+    size += @bounds[atom + 1] - @bounds[atom]
+    bounds[i + 1] = size
   }
 
-  roster
+  var labels = List.filled(size + 16, u8(0))
+  for i, start in starts {
+    (at, end) = (bounds[i], bounds[i + 1])
+    if end - at <= 16 and start + 16 <= @labels.size {
+      labels[at..at + 16].copy_from(@labels[start..start + 16])
+    } else {
+      labels[at..end].copy_from(@labels[start..start + end - at])
+    }
+  }
+
+  labels.truncate(size)
+  Roster { columns: @columns, labels, bounds }
 }
 
 pub inline fn Roster.labels_of(self, atom: Size) -> [u8] {
-  @labels[@starts[atom]..(@starts.get(atom + 1) else @labels.size)]
+  @labels[@bounds[atom]..@bounds[atom + 1]]
 }
 
 pub inline fn next_label(labels: [u8], edit at: Size) -> [u8] {

@@ -32,7 +32,7 @@ pub fn run(reader: archive.Reader, request: Request, add: fn([u8]) fails io.Erro
   roster = reader.manifest.roster
   columns = if request.adds_images { roster.columns.with_crossings() } else { roster.columns }
   chosen = selection.of(reader.manifest, request.molecule)
-  style = Style.new(columns)
+  style = Style.new(columns, reader.manifest.step)
   var batch = Batch.new()
   for stretch in reader.stretches {
     span = wanted_span(stretch, request.frame) else continue
