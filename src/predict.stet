@@ -5,7 +5,6 @@
 // the prediction to the atom's cell.
 
 import cursor { Cursor }
-import hint
 import ./bitpack { Malformed, block_size }
 import ./grid { Cell, CellCount }
 
@@ -92,7 +91,11 @@ const lanes = 16
 const row_room = 256 + lanes
 
 // The cells of some atoms in the latest three frames, with a row for each axis of each.
-pub type Recent { cells: [Cell; 9 * row_room] = [0; 9 * row_room] }
+// `sums` is scratch space.
+pub type Recent {
+  cells: [Cell; 9 * row_room] = [0; 9 * row_room],
+  sums: [i32; 3 * row_room] = [0; 3 * row_room],
+}
 
 pub fn Recent.new() -> Recent { Recent {} }
 
@@ -111,7 +114,7 @@ inline fn frame_start(time: Int) -> Size {
 }
 
 // Works out a group's cells in the next frame, which has to be done for earlier groups first.
-pub inline fn Recent.advance(
+pub simd fn Recent.advance(
   edit self,
   time: Size,
   group: Group,
@@ -120,22 +123,20 @@ pub inline fn Recent.advance(
 ) {
   require cell_counts.size == 3
 
-  codes = remainders.codes[3 * time * group.size..]
-  is_chain = group.partners.any(partner => partner >= group.start)
-  match remainders.predictor {
-    :last_position => @advance_together(:last_position, time, group, codes, cell_counts)
-    :steady_motion => @advance_together(:steady_motion, time, group, codes, cell_counts)
-    :partner_motion if is_chain =>
-      @advance_in_turn(:partner_motion, time, group, codes, cell_counts)
-    :partner_motion => @advance_together(:partner_motion, time, group, codes, cell_counts)
-    :partner_position if is_chain =>
-      @advance_in_turn(:partner_position, time, group, codes, cell_counts)
-    :partner_position => @advance_together(:partner_position, time, group, codes, cell_counts)
+  (predictor, codes) = (remainders.predictor, remainders.codes[3 * time * group.size..])
+  match predictor {
+    :last_position => @advance_alone(:last_position, time, group, codes, cell_counts)
+    :steady_motion => @advance_alone(:steady_motion, time, group, codes, cell_counts)
+    :partner_motion | :partner_position => {
+      if not @advance_by_sums(predictor is :partner_motion, time, group, codes, cell_counts) {
+        @advance_in_turn(predictor, time, group, codes, cell_counts)
+      }
+    }
   }
 }
 
 // For atoms that don't depend on each other.
-inline fn Recent.advance_together(
+inline fn Recent.advance_alone(
   edit self,
   predictor: Predictor,
   time: Size,
@@ -145,31 +146,19 @@ inline fn Recent.advance_together(
 ) {
   // Until two frames have been seen there's no speed, so the last one stands for both.
   second_time = if time < 2 { time - 1 } else { time - 2 }
+  (now, last, second_last) = (frame_start(time), frame_start(time - 1), frame_start(second_time))
   for axis, cell_count in cell_counts {
-    now = frame_start(time) + axis * row_room
-    last = frame_start(time - 1) + axis * row_room
-    second_last = frame_start(second_time) + axis * row_room
-    var partners_now: [Cell; row_room] = [0; row_room]
-    var partners_last: [Cell; row_room] = [0; row_room]
-    if predictor.needs_partner {
-      for i, partner in group.partners {
-        partners_now[i] = @cells[now + partner]
-        if predictor is :partner_motion { partners_last[i] = @cells[last + partner] }
-      }
-    }
-
     for first in 0..Int(group.size) by lanes {
-      atom = group.start + first
+      at = axis * row_room + group.start + first
       own_codes = codes[axis * group.size + first..][..lanes]
-      lasts = @cells[last + atom..][..lanes]
-      second_lasts = @cells[second_last + atom..][..lanes]
+      (lasts, second_lasts) = (@cells[last + at..][..lanes], @cells[second_last + at..][..lanes])
       var cells: [Cell; lanes] = [0; lanes]
       for k in 0..lanes {
         clues = Clues {
           last: lasts[k],
           second_last: second_lasts[k],
-          partner_now: partners_now[first + k],
-          partner_last: partners_last[first + k],
+          partner_now: 0,
+          partner_last: 0,
         }
 
         // Only a spare lane, whose cell is never used, can have a code that's too large.
@@ -177,14 +166,80 @@ inline fn Recent.advance_together(
         cells[k] = from_code(code, prediction(predictor, clues, cell_count), cell_count)
       }
 
-      edit found = @cells[now + atom..][..lanes]
-      for k in 0..lanes { found[k] = cells[k] }
+      @cells[now + at..][..lanes].copy_from(cells)
     }
   }
 }
 
-// For atoms that wait for each other. The three axes' waits overlap.
-inline fn Recent.advance_in_turn(
+// With fewer cells than this around the box, a sum of 256 remainders and two cells fits in 32 bits.
+const summable_cells = 1 << 23
+
+// For atoms that wait for their partners. Around the box, an atom's motion (or its position) is its
+// partner's plus its remainder. So only that sum is done in turn, and the wrapping is done
+// afterward in vectors. Returns false if that may differ from `advance_in_turn`, which is when the
+// box has shrunk past an atom's last cell, or a sum is more than one box away.
+inline fn Recent.advance_by_sums(
+  edit self,
+  is_motion: Bool,
+  time: Size,
+  group: Group,
+  codes: [u32],
+  cell_counts: [CellCount],
+) -> Bool {
+  if cell_counts.any(count => count >= summable_cells) { return false }
+  (now, last) = (frame_start(time), frame_start(time - 1))
+  (start, end) = (Int(group.start), Int(group.start) + group.size)
+  last_mask: i32 = if is_motion { -1 } else { 0 }
+  for axis in 0..3 {
+    for first in 0..start by lanes {
+      at = axis * row_room + first
+      (nows, lasts) = (@cells[now + at..][..lanes], @cells[last + at..][..lanes])
+      var sums = [i32(0); lanes]
+      for k in 0..lanes { sums[k] = nows[k] - (lasts[k] & last_mask) }
+      @sums[at..][..lanes].copy_from(sums)
+    }
+
+    for first in 0..Int(group.size) by lanes {
+      own_codes = codes[axis * group.size + first..][..lanes]
+      var sums = [i32(0); lanes]
+      for k in 0..lanes { sums[k] = remainder_of(own_codes[k]) }
+      @sums[axis * row_room + start + first..][..lanes].copy_from(sums)
+    }
+  }
+
+  edit own_sums = @sums[..]
+  for i, partner in group.partners {
+    (atom, from) = (Int(group.start + u8(i)), Int(partner))
+    own_sums[atom] = own_sums[atom] +% own_sums[from]
+    own_sums[row_room + atom] = own_sums[row_room + atom] +% own_sums[row_room + from]
+    own_sums[2 * row_room + atom] = own_sums[2 * row_room + atom] +% own_sums[2 * row_room + from]
+  }
+
+  var doubts = [i32(0); lanes]
+  for axis, cell_count in cell_counts {
+    for first in 0..end by lanes {
+      at = axis * row_room + first
+      (sums, lasts) = (@sums[at..][..lanes], @cells[last + at..][..lanes])
+      spare_from = i32(end - first)
+      var cells: [Cell; lanes] = [0; lanes]
+      for k in 0..lanes {
+        before = lasts[k] & last_mask
+        wrapped = wrap_once(before +% sums[k], cell_count)
+        cells[k] = wrapped.clamp(0, cell_count - 1)
+        is_doubtful = (cells[k] != wrapped) | (before >= cell_count)
+        doubts[k] |= if is_doubtful & (i32(k) < spare_from) { 1 } else { 0 }
+      }
+
+      @cells[now + at..][..lanes].copy_from(cells)
+    }
+  }
+
+  var any_doubt = i32(0)
+  for k in 0..lanes { any_doubt |= doubts[k] }
+  any_doubt == 0
+}
+
+fn Recent.advance_in_turn(
   edit self,
   predictor: Predictor,
   time: Size,
@@ -192,35 +247,21 @@ inline fn Recent.advance_in_turn(
   codes: [u32],
   cell_counts: [CellCount],
 ) {
-  require cell_counts.size == 3
-
-  (now, last) = (frame_start(time), frame_start(time - 1))
-  for i, partner in group.partners {
-    atom = group.start + u8(i)
-    for axis in 0..3 {
+  for axis, cell_count in cell_counts {
+    (now, last) = (frame_start(time) + axis * row_room, frame_start(time - 1) + axis * row_room)
+    for i, partner in group.partners {
+      atom = group.start + i
       clues = Clues {
-        last: @cells[last + axis * row_room + atom],
+        last: @cells[last + atom],
         second_last: 0,
-        partner_now: @cells[now + axis * row_room + partner],
-        partner_last: @cells[last + axis * row_room + partner],
+        partner_now: @cells[now + partner],
+        partner_last: @cells[last + partner],
       }
 
-      code = codes[axis * group.size + i]
-      @cells[now + axis * row_room + atom] = follow(predictor, clues, code, cell_counts[axis])
+      predicted = prediction(predictor, clues, cell_count)
+      @cells[now + atom] = from_code(codes[axis * group.size + i], predicted, cell_count)
     }
   }
-}
-
-// Takes a short cut unless a wall is near.
-inline fn follow(predictor: Predictor, clues: Clues, code: u32, cell_count: CellCount) -> Cell {
-  require code < cell_count
-  claim result == from_code(code, prediction(predictor, clues, cell_count), cell_count)
-
-  guessed = Int(guess(predictor, clues))
-  cell = guessed + remainder_of(code)
-  if 0 <= guessed < cell_count and 0 <= cell < cell_count { return i32(cell) }
-  hint.cold_path()
-  from_code(code, prediction(predictor, clues, cell_count), cell_count)
 }
 
 // Tries every predictor that's offered, and returns the one that packs smallest, with its codes.
@@ -300,17 +341,15 @@ data Clues { last: Cell, second_last: Cell, partner_now: Cell, partner_last: Cel
 inline fn prediction(predictor: Predictor, clues: Clues, cell_count: CellCount) -> Cell {
   claim result < cell_count
 
-  // A guess that's still outside comes from a box that has shrunk a lot, and any cell will do.
-  wrap_once(guess(predictor, clues), cell_count).clamp(0, cell_count - 1)
-}
-
-inline fn guess(predictor: Predictor, clues: Clues) -> i32 {
-  match predictor {
+  guess = match predictor {
     :last_position => clues.last
     :steady_motion => clues.last + clues.last - clues.second_last
     :partner_motion => clues.last + clues.partner_now - clues.partner_last
     :partner_position => clues.partner_now
   }
+
+  // A guess that's still outside comes from a box that has shrunk a lot, and any cell will do.
+  wrap_once(guess, cell_count).clamp(0, cell_count - 1)
 }
 
 // What leaves by one side of the box comes back in by the other.

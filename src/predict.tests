@@ -140,6 +140,37 @@ test "a group takes as few bytes as the best offered predictor, and comes back e
     == min(plain_size(:last_position, tracks, free), plain_size(:steady_motion, tracks, free))
 }
 
+// Small boxes that change size make sums that go round more than once, and last cells that are
+// gone.
+test "adding up remainders gives the cells that following each partner in turn does" (seed: u64) {
+  var generator = random.new(seed), summed = Recent.new(), in_turn = Recent.new()
+  (free, size) = (Group { start: 0, size: 2 }, 1 + generator.below(40))
+  partners = List.filled_by(size, i => u8(max(i + 1 - generator.below(3), 0)))
+  bonded = Group { start: 2, size: u8(size), partners }
+  predictor: Predictor = if seed % 2 == 0 { :partner_motion } else { :partner_position }
+  for time in 0..8 {
+    counts = List<CellCount>.filled_by(3, _ => i32(60 - generator.below(1 + Int(seed % 50))))
+    codes = List.filled_by(3 * 8 * size + lanes, _ => u32(generator.below(10)))
+    summed.advance(
+      time,
+      free,
+      Remainders { predictor: :last_position, codes: codes.repeat(2) },
+      counts,
+    )
+    in_turn.advance(
+      time,
+      free,
+      Remainders { predictor: :last_position, codes: codes.repeat(2) },
+      counts,
+    )
+    summed.advance(time, bonded, Remainders { predictor, codes }, counts)
+    in_turn.advance_in_turn(predictor, time, bonded, codes[3 * time * size..], counts)
+    for axis in 0..3 {
+      expect summed.row(time, axis)[..size + 2] == in_turn.row(time, axis)[..size + 2]
+    }
+  }
+}
+
 test "a predictor that isn't offered, or a code that's larger than the box, is refused" {
   bytes: List<u8> = each([2, 0], [4, 0], [0, 2, 3])
   var input = cursor.new(bytes)
