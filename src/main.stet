@@ -8,6 +8,7 @@ import ./bonds
 import ./decimal
 import ./grid { Step }
 import ./info
+import ./output
 import ./pack
 import ./unpack
 
@@ -102,7 +103,10 @@ fn run_unpack(file: cli.File, options: UnpackOptions) {
     adds_images: options.images,
   }
 
-  io.save_or_print(options.out?.path(), add => unpack.run(reader, request, add))
+  output.save_or_print(
+    options.out?.path(),
+    (edit out, add) => unpack.run(reader, request, edit out, add),
+  )
 }
 
 fn run(command: Command) {

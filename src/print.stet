@@ -67,6 +67,10 @@ pub fn Printer.new(contents: Contents, selection: Selection, style: Style) -> Pr
   Printer { contents, selection, style }
 }
 
+pub fn Printer.has_one_batch(self) -> Bool {
+  @contents.headings.size * @selection.size() <= batch_rows
+}
+
 // Replaces the batch's text with the next pages. Returns false if there were none left.
 pub fn Printer.fill(edit self, edit batch: Batch) -> Bool {
   var pages = List<Page>(), row_count = 0

@@ -3,6 +3,7 @@
 import io
 import ./archive
 import ./chunk { Span }
+import ./output { Output }
 import ./print { Batch, Printer, Style }
 import ./selection
 
@@ -20,7 +21,12 @@ Absent is Shown {
   }
 }
 
-pub fn run(reader: archive.Reader, request: Request, add: fn([u8]) fails io.Error) {
+pub fn run(
+  reader: archive.Reader,
+  request: Request,
+  edit output: Output,
+  add: fn([u8]) fails io.Error,
+) {
   if request.frame is some(number) and not (1 <= number <= reader.frame_count()) {
     fail Absent.frame(number, reader.frame_count())
   }
@@ -33,12 +39,25 @@ pub fn run(reader: archive.Reader, request: Request, add: fn([u8]) fails io.Erro
   columns = if request.adds_images { roster.columns.with_crossings() } else { roster.columns }
   chosen = selection.of(reader.manifest, request.molecule)
   style = Style.new(columns, reader.manifest.step)
-  var batch = Batch.new()
+  var batches = List.filled(2, Batch.new())
   for stretch in reader.stretches {
     span = wanted_span(stretch, request.frame) else continue
     contents = reader.read(stretch, span, chosen.ranges)
     var printer = Printer.new(contents, chosen, style)
-    while printer.fill(edit batch) { batch.each_text(add) }
+    if output is :held(_) {
+      while printer.fill(edit batches[0]) { batches[0].each_text(add) }
+    } else if printer.has_one_batch() {
+      while printer.fill(edit batches[0]) { batches[0].each_text(text => output.add(text)) }
+    } else {
+      // Writing takes as long as printing on all the other cores, so the two go on at once.
+      _ = batches.pipeline(
+        Int.max_value(),
+        (_, edit batch) => printer.fill(edit batch),
+        (_, edit batch) => { batch.each_text(text => output.add(text)) },
+      )
+
+      output.check()
+    }
   }
 }
 
