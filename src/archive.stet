@@ -54,8 +54,12 @@ pub fn Writer.start(take manifest: Manifest, add: fn([u8]) fails io.Error) -> Wr
 pub fn Writer.add_stretch(edit self, stretch: [Frame], add: fn([u8]) fails io.Error) {
   require StretchSize.of(stretch.size) is not none
 
-  chunks = parallel.map(@manifest.layout.bundles, bundle => chunk.encode(bundle, stretch))
   var directory = Directory { headings: stretch.map(frame => frame.heading), chunk_sizes: [] }
+  (bundles, counts) = (@manifest.layout.bundles, chunk.cell_counts(directory.headings))
+  var firsts: List<Size> = [0]
+  for i, bundle in bundles { firsts.push(firsts[i] + bundle.atoms.size) }
+  chunks =
+    parallel.filled_by(bundles.size, i => chunk.encode(bundles[i], firsts[i], stretch, counts))
   for bytes in chunks { directory.chunk_sizes.push(@add_section(bytes, add)) }
   directory_size = @add_section(directory.encode(), add)
   for size in [stretch.size, directory.chunk_sizes.sum(), directory_size] {

@@ -8,13 +8,14 @@
 // The first two tables have a row for each frame, which has every atom's x, then y, then z.
 
 import cursor { Cursor }
+import masks
 import ./bitpack { Malformed }
 import ./changes
-import ./coordinates { Coordinate, Coordinates }
+import ./coordinates { Coordinate, Coordinates, box_mask, cell_mask }
 import ./frames { Frame, Heading }
-import ./grid { CellCount }
+import ./grid { Cell, CellCount }
 import ./layout { Bundle, max_bundle_size }
-import ./predict { Recent, Tracks }
+import ./predict { Recent, Track }
 
 // Some bundles' atoms, one bundle after another, decoded for a span of frames.
 // - `coordinates`: has all of the first frame's, then all of the next one's, and so on.
@@ -33,30 +34,65 @@ pub data Move { atom: u32, row: u32 }
 // The frames start..end of a stretch.
 pub data Span { start: Size, end: Size } where start <= end
 
-pub fn encode(bundle: Bundle, stretch: [Frame]) -> List<u8> {
+// `first` is the slot of the bundle's first atom, and `counts` is as from `cell_counts`.
+pub simd fn encode(bundle: Bundle, first: Size, stretch: [Frame], counts: [CellCount]) -> List<u8> {
   size = bundle.atoms.size
-  var tracks = Tracks.new(u8(size), cell_counts(stretch.map(frame => frame.heading)))
-  var boxes = List.filled(stretch.size * 3 * size, 0), images = List.filled(boxes.size, 0)
-  var row_shifts = List.filled(stretch.size * size, 0)
+  var cells = List<Cell>.filled(counts.size * size + predict.lanes, 0)
+  var boxes = changes.Writer.new(), images = changes.Writer.new(), rows = changes.Writer.new()
+  var last_words = [[u32(0); max_bundle_size]; 3], words = [[u32(0); max_bundle_size]; 3]
   for time, frame in stretch {
-    for i, atom in bundle.atoms {
-      place = frame.places[atom]
-      row_shifts[time * size + i] = Int(place.row) - atom
-      for axis in 0..3 {
-        row = 3 * time + axis
-        snapped = frame.heading.axes[axis].snap(place.position[axis])
-        tracks.cells[tracks.row_start(row) + i] = snapped.cell
-        boxes[row * size + i] = snapped.box
-        images[row * size + i] = place.image[axis]
+    if stretch.get(time + 1) is some(next) {
+      for at in 3 * first..3 * (first + size) by 16 { next.coordinates.words.prefetch(at) }
+    }
+
+    own = frame.coordinates.words[3 * first..][..3 * size]
+    for i in 0..size {
+      words[0][i] = own[3 * i]
+      words[1][i] = own[3 * i + 1]
+      words[2][i] = own[3 * i + 2]
+    }
+
+    for axis in 0..3 {
+      row_start = (3 * time + axis) * size
+      edit row = cells[row_start..][..size]
+      for i in 0..size { row[i] = i32(words[axis][i] & cell_mask) }
+
+      // Only a word that has spilled, or has changed outside its cell, needs a closer look.
+      for half in 0..2 {
+        var unusual = masks.bitmask_x64(k => {
+          (word, last_word) = (words[axis][64 * half + k], last_words[axis][64 * half + k])
+          ((word ^ last_word) > cell_mask) | (word & box_mask == coordinates.spilled)
+        })
+
+        while unusual != 0 {
+          i = 64 * half + masks.first_set_bit(unusual)
+          at = 3 * (first + i) + axis
+          now = frame.coordinates.get(at)
+          last = if time == 0 { Coordinate {} } else { stretch[time - 1].coordinates.get(at) }
+          row[i] = now.cell
+          boxes.add(row_start + i, now.box, last.box)
+          images.add(row_start + i, now.image, last.image)
+          unusual = masks.clear_first_set_bit(unusual)
+        }
       }
+    }
+
+    last_words = words
+    own_rows = frame.rows[first..][..size]
+    last_rows = if time == 0 { bundle.atoms[..] } else { stretch[time - 1].rows[first..][..size] }
+    if own_rows != last_rows {
+      for i, row in own_rows { rows.add(time * size + i, row, last_rows[i]) }
     }
   }
 
   var output = List<u8>()
-  for group in bundle.groups() { predict.write_group(tracks, group, edit output) }
-  changes.write(boxes, 3 * size, edit output)
-  changes.write(images, 3 * size, edit output)
-  changes.write(row_shifts, size, edit output)
+  for group in bundle.groups() {
+    predict.write_group(Track.of(group, cells, size, counts), edit output)
+  }
+
+  boxes.finish(edit output)
+  images.finish(edit output)
+  rows.finish(edit output)
   output
 }
 

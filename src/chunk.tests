@@ -1,4 +1,3 @@
-import ./frames { Place }
 import ./grid { Axis, Snapped }
 
 type Position = Int where -grid.input_limit <= it < grid.input_limit
@@ -6,6 +5,7 @@ type Wall = Int where -1_000_000 <= it <= 1_000_000
 type Width = Int where 100 <= it <= 100_000_000_000
 
 data Sample { position: [Position; 3], image: [i32; 3], row: u32 }
+data Place { position: [Int; 3] = [0; 3], image: [i32; 3] = [0; 3], row: u32 }
 data Scene { low: Wall, widths: [Width; 3], samples: [Sample; 3] }
 
 const step = 100
@@ -16,15 +16,24 @@ fn frame_of(scene: Scene) -> Frame {
     Axis.of(scene.low, scene.low + width, step) else panic("the widths fit the grid")
   })
 
-  places = scene.samples.map(sample => {
-    [x, y, z] = sample.position
-    Place { position: [x, y, z], image: sample.image, row: sample.row }
-  })
+  var snapped = Coordinates.new(9)
+  for slot, atom in water.atoms {
+    sample = scene.samples[atom]
+    for i, axis in axes {
+      Snapped { box, cell } = axis.snap(sample.position[i])
+      snapped.set(3 * slot + i, Coordinate { cell, image: sample.image[i], box })
+    }
+  }
 
   Frame {
     heading: Heading { preamble: [], box_text: [], axes: [axes[0], axes[1], axes[2]] },
-    places,
+    coordinates: snapped,
+    rows: water.atoms.map(atom => scene.samples[atom].row),
   }
+}
+
+fn encode_water(stretch: [Frame]) -> List<u8> {
+  encode(water, 0, stretch, cell_counts(stretch.map(frame => frame.heading)))
 }
 
 // Returns the bundle's atoms for the span's first frame, then the next, and so on.
@@ -55,7 +64,7 @@ fn decode_all(bytes: [u8], headings: [Heading]) -> List<Place> {
 
 test "coordinates come back within half a step, and all else exactly" (scenes: List<Scene>) {
   stretch = scenes.map(scene => frame_of(scene))
-  decoded = decode_all(encode(water, stretch), stretch.map(frame => frame.heading))
+  decoded = decode_all(encode_water(stretch), stretch.map(frame => frame.heading))
   expect decoded.size == 3 * scenes.size
   for time, scene in scenes {
     for i, atom in water.atoms {
@@ -72,7 +81,7 @@ test "coordinates come back within half a step, and all else exactly" (scenes: L
 
 test "any span of frames is that part of the whole" (scenes: [Scene; 4]) {
   stretch = scenes.map(scene => frame_of(scene))
-  (bytes, headings) = (encode(water, stretch), stretch.map(frame => frame.heading))
+  (bytes, headings) = (encode_water(stretch), stretch.map(frame => frame.heading))
   for end in 0..=4 {
     for start in 0..end {
       expect decode_span(bytes, headings, Span { start, end })
@@ -85,7 +94,7 @@ test "any span of frames is that part of the whole" (scenes: [Scene; 4]) {
 test "a changed chunk never crashes the decoder" (scenes: [Scene; 3], at: u16, byte: u8) {
   stretch = scenes.map(scene => frame_of(scene))
   headings = stretch.map(frame => frame.heading)
-  var bytes = encode(water, stretch)
+  var bytes = encode_water(stretch)
   expect decode_all(bytes + [0], headings) fails Malformed {}
   expect decode_all(bytes[..Int(at) % bytes.size], headings) fails _
 

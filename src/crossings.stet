@@ -5,33 +5,41 @@
 
 must not panic
 
-import ./frames { Frame, Place }
+import ./coordinates { Coordinate }
+import ./frames { Frame }
 import ./grid { Length }
 
 pub data TooMany {}
 
-// `last` has the places of the frame before, and is empty at first.
-pub type Counter { last: List<Place> = [] }
+// Has the positions and image flags of the frame before, and is empty at first.
+pub type Counter { positions: List<Length> = [], images: List<i32> = [] }
 
 pub fn Counter.new() -> Counter { Counter {} }
 
-// Sets the next frame's image flags. They start at 0, and stay there along an axis with no
-// wrapping.
+// Sets the next frame's image flags, and takes its positions. The flags start at 0, and stay there
+// along an axis with no wrapping.
 pub fn Counter.count(edit self, edit frame: Frame, is_periodic: [Bool; 3]) {
-  if @last.size != frame.places.size { @last = frame.places }
-  for atom, edit place in frame.places {
-    edit last = @last[atom]
+  positions = frame.positions.take()
+  if @positions.is_empty() {
+    (@positions, @images) = (positions, List.filled(positions.size, 0))
+  }
+
+  for slot in 0..positions.size / 3 {
     for axis in 0..3 {
-      var image = Int(last.image[axis])
+      at = 3 * slot + axis
       if is_periodic[axis] {
-        image += between(last.position[axis], place.position[axis], frame.heading.axes[axis].width)
+        crossed = between(@positions[at], positions[at], frame.heading.axes[axis].width)
+        if crossed != 0 {
+          @images[at] = i32.of(@images[at] + crossed) else fail TooMany {}
+        }
       }
 
-      place.image[axis] = i32.of(image) else fail TooMany {}
+      if @images[at] == 0 { continue }
+      frame.coordinates.set(at, Coordinate { ..frame.coordinates.get(at), image: @images[at] })
     }
-
-    last = place
   }
+
+  @positions = positions
 }
 
 // Returns how many times an atom left by the high wall, less how many by the low one, if it went

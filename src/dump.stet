@@ -12,9 +12,10 @@
 //   1 1 0.5 2.25 9.9 0 0 -1
 //   2 1 1.5 2.25 0.1 0 0 0
 
+import ./coordinates { Coordinate, Coordinates }
 import ./decimal
-import ./frames { Frame, Heading, Place }
-import ./grid { Axis, Step }
+import ./frames { Frame, Heading }
+import ./grid { Axis, Length, Step }
 import ./roster { Columns, Roster, next_label }
 
 const count_title = "ITEM: NUMBER OF ATOMS"
@@ -22,19 +23,21 @@ const box_title = "ITEM: BOX BOUNDS"
 const atoms_title = "ITEM: ATOMS"
 
 // No atom has this row, so it marks one that hasn't been seen yet.
-const unseen: u32 = 0xffff_ffff
+pub const unseen: u32 = 0xffff_ffff
 
 // `row` counts the frame's atoms from 1, and is none if the problem isn't with one of them.
 pub data Invalid { row: Int? = none, reason: Text }
 
 // Knows a dump's atoms and columns from its first frame, and holds the other frames to them.
-// `molecules` has each atom's, if there's a mol column.
+// `molecules` has each atom's, if there's a mol column, and `slots` has where each goes in a Frame.
 pub type Parser {
   pub readonly roster: Roster,
   pub readonly atoms_by_id: Map<Int, u32>,
   pub readonly molecules: List<Int>?,
-  ids: List<Int>,
+  pub readonly ids: List<Int>,
+  pub readonly slots: List<u32>,
   id_column: Size,
+  leading_label_count: Size?,
   step: Step,
 }
 
@@ -75,10 +78,41 @@ pub fn Parser.new(first_frame: [u8], step: Step, dropped: [Text]) -> Parser {
   }
 
   named_molecules = if molecule_column is none { none } else { some(molecules) }
-  Parser { roster, atoms_by_id, molecules: named_molecules, ids, id_column, step }
+  Parser {
+    roster,
+    atoms_by_id,
+    molecules: named_molecules,
+    slots: List.filled_by(ids.size, atom => u32(atom)),
+    ids,
+    id_column,
+    leading_label_count: columns.leading_label_count(),
+    step,
+  }
 }
 
-pub simd fn Parser.parse(self, text: [u8]) -> Frame {
+// Has frames keep their atoms in this order.
+pub fn Parser.arrange(edit self, atoms: [u32]) {
+  require atoms.size == @slots.size
+
+  for slot, atom in atoms { @slots[atom] = u32(slot) }
+}
+
+pub fn Parser.parse(self, text: [u8]) -> Frame {
+  var (frame, at) = @begin(text)
+  for row in 0..@ids.size {
+    if at == text.size { fail too_few_atoms(row) }
+    @read_row(text, edit at, row, edit frame)
+  }
+
+  if not text[at..].trim().is_empty() {
+    fail Invalid { reason: "there's more after its {@ids.size} atoms" }
+  }
+
+  frame
+}
+
+// Reads a heading. Returns a frame whose atoms are all unseen, and where their lines begin.
+pub fn Parser.begin(self, text: [u8]) -> (Frame, Size) {
   parts = split(text, @step)
   if parts.names != @roster.columns.names {
     fail Invalid { reason: "the columns differ from the first frame's" }
@@ -88,30 +122,41 @@ pub simd fn Parser.parse(self, text: [u8]) -> Frame {
     fail Invalid { reason: "it has {parts.atom_count} atoms, but the first frame has {@ids.size}" }
   }
 
-  leading_label_count = @roster.columns.leading_label_count()
-  var places = List.filled(@ids.size, Place { row: unseen }), at: Size = 0
-  for row in 0..@ids.size {
-    if at == parts.body.size { fail too_few_atoms(row) }
-
-    // Usually the line begins just as it did in the first frame, and only its numbers are left.
-    var atom: Size = row, first_column: Size = 0
-    labels = @roster.labels_of(row)
-    if leading_label_count is some(count) and parts.body[at..].starts_with(labels) {
-      at += labels.size
-      first_column = count
-    } else {
-      atom = @identify(parts.body, at, row)
-    }
-
-    if places[atom].row != unseen { fail in_row(row, "atom {@ids[atom]} is listed twice") }
-    @read_row(parts.body, edit at, row, first_column, @roster.labels_of(atom), edit places[atom])
+  frame = Frame {
+    heading: parts.heading,
+    coordinates: Coordinates.new(3 * @ids.size),
+    rows: List.filled(@ids.size, unseen),
+    positions: List.filled(if @roster.columns.lacks_crossings() { 3 * @ids.size } else { 0 }, 0),
   }
 
-  if not parts.body[at..].trim().is_empty() {
-    fail Invalid { reason: "there's more after its {@ids.size} atoms" }
+  (frame, text.size - parts.body.size)
+}
+
+// Reads the line at `line_start` into the frame, and moves on to the next. `text` ends with a
+// newline.
+pub simd fn Parser.read_row(self, text: [u8], edit line_start: Size, row: Size, edit frame: Frame) {
+  // Usually the line begins just as it did in the first frame, and only its numbers are left.
+  var at: Size = line_start, atom: Size = row, first_column: Size = 0
+  labels = @roster.labels_of(row)
+  if @leading_label_count is some(count) and text[at..].starts_with(labels) {
+    at += labels.size
+    first_column = count
+  } else {
+    atom = @identify(text, at, row)
   }
 
-  Frame { heading: parts.heading, places }
+  slot = Int(@slots[atom])
+  if frame.rows[slot] != unseen { fail in_row(row, "atom {@ids[atom]} is listed twice") }
+  frame.rows[slot] = u32(row)
+  place = @read_columns(text, edit at, row, first_column, @roster.labels_of(atom))
+  for axis, position in place.position {
+    snapped = frame.heading.axes[axis].snap(position)
+    coordinate = Coordinate { cell: snapped.cell, image: place.image[axis], box: snapped.box }
+    frame.coordinates.set(3 * slot + axis, coordinate)
+    if not frame.positions.is_empty() { frame.positions[3 * slot + axis] = position }
+  }
+
+  line_start = at
 }
 
 // Returns the number of the atom whose line begins at `start`.
@@ -128,18 +173,18 @@ inline fn Parser.identify(self, body: [u8], start: Size, row: Size) -> Size {
   @atoms_by_id.get(id) else fail in_row(row, "atom {id} isn't in the first frame")
 }
 
-inline fn Parser.read_row(
+data Place { position: [Length; 3] = [0; 3], image: [i32; 3] = [0; 3] }
+
+inline fn Parser.read_columns(
   self,
   body: [u8],
   edit at: Size,
   row: Size,
   first_column: Size,
   labels: [u8],
-  edit place: Place,
-) {
-  place.row = u32(row)
+) -> Place {
   roles = @roster.columns.roles
-  var label_at: Size = 0
+  var place = Place {}, label_at: Size = 0
   for column in first_column..roles.size {
     skip_blanks(body, edit at)
     if decimal.is_gap(body[at]) { fail in_row(row, "there are too few columns") }
@@ -156,6 +201,7 @@ inline fn Parser.read_row(
   }
 
   if not end_line(body, edit at) { fail in_row(row, "there are too many columns") }
+  place
 }
 
 inline fn read_image(body: [u8], edit at: Size) -> i32? {

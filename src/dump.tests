@@ -1,3 +1,5 @@
+import ./grid { Snapped }
+
 const step = 1_000_000
 const box = "ITEM: BOX BOUNDS pp pp pp\n0 10\n-5.0e+00 4.9999999999999993e+00\n0 10\n"
 
@@ -19,11 +21,27 @@ fn problem(attempt: fn() -> Frame fails Invalid) -> Text {
   ""
 }
 
+// Returns each atom's position, which is snapped to the grid, and its image flags.
+fn places(frame: Frame) -> List<Place> {
+  List.filled_by(frame.rows.size, slot => {
+    var place = Place {}
+    for i, axis in frame.heading.axes {
+      Coordinate { cell, image, box: copy_number } = frame.coordinates.get(3 * slot + i)
+      place.position[i] =
+        axis.restore(Snapped { box: copy_number, cell }) else panic("it's in range")
+      place.image[i] = image
+    }
+
+    place
+  })
+}
+
 test "a frame's places and heading" {
   frame = parse_after_first(first)
-  expect frame.places == [
-    Place { position: [500_000_000, 2_250_000_000, 9_900_000_000], image: [0, 0, -1], row: 0 },
-    Place { position: [1_500_000_000, -2_000_000_000, 100_000_000], image: [0, 4, 0], row: 1 },
+  expect frame.rows == [0, 1]
+  expect places(frame) == [
+    Place { position: [500_000_000, 2_250_000_000, 9_900_000_000], image: [0, 0, -1] },
+    Place { position: [1_500_000_000, -2_000_000_000, 100_000_000], image: [0, 4, 0] },
   ]
   expect frame.heading.preamble == "ITEM: TIMESTEP\n100\n".bytes
   expect frame.heading.box_text == box.bytes
@@ -37,14 +55,15 @@ test "line endings, padding and blank lines at the end make no difference" {
 
 test "atoms are known by their ids when their rows change" {
   frame = parse_after_first(frame_text("3 H 1 1 1 0 0 0\n7 O 2 2 2 0 0 0\n"))
-  expect frame.places.map(place => (place.row, place.position[0] / grid.one)) == [(1, 2), (0, 1)]
+  expect frame.rows == [1, 0] and places(frame).map(place => place.position[0] / grid.one) == [2, 1]
 }
 
 test "columns can be in any order, and dropped ones can change" {
   columns = "zu vx yu id xu"
   parser = Parser.new(frame_text("1 9 2 7 3\n4 9 5 3 6\n", columns), step, ["vx"])
   frame = parser.parse(frame_text("4 nan 5 3 6\n1 8 2 7 3\n", columns))
-  expect frame.places[0] == Place { position: [3 * grid.one, 2 * grid.one, grid.one], row: 1 }
+  expect places(frame)[0] == Place { position: [3 * grid.one, 2 * grid.one, grid.one] }
+  expect frame.rows[0] == 1
   for name in ["id", "xu", "vy"] {
     expect problem(() => Parser.new(frame_text("", columns), step, [name]).parse(first))
       == "0: can't drop {name}, since it isn't a column or has to be kept"

@@ -34,7 +34,7 @@ BadFrame is Shown {
 
 pub fn run(take input: io.Reader, settings: Settings, add: fn([u8]) fails io.Error) {
   first_size = next_frames(edit input, batch_bytes)[1]
-  parser = dump.Parser.new(
+  var parser = dump.Parser.new(
     input.buffered()[..first_size],
     settings.step,
     settings.dropped,
@@ -43,6 +43,7 @@ pub fn run(take input: io.Reader, settings: Settings, add: fn([u8]) fails io.Err
   }
 
   manifest = manifest_for(parser, settings)
+  parser.arrange(manifest.layout.bundles.flat_map(bundle => bundle.atoms))
   var writer = archive.Writer.start(manifest, add), stretch = List<Frame>(), frame_count = 0
   var counter = crossings.Counter.new()
   while input.fill(1) > 0 {

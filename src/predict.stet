@@ -16,38 +16,78 @@ pub table Predictor | needs_partner: Bool | title: Str {
   partner_position  | true                | "partner's position"
 }
 
-// The cells of some atoms over a stretch of time, with a row for each axis of each frame.
-// - `cell_counts`: for each row, how many cells go around the box.
-// - `cells`: begins with three rows of zeros, which stand for the frame before the stretch.
-pub data Tracks { atom_count: u8, cell_counts: List<CellCount>, cells: List<Cell> }
-  where cells.size == (cell_counts.size + 3) * atom_count
+// A group's cells over a stretch of time, in the order of their codes, so that a predictor is one
+// long loop over vectors.
+// - `frame_size`: three for each atom.
+// - `cell_counts`: for each code, how many cells go around the box.
+// - `cells`: begins with a frame of zeros, which stands for the one before the stretch.
+// - `partner_cells`: the same for each atom's partner, or empty if they have none.
+pub data Track {
+  frame_size: Size,
+  cell_counts: List<CellCount>,
+  cells: List<Cell>,
+  partner_cells: List<Cell>,
+}
+  where cells.size == frame_size + cell_counts.size,
+    partner_cells.is_empty() or partner_cells.size == cells.size
 
-// The atoms start..start + size of some Tracks. If they're bonded, `partners` has an earlier atom
+// The atoms start..start + size of a bundle. If they're bonded, `partners` has an earlier atom
 // for each, and otherwise it's empty.
 pub data Group { start: u8, size: u8, partners: List<u8> = [] }
   where partners.is_empty() or partners.size == size
 
-pub fn Tracks.new(atom_count: u8, take cell_counts: List<CellCount>) -> Tracks {
-  cells = List<Cell>.filled((cell_counts.size + 3) * atom_count, 0)
-  Tracks { atom_count, cell_counts, cells }
+// Rows are worked on this many cells at a time, so they have room for a last vector's spare lanes.
+pub const lanes = 16
+const row_room = 256 + lanes
+
+// `cells` has a row of the whole bundle's for each of `cell_counts`, and then `lanes` more cells.
+pub simd fn Track.of(
+  group: Group,
+  cells: [Cell],
+  row_size: Size,
+  cell_counts: [CellCount],
+) -> Track {
+  size = Int(group.size)
+  (frame_size, code_count) = (3 * size, cell_counts.size * size)
+  var counts = List<CellCount>.filled(code_count + lanes, 1)
+  var own = List<Cell>.filled(frame_size + code_count + lanes, 0)
+  var partner_cells =
+    List<Cell>.filled(if group.partners.is_empty() { 0 } else { frame_size + code_count }, 0)
+  for number, cell_count in cell_counts {
+    row = cells[number * row_size..]
+    for first in 0..size by lanes {
+      at = number * size + first
+      counts[at..][..lanes].copy_from([cell_count; lanes])
+      own[frame_size + at..][..lanes].copy_from(row[group.start + first..][..lanes])
+    }
+
+    if group.partners.is_empty() { continue }
+    edit gathered = partner_cells[frame_size + number * size..][..group.partners.size]
+    for i, partner in group.partners { gathered[i] = row[partner] }
+  }
+
+  counts.truncate(code_count)
+  own.truncate(frame_size + code_count)
+  Track { frame_size, cell_counts: counts, cells: own, partner_cells }
 }
 
-// Returns where a row begins in `cells`.
-pub inline fn Tracks.row_start(self, row: Int) -> Int { (row + 3) * @atom_count }
+fn Track.offers(self, predictor: Predictor) -> Bool {
+  not predictor.needs_partner or not @partner_cells.is_empty()
+}
 
-pub fn Group.offers(self, predictor: Predictor) -> Bool {
+fn Group.offers(self, predictor: Predictor) -> Bool {
   not predictor.needs_partner or not @partners.is_empty()
 }
 
-pub fn write_group(tracks: Tracks, group: Group, edit output: List<u8>) {
+pub fn write_group(track: Track, edit output: List<u8>) {
   // It writes as few bytes as any offered predictor would need.
   claim every other: Predictor {
-    if group.offers(other) {
-      output.size <= (old output).size + 1 + bitpack.packed_size(codes_for(other, tracks, group))
+    if track.offers(other) {
+      output.size <= (old output).size + 1 + bitpack.packed_size(codes_for(other, track))
     }
   }
 
-  (predictor, codes) = cheapest(tracks, group)
+  (predictor, codes) = cheapest(track)
   output.push(u8(Int(predictor)))
   bitpack.pack(codes, edit output)
 }
@@ -85,10 +125,6 @@ pub simd fn read_group(
 
   Remainders { predictor, codes }
 }
-
-// Rows are worked out this many cells at a time, so they have room for a last vector's spare lanes.
-const lanes = 16
-const row_room = 256 + lanes
 
 // The cells of some atoms in the latest three frames, with a row for each axis of each.
 // `sums` is scratch space.
@@ -265,19 +301,19 @@ fn Recent.advance_in_turn(
 }
 
 // Tries every predictor that's offered, and returns the one that packs smallest, with its codes.
-fn cheapest(tracks: Tracks, group: Group) -> (Predictor, List<u32>) {
-  claim group.offers(result.0) and result.1 == codes_for(result.0, tracks, group)
+fn cheapest(track: Track) -> (Predictor, List<u32>) {
+  claim track.offers(result.0) and result.1 == codes_for(result.0, track)
   claim every other: Predictor {
-    if group.offers(other) {
-      bitpack.packed_size(result.1) <= bitpack.packed_size(codes_for(other, tracks, group))
+    if track.offers(other) {
+      bitpack.packed_size(result.1) <= bitpack.packed_size(codes_for(other, track))
     }
   }
 
-  var best = Predictor.last_position, best_codes = codes_for(:last_position, tracks, group)
+  var best = Predictor.last_position, best_codes = codes_for(:last_position, track)
   var best_size = bitpack.packed_size(best_codes)
   for predictor in Predictor.all[1..] {
-    if not group.offers(predictor) { continue }
-    codes = codes_for(predictor, tracks, group)
+    if not track.offers(predictor) { continue }
+    codes = codes_for(predictor, track)
     size = bitpack.packed_size(codes)
     if size < best_size { (best, best_codes, best_size) = (predictor, codes, size) }
   }
@@ -285,52 +321,45 @@ fn cheapest(tracks: Tracks, group: Group) -> (Predictor, List<u32>) {
   (best, best_codes)
 }
 
-simd fn codes_for(predictor: Predictor, tracks: Tracks, group: Group) -> List<u32> {
-  size = Int(group.size)
-  var codes = List.filled(tracks.cell_counts.size * size, u32(0))
-
-  // With the partners' cells copied into rows, every predictor is a plain loop over vectors.
-  var partners_now = List<Cell>.filled(size, 0), partners_last = List<Cell>.filled(size, 0)
-  for row, cell_count in tracks.cell_counts {
-    starts = row_starts(tracks, row)
-    if predictor.needs_partner { gather(tracks.cells[starts.now..], group, edit partners_now) }
-    if predictor is :partner_motion {
-      gather(tracks.cells[starts.last..], group, edit partners_last)
+simd fn codes_for(predictor: Predictor, track: Track) -> List<u32> {
+  count = track.cell_counts.size
+  var codes = List.filled(count, u32(0))
+  match predictor {
+    :last_position => put_codes(:last_position, track, 0, count, edit codes)
+    :steady_motion => {
+      // Until two frames have been seen there's no speed.
+      moving_from = min(2 * track.frame_size, count)
+      put_codes(:last_position, track, 0, moving_from, edit codes)
+      put_codes(:steady_motion, track, moving_from, count, edit codes)
     }
-
-    now = tracks.cells[starts.now + group.start..][..size]
-    last = tracks.cells[starts.last + group.start..][..size]
-    second_last = tracks.cells[starts.second_last + group.start..][..size]
-    edit row_codes = codes[row * size..][..size]
-    for i in 0..size {
-      clues = Clues {
-        last: last[i],
-        second_last: second_last[i],
-        partner_now: partners_now[i],
-        partner_last: partners_last[i],
-      }
-
-      row_codes[i] = to_code(now[i], prediction(predictor, clues, cell_count), cell_count)
-    }
+    :partner_motion => put_codes(:partner_motion, track, 0, count, edit codes)
+    :partner_position => put_codes(:partner_position, track, 0, count, edit codes)
   }
 
   codes
 }
 
-inline fn gather(row: [Cell], group: Group, edit partner_cells: [Cell]) {
-  for i, partner in group.partners { partner_cells[i] = row[partner] }
-}
+inline fn put_codes(predictor: Predictor, track: Track, start: Size, end: Size, edit codes: [u32]) {
+  if start == end { return }
+  size = end - start
+  partner_cells = if predictor.needs_partner { track.partner_cells[..] } else { track.cells[..] }
+  second_start = if predictor is :steady_motion { start - track.frame_size } else { start }
+  (now, partner_now) = (
+    track.cells[track.frame_size + start..][..size],
+    partner_cells[track.frame_size + start..][..size],
+  )
+  (last, partner_last) = (track.cells[start..][..size], partner_cells[start..][..size])
+  (second_last, counts) = (track.cells[second_start..][..size], track.cell_counts[start..][..size])
+  edit found = codes[start..][..size]
+  for i in 0..size {
+    clues = Clues {
+      last: last[i],
+      second_last: second_last[i],
+      partner_now: partner_now[i],
+      partner_last: partner_last[i],
+    }
 
-// Where one axis's rows begin, for a frame and the two before it.
-data RowStarts { now: Size, last: Size, second_last: Size }
-
-inline fn row_starts(tracks: Tracks, row: Size) -> RowStarts {
-  // Until two frames have been seen there's no speed, so the last one stands for both.
-  second_last = if row < 6 { row - 3 } else { row - 6 }
-  RowStarts {
-    now: tracks.row_start(row),
-    last: tracks.row_start(row - 3),
-    second_last: tracks.row_start(second_last),
+    found[i] = to_code(now[i], prediction(predictor, clues, counts[i]), counts[i])
   }
 }
 

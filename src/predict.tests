@@ -1,5 +1,15 @@
 import random
 
+// A bundle's cells, with a row for each of `cell_counts`.
+type Tracks { atom_count: u8, cell_counts: List<CellCount>, cells: List<Cell> }
+
+fn Tracks.new(atom_count: u8, take cell_counts: List<CellCount>) -> Tracks {
+  cells = List<Cell>.filled(cell_counts.size * atom_count + lanes, 0)
+  Tracks { atom_count, cell_counts, cells }
+}
+
+fn Tracks.row_start(self, row: Int) -> Int { row * @atom_count }
+
 // Makes tracks in a box of 10,000 cells, with the atoms at `cell(frame, atom)` on every axis.
 fn tracks_of(atom_count: u8, frame_count: Size, cell: fn(Int, Int) -> Int) -> Tracks {
   var tracks = Tracks.new(atom_count, List<CellCount>.filled(3 * frame_count, 10_000))
@@ -18,7 +28,7 @@ fn round_trip(tracks: Tracks, groups: [Group]) -> (Predictor, Int) {
   var last = (Predictor.last_position, 0), remainders = List<Remainders>()
   for group in groups {
     var output = List<u8>()
-    write_group(tracks, group, edit output)
+    write_group(Track.of(group, tracks.cells, tracks.atom_count, tracks.cell_counts), edit output)
     var input = cursor.new(output)
     found = read_group(edit input, group, tracks.cell_counts, frame_count)
     last = (found.predictor, output.size)
@@ -108,7 +118,7 @@ fn plain_size(predictor: Predictor, tracks: Tracks, group: Group) -> Int {
 }
 
 fn Tracks.plain_cell(self, row: Int, atom: Int) -> Int {
-  if row < 0 { 0 } else { @cells[(row + 3) * @atom_count + atom] }
+  if row < 0 { 0 } else { @cells[@row_start(row) + atom] }
 }
 
 type AtomCount = u8 where 2 <= it <= 40
