@@ -9,6 +9,7 @@ import ./dump
 import ./frames { Frame }
 import ./grid { Step }
 import ./layout
+import ./scan { Scanner }
 import ./sections { Manifest }
 
 // Enough text is read at once to keep the cores busy: this many bytes, or frames if that's more.
@@ -44,13 +45,14 @@ pub fn run(take input: io.Reader, settings: Settings, add: fn([u8]) fails io.Err
 
   manifest = manifest_for(parser, settings)
   parser.arrange(manifest.layout.bundles.flat_map(bundle => bundle.atoms))
+  scanner = Scanner.new(parser)
   var writer = archive.Writer.start(manifest, add), stretch = List<Frame>(), frame_count = 0
   var counter = crossings.Counter.new()
   while input.fill(1) > 0 {
     bounds = next_frames(edit input, max(batch_bytes, batch_frames * first_size))
-    var batch = parse_frames(parser, input.buffered(), bounds, frame_count)
+    var batch = parse_frames(scanner, input.buffered(), bounds, frame_count)
     input.skip(bounds[batch.size])
-    if parser.roster.columns.lacks_crossings() {
+    if manifest.roster.columns.lacks_crossings() {
       count_crossings(edit counter, edit batch, frame_count)
     }
 
@@ -98,9 +100,9 @@ fn next_frames(edit input: io.Reader, least_bytes: Size) -> List<Size> {
   }
 }
 
-fn parse_frames(parser: dump.Parser, text: [u8], bounds: [Size], done: Size) -> List<Frame> {
+fn parse_frames(scanner: Scanner, text: [u8], bounds: [Size], done: Size) -> List<Frame> {
   parallel.filled_by(bounds.size - 1, i => {
-    parser.parse(text[bounds[i]..bounds[i + 1]]) catch problem {
+    scanner.parse(text[bounds[i]..bounds[i + 1]]) catch problem {
       fail BadFrame { number: done + i + 1, problem }
     }
   })

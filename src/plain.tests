@@ -115,9 +115,8 @@ pub fn Run.bonds_text(self) -> Text {
   "Bonds\n\n" + @bonds().map(bond => "1 1 {@id_of(bond.first)} {@id_of(bond.second)}\n").join("")
 }
 
-pub fn Run.text(self) -> Text {
-  List.filled_by(@frames.size, time => @frame_text(time, @frames[time].rows, @line_end)).join("")
-}
+pub fn Run.frame(self, time: Int) -> Text { @frame_text(time, @frames[time].rows, @line_end) }
+pub fn Run.text(self) -> Text { List.filled_by(@frames.size, time => @frame(time)).join("") }
 
 // What should come back for one frame, with just the atoms of a molecule if there is one.
 pub fn Run.restored(self, time: Int, molecule: Int? = none) -> Text {
