@@ -16,12 +16,12 @@ import cores
 import crc
 import cursor
 import io
-import parallel
 import ./bitpack { Malformed }
 import ./chunk { Band, Span }
 import ./frames { Frame, Heading }
 import ./grid { CellCount }
 import ./layout { Bundle }
+import ./output { Output }
 import ./sections { Directory, Manifest, put_size }
 
 const signature: [u8] = [u8('P'), 'T', 'Q', 1]
@@ -41,41 +41,60 @@ Unreadable is Shown {
   }
 }
 
-pub type Writer { manifest: Manifest, offset: Size, index: List<u8> = [] }
+// `offset` is how much has been written.
+pub type Writer { offset: Size, index: List<u8> = [] }
 
-pub fn Writer.start(take manifest: Manifest, add: fn([u8]) fails io.Error) -> Writer {
-  add(signature)
-  var writer = Writer { manifest, offset: signature.size }
-  size = writer.add_section(writer.manifest.encode(), add)
+pub fn Writer.start(manifest: Manifest, edit output: Output) -> Writer {
+  output.add(signature)
+  var writer = Writer { offset: signature.size }
+  size = add_section(manifest.encode(), edit writer.offset, edit output)
   put_size(size, edit writer.index)
   writer
 }
 
-pub fn Writer.add_stretch(edit self, stretch: [Frame], add: fn([u8]) fails io.Error) {
+// One core encodes this many bundles at a time.
+const bundles_per_job = 8
+
+// The chunks that have been written so far.
+type Progress { output: Output, offset: Size, sizes: List<Size> = [] }
+
+pub fn Writer.add_stretch(edit self, stretch: [Frame], bundles: [Bundle], edit output: Output) {
   require StretchSize.of(stretch.size) is not none
 
-  var directory = Directory { headings: stretch.map(frame => frame.heading), chunk_sizes: [] }
-  (bundles, counts) = (@manifest.layout.bundles, chunk.cell_counts(directory.headings))
+  headings = stretch.map(frame => frame.heading)
+  counts = chunk.cell_counts(headings)
   var firsts: List<Size> = [0]
   for i, bundle in bundles { firsts.push(firsts[i] + bundle.atoms.size) }
-  chunks =
-    parallel.filled_by(bundles.size, i => chunk.encode(bundles[i], firsts[i], stretch, counts))
-  for bytes in chunks { directory.chunk_sizes.push(@add_section(bytes, add)) }
-  directory_size = @add_section(directory.encode(), add)
+  progress = cores.fold(
+    List.filled_by(bundles.size.ceil_div(bundles_per_job), job => job * bundles_per_job),
+    :in_order,
+    Progress { output: replace(edit output, :held([])), offset: @offset },
+    start => List.filled_by(min(bundles_per_job, bundles.size - start), i => {
+      chunk.encode(bundles[start + i], firsts[start + i], stretch, counts)
+    }),
+    (edit done, take chunks) => for bytes in chunks {
+      done.sizes.push(add_section(bytes, edit done.offset, edit done.output))
+    },
+  )
+
+  (output, @offset) = (take progress.output, progress.offset)
+  directory = Directory { headings, chunk_sizes: take progress.sizes }
+  directory_size = add_section(directory.encode(), edit @offset, edit output)
   for size in [stretch.size, directory.chunk_sizes.sum(), directory_size] {
     put_size(size, edit @index)
   }
 }
 
-pub fn Writer.finish(edit self, add: fn([u8]) fails io.Error) {
-  add(u64(@add_section(@index, add)).le_bytes())
+pub fn Writer.finish(edit self, edit output: Output) {
+  size = add_section(@index, edit @offset, edit output)
+  output.add(u64(size).le_bytes())
 }
 
 // Returns the section's size.
-fn Writer.add_section(edit self, contents: [u8], add: fn([u8]) fails io.Error) -> Size {
-  add(contents)
-  add(checksum(contents, @offset).le_bytes())
-  @offset += contents.size + checksum_size
+fn add_section(contents: [u8], edit offset: Size, edit output: Output) -> Size {
+  output.add(contents)
+  output.add(checksum(contents, offset).le_bytes())
+  offset += contents.size + checksum_size
   contents.size + checksum_size
 }
 

@@ -21,6 +21,7 @@ import ./roster { Columns, Roster, next_label }
 const count_title = "ITEM: NUMBER OF ATOMS"
 const box_title = "ITEM: BOX BOUNDS"
 const atoms_title = "ITEM: ATOMS"
+pub const heading_mark = "\nITEM:"
 
 // No atom has this row, so it marks one that hasn't been seen yet.
 pub const unseen: u32 = 0xffff_ffff
@@ -45,9 +46,12 @@ pub fn may_begin_frame(text: [u8]) -> Bool { text.starts_with("ITEM:") }
 
 // Returns the size of the frame that the text begins with, once the next one has begun too.
 pub fn frame_size(text: [u8]) -> Size? {
-  atoms_at = try text.find_bytes(atoms_title)
-  atoms_at + (try text[atoms_at..].find_bytes("\nITEM:")) + 1
+  atoms_at = try find_atoms(text)
+  atoms_at + (try text[atoms_at..].find_bytes(heading_mark)) + 1
 }
+
+// Returns where the last line of a frame's heading begins.
+pub fn find_atoms(text: [u8]) -> Size? { text.find_bytes(atoms_title) }
 
 pub fn Parser.new(first_frame: [u8], step: Step, dropped: [Text]) -> Parser {
   parts = split(first_frame, step)

@@ -10,6 +10,7 @@ import ./grid { Step }
 import ./info
 import ./output
 import ./pack
+import ./source { Source }
 import ./unpack
 
 // Compresses the paths of atoms in a wraparound box.
@@ -69,15 +70,20 @@ fn check_apart(input: Path?, output: Path?) {
 }
 
 // Standard input may be a file too, as in `< dump`, and then it mustn't be the output either.
-fn open_dump(dump: Path?, output: Path) -> io.Reader {
+fn open_dump(dump: Path?, out: Path) -> Source {
   if dump is some(path) {
-    check_apart(path, output)
-    return io.reader(path)
+    check_apart(path, out)
+    is_regular = io.stat(path)?.kind == :file
+    return if is_regular {
+      Source.of_file(io.open(path))
+    } else {
+      Source.of_stream(io.reader(path))
+    }
   }
 
-  file = io.open_stdin() else return io.stdin()
-  if io.stat(output) is some(stat) and stat.is_same_file(file.stat()) { fail OutputIsInput {} }
-  file.into_reader()
+  file = io.open_stdin() else return Source.of_stream(io.stdin())
+  if io.stat(out) is some(stat) and stat.is_same_file(file.stat()) { fail OutputIsInput {} }
+  Source.of_file(file)
 }
 
 fn run_pack(dump: cli.FileOrDash, options: PackOptions) {
@@ -89,8 +95,8 @@ fn run_pack(dump: cli.FileOrDash, options: PackOptions) {
     bonded_ids: if options.bonds is some(file) { bonds.parse(io.read(file.path())) } else { [] },
   }
 
-  io.save_or_print(options.out.path(), add => {
-    pack.run(open_dump(dump.path(), options.out.path()), settings, add)
+  output.save_or_print(options.out.path(), (edit out, add) => {
+    pack.run(open_dump(dump.path(), options.out.path()), settings, edit out, add)
   })
 }
 
@@ -126,7 +132,7 @@ fn main() -> u8 {
   options = cli.read<Options>("ptq") catch e { return cli.report(e) }
   run(options.command) catch failure {
     return match failure {
-      pack.BadFrame(e) => report(1, "{e}")
+      source.BadFrame(e) => report(1, "{e}")
       bonds.Invalid(e) => report(1, "{e}")
       archive.Unreadable(e) => report(1, "{e}")
       unpack.Absent(e) => report(2, "{e}")

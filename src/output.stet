@@ -5,8 +5,10 @@
 
 import file_changes { Writer }
 import io
+import tasks
 
-pub type Output = file(Writer) | standard | held(List<u8>)
+// A file comes with how much of it has been synced.
+pub type Output = file(Writer, Size) | standard | held(List<u8>)
 
 // Bytes that are held have to be passed to `fill`'s second argument, as by `drain`.
 pub fn save_or_print<E>(
@@ -21,9 +23,9 @@ pub fn save_or_print<E>(
   var has_begun = false
   file_changes.save_by_writer(target, (edit writer) => {
     has_begun = true
-    var output = Output.file(writer.take())
+    var output = Output.file(writer.take(), 0)
     fill(edit output, _ => panic("nothing is held"))
-    :file(used) = take output else panic("it's still the same file")
+    :file(used, _) = take output else panic("it's still the same file")
     writer = used
   }) catch io.Error(e) {
     if has_begun or e.reason is not :invalid | :not_file | :denied { fail e }
@@ -37,7 +39,7 @@ pub fn save_or_print<E>(
 
 pub fn Output.add(edit self, bytes: [u8]) {
   match edit self {
-    :file(writer) => writer.add(bytes)
+    :file(writer, _) => writer.add(bytes)
     :standard => Stdout.write(bytes)
     :held(held) => held.extend(bytes)
   }
@@ -55,4 +57,35 @@ pub fn Output.drain(edit self, add: fn([u8]) fails io.Error) {
     add(bytes)
     bytes.clear()
   }
+}
+
+// It isn't worth syncing less than this early.
+const sync_size = 1 << 22
+
+// Passes the writer to another task.
+type Slot { writer: Writer? }
+shared port Handover = Slot { take_writer }
+
+fn Slot.take_writer(edit self) -> Writer { @writer.take() else panic("it's only taken once") }
+
+// Has the disk catch up while `work` runs, so that the save has little to wait for at its end.
+pub fn Output.sync_during<R, E>(edit self, work: fn() -> R fails E) -> R {
+  if edit self is :file(writer, synced) and writer.position() - synced >= sync_size {
+    synced = writer.position()
+    (result, returned) = with Handover = Slot { writer: writer.take() } {
+      tasks.all(
+        () => work(),
+        () => {
+          var own = Handover.take_writer()
+          own.sync()
+          own
+        },
+      )
+    }
+
+    writer = returned
+    return result
+  }
+
+  work()
 }

@@ -58,6 +58,10 @@ def check_run(molecule_count, frame_count, step, most_bits, shuffles=False):
 check_run(1000, 70, "0.001", most_bits=11)
 check_run(200, 40, "0.03", most_bits=11, shuffles=True)
 
+# These frames are read in pieces, each by one core, and the archive is synced as it's written.
+# A new order in every frame costs about five bits for each coordinate.
+check_run(4000, 70, "0.001", most_bits=17, shuffles=True)
+
 # One frame is more than the program reads at once. With so few, the labels are most of the archive.
 check_run(40_000, 2, "0.001", most_bits=34)
 

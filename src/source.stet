@@ -1,0 +1,163 @@
+// Divides a dump into frames, and has the cores read them.
+//
+// Large frames in a regular file are each read by the core that scans them, a piece at a time, so
+// their text stays in its cache. Anything else is buffered first, as is a frame that went wrong.
+
+import cores
+import io
+import parallel
+import ./dump
+import ./frames { Frame }
+import ./scan { Scanner, margin }
+
+// Enough is read at once to keep the cores busy: this many bytes, or frames if that's more.
+const batch_bytes = 1 << 22
+const batch_frames = 8
+
+// Frames of this size are large.
+const piece_size = 1 << 17
+
+// Frames are counted from 1 here, as rows are.
+pub data BadFrame { number: Int, problem: dump.Invalid }
+
+BadFrame is Shown {
+  fn text(self) -> Text {
+    row = if @problem.row is some(number) { ", row {number}" } else { "" }
+    "frame {@number}{row}: {@problem.reason}"
+  }
+}
+
+// `file` is what `reader` reads, if that's a regular file. `frame_size` is the latest frame's.
+pub type Source {
+  reader: io.Reader,
+  file: io.File? = none,
+  end: Size = 0,
+  piece_size: Size = piece_size,
+  frame_size: Size = 0,
+  pub readonly frame_count: Size = 0,
+}
+
+pub fn Source.of_stream(take reader: io.Reader) -> Source { Source { reader } }
+
+pub fn Source.of_file(take file: io.File) -> Source {
+  reader = file.reader()
+  end = reader.size() else return Source { reader: file.into_reader() }
+  Source { reader, file, end }
+}
+
+// Passes the first frame's text to `look`, and leaves it to be read again.
+pub fn Source.peek<R: Owned>(edit self, look: fn([u8]) -> R fails dump.Invalid) -> R {
+  @frame_size = buffer_frames(edit @reader, @piece_size)[1]
+  look(@reader.buffered()[..@frame_size]) catch problem { fail BadFrame { number: 1, problem } }
+}
+
+// Returns the next frames, or none at the end. There are `wanted` of them, if that's convenient.
+pub fn Source.next(edit self, scanner: Scanner, wanted: Size) -> List<Frame>? {
+  var frames = @read_large(scanner, max(wanted, batch_frames))
+  if frames.is_empty() {
+    if @reader.fill(1) == 0 { return none }
+    frames = @read_buffered(scanner)
+  }
+
+  @frame_count += frames.size
+  frames
+}
+
+fn Source.read_buffered(edit self, scanner: Scanner) -> List<Frame> {
+  bounds = buffer_frames(edit @reader, max(batch_bytes, batch_frames * @frame_size))
+  (text, done) = (@reader.buffered(), @frame_count)
+  frames = parallel.filled_by(bounds.size - 1, i => {
+    scanner.parse(text[bounds[i]..bounds[i + 1]]) catch problem {
+      fail BadFrame { number: done + i + 1, problem }
+    }
+  })
+
+  @frame_size = bounds[frames.size] - bounds[frames.size - 1]
+  @reader.skip(bounds[frames.size])
+  frames
+}
+
+// Buffers at least one frame, and returns 0 and then where each frame in the buffer ends. Whatever
+// is last in the input counts as a frame, so that the parser can say what's wrong with it.
+fn buffer_frames(edit input: io.Reader, least_bytes: Size) -> List<Size> {
+  var wanted = least_bytes
+  loop {
+    is_last = input.fill(wanted) < wanted
+    text = input.buffered()
+    var bounds: List<Size> = [0], end: Size = 0
+    while dump.frame_size(text[end..]) is some(size) {
+      end += size
+      bounds.push(end)
+    }
+
+    if is_last or not dump.may_begin_frame(text) { bounds.push(text.size) }
+    if bounds.size > 1 { return bounds }
+    wanted = 2 * text.size
+  }
+}
+
+data Extent { start: Size, end: Size }
+
+// Returns the frames before the first one that the scanner gave up on.
+fn Source.read_large(edit self, scanner: Scanner, count: Size) -> List<Frame> {
+  if @frame_size < @piece_size { return [] }
+  file = @file else return []
+  var extents = List<Extent>(), start: Size = @reader.position(), size = @frame_size
+  while extents.size < count and start < @end {
+    end = guess_end(file, start, size, @end, @piece_size) else break
+    extents.push(Extent { start, end })
+    (start, size) = (end, end - start)
+  }
+
+  piece = @piece_size
+  var frames = List<Frame>()
+  for found in take cores.map(extents, extent => scan_extent(file, extent, scanner, piece)) {
+    frames.push(take found else break)
+  }
+
+  if frames.is_empty() { return [] }
+  last = extents[frames.size - 1]
+  @frame_size = last.end - last.start
+  @reader = file.reader(at: last.end, max_bytes: @end - last.end)
+  frames
+}
+
+// Frames are nearly the same size, so this first looks only near where one like the last would end.
+// If that finds the wrong heading, the scanner gives up.
+fn guess_end(file: io.File, start: Size, like: Size, limit: Size, piece: Size) -> Size? {
+  slack = like / 512 + piece / 64
+  near = start + like - slack
+  if find_heading(file, near, min(near + 2 * slack, limit), piece) is some(end) { return end }
+  heading = try file.read_exact(start, min(piece, limit - start))
+  find_heading(file, start + (try dump.find_atoms(heading)), limit, piece) else limit
+}
+
+// Returns where the first line of a heading in from..to begins.
+fn find_heading(file: io.File, from: Size, to: Size, piece: Size) -> Size? {
+  for at in from..to by piece {
+    text = try file.read_exact(at, min(piece + dump.heading_mark.size, to - at))
+    if text.find_bytes(dump.heading_mark) is some(offset) { return at + offset + 1 }
+  }
+
+  none
+}
+
+fn scan_extent(file: io.File, extent: Extent, scanner: Scanner, piece: Size) -> Frame? {
+  var buffer = List.filled(piece, u8(0)), offset = extent.start
+  var size = try read_lines(file, offset, extent.end, edit buffer)
+  var (draft, at) = try scanner.begin(buffer[..size])
+  while scanner.add_lines(buffer[..size], at, edit draft) {
+    if offset + size == extent.end { return draft.finish() }
+    (offset, at) = (offset + size - margin, margin)
+    size = try read_lines(file, offset, extent.end, edit buffer)
+    if size <= margin { return none }
+  }
+
+  none
+}
+
+// Returns the size of the whole lines that were read, or none if there weren't any.
+fn read_lines(file: io.File, start: Size, end: Size, edit buffer: [u8]) -> Size? {
+  size = file.read_at(start, edit buffer[..min(buffer.size, end - start)])
+  (try buffer[..size].find_last('\n')) + 1
+}

@@ -1,0 +1,56 @@
+import system { FakeDisk, FakeStdin }
+import ./plain
+
+with Fs, Disk, FileInfo, FileControl = FakeDisk.new(), Stdin = FakeStdin.new([])
+
+// Returns the frames, or else why they're refused.
+fn read_all(text: Str, step: Int, piece: Size) -> (List<Frame>, Text) {
+  Fs.files["dump"] = copy text.bytes
+  var source = Source.of_file(io.open("dump")), frames = List<Frame>()
+  source.piece_size = piece
+  {
+    scanner = Scanner.new(source.peek(first => dump.Parser.new(first, step, [])))
+    while source.next(scanner, 3) is some(batch) { frames.extend(batch) }
+  } catch BadFrame(problem) {
+    return ([], "{problem}")
+  }
+
+  (frames, "")
+}
+
+fn expect_same_in_pieces(text: Str, step: Int) {
+  expect read_all(text, step, 1024) == read_all(text, step, 1 << 30)
+}
+
+test "frames that are read in pieces are those that are buffered" (seed: u32) {
+  run = plain.any_run(seed, 70, 11)
+  expect_same_in_pieces(run.text(), run.step)
+}
+
+// After the padded frame, the guess at the second one's end finds the third one's.
+test "frames may change size, and a frame that's wrong is refused in the same words" {
+  run = plain.any_run(1, 70, 3)
+  [first, second, third] = List.filled_by(3, time => run.frame(time)) else panic("there are three")
+  padded = first + "\n".repeat(second.size + third.size - first.size)
+  dumps: [[Text]] = [
+    [padded, second, third, first],
+    [first, padded, second + " ".repeat(2000) + "\n", third],
+    [first, second, third[..third.size - 1]],
+    [first, second, third + " "],
+    [first, second[..second.size / 2] + "\n", third],
+    [first, second.replace("TIMESTEP", "T".repeat(2000)), third],
+    [first, second.replace("ATOMS id", "ATOMS ID"), third],
+    [first, second, "ITEM: TIMESTEP\n"],
+  ]
+
+  for frames in dumps { expect_same_in_pieces(frames.join(""), run.step) }
+}
+
+test "ordinary frames are all read in pieces" {
+  run = plain.any_run(1, 70, 9)
+  Fs.files["dump"] = copy run.text().bytes
+  var source = Source.of_file(io.open("dump"))
+  source.piece_size = 1024
+  scanner = Scanner.new(source.peek(first => dump.Parser.new(first, run.step, [])))
+  expect source.read_large(scanner, 20).size == 9
+}
