@@ -1,17 +1,20 @@
 import ./coordinates { Coordinate }
 import ./decimal
 
-fn last_bytes(text: [u8]) -> u64 { concat(["9 1.5 -2", text]).last_items(8).load_le64(0) }
-
 const characters = ["0", "7", "9", ".", "-", "+", "e", "/", ":", " ", "\n", "é"]
 
+fn last_bytes(text: [u8]) -> List<u8> { copy concat(["9 1.5 -2", text]).last_items(8) }
+
 fn expect_plain_length(word: Str) {
-  length = read_decimal(last_bytes(word), u64(word.size))
-  is_short_and_plain = 2 <= word.size <= 8
-    and word.count(".") == 1
-    and word.bytes.all(byte => byte.is_digit() or byte == '.')
-  expect length.is_finite() == is_short_and_plain
-  if length < F64(float_limit) { expect length.to_int() == decimal.parse(word)?.floor }
+  var fields = Fields {}, lengths = [0.0; lot_size]
+  fields.positions[0][..8].copy_from(last_bytes(word))
+  (fields.initials[0][0], fields.ends[2][0]) = (word.get(0) else ' ', u8(word.size + 1))
+  is_read = fields.read_lengths(0, edit lengths) & 1 == 0
+  digits = word.trim_prefix("-").bytes.replace_first(".", "")
+  expect is_read == (1 <= digits.size <= 7 and digits.all(byte => byte.is_digit()))
+  if is_read and lengths[0].abs() < F64(float_limit) {
+    expect lengths[0].to_int() == decimal.parse(word)?.floor
+  }
 }
 
 test "a number is read as the plain parser reads it, or not at all" (choices: List<u8>) {
@@ -31,7 +34,7 @@ test "every place for the point, with any one character changed" {
   }
 }
 
-type Near = Int where -(1 << 46) < it < 1 << 46
+type Near = Int where -(1 << 47) < it < 1 << 47
 type Tenth = Int where 1 <= it <= 100_000_000_000
 type Cells = Int where 1 <= it < 4_000_000
 
@@ -42,7 +45,7 @@ test "floats snap exactly as whole numbers do, even beside walls and ties" (
   anywhere: Near,
 ) {
   step = 10 * tenth
-  width = max(min(cells * step + anywhere.floor_mod(step), float_limit - 1), step)
+  width = max(min(cells * step + anywhere.floor_mod(step), float_limit / 8), step)
   axis = Axis.of(low, low + width, step) else panic("it fits the grid")
   ruler = Ruler.of(axis) else panic("it's near enough")
   for box in -4..=4 {
@@ -52,9 +55,17 @@ test "floats snap exactly as whole numbers do, even beside walls and ties" (
       for position in middle - 1..=middle + 1 {
         snapped = axis.snap(position)
         word = Coordinate { cell: snapped.cell, box: snapped.box }.word()
-        expect ruler.snap(F64(position))
-          == if position.abs() < float_limit { word } else { spilled }
+        expect ruler.snap(F64(position)) == word
       }
     }
+  }
+}
+
+test "an id's card is the one that its line leads to" {
+  for id in ["0", "7", "100000", "12345678", "123456789", "-5", "+012", "-99999999"] {
+    var fields = Fields {}
+    fields.ids[..8].copy_from(last_bytes(id))
+    fields.ends[0][0] = u8(id.size)
+    expect fields.guess_ids()[0] == guess_for(id)
   }
 }

@@ -3,8 +3,8 @@
 //
 // Nothing here says what's wrong with a frame. It only gives up, and then `Parser.parse` can say.
 
+import hint
 import masks
-import ./coordinates { spilled }
 import ./dump { Parser }
 import ./frames { Frame }
 import ./numbers { Fields, Ruler, lot_size }
@@ -23,7 +23,7 @@ pub type Scanner {
   label_count: Size,
   has_images: Bool,
   cards: List<u8> = [],
-  card_size: Size = 0,
+  card_size: u8 = 0,
   id_mask: u32 = 0,
 }
 
@@ -50,12 +50,12 @@ fn Scanner.make_cards(edit self) {
   @id_mask = u32.wrap((1 << u64(min(id_range, 4 * count)).bit_width()) - 1)
   var longest = 0
   for atom in 0..count { longest = max(longest, roster.labels_of(atom).size) }
-  @card_size = 4 + min(longest, label_room)
+  @card_size = u8(4 + min(longest, label_room))
   @cards = List.filled((Int(@id_mask) + 1) * @card_size + 4 + label_room, 0)
   for atom in 0..count {
     labels = roster.labels_of(atom)
     if labels.size > label_room { continue }
-    edit card = @cards.chunk(numbers.guess_for(labels.cut(' ').0) & @id_mask, @card_size)
+    edit card = @cards.chunk(u32(numbers.guess_for(labels.cut(' ').0)) & @id_mask, @card_size)
     card.store_le32(0, @parser.slots[atom])
     card[4..4 + labels.size].copy_from(labels)
   }
@@ -120,7 +120,8 @@ fn Scanner.add_slowly(self, text: [u8], edit at: Size, row: Size, edit frame: Fr
 type Lot {
   starts: [u16; 2 * lot_size + 8] = [0; 2 * lot_size + 8],
   fields: Fields = Fields {},
-  ids: [u32; lot_size] = [0; lot_size],
+  card_starts: [Size; lot_size] = [0; lot_size],
+  slots: [u32; lot_size] = [0; lot_size],
   lengths: [[F64; lot_size]; 3] = [[0.0; lot_size]; 3],
   words: [[u32; lot_size]; 3] = [[0; lot_size]; 3],
 }
@@ -161,24 +162,34 @@ inline fn Scanner.add_lot(
   edit lot: Lot,
   edit draft: Draft,
 ) -> Bool {
-  require count <= lot_size
+  require 0 < count <= lot_size
 
-  if @has_images {
-    lot.cut_fields(text, count, @label_count, true)
-  } else {
-    lot.cut_fields(text, count, @label_count, false)
+  var others = lot.cut_fields(text, count, @label_count, @has_images)
+  ids = lot.fields.guess_ids()
+  for i in 0..lot_size {
+    lot.card_starts[i] = Int(u32.wrap(ids[i]) & @id_mask) * Int(@card_size)
   }
 
-  lot.fields.guess_ids(edit lot.ids)
-  for id in lot.ids[..count] { @cards.prefetch(Int(id & @id_mask) *% @card_size + 8) }
-  var others = u64(0)
+  for start in lot.card_starts { @cards.prefetch(start + 8) }
+  for axis in 0..3 {
+    others |= lot.fields.read_lengths(axis, edit lot.lengths[axis])
+  }
+
+  // Unsorted atoms are all over memory, so there's other work between each fetch and its use.
+  others |= @find_slots(text, count, edit lot)
+  if (Int(lot.slots[count - 1]) - Int(lot.slots[0])).abs() > 8 * lot_size {
+    for slot in lot.slots {
+      draft.frame.coordinates.words.prefetch(3 * Int(slot) + 1)
+      draft.frame.rows.prefetch(slot)
+    }
+  }
+
   for axis, ruler in rulers {
-    lot.fields.read_positions(axis, ruler, edit lot.lengths[axis], edit lot.words[axis])
-    if @has_images { lot.fields.read_images(axis, edit lot.words[axis]) }
-    others |= masks.bitmask_x64(i => lot.words[axis][i] == spilled)
+    others |= ruler.snap_all(lot.lengths[axis], edit lot.words[axis])
+    if @has_images { others |= lot.fields.read_images(axis, edit lot.words[axis]) }
   }
 
-  others = @store(text, count, others, lot, draft.row_count, edit draft.frame)
+  lot.store(~others & (~u64(0) >> (lot_size - count)), draft.row_count, edit draft.frame)
   while masks.first_set_bit(others) < count {
     i = masks.first_set_bit(others)
     var at: Size = margin + Int(lot.starts[i])
@@ -190,83 +201,144 @@ inline fn Scanner.add_lot(
   true
 }
 
-inline fn Lot.cut_fields(edit self, text: [u8], count: Size, label_count: Size, has_images: Bool) {
+// Returns the lines that are too long, or don't end as the first one does.
+simd fn Lot.cut_fields(
+  edit self,
+  text: [u8],
+  count: Size,
+  label_count: Size,
+  has_images: Bool,
+) -> u64 {
   require count <= lot_size
 
+  hint.no_inline()
+
+  // Some dumps have a space or a CR at the end of every line.
+  trailer = text[margin + Int(@starts[1]) - 2]
+  has_trailer = trailer is ' ' | '\r'
+  var sizes = [u16(0); lot_size]
+  for i in 0..lot_size { sizes[i] = @starts[i + 1] -% @starts[i] }
+  var others = masks.bitmask_x64(i => sizes[i] > line_room)
+  if has_trailer {
+    for i in 0..count {
+      others |= u64(text[margin + Int(@starts[i + 1]) - 2] != trailer) << i
+    }
+  }
+
+  var last_ends = [u8(0); lot_size]
+  for i in 0..lot_size {
+    last_ends[i] = (u8.wrap(sizes[i]) -% 1 -% u8(has_trailer)) & 63
+  }
+
+  @fields.ends[if has_images { 7 } else { 4 }] = last_ends
+  if has_images {
+    @cut_lines(text, count, label_count, true)
+  } else {
+    @cut_lines(text, count, label_count, false)
+  }
+
+  others
+}
+
+// The last field's end is known already. It's the line's, so with any more fields it isn't a
+// number.
+inline fn Lot.cut_lines(edit self, text: [u8], count: Size, label_count: Size, has_images: Bool) {
+  require count <= lot_size
+
+  edit fields = @fields
+  (second_label, third_label) = (u64(label_count > 1), u64(label_count > 2))
   for i in 0..count {
     // `line[k..]` begins with the eight bytes that end at the line's kth.
-    line = text[@starts[i]..][..margin + line_room + 1]
+    start = Int(@starts[i])
+    line = text[start..start + margin + line_room + 2]
     var spaces = masks.bitmask_x64(k => line[margin + k] == ' ')
-    @fields.minuses[i] = masks.bitmask_x64(k => line[margin + k] == '-') >> 1
-    edit ends = @fields.ends[8 * i..][..8]
-    id_end = masks.first_set_bit(spaces)
-    (ends[0], @fields.ids[i]) = (u8(id_end), line.load_le64(id_end))
-    for _ in 1..label_count { spaces = masks.clear_first_set_bit(spaces) }
-    ends[1] = u8(masks.first_set_bit(spaces))
-
-    // The last field goes to the line's end, so with any more it isn't a number. A line that's too
-    // long has its last field end at 0.
-    size = @starts[i + 1] -% @starts[i] -% 1
-    newline = if size < line_room { Int(size) } else { 0 }
-    line_end = if newline > 0 and line[margin + newline - 1] is ' ' | '\r' {
-      newline - 1
-    } else {
-      newline
+    var end = masks.first_set_bit(spaces)
+    fields.ends[0][i] = u8(end)
+    fields.ids.store_le64(8 * i, line.load_le64(end))
+    spaces &= spaces -% second_label
+    spaces &= spaces -% third_label
+    if label_count > 3 {
+      hint.cold_path()
+      for _ in 3..label_count { spaces = masks.clear_first_set_bit(spaces) }
     }
 
+    end = masks.first_set_bit(spaces)
+    fields.ends[1][i] = u8(end)
     for axis in 0..3 {
+      fields.initials[axis][i] = line[margin + end + 1]
       spaces = masks.clear_first_set_bit(spaces)
-      end = if axis == 2 and not has_images { line_end } else { masks.first_set_bit(spaces) }
-      (ends[2 + axis], @fields.positions[axis][i]) = (u8(end), line.load_le64(end))
+      end = cut(edit fields.ends[2 + axis][i], spaces, axis == 2 and not has_images)
+      fields.positions[axis].store_le64(8 * i, line.load_le64(end))
     }
 
     if not has_images { continue }
     for axis in 0..3 {
       spaces = masks.clear_first_set_bit(spaces)
-      end = if axis == 2 { line_end } else { masks.first_set_bit(spaces) }
-      (ends[5 + axis], @fields.images[axis][i]) = (u8(end), line.load_le32(end + 4))
+      end = cut(edit fields.ends[5 + axis][i], spaces, axis == 2)
+      fields.images[axis].store_le32(4 * i, line.load_le32(end + 4))
     }
   }
 }
 
-// Stores each line whose labels are on its card, unless it's among the `others` already. Returns
-// the others, with a bit for each.
-inline fn Scanner.store(
-  self,
-  text: [u8],
-  count: Size,
-  others: u64,
-  lot: Lot,
-  first_row: Size,
-  edit frame: Frame,
-) -> u64 {
+// Notes where a field ends, unless it's the last, and returns that.
+inline fn cut(edit end: u8, spaces: u64, is_last: Bool) -> Size {
+  claim result <= line_room
+
+  if is_last { return Int(end & 63) }
+  end = u8(masks.first_set_bit(spaces))
+  masks.first_set_bit(spaces)
+}
+
+// Finds the slot of each line whose labels are on its card, and returns the others.
+simd fn Scanner.find_slots(self, text: [u8], count: Size, edit lot: Lot) -> u64 {
   require count <= lot_size
 
-  var left = others
-  edit words = frame.coordinates.words[..]
-  edit rows = frame.rows[..]
-  edit positions = frame.positions[..]
-  (cards, card_size, id_mask) = (@cards[..], @card_size, @id_mask)
-  card_end = u64(1) << (card_size - 4)
+  hint.no_inline()
+  var matched = [u8(0); lot_size]
+  cards = @cards[..]
   for i in 0..count {
-    card = cards[Int(lot.ids[i] & id_mask) * card_size..][..4 + label_room]
-    line = text[margin + Int(lot.starts[i])..][..label_room]
-    same = masks.first_set_bit(u64(masks.bitmask_x32(k => line[k] != card[4 + k])) | card_end)
-    if same <= lot.fields.ends[8 * i + 1] or (others >> i) & 1 != 0 {
-      left |= u64(1) << i
-      continue
-    }
+    (card_start, start) = (lot.card_starts[i], margin + Int(lot.starts[i]))
+    (card, line) = (cards[card_start..card_start + 4 + label_room], text[start..start + label_room])
 
-    slot = Int(card.load_le32(0))
-    rows[slot] = u32.wrap(first_row + i)
-    edit own = words.chunk(slot, 3)
-    for axis in 0..3 { own[axis] = lot.words[axis][i] }
-    if positions.is_empty() { continue }
-    for axis in 0..3 {
-      positions[3 * slot + axis] =
-        lot.lengths[axis][i].to_int(-(1 << 60), 1 << 60) else panic("it was snapped")
-    }
+    // These two copies are what makes the comparison one instruction.
+    var own = [u8(0); label_room], expected = [u8(0); label_room]
+    for k in 0..label_room { own[k] = line[k] }
+    for k in 0..label_room { expected[k] = card[4 + k] }
+    differences = masks.bitmask_x32(k => own[k] != expected[k])
+    matched[i] = u8(masks.first_set_bit(u64(differences)))
+    lot.slots[i] = card.load_le32(0)
   }
 
-  left
+  room = @card_size - 4
+  masks.bitmask_x64(i => min(matched[i], room) <= lot.fields.ends[1][i])
+}
+
+// `lines` has a bit for each one to store.
+simd fn Lot.store(self, lines: u64, first_row: Size, edit frame: Frame) {
+  hint.no_inline()
+  edit words = frame.coordinates.words[..]
+  edit rows = frame.rows[..]
+  each_line(lines, i => {
+    slot = Int(@slots[i])
+    rows[slot] = u32.wrap(first_row + i)
+    edit own = words.chunk(slot, 3)
+    for axis in 0..3 { own[axis] = @words[axis][i] }
+  })
+
+  if frame.positions.is_empty() { return }
+  each_line(
+    lines,
+    i => for axis in 0..3 {
+      frame.positions[3 * Int(@slots[i]) + axis] =
+        @lengths[axis][i].to_int(-(1 << 60), 1 << 60) else panic("it was snapped")
+    },
+  )
+}
+
+inline fn each_line(lines: u64, visit: fn(masks.Lane64)) {
+  var left = lines
+  while left != 0 {
+    visit(masks.first_set_bit(left))
+    left = masks.clear_first_set_bit(left)
+  }
 }

@@ -94,6 +94,11 @@ test "usual lines don't need the general parser" {
   expect lot.find_lines(text, at) == lot_size
   lines = text.bytes[at - margin..]
   expect scanner.add_lot(lines, lot_size, [ruler; 3], edit lot, edit draft)
-  expect lot.words.all(words => not words.has(spilled))
-  expect scanner.store(lines, lot_size, 0, lot, 0, edit draft.frame) == 0
+  expect lot.cut_fields(lines, lot_size, 3, true) == 0
+  expect scanner.find_slots(lines, lot_size, edit lot) == 0
+  for axis in 0..3 {
+    expect lot.fields.read_lengths(axis, edit lot.lengths[axis]) == 0
+    expect ruler.snap_all(lot.lengths[axis], edit lot.words[axis]) == 0
+    expect lot.fields.read_images(axis, edit lot.words[axis]) == 0
+  }
 }
