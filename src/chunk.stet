@@ -37,7 +37,7 @@ pub data Span { start: Size, end: Size } where start <= end
 // `first` is the slot of the bundle's first atom, and `counts` is as from `cell_counts`.
 pub simd fn encode(bundle: Bundle, first: Size, stretch: [Frame], counts: [CellCount]) -> List<u8> {
   size = bundle.atoms.size
-  var cells = List<Cell>.filled(counts.size * size + predict.lanes, 0)
+  var cells = List<Cell>.filled(counts.size * size + predict.row_room, 0)
   var boxes = changes.Writer.new(), images = changes.Writer.new(), rows = changes.Writer.new()
   var last_words = [[u32(0); max_bundle_size]; 3], words = [[u32(0); max_bundle_size]; 3]
   for time, frame in stretch {

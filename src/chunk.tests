@@ -28,7 +28,7 @@ fn frame_of(scene: Scene) -> Frame {
   Frame {
     heading: Heading { preamble: [], box_text: [], axes: [axes[0], axes[1], axes[2]] },
     coordinates: snapped,
-    rows: water.atoms.map(atom => scene.samples[atom].row),
+    rows: Frozen.of(water.atoms.map(atom => scene.samples[atom].row)),
   }
 }
 

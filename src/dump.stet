@@ -101,6 +101,19 @@ pub fn Parser.arrange(edit self, atoms: [u32]) {
   for slot, atom in atoms { @slots[atom] = u32(slot) }
 }
 
+// A frame that's being read. An atom's row is `unseen` until its line comes.
+pub data Partial {
+  heading: Heading,
+  coordinates: Coordinates,
+  rows: List<u32>,
+  positions: List<Length>,
+}
+
+pub fn Partial.into_frame(take self) -> Frame {
+  Partial { heading, coordinates: snapped, rows, positions } = take self
+  Frame { heading, coordinates: snapped, rows: Frozen.of(rows), positions }
+}
+
 pub fn Parser.parse(self, text: [u8]) -> Frame {
   var (frame, at) = @begin(text)
   for row in 0..@ids.size {
@@ -112,11 +125,11 @@ pub fn Parser.parse(self, text: [u8]) -> Frame {
     fail Invalid { reason: "there's more after its {@ids.size} atoms" }
   }
 
-  frame
+  frame.into_frame()
 }
 
 // Reads a heading. Returns a frame whose atoms are all unseen, and where their lines begin.
-pub fn Parser.begin(self, text: [u8]) -> (Frame, Size) {
+pub fn Parser.begin(self, text: [u8]) -> (Partial, Size) {
   parts = split(text, @step)
   if parts.names != @roster.columns.names {
     fail Invalid { reason: "the columns differ from the first frame's" }
@@ -126,7 +139,7 @@ pub fn Parser.begin(self, text: [u8]) -> (Frame, Size) {
     fail Invalid { reason: "it has {parts.atom_count} atoms, but the first frame has {@ids.size}" }
   }
 
-  frame = Frame {
+  frame = Partial {
     heading: parts.heading,
     coordinates: Coordinates.new(3 * @ids.size),
     rows: List.filled(@ids.size, unseen),
@@ -138,7 +151,13 @@ pub fn Parser.begin(self, text: [u8]) -> (Frame, Size) {
 
 // Reads the line at `line_start` into the frame, and moves on to the next. `text` ends with a
 // newline.
-pub simd fn Parser.read_row(self, text: [u8], edit line_start: Size, row: Size, edit frame: Frame) {
+pub simd fn Parser.read_row(
+  self,
+  text: [u8],
+  edit line_start: Size,
+  row: Size,
+  edit frame: Partial,
+) {
   // Usually the line begins just as it did in the first frame, and only its numbers are left.
   var at: Size = line_start, atom: Size = row, first_column: Size = 0
   labels = @roster.labels_of(row)

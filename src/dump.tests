@@ -38,7 +38,7 @@ fn places(frame: Frame) -> List<Place> {
 
 test "a frame's places and heading" {
   frame = parse_after_first(first)
-  expect frame.rows == [0, 1]
+  expect frame.rows.value == [0, 1]
   expect places(frame) == [
     Place { position: [500_000_000, 2_250_000_000, 9_900_000_000], image: [0, 0, -1] },
     Place { position: [1_500_000_000, -2_000_000_000, 100_000_000], image: [0, 4, 0] },
@@ -55,7 +55,8 @@ test "line endings, padding and blank lines at the end make no difference" {
 
 test "atoms are known by their ids when their rows change" {
   frame = parse_after_first(frame_text("3 H 1 1 1 0 0 0\n7 O 2 2 2 0 0 0\n"))
-  expect frame.rows == [1, 0] and places(frame).map(place => place.position[0] / grid.one) == [2, 1]
+  expect frame.rows.value == [1, 0]
+    and places(frame).map(place => place.position[0] / grid.one) == [2, 1]
 }
 
 test "columns can be in any order, and dropped ones can change" {

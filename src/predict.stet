@@ -5,6 +5,7 @@
 // the prediction to the atom's cell.
 
 import cursor { Cursor }
+import hint
 import ./bitpack { Malformed, block_size }
 import ./grid { Cell, CellCount }
 
@@ -37,10 +38,11 @@ pub data Group { start: u8, size: u8, partners: List<u8> = [] }
   where partners.is_empty() or partners.size == size
 
 // Rows are worked on this many cells at a time, so they have room for a last vector's spare lanes.
-pub const lanes = 16
-const row_room = 256 + lanes
+const lanes = 16
+pub const row_room = 256 + lanes
 
-// `cells` has a row of the whole bundle's for each of `cell_counts`, and then `lanes` more cells.
+// `cells` has a row of the whole bundle's for each of `cell_counts`, and then `row_room` more
+// cells.
 pub simd fn Track.of(
   group: Group,
   cells: [Cell],
@@ -54,21 +56,42 @@ pub simd fn Track.of(
   var partner_cells =
     List<Cell>.filled(if group.partners.is_empty() { 0 } else { frame_size + code_count }, 0)
   for number, cell_count in cell_counts {
-    row = cells[number * row_size..]
+    row = cells[number * row_size + group.start..]
     for first in 0..size by lanes {
       at = number * size + first
-      counts[at..][..lanes].copy_from([cell_count; lanes])
-      own[frame_size + at..][..lanes].copy_from(row[group.start + first..][..lanes])
+      counts[at..at + lanes].copy_from([cell_count; lanes])
+      own[frame_size + at..frame_size + at + lanes].copy_from(row[first..first + lanes])
     }
+  }
 
-    if group.partners.is_empty() { continue }
-    edit gathered = partner_cells[frame_size + number * size..][..group.partners.size]
-    for i, partner in group.partners { gathered[i] = row[partner] }
+  if not group.partners.is_empty() {
+    for time in 0..cell_counts.size / 3 {
+      gather(
+        cells[3 * time * row_size..],
+        row_size,
+        group.partners,
+        edit partner_cells.chunk(time + 1, frame_size),
+      )
+    }
   }
 
   counts.truncate(code_count)
   own.truncate(frame_size + code_count)
   Track { frame_size, cell_counts: counts, cells: own, partner_cells }
+}
+
+// Copies the partners' cells from one frame's three rows.
+simd fn gather(rows: [Cell], row_size: Size, partners: [u8], edit found: [Cell]) {
+  require found.size == 3 * partners.size
+
+  hint.no_inline()
+  size = partners.size
+  (x, y, z) = (rows[..row_room], rows[row_size..][..row_room], rows[2 * row_size..][..row_room])
+  for i, partner in partners {
+    found[i] = x[partner]
+    found[size + i] = y[partner]
+    found[2 * size + i] = z[partner]
+  }
 }
 
 fn Track.offers(self, predictor: Predictor) -> Bool {
@@ -301,7 +324,7 @@ fn Recent.advance_in_turn(
 }
 
 // Tries every predictor that's offered, and returns the one that packs smallest, with its codes.
-fn cheapest(track: Track) -> (Predictor, List<u32>) {
+simd fn cheapest(track: Track) -> (Predictor, List<u32>) {
   claim track.offers(result.0) and result.1 == codes_for(result.0, track)
   claim every other: Predictor {
     if track.offers(other) {
@@ -321,9 +344,10 @@ fn cheapest(track: Track) -> (Predictor, List<u32>) {
   (best, best_codes)
 }
 
-simd fn codes_for(predictor: Predictor, track: Track) -> List<u32> {
+inline fn codes_for(predictor: Predictor, track: Track) -> List<u32> {
   count = track.cell_counts.size
-  var codes = List.filled(count, u32(0))
+  var codes = List<u32>()
+  codes.reserve_exact(count)
   match predictor {
     :last_position => put_codes(:last_position, track, 0, count, edit codes)
     :steady_motion => {
@@ -339,7 +363,13 @@ simd fn codes_for(predictor: Predictor, track: Track) -> List<u32> {
   codes
 }
 
-inline fn put_codes(predictor: Predictor, track: Track, start: Size, end: Size, edit codes: [u32]) {
+inline fn put_codes(
+  predictor: Predictor,
+  track: Track,
+  start: Size,
+  end: Size,
+  edit codes: List<u32>,
+) {
   if start == end { return }
   size = end - start
   partner_cells = if predictor.needs_partner { track.partner_cells[..] } else { track.cells[..] }
@@ -350,7 +380,6 @@ inline fn put_codes(predictor: Predictor, track: Track, start: Size, end: Size, 
   )
   (last, partner_last) = (track.cells[start..][..size], partner_cells[start..][..size])
   (second_last, counts) = (track.cells[second_start..][..size], track.cell_counts[start..][..size])
-  edit found = codes[start..][..size]
   for i in 0..size {
     clues = Clues {
       last: last[i],
@@ -359,7 +388,7 @@ inline fn put_codes(predictor: Predictor, track: Track, start: Size, end: Size, 
       partner_last: partner_last[i],
     }
 
-    found[i] = to_code(now[i], prediction(predictor, clues, counts[i]), counts[i])
+    codes.push(to_code(now[i], prediction(predictor, clues, counts[i]), counts[i]))
   }
 }
 

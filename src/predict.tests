@@ -4,7 +4,7 @@ import random
 type Tracks { atom_count: u8, cell_counts: List<CellCount>, cells: List<Cell> }
 
 fn Tracks.new(atom_count: u8, take cell_counts: List<CellCount>) -> Tracks {
-  cells = List<Cell>.filled(cell_counts.size * atom_count + lanes, 0)
+  cells = List<Cell>.filled(cell_counts.size * atom_count + row_room, 0)
   Tracks { atom_count, cell_counts, cells }
 }
 

@@ -5,7 +5,7 @@
 
 import hint
 import masks
-import ./dump { Parser }
+import ./dump { Parser, Partial }
 import ./frames { Frame }
 import ./numbers { Fields, Ruler, lot_size }
 
@@ -69,7 +69,7 @@ pub fn Scanner.parse(self, text: [u8]) -> Frame {
 }
 
 // A frame, and how many of its rows have been read.
-pub type Draft { frame: Frame, row_count: Size = 0 }
+pub type Draft { frame: Partial, row_count: Size = 0 }
 
 // Reads the heading in a frame's first lines, and returns where it ends.
 pub fn Scanner.begin(self, text: [u8]) -> (Draft, Size)? {
@@ -79,7 +79,8 @@ pub fn Scanner.begin(self, text: [u8]) -> (Draft, Size)? {
 
 // There were as many lines as atoms, so if no atom is missing, none came twice.
 pub fn Draft.finish(take self) -> Frame? {
-  if @row_count < @frame.rows.size or @frame.rows.has(dump.unseen) { none } else { take @frame }
+  if @row_count < @frame.rows.size or @frame.rows.has(dump.unseen) { return none }
+  (take @frame).into_frame()
 }
 
 // Reads the lines from `start` on, which have to be whole. Returns false to give up on the frame.
@@ -110,7 +111,7 @@ pub simd fn Scanner.add_lines(self, text: [u8], start: Size, edit draft: Draft) 
 }
 
 // A line that begins like a heading would have ended the frame, so it isn't a row.
-fn Scanner.add_slowly(self, text: [u8], edit at: Size, row: Size, edit frame: Frame) -> Bool {
+fn Scanner.add_slowly(self, text: [u8], edit at: Size, row: Size, edit frame: Partial) -> Bool {
   if dump.may_begin_frame(text[at..]) { return false }
   @parser.read_row(text, edit at, row, edit frame) catch _ { return false }
   true
@@ -314,7 +315,7 @@ simd fn Scanner.find_slots(self, text: [u8], count: Size, edit lot: Lot) -> u64 
 }
 
 // `lines` has a bit for each one to store.
-simd fn Lot.store(self, lines: u64, first_row: Size, edit frame: Frame) {
+simd fn Lot.store(self, lines: u64, first_row: Size, edit frame: Partial) {
   hint.no_inline()
   edit words = frame.coordinates.words[..]
   edit rows = frame.rows[..]

@@ -110,16 +110,29 @@ fn Source.read_large(edit self, scanner: Scanner, count: Size) -> List<Frame> {
   }
 
   piece = @piece_size
-  var frames = List<Frame>()
-  for found in take cores.map(extents, extent => scan_extent(file, extent, scanner, piece)) {
-    frames.push(take found else break)
-  }
+  frames = cores.fold(
+    extents,
+    :in_order,
+    Scanned {},
+    extent => scan_extent(file, extent, scanner, piece),
+    (edit scanned, take found) => scanned.add(found),
+  ).frames
 
   if frames.is_empty() { return [] }
   last = extents[frames.size - 1]
   @frame_size = last.end - last.start
   @reader = file.reader(at: last.end, max_bytes: @end - last.end)
   frames
+}
+
+type Scanned { frames: List<Frame> = [], has_gap: Bool = false }
+
+fn Scanned.add(edit self, take found: Frame?) {
+  @has_gap = @has_gap or found is none
+  if @has_gap { return }
+  var frame = take found else return
+  if @frames.last() is some(last) and last.rows == frame.rows { frame.rows = last.rows }
+  @frames.push(frame)
 }
 
 // Frames are nearly the same size, so this first looks only near where one like the last would end.
