@@ -20,18 +20,32 @@ Invalid is Shown {
 
 // Returns the ids of each bond's atoms.
 pub fn parse(text: [u8]) -> List<(Int, Int)> {
-  lines = text.lines().map(line => line.cut('#').0.trim())
-  title = lines.find_where(line => line == "Bonds".bytes) else fail Invalid.no_section
-  var pairs = List<(Int, Int)>()
-  for at in title + 1..lines.size {
-    if lines[at].is_empty() { continue }
-    if lines[at][0].is_letter() { break }  // It's the next section's title.
-    [some(_), _, some(first), some(second)] =
-      lines[at].words().map(word => word.to_int()) else fail Invalid.bad_line(at + 1)
-    pairs.push((first, second))
+  var pairs = List<(Int, Int)>(), line_number = 0, is_in_section = false
+  for whole_line in text.split('\n') {
+    line_number += 1
+
+    // Most lines before the section are atoms', and needn't be looked at twice.
+    if not is_in_section and whole_line.first() is some('0'..='9') { continue }
+    line = whole_line.cut('#').0.trim()
+    if not is_in_section {
+      is_in_section = line == "Bonds".bytes
+    } else if line.first() is some(initial) {
+      if initial.is_letter() { break }  // It's the next section's title.
+      pairs.push(bonded_ids(line) else fail Invalid.bad_line(line_number))
+    }
   }
 
+  if not is_in_section { fail Invalid.no_section }
   pairs
+}
+
+fn bonded_ids(line: [u8]) -> (Int, Int)? {
+  var words = line.words()
+  _ = try (try words.next()).to_int()
+  _ = try words.next()
+  first = try (try words.next()).to_int()
+  second = try (try words.next()).to_int()
+  if words.next() is none { (first, second) } else { none }
 }
 
 // A dump often has only some of a simulation's atoms, so bonds to the others are left out.
@@ -67,3 +81,4 @@ test "the bonds of a data file" {
 
 expect parse("1 2\n") fails :no_section
 expect parse("Bonds\n\n1 2\n") fails :bad_line(3)
+expect parse("1 2\r\n Bonds\r\n1 1 2 3\r\n2 1 3 4 5\r\n") fails :bad_line(4)

@@ -60,10 +60,10 @@ pub fn Parser.new(first_frame: [u8], step: Step, dropped: [Text]) -> Parser {
   molecule_column = columns.find("mol")
   var molecules = List<Int>()
   var roster = Roster.new(columns), ids = List<Int>(), atoms_by_id = Map<Int, u32>()
-  var at: Size = 0
+  var at: Size = 0, words = List<[u8]>()
   for row in 0..parts.atom_count {
     if at == parts.body.size { fail too_few_atoms(row) }
-    var words = List<[u8]>()
+    words.clear()
     for _ in parts.names {
       skip_blanks(parts.body, edit at)
       words.push(decimal.read_word(parts.body, edit at))
@@ -72,8 +72,10 @@ pub fn Parser.new(first_frame: [u8], step: Step, dropped: [Text]) -> Parser {
     if words.any(word => word.is_empty()) { fail in_row(row, "there are too few columns") }
     if not end_line(parts.body, edit at) { fail in_row(row, "there are too many columns") }
     id = words[id_column].to_int() else fail in_row(row, "the id isn't a whole number")
-    if atoms_by_id.has(id) { fail in_row(row, "atom {id} is listed twice") }
-    atoms_by_id[id] = u32(row)
+    if atoms_by_id.get_or_insert(id, u32(row)) != row {
+      fail in_row(row, "atom {id} is listed twice")
+    }
+
     ids.push(id)
     roster.add(words)
     if molecule_column is some(column) {

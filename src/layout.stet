@@ -33,15 +33,17 @@ pub fn Bundle.groups(self) -> List<Group> {
 
 // A molecule is only split if it's larger than a bundle, so reading one touches few bundles.
 pub fn plan(take molecules: List<Int>, bonds: [Bond]) -> Layout {
-  var atoms_by_molecule = Map<Int, List<u32>>()
-  for atom, molecule in molecules {
-    atoms_by_molecule.get_or_insert(molecule, []).push(u32(atom))
-  }
+  // Molecules go in the order of their first atoms.
+  var first_atoms = Map<Int, u32>()
+  ranks =
+    List.filled_by(molecules.size, atom => first_atoms.get_or_insert(molecules[atom], u32(atom)))
+  var by_molecule = List.filled_by(molecules.size, atom => u32(atom))
+  by_molecule.sort_by_int(atom => ranks[atom])
 
   inner_bonds = bonds.filter(bond => molecules[bond.first] == molecules[bond.second])
   var walker = Walker.new(molecules.size, inner_bonds)
   var bundles = List<Bundle>(), visits = List<Visit>()
-  for _, atoms in atoms_by_molecule {
+  for atoms in by_molecule.chunks_by(atom => ranks[atom]) {
     if visits.size + atoms.size > max_bundle_size { finish_bundle(edit visits, edit bundles) }
     for start in atoms {
       walker.walk(start, visit => {
@@ -92,16 +94,31 @@ fn finish_bundle(edit visits: List<Visit>, edit bundles: List<Bundle>) {
 // An atom, and the one whose bond led to it.
 data Visit { atom: u32, from: u32? }
 
-type Walker { neighbors: List<List<u32>>, is_visited: List<Bool> }
+// An atom's neighbors are `neighbors[starts[atom]..starts[atom + 1]]`, in the order of their bonds.
+type Walker {
+  starts: List<Size>,
+  neighbors: List<u32>,
+  is_visited: List<Bool>,
+  waiting: List<u32> = [],
+}
 
 fn Walker.new(atom_count: Size, bonds: [Bond]) -> Walker {
-  var neighbors = List.filled(atom_count, List<u32>())
+  // Each of these is first the end of an atom's neighbors, and they're filled in from the back.
+  var starts = List<Size>.filled(atom_count + 1, 0), neighbors = List.filled(2 * bonds.size, u32(0))
   for bond in bonds {
-    neighbors[bond.first].push(bond.second)
-    neighbors[bond.second].push(bond.first)
+    starts[bond.first] += 1
+    starts[bond.second] += 1
   }
 
-  Walker { neighbors, is_visited: List.filled(atom_count, false) }
+  for atom in 0..atom_count { starts[atom + 1] += starts[atom] }
+  for bond in reverse bonds {
+    for (atom, neighbor) in [(bond.second, bond.first), (bond.first, bond.second)] {
+      starts[atom] -= 1
+      neighbors[starts[atom]] = neighbor
+    }
+  }
+
+  Walker { starts, neighbors, is_visited: List.filled(atom_count, false) }
 }
 
 // Visits the atoms that bonds connect to `start`, unless it's been visited. All of an atom's
@@ -112,13 +129,13 @@ fn Walker.walk(edit self, start: u32, visit: fn(Visit)) {
   @is_visited[start] = true
   visit(Visit { atom: start, from: none })
 
-  var waiting: List<u32> = [start]
-  while waiting.pop() is some(from) {
-    for atom in @neighbors[from] {
+  @waiting.push(start)
+  while @waiting.pop() is some(from) {
+    for atom in @neighbors[@starts[from]..@starts[Int(from) + 1]] {
       if @is_visited[atom] { continue }
       @is_visited[atom] = true
       visit(Visit { atom, from })
-      waiting.push(atom)
+      @waiting.push(atom)
     }
   }
 }

@@ -48,3 +48,21 @@ test "every atom is stored once, partners are bonded, and small molecules stay w
     }
   }
 }
+
+test "an atom's neighbors are in the order of their bonds" (pairs: List<(u8, u8)>) {
+  bonds = bonds_of(pairs.map(((first, second)) => (Int(first) % 9, Int(second) % 9)))
+  var expected = List.filled(9, List<u32>())
+  for bond in bonds {
+    expected[bond.first].push(bond.second)
+    expected[bond.second].push(bond.first)
+  }
+
+  walker = Walker.new(9, bonds)
+  for atom, neighbors in expected {
+    expect walker.neighbors[walker.starts[atom]..walker.starts[atom + 1]] == neighbors
+  }
+}
+
+test "molecules are stored in the order of their first atoms" {
+  expect plan([9, -1, 9, 4, -1], []).bundles == [Bundle { atoms: [0, 2, 1, 4, 3], partners: [] }]
+}

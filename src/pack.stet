@@ -7,7 +7,7 @@ import ./crossings
 import ./dump
 import ./frames { Frame }
 import ./grid { Step }
-import ./layout
+import ./layout { Bundle }
 import ./output { Output }
 import ./scan { Scanner }
 import ./sections { Manifest }
@@ -27,14 +27,12 @@ pub fn run(
   add: fn([u8]) fails io.Error,
 ) {
   var parser = input.peek(text => dump.Parser.new(text, settings.step, settings.dropped))
-  manifest = manifest_for(parser, settings)
-  settings.bonded_ids = []
-  parser.arrange(manifest.layout.bundles.flat_map(bundle => bundle.atoms))
+  var (writer, bundles) =
+    begin_archive(parser, settings.step, settings.bonded_ids.take(), edit output)
+  parser.arrange(bundles.flat_map(bundle => bundle.atoms))
+  lacks_crossings = parser.roster.columns.lacks_crossings()
   scanner = Scanner.new(parser)
-  var writer = archive.Writer.start(manifest, edit output), stretch = List<Frame>()
-  (bundles, lacks_crossings) =
-    (take manifest.layout.bundles, manifest.roster.columns.lacks_crossings())
-  var counter = crossings.Counter.new()
+  var counter = crossings.Counter.new(), stretch = List<Frame>()
   loop {
     done = input.frame_count
     var batch =
@@ -54,15 +52,18 @@ pub fn run(
   writer.finish(edit output)
 }
 
-fn manifest_for(parser: dump.Parser, settings: Settings) -> Manifest {
-  known_bonds = bonds.among(settings.bonded_ids, parser.atoms_by_id)
+// Of all that goes into the manifest, only the bundles are needed afterward.
+fn begin_archive(
+  parser: dump.Parser,
+  step: Step,
+  take bonded_ids: List<(Int, Int)>,
+  edit output: Output,
+) -> (archive.Writer, List<Bundle>) {
+  known_bonds = bonds.among(bonded_ids, parser.atoms_by_id)
   molecules =
     parser.molecules else layout.molecules_from_bonds(parser.roster.atom_count(), known_bonds)
-  Manifest {
-    step: settings.step,
-    roster: parser.roster,
-    layout: layout.plan(molecules, known_bonds),
-  }
+  manifest = Manifest { step, roster: parser.roster, layout: layout.plan(molecules, known_bonds) }
+  (archive.Writer.start(manifest, edit output), take manifest.layout.bundles)
 }
 
 fn count_crossings(edit counter: crossings.Counter, edit batch: [Frame], done: Size) {
