@@ -112,7 +112,7 @@ pub data Stretch {
 pub type Reader {
   file: io.File,
   pub readonly size: Size,
-  pub readonly manifest: Manifest,
+  pub manifest: Manifest,
   pub readonly stretches: List<Stretch>,
 }
 
@@ -167,7 +167,7 @@ fn offset_after(start: Size, size: Size, limit: Size) -> Size {
 
 // Reads just the chunks in these ranges.
 pub fn Reader.read(self, stretch: Stretch, span: Span, ranges: [Range]) -> Contents {
-  bundles = @manifest.layout.bundles
+  bundles = @manifest.bundles
   bytes = read_section(@file, stretch.directory_start, stretch.end)
   directory = Directory.decode(bytes, stretch.frame_count, bundles.size, @manifest.step) catch _ {
     fail Unreadable.damaged

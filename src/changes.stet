@@ -73,13 +73,3 @@ inline fn skip_list(edit input: Cursor, count: Size) -> Cursor {
   bitpack.skip(edit input, count)
   list
 }
-
-// Returns a table that has `size` entries.
-pub simd fn read(edit input: Cursor, size: Size, row_size: Size) -> List<Int> {
-  require row_size > 0
-
-  var table = List.filled(size, 0)
-  visit_each(edit input, size, (at, difference) => table[at] = difference)
-  for at in row_size..size { table[at] = table[at] +% table[at - row_size] }
-  table
-}

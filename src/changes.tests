@@ -8,7 +8,9 @@ fn written(table: [Int], row_size: Size) -> List<u8> {
 
 fn read_all(bytes: [u8], size: Size, row_size: Size) -> List<Int> {
   var input = cursor.new(bytes)
-  table = read(edit input, size, row_size)
+  var table = List.filled(size, 0)
+  visit_each(edit input, size, (at, difference) => table[at] = difference)
+  for at in row_size..size { table[at] = table[at] +% table[at - row_size] }
   expect input.is_at_end()
   table
 }

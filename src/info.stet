@@ -8,7 +8,7 @@ import ./selection
 
 pub fn report(reader: archive.Reader) -> Text {
   manifest = reader.manifest
-  ranges = selection.of(manifest, none).ranges
+  ranges = selection.all_ranges(manifest)
   var group_counts = List.filled(Predictor.all.size, 0)
   for stretch in reader.stretches {
     for band in reader.read(stretch, Span { start: 0, end: 0 }, ranges).bands {
@@ -17,15 +17,15 @@ pub fn report(reader: archive.Reader) -> Text {
   }
 
   var text = """
-    columns: {manifest.roster.columns.names.join(" ")}
+    columns: {manifest.columns.names.join(" ")}
     grid: {decimal.text_of(manifest.step)}
     frames: {reader.frame_count()}
-    atoms: {manifest.roster.atom_count()}
-    molecules: {Set.of(manifest.layout.molecules).size}
+    atoms: {manifest.atom_count}
+    molecules: {manifest.molecule_count()}
 
     """
 
-  coordinate_count = 3.0 * F64(manifest.roster.atom_count()) * F64(reader.frame_count())
+  coordinate_count = 3.0 * F64(manifest.atom_count) * F64(reader.frame_count())
   if coordinate_count > 0.0 {
     text.add("bits per coordinate: {(8.0 * F64(reader.size) / coordinate_count).to_fixed(2)}\n")
   }

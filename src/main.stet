@@ -102,7 +102,7 @@ fn run_pack(dump: cli.FileOrDash, options: PackOptions) {
 
 fn run_unpack(file: cli.File, options: UnpackOptions) {
   check_apart(file.path(), options.out?.path())
-  reader = archive.Reader.open(io.open(file.path()))
+  var reader = archive.Reader.open(io.open(file.path()))
   request = unpack.Request {
     frame: options.frame,
     molecule: options.molecule,
@@ -111,7 +111,7 @@ fn run_unpack(file: cli.File, options: UnpackOptions) {
 
   output.save_or_print(
     options.out?.path(),
-    (edit out, add) => unpack.run(reader, request, edit out, add),
+    (edit out, add) => unpack.run(edit reader, request, edit out, add),
   )
 }
 

@@ -62,8 +62,8 @@ fn begin_archive(
   known_bonds = bonds.among(bonded_ids, parser.atoms_by_id)
   molecules =
     parser.molecules else layout.molecules_from_bonds(parser.roster.atom_count(), known_bonds)
-  manifest = Manifest { step, roster: parser.roster, layout: layout.plan(molecules, known_bonds) }
-  (archive.Writer.start(manifest, edit output), take manifest.layout.bundles)
+  manifest = Manifest.new(step, parser.roster, layout.plan(molecules, known_bonds))
+  (archive.Writer.start(manifest, edit output), manifest.bundles)
 }
 
 fn count_crossings(edit counter: crossings.Counter, edit batch: [Frame], done: Size) {

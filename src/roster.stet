@@ -1,6 +1,7 @@
 // What stays the same throughout a dump: its columns, and each atom's labels. A label is any column
 // that isn't a coordinate or an image flag, such as the id or the type.
 
+import masks
 import ./decimal
 
 pub type AxisNumber = u8 where it < 3
@@ -79,7 +80,7 @@ pub fn Columns.without_dropped(self) -> Columns {
 // If the labels all come before the other columns, as they do in most dumps, returns how many there
 // are. A line then begins with its atom's labels, which can be compared or copied in one piece.
 pub fn Columns.leading_label_count(self) -> Size? {
-  count = @roles.count(role => role is :label)
+  count = @label_count()
   if @roles[..count].all(role => role is :label) { count } else { none }
 }
 
@@ -109,20 +110,87 @@ pub type Roster {
 
 pub fn Roster.new(take columns: Columns) -> Roster { Roster { columns } }
 
+fn Columns.label_count(self) -> Size { @roles.count(role => role is :label) }
+
 // Returns none unless `labels` is a whole number of atoms' labels.
-pub fn Roster.of(take columns: Columns, take labels: List<u8>) -> Roster? {
-  label_count = columns.roles.count(role => role is :label)
-  var bounds: List<Size> = [0], at: Size = 0
-  while at < labels.size {
-    for _ in 0..label_count {
-      if decimal.read_word(labels, edit at).is_empty() or labels.get(at) != ' ' { return none }
-      at += 1
+pub simd fn count_atoms(columns: Columns, labels: [u8]) -> Size? {
+  if labels.is_empty() { return 0 }
+  if labels[0] <= ' ' or labels[labels.size - 1] != ' ' { return none }
+  var word_count = 0, faults = u8(0)
+  for start in 1..labels.size by 128 {
+    size = min(labels.size - start, 128)
+    (bytes, before) = (labels[start..][..size], labels[start - 1..][..size])
+    var spaces = u8(0)
+    for i in 0..size {
+      spaces +%= u8(bytes[i] == ' ')
+      faults |= u8((bytes[i] < ' ') | ((bytes[i] == ' ') & (before[i] == ' ')))
     }
 
-    bounds.push(at)
+    word_count += spaces
+  }
+
+  if faults != 0 or word_count % columns.label_count() != 0 { return none }
+  word_count / columns.label_count()
+}
+
+// These two take labels that `count_atoms` has accepted.
+pub simd fn Roster.of_all(
+  take columns: Columns,
+  take labels: List<u8>,
+  atom_count: Size,
+) -> Roster {
+  label_count = columns.label_count()
+  var bounds = List<Size>.filled(atom_count + 1, 0), next = 1, words_left = label_count
+  for start in 0..labels.size by 64 {
+    var spaces = spaces_at(labels, start), found = spaces.count_ones()
+    while found >= words_left {
+      for _ in 1..words_left { spaces = masks.clear_first_set_bit(spaces) }
+      bounds[next] = start + masks.first_set_bit(spaces) + 1
+      spaces = masks.clear_first_set_bit(spaces)
+      (next, found, words_left) = (next + 1, found - words_left, label_count)
+    }
+
+    words_left -= found
   }
 
   Roster { columns, labels, bounds }
+}
+
+// `atoms` are in order.
+pub simd fn Roster.of_some(take columns: Columns, labels: [u8], atoms: [u32]) -> Roster {
+  label_count = columns.label_count()
+  var roster = Roster.new(columns), at: Size = 0, next_atom = 0
+  for atom in atoms {
+    start = skip_words(labels, at, (atom - next_atom) * label_count)
+    (at, next_atom) = (skip_words(labels, start, label_count), Int(atom) + 1)
+    roster.labels.extend(labels[start..at])
+    roster.bounds.push(roster.labels.size)
+  }
+
+  roster
+}
+
+inline fn skip_words(labels: [u8], start: Size, count: Int) -> Size {
+  var at: Size = start, left = count
+  while left > 64 {
+    left -= spaces_at(labels, at).count_ones()
+    at += 64
+  }
+
+  for _ in 0..left { at += labels[at..].find_or_end(' ') + 1 }
+  at
+}
+
+// Returns a bit for each of the next 64 bytes, which is set if it's a space.
+inline fn spaces_at(labels: [u8], start: Size) -> u64 {
+  if start + 64 <= labels.size {
+    bytes = labels[start..][..64]
+    return masks.bitmask_x64(k => bytes[k] == ' ')
+  }
+
+  var spaces = u64(0)
+  for k, byte in labels[start..] { spaces |= u64(byte == ' ') << k }
+  spaces
 }
 
 pub fn Roster.atom_count(self) -> Size { @bounds.size - 1 }

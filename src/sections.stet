@@ -16,7 +16,17 @@ import ./roster { Columns, Roster }
 //   changes  each atom's molecule
 //   changes  the bundles' atoms, one bundle after another
 //   for each bundle, a byte for its size, and its partners as text
-pub data Manifest { step: Step, roster: Roster, layout: Layout }
+//
+// Every command opens it, and most need little of it, so the labels and molecules are checked but
+// left as they're stored.
+pub type Manifest {
+  pub readonly step: Step,
+  pub readonly columns: Columns,
+  pub readonly atom_count: Size,
+  pub readonly bundles: List<Bundle>,
+  labels: List<u8>,
+  molecules: List<u8>,
+}
 
 // What's needed to read one stretch:
 //
@@ -26,14 +36,27 @@ pub data Manifest { step: Step, roster: Roster, layout: Layout }
 // Each part of a frame is written as a difference from the frame before.
 pub data Directory { headings: List<Heading>, chunk_sizes: List<Size> }
 
+pub fn Manifest.new(step: Step, roster: Roster, take layout: Layout) -> Manifest {
+  var molecules = List<u8>()
+  changes.write(layout.molecules, 1, edit molecules)
+  Manifest {
+    step,
+    columns: roster.columns.without_dropped(),
+    atom_count: roster.atom_count(),
+    bundles: take layout.bundles,
+    labels: roster.labels,
+    molecules,
+  }
+}
+
 pub fn Manifest.encode(self) -> List<u8> {
   var output = List<u8>()
   put_size(@step, edit output)
-  cursor.put_length_prefixed(edit output, @roster.columns.without_dropped().names.join(" "))
-  cursor.put_length_prefixed(edit output, @roster.labels)
-  changes.write(@layout.molecules, 1, edit output)
-  changes.write(@layout.bundles.flat_map(bundle => bundle.atoms).map(a => Int(a)), 1, edit output)
-  for bundle in @layout.bundles {
+  cursor.put_length_prefixed(edit output, @columns.names.join(" "))
+  cursor.put_length_prefixed(edit output, @labels)
+  output.extend(@molecules)
+  changes.write(@bundles.flat_map(bundle => bundle.atoms).map(atom => Int(atom)), 1, edit output)
+  for bundle in @bundles {
     output.push(u8(bundle.atoms.size))
     cursor.put_length_prefixed(edit output, bundle.partners)
   }
@@ -41,38 +64,86 @@ pub fn Manifest.encode(self) -> List<u8> {
   output
 }
 
-pub fn Manifest.decode(bytes: [u8]) -> Manifest {
+// The labels are most of the bytes, so they stay in that memory.
+pub simd fn Manifest.decode(take bytes: List<u8>) -> Manifest {
   var input = cursor.new(bytes)
   step = Step.of(input.varint_size()) else fail Malformed {}
   names = input.length_prefixed().words().map(name => name.utf8_lossy())
   columns = Columns.of(names) catch _ { fail Malformed {} }
-  roster = Roster.of(columns, input.length_prefixed()) else fail Malformed {}
-  molecules = changes.read(edit input, roster.atom_count(), 1)
-  atoms = changes.read(edit input, roster.atom_count(), 1)
-  if not is_each_atom_once(atoms) { fail Malformed {} }
+  labels = input.length_prefixed()
+  atom_count = roster.count_atoms(columns, labels) else fail Malformed {}
+  (labels_start, labels_end) = (input.position() - labels.size, input.position())
+  changes.visit_each(edit input, atom_count, (_, _) => {})
+  molecules = copy bytes[labels_end..input.position()]
+  bundles = read_bundles(edit input, atom_count)
+  if not input.is_at_end() { fail Malformed {} }
+
+  bytes.truncate(labels_end)
+  bytes.remove_range(0, labels_start)
+  Manifest { step, columns, atom_count, bundles, labels: bytes, molecules }
+}
+
+simd fn read_bundles(edit input: Cursor, atom_count: Size) -> List<Bundle> {
+  // If every atom is seen, each came once, and so each place after the first had a change.
+  var atoms = List.filled(atom_count, u32(0)), is_seen = List.filled(atom_count, false)
+  var last = 0
+  changes.visit_each(edit input, atom_count, (at, difference) => {
+    last = last +% difference
+    if not (0 <= last < atom_count) { fail Malformed {} }
+    atoms[at] = u32.wrap(last)
+    is_seen[last] = true
+  })
+
+  if atoms.first() is some(first) { is_seen[first] = true }
+  if is_seen.has(false) { fail Malformed {} }
 
   var bundles = List<Bundle>(), start = 0
   while start < atoms.size {
     end = start + input.u8()
     partners = input.length_prefixed()
     if end > atoms.size { fail Malformed {} }
-    bundle = Bundle.of(atoms[start..end].map(atom => u32(atom)), partners) else fail Malformed {}
-    bundles.push(bundle)
+    bundles.push(Bundle.of(copy atoms[start..end], partners) else fail Malformed {})
     start = end
   }
 
-  if not input.is_at_end() { fail Malformed {} }
-  Manifest { step, roster, layout: Layout { molecules, bundles } }
+  bundles
 }
 
-fn is_each_atom_once(atoms: [Int]) -> Bool {
-  var is_seen = List.filled(atoms.size, false)
-  for atom in atoms {
-    if is_seen.get(atom) != false { return false }
-    is_seen[atom] = true
+// Visits each run of atoms start..end that are in one molecule.
+inline fn Manifest.each_molecule_run(self, visit: fn(Size, Size, Int)) {
+  var input = cursor.new(@molecules), start: Size = 0, molecule = 0
+  changes.visit_each(edit input, @atom_count, (at, difference) => {
+    if at > start { visit(start, at, molecule) }
+    (start, molecule) = (at, molecule +% difference)
+  }) catch _ {
+    panic("they were checked when the manifest was made")
   }
 
-  true
+  if @atom_count > start { visit(start, @atom_count, molecule) }
+}
+
+// Returns a molecule's atoms, in order.
+pub simd fn Manifest.atoms_of(self, wanted: Int) -> List<u32> {
+  var atoms = List<u32>()
+  @each_molecule_run((start, end, molecule) => if molecule == wanted {
+    for atom in start..end { atoms.push(u32(atom)) }
+  })
+
+  atoms
+}
+
+pub fn Manifest.molecule_count(self) -> Size {
+  var seen = Set<Int>()
+  @each_molecule_run((_, _, molecule) => { seen.add(molecule) })
+  seen.size
+}
+
+// Returns the roster of these atoms, which are in order.
+pub fn Manifest.roster_of(self, atoms: [u32]) -> Roster { Roster.of_some(@columns, @labels, atoms) }
+
+// Moves the labels into a roster of all the atoms.
+pub fn Manifest.take_roster(edit self) -> Roster {
+  Roster.of_all(@columns, @labels.take(), @atom_count)
 }
 
 // The parts of the last heading, which are all empty before the first.

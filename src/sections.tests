@@ -2,7 +2,7 @@ fn sample_manifest() -> Manifest {
   var roster = Roster.new(Columns.of(["id", "element", "x", "y", "z"]) catch _ { panic("valid") })
   for line in ["7 H 0 0 0", "8 O 0 0 0", "10 Na 0 0 0"] { roster.add(line.bytes.words().list()) }
   bundles = [Bundle { atoms: [1, 0], partners: [0] }, Bundle { atoms: [2], partners: [] }]
-  Manifest { step: 1000, roster, layout: Layout { molecules: [5, 5, -1], bundles } }
+  Manifest.new(1000, roster, Layout { molecules: [5, 5, -1], bundles })
 }
 
 fn directory_of(texts: [(List<u8>, List<u8>)]) -> Directory {
@@ -19,9 +19,17 @@ test "a manifest comes back exactly" {
   expect Manifest.decode(sample_manifest().encode()) == sample_manifest()
 }
 
+test "a manifest gives its molecules and labels" {
+  var manifest = sample_manifest()
+  expect [5, -1, 0].map(molecule => manifest.atoms_of(molecule)) == [[0, 1], [2], []]
+  expect manifest.molecule_count() == 2
+  expect manifest.roster_of([0, 2]).labels == "7 H 10 Na ".bytes
+  expect manifest.take_roster().bounds == [0, 4, 8, 14]
+}
+
 test "a manifest that loses or repeats an atom is refused" {
   var manifest = sample_manifest()
-  manifest.layout.bundles[1] = Bundle { atoms: [each(u32(1), u32(3))], partners: [] }
+  manifest.bundles[1] = Bundle { atoms: [each(u32(0), u32(1), u32(3))], partners: [] }
   expect Manifest.decode(manifest.encode()) fails Malformed {}
 }
 

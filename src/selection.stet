@@ -1,6 +1,7 @@
 // Works out which chunks have the atoms that were asked for, and where those will be once decoded.
 
 import ./archive { Range }
+import ./layout { Bundle }
 import ./roster { Roster }
 import ./sections { Manifest }
 
@@ -20,42 +21,73 @@ pub type Selection {
   atoms: List<u32>?,
 }
 
-// Chooses a molecule's atoms, or all of them.
-pub fn of(manifest: Manifest, molecule: Int?) -> Selection {
-  (bundles, molecules) = (manifest.layout.bundles, manifest.layout.molecules)
-  atoms = molecule.map(wanted => {
-    List.filled_by(molecules.size, atom => u32(atom)).filter(atom => molecules[atom] == wanted)
-  })
+// Chooses every atom, and takes the manifest's labels.
+pub fn all(edit manifest: Manifest) -> Selection {
+  var slots = List<Size>.filled(manifest.atom_count, 0)
+  ranges = plan_bands(
+    manifest.bundles,
+    _ => true,
+    (bundle, first_slot) => {
+      for i, atom in bundle.atoms { slots[atom] = first_slot + i }
+    },
+  )
 
-  roster = if atoms is some(members) { manifest.roster.only(members) } else { manifest.roster }
-  slots = List<Size>.filled(roster.atom_count(), 0)
-  var selection = Selection { ranges: [], lines: Lines { roster, slots }, atoms }, band_size = 0
+  Selection { ranges, lines: Lines { roster: manifest.take_roster(), slots }, atoms: none }
+}
+
+// Chooses some atoms, which are in order.
+pub simd fn some_of(manifest: Manifest, take atoms: List<u32>) -> Selection {
+  var is_chosen = List.filled(manifest.atom_count, u8(0)), slots = List<Size>.filled(atoms.size, 0)
+  for atom in atoms { is_chosen[atom] = 1 }
+  ranges = plan_bands(
+    manifest.bundles,
+    bundle => bundle.atoms.any(atom => is_chosen[atom] != 0),
+    (bundle, first_slot) => {
+      for i, atom in bundle.atoms {
+        if position_of(atom, atoms) is some(member) { slots[member] = first_slot + i }
+      }
+    },
+  )
+
+  Selection { ranges, lines: Lines { roster: manifest.roster_of(atoms), slots }, atoms }
+}
+
+// Returns bands that cover all the bundles.
+pub fn all_ranges(manifest: Manifest) -> List<Range> {
+  plan_bands(manifest.bundles, _ => true, (_, _) => {})
+}
+
+// Gathers the wanted bundles into bands, and passes each to `place` with its first atom's slot.
+inline fn plan_bands(
+  bundles: [Bundle],
+  is_wanted: fn(Bundle) -> Bool,
+  place: fn(Bundle, Size),
+) -> List<Range> {
+  var ranges = List<Range>(), band_size = 0
   for number, bundle in bundles {
-    if not bundle.atoms.any(atom => molecule is none or molecules[atom] == molecule) { continue }
-    if selection.ranges.last()?.end != number or band_size + bundle.atoms.size > band_room {
-      selection.ranges.push(Range { start: number, end: number })
+    if not is_wanted(bundle) { continue }
+    if ranges.last()?.end != number or band_size + bundle.atoms.size > band_room {
+      ranges.push(Range { start: number, end: number })
       band_size = 0
     }
 
-    band = selection.ranges.size - 1
-    selection.ranges[band].end += 1
-    for i, atom in bundle.atoms {
-      member = selection.member_of(atom) else continue
-      selection.lines.slots[member] = band * band_room + band_size + i
-    }
-
+    ranges[ranges.size - 1].end += 1
+    place(bundle, (ranges.size - 1) * band_room + band_size)
     band_size += bundle.atoms.size
   }
 
-  selection
+  ranges
 }
 
 pub fn Selection.size(self) -> Size { @lines.slots.size }
 
 pub inline fn Selection.member_of(self, atom: u32) -> Size? {
-  atoms = @atoms else return Int(atom)
-  member = atoms.partition_point(other => other < atom)
-  if atoms.get(member) == atom { member } else { none }
+  if @atoms is some(atoms) { position_of(atom, atoms) } else { Int(atom) }
+}
+
+inline fn position_of(atom: u32, atoms: [u32]) -> Size? {
+  at = atoms.partition_point(other => other < atom)
+  if atoms.get(at) == atom { at } else { none }
 }
 
 // Returns each member's row in the first frame.

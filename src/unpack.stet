@@ -22,7 +22,7 @@ Absent is Shown {
 }
 
 pub fn run(
-  reader: archive.Reader,
+  edit reader: archive.Reader,
   request: Request,
   edit output: Output,
   add: fn([u8]) fails io.Error,
@@ -31,13 +31,16 @@ pub fn run(
     fail Absent.frame(number, reader.frame_count())
   }
 
-  if request.molecule is some(number) and not reader.manifest.layout.molecules.has(number) {
-    fail Absent.molecule(number)
+  chosen = if request.molecule is some(number) {
+    atoms = reader.manifest.atoms_of(number)
+    if atoms.is_empty() { fail Absent.molecule(number) }
+    selection.some_of(reader.manifest, atoms)
+  } else {
+    selection.all(edit reader.manifest)
   }
 
-  roster = reader.manifest.roster
-  columns = if request.adds_images { roster.columns.with_crossings() } else { roster.columns }
-  chosen = selection.of(reader.manifest, request.molecule)
+  stored = reader.manifest.columns
+  columns = if request.adds_images { stored.with_crossings() } else { stored }
   style = Style.new(columns, reader.manifest.step)
   var batches = List.filled(2, Batch.new())
   for stretch in reader.stretches {
