@@ -68,7 +68,7 @@ pub fn Writer.add_stretch(edit self, stretch: [Frame], bundles: [Bundle], edit o
   progress = cores.fold(
     List.filled_by(bundles.size.ceil_div(bundles_per_job), job => job * bundles_per_job),
     :in_order,
-    Progress { output: replace(edit output, :held([])), offset: @offset },
+    Progress { output: output.take(), offset: @offset },
     start => List.filled_by(min(bundles_per_job, bundles.size - start), i => {
       chunk.encode(bundles[start + i], firsts[start + i], stretch, counts)
     }),

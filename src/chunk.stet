@@ -125,15 +125,13 @@ pub simd fn Band.decode(
   var input = cursor.new(bytes)
   remainders = groups.map(group => predict.read_group(edit input, group, counts, span.end))
   for used in remainders { @group_counts[Int(used.predictor)] += 1 }
-  var windings = Windings {
-    box_changes: read_changes(edit input, counts.size * size, 3 * span.end * size),
-    image_changes: read_changes(edit input, counts.size * size, 3 * span.end * size),
-  }
-
+  box_changes = read_changes(edit input, counts.size * size, 3 * span.end * size)
+  image_changes = read_changes(edit input, counts.size * size, 3 * span.end * size)
   read_moves(edit input, bundle, counts.size / 3, span, edit @moves)
   if not input.is_at_end() { fail Malformed {} }
+  if span.end == 0 { return }
 
-  var recent = Recent.new()
+  var recent = Recent.new(), windings = Windings { box_changes, image_changes }
   for time in 0..span.end {
     own_counts = counts[3 * time..][..3]
     for i, group in groups { recent.advance(time, group, remainders[i], own_counts) }

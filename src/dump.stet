@@ -263,7 +263,7 @@ fn split(text: [u8], step: Step) -> Parts {
   // A number that lost its last digits would still look like a number.
   if not text.ends_with("\n") { fail Invalid { reason: "its last line is cut short" } }
   atoms_at = text.find_bytes(atoms_title) else fail Invalid { reason: "it has no {atoms_title}" }
-  (names_line, some(body)) =
+  (names, some(body)) =
     text[atoms_at + atoms_title.size..].cut('\n') else panic("the text ends with a newline")
 
   lines = text[..atoms_at].lines()
@@ -288,12 +288,7 @@ fn split(text: [u8], step: Step) -> Parts {
     ],
   }
 
-  Parts {
-    heading,
-    atom_count: u32(count),
-    names: names_line.words().map(w => w.utf8_lossy()),
-    body,
-  }
+  Parts { heading, atom_count: u32(count), names: names.words().map(w => w.utf8_lossy()), body }
 }
 
 fn join_lines(lines: [[u8]]) -> List<u8> { lines.flat_map(line => concat([line, "\n"])) }
@@ -318,16 +313,6 @@ fn read_axis(line: [u8], is_periodic: Bool, step: Step) -> Axis {
     else fail Invalid { reason: "the box has to be from 1 to {grid.max_cells - 1} grid steps wide" }
 }
 
-// Adds the lines that come before a frame's atoms.
-pub fn put_heading(heading: Heading, atom_count: Size, columns: Columns, edit text: List<u8>) {
-  text.extend(heading.preamble)
-  text.extend("{count_title}\n{atom_count}\n")
-  text.extend(heading.box_text)
-  text.extend(atoms_title)
-  for name in columns.names {
-    text.push(' ')
-    text.extend(name)
-  }
-
-  text.push('\n')
-}
+// A heading is its preamble, these lines, its box's text and then the line with the columns' names.
+pub fn count_lines(atom_count: Size) -> Text { "{count_title}\n{atom_count}\n" }
+pub fn names_line(columns: Columns) -> Text { "{atoms_title} {columns.names.join(" ")}\n" }

@@ -1,6 +1,7 @@
 // The command line of ptq, which packs LAMMPS dumps into small archives and gets them back.
 
 import cli
+import cores
 import io
 import system
 import ./archive { StretchSize }
@@ -129,6 +130,7 @@ fn report(exit_code: u8, message: Str) -> u8 {
 }
 
 fn main() -> u8 {
+  cores.use_huge_pages()
   options = cli.read<Options>("ptq") catch e { return cli.report(e) }
   run(options.command) catch failure {
     return match failure {

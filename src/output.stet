@@ -37,6 +37,9 @@ pub fn save_or_print<E>(
   }
 }
 
+// Moves the output out, as for a fold to add to. It has to be put back.
+pub fn Output.take(edit self) -> Output { replace(edit self, :held([])) }
+
 pub fn Output.add(edit self, bytes: [u8]) {
   match edit self {
     :file(writer, _) => writer.add(bytes)

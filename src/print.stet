@@ -13,27 +13,30 @@ import ./spelling { Speller }
 
 // One core writes a page, which has rows of just one frame.
 const page_rows = 1 << 13
-const batch_rows = 6 * page_rows
+pub const batch_rows = 6 * page_rows
 
-// How rows are written. `columns` are the roster's own, or ones that were made from those.
+// How frames are written.
 // If the labels lead, they're copied in one piece, and `roles` has just the columns after them.
 // There's a `speller` if the columns are the usual ones, and the grid isn't too fine for it.
 pub type Style {
-  columns: Columns,
+  count_lines: Text,
+  names_line: Text,
   labels_lead: Bool,
   roles: List<Role>,
   speller: Speller?,
   has_images: Bool,
 }
 
-pub fn Style.new(take columns: Columns, step: Step) -> Style {
+// `columns` are the roster's own, or ones that were made from those.
+pub fn Style.new(columns: Columns, atom_count: Size, step: Step) -> Style {
   (label_count, usual) = (columns.leading_label_count(), columns.usual())
   Style {
+    count_lines: dump.count_lines(atom_count),
+    names_line: dump.names_line(columns),
     labels_lead: label_count is not none,
     roles: copy columns.roles[(label_count else 0)..],
     speller: if usual is none { none } else { Speller.of(step) },
     has_images: usual?.has_images else false,
-    columns,
   }
 }
 
@@ -67,8 +70,16 @@ pub fn Printer.new(contents: Contents, selection: Selection, style: Style) -> Pr
   Printer { contents, selection, style }
 }
 
-pub fn Printer.has_one_batch(self) -> Bool {
-  @contents.headings.size * @selection.size() <= batch_rows
+// Prints all that's left on this core.
+pub fn Printer.all_text(edit self) -> List<u8> {
+  var buffer = Buffer {}
+  while @time < @contents.headings.size {
+    page = @next_page()
+    page.write(@contents, @selection, @style, edit buffer)
+  }
+
+  buffer.bytes.truncate(buffer.size)
+  take buffer.bytes
 }
 
 // Replaces the batch's text with the next pages. Returns false if there were none left.
@@ -83,14 +94,12 @@ pub fn Printer.fill(edit self, edit batch: Batch) -> Bool {
   batch.count = pages.size
   batch.buffers.grow_to(pages.size, Buffer {})
   (contents, selection, style) = (@contents, @selection, @style)
-  edit buffers = batch.buffers[..pages.size]
-  if row_count < page_rows {
-    for i, edit buffer in buffers { pages[i].write(contents, selection, style, edit buffer) }
-  } else {
-    buffers.parallel_each(
-      (i, edit buffer) => pages[i].write(contents, selection, style, edit buffer)
-    )
-  }
+  batch.buffers[..pages.size].parallel_each((i, edit shared) => {
+    // Buffers lie side by side, so cores that each updated one in place would fight over the cache.
+    var buffer = Buffer { bytes: shared.bytes.take() }
+    pages[i].write(contents, selection, style, edit buffer)
+    shared = buffer
+  })
 
   not pages.is_empty()
 }
@@ -135,14 +144,13 @@ simd fn order_of(rows: [u32]) -> List<u32> {
   order
 }
 
-fn Page.write(self, contents: Contents, selection: Selection, style: Style, edit shared: Buffer) {
-  // Buffers lie side by side, so cores that each updated one in place would fight over the cache.
-  var buffer = Buffer { bytes: shared.bytes.take() }
+fn Page.write(self, contents: Contents, selection: Selection, style: Style, edit buffer: Buffer) {
   if @start == 0 {
-    var text = List<u8>()
-    dump.put_heading(contents.headings[@time], selection.size(), style.columns, edit text)
-    buffer.make_room(text.size)
-    buffer.size = put(text, edit buffer.bytes, 0)
+    heading = contents.headings[@time]
+    buffer.add(heading.preamble)
+    buffer.add(style.count_lines)
+    buffer.add(heading.box_text)
+    buffer.add(style.names_line)
   }
 
   if @moved_lines is some(lines) {
@@ -150,8 +158,6 @@ fn Page.write(self, contents: Contents, selection: Selection, style: Style, edit
   } else {
     write_rows(selection.lines, @start, @end, @time, contents, style, edit buffer)
   }
-
-  shared = buffer
 }
 
 // Rows are spelled in lots, each stage for all of them at once. The lookups, which may be all over
@@ -173,7 +179,7 @@ type Lot {
 }
 
 // Writes the lines start..end for one frame.
-simd fn write_rows(
+fn write_rows(
   lines: Lines,
   start: Size,
   end: Size,
@@ -182,11 +188,23 @@ simd fn write_rows(
   style: Style,
   edit buffer: Buffer,
 ) {
-  speller = style.speller else {
+  if end - start >= lot_size / 8 and style.speller is some(speller) {
+    spell_rows(speller, lines, start, end, time, contents, style, edit buffer)
+  } else {
     for line in start..end { write_row(lines, line, time, contents, style, edit buffer) }
-    return
   }
+}
 
+simd fn spell_rows(
+  speller: Speller,
+  lines: Lines,
+  start: Size,
+  end: Size,
+  time: Size,
+  contents: Contents,
+  style: Style,
+  edit buffer: Buffer,
+) {
   axes = contents.headings[time].axes
   reaches = [speller.reach(axes[0]), speller.reach(axes[1]), speller.reach(axes[2])]
   labels = lines.roster.labels[..]
@@ -279,8 +297,13 @@ simd fn Lot.spell(
   line_start
 }
 
+fn Buffer.add(edit self, text: [u8]) {
+  @make_room(text.size)
+  @size = put(text, edit @bytes, @size)
+}
+
 inline fn Buffer.make_room(edit self, room: Size) {
-  if @size + room > @bytes.size { @bytes.grow_to(@size + room + @size / 8, 0) }
+  if @size + room > @bytes.size { @bytes.grow_to(@size + room + @size / 8 + 1024, 0) }
 }
 
 fn write_row(

@@ -1,11 +1,12 @@
 // Turns an archive, or one frame or molecule of it, back into a dump.
 
+import cores
 import io
 import ./archive
 import ./chunk { Span }
 import ./output { Output }
 import ./print { Batch, Printer, Style }
-import ./selection
+import ./selection { Selection }
 
 // Frames are counted from 1, and none asks for them all.
 pub data Request { frame: Int?, molecule: Int?, adds_images: Bool }
@@ -41,26 +42,81 @@ pub fn run(
 
   stored = reader.manifest.columns
   columns = if request.adds_images { stored.with_crossings() } else { stored }
-  style = Style.new(columns, reader.manifest.step)
-  var batches = List.filled(2, Batch.new())
-  for stretch in reader.stretches {
-    span = wanted_span(stretch, request.frame) else continue
-    contents = reader.read(stretch, span, chosen.ranges)
-    var printer = Printer.new(contents, chosen, style)
-    if output is :held(_) {
-      while printer.fill(edit batches[0]) { batches[0].each_text(add) }
-    } else if printer.has_one_batch() {
-      while printer.fill(edit batches[0]) { batches[0].each_text(text => output.add(text)) }
-    } else {
-      // Writing takes as long as printing on all the other cores, so the two go on at once.
-      _ = batches.pipeline(
-        Int.max_value(),
-        (_, edit batch) => printer.fill(edit batch),
-        (_, edit batch) => { batch.each_text(text => output.add(text)) },
-      )
+  style = Style.new(columns, chosen.size(), reader.manifest.step)
+  parts = reader.stretches.filter_map(stretch => Part {
+    stretch,
+    span: try wanted_span(stretch, request.frame),
+  })
 
-      output.check()
-    }
+  if output is :held(_) {
+    print_in_turn(reader, parts, chosen, style, add)
+  } else if chosen.ranges.size <= 1
+      and parts.all(part => part.row_count(chosen) <= print.batch_rows) {
+    print_by_stretches(reader, parts, chosen, style, edit output)
+  } else {
+    print_while_writing(reader, parts, chosen, style, edit output)
+  }
+}
+
+data Part { stretch: archive.Stretch, span: Span }
+
+fn Part.row_count(self, chosen: Selection) -> Int { (@span.end - @span.start) * chosen.size() }
+
+fn print_in_turn(
+  reader: archive.Reader,
+  parts: [Part],
+  chosen: Selection,
+  style: Style,
+  add: fn([u8]) fails io.Error,
+) {
+  var batch = Batch.new()
+  for part in parts {
+    contents = reader.read(part.stretch, part.span, chosen.ranges)
+    var printer = Printer.new(contents, chosen, style)
+    while printer.fill(edit batch) { batch.each_text(add) }
+  }
+}
+
+// With few atoms, a stretch is too little work to share, so each core takes whole ones.
+fn print_by_stretches(
+  reader: archive.Reader,
+  parts: [Part],
+  chosen: Selection,
+  style: Style,
+  edit output: Output,
+) {
+  output = cores.fold(
+    parts,
+    :in_order,
+    output.take(),
+    part => {
+      contents = reader.read(part.stretch, part.span, chosen.ranges)
+      var printer = Printer.new(contents, chosen, style)
+      printer.all_text()
+    },
+    (edit out, take text) => out.add(text),
+  )
+}
+
+// Writing takes as long as printing on all the other cores, so the two go on at once.
+fn print_while_writing(
+  reader: archive.Reader,
+  parts: [Part],
+  chosen: Selection,
+  style: Style,
+  edit output: Output,
+) {
+  var batches = List.filled(2, Batch.new())
+  for part in parts {
+    contents = reader.read(part.stretch, part.span, chosen.ranges)
+    var printer = Printer.new(contents, chosen, style)
+    _ = batches.pipeline(
+      Int.max_value(),
+      (_, edit batch) => printer.fill(edit batch),
+      (_, edit batch) => batch.each_text(text => output.add(text)),
+    )
+
+    output.check()
   }
 }
 
