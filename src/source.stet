@@ -100,15 +100,15 @@ data Extent { start: Size, end: Size }
 
 // Returns the frames before the first one that the scanner gave up on.
 fn Source.read_large(edit self, scanner: Scanner, count: Size) -> List<Frame> {
-  if @frame_size < @piece_size { return [] }
   file = @file else return []
   var extents = List<Extent>(), start: Size = @reader.position(), size = @frame_size
-  while extents.size < count and start < @end {
+  while extents.size < count and start < @end and size >= @piece_size {
     end = guess_end(file, start, size, @end, @piece_size) else break
     extents.push(Extent { start, end })
     (start, size) = (end, end - start)
   }
 
+  if extents.is_empty() { return [] }
   piece = @piece_size
   frames = cores.fold(
     extents,
@@ -138,6 +138,8 @@ fn Scanned.add(edit self, take found: Frame?) {
 // Frames are nearly the same size, so this first looks only near where one like the last would end.
 // If that finds the wrong heading, the scanner gives up.
 fn guess_end(file: io.File, start: Size, like: Size, limit: Size, piece: Size) -> Size? {
+  require like >= piece
+
   slack = like / 512 + piece / 64
   near = start + like - slack
   if find_heading(file, near, min(near + 2 * slack, limit), piece) is some(end) { return end }

@@ -46,6 +46,12 @@ test "frames may change size, and a frame that's wrong is refused in the same wo
   for frames in dumps { expect_same_in_pieces(frames.join(""), run.step) }
 }
 
+test "small frames may follow a large one" {
+  run = plain.any_run(1, 1, 2)
+  text = run.frame(0) + "\n".repeat(100_000) + run.frame(1).repeat(each(1, 3, 20))
+  expect read_all(text, run.step, 1 << 15) == read_all(text, run.step, 1 << 30)
+}
+
 test "ordinary frames are all read in pieces" {
   run = plain.any_run(1, 70, 9)
   Fs.files["dump"] = copy run.text().bytes
