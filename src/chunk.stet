@@ -140,12 +140,11 @@ pub simd fn Band.decode(
 
     start = 3 * ((time - span.start) * @atom_count + first)
     if windings.has_spilled or own_counts.any(count => count > coordinates.cell_limit) {
-      for at in 0..3 * size {
-        cell = recent.row(time, at / size)[at % size]
-        @coordinates.set(start + 3 * (at % size) + at / size, Coordinate {
-          ..windings.whole[at],
-          cell,
-        })
+      for i in 0..size {
+        for axis in 0..3 {
+          (winding, cell) = (windings.whole[axis * size + i], recent.row(time, axis)[i])
+          @coordinates.set(start + 3 * i + axis, Coordinate { ..winding, cell })
+        }
       }
     } else {
       join_words(

@@ -227,6 +227,10 @@ simd fn spell_rows(
     }
 
     var others = ~usual, done = 0
+    if usual == 0 {
+      prefetch_spills(lines.slots[first..first + count], time, contents)
+    }
+
     while done < count {
       other = min(masks.first_set_bit(others), count)
       buffer.make_room((other - done) * line_room)
@@ -238,6 +242,13 @@ simd fn spell_rows(
 
       (others, done) = (masks.clear_first_set_bit(others), other + 1)
     }
+  }
+}
+
+fn prefetch_spills(slots: [Size], time: Size, contents: Contents) {
+  for slot in slots {
+    band = contents.bands[slot / band_room]
+    band.coordinates.spills.prefetch(3 * (time * band.atom_count + slot % band_room))
   }
 }
 

@@ -16,3 +16,18 @@ frame() {
 if "$PROGRAM" pack - -o expected --grid 0.001 < expected 2> err; then exit 1; fi
 grep -q 'one of the inputs' err
 "$PROGRAM" unpack again.ptq | diff expected -
+
+# An output that isn't a regular file is written in order, and isn't replaced.
+mkfifo pipe
+cat pipe > piped.ptq &
+"$PROGRAM" pack expected -o pipe --grid 0.001
+wait
+cmp again.ptq piped.ptq
+"$PROGRAM" unpack again.ptq -o /dev/stdout | diff expected -
+"$PROGRAM" unpack again.ptq -o /dev/null
+
+# A dump can come through a named pipe too.
+cat expected > pipe &
+"$PROGRAM" pack pipe -o piped.ptq --grid 0.001
+wait
+cmp again.ptq piped.ptq
