@@ -37,10 +37,13 @@ pub simd fn packed_size(codes: [u32]) -> Int {
 }
 
 pub simd fn pack(codes: [u32], edit output: List<u8>) {
-  tested claim output.size == (old output).size + packed_size(codes)
+  claim output.size == (old output).size + packed_size(codes)
 
-  var at: Size = output.size
-  for start in 0..codes.size by block_size {
+  var at: Size = output.size, start: Size = 0
+  while start < codes.size {
+    invariant at <= output.size
+    invariant at + size_from(codes, start) == (old output).size + size_from(codes, 0)
+
     if output.size - at <= padded_size { output.grow_by(8 * padded_size, 0) }
     block = block_at(codes, start)
     width = width_needed(block)
@@ -53,6 +56,7 @@ pub simd fn pack(codes: [u32], edit output: List<u8>) {
     }
 
     at += 1 + body_size(block.size, width)
+    start += block.size
   }
 
   output.truncate(at)

@@ -41,6 +41,8 @@ pub inline fn Coordinates.set(edit self, at: Size, coordinate: Coordinate) {
 }
 
 pub inline fn Coordinate.word(self) -> u32 {
+  claim result == spilled or from_word(result) == self
+
   if @cell >= cell_limit or not (-3 <= @box <= 3) or not (-64 <= @image <= 63) { return spilled }
   u32(@cell) | (u32(@box & 7) << 22) | (u32.wrap(@image) <<% image_shift)
 }

@@ -5,37 +5,33 @@
 
 must not panic
 
-import ./coordinates { Coordinate }
-import ./frames { Frame }
-import ./grid { Length }
+import ./grid { Axis, Length }
 
 pub data TooMany {}
 
-// Has the positions and image flags of the frame before, and is empty at first.
-pub type Counter { positions: List<Length> = [], images: List<i32> = [] }
+// Has each coordinate's position and image flag in the latest frame, and is empty at first.
+pub type Counter { positions: List<Length> = [], pub readonly images: List<i32> = [] }
 
 pub fn Counter.new() -> Counter { Counter {} }
 
-// Sets the next frame's image flags, and takes its positions. The flags start at 0, and stay there
+// Moves on to a frame, which has x, y and z for each atom. The flags start at 0, and stay there
 // along an axis with no wrapping.
-pub fn Counter.count(edit self, edit frame: Frame, is_periodic: [Bool; 3]) {
-  positions = frame.positions.take()
-  if @positions.is_empty() {
+pub fn Counter.count(
+  edit self,
+  take positions: List<Length>,
+  axes: [Axis; 3],
+  is_periodic: [Bool; 3],
+) {
+  if @positions.size != positions.size or @images.size != positions.size {
     (@positions, @images) = (positions, List.filled(positions.size, 0))
   }
 
-  for slot in 0..positions.size / 3 {
+  for atom in 0..positions.size / 3 {
     for axis in 0..3 {
-      at = 3 * slot + axis
-      if is_periodic[axis] {
-        crossed = between(@positions[at], positions[at], frame.heading.axes[axis].width)
-        if crossed != 0 {
-          @images[at] = i32.of(@images[at] + crossed) else fail TooMany {}
-        }
-      }
-
-      if @images[at] == 0 { continue }
-      frame.coordinates.set(at, Coordinate { ..frame.coordinates.get(at), image: @images[at] })
+      if not is_periodic[axis] { continue }
+      at = 3 * atom + axis
+      crossed = between(@positions[at], positions[at], axes[axis].width)
+      @images[at] = i32.of(@images[at] + crossed) else fail TooMany {}
     }
   }
 

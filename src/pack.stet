@@ -3,6 +3,7 @@
 import io
 import ./archive { StretchSize }
 import ./bonds
+import ./coordinates { Coordinate }
 import ./crossings
 import ./dump
 import ./frames { Frame }
@@ -69,9 +70,15 @@ fn begin_archive(
 fn count_crossings(edit counter: crossings.Counter, edit batch: [Frame], done: Size) {
   for i, edit frame in batch {
     is_periodic = dump.periodic_axes(frame.heading.box_text) catch _ { panic("it was parsed") }
-    counter.count(edit frame, is_periodic) catch _ {
+    counter.count(frame.positions.take(), frame.heading.axes, is_periodic) catch _ {
       problem = dump.Invalid { reason: "an atom has crossed more often than 32 bits can count" }
       fail BadFrame { number: done + i + 1, problem }
+    }
+
+    for at, image in counter.images {
+      if image != 0 {
+        frame.coordinates.set(at, Coordinate { ..frame.coordinates.get(at), image })
+      }
     }
   }
 }
