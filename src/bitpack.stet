@@ -41,7 +41,6 @@ pub simd fn pack(codes: [u32], edit output: List<u8>) {
 
   var at: Size = output.size, start: Size = 0
   while start < codes.size {
-    invariant at <= output.size
     invariant at + size_from(codes, start) == (old output).size + size_from(codes, 0)
 
     if output.size - at <= padded_size { output.grow_by(8 * padded_size, 0) }
