@@ -4,7 +4,6 @@
 // into planes, which each have one character from every line. What isn't short and plain is marked,
 // with a bit for each line, and left to the general parser.
 
-import hint
 import masks
 import ./coordinates { cell_limit, image_shift }
 import ./grid { Axis }
@@ -75,7 +74,6 @@ const point: u8 = '.' ^ '0'
 pub simd fn Fields.read_lengths(self, axis: Size, edit lengths: [F64; lot_size]) -> u64 {
   require axis < 3
 
-  hint.no_inline()
   var sizes = [u8(0); lot_size]
   for i in 0..lot_size {
     sizes[i] = @ends[axis + 2][i] -% @ends[axis + 1][i] -% 1 -% u8(@initials[axis][i] == '-')
@@ -115,7 +113,6 @@ pub simd fn Fields.read_lengths(self, axis: Size, edit lengths: [F64; lot_size])
 
 // Sets the words for some lengths, and returns the lines for which there's none.
 pub simd fn Ruler.snap_all(self, lengths: [F64; lot_size], edit words: [u32; lot_size]) -> u64 {
-  hint.no_inline()
   for i in 0..lot_size { words[i] = @snap(lengths[i]) }
   masks.bitmask_x64(i => words[i] == coordinates.spilled)
 }
@@ -166,7 +163,6 @@ inline fn times_ten(digit: u8) -> u8 {
 pub simd fn Fields.read_images(self, axis: Size, edit words: [u32; lot_size]) -> u64 {
   require axis < 3
 
-  hint.no_inline()
   var characters = [[u8(0); lot_size]; 4], images = [u8(0); lot_size], is_other = [u8(0); lot_size]
   for i in 0..lot_size {
     for j in 0..4 { characters[j][i] = @images[axis][4 * i + j] }
@@ -189,10 +185,7 @@ pub simd fn Fields.read_images(self, axis: Size, edit words: [u32; lot_size]) ->
 }
 
 // Guesses each line's id, or rather its last eight digits. Nothing is checked.
-pub simd fn Fields.guess_ids(self) -> [i32; lot_size] {
-  hint.no_inline()
-  join_digits(digit_planes(@ids, @ends[0]))
-}
+pub simd fn Fields.guess_ids(self) -> [i32; lot_size] { join_digits(digit_planes(@ids, @ends[0])) }
 
 // What `guess_ids` gives for a line that begins with this id.
 pub fn guess_for(id: [u8]) -> i32 {

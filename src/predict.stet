@@ -5,7 +5,6 @@
 // the prediction to the atom's cell.
 
 import cursor { Cursor }
-import hint
 import ./bitpack { Malformed, block_size }
 import ./grid { Cell, CellCount }
 
@@ -81,10 +80,9 @@ pub simd fn Track.of(
 }
 
 // Copies the partners' cells from one frame's three rows.
-simd fn gather(rows: [Cell], row_size: Size, partners: [u8], edit found: [Cell]) {
+inline fn gather(rows: [Cell], row_size: Size, partners: [u8], edit found: [Cell]) {
   require found.size == 3 * partners.size
 
-  hint.no_inline()
   size = partners.size
   (x, y, z) = (rows[..row_room], rows[row_size..][..row_room], rows[2 * row_size..][..row_room])
   for i, partner in partners {

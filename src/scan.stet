@@ -3,7 +3,6 @@
 //
 // Nothing here says what's wrong with a frame. It only gives up, and then `Parser.parse` can say.
 
-import hint
 import masks
 import ./dump { Parser, Partial }
 import ./frames { Frame }
@@ -84,7 +83,7 @@ pub fn Draft.finish(take self) -> Frame? {
 }
 
 // Reads the lines from `start` on, which have to be whole. Returns false to give up on the frame.
-pub simd fn Scanner.add_lines(self, text: [u8], start: Size, edit draft: Draft) -> Bool {
+pub fn Scanner.add_lines(self, text: [u8], start: Size, edit draft: Draft) -> Bool {
   require margin <= start <= text.size, start == text.size or text.ends_with("\n")
 
   axes = draft.frame.heading.axes
@@ -128,7 +127,7 @@ type Lot {
 }
 
 // Returns how many lines there are in the next lot. Each has a whole window before the text's end.
-inline fn Lot.find_lines(edit self, text: [u8], at: Size) -> Size {
+simd fn Lot.find_lines(edit self, text: [u8], at: Size) -> Size {
   claim result <= lot_size
 
   window = text[at..].first_items(lot_size * line_room * 4)
@@ -154,8 +153,9 @@ inline fn Lot.find_lines(edit self, text: [u8], at: Size) -> Size {
   count
 }
 
-// The lot's first line begins at `margin` in `text`.
-inline fn Scanner.add_lot(
+// The lot's first line begins at `margin` in `text`. This isn't `simd`, so that each stage stays a
+// function of its own, with the vectors that suit it and the registers to itself.
+fn Scanner.add_lot(
   self,
   text: [u8],
   count: Size,
@@ -166,12 +166,7 @@ inline fn Scanner.add_lot(
   require 0 < count <= lot_size
 
   var others = lot.cut_fields(text, count, @label_count, @has_images)
-  ids = lot.fields.guess_ids()
-  for i in 0..lot_size {
-    lot.card_starts[i] = Int(u32.wrap(ids[i]) & @id_mask) * Int(@card_size)
-  }
-
-  for start in lot.card_starts { @cards.prefetch(start + 8) }
+  @fetch_cards(lot.fields.guess_ids(), edit lot)
   for axis in 0..3 {
     others |= lot.fields.read_lengths(axis, edit lot.lengths[axis])
   }
@@ -211,8 +206,6 @@ simd fn Lot.cut_fields(
   has_images: Bool,
 ) -> u64 {
   require count <= lot_size
-
-  hint.no_inline()
 
   // Some dumps have a space or a CR at the end of every line.
   trailer = text[margin + Int(@starts[1]) - 2]
@@ -258,11 +251,7 @@ inline fn Lot.cut_lines(edit self, text: [u8], count: Size, label_count: Size, h
     fields.ids.store_le64(8 * i, line.load_le64(end))
     spaces &= spaces -% second_label
     spaces &= spaces -% third_label
-    if label_count > 3 {
-      hint.cold_path()
-      for _ in 3..label_count { spaces = masks.clear_first_set_bit(spaces) }
-    }
-
+    for _ in 3..label_count { spaces = masks.clear_first_set_bit(spaces) }
     end = masks.first_set_bit(spaces)
     fields.ends[1][i] = u8(end)
     for axis in 0..3 {
@@ -290,11 +279,18 @@ inline fn cut(edit end: u8, spaces: u64, is_last: Bool) -> Size {
   masks.first_set_bit(spaces)
 }
 
+simd fn Scanner.fetch_cards(self, ids: [i32; lot_size], edit lot: Lot) {
+  for i in 0..lot_size {
+    lot.card_starts[i] = Int(u32.wrap(ids[i]) & @id_mask) * Int(@card_size)
+  }
+
+  for start in lot.card_starts { @cards.prefetch(start + 8) }
+}
+
 // Finds the slot of each line whose labels are on its card, and returns the others.
 simd fn Scanner.find_slots(self, text: [u8], count: Size, edit lot: Lot) -> u64 {
   require count <= lot_size
 
-  hint.no_inline()
   var matched = [u8(0); lot_size]
   cards = @cards[..]
   for i in 0..count {
@@ -316,7 +312,6 @@ simd fn Scanner.find_slots(self, text: [u8], count: Size, edit lot: Lot) -> u64 
 
 // `lines` has a bit for each one to store.
 simd fn Lot.store(self, lines: u64, first_row: Size, edit frame: Partial) {
-  hint.no_inline()
   edit words = frame.coordinates.words[..]
   edit rows = frame.rows[..]
   each_line(lines, i => {
