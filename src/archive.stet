@@ -188,6 +188,7 @@ pub fn Reader.read(self, stretch: Stretch, span: Span, ranges: [Range]) -> Conte
       @file,
       bounds[range.start..range.end + 1],
       bundles[range.start..range.end],
+      directory.headings,
       counts,
       span,
     )
@@ -201,6 +202,7 @@ fn read_band(
   file: io.File,
   bounds: [Size],
   bundles: [Bundle],
+  headings: [Heading],
   counts: [CellCount],
   span: Span,
 ) -> Band {
@@ -209,7 +211,7 @@ fn read_band(
   var band = Band.new(bundles.sum(bundle => bundle.atoms.size), span), first = 0
   for i, bundle in bundles {
     contents = checked(bytes[bounds[i] - start..bounds[i + 1] - start], bounds[i])
-    band.decode(contents, bundle, first, counts, span) catch _ { fail Unreadable.damaged }
+    band.decode(contents, bundle, first, headings, counts, span) catch _ { fail Unreadable.damaged }
     first += bundle.atoms.size
   }
 

@@ -13,7 +13,7 @@ import ./bitpack { Malformed }
 import ./changes
 import ./coordinates { Coordinate, Coordinates, box_mask, cell_mask }
 import ./frames { Frame, Heading }
-import ./grid { Cell, CellCount }
+import ./grid { Axis, Cell, CellCount, Snapped }
 import ./layout { Bundle, max_bundle_size }
 import ./predict { Recent, Track }
 
@@ -110,16 +110,19 @@ pub fn Band.new(atom_count: Size, span: Span) -> Band {
   }
 }
 
-// Checks a whole chunk, and decodes the span's frames. `first` is where its atoms go in the band.
+// Checks a whole chunk, and decodes the span's frames, in which every atom has to have a position.
+// `first` is where its atoms go in the band.
 pub simd fn Band.decode(
   edit self,
   bytes: [u8],
   bundle: Bundle,
   first: Size,
+  headings: [Heading],
   counts: [CellCount],
   span: Span,
 ) {
-  require 3 * span.end <= counts.size, first + bundle.atoms.size <= @atom_count
+  require counts.size == 3 * headings.size, span.end <= headings.size
+  require first + bundle.atoms.size <= @atom_count
 
   (size, groups) = (bundle.atoms.size, bundle.groups())
   var input = cursor.new(bytes)
@@ -138,6 +141,16 @@ pub simd fn Band.decode(
     windings.advance(3 * time * size, 3 * size)
     if time < span.start { continue }
 
+    for axis, walls in headings[time].axes {
+      if windings.furthest > walls.safe_distance() {
+        check_positions(
+          walls,
+          windings.whole[axis * size..][..size],
+          recent.row(time, axis)[..size],
+        )
+      }
+    }
+
     start = 3 * ((time - span.start) * @atom_count + first)
     if windings.has_spilled or own_counts.any(count => count > coordinates.cell_limit) {
       for i in 0..size {
@@ -154,6 +167,18 @@ pub simd fn Band.decode(
         edit @coordinates.words[start..][..3 * size],
       )
     }
+  }
+}
+
+// Only a forged archive has a coordinate that's too far away to be a Length.
+fn check_positions(axis: Axis, windings: [Coordinate], cells: [Cell]) {
+  require windings.size == cells.size
+  claim succeeds == every i in 0..cells.size {
+    axis.restore(Snapped { box: windings[i].box, cell: cells[i] }) is not none
+  }
+
+  for i, cell in cells {
+    if axis.restore(Snapped { box: windings[i].box, cell }) is none { fail Malformed {} }
   }
 }
 
@@ -185,13 +210,15 @@ inline fn read_changes(edit input: Cursor, size: Size, wanted: Size) -> List<Cha
 }
 
 // The boxes and image flags of a bundle's coordinates in one frame, and the changes that are left.
-// `whole` has them with cells of 0, and `words` has those as words.
+// `whole` has them with cells of 0, and `words` has those as words. No box has been further from 0
+// than `furthest`.
 type Windings {
   box_changes: List<Change>,
   image_changes: List<Change>,
   whole: [Coordinate; 3 * max_bundle_size] = [Coordinate {}; 3 * max_bundle_size],
   words: [u32; 3 * max_bundle_size] = [0; 3 * max_bundle_size],
   has_spilled: Bool = false,
+  furthest: i128 = 0,
 }
 
 // Applies the changes in the tables' next row, which is start..start + size.
@@ -199,6 +226,7 @@ inline fn Windings.advance(edit self, start: Size, size: Size) {
   while @box_changes.last() is some(change) and change.at < start + size {
     edit coordinate = @whole[change.at - start]
     coordinate.box = coordinate.box +% change.difference
+    @furthest = max(@furthest, i128(coordinate.box).abs())
     @refresh(change.at - start)
     @box_changes.pop()
   }

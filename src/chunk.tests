@@ -39,7 +39,7 @@ fn encode_water(stretch: [Frame]) -> List<u8> {
 // Returns the bundle's atoms for the span's first frame, then the next, and so on.
 fn decode_span(bytes: [u8], headings: [Heading], span: Span) -> List<Place> {
   var band = Band.new(3, span), places = List<Place>(), rows = [u32(0), 1, 2]
-  band.decode(bytes, water, 0, cell_counts(headings), span)
+  band.decode(bytes, water, 0, headings, cell_counts(headings), span)
   for time, heading in headings[span.start..span.end] {
     for move in band.moves[time] { rows[move.atom] = move.row }
     for i, atom in water.atoms {
@@ -47,7 +47,7 @@ fn decode_span(bytes: [u8], headings: [Heading], span: Span) -> List<Place> {
       for axis in 0..3 {
         Coordinate { cell, image, box } = band.coordinates.get(9 * time + 3 * i + axis)
         place.position[axis] = heading.axes[axis].restore(Snapped { box, cell })
-          else fail Malformed {}
+          else panic("the decoder refuses an atom that has no position")
         place.image[axis] = image
       }
 

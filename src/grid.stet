@@ -32,7 +32,7 @@ pub type Axis {
   pub readonly cell_count: CellCount,
   first_point: Length,  // The grid point nearest to `low`, which saves a division for each atom.
 } where step <= width
-  claim (@cell_count - 1) * @step >= @width
+  claim (@cell_count - 2) * @step < @width <= (@cell_count - 1) * @step
   claim @first_point == nearest_point(@low, @step)
 
 // A snapped coordinate: the copy of the box that it's in, and its grid point, counted from the one
@@ -90,6 +90,18 @@ pub inline fn Axis.restore(self, snapped: Snapped) -> Length? {
   if point < wall { return Length.of(point + @step / 2) }
   if point >= wall + @width { return Length.of(point - @step / 2) }
   Length.of(point)
+}
+
+// Every cell can be restored in the copies of the box that are at most this far from the box
+// itself.
+pub fn Axis.safe_distance(self) -> Int {
+  claim every snapped: Snapped {
+    if -result <= snapped.box <= result and snapped.cell < @cell_count {
+      @restore(snapped) is not none
+    }
+  }
+
+  ((1 << 60) - @low.abs()) / @width - 4
 }
 
 spec fn is_in_box(axis: Axis, box: Int, position: Int) -> Bool {

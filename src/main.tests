@@ -2,7 +2,11 @@
 import leb128
 import server/scenarios { CommandResult, check_all_or_nothing, read_file, read_file_bytes }
 import server/scenarios { run_command, write_file }
+import ./coordinates { Coordinate }
+import ./dump
+import ./layout
 import ./plain
+import ./sections { Manifest }
 
 fn frame_text(timestep: Int, rows: [Str], columns: Str = "id type x y z ix iy iz") -> Text {
   """
@@ -206,6 +210,43 @@ test "a molecule keeps its atoms' order, and is read without the others" with sc
 fn first_chunk_offset(bytes: [u8]) -> Int {
   var at = bytes.size - 8 - Int(bytes.load_le64(bytes.size - 8))
   4 + Int(leb128.read(bytes, edit at) else panic("the archive is whole"))
+}
+
+// Returns an archive of two molecules in one chunk, with the second one's y in that copy of the
+// box.
+fn forged_archive(box: Int, high_wall: Int) -> List<u8> {
+  text = frame_text(0, ["1 1 1 1 1", "2 2 2 2 2"], "id mol x y z").replace("pp pp pp", "ff ff ff")
+  parser = dump.Parser.new(text, 1000 * grid.one, []) catch _ { panic("it's a dump") }
+  var frame = parser.parse(text) catch _ { panic("it's a dump") }
+  frame.heading.axes[1] = grid.Axis.of(0, high_wall, 1000 * grid.one) else panic("it fits")
+  frame.coordinates.set(4, Coordinate { box })
+
+  manifest = Manifest.new(1000 * grid.one, parser.roster, layout.plan([1, 2], []))
+  var out = output.Output.held([]), writer = archive.Writer.start(manifest, edit out)
+  writer.add_stretch([frame], manifest.bundles, edit out)
+  writer.finish(edit out)
+  :held(bytes) = take out else panic("it's still held")
+  bytes
+}
+
+// In a wide enough box, even a copy that fits in a word is too far away.
+test "a molecule is refused if another atom in its chunk has an impossible position"
+    with scenarios {
+  (high_wall, last_box) = each((1000 * grid.one, 1_152_921), (grid.input_limit / 2, 2))
+  with_tool(() => {
+    for box in [last_box, -last_box] {
+      write_file("b", forged_archive(box, high_wall))
+      expect run_command("unpack b --molecule 1").stdout.ends_with("z\n1 1 0 0 0\n")
+    }
+
+    for box in [last_box + 1, -last_box - 1, Int.max_value(), Int.min_value()] {
+      write_file("b", forged_archive(box, high_wall))
+      for options in ["", "--molecule 1", "--molecule 2", "--molecule 1 --frame 1"] {
+        expect run_command("unpack b {options}")
+          == refusal(1, "the archive is damaged or cut short")
+      }
+    }
+  })
 }
 
 fn path_text(rows: [Str], columns: Str) -> Text {
