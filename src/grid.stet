@@ -73,6 +73,20 @@ pub inline fn Axis.snap(self, position: Length) -> Snapped {
   Snapped { box, cell: i32(point - nearest_point(@low + box * @width, @step)) }
 }
 
+// Where cell 0 begins in a copy of the box. It's at or before the wall.
+pub fn Axis.first_edge(self, box: Int) -> Int {
+  require -3 <= box <= 3
+  claim -(1 << 62) - @step <= result <= 1 << 62
+  claim every position: Length {
+    snapped = @snap(position)
+    if snapped.box == box {
+      snapped.cell * @step <= position - result < (snapped.cell + 1) * @step
+    }
+  }
+
+  nearest_point(@low + box * @width, @step) * @step - @step / 2
+}
+
 // Returns none if that's too far away to be a Length, which only a damaged archive asks for.
 pub inline fn Axis.restore(self, snapped: Snapped) -> Length? {
   var wall: Int = @low, first_point: Int = @first_point
@@ -104,7 +118,7 @@ pub fn Axis.safe_distance(self) -> Int {
   ((1 << 60) - @low.abs()) / @width - 4
 }
 
-spec fn is_in_box(axis: Axis, box: Int, position: Int) -> Bool {
+pub spec fn is_in_box(axis: Axis, box: Int, position: Int) -> Bool {
   axis.low + box * axis.width <= position < axis.low + (box + 1) * axis.width
 }
 

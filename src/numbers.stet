@@ -5,8 +5,8 @@
 // with a bit for each line, and left to the general parser.
 
 import masks
-import ./coordinates { cell_limit, image_shift }
-import ./grid { Axis }
+import ./coordinates { image_shift }
+import ./grid { Length }
 
 pub const lot_size = 64
 
@@ -25,45 +25,10 @@ pub data Fields {
   images: [[u8; 4 * lot_size]; 3] = [[0; 4 * lot_size]; 3],
 }
 
-// Below this, which is about 280,000, floats are so precise that `Ruler.snap` is exact.
-const float_limit = 1 << 48
-
-// Divides by multiplying: x * factor + offset is (x + shift + 1/2) / divisor. For a whole x, the
-// half keeps that further from a whole number than rounding can move it.
-type Divider { factor: F64, offset: F64 }
-
-fn Divider.new(shift: Int, divisor: Int) -> Divider {
-  Divider { factor: 1.0 / F64(divisor), offset: (F64(shift) + 0.5) / F64(divisor) }
-}
-
-inline fn Divider.floor(self, x: F64) -> F64 { x.mul_add(@factor, @offset).floor() }
-
-// An Axis in floats, which vectors can multiply and round, unlike Ints.
-pub type Ruler { low: F64, width: F64, boxes: Divider, points: Divider }
-
-// Returns none if the box is too large or too far away, or has more cells than a word can count.
-pub fn Ruler.of(axis: Axis) -> Ruler? {
-  if axis.low.abs() + 4 * axis.width >= float_limit or axis.cell_count > cell_limit { return none }
-  Ruler {
-    low: F64(axis.low),
-    width: F64(axis.width),
-    boxes: Divider.new(-axis.low, axis.width),
-    points: Divider.new(axis.step / 2, axis.step),
-  }
-}
-
-// Does what `Axis.snap` does, and returns the word, with no image flag.
-inline fn Ruler.snap(self, position: F64) -> u32 {
-  box = @boxes.floor(position)
-  cell = @points.floor(position) - @points.floor(box.mul_add(@width, @low))
-
-  // Adding this leaves a whole number's low bits as the float's.
-  bits = (box.mul_add(F64(cell_limit), cell) + 6_755_399_441_055_744.0).bits()
-  if box.abs() <= 3.0 { u32.wrap(bits) & ((1 << image_shift) - 1) } else { coordinates.spilled }
-}
-
 // The Length of a unit in the last place, for each count of places.
-const units: [i32; 8] = [
+type Unit = i32 where 1 <= it <= grid.one
+
+const units: [Unit; 8] = [
   1_000_000_000, 100_000_000, 10_000_000, 1_000_000, 100_000, 10_000, 1000, 100,
 ]
 
@@ -71,7 +36,7 @@ const units: [i32; 8] = [
 const point: u8 = '.' ^ '0'
 
 // Reads the coordinates along one axis that have at most seven digits, and returns the other lines.
-pub simd fn Fields.read_lengths(self, axis: Size, edit lengths: [F64; lot_size]) -> u64 {
+pub simd fn Fields.read_lengths(self, axis: Size, edit lengths: [Length; lot_size]) -> u64 {
   require axis < 3
 
   var sizes = [u8(0); lot_size]
@@ -96,25 +61,14 @@ pub simd fn Fields.read_lengths(self, axis: Size, edit lengths: [F64; lot_size])
   }
 
   magnitudes = join_digits(digits)
-  var scales = [i32(0); lot_size], signed = [i32(0); lot_size]
+  var scales: [Unit; lot_size] = [1; lot_size], signed = [i32(0); lot_size]
   for i in 0..lot_size {
     scales[i] = units[Int(if has_point[i] != 0 { places[i] & 7 } else { 0 })]
     signed[i] = if @initials[axis][i] == '-' { 0 -% magnitudes[i] } else { magnitudes[i] }
   }
 
-  for first in 0..lot_size by 8 {
-    var row = [0.0; 8]
-    for k in 0..8 { row[k] = F64(signed[first + k]) * F64(scales[first + k]) }
-    lengths[first..first + 8].copy_from(row)
-  }
-
+  for i in 0..lot_size { lengths[i] = Int(signed[i]) * Int(scales[i]) }
   masks.bitmask_x64(i => (largest[i] > 9) | (sizes[i] -% has_point[i] -% 1 >= 7))
-}
-
-// Sets the words for some lengths, and returns the lines for which there's none.
-pub simd fn Ruler.snap_all(self, lengths: [F64; lot_size], edit words: [u32; lot_size]) -> u64 {
-  for i in 0..lot_size { words[i] = @snap(lengths[i]) }
-  masks.bitmask_x64(i => words[i] == coordinates.spilled)
 }
 
 // Returns the values of each line's last bytes as digits, with zeros before them.

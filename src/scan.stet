@@ -6,7 +6,9 @@
 import masks
 import ./dump { Parser, Partial }
 import ./frames { Frame }
-import ./numbers { Fields, Ruler, lot_size }
+import ./grid { Length }
+import ./numbers { Fields, lot_size }
+import ./ruler { Ruler }
 
 // Labels are compared as this many bytes, and lines are cut from windows of `line_room`.
 const label_room = 32
@@ -122,7 +124,7 @@ type Lot {
   fields: Fields = Fields {},
   card_starts: [Size; lot_size] = [0; lot_size],
   slots: [u32; lot_size] = [0; lot_size],
-  lengths: [[F64; lot_size]; 3] = [[0.0; lot_size]; 3],
+  lengths: [[Length; lot_size]; 3] = [[0; lot_size]; 3],
   words: [[u32; lot_size]; 3] = [[0; lot_size]; 3],
 }
 
@@ -322,13 +324,11 @@ simd fn Lot.store(self, lines: u64, first_row: Size, edit frame: Partial) {
   })
 
   if frame.positions.is_empty() { return }
-  each_line(
-    lines,
-    i => for axis in 0..3 {
-      frame.positions[3 * Int(@slots[i]) + axis] =
-        @lengths[axis][i].to_int(-(1 << 60), 1 << 60) else panic("it was snapped")
-    },
-  )
+  each_line(lines, i => {
+    for axis in 0..3 {
+      frame.positions[3 * Int(@slots[i]) + axis] = @lengths[axis][i]
+    }
+  })
 }
 
 inline fn each_line(lines: u64, visit: fn(masks.Lane64)) {
