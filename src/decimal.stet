@@ -1,5 +1,7 @@
 // Reads and writes lengths as decimal text. No floats are involved, so nothing is rounded twice.
 
+part proofs/decimal
+
 import ./grid { Length }
 
 const eight_zeros: u64 = 0x3030_3030_3030_3030
@@ -126,32 +128,85 @@ inline fn leading_digits(bytes: u64) -> (Size, DigitCount) {
 // Writing a number may touch this many bytes, which leaves room for a space after the longest.
 pub const write_room = 24
 
-// Writes a length exactly, with no trailing zeros. These write at `start`, and return their end.
+// How a length is written: exactly, and with no trailing zeros.
+pub spec fn text_for(length: Int) -> [u8] {
+  whole_part(length < 0, length.abs() / grid.one) + fraction_part(length.abs() % grid.one)
+}
+
+pub spec fn whole_part(is_negative: Bool, number: Int) -> [u8] {
+  if is_negative { [u8('-')] + signed_decimal(number) } else { signed_decimal(number) }
+}
+
+pub spec fn fraction_part(billionths: Int) -> [u8] {
+  if billionths == 0 { [] } else { [u8('.')] + places_of(billionths, grid.places) }
+}
+
+// A number's last digits, without the zeros at their end.
+spec fn places_of(number: Int, count: Int) -> [u8] {
+  if count > 0 and number % 10 == 0 {
+    places_of(number / 10, count - 1)
+  } else {
+    last_digits(number, count)
+  }
+}
+
+spec fn last_digits(number: Int, count: Int) -> [u8] {
+  claim result.size == max(count, 0)
+
+  if count <= 0 {
+    []
+  } else {
+    last_digits(number / 10, count - 1) + [u8('0' + number.floor_mod(10))]
+  }
+}
+
+// These write at `start`, and return their end.
 pub inline fn write(length: Length, edit text: [u8], start: Size) -> Size {
   require start + write_room <= text.size
+  claim start < result < start + write_room
+  claim text[..result] == (old text)[..start] + text_for(length)
 
   magnitude = u64(length.abs())
   point = write_digits(length < 0, u32(magnitude / grid.one), edit text, start)
-  fraction = magnitude % grid.one
+  write_fraction(magnitude % grid.one, edit text, point)
+}
+
+inline fn write_fraction(fraction: u64, edit text: [u8], point: Size) -> Size {
+  require fraction < grid.one, point + 10 <= text.size
+  claim point <= result <= point + 10
+  claim text[..result] == (old text)[..point] + fraction_part(Int(fraction))
+
   if fraction == 0 { return point }
   text.store_le16(point, '.' + (u16('0' + fraction / 100_000_000) << 8))
   rest = eight_digits(fraction % 100_000_000)
   text.store_le64(point + 2, rest | eight_zeros)
+  proof fraction_is_written(Int(fraction), rest, text, point)
   point + 10 - rest.leading_zeros() / 8
 }
 
 pub inline fn write_whole(number: i32, edit text: [u8], start: Size) -> Size {
   require start + write_room <= text.size
+  claim start < result < start + write_room
+  claim text[..result] == (old text)[..start] + signed_decimal(number)
 
   write_digits(number < 0, u32(Int(number).abs()), edit text, start)
 }
 
 inline fn write_digits(is_negative: Bool, number: u32, edit text: [u8], start: Size) -> Size {
   require start + write_room <= text.size
+  claim start < result <= start + 11
+  claim text[..result] == (old text)[..start] + whole_part(is_negative, number)
 
   // Signs are hard to predict, so one is always written, and the digits may cover it.
   text[start] = '-'
-  at = start + Int(is_negative)
+  write_unsigned(number, edit text, start + Int(is_negative))
+}
+
+inline fn write_unsigned(number: u32, edit text: [u8], at: Size) -> Size {
+  require at + 10 <= text.size
+  claim at < result <= at + 10
+  claim text[..result] == (old text)[..at] + signed_decimal(number)
+
   if number < 10 {
     text[at] = '0' + u8(number)
     return at + 1
@@ -159,6 +214,7 @@ inline fn write_digits(is_negative: Bool, number: u32, edit text: [u8], start: S
 
   if number >= 100_000_000 {
     digits = "{number}"
+    proof has_at_most_ten_digits(number)
     text[at..at + digits.size].copy_from(digits)
     return at + digits.size
   }
@@ -166,18 +222,21 @@ inline fn write_digits(is_negative: Bool, number: u32, edit text: [u8], start: S
   digits = eight_digits(number)
   zero_count = (digits | (1 << 56)).trailing_zeros() / 8
   text.store_le64(at, (digits | eight_zeros) >> (8 * zero_count))
+  proof number_is_written(number, digits, text, at)
   at + 8 - zero_count
 }
 
 // Returns a number's digits, one to a byte, with the first in the lowest byte.
 inline fn eight_digits(number: u64) -> u64 {
   require number < 100_000_000
+  claim has_digits(result, Int(number))
 
   // Each multiplication and shift divides all the lanes at once, by 100 and then by 10.
   fours = (number / 10_000) | ((number % 10_000) << 32)
   hundreds = ((fours *% 10_486) >> 20) & 0x0000_007f_0000_007f
   pairs = hundreds | ((fours -% hundreds *% 100) <<% 16)
   tens = ((pairs *% 103) >> 10) & 0x000f_000f_000f_000f
+  proof lanes_are_divided(number, fours, hundreds, pairs, tens)
   tens | ((pairs -% tens *% 10) <<% 8)
 }
 
