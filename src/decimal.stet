@@ -1,6 +1,6 @@
 // Reads and writes lengths as decimal text. No floats are involved, so nothing is rounded twice.
 
-part proofs/decimal
+part proofs/reading, proofs/writing
 
 import ./grid { Length }
 
@@ -10,9 +10,60 @@ const powers_of_ten = [1, 10, 100, 1000, 10_000, 100_000, 1_000_000, 10_000_000,
 // The Lengths on each side of a number, which are equal if it has at most nine places.
 pub data Bracket { floor: Length, ceiling: Length }
 
+// A number as it's written. `point` counts the digits before its point, once any exponent has moved
+// that, so it may be past either end of them.
+spec data Number { is_negative: Bool, digits: List<u8>, point: Int }
+
+spec fn number_in(text: [u8]) -> Number? {
+  is_negative = text.starts_with("-")
+  unsigned = if is_negative or text.starts_with("+") { text[1..] } else { text }
+  (mantissa, exponent_text) = unsigned.cut_in(exponent_marks)
+  (whole, after_point) = mantissa.cut('.')
+  digits = whole + (after_point else [])
+  exponent = if exponent_text is some(written) { try parsed_int(written) } else { 0 }
+  if digits.size == 0 or not are_digits(digits) or not (-(1 << 31) <= exponent < 1 << 31) {
+    return none
+  }
+
+  Number { is_negative, digits, point: whole.size + exponent }
+}
+
+pub spec fn are_digits(text: [u8]) -> Bool {
+  every i in 0..text.size { '0' <= text[i] <= '9' }
+}
+
+// The value of the first digits, with zeros after the last.
+spec fn first_digits(digits: [u8], count: Int) -> Int {
+  claim result >= 0
+
+  if count <= 0 { return 0 }
+  10 * first_digits(digits, count - 1)
+    + if count <= digits.size { digit_of(digits[count - 1]) } else { 0 }
+}
+
+// The number in billionths, rounded down and rounded up.
+spec fn bounds_of(text: [u8]) -> (Int, Int)? {
+  number = try number_in(text)
+  count = number.point + grid.places
+  inner = first_digits(number.digits, count)
+  if inner >= grid.input_limit { return none }
+  outer = inner + Int(any i in 0..number.digits.size { i >= count and number.digits[i] != '0' })
+  if number.is_negative { (-outer, -inner) } else { (inner, outer) }
+}
+
+// What a coordinate's text stands for.
+pub spec fn length_in(text: [u8]) -> Int? { (try bounds_of(text)).0 }
+
 // Reads a number such as 12, -.5 or 1.25e+01. Returns none if it isn't one, or is a billion or
 // more.
 pub fn parse(text: [u8]) -> Bracket? {
+  claim (result is none) == (bounds_of(text) is none)
+  claim if result is some(bracket) {
+    bounds_of(text) is some((floor, ceiling))
+      and bracket.floor == floor
+      and bracket.ceiling == ceiling
+  }
+
   is_negative = text.starts_with("-")
   unsigned = if is_negative or text.starts_with("+") { text[1..] } else { text }
   (mantissa, exponent_text) = unsigned.cut_in(exponent_marks)
@@ -21,30 +72,52 @@ pub fn parse(text: [u8]) -> Bracket? {
   exponent = if exponent_text is some(digits) { try i32.of(try digits.to_int()) } else { 0 }
   if whole.is_empty() and fraction.is_empty() { return none }
 
-  var magnitude = 0, digits_left = whole.size + exponent + grid.places, has_more = false
-  for part in [whole, fraction] {
-    for character in part {
-      if not character.is_digit() { return none }
-      if digits_left > 0 {
-        magnitude = try append_digit(magnitude, character - '0')
-        digits_left -= 1
-      } else if character != '0' {
-        has_more = true
-      }
+  (inner, outer) = try cut_digits(whole, fraction, whole.size + exponent + grid.places)
+  if is_negative {
+    Bracket { floor: -outer, ceiling: -inner }
+  } else {
+    Bracket { floor: inner, ceiling: outer }
+  }
+}
+
+// Returns the value of the first digits, and that rounded up by the rest.
+inline fn cut_digits(whole: [u8], fraction: [u8], count: Int) -> (Length, Length)? {
+  spec digits = whole + fraction
+  claim (result is not none)
+    == (are_digits(digits) and first_digits(digits, count) < grid.input_limit)
+  claim if result is some((inner, outer)) {
+    inner == first_digits(digits, count)
+      and outer == inner + Int(any i in 0..digits.size { i >= count and digits[i] != '0' })
+  }
+
+  size = whole.size + fraction.size
+  var value = 0, has_more = false
+  for i in 0..size {
+    invariant 0 <= value < grid.input_limit and value == first_digits(digits, min(i, count))
+    invariant every k in 0..i { '0' <= digits[k] <= '9' }
+    invariant has_more == any k in 0..i { k >= count and digits[k] != '0' }
+
+    character = if i < whole.size { whole[i] } else { fraction[i - whole.size] }
+    prove character == digits[i]
+    if not character.is_digit() { return none }
+    if i < count {
+      proof digits_only_add(digits, i + 1, count)
+      value = try append_digit(value, character - '0')
+    } else if character != '0' {
+      has_more = true
     }
   }
 
-  while digits_left > 0 and magnitude > 0 {
-    magnitude = try append_digit(magnitude, 0)
-    digits_left -= 1
+  for i in size..count {
+    invariant 0 <= value < grid.input_limit and value == first_digits(digits, min(i, count))
+
+    proof digits_only_add(digits, i + 1, count)
+    proof if value == 0 { zeros_add_nothing(digits, i, count) }
+    if value == 0 { break }
+    value = try append_digit(value, 0)
   }
 
-  outer = magnitude + Int(has_more)
-  if is_negative {
-    Bracket { floor: -outer, ceiling: -magnitude }
-  } else {
-    Bracket { floor: magnitude, ceiling: outer }
-  }
+  (value, value + Int(has_more))
 }
 
 const exponent_marks = ascii_set("eE")
@@ -53,19 +126,34 @@ inline fn append_digit(number: Int, digit: u8) -> Int? {
   if number >= grid.input_limit / 10 { none } else { number * 10 + digit }
 }
 
+// Whether a word is at start..end, so that a gap or the text's end comes next and no sooner.
+pub spec fn is_word(text: [u8], start: Int, end: Int) -> Bool {
+  0 <= start <= end <= text.size
+    and (every i in start..end { text[i] > ' ' })
+    and (end == text.size or text[end] <= ' ')
+}
+
 // Reads the word at `at` as `parse` does, returns its floor, and moves `at` to the word's end.
 // Up to seven digits on each side of the point, which is nearly every coordinate, take no loop.
 pub inline fn read(text: [u8], edit at: Size) -> Length? {
   require at <= text.size
+  claim is_word(text, old at, at)
+  claim result == length_in(text[old at..at])
 
   if at + 18 <= text.size {
     is_negative = text[at] == '-'
     start = at + Int(is_negative)
-    (whole, whole_size) = leading_digits(text.load_le64(start))
+    (whole, whole_size) = leading_digits(text, start)
     point = start + whole_size
-    (fraction, places) = leading_digits(text.load_le64(point + 1))
+    (fraction, places) = leading_digits(text, point + 1)
     end = point + 1 + places
     if text[point] == '.' and whole_size > 0 and is_gap(text[end]) {
+      proof plain_number_at(text, at, start, point, end)
+      prove 10 * powers_of_ten[8 - places] == ten_to(9 - places) by {
+        powers_are_known()
+        cases places
+      }
+
       at = end
       magnitude = whole * grid.one + fraction * 10 * powers_of_ten[8 - places]
       return if is_negative { -magnitude } else { magnitude }
@@ -78,6 +166,8 @@ pub inline fn read(text: [u8], edit at: Size) -> Length? {
 // Reads the word at `at` as a whole number, and moves `at` to the word's end.
 pub inline fn read_whole(text: [u8], edit at: Size) -> Int? {
   require at <= text.size
+  claim is_word(text, old at, at)
+  claim result == text[old at..at].to_int()
 
   if at + 9 <= text.size {
     is_negative = text[at] == '-'
@@ -85,12 +175,14 @@ pub inline fn read_whole(text: [u8], edit at: Size) -> Int? {
 
     // Most image flags have one digit.
     if text[start].is_digit() and is_gap(text[start + 1]) {
+      proof whole_number_at(text, at, start, start + 1)
       at = start + 1
       return Int(text[start] - '0') * (1 - 2 * Int(is_negative))
     }
 
-    (magnitude, size) = leading_digits(text.load_le64(start))
+    (magnitude, size) = leading_digits(text, start)
     if size > 0 and is_gap(text[start + size]) {
+      proof whole_number_at(text, at, start, start + size)
       at = start + size
       return if is_negative { -magnitude } else { magnitude }
     }
@@ -101,6 +193,7 @@ pub inline fn read_whole(text: [u8], edit at: Size) -> Int? {
 
 pub inline fn read_word(text: [u8], edit at: Size) -> [u8] {
   require at <= text.size
+  claim is_word(text, old at, at) and result == text[old at..at]
 
   start = at
   while at < text.size and not is_gap(text[at]) { at += 1 }
@@ -112,17 +205,37 @@ pub inline fn is_gap(byte: u8) -> Bool { byte <= ' ' }
 
 type DigitCount = Int where 0 <= it <= 7
 
-// Returns the value and the count of the digits that eight bytes of text begin with, up to seven.
-inline fn leading_digits(bytes: u64) -> (Size, DigitCount) {
-  values = bytes ^ eight_zeros
-  not_digits = ((values +% 0x7676_7676_7676_7676) | values) & 0x8080_8080_8080_8080
-  count = (not_digits | (1 << 63)).trailing_zeros() / 8
+// Returns the value and the count of the digits at `at`, up to seven.
+inline fn leading_digits(text: [u8], at: Size) -> (Size, DigitCount) {
+  require at + 8 <= text.size
+  claim are_digits(text[at..at + result.1])
+  claim result.0 == value_of_digits(text[at..at + result.1], 10)
 
-  // Each multiplication joins neighbors: digits into pairs, pairs into fours, and then the fours.
+  values = text.load_le64(at) ^ eight_zeros
+  count = count_digits(values)
   digits = (values <<% 8) <<% (56 - 8 * count)
+  proof digits_are_moved_up(text, at, count, digits)
+  (join_digits(digits), count)
+}
+
+inline fn count_digits(values: u64) -> DigitCount {
+  claim every k in 0..8 {
+    if k < result { byte_of(values, k) <= 9 }
+  } by bits
+
+  not_digits = ((values +% 0x7676_7676_7676_7676) | values) & 0x8080_8080_8080_8080
+  (not_digits | (1 << 63)).trailing_zeros() / 8
+}
+
+// Each multiplication joins neighbors: digits into pairs, pairs into fours, and then the fours.
+inline fn join_digits(digits: u64) -> Size {
+  claim if every k in 0..8 { byte_of(digits, k) <= 9 } { result == first_bytes(digits, 8) } by {
+    unfold first_bytes(digits, 8) 9
+  }
+
   pairs = ((digits *% (1 + (10 << 8))) >> 8) & 0x00ff_00ff_00ff_00ff
   fours = ((pairs *% (1 + (100 << 16))) >> 16) & 0x0000_ffff_0000_ffff
-  (Int((fours *% (1 + (10_000 << 32))) >> 32), count)
+  Int((fours *% (1 + (10_000 << 32))) >> 32)
 }
 
 // Writing a number may touch this many bytes, which leaves room for a space after the longest.

@@ -1,4 +1,4 @@
-// Why the arithmetic on words in decimal.stet gives the right digits.
+// Why the arithmetic on words in decimal.stet writes the right digits.
 
 part of decimal
 
