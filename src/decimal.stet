@@ -284,7 +284,7 @@ pub inline fn write(length: Length, edit text: [u8], start: Size) -> Size {
   write_fraction(magnitude % grid.one, edit text, point)
 }
 
-inline fn write_fraction(fraction: u64, edit text: [u8], point: Size) -> Size {
+pub inline fn write_fraction(fraction: u64, edit text: [u8], point: Size) -> Size {
   require fraction < grid.one, point + 10 <= text.size
   claim point <= result <= point + 10
   claim text[..result] == (old text)[..point] + fraction_part(Int(fraction))

@@ -140,3 +140,15 @@ pub proof fn a_grid_point_stays_put(axis: Axis, position: Length) {
   require position % axis.step == 0
   claim axis.restore(axis.snap(position)) == position
 }
+
+// The grid points in the box itself have one cell after another.
+pub proof fn points_are_in_order(axis: Axis, first: Int, point: Int) {
+  require point * axis.step <= input_limit
+  require first <= point, axis.low <= first * axis.step, point * axis.step < axis.low + axis.width
+
+  spec cell = axis.snap(first * axis.step).cell + (point - first)
+  claim cell < axis.cell_count
+    and axis.restore(Snapped { box: 0, cell: i32(cell) }) == point * axis.step
+
+  prove axis.snap(point * axis.step).cell == cell
+}

@@ -291,14 +291,11 @@ simd fn Lot.spell(
     line[..label_room].copy_from(labels[@label_starts[i]..][..label_room])
     var at: Size = LabelSize(@label_sizes[i])
     for axis in 0..3 {
-      spelling.put(spelling.whole_text(@wholes[axis][i]), edit line, edit at)
-      spelling.put(speller.fraction_text(@fractions[axis][i]), edit line, edit at)
+      speller.put_position(@wholes[axis][i], @fractions[axis][i], edit line, edit at)
     }
 
     if has_images {
-      for axis in 0..3 {
-        spelling.put(spelling.image_text(@words[axis][i]), edit line, edit at)
-      }
+      for axis in 0..3 { spelling.put_image(@words[axis][i], edit line, edit at) }
     }
 
     line_start += at

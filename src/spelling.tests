@@ -1,6 +1,3 @@
-import ./coordinates { Coordinate }
-import ./grid { Snapped }
-
 fn text_of(pieces: [Snippet]) -> Text {
   var text = [u8(0); 32], at: Size = 0
   for piece in pieces { put(piece, edit text, edit at) }
@@ -13,7 +10,7 @@ fn expect_plain_text(speller: Speller, axis: Axis, cell: Int) -> Bool {
   if not reach.has(word) { return false }
   (whole, fraction) = speller.split(reach, word)
   position = axis.restore(Snapped { box: 0, cell: i32(cell) }) else panic("it's in range")
-  expect text_of([whole_text(whole), speller.fraction_text(fraction)])
+  expect text_of([wholes.snippets[whole], speller.fractions[fraction]])
     == "{decimal.text_of(position)} "
   true
 }
@@ -42,6 +39,8 @@ test "a finer grid has no tables" { expect Speller.of(each(10, 250_000)) is none
 
 test "every image flag that a word can have" {
   for image in -64..64 {
-    expect text_of([image_text(Coordinate { image: i32(image), cell: 5 }.word())]) == "{image} "
+    var text = [u8(0); 8], at: Size = 0
+    put_image(Coordinate { image: i32(image), cell: 5 }.word(), edit text, edit at)
+    expect text[..at] == "{image} ".bytes
   }
 }
