@@ -26,7 +26,15 @@ pub fn Coordinates.new(count: Size) -> Coordinates {
   Coordinates { words: List.filled(count, u32(0)) }
 }
 
+// What `get` returns, with a value for any index.
+pub spec fn Coordinates.at(self, at: Int) -> Coordinate {
+  word = @words.get(at) else return Coordinate {}
+  if word == spilled { @spills.get(at) else Coordinate {} } else { from_word(word) }
+}
+
 pub inline fn Coordinates.get(self, at: Size) -> Coordinate {
+  claim result == @at(at)
+
   word = @words[at]
   if word == spilled { @spills[at] } else { from_word(word) }
 }

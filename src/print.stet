@@ -1,15 +1,18 @@
 // Turns decoded frames into dump text, a batch of pages at a time.
 
+part proofs/print
+
 import io
 import masks
 import parallel
 import ./archive { Contents, Unreadable }
+import ./coordinates { Coordinate, Coordinates, from_word, spilled }
 import ./decimal
 import ./dump
-import ./grid { Snapped, Step }
+import ./grid { Axis, Snapped, Step }
 import ./roster { Columns, Role, next_label }
 import ./selection { Lines, Selection, band_room }
-import ./spelling { Speller }
+import ./spelling { Reach, Speller, position_text }
 
 // One core writes a page, which has rows of just one frame.
 const page_rows = 1 << 13
@@ -26,6 +29,7 @@ pub type Style {
   speller: Speller?,
   has_images: Bool,
 }
+  claim if @speller is not none { @labels_lead and roster.are_usual(@roles, @has_images) }
 
 // `columns` are the roster's own, or ones that were made from those.
 pub fn Style.new(columns: Columns, atom_count: Size, step: Step) -> Style {
@@ -45,6 +49,8 @@ type Page { time: Size, start: Size, end: Size, moved_lines: Frozen<Lines>? }
 
 // The text is `bytes[..size]`. The rest is room, which is kept from one page to the next.
 type Buffer { bytes: List<u8> = [], size: Size = 0 }
+
+spec fn Buffer.has(self, text: [u8]) -> Bool { @size <= @bytes.size and @bytes[..@size] == text }
 
 pub type Batch { buffers: List<Buffer> = [], count: Size = 0 }
 
@@ -178,6 +184,60 @@ type Lot {
   fractions: [[u32; lot_size]; 3] = [[0; lot_size]; 3],
 }
 
+// What's printed for the lines start..end of a frame that has the usual columns.
+spec fn rows_text(
+  lines: Lines,
+  start: Int,
+  end: Int,
+  time: Int,
+  contents: Contents,
+  has_images: Bool,
+) -> [u8] {
+  decreases end - start
+
+  if end <= start { return [] }
+  rows_text(lines, start, end - 1, time, contents, has_images)
+    + row_text(lines, end - 1, time, contents, has_images)
+}
+
+spec fn row_text(lines: Lines, line: Int, time: Int, contents: Contents, has_images: Bool) -> [u8] {
+  opaque
+
+  start = lines.roster.bounds.get(line) else return []
+  end = lines.roster.bounds.get(line + 1) else return []
+  heading = contents.headings.get(time) else return []
+  if not (start <= end <= lines.roster.labels.size) { return [] }
+  x = coordinate_of(lines, line, 0, time, contents)
+  y = coordinate_of(lines, line, 1, time, contents)
+  z = coordinate_of(lines, line, 2, time, contents)
+  positions = (position_text(heading.axes[0], x) + [' '])
+    + (position_text(heading.axes[1], y) + [' '])
+    + (position_text(heading.axes[2], z) + [' '])
+  if not has_images { return ended(lines.roster.labels[start..end] + positions) }
+  ended(
+    lines.roster.labels[start..end] + positions + (image_text(x) + image_text(y) + image_text(z))
+  )
+}
+
+spec fn image_text(coordinate: Coordinate) -> [u8] { signed_decimal(coordinate.image) + [' '] }
+
+// A line has a newline in place of its last space.
+spec fn ended(line: [u8]) -> [u8] {
+  if line.size == 0 { [] } else { line[..line.size - 1] + ['\n'] }
+}
+
+spec fn coordinate_of(
+  lines: Lines,
+  line: Int,
+  axis: Int,
+  time: Int,
+  contents: Contents,
+) -> Coordinate {
+  slot = lines.slots.get(line) else return Coordinate {}
+  band = contents.bands.get(slot / band_room) else return Coordinate {}
+  band.coordinates.at(3 * (time * band.atom_count + slot % band_room) + axis)
+}
+
 // Writes the lines start..end for one frame.
 fn write_rows(
   lines: Lines,
@@ -188,10 +248,22 @@ fn write_rows(
   style: Style,
   edit buffer: Buffer,
 ) {
+  // The text is the same whether or not it comes from the tables.
+  spec before = (old buffer.bytes).first_items(old buffer.size)
+  claim if succeeds and style.speller is not none and (old buffer).has(before) {
+    buffer.has(before + rows_text(lines, start, end, time, contents, style.has_images))
+  }
+
   if end - start >= lot_size / 8 and style.speller is some(speller) {
     spell_rows(speller, lines, start, end, time, contents, style, edit buffer)
   } else {
-    for line in start..end { write_row(lines, line, time, contents, style, edit buffer) }
+    for line in start..end {
+      invariant if style.speller is not none and (old buffer).has(before) {
+        buffer.has(before + rows_text(lines, start, line, time, contents, style.has_images))
+      }
+
+      write_row(lines, line, time, contents, style, edit buffer)
+    }
   }
 }
 
@@ -205,25 +277,41 @@ simd fn spell_rows(
   style: Style,
   edit buffer: Buffer,
 ) {
+  require start <= end, buffer.size <= buffer.bytes.size, style.speller is not none
+
+  spec before = (old buffer.bytes)[..old buffer.size]
+  claim if succeeds {
+    buffer.has(before + rows_text(lines, start, end, time, contents, style.has_images))
+  }
+
   axes = contents.headings[time].axes
   reaches = [speller.reach(axes[0]), speller.reach(axes[1]), speller.reach(axes[2])]
   labels = lines.roster.labels[..]
   bands = contents.bands.map(band => band.coordinates.words.chunk(time, 3 * band.atom_count))
   var lot = Lot {}
   for first in start..end by lot_size {
+    invariant buffer.has(
+      before + rows_text(lines, start, min(first, end), time, contents, style.has_images)
+    )
+
     count = min(end - first, lot_size)
     lot.look_up(lines, first, count, bands)
-    var usual = masks.bitmask_x64(i => {
-      (lot.label_sizes[i] <= label_room) & (lot.label_starts[i] <= labels.size - label_room)
-    })
-
-    for axis, reach in reaches {
-      usual &= masks.bitmask_x64(i => reach.has(lot.words[axis][i]))
-      for i in 0..lot_size {
-        (whole, fraction) = speller.split(reach, lot.words[axis][i])
-        lot.wholes[axis][i] = whole
-        lot.fractions[axis][i] = fraction
+    prove every i in 0..count { lot.has_line(i, lines, first + i, time, contents) }
+    spec found = lot
+    usual = lot.split(speller, reaches, labels.size)
+    prove every i in 0..count {
+      if has_bit(usual, i) {
+        lot.line_text(i, speller, labels, style.has_images)
+          == row_text(lines, first + i, time, contents, style.has_images)
       }
+    } by {
+      prove found.has_line(i, lines, first + i, time, contents)
+      prove every axis in 0..3 { lot.has_text(i, axis, speller, axes[axis]) } by {
+        prove reaches[axis].has(lot.words[axis][i])
+        prove speller.spells(axes[axis], reaches[axis], lot.words[axis][i]) by { cases axis }
+      }
+
+      line_is_row(lot, i, speller, lines, first + i, time, contents, style.has_images)
     }
 
     var others = ~usual, done = 0
@@ -232,10 +320,23 @@ simd fn spell_rows(
     }
 
     while done < count {
+      invariant 0 <= done <= count + 1
+      invariant done > count
+        or every k in 0..64 { has_bit(others, k) == (k >= done and not has_bit(usual, k)) }
+      invariant buffer.has(
+        before + rows_text(lines, start, first + min(done, count), time, contents, style.has_images)
+      )
+
       other = min(masks.first_set_bit(others), count)
+      proof lines_are_rows(
+        lot, done, other, speller, lines, start, first, time, contents, style.has_images,
+      )
       buffer.make_room((other - done) * line_room)
       buffer.size =
         lot.spell(done, other, speller, labels, style.has_images, edit buffer.bytes, buffer.size)
+      prove buffer.has(
+        before + rows_text(lines, start, first + other, time, contents, style.has_images)
+      )
       if other < count {
         write_row(lines, first + other, time, contents, style, edit buffer)
       }
@@ -243,6 +344,58 @@ simd fn spell_rows(
       (others, done) = (masks.clear_first_set_bit(others), other + 1)
     }
   }
+}
+
+// Finds each coordinate's places in the tables, and returns the lines that can be spelled.
+inline fn Lot.split(edit self, speller: Speller, reaches: [Reach; 3], labels_size: Size) -> u64 {
+  claim @words == old @words, @label_starts == old @label_starts, @label_sizes == old @label_sizes
+  claim every axis in 0..3 {
+    every i in 0..lot_size {
+      (@wholes[axis][i], @fractions[axis][i]) == speller.split(reaches[axis], @words[axis][i])
+        and if has_bit(result, i) { reaches[axis].has(@words[axis][i]) }
+    }
+  }
+
+  var usual = masks.bitmask_x64(i => {
+    (@label_sizes[i] <= label_room) & (@label_starts[i] <= labels_size - label_room)
+  })
+
+  for axis, reach in reaches {
+    invariant @words == old @words
+      and @label_starts == old @label_starts
+      and @label_sizes == old @label_sizes
+    invariant every done in 0..axis {
+      every i in 0..lot_size {
+        (@wholes[done][i], @fractions[done][i]) == speller.split(reaches[done], @words[done][i])
+          and if has_bit(usual, i) { reaches[done].has(@words[done][i]) }
+      }
+    }
+
+    usual &= split_all(speller, reach, @words[axis], edit @wholes[axis], edit @fractions[axis])
+  }
+
+  usual
+}
+
+inline fn split_all(
+  speller: Speller,
+  reach: Reach,
+  words: [u32; lot_size],
+  edit wholes: [u32; lot_size],
+  edit fractions: [u32; lot_size],
+) -> u64 {
+  claim every i in 0..lot_size { (wholes[i], fractions[i]) == speller.split(reach, words[i]) }
+  claim every i in 0..lot_size { has_bit(result, i) == reach.has(words[i]) }
+
+  for i in 0..lot_size {
+    invariant every k in 0..i { (wholes[k], fractions[k]) == speller.split(reach, words[k]) }
+
+    (whole, fraction) = speller.split(reach, words[i])
+    wholes[i] = whole
+    fractions[i] = fraction
+  }
+
+  masks.bitmask_x64(i => reach.has(words[i]))
 }
 
 fn prefetch_spills(slots: [Size], time: Size, contents: Contents) {
@@ -255,6 +408,16 @@ fn prefetch_spills(slots: [Size], time: Size, contents: Contents) {
 // `bands` has each one's words for this frame.
 inline fn Lot.look_up(edit self, lines: Lines, first: Size, count: Size, bands: [[u32]]) {
   require count <= lot_size
+  claim every i in 0..count {
+    lines.roster.bounds.get(first + i) == @label_starts[i]
+      and lines.roster.bounds.get(first + i + 1) == @label_starts[i] + @label_sizes[i]
+  }
+
+  claim every i in 0..count {
+    lines.slots.get(first + i) is some(slot)
+      and bands.get(slot / band_room) is some(words)
+      and every axis in 0..3 { words.get(3 * (slot % band_room) + axis) == @words[axis][i] }
+  }
 
   bounds = lines.roster.bounds[first..][..count + 1]
   for i in 0..count {
@@ -283,26 +446,50 @@ simd fn Lot.spell(
   edit text: [u8],
   start: Size,
 ) -> Size {
-  require end <= lot_size
+  require first <= end <= lot_size, start <= text.size
+  claim result <= text.size
+  claim text[..result] == (old text)[..start] + @lines_text(first, end, speller, labels, has_images)
 
   var line_start: Size = start
   for i in first..end {
-    edit line = text[line_start..][..line_room]
-    line[..label_room].copy_from(labels[@label_starts[i]..][..label_room])
-    var at: Size = LabelSize(@label_sizes[i])
-    for axis in 0..3 {
-      speller.put_position(@wholes[axis][i], @fractions[axis][i], edit line, edit at)
-    }
+    invariant line_start <= text.size
+    invariant text[..line_start]
+      == (old text)[..start] + @lines_text(first, i, speller, labels, has_images)
 
-    if has_images {
-      for axis in 0..3 { spelling.put_image(@words[axis][i], edit line, edit at) }
-    }
-
-    line_start += at
-    text[line_start - 1] = '\n'
+    line_start += @spell_line(i, speller, labels, has_images, edit text[line_start..][..line_room])
   }
 
   line_start
+}
+
+// Returns the line's size.
+inline fn Lot.spell_line(
+  self,
+  i: Size,
+  speller: Speller,
+  labels: [u8],
+  has_images: Bool,
+  edit line: [u8],
+) -> Size {
+  require i < lot_size, line.size == line_room
+  claim result <= line_room and line[..result] == @line_text(i, speller, labels, has_images)
+
+  line[..label_room].copy_from(labels[@label_starts[i]..][..label_room])
+  var at: Size = LabelSize(@label_sizes[i])
+  prove line[..at] == labels[@label_starts[i]..@label_starts[i] + at]
+  speller.put_position(@wholes[0][i], @fractions[0][i], edit line, edit at)
+  speller.put_position(@wholes[1][i], @fractions[1][i], edit line, edit at)
+  speller.put_position(@wholes[2][i], @fractions[2][i], edit line, edit at)
+  if has_images {
+    spelling.put_image(@words[0][i], edit line, edit at)
+    spelling.put_image(@words[1][i], edit line, edit at)
+    spelling.put_image(@words[2][i], edit line, edit at)
+  }
+
+  spec spaced = line[..at]
+  line[at - 1] = '\n'
+  prove line[..at] == ended(spaced)
+  at
 }
 
 fn Buffer.add(edit self, text: [u8]) {
@@ -311,6 +498,8 @@ fn Buffer.add(edit self, text: [u8]) {
 }
 
 inline fn Buffer.make_room(edit self, room: Size) {
+  claim @size == old @size and (old @bytes).is_prefix_of(@bytes)
+
   if @size + room > @bytes.size { @bytes.grow_to(@size + room + @size / 8 + 1024, 0) }
 }
 
@@ -322,15 +511,27 @@ fn write_row(
   style: Style,
   edit buffer: Buffer,
 ) {
+  spec before = (old buffer.bytes).first_items(old buffer.size)
+  claim if succeeds and style.speller is not none and (old buffer).has(before) {
+    buffer.has(before + row_text(lines, line, time, contents, style.has_images))
+  }
+
   (labels, slot) = (lines.roster.labels_of(line), lines.slots[line])
   band = contents.bands[slot / band_room]
   first = 3 * (time * band.atom_count + slot % band_room)
   axes = contents.headings[time].axes
   buffer.make_room(labels.size + style.roles.size * decimal.write_room)
+  spec is_usual = style.speller is not none and (old buffer).has(before)
   edit text = buffer.bytes[..]
   var at: Size = buffer.size, label_at: Size = 0
   if style.labels_lead { at = put(labels, edit text, at) }
-  for role in style.roles {
+  for column, role in style.roles {
+    invariant if is_usual {
+      at <= text.size
+        and text[..at] == before + labels + columns_text(column, axes, band.coordinates, first)
+    }
+
+    spec done = text[..at]
     at = match role {
       :position(axis) => {
         coordinate = band.coordinates.get(first + axis)
@@ -344,14 +545,29 @@ fn write_row(
 
     text[at] = ' '
     at += 1
+    prove if is_usual {
+      text[..at] == done + column_text(column, axes, band.coordinates, first)
+    }
   }
 
+  spec spaced = labels + columns_text(style.roles.size, axes, band.coordinates, first)
   text[at - 1] = '\n'
+  prove if is_usual { spaced.size > 0 and text[..at] == before + ended(spaced) }
+  prove if is_usual {
+    ended(spaced) == row_text(lines, line, time, contents, style.has_images)
+  } by {
+    unfold columns_text(style.roles.size, axes, band.coordinates, first) 7
+    unfold row_text(lines, line, time, contents, style.has_images)
+    cases style.has_images
+  }
+
   buffer.size = at
 }
 
 // Writes at `start`, and returns where it ended.
 inline fn put(bytes: [u8], edit text: [u8], start: Size) -> Size {
+  claim result <= text.size and text[..result] == (old text)[..start] + bytes
+
   text[start..start + bytes.size].copy_from(bytes)
   start + bytes.size
 }

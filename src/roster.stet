@@ -87,7 +87,23 @@ pub fn Columns.leading_label_count(self) -> Size? {
 // Most dumps have their labels, then x, y and z, and then perhaps ix, iy and iz.
 pub data UsualColumns { label_count: Size, has_images: Bool }
 
+// Whether these are the roles that follow the labels in such a dump.
+pub spec fn are_usual(roles: [Role], has_images: Bool) -> Bool {
+  roles.size == (if has_images { 6 } else { 3 }) and every i in 0..roles.size {
+    if i < 3 {
+      roles[i] is :position(axis) and axis == i
+    } else {
+      roles[i] is :image(axis) and axis == i - 3
+    }
+  }
+}
+
 pub fn Columns.usual(self) -> UsualColumns? {
+  claim if result is some(found) {
+    @leading_label_count() == found.label_count
+      and are_usual(@roles[found.label_count..], found.has_images)
+  }
+
   label_count = try @leading_label_count()
   positions = List<Role>.filled_by(3, axis => :position(u8(axis)))
   has_images = @roles[label_count..] == positions + image_roles()
