@@ -1,6 +1,6 @@
 import ./plain
 
-fn packed(codes: [u32]) -> List<u8> {
+fn bytes_of(codes: [u32]) -> List<u8> {
   var output = List<u8>()
   pack(codes, edit output)
   output
@@ -14,23 +14,23 @@ fn unpacked(bytes: [u8], count: Size) -> List<u32> {
 }
 
 test "the format, worked by hand" {
-  expect packed([6, 1, 4]) == [3, 0b00_001_110, 0b1]
-  expect packed([]) == []
-  expect packed(List.filled(33, u32(0))) == [0, 0]
+  expect bytes_of([6, 1, 4]) == [3, 0b00_001_110, 0b1]
+  expect bytes_of([]) == []
+  expect bytes_of(List.filled(33, u32(0))) == [0, 0]
 }
 
 test "packing matches a plain version, and unpacking undoes it" (codes: List<u32>) {
-  expect packed(codes) == plain.packed(codes)
-  expect unpacked(packed(codes), codes.size) == codes
+  expect bytes_of(codes) == plain.packed(codes)
+  expect unpacked(bytes_of(codes), codes.size) == codes
 }
 
 test "every width, at the edges of a block" {
   for width in 0..=32 {
     for count in [1, 31, 32, 33, 64] {
       codes = List.filled_by(count, i => u32((0xffff_ffff - i * 0x0357_9bdf) >> (32 - width)))
-      expect packed(codes) == plain.packed(codes)
+      expect bytes_of(codes) == plain.packed(codes)
       expect packed_size(codes) == plain.packed(codes).size
-      expect unpacked(packed(codes), count) == codes
+      expect unpacked(bytes_of(codes), count) == codes
     }
   }
 }

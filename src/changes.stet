@@ -55,10 +55,15 @@ pub inline fn visit_each(edit input: Cursor, size: Size, visit: fn(Size, Int) fa
   var low_input = skip_list(edit input, count)
   var gaps = [u32(0); block_size], lows = [u32(0); block_size], highs = [u32(0); block_size]
   var next: Size = 0
+  spec (gap_list, low_list, high_list) = (gap_input.rest, low_input.rest, input.rest)
   for start in 0..count by block_size {
-    bitpack.next_block(edit gap_input, count - start).unpack(edit gaps)
-    bitpack.next_block(edit low_input, count - start).unpack(edit lows)
-    bitpack.next_block(edit input, count - start).unpack(edit highs)
+    invariant bitpack.is_at(gap_input.rest, gap_list, count, start)
+    invariant bitpack.is_at(low_input.rest, low_list, count, start)
+    invariant bitpack.is_at(input.rest, high_list, count, start)
+
+    bitpack.next_block(edit gap_input, proof_only(gap_list), count, start).unpack(edit gaps)
+    bitpack.next_block(edit low_input, proof_only(low_list), count, start).unpack(edit lows)
+    bitpack.next_block(edit input, proof_only(high_list), count, start).unpack(edit highs)
     for i in 0..min(count - start, block_size) {
       if gaps[i] >= size - next { fail Malformed {} }
       next += Int(gaps[i]) + 1

@@ -129,8 +129,11 @@ pub simd fn read_group(
   (count, wanted) = (cell_counts.size * group.size, 3 * frames_wanted * group.size)
   fewest_cells = cell_counts.min() else 1
   var codes = List.filled(wanted + block_size, u32(0)), suspects = [u32(0); block_size]
+  spec list = input.rest
   for start in 0..count by block_size {
-    block = bitpack.next_block(edit input, count - start)
+    invariant bitpack.is_at(input.rest, list, count, start)
+
+    block = bitpack.next_block(edit input, proof_only(list), count, start)
     if start < wanted { block.unpack(edit codes[start..start + block_size]) }
 
     // Few blocks are wide enough to hold a code that's larger than the box.
