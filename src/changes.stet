@@ -5,10 +5,29 @@
 //   packed  for each of them, how many entries were skipped before it
 //   packed  the low 32 bits of each one's difference, in zigzag form
 //   packed  the high 32 bits
+//
+// To claims, a table is a list of each entry's difference from the one above, up to the last
+// change.
+
+part proofs/changes
 
 import cursor { Cursor }
 import leb128
-import ./bitpack { Malformed, block_size }
+import ./bitpack { Malformed, block_size, packed }
+
+pub spec fn difference_at(differences: [Int], at: Int) -> Int { differences.get(at) else 0 }
+
+// An entry of the table itself.
+pub spec fn entry_at(differences: [Int], row_size: Int, at: Int) -> Int {
+  decreases at + 1
+  claim Int.min_value() <= result <= Int.max_value()
+
+  if at < 0 or row_size <= 0 { return 0 }
+  wrapped(entry_at(differences, row_size, max(at - row_size, -1)) + difference_at(differences, at))
+}
+
+// Differences wrap around in 64 bits.
+pub spec fn wrapped(number: Int) -> Int { (number + (1 << 63)).floor_mod(1 << 64) - (1 << 63) }
 
 // Collects a table's changes, which have to come in order.
 pub type Writer {
@@ -17,19 +36,45 @@ pub type Writer {
   highs: List<u32> = [],
   next: Size = 0,
 }
+  claim @lows.size == @gaps.size and @highs.size == @gaps.size
+  claim @next == expanded(@gaps, @lows, @highs).size
 
-pub fn Writer.new() -> Writer { Writer {} }
+pub spec fn Writer.differences(self) -> [Int] { expanded(@gaps, @lows, @highs) }
+
+pub spec fn Writer.bytes(self) -> [u8] {
+  leb128.encoding(@gaps.size) + packed(@gaps) + packed(@lows) + packed(@highs)
+}
+
+pub fn Writer.new() -> Writer {
+  claim result.differences() == []
+
+  Writer {}
+}
 
 pub inline fn Writer.add(edit self, at: Size, value: Int, above: Int) {
+  require at >= @next
+  claim @differences().size <= at + 1
+  claim every other in 0..at {
+    difference_at(@differences(), other) == difference_at((old self).differences(), other)
+  }
+
+  claim difference_at(@differences(), at) == wrapped(value - above)
+
   if value == above { return }
   code = leb128.zigzag(value -% above)
-  @gaps.push(u32(at - @next))
-  @lows.push(u32.wrap(code))
-  @highs.push(u32(code >> 32))
+  (gap, low, high) = (u32(at - @next), u32.wrap(code), u32(code >> 32))
+  prove (u64(high) << 32) | u64(low) == code
+  prove difference_of(low, high) == wrapped(value - above)
+  proof one_more_change(@gaps, @lows, @highs, gap, low, high)
+  @gaps.push(gap)
+  @lows.push(low)
+  @highs.push(high)
   @next = at + 1
 }
 
 pub fn Writer.finish(self, edit output: List<u8>) {
+  claim output == old output + @bytes()
+
   leb128.put(edit output, u64(@gaps.size))
   bitpack.pack(@gaps, edit output)
   bitpack.pack(@lows, edit output)
@@ -39,42 +84,192 @@ pub fn Writer.finish(self, edit output: List<u8>) {
 pub fn write(table: [Int], row_size: Size, edit output: List<u8>) {
   require row_size > 0, table.size < 1 << 32
 
+  // A reader finds the same table, whatever comes after it.
+  claim (old output).is_prefix_of(output)
+  claim every rest: List<u8> {
+    bytes = output[(old output).size..] + rest
+    is_table(bytes, table.size)
+      and after_table(bytes) == rest
+      and every at in 0..table.size { entry_at(differences_in(bytes), row_size, at) == table[at] }
+  }
+
   var writer = Writer.new()
   for at, value in table {
+    invariant writer.differences().size <= at
+    invariant every k in 0..at {
+      difference_at(writer.differences(), k)
+        == wrapped(table[k] - if k < row_size { 0 } else { table[k - row_size] })
+    }
+
     writer.add(at, value, if at < row_size { 0 } else { table[at - row_size] })
   }
 
   writer.finish(edit output)
+  prove output[(old output).size..] == writer.bytes()
+  prove every at in 0..table.size { entry_at(writer.differences(), row_size, at) == table[at] } by {
+    differences_add_up(writer.differences(), table, row_size, at)
+  }
+
+  prove every rest: List<u8> {
+    bytes = writer.bytes() + rest
+    is_table(bytes, table.size)
+      and after_table(bytes) == rest
+      and differences_in(bytes) == writer.differences()
+  } by {
+    table_reads_back(writer, rest, table.size)
+  }
 }
 
-// Visits the changes in a table of `size` entries, in order, with each one's place and difference.
-pub inline fn visit_each(edit input: Cursor, size: Size, visit: fn(Size, Int) fails Malformed) {
+// These say what a reader finds in any bytes, if it expects a table of `size` entries.
+pub spec fn is_table(bytes: [u8], size: Int) -> Bool {
+  has_lists(bytes) and differences_in(bytes).size <= size
+}
+
+pub spec fn differences_in(bytes: [u8]) -> [Int] {
+  opaque
+
+  expanded(codes_in(bytes, 0), codes_in(bytes, 1), codes_in(bytes, 2))
+}
+
+pub spec fn after_table(bytes: [u8]) -> [u8] { list_in(bytes, 3) }
+
+// A reader finds just the differences that were added, and the table's end.
+pub proof fn table_reads_back(writer: Writer, rest: [u8], size: Int) {
+  require writer.differences().size <= size
+
+  spec bytes = writer.bytes() + rest
+  claim is_table(bytes, size) and after_table(bytes) == rest
+  claim differences_in(bytes) == writer.differences()
+
+  lists_read_back(bytes, writer.gaps, writer.lows, writer.highs, rest)
+}
+
+pub data Change { at: Size, difference: Int }
+
+// Reads a table's changes in order. `done` of them have been read, which cover the entries before
+// `next`, and the lists have been unpacked up to the `unpacked`th.
+pub type Reader {
+  pub readonly bytes: ProofOnly<List<u8>>,
+  pub readonly size: Size,
+  pub readonly count: Size,
+  pub readonly done: Size = 0,
+  pub readonly next: Size = 0,
+  unpacked: Size = 0,
+  gap_input: Cursor,
+  low_input: Cursor,
+  high_input: Cursor,
+  gaps: [u32; block_size] = [0; block_size],
+  lows: [u32; block_size] = [0; block_size],
+  highs: [u32; block_size] = [0; block_size],
+}
+  claim has_lists(@bytes) and @count == count_in(@bytes) and @next <= @size
+  claim @done <= @count and @next == first_changes(@bytes, @done).size
+  claim @unpacked % block_size == 0 and @done <= @unpacked <= @done + block_size
+  claim is_unpacked(@bytes, 0, @gap_input.rest, @gaps, @unpacked)
+  claim is_unpacked(@bytes, 1, @low_input.rest, @lows, @unpacked)
+  claim is_unpacked(@bytes, 2, @high_input.rest, @highs, @unpacked)
+
+pub spec fn Reader.differences(self) -> [Int] { differences_in(@bytes) }
+
+// Moves past a table of `size` entries.
+pub inline fn Reader.open(edit input: Cursor, size: Size) -> Reader {
+  claim if is_table(old input.rest, size) { succeeds }
+  claim if succeeds {
+    result.bytes == old input.rest and input.rest == after_table(old input.rest)
+  }
+
+  claim if succeeds {
+    result.size == size and result.done == 0 and result.next == 0
+  }
+
+  spec bytes = input.rest
+  proof changes_are_first(bytes, 0)
   count = input.varint_size()
   if count > size { fail Malformed {} }
-  var gap_input = skip_list(edit input, count)
-  var low_input = skip_list(edit input, count)
-  var gaps = [u32(0); block_size], lows = [u32(0); block_size], highs = [u32(0); block_size]
-  var next: Size = 0
-  spec (gap_list, low_list, high_list) = (gap_input.rest, low_input.rest, input.rest)
-  for start in 0..count by block_size {
-    invariant bitpack.is_at(gap_input.rest, gap_list, count, start)
-    invariant bitpack.is_at(low_input.rest, low_list, count, start)
-    invariant bitpack.is_at(input.rest, high_list, count, start)
-
-    bitpack.next_block(edit gap_input, proof_only(gap_list), count, start).unpack(edit gaps)
-    bitpack.next_block(edit low_input, proof_only(low_list), count, start).unpack(edit lows)
-    bitpack.next_block(edit input, proof_only(high_list), count, start).unpack(edit highs)
-    for i in 0..min(count - start, block_size) {
-      if gaps[i] >= size - next { fail Malformed {} }
-      next += Int(gaps[i]) + 1
-      visit(next - 1, leb128.from_zigzag((u64(highs[i]) << 32) | u64(lows[i])))
-    }
-  }
+  prove input.rest == list_in(bytes, 0)
+  gap_input = skip_list(edit input, count)
+  prove input.rest == list_in(bytes, 1)
+  low_input = skip_list(edit input, count)
+  prove input.rest == list_in(bytes, 2)
+  high_input = skip_list(edit input, count)
+  Reader { bytes: proof_only(bytes), size, count, gap_input, low_input, high_input }
 }
 
 // Returns a cursor at the list that was skipped.
 inline fn skip_list(edit input: Cursor, count: Size) -> Cursor {
+  claim succeeds == bitpack.has_list(old input.rest, count)
+  claim if succeeds {
+    result.rest == old input.rest and input.rest == after_list(old input.rest, count)
+  }
+
   list = cursor.new(input.rest)
   bitpack.skip(edit input, count)
   list
+}
+
+// Returns the next change, or none after the last.
+pub inline fn Reader.read(edit self) -> Change? {
+  claim @bytes == old @bytes and @size == old @size
+  claim if is_table(@bytes, @size) { succeeds }
+  claim if succeeds {
+    if result is some(change) {
+      old @next <= change.at < @size
+        and @next == change.at + 1
+        and difference_at(@differences(), change.at) == change.difference
+        and every at in old @next..change.at { difference_at(@differences(), at) == 0 }
+    } else {
+      @next == old @next and @differences().size == @next and is_table(@bytes, @size)
+    }
+  }
+
+  proof changes_are_first(@bytes, @done)
+  if @done == @count { return none }
+  if @done == @unpacked { @unpack_block() }
+  i = @done % block_size
+  prove @gaps[i] == codes_in(@bytes, 0)[@done]
+    and @lows[i] == codes_in(@bytes, 1)[@done]
+    and @highs[i] == codes_in(@bytes, 2)[@done]
+  proof next_change_is(@bytes, @done)
+  if @gaps[i] >= @size - @next { fail Malformed {} }
+  @next += Int(@gaps[i]) + 1
+  @done += 1
+  Change { at: @next - 1, difference: difference_of(@lows[i], @highs[i]) }
+}
+
+inline fn Reader.unpack_block(edit self) {
+  require @unpacked == @done < @count
+  claim succeeds and @unpacked == old @unpacked + block_size
+  claim @bytes == old @bytes and @size == old @size and @count == old @count
+  claim @done == old @done and @next == old @next
+
+  unpack_next(@bytes, 0, edit @gap_input, @count, @unpacked, edit @gaps)
+  unpack_next(@bytes, 1, edit @low_input, @count, @unpacked, edit @lows)
+  unpack_next(@bytes, 2, edit @high_input, @count, @unpacked, edit @highs)
+  @unpacked += block_size
+}
+
+inline fn unpack_next(
+  bytes: ProofOnly<List<u8>>,
+  list: Int,
+  edit input: Cursor,
+  count: Size,
+  start: Size,
+  edit codes: [u32; block_size],
+) {
+  require start < count
+  proved require 0 <= list < 3, has_lists(bytes), count == count_in(bytes), start % block_size == 0
+  proved require is_unpacked(bytes, list, input.rest, codes, start)
+  claim succeeds and is_unpacked(bytes, list, input.rest, codes, start + block_size)
+
+  bitpack.next_block(edit input, proof_only(list_in(bytes, list)), count, start).unpack(edit codes)
+}
+
+inline fn difference_of(low: u32, high: u32) -> Int {
+  leb128.from_zigzag((u64(high) << 32) | u64(low))
+}
+
+// Visits the changes in a table of `size` entries, in order, with each one's place and difference.
+pub inline fn visit_each(edit input: Cursor, size: Size, visit: fn(Size, Int) fails Malformed) {
+  var reader = Reader.open(edit input, size)
+  while reader.read() is some(change) { visit(change.at, change.difference) }
 }

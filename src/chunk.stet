@@ -10,7 +10,7 @@
 import cursor { Cursor }
 import masks
 import ./bitpack { Malformed }
-import ./changes
+import ./changes { Change }
 import ./coordinates { Coordinate, Coordinates, box_mask, cell_mask }
 import ./frames { Frame, Heading }
 import ./grid { Axis, Cell, CellCount, Snapped }
@@ -195,8 +195,6 @@ inline fn join_words(recent: Recent, time: Size, winding_words: [u32], edit word
     words[3 * i + 2] = u32(z[i]) | z_winding[i]
   }
 }
-
-data Change { at: Size, difference: Int }
 
 // Returns the changes to a table's first entries, last first.
 inline fn read_changes(edit input: Cursor, size: Size, wanted: Size) -> List<Change> {
