@@ -137,7 +137,7 @@ pub simd fn Band.decode(
   var recent = Recent.new(), windings = Windings { box_changes, image_changes }
   for time in 0..span.end {
     own_counts = counts[3 * time..][..3]
-    for i, group in groups { recent.advance(time, group, remainders[i], own_counts) }
+    recent.advance_all(time, groups, remainders, own_counts)
     windings.advance(3 * time * size, 3 * size)
     if time < span.start { continue }
 

@@ -4,6 +4,8 @@
 // for each axis, for each atom. A code is the zigzag form of the shortest way around the box from
 // the prediction to the atom's cell.
 
+part recent, proofs/recent
+
 import cursor { Cursor }
 import ./bitpack { Malformed, block_size }
 import ./grid { Cell, CellCount }
@@ -35,6 +37,12 @@ pub data Track {
 // for each, and otherwise it's empty.
 pub data Group { start: u8, size: u8, partners: List<u8> = [] }
   where partners.is_empty() or partners.size == size
+
+pub spec fn Group.is_in_order(self) -> Bool {
+  @start + @size <= 128 and every i in 0..@partners.size { @partners[i] < @start + i }
+}
+
+spec fn Group.partner(self, i: Int) -> Int { @partners.get(i) else 0 }
 
 // Rows are worked on this many cells at a time, so they have room for a last vector's spare lanes.
 const lanes = 16
@@ -150,180 +158,6 @@ pub simd fn read_group(
   Remainders { predictor, codes }
 }
 
-// The cells of some atoms in the latest three frames, with a row for each axis of each.
-// `sums` is scratch space.
-pub type Recent {
-  cells: [Cell; 9 * row_room] = [0; 9 * row_room],
-  sums: [i32; 3 * row_room] = [0; 3 * row_room],
-}
-
-pub fn Recent.new() -> Recent { Recent {} }
-
-pub inline fn Recent.row(self, time: Size, axis: Size) -> [Cell] {
-  require axis < 3
-
-  @cells[frame_start(time) + axis * row_room..][..row_room]
-}
-
-// The frame before the first is in the last place, which is still all zeros then.
-inline fn frame_start(time: Int) -> Size {
-  require -1 <= time <= 1 << 56
-  claim result <= 6 * row_room
-
-  (time + 3) % 3 * 3 * row_room
-}
-
-// Works out a group's cells in the next frame, which has to be done for earlier groups first.
-pub simd fn Recent.advance(
-  edit self,
-  time: Size,
-  group: Group,
-  remainders: Remainders,
-  cell_counts: [CellCount],
-) {
-  require cell_counts.size == 3
-
-  (predictor, codes) = (remainders.predictor, remainders.codes[3 * time * group.size..])
-  match predictor {
-    :last_position => @advance_alone(:last_position, time, group, codes, cell_counts)
-    :steady_motion => @advance_alone(:steady_motion, time, group, codes, cell_counts)
-    :partner_motion | :partner_position => {
-      if not @advance_by_sums(predictor is :partner_motion, time, group, codes, cell_counts) {
-        @advance_in_turn(predictor, time, group, codes, cell_counts)
-      }
-    }
-  }
-}
-
-// For atoms that don't depend on each other.
-inline fn Recent.advance_alone(
-  edit self,
-  predictor: Predictor,
-  time: Size,
-  group: Group,
-  codes: [u32],
-  cell_counts: [CellCount],
-) {
-  // Until two frames have been seen there's no speed, so the last one stands for both.
-  second_time = if time < 2 { time - 1 } else { time - 2 }
-  (now, last, second_last) = (frame_start(time), frame_start(time - 1), frame_start(second_time))
-  for axis, cell_count in cell_counts {
-    for first in 0..Int(group.size) by lanes {
-      at = axis * row_room + group.start + first
-      own_codes = codes[axis * group.size + first..][..lanes]
-      (lasts, second_lasts) = (@cells[last + at..][..lanes], @cells[second_last + at..][..lanes])
-      var cells: [Cell; lanes] = [0; lanes]
-      for k in 0..lanes {
-        clues = Clues {
-          last: lasts[k],
-          second_last: second_lasts[k],
-          partner_now: 0,
-          partner_last: 0,
-        }
-
-        // Only a spare lane, whose cell is never used, can have a code that's too large.
-        code = min(own_codes[k], u32(cell_count - 1))
-        cells[k] = from_code(code, prediction(predictor, clues, cell_count), cell_count)
-      }
-
-      @cells[now + at..][..lanes].copy_from(cells)
-    }
-  }
-}
-
-// With fewer cells than this around the box, a sum of 256 remainders and two cells fits in 32 bits.
-const summable_cells = 1 << 23
-
-// For atoms that wait for their partners. Around the box, an atom's motion (or its position) is its
-// partner's plus its remainder. So only that sum is done in turn, and the wrapping is done
-// afterward in vectors. Returns false if that may differ from `advance_in_turn`, which is when the
-// box has shrunk past an atom's last cell, or a sum is more than one box away.
-inline fn Recent.advance_by_sums(
-  edit self,
-  is_motion: Bool,
-  time: Size,
-  group: Group,
-  codes: [u32],
-  cell_counts: [CellCount],
-) -> Bool {
-  if cell_counts.any(count => count >= summable_cells) { return false }
-  (now, last) = (frame_start(time), frame_start(time - 1))
-  (start, end) = (Int(group.start), Int(group.start) + group.size)
-  last_mask: i32 = if is_motion { -1 } else { 0 }
-  for axis in 0..3 {
-    for first in 0..start by lanes {
-      at = axis * row_room + first
-      (nows, lasts) = (@cells[now + at..][..lanes], @cells[last + at..][..lanes])
-      var sums = [i32(0); lanes]
-      for k in 0..lanes { sums[k] = nows[k] - (lasts[k] & last_mask) }
-      @sums[at..][..lanes].copy_from(sums)
-    }
-
-    for first in 0..Int(group.size) by lanes {
-      own_codes = codes[axis * group.size + first..][..lanes]
-      var sums = [i32(0); lanes]
-      for k in 0..lanes { sums[k] = remainder_of(own_codes[k]) }
-      @sums[axis * row_room + start + first..][..lanes].copy_from(sums)
-    }
-  }
-
-  edit own_sums = @sums[..]
-  for i, partner in group.partners {
-    (atom, from) = (Int(group.start + u8(i)), Int(partner))
-    own_sums[atom] = own_sums[atom] +% own_sums[from]
-    own_sums[row_room + atom] = own_sums[row_room + atom] +% own_sums[row_room + from]
-    own_sums[2 * row_room + atom] = own_sums[2 * row_room + atom] +% own_sums[2 * row_room + from]
-  }
-
-  var doubts = [i32(0); lanes]
-  for axis, cell_count in cell_counts {
-    for first in 0..end by lanes {
-      at = axis * row_room + first
-      (sums, lasts) = (@sums[at..][..lanes], @cells[last + at..][..lanes])
-      spare_from = i32(end - first)
-      var cells: [Cell; lanes] = [0; lanes]
-      for k in 0..lanes {
-        before = lasts[k] & last_mask
-        wrapped = wrap_once(before +% sums[k], cell_count)
-        cells[k] = wrapped.clamp(0, cell_count - 1)
-        is_doubtful = (cells[k] != wrapped) | (before >= cell_count)
-        doubts[k] |= if is_doubtful & (i32(k) < spare_from) { 1 } else { 0 }
-      }
-
-      @cells[now + at..][..lanes].copy_from(cells)
-    }
-  }
-
-  var any_doubt = i32(0)
-  for k in 0..lanes { any_doubt |= doubts[k] }
-  any_doubt == 0
-}
-
-fn Recent.advance_in_turn(
-  edit self,
-  predictor: Predictor,
-  time: Size,
-  group: Group,
-  codes: [u32],
-  cell_counts: [CellCount],
-) {
-  for axis, cell_count in cell_counts {
-    (now, last) = (frame_start(time) + axis * row_room, frame_start(time - 1) + axis * row_room)
-    for i, partner in group.partners {
-      atom = group.start + i
-      clues = Clues {
-        last: @cells[last + atom],
-        second_last: 0,
-        partner_now: @cells[now + partner],
-        partner_last: @cells[last + partner],
-      }
-
-      predicted = prediction(predictor, clues, cell_count)
-      @cells[now + atom] = from_code(codes[axis * group.size + i], predicted, cell_count)
-    }
-  }
-}
-
 // Tries every predictor that's offered, and returns the one that packs smallest, with its codes.
 simd fn cheapest(track: Track) -> (Predictor, List<u32>) {
   claim track.offers(result.0) and result.1 == codes_for(result.0, track)
@@ -396,6 +230,13 @@ inline fn put_codes(
 // The cells that an atom's is predicted from: its own in the last two frames, and its partner's in
 // this frame and the last.
 data Clues { last: Cell, second_last: Cell, partner_now: Cell, partner_last: Cell }
+
+// The cell that a code stands for. One that's too large is refused before it gets here.
+spec fn cell_for(predictor: Predictor, clues: Clues, code: u32, cell_count: CellCount) -> Cell {
+  claim result < cell_count
+
+  from_code(min(code, u32(cell_count - 1)), prediction(predictor, clues, cell_count), cell_count)
+}
 
 inline fn prediction(predictor: Predictor, clues: Clues, cell_count: CellCount) -> Cell {
   claim result < cell_count

@@ -38,10 +38,7 @@ fn round_trip(tracks: Tracks, groups: [Group]) -> (Predictor, Int) {
 
   var recent = Recent.new()
   for time in 0..frame_count {
-    for i, group in groups {
-      recent.advance(time, group, remainders[i], tracks.cell_counts[3 * time..][..3])
-    }
-
+    recent.advance_all(time, groups, remainders, tracks.cell_counts[3 * time..][..3])
     for axis in 0..3 {
       expect recent.row(time, axis)[..tracks.atom_count]
         == tracks.cells[tracks.row_start(3 * time + axis)..][..tracks.atom_count]
@@ -161,19 +158,9 @@ test "adding up remainders gives the cells that following each partner in turn d
   for time in 0..8 {
     counts = List<CellCount>.filled_by(3, _ => i32(60 - generator.below(1 + Int(seed % 50))))
     codes = List.filled_by(3 * 8 * size + lanes, _ => u32(generator.below(10)))
-    summed.advance(
-      time,
-      free,
-      Remainders { predictor: :last_position, codes: codes.repeat(2) },
-      counts,
-    )
-    in_turn.advance(
-      time,
-      free,
-      Remainders { predictor: :last_position, codes: codes.repeat(2) },
-      counts,
-    )
-    summed.advance(time, bonded, Remainders { predictor, codes }, counts)
+    summed.advance(:last_position, time, free, codes.repeat(2)[6 * time..], counts)
+    in_turn.advance(:last_position, time, free, codes.repeat(2)[6 * time..], counts)
+    summed.advance(predictor, time, bonded, codes[3 * time * size..], counts)
     in_turn.advance_in_turn(predictor, time, bonded, codes[3 * time * size..], counts)
     for axis in 0..3 {
       expect summed.row(time, axis)[..size + 2] == in_turn.row(time, axis)[..size + 2]
