@@ -15,7 +15,7 @@ import ./coordinates { Coordinate, Coordinates, box_mask, cell_mask }
 import ./frames { Frame, Heading }
 import ./grid { Axis, Cell, CellCount, Snapped }
 import ./layout { Bundle, max_bundle_size }
-import ./predict { Recent, Track }
+import ./predict { Recent }
 
 // Some bundles' atoms, one bundle after another, decoded for a span of frames.
 // - `coordinates`: has all of the first frame's, then all of the next one's, and so on.
@@ -36,6 +36,8 @@ pub data Span { start: Size, end: Size } where start <= end
 
 // `first` is the slot of the bundle's first atom, and `counts` is as from `cell_counts`.
 pub simd fn encode(bundle: Bundle, first: Size, stretch: [Frame], counts: [CellCount]) -> List<u8> {
+  require counts.size == 3 * stretch.size
+
   size = bundle.atoms.size
   var cells = List<Cell>.filled(counts.size * size + predict.row_room, 0)
   var boxes = changes.Writer.new(), images = changes.Writer.new(), rows = changes.Writer.new()
@@ -85,11 +87,7 @@ pub simd fn encode(bundle: Bundle, first: Size, stretch: [Frame], counts: [CellC
     }
   }
 
-  var output = List<u8>()
-  for group in bundle.groups() {
-    predict.write_group(Track.of(group, cells, size, counts), edit output)
-  }
-
+  var output = bundle.groups().write(cells, counts)
   boxes.finish(edit output)
   images.finish(edit output)
   rows.finish(edit output)
@@ -124,10 +122,10 @@ pub simd fn Band.decode(
   require counts.size == 3 * headings.size, span.end <= headings.size
   require first + bundle.atoms.size <= @atom_count
 
-  (size, groups) = (bundle.atoms.size, bundle.groups())
+  size = bundle.atoms.size
   var input = cursor.new(bytes)
-  remainders = groups.map(group => predict.read_group(edit input, group, counts, span.end))
-  for used in remainders { @group_counts[Int(used.predictor)] += 1 }
+  codes = bundle.groups().read(edit input, counts, span.end)
+  codes.count_predictors(edit @group_counts)
   box_changes = read_changes(edit input, counts.size * size, 3 * span.end * size)
   image_changes = read_changes(edit input, counts.size * size, 3 * span.end * size)
   read_moves(edit input, bundle, counts.size / 3, span, edit @moves)
@@ -136,8 +134,10 @@ pub simd fn Band.decode(
 
   var recent = Recent.new(), windings = Windings { box_changes, image_changes }
   for time in 0..span.end {
+    invariant recent.is_before(time, codes.coding)
+
     own_counts = counts[3 * time..][..3]
-    recent.advance_all(time, groups, remainders, own_counts)
+    recent.advance_all(time, codes, own_counts)
     windings.advance(3 * time * size, 3 * size)
     if time < span.start { continue }
 

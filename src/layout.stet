@@ -1,6 +1,6 @@
 // Decides which atoms are stored together, and which bonded partner each one is predicted from.
 
-import ./predict { Group }
+import ./predict { Group, Groups }
 
 pub const max_bundle_size = 128
 
@@ -25,10 +25,11 @@ pub fn Bundle.of(take atoms: List<u32>, take partners: List<u8>) -> Bundle? {
 }
 
 // The atoms with no partner are one group, and those with one are another.
-pub fn Bundle.groups(self) -> List<Group> {
+pub fn Bundle.groups(self) -> Groups {
+  claim result.are_valid() and result.size() == @atoms.size
+
   free = Group { start: 0, size: u8(@atoms.size - @partners.size) }
-  if @partners.is_empty() { return [free] }
-  [free, Group { start: free.size, size: u8(@partners.size), partners: @partners }]
+  Groups { free, bonded: Group { start: free.size, size: u8(@partners.size), partners: @partners } }
 }
 
 // A molecule is only split if it's larger than a bundle, so reading one touches few bundles.

@@ -9,8 +9,10 @@ test "two waters whose atoms are mixed up, and an ion" {
 
   bundles = plan(molecules, bonds).bundles
   expect bundles == [Bundle { atoms: [0, 1, 6, 2, 4, 3, 5], partners: [0, 0, 1, 1] }]
-  expect bundles[0].groups()
-    == [Group { start: 0, size: 3 }, Group { start: 3, size: 4, partners: [0, 0, 1, 1] }]
+  expect bundles[0].groups() == Groups {
+    free: Group { start: 0, size: 3 },
+    bonded: Group { start: 3, size: 4, partners: [0, 0, 1, 1] },
+  }
 }
 
 test "a long chain is split, and loses only one partner for each bundle" {
@@ -37,7 +39,7 @@ test "every atom is stored once, partners are bonded, and small molecules stay w
 
   for bundle in bundles {
     for i, partner in bundle.partners {
-      (first, second) = (bundle.atoms[bundle.groups()[1].start + i], bundle.atoms[partner])
+      (first, second) = (bundle.atoms[bundle.groups().bonded.start + i], bundle.atoms[partner])
       expect bonds.has(Bond { first, second }) or bonds.has(Bond { first: second, second: first })
     }
   }

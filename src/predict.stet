@@ -4,7 +4,7 @@
 // for each axis, for each atom. A code is the zigzag form of the shortest way around the box from
 // the prediction to the atom's cell.
 
-part recent, proofs/recent
+part groups, recent, proofs/groups, proofs/recent
 
 import cursor { Cursor }
 import ./bitpack { Malformed, block_size }
@@ -24,7 +24,7 @@ pub table Predictor | needs_partner: Bool | title: Str {
 // - `cell_counts`: for each code, how many cells go around the box.
 // - `cells`: begins with a frame of zeros, which stands for the one before the stretch.
 // - `partner_cells`: the same for each atom's partner, or empty if they have none.
-pub data Track {
+data Track {
   frame_size: Size,
   cell_counts: List<CellCount>,
   cells: List<Cell>,
@@ -50,50 +50,100 @@ pub const row_room = 256 + lanes
 
 // `cells` has a row of the whole bundle's for each of `cell_counts`, and then `row_room` more
 // cells.
-pub simd fn Track.of(
-  group: Group,
-  cells: [Cell],
-  row_size: Size,
-  cell_counts: [CellCount],
-) -> Track {
+simd fn Track.of(group: Group, cells: [Cell], row_size: Size, cell_counts: [CellCount]) -> Track {
+  proved require cell_counts.size % 3 == 0
+  claim result.is_of(group, cells, row_size, cell_counts)
+
   size = Int(group.size)
   (frame_size, code_count) = (3 * size, cell_counts.size * size)
   var counts = List<CellCount>.filled(code_count + lanes, 1)
   var own = List<Cell>.filled(frame_size + code_count + lanes, 0)
-  var partner_cells =
-    List<Cell>.filled(if group.partners.is_empty() { 0 } else { frame_size + code_count }, 0)
   for number, cell_count in cell_counts {
-    row = cells[number * row_size + group.start..]
-    for first in 0..size by lanes {
-      at = number * size + first
-      counts[at..at + lanes].copy_from([cell_count; lanes])
-      own[frame_size + at..frame_size + at + lanes].copy_from(row[first..first + lanes])
-    }
+    invariant counts.size == code_count + lanes and own.size == frame_size + code_count + lanes
+    invariant begins_with_zeros(own, frame_size)
+    invariant has_counts(counts, size, cell_counts, number)
+    invariant has_cells(own, frame_size, size, cells, row_size, group.start, number)
+
+    at = number * size
+    proof rows_are_apart(number, size)
+    spread(
+      cell_count,
+      cells[number * row_size + group.start..],
+      size,
+      edit counts[at..],
+      edit own[frame_size + at..],
+    )
   }
 
-  if not group.partners.is_empty() {
-    for time in 0..cell_counts.size / 3 {
-      gather(
-        cells[3 * time * row_size..],
-        row_size,
-        group.partners,
-        edit partner_cells.chunk(time + 1, frame_size),
-      )
-    }
-  }
-
+  proof rows_are_apart(cell_counts.size, size)
   counts.truncate(code_count)
   own.truncate(frame_size + code_count)
+  partner_cells = partners_cells(group.partners, cells, row_size, cell_counts.size / 3)
   Track { frame_size, cell_counts: counts, cells: own, partner_cells }
+}
+
+// Copies a row's first cells, and gives each its count. Up to a vector more may be written.
+inline fn spread(
+  cell_count: CellCount,
+  row: [Cell],
+  size: Size,
+  edit counts: [CellCount],
+  edit own: [Cell],
+) {
+  claim every i in 0..size {
+    counts.get(i) == cell_count and i < row.size and own.get(i) == row[i]
+  }
+
+  for first in 0..size by lanes {
+    invariant every i in 0..min(first, size) {
+      counts.get(i) == cell_count and i < row.size and own.get(i) == row[i]
+    }
+
+    counts[first..first + lanes].copy_from([cell_count; lanes])
+    own[first..first + lanes].copy_from(row[first..first + lanes])
+  }
+}
+
+inline fn partners_cells(
+  partners: [u8],
+  cells: [Cell],
+  row_size: Size,
+  frame_count: Size,
+) -> List<Cell> {
+  claim result.size == 3 * (frame_count + 1) * partners.size
+  claim begins_with_zeros(result, 3 * partners.size)
+    and has_partners(result, cells, row_size, partners, 3 * frame_count)
+
+  frame_size = 3 * partners.size
+  var found = List<Cell>.filled((frame_count + 1) * frame_size, 0)
+  if partners.is_empty() { return found }
+  for time in 0..frame_count {
+    invariant found.size == (frame_count + 1) * frame_size and begins_with_zeros(found, frame_size)
+    invariant has_partners(found, cells, row_size, partners, 3 * time)
+
+    spec before = found
+    gather(
+      cells[3 * time * row_size..],
+      row_size,
+      partners,
+      edit found[(time + 1) * frame_size..][..frame_size],
+    )
+    proof frame_is_gathered(before, found, cells, row_size, partners, time)
+  }
+
+  found
 }
 
 // Copies the partners' cells from one frame's three rows.
 inline fn gather(rows: [Cell], row_size: Size, partners: [u8], edit found: [Cell]) {
   require found.size == 3 * partners.size
+  claim is_gathered(found, rows, row_size, partners, partners.size)
 
   size = partners.size
   (x, y, z) = (rows[..row_room], rows[row_size..][..row_room], rows[2 * row_size..][..row_room])
   for i, partner in partners {
+    invariant is_gathered(found, rows, row_size, partners, i)
+
     found[i] = x[partner]
     found[size + i] = y[partner]
     found[2 * size + i] = z[partner]
@@ -108,7 +158,9 @@ fn Group.offers(self, predictor: Predictor) -> Bool {
   not predictor.needs_partner or not @partners.is_empty()
 }
 
-pub fn write_group(track: Track, edit output: List<u8>) {
+fn write_group(track: Track, edit output: List<u8>) {
+  claim (old output).is_prefix_of(output) and track.is_in(output[(old output).size..])
+
   // It writes as few bytes as any offered predictor would need.
   claim every other: Predictor {
     if track.offers(other) {
@@ -119,29 +171,52 @@ pub fn write_group(track: Track, edit output: List<u8>) {
   (predictor, codes) = cheapest(track)
   output.push(u8(Int(predictor)))
   bitpack.pack(codes, edit output)
+  proof packing_reads_back(output[(old output).size..], predictor, codes, [])
 }
 
 // What was read for a group. `codes` has some frames' codes, and then padding for a vector to read.
-pub type Remainders { pub readonly predictor: Predictor, codes: List<u32> }
+type Remainders { predictor: Predictor, codes: List<u32> }
 
 // Checks the whole group, but only keeps the codes of its first frames. `cell_counts` has how many
 // cells go around the box, for each axis of each frame.
-pub simd fn read_group(
+simd fn read_group(
   edit input: Cursor,
   group: Group,
   cell_counts: [CellCount],
   frames_wanted: Size,
 ) -> Remainders {
+  require 3 * frames_wanted <= cell_counts.size
+
+  spec coded = coded_in(old input.rest, group, cell_counts)
+  claim succeeds == has_group(old input.rest, group, cell_counts)
+  claim if succeeds {
+    result.are_from(coded, cell_counts, frames_wanted)
+      and input.rest == after_group(old input.rest, group, cell_counts)
+  }
+
   predictor = Predictor.all.get(input.u8()) else fail Malformed {}
   if not group.offers(predictor) { fail Malformed {} }
   (count, wanted) = (cell_counts.size * group.size, 3 * frames_wanted * group.size)
   fewest_cells = cell_counts.min() else 1
   var codes = List.filled(wanted + block_size, u32(0)), suspects = [u32(0); block_size]
   spec list = input.rest
+  prove list == body_of(old input.rest) and wanted <= count
+  prove every at in 0..count { count_for(cell_counts, group.size, at) >= fewest_cells } by {
+    place_has_row(at, cell_counts.size, group.size)
+  }
+
   for start in 0..count by block_size {
-    invariant bitpack.is_at(input.rest, list, count, start)
+    invariant bitpack.is_at(input.rest, list, count, start) and codes.size == wanted + block_size
+    invariant every at in 0..min(start, wanted) { codes[at] == coded.codes[at] }
+    invariant every at in 0..min(start, count) {
+      coded.codes[at] < count_for(cell_counts, group.size, at)
+    }
 
     block = bitpack.next_block(edit input, proof_only(list), count, start)
+    prove every at in start..min(start + block_size, count) {
+      coded.codes[at] == block.code(at - start)
+    }
+
     if start < wanted { block.unpack(edit codes[start..start + block_size]) }
 
     // Few blocks are wide enough to hold a code that's larger than the box.
@@ -151,6 +226,8 @@ pub simd fn read_group(
     for i in 0..block_size { largest = max(largest, suspects[i]) }
     if largest < fewest_cells { continue }
     for at in start..min(start + block_size, count) {
+      invariant every k in 0..at { coded.codes[k] < count_for(cell_counts, group.size, k) }
+
       if suspects[at - start] >= cell_counts[at / group.size] { fail Malformed {} }
     }
   }
@@ -180,6 +257,9 @@ simd fn cheapest(track: Track) -> (Predictor, List<u32>) {
 }
 
 inline fn codes_for(predictor: Predictor, track: Track) -> List<u32> {
+  // Each code stands for its cell, given the clues that the predictor is meant to use.
+  claim result.size == track.cell_counts.size and track.has_codes(predictor, result)
+
   count = track.cell_counts.size
   var codes = List<u32>()
   codes.reserve_exact(count)
@@ -189,6 +269,7 @@ inline fn codes_for(predictor: Predictor, track: Track) -> List<u32> {
       // Until two frames have been seen there's no speed.
       moving_from = min(2 * track.frame_size, count)
       put_codes(:last_position, track, 0, moving_from, edit codes)
+      prove track.has_codes(:steady_motion, codes)
       put_codes(:steady_motion, track, moving_from, count, edit codes)
     }
     :partner_motion => put_codes(:partner_motion, track, 0, count, edit codes)
@@ -205,6 +286,10 @@ inline fn put_codes(
   end: Size,
   edit codes: List<u32>,
 ) {
+  proved require codes.size == start <= end, track.has_codes(predictor, codes)
+  proved require predictor is not :steady_motion or start == end or start >= 2 * track.frame_size
+  claim codes.size == end and track.has_codes(predictor, codes)
+
   if start == end { return }
   size = end - start
   partner_cells = if predictor.needs_partner { track.partner_cells[..] } else { track.cells[..] }
@@ -216,6 +301,8 @@ inline fn put_codes(
   (last, partner_last) = (track.cells[start..][..size], partner_cells[start..][..size])
   (second_last, counts) = (track.cells[second_start..][..size], track.cell_counts[start..][..size])
   for i in 0..size {
+    invariant codes.size == start + i and track.has_codes(predictor, codes)
+
     clues = Clues {
       last: last[i],
       second_last: second_last[i],
@@ -223,6 +310,8 @@ inline fn put_codes(
       partner_last: partner_last[i],
     }
 
+    prove prediction(predictor, clues, counts[i])
+      == prediction(predictor, track.clues(start + i), counts[i])
     codes.push(to_code(now[i], prediction(predictor, clues, counts[i]), counts[i]))
   }
 }

@@ -23,22 +23,22 @@ fn tracks_of(atom_count: u8, frame_count: Size, cell: fn(Int, Int) -> Int) -> Tr
 }
 
 // Writes the groups and reads them back. Returns the last one's predictor and size.
-fn round_trip(tracks: Tracks, groups: [Group]) -> (Predictor, Int) {
+fn round_trip(tracks: Tracks, list: [Group]) -> (Predictor, Int) {
   frame_count = tracks.cell_counts.size / 3
-  var last = (Predictor.last_position, 0), remainders = List<Remainders>()
-  for group in groups {
-    var output = List<u8>()
-    write_group(Track.of(group, tracks.cells, tracks.atom_count, tracks.cell_counts), edit output)
-    var input = cursor.new(output)
-    found = read_group(edit input, group, tracks.cell_counts, frame_count)
-    last = (found.predictor, output.size)
-    remainders.push(found)
-    expect input.is_at_end()
+  groups = Groups { free: list[0], bonded: list.get(1) else Group { start: list[0].size, size: 0 } }
+  output = groups.write(tracks.cells, tracks.cell_counts)
+  var input = cursor.new(output), last_input = cursor.new(output)
+  codes = groups.read(edit input, tracks.cell_counts, frame_count)
+  expect input.is_at_end()
+  if list.size > 1 {
+    _ = read_group(edit last_input, groups.free, tracks.cell_counts, 0)
   }
+
+  last = ((codes.bonded else codes.free).predictor, last_input.remaining())
 
   var recent = Recent.new()
   for time in 0..frame_count {
-    recent.advance_all(time, groups, remainders, tracks.cell_counts[3 * time..][..3])
+    recent.advance_all(time, codes, tracks.cell_counts[3 * time..][..3])
     for axis in 0..3 {
       expect recent.row(time, axis)[..tracks.atom_count]
         == tracks.cells[tracks.row_start(3 * time + axis)..][..tracks.atom_count]

@@ -12,7 +12,11 @@ pub type Recent {
   sums: [Sums; 3] = [[0; row_room]; 3],
 }
 
-pub fn Recent.new() -> Recent { Recent {} }
+pub fn Recent.new() -> Recent {
+  claim every coding: Coding { result.is_before(0, coding) }
+
+  Recent {}
+}
 
 pub inline fn Recent.row(self, time: Size, axis: Size) -> [Cell] {
   require axis < 3
@@ -99,20 +103,6 @@ spec fn Recent.is_ready(
       and every i in 0..Int(group.size) {
         (codes.get(axis * group.size + i) else 0) < cell_counts[axis]
       }
-  }
-}
-
-// Works out the next frame for groups that are in order.
-pub fn Recent.advance_all(
-  edit self,
-  time: Size,
-  groups: [Group],
-  remainders: [Remainders],
-  cell_counts: [CellCount],
-) {
-  for i, group in groups {
-    own = remainders[i]
-    @advance(own.predictor, time, group, own.codes[3 * time * group.size..], cell_counts)
   }
 }
 
