@@ -26,6 +26,12 @@ pub spec fn entry_at(differences: [Int], row_size: Int, at: Int) -> Int {
   wrapped(entry_at(differences, row_size, max(at - row_size, -1)) + difference_at(differences, at))
 }
 
+pub proof fn entry_follows(differences: [Int], row_size: Int, at: Int) {
+  require row_size > 0, at >= 0
+  claim entry_at(differences, row_size, at)
+    == wrapped(entry_at(differences, row_size, at - row_size) + difference_at(differences, at))
+}
+
 // Differences wrap around in 64 bits.
 pub spec fn wrapped(number: Int) -> Int { (number + (1 << 63)).floor_mod(1 << 64) - (1 << 63) }
 

@@ -6,273 +6,313 @@
 //   changes  each atom's row, less its number, which is 0 unless the dump's order changes
 //
 // The first two tables have a row for each frame, which has every atom's x, then y, then z.
+//
+// `stored_in` says what any bytes hold. This file writes chunks, and band.stet reads them.
+
+part band, proofs/chunk
 
 import cursor { Cursor }
 import masks
 import ./bitpack { Malformed }
-import ./changes { Change }
-import ./coordinates { Coordinate, Coordinates, box_mask, cell_mask }
+import ./changes { Change, after_table, difference_at, differences_in, entry_at, is_table, wrapped }
+import ./coordinates { Coordinate, Coordinates, box_mask, cell_mask, from_word, spilled }
 import ./frames { Frame, Heading }
 import ./grid { Axis, Cell, CellCount, Snapped }
 import ./layout { Bundle, max_bundle_size }
-import ./predict { Recent }
+import ./predict { Coding, Recent, cell_at }
 
-// Some bundles' atoms, one bundle after another, decoded for a span of frames.
-// - `coordinates`: has all of the first frame's, then all of the next one's, and so on.
-// - `moves`: for each frame, the atoms that aren't in the rows they had in the frame before. Before
-//   the span's first frame, an atom's row is its number.
-// - `group_counts`: how many groups use each predictor.
-pub data Band {
-  atom_count: Size,
-  coordinates: Coordinates,
-  moves: List<List<Move>>,
-  group_counts: [Int; 4] = [0; 4],
+// The last three are tables' differences.
+spec data Stored {
+  atoms: List<u32>,
+  coding: Coding,
+  boxes: List<Int>,
+  images: List<Int>,
+  rows: List<Int>,
 }
 
-pub data Move { atom: u32, row: u32 }
+spec fn stored_in(bytes: [u8], bundle: Bundle, counts: [CellCount]) -> Stored {
+  tables = bundle.groups().after(bytes, counts)
+  Stored {
+    atoms: bundle.atoms,
+    coding: bundle.groups().coding_in(bytes, counts),
+    boxes: differences_in(tables),
+    images: differences_in(after_table(tables)),
+    rows: differences_in(after_table(after_table(tables))),
+  }
+}
 
-// The frames start..end of a stretch.
-pub data Span { start: Size, end: Size } where start <= end
+spec fn is_chunk(bytes: [u8], bundle: Bundle, counts: [CellCount]) -> Bool {
+  (tables, size) = (bundle.groups().after(bytes, counts), bundle.atoms.size)
+  bundle.groups().are_in(bytes, counts)
+    and is_table(tables, counts.size * size)
+    and is_table(after_table(tables), counts.size * size)
+    and is_table(after_table(after_table(tables)), counts.size / 3 * size)
+    and after_table(after_table(after_table(tables))).is_empty()
+}
+
+// Whether this is stored for the bundle's ith atom.
+spec fn Stored.has(self, time: Int, axis: Int, i: Int, coordinate: Coordinate) -> Bool {
+  size = @atoms.size
+  coordinate.cell == @coding.cell(time, axis, i)
+    and coordinate.box == entry_at(@boxes, 3 * size, (3 * time + axis) * size + i)
+    and coordinate.image == entry_at(@images, 3 * size, (3 * time + axis) * size + i)
+}
+
+// The ith atom's row in a frame. Before the first frame, that's its number.
+spec fn Stored.row(self, time: Int, i: Int) -> Int {
+  wrapped((@atoms.get(i) else 0) + entry_at(@rows, @atoms.size, time * @atoms.size + i))
+}
+
+// Whether a frame's coordinates and rows are stored, for the slots from `first` on.
+spec fn Stored.has_frame(self, time: Int, frame: Frame, first: Int) -> Bool {
+  every i in 0..@atoms.size {
+    @row(time, i) == (frame.rows.get(first + i) else 0) and every axis in 0..3 {
+      @has(time, axis, i, frame.coordinates.at(3 * (first + i) + axis))
+    }
+  }
+}
 
 // `first` is the slot of the bundle's first atom, and `counts` is as from `cell_counts`.
 pub simd fn encode(bundle: Bundle, first: Size, stretch: [Frame], counts: [CellCount]) -> List<u8> {
   require counts.size == 3 * stretch.size
 
+  // Every atom's cells, boxes, image flags and row are stored exactly, for every frame.
+  claim is_chunk(result, bundle, counts)
+  claim every time in 0..stretch.size {
+    stored_in(result, bundle, counts).has_frame(time, stretch[time], first)
+  }
+
   size = bundle.atoms.size
-  var cells = List<Cell>.filled(counts.size * size + predict.row_room, 0)
-  var boxes = changes.Writer.new(), images = changes.Writer.new(), rows = changes.Writer.new()
+  var tables = Tables { cells: List<Cell>.filled(counts.size * size + predict.row_room, 0) }
+  var rows = changes.Writer.new()
   var last_words = [[u32(0); max_bundle_size]; 3], words = [[u32(0); max_bundle_size]; 3]
   for time, frame in stretch {
+    invariant words == last_words and are_words(words, stretch, time - 1, first, size)
+    invariant tables.has_rows(stretch, first, size, 3 * time)
+    invariant has_shifts(rows.differences(), stretch, bundle.atoms, first, time)
+
     if stretch.get(time + 1) is some(next) {
       for at in 3 * first..3 * (first + size) by 16 { next.coordinates.words.prefetch(at) }
     }
 
-    own = frame.coordinates.words[3 * first..][..3 * size]
-    for i in 0..size {
-      words[0][i] = own[3 * i]
-      words[1][i] = own[3 * i + 1]
-      words[2][i] = own[3 * i + 2]
-    }
-
+    deal_words(frame.coordinates.words[3 * first..][..3 * size], edit words)
+    prove are_words(words, stretch, time, first, size)
     for axis in 0..3 {
-      row_start = (3 * time + axis) * size
-      edit row = cells[row_start..][..size]
-      for i in 0..size { row[i] = i32(words[axis][i] & cell_mask) }
+      invariant tables.has_rows(stretch, first, size, 3 * time + axis)
 
-      // Only a word that has spilled, or has changed outside its cell, needs a closer look.
-      for half in 0..2 {
-        var unusual = masks.bitmask_x64(k => {
-          (word, last_word) = (words[axis][64 * half + k], last_words[axis][64 * half + k])
-          ((word ^ last_word) > cell_mask) | (word & box_mask == coordinates.spilled)
-        })
-
-        while unusual != 0 {
-          i = 64 * half + masks.first_set_bit(unusual)
-          at = 3 * (first + i) + axis
-          now = frame.coordinates.get(at)
-          last = if time == 0 { Coordinate {} } else { stretch[time - 1].coordinates.get(at) }
-          row[i] = now.cell
-          boxes.add(row_start + i, now.box, last.box)
-          images.add(row_start + i, now.image, last.image)
-          unusual = masks.clear_first_set_bit(unusual)
-        }
-      }
+      spec before = tables
+      tables.add_row(stretch, time, axis, first, size, words[axis], last_words[axis])
+      proof one_more_row(before, tables, stretch, time, axis, first, size)
     }
 
     last_words = words
     own_rows = frame.rows[first..][..size]
     last_rows = if time == 0 { bundle.atoms[..] } else { stretch[time - 1].rows[first..][..size] }
-    if own_rows != last_rows {
-      for i, row in own_rows { rows.add(time * size + i, row, last_rows[i]) }
+    spec shifts = rows.differences()
+    add_shifts(own_rows, last_rows, time * size, edit rows)
+    proof more_shifts(shifts, rows.differences(), stretch, bundle.atoms, first, time)
+  }
+
+  var output = bundle.groups().write(tables.cells, counts)
+  spec groups = output
+  tables.boxes.finish(edit output)
+  tables.images.finish(edit output)
+  rows.finish(edit output)
+  spec rest = output[groups.size..]
+  prove output == groups + rest
+    and rest == tables.boxes.bytes() + tables.images.bytes() + rows.bytes()
+  proof chunk_is_whole(output, bundle, counts, tables, rows, stretch, first)
+  output
+}
+
+// Takes one atom after another, and gives all their x, all their y and all their z.
+inline fn deal_words(own: [u32], edit words: [[u32; max_bundle_size]; 3]) {
+  claim every axis in 0..3 {
+    every i in 0..max_bundle_size {
+      words[axis][i] == if i < own.size / 3 { own[3 * i + axis] } else { (old words)[axis][i] }
     }
   }
 
-  var output = bundle.groups().write(cells, counts)
-  boxes.finish(edit output)
-  images.finish(edit output)
-  rows.finish(edit output)
-  output
+  for i in 0..own.size / 3 {
+    invariant every axis in 0..3 {
+      every k in 0..max_bundle_size {
+        words[axis][k] == if k < i { own[3 * k + axis] } else { (old words)[axis][k] }
+      }
+    }
+
+    words[0][i] = own[3 * i]
+    words[1][i] = own[3 * i + 1]
+    words[2][i] = own[3 * i + 2]
+  }
+}
+
+// A bundle's coordinates, with a row for each axis of each frame.
+type Tables {
+  cells: List<Cell>,
+  boxes: changes.Writer = changes.Writer.new(),
+  images: changes.Writer = changes.Writer.new(),
+}
+
+inline fn Tables.add_row(
+  edit self,
+  stretch: [Frame],
+  time: Size,
+  axis: Size,
+  first: Size,
+  size: Size,
+  words: [u32; max_bundle_size],
+  last_words: [u32; max_bundle_size],
+) {
+  spec start = (3 * time + axis) * size
+  proved require size <= max_bundle_size, @end() <= start
+  proved require is_row_of_words(words, stretch, time, axis, first, size)
+  proved require is_row_of_words(last_words, stretch, time - 1, axis, first, size)
+  claim @extends(old self, start) and @end() <= start + size
+  claim every i in 0..size { @has(start + i, stretch, time, 3 * (first + i) + axis) }
+
+  row_start = (3 * time + axis) * size
+  copy_cells(words, edit @cells[row_start..][..size])
+
+  // Only a word that has spilled, or has changed outside its cell, needs a closer look.
+  for half in 0..2 {
+    invariant @has_begun_row(
+      old self,
+      start,
+      min(64 * half, size),
+      stretch,
+      time,
+      axis,
+      first,
+      size,
+      words,
+    )
+
+    var unusual =
+      masks.bitmask_x64(k => is_unusual(words[64 * half + k], last_words[64 * half + k]))
+    spec var done = 64 * half
+    while unusual != 0 {
+      invariant 64 * half <= done <= 64 * half + 64
+      invariant @has_begun_row(
+        old self,
+        start,
+        min(done, size),
+        stretch,
+        time,
+        axis,
+        first,
+        size,
+        words,
+      )
+      invariant every k in 0..64 {
+        has_bit(unusual, k)
+          == (64 * half + k >= done and is_unusual(words[64 * half + k], last_words[64 * half + k]))
+      }
+
+      i = 64 * half + masks.first_set_bit(unusual)
+      prove is_unusual(words[i], last_words[i]) and done <= i < size
+      prove every k in done..i { not is_unusual(words[k], last_words[k]) } by {
+        prove not has_bit(unusual, k - 64 * half)
+      }
+
+      proof usual_words_are_done(
+        self,
+        old self,
+        start,
+        done,
+        i,
+        stretch,
+        time,
+        axis,
+        first,
+        size,
+        words,
+        last_words,
+      )
+      spec before = self
+      @add(row_start + i, stretch, time, 3 * (first + i) + axis)
+      proof one_more_word(self, before, old self, start, i, stretch, time, axis, first, size, words)
+      spec done = i + 1
+      unusual = masks.clear_first_set_bit(unusual)
+    }
+
+    prove every k in done..64 * half + 64 { not is_unusual(words[k], last_words[k]) } by {
+      prove not has_bit(unusual, k - 64 * half)
+    }
+
+    proof usual_words_are_done(
+      self,
+      old self,
+      start,
+      min(done, size),
+      min(64 * half + 64, size),
+      stretch,
+      time,
+      axis,
+      first,
+      size,
+      words,
+      last_words,
+    )
+  }
+}
+
+inline fn copy_cells(words: [u32; max_bundle_size], edit row: [Cell]) {
+  claim every i in 0..row.size { i < max_bundle_size and row[i] == words[i] & cell_mask }
+
+  for i in 0..row.size { row[i] = i32(words[i] & cell_mask) }
+}
+
+inline fn is_unusual(word: u32, last_word: u32) -> Bool {
+  ((word ^ last_word) > cell_mask) | (word & box_mask == spilled)
+}
+
+// Makes the entry at `place` from a frame's coordinate.
+inline fn Tables.add(edit self, place: Size, stretch: [Frame], time: Size, at: Size) {
+  claim @has(place, stretch, time, at) and @extends(old self, place) and @end() <= place + 1
+  claim every other in place + 1..@cells.size { @cells[other] == (old self).cells[other] }
+
+  now = stretch[time].coordinates.get(at)
+  last = if time == 0 { Coordinate {} } else { stretch[time - 1].coordinates.get(at) }
+  @cells[place] = now.cell
+  @boxes.add(place, now.box, last.box)
+  @images.add(place, now.image, last.image)
+}
+
+// Adds how far each atom has moved in the dump's order.
+inline fn add_shifts(rows: [u32], last_rows: [u32], start: Size, edit shifts: changes.Writer) {
+  proved require rows.size == last_rows.size, shifts.differences().size <= start
+  claim are_shifted(
+    shifts.differences(),
+    (old shifts).differences(),
+    rows,
+    last_rows,
+    start,
+    rows.size,
+  )
+
+  if rows == last_rows { return }
+  for i, row in rows {
+    invariant are_shifted(
+      shifts.differences(),
+      (old shifts).differences(),
+      rows,
+      last_rows,
+      start,
+      i,
+    )
+
+    shifts.add(start + i, row, last_rows[i])
+  }
 }
 
 // Returns how many cells go around the box, for each axis of each frame.
 pub fn cell_counts(headings: [Heading]) -> List<CellCount> {
+  claim are_counts(result, headings)
+
   List.filled_by(3 * headings.size, row => headings[row / 3].axes[row % 3].cell_count)
 }
 
-pub fn Band.new(atom_count: Size, span: Span) -> Band {
-  frame_count = span.end - span.start
-  Band {
-    atom_count,
-    coordinates: Coordinates.new(3 * atom_count * frame_count),
-    moves: List.filled(frame_count, List<Move>()),
-  }
-}
-
-// Checks a whole chunk, and decodes the span's frames, in which every atom has to have a position.
-// `first` is where its atoms go in the band.
-pub simd fn Band.decode(
-  edit self,
-  bytes: [u8],
-  bundle: Bundle,
-  first: Size,
-  headings: [Heading],
-  counts: [CellCount],
-  span: Span,
-) {
-  require counts.size == 3 * headings.size, span.end <= headings.size
-  require first + bundle.atoms.size <= @atom_count
-
-  size = bundle.atoms.size
-  var input = cursor.new(bytes)
-  codes = bundle.groups().read(edit input, counts, span.end)
-  codes.count_predictors(edit @group_counts)
-  box_changes = read_changes(edit input, counts.size * size, 3 * span.end * size)
-  image_changes = read_changes(edit input, counts.size * size, 3 * span.end * size)
-  read_moves(edit input, bundle, counts.size / 3, span, edit @moves)
-  if not input.is_at_end() { fail Malformed {} }
-  if span.end == 0 { return }
-
-  var recent = Recent.new(), windings = Windings { box_changes, image_changes }
-  for time in 0..span.end {
-    invariant recent.is_before(time, codes.coding)
-
-    own_counts = counts[3 * time..][..3]
-    recent.advance_all(time, codes, own_counts)
-    windings.advance(3 * time * size, 3 * size)
-    if time < span.start { continue }
-
-    for axis, walls in headings[time].axes {
-      if windings.furthest > walls.safe_distance() {
-        check_positions(
-          walls,
-          windings.whole[axis * size..][..size],
-          recent.row(time, axis)[..size],
-        )
-      }
-    }
-
-    start = 3 * ((time - span.start) * @atom_count + first)
-    if windings.has_spilled or own_counts.any(count => count > coordinates.cell_limit) {
-      for i in 0..size {
-        for axis in 0..3 {
-          (winding, cell) = (windings.whole[axis * size + i], recent.row(time, axis)[i])
-          @coordinates.set(start + 3 * i + axis, Coordinate { ..winding, cell })
-        }
-      }
-    } else {
-      join_words(
-        recent,
-        time,
-        windings.words[..3 * size],
-        edit @coordinates.words[start..][..3 * size],
-      )
-    }
-  }
-}
-
-// Only a forged archive has a coordinate that's too far away to be a Length.
-fn check_positions(axis: Axis, windings: [Coordinate], cells: [Cell]) {
-  require windings.size == cells.size
-  claim succeeds == every i in 0..cells.size {
-    axis.restore(Snapped { box: windings[i].box, cell: cells[i] }) is not none
-  }
-
-  for i, cell in cells {
-    if axis.restore(Snapped { box: windings[i].box, cell }) is none { fail Malformed {} }
-  }
-}
-
-// `winding_words` has all the atoms' x, then y, then z, whereas `words` has one atom at a time.
-inline fn join_words(recent: Recent, time: Size, winding_words: [u32], edit words: [u32]) {
-  size = words.size / 3
-  (x, y, z) =
-    (recent.row(time, 0)[..size], recent.row(time, 1)[..size], recent.row(time, 2)[..size])
-  (x_winding, y_winding, z_winding) =
-    (winding_words[..size], winding_words[size..][..size], winding_words[2 * size..][..size])
-  for i in 0..size {
-    words[3 * i] = u32(x[i]) | x_winding[i]
-    words[3 * i + 1] = u32(y[i]) | y_winding[i]
-    words[3 * i + 2] = u32(z[i]) | z_winding[i]
-  }
-}
-
-// Returns the changes to a table's first entries, last first.
-inline fn read_changes(edit input: Cursor, size: Size, wanted: Size) -> List<Change> {
-  var found = List<Change>()
-  changes.visit_each(edit input, size, (at, difference) => {
-    if at < wanted { found.push(Change { at, difference }) }
-  })
-
-  found.reverse()
-  found
-}
-
-// The boxes and image flags of a bundle's coordinates in one frame, and the changes that are left.
-// `whole` has them with cells of 0, and `words` has those as words. No box has been further from 0
-// than `furthest`.
-type Windings {
-  box_changes: List<Change>,
-  image_changes: List<Change>,
-  whole: [Coordinate; 3 * max_bundle_size] = [Coordinate {}; 3 * max_bundle_size],
-  words: [u32; 3 * max_bundle_size] = [0; 3 * max_bundle_size],
-  has_spilled: Bool = false,
-  furthest: i128 = 0,
-}
-
-// Applies the changes in the tables' next row, which is start..start + size.
-inline fn Windings.advance(edit self, start: Size, size: Size) {
-  while @box_changes.last() is some(change) and change.at < start + size {
-    edit coordinate = @whole[change.at - start]
-    coordinate.box = coordinate.box +% change.difference
-    @furthest = max(@furthest, i128(coordinate.box).abs())
-    @refresh(change.at - start)
-    @box_changes.pop()
-  }
-
-  while @image_changes.last() is some(change) and change.at < start + size {
-    edit coordinate = @whole[change.at - start]
-    coordinate.image = i32.of(Int(coordinate.image) +% change.difference) else fail Malformed {}
-    @refresh(change.at - start)
-    @image_changes.pop()
-  }
-}
-
-inline fn Windings.refresh(edit self, at: Size) {
-  @words[at] = @whole[at].word()
-  if @words[at] == coordinates.spilled { @has_spilled = true }
-}
-
-inline fn read_moves(
-  edit input: Cursor,
-  bundle: Bundle,
-  frame_count: Size,
-  span: Span,
-  edit moves: [List<Move>],
-) {
-  size = bundle.atoms.size
-  var rows = bundle.atoms.map(atom => Int(atom)), time = 0, row_start = 0
-  var first_rows = List<Int>()
-  changes.visit_each(edit input, frame_count * size, (at, difference) => {
-    if at >= span.end * size { return }
-    while at >= row_start + size {
-      if time == span.start { first_rows = rows }
-      time += 1
-      row_start += size
-    }
-
-    i = at - row_start
-    rows[i] = rows[i] +% difference
-    if time > span.start {
-      moves[time - span.start].push(move_of(bundle.atoms[i], rows[i]))
-    }
-  })
-
-  if time <= span.start { first_rows = rows }
-  for i, atom in bundle.atoms {
-    if first_rows[i] != atom { moves[0].push(move_of(atom, first_rows[i])) }
-  }
-}
-
-inline fn move_of(atom: u32, row: Int) -> Move {
-  Move { atom, row: u32.of(row) else fail Malformed {} }
+pub spec fn are_counts(counts: [CellCount], headings: [Heading]) -> Bool {
+  counts.size == 3 * headings.size
+    and every row in 0..counts.size { counts[row] == headings[row / 3].axes[row % 3].cell_count }
 }
