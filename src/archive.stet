@@ -206,6 +206,8 @@ fn read_band(
   counts: [CellCount],
   span: Span,
 ) -> Band {
+  proved require chunk.are_counts(counts, headings)
+
   start = bounds[0]
   bytes = file.read_exact(start, bounds[bundles.size] - start) else fail Unreadable.damaged
   var band = Band.new(bundles.sum(bundle => bundle.atoms.size), span), first = 0

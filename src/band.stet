@@ -28,8 +28,89 @@ pub fn Band.new(atom_count: Size, span: Span) -> Band {
   }
 }
 
-// Checks a whole chunk, and decodes the span's frames, in which every atom has to have a position.
-// `first` is where its atoms go in the band.
+// A coordinate of a band's atom, in one of the span's frames.
+spec fn coordinate_in(
+  band: Coordinates,
+  atom_count: Int,
+  frame: Int,
+  atom: Int,
+  axis: Int,
+) -> Coordinate {
+  band.at(3 * (frame * atom_count + atom) + axis)
+}
+
+// Whether a band has what's stored for the span's frames before `end`, from its atom `first` on.
+spec fn Stored.is_in(
+  self,
+  band: Coordinates,
+  atom_count: Int,
+  first: Int,
+  span: Span,
+  end: Int,
+) -> Bool {
+  every time in span.start..end {
+    every i in 0..@atoms.size {
+      every axis in 0..3 {
+        @has(time, axis, i, coordinate_in(band, atom_count, time - span.start, first + i, axis))
+      }
+    }
+  }
+}
+
+// Whether a band's atoms before `first` are as they were.
+spec fn keeps_atoms(
+  band: Coordinates,
+  before: Coordinates,
+  atom_count: Int,
+  first: Int,
+  span: Span,
+) -> Bool {
+  every frame in 0..span.end - span.start {
+    every atom in 0..first {
+      every axis in 0..3 {
+        coordinate_in(band, atom_count, frame, atom, axis)
+          == coordinate_in(before, atom_count, frame, atom, axis)
+      }
+    }
+  }
+}
+
+// The moves of the first `count` atoms, in one of the span's frames.
+spec fn Stored.moves(self, span: Span, time: Int, count: Int) -> [Move] {
+  decreases count
+
+  if not (0 < count <= @atoms.size) { return [] }
+  (earlier, row) = (@moves(span, time, count - 1), @row(time, count - 1))
+  last_row = @row(if time == span.start { -1 } else { time - 1 }, count - 1)
+  if row == last_row or not (0 <= row < 1 << 32) { return earlier }
+  earlier + [Move { atom: @atoms[count - 1], row: u32(row) }]
+}
+
+// Whether every atom has a position in a frame.
+spec fn Stored.has_positions(self, time: Int, axes: [Axis; 3]) -> Bool {
+  every axis in 0..3 {
+    every i in 0..@atoms.size { axes[axis].restore(@snapped(time, axis, i)) is not none }
+  }
+}
+
+spec fn Stored.snapped(self, time: Int, axis: Int, i: Int) -> Snapped {
+  size = @atoms.size
+  Snapped {
+    box: entry_at(@boxes, 3 * size, (3 * time + axis) * size + i),
+    cell: @coding.cell(time, axis, i),
+  }
+}
+
+// Whether the image flags and rows of the first frames fit in 32 bits.
+spec fn Stored.fits(self, end: Int) -> Bool {
+  size = @atoms.size
+  (every place in 0..3 * end * size { -(1 << 31) <= entry_at(@images, 3 * size, place) < 1 << 31 })
+    and every time in 0..end {
+      every i in 0..size { 0 <= @row(time, i) < 1 << 32 }
+    }
+}
+
+// Checks a whole chunk, and decodes the span's frames. `first` is where its atoms go in the band.
 pub simd fn Band.decode(
   edit self,
   bytes: [u8],
@@ -40,156 +121,464 @@ pub simd fn Band.decode(
   span: Span,
 ) {
   require counts.size == 3 * headings.size, span.end <= headings.size
-  require first + bundle.atoms.size <= @atom_count
+  require first + bundle.atoms.size <= @atom_count, @moves.size == span.end - span.start
+  proved require are_counts(counts, headings)
+
+  spec stored = stored_in(bytes, bundle, counts)
+  spec is_possible = is_chunk(bytes, bundle, counts)
+    and every time in span.start..span.end { stored.has_positions(time, headings[time].axes) }
+
+  // It's refused if any of its atoms has no position, whichever of them are wanted.
+  claim if succeeds { is_possible }
+  claim if is_possible and stored.fits(span.end) { succeeds }
+
+  // The band gets just what's stored for those frames, and keeps the bundles that it had.
+  claim if succeeds {
+    stored.is_in(@coordinates, @atom_count, first, span, span.end)
+  }
+
+  claim if succeeds { stored.are_moves(@moves, old @moves, span, span.end) }
+  claim if succeeds {
+    keeps_atoms(@coordinates, old @coordinates, @atom_count, first, span)
+  }
+
+  claim @atom_count == old @atom_count
 
   size = bundle.atoms.size
   var input = cursor.new(bytes)
   codes = bundle.groups().read(edit input, counts, span.end)
   codes.count_predictors(edit @group_counts)
-  box_changes = read_changes(edit input, counts.size * size, 3 * span.end * size)
-  image_changes = read_changes(edit input, counts.size * size, 3 * span.end * size)
-  read_moves(edit input, bundle, counts.size / 3, span, edit @moves)
+  var boxes = Reader.open(edit input, counts.size * size)
+  var images = Reader.open(edit input, counts.size * size)
+  var shifts = Reader.open(edit input, headings.size * size)
   if not input.is_at_end() { fail Malformed {} }
-  if span.end == 0 { return }
+  if span.end > 0 {
+    read_coordinates(
+      codes,
+      edit boxes,
+      edit images,
+      size,
+      headings,
+      counts,
+      span,
+      @atom_count,
+      first,
+      edit @coordinates,
+      proof_only(stored),
+    )
+    read_moves(edit shifts, bundle.atoms, span, edit @moves, proof_only(stored))
+  }
 
-  var recent = Recent.new(), windings = Windings { box_changes, image_changes }
+  boxes.finish()
+  images.finish()
+  shifts.finish()
+}
+
+inline fn read_coordinates(
+  codes: Codes,
+  edit boxes: Reader,
+  edit images: Reader,
+  size: Size,
+  headings: [Heading],
+  counts: [CellCount],
+  span: Span,
+  atom_count: Size,
+  first: Size,
+  edit band: Coordinates,
+  stored: ProofOnly<Stored>,
+) {
+  proved require 0 < size <= max_bundle_size, first + size <= atom_count, stored.atoms.size == size
+  proved require are_counts(counts, headings),
+    span.end <= headings.size,
+    codes.frame_count == span.end
+  proved require codes.coding == stored.coding,
+    stored.coding.cell_counts == counts,
+    stored.coding.size() == size
+  proved require boxes.passed == 0,
+    boxes.differences() == stored.boxes,
+    boxes.size == counts.size * size
+  proved require images.passed == 0,
+    images.differences() == stored.images,
+    images.size == counts.size * size
+
+  spec has_positions = every time in span.start..span.end {
+    stored.has_positions(time, headings[time].axes)
+  }
+
+  claim boxes.is_still(old boxes) and images.is_still(old images)
+  claim if has_positions and stored.fits(span.end) { succeeds }
+  claim if succeeds {
+    has_positions and stored.is_in(band, atom_count, first, span, span.end)
+  }
+
+  claim if succeeds { keeps_atoms(band, old band, atom_count, first, span) }
+
+  var recent = Recent.new(), windings = Windings {}
   for time in 0..span.end {
-    invariant recent.is_before(time, codes.coding)
+    invariant recent.is_before(time, codes.coding) and windings.is_sound()
+    invariant boxes.is_still(old boxes) and boxes.passed == 3 * time * size
+    invariant images.is_still(old images) and images.passed == 3 * time * size
+    invariant windings.has_boxes(stored.boxes, 3 * time * size, 3 * size, 0)
+    invariant windings.has_images(stored.images, 3 * time * size, 3 * size, 0)
+    invariant every earlier in span.start..time {
+      stored.has_positions(earlier, headings[earlier].axes)
+    }
 
-    own_counts = counts[3 * time..][..3]
-    recent.advance_all(time, codes, own_counts)
-    windings.advance(3 * time * size, 3 * size)
+    invariant stored.is_in(band, atom_count, first, span, time)
+      and keeps_atoms(band, old band, atom_count, first, span)
+
+    recent.advance_all(time, codes, counts[3 * time..][..3])
+    prove 3 * time * size + 3 * size <= 3 * span.end * size <= counts.size * size
+    windings.add_boxes(edit boxes, 3 * time * size, 3 * size)
+    windings.add_images(edit images, 3 * time * size, 3 * size)
+    prove 3 * (time + 1) * size == 3 * time * size + 3 * size
     if time < span.start { continue }
 
-    for axis, walls in headings[time].axes {
-      if windings.furthest > walls.safe_distance() {
-        check_positions(
-          walls,
-          windings.whole[axis * size..][..size],
-          recent.row(time, axis)[..size],
-        )
-      }
-    }
-
-    start = 3 * ((time - span.start) * @atom_count + first)
-    if windings.has_spilled or own_counts.any(count => count > coordinates.cell_limit) {
-      for i in 0..size {
-        for axis in 0..3 {
-          (winding, cell) = (windings.whole[axis * size + i], recent.row(time, axis)[i])
-          @coordinates.set(start + 3 * i + axis, Coordinate { ..winding, cell })
-        }
-      }
-    } else {
-      join_words(
-        recent,
-        time,
-        windings.words[..3 * size],
-        edit @coordinates.words[start..][..3 * size],
-      )
-    }
+    axes = headings[time].axes
+    proof frame_is_ready(stored, recent, windings, time, axes)
+    check_positions(recent, windings, time, size, axes, stored)
+    start = 3 * ((time - span.start) * atom_count + first)
+    spec before = band
+    store_frame(recent, windings, time, size, axes, start, edit band)
+    proof one_more_frame(
+      stored,
+      recent,
+      windings,
+      band,
+      before,
+      old band,
+      atom_count,
+      first,
+      span,
+      time,
+      axes,
+    )
   }
 }
 
 // Only a forged archive has a coordinate that's too far away to be a Length.
-fn check_positions(axis: Axis, windings: [Coordinate], cells: [Cell]) {
-  require windings.size == cells.size
-  claim succeeds == every i in 0..cells.size {
-    axis.restore(Snapped { box: windings[i].box, cell: cells[i] }) is not none
+inline fn check_positions(
+  recent: Recent,
+  windings: Windings,
+  time: Size,
+  size: Size,
+  axes: [Axis; 3],
+  stored: ProofOnly<Stored>,
+) {
+  proved require size == stored.atoms.size,
+    windings.is_sound(),
+    stored.is_ready(recent, windings, time, axes)
+  claim succeeds == stored.has_positions(time, axes)
+
+  for axis, walls in axes {
+    invariant every done in 0..axis {
+      every i in 0..size {
+        axes[done].restore(stored.snapped(time, done, i)) is not none
+      }
+    }
+
+    prove every i in 0..size {
+      stored.snapped(time, axis, i) == windings.snapped(recent, time, size, axis, i)
+    }
+
+    if windings.furthest <= walls.safe_distance() {
+      prove every i in 0..size { walls.restore(stored.snapped(time, axis, i)) is not none } by {
+        predict.place_is_in_row(axis, i, 3, size)
+        prove stored.snapped(time, axis, i).cell < walls.cell_count
+      }
+
+      continue
+    }
+
+    for i in 0..size {
+      invariant every k in 0..i { walls.restore(stored.snapped(time, axis, k)) is not none }
+
+      if walls.restore(windings.snapped(recent, time, size, axis, i)) is none { fail Malformed {} }
+    }
+  }
+}
+
+// Puts a frame's atoms in the band, from its coordinate `start` on.
+inline fn store_frame(
+  recent: Recent,
+  windings: Windings,
+  time: Size,
+  size: Size,
+  axes: [Axis; 3],
+  start: Size,
+  edit band: Coordinates,
+) {
+  proved require windings.is_sound(), size <= max_bundle_size
+  proved require every axis in 0..3 {
+    every i in 0..size { recent.row(time, axis)[i] < axes[axis].cell_count }
   }
 
-  for i, cell in cells {
-    if axis.restore(Snapped { box: windings[i].box, cell }) is none { fail Malformed {} }
+  claim has_joined(band, start, recent, windings, time, size, size)
+  claim differs_in(band, old band, start, start + 3 * size)
+
+  if windings.has_spilled or axes.any(axis => axis.cell_count > coordinates.cell_limit) {
+    for i in 0..size {
+      invariant has_joined(band, start, recent, windings, time, size, i)
+      invariant differs_in(band, old band, start, start + 3 * i)
+
+      band.set(start + 3 * i, windings.coordinate(recent, time, size, 0, i))
+      band.set(start + 3 * i + 1, windings.coordinate(recent, time, size, 1, i))
+      band.set(start + 3 * i + 2, windings.coordinate(recent, time, size, 2, i))
+    }
+  } else {
+    join_words(recent, time, windings.words[..3 * size], edit band.words[start..][..3 * size])
+    prove every i in 0..size {
+      every axis in 0..3 {
+        band.at(start + 3 * i + axis) == windings.coordinate(recent, time, size, axis, i)
+      }
+    } by {
+      predict.place_is_in_row(axis, i, 3, size)
+      prove band.words[start..][..3 * size][3 * i + axis]
+        == u32(recent.row(time, axis)[i]) | windings.words[axis * size + i]
+      cell_joins_word(windings.whole[axis * size + i], recent.row(time, axis)[i])
+    }
   }
 }
 
 // `winding_words` has all the atoms' x, then y, then z, whereas `words` has one atom at a time.
 inline fn join_words(recent: Recent, time: Size, winding_words: [u32], edit words: [u32]) {
+  require winding_words.size == words.size, words.size % 3 == 0, words.size <= 3 * max_bundle_size
+  claim are_joined(words, recent, time, winding_words, words.size / 3)
+
   size = words.size / 3
   (x, y, z) =
     (recent.row(time, 0)[..size], recent.row(time, 1)[..size], recent.row(time, 2)[..size])
   (x_winding, y_winding, z_winding) =
     (winding_words[..size], winding_words[size..][..size], winding_words[2 * size..][..size])
   for i in 0..size {
+    invariant are_joined(words, recent, time, winding_words, i)
+
     words[3 * i] = u32(x[i]) | x_winding[i]
     words[3 * i + 1] = u32(y[i]) | y_winding[i]
     words[3 * i + 2] = u32(z[i]) | z_winding[i]
   }
 }
 
-// Returns the changes to a table's first entries, last first.
-inline fn read_changes(edit input: Cursor, size: Size, wanted: Size) -> List<Change> {
-  var found = List<Change>()
-  changes.visit_each(edit input, size, (at, difference) => {
-    if at < wanted { found.push(Change { at, difference }) }
-  })
-
-  found.reverse()
-  found
-}
-
-// The boxes and image flags of a bundle's coordinates in one frame, and the changes that are left.
-// `whole` has them with cells of 0, and `words` has those as words. No box has been further from 0
-// than `furthest`.
+// The boxes and image flags of a bundle's coordinates in one frame. `whole` has them with cells of
+// 0, and `words` has those as words. No box has been further from 0 than `furthest`.
 type Windings {
-  box_changes: List<Change>,
-  image_changes: List<Change>,
   whole: [Coordinate; 3 * max_bundle_size] = [Coordinate {}; 3 * max_bundle_size],
   words: [u32; 3 * max_bundle_size] = [0; 3 * max_bundle_size],
   has_spilled: Bool = false,
   furthest: i128 = 0,
 }
 
-// Applies the changes in the tables' next row, which is start..start + size.
-inline fn Windings.advance(edit self, start: Size, size: Size) {
-  while @box_changes.last() is some(change) and change.at < start + size {
-    edit coordinate = @whole[change.at - start]
-    coordinate.box = coordinate.box +% change.difference
-    @furthest = max(@furthest, i128(coordinate.box).abs())
-    @refresh(change.at - start)
-    @box_changes.pop()
-  }
+inline fn Windings.coordinate(
+  self,
+  recent: Recent,
+  time: Size,
+  size: Size,
+  axis: Size,
+  i: Size,
+) -> Coordinate {
+  Coordinate { ..@whole[axis * size + i], cell: recent.row(time, axis)[i] }
+}
 
-  while @image_changes.last() is some(change) and change.at < start + size {
-    edit coordinate = @whole[change.at - start]
-    coordinate.image = i32.of(Int(coordinate.image) +% change.difference) else fail Malformed {}
-    @refresh(change.at - start)
-    @image_changes.pop()
+inline fn Windings.snapped(
+  self,
+  recent: Recent,
+  time: Size,
+  size: Size,
+  axis: Size,
+  i: Size,
+) -> Snapped {
+  coordinate = @coordinate(recent, time, size, axis, i)
+  Snapped { box: coordinate.box, cell: coordinate.cell }
+}
+
+// These two apply the changes in a table's next row, which is start..start + size.
+inline fn Windings.add_boxes(edit self, edit boxes: Reader, start: Size, size: Size) {
+  proved require @is_sound(),
+    0 < size <= 3 * max_bundle_size,
+    boxes.passed == start,
+    start + size <= boxes.size
+  proved require @has_boxes(boxes.differences(), start, size, 0)
+  claim @is_sound() and boxes.is_still(old boxes) and boxes.passed == start + size
+  claim @has_boxes(boxes.differences(), start + size, size, 0)
+  claim every at in 0..3 * max_bundle_size { @whole[at].image == (old self).whole[at].image }
+
+  spec differences = boxes.differences()
+  proof changes.row_follows(differences, size, start)
+  while boxes.read_before(start + size) is some(change) {
+    invariant @is_sound() and boxes.is_still(old boxes) and start <= boxes.passed <= start + size
+    invariant @has_boxes(differences, start, size, boxes.passed - start)
+    invariant every at in 0..3 * max_bundle_size { @whole[at].image == (old self).whole[at].image }
+
+    last = @whole[change.at - start]
+    @set(change.at - start, Coordinate { ..last, box: last.box +% change.difference })
   }
 }
 
-inline fn Windings.refresh(edit self, at: Size) {
-  @words[at] = @whole[at].word()
-  if @words[at] == coordinates.spilled { @has_spilled = true }
+inline fn Windings.add_images(edit self, edit images: Reader, start: Size, size: Size) {
+  proved require @is_sound(),
+    0 < size <= 3 * max_bundle_size,
+    images.passed == start,
+    start + size <= images.size
+  proved require @has_images(images.differences(), start, size, 0)
+  claim images.is_still(old images)
+  claim if every place in start..start + size {
+    -(1 << 31) <= entry_at(images.differences(), size, place) < 1 << 31
+  } {
+    succeeds
+  }
+
+  claim if succeeds {
+    @is_sound()
+      and images.passed == start + size
+      and @has_images(images.differences(), start + size, size, 0)
+  }
+
+  claim every at in 0..3 * max_bundle_size { @whole[at].box == (old self).whole[at].box }
+
+  spec differences = images.differences()
+  proof changes.row_follows(differences, size, start)
+  while images.read_before(start + size) is some(change) {
+    invariant @is_sound() and images.is_still(old images) and start <= images.passed <= start + size
+    invariant @has_images(differences, start, size, images.passed - start)
+    invariant every at in 0..3 * max_bundle_size { @whole[at].box == (old self).whole[at].box }
+
+    last = @whole[change.at - start]
+    prove Int(last.image) +% change.difference == entry_at(differences, size, change.at)
+    image = i32.of(Int(last.image) +% change.difference) else fail Malformed {}
+    @set(change.at - start, Coordinate { ..last, image })
+  }
+}
+
+inline fn Windings.set(edit self, at: Size, coordinate: Coordinate) {
+  proved require @is_sound(), coordinate.cell == 0
+  claim @is_sound() and every k in 0..3 * max_bundle_size {
+    @whole[k] == if k == at { coordinate } else { (old self).whole[k] }
+  }
+
+  @whole[at] = coordinate
+  @words[at] = coordinate.word()
+  if @words[at] == spilled { @has_spilled = true }
+  @furthest = max(@furthest, i128(coordinate.box).abs())
+}
+
+// Whether the moves of the span's frames before `end` have been added, and no others.
+spec fn Stored.are_moves(
+  self,
+  moves: [List<Move>],
+  before: [List<Move>],
+  span: Span,
+  end: Int,
+) -> Bool {
+  moves.size == before.size and every frame in 0..moves.size {
+    moves[frame]
+      == if span.start + frame < end {
+        before[frame] + @moves(span, span.start + frame, @atoms.size)
+      } else {
+        before[frame]
+      }
+  }
 }
 
 inline fn read_moves(
-  edit input: Cursor,
-  bundle: Bundle,
-  frame_count: Size,
+  edit shifts: Reader,
+  atoms: [u32],
   span: Span,
   edit moves: [List<Move>],
+  stored: ProofOnly<Stored>,
 ) {
-  size = bundle.atoms.size
-  var rows = bundle.atoms.map(atom => Int(atom)), time = 0, row_start = 0
-  var first_rows = List<Int>()
-  changes.visit_each(edit input, frame_count * size, (at, difference) => {
-    if at >= span.end * size { return }
-    while at >= row_start + size {
-      if time == span.start { first_rows = rows }
-      time += 1
-      row_start += size
-    }
+  proved require stored.atoms == atoms,
+    stored.rows == shifts.differences(),
+    moves.size == span.end - span.start
+  proved require atoms.size > 0, shifts.passed == 0, span.end * atoms.size <= shifts.size
+  claim shifts.is_still(old shifts)
+  claim if stored.fits(span.end) { succeeds }
+  claim if succeeds { stored.are_moves(moves, old moves, span, span.end) }
 
-    i = at - row_start
-    rows[i] = rows[i] +% difference
+  var rows = atoms.map(atom => Int(atom))
+  proof rows_begin_as_numbers(stored)
+  for time in 0..span.end {
+    invariant shifts.is_still(old shifts) and shifts.passed == time * atoms.size
+    invariant stored.has_rows(rows, time, 0) and stored.are_moves(moves, old moves, span, time)
+
+    prove (time + 1) * atoms.size <= span.end * atoms.size
     if time > span.start {
-      moves[time - span.start].push(move_of(bundle.atoms[i], rows[i]))
+      shift_rows(edit shifts, atoms, span, time, edit rows, edit moves[time - span.start], stored)
+    } else {
+      var ignored = List<Move>()
+      shift_rows(edit shifts, atoms, span, time, edit rows, edit ignored, stored)
+      if time == span.start { add_first_moves(atoms, rows, span, edit moves[0], stored) }
     }
-  })
+  }
+}
 
-  if time <= span.start { first_rows = rows }
-  for i, atom in bundle.atoms {
-    if first_rows[i] != atom { moves[0].push(move_of(atom, first_rows[i])) }
+// Takes the rows on to a frame. Its moves are added if it's in the span and isn't the first.
+inline fn shift_rows(
+  edit shifts: Reader,
+  atoms: [u32],
+  span: Span,
+  time: Size,
+  edit rows: [Int],
+  edit moves: List<Move>,
+  stored: ProofOnly<Stored>,
+) {
+  proved require stored.atoms == atoms,
+    stored.rows == shifts.differences(),
+    stored.has_rows(rows, time, 0)
+  proved require atoms.size > 0,
+    shifts.passed == time * atoms.size,
+    (time + 1) * atoms.size <= shifts.size,
+    time < span.end
+  claim shifts.is_still(old shifts)
+  claim if stored.fits(span.end) { succeeds }
+  claim if succeeds {
+    shifts.passed == (time + 1) * atoms.size and stored.has_rows(rows, time + 1, 0)
+  }
+
+  claim if succeeds and time > span.start {
+    moves == old moves + stored.moves(span, time, atoms.size)
+  }
+
+  start = time * atoms.size
+  spec var done = 0
+  proof rows_follow(stored, time)
+  while shifts.read_before(start + atoms.size) is some(change) {
+    invariant shifts.is_still(old shifts)
+      and 0 <= done <= atoms.size
+      and shifts.passed == start + done
+    invariant stored.has_rows(rows, time, done)
+    invariant if time > span.start { moves == old moves + stored.moves(span, time, done) }
+
+    i = change.at - start
+    proof if time > span.start { nothing_moves(stored, span, time, done, i) }
+    prove rows[i] +% change.difference == stored.row(time, i) and rows[i] == stored.row(time - 1, i)
+    rows[i] = rows[i] +% change.difference
+    if time > span.start and change.difference != 0 { moves.push(move_of(atoms[i], rows[i])) }
+    spec done = i + 1
+  }
+
+  proof if time > span.start { nothing_moves(stored, span, time, done, atoms.size) }
+}
+
+inline fn add_first_moves(
+  atoms: [u32],
+  rows: [Int],
+  span: Span,
+  edit moves: List<Move>,
+  stored: ProofOnly<Stored>,
+) {
+  proved require stored.atoms == atoms,
+    stored.has_rows(rows, span.start + 1, 0),
+    span.start < span.end
+  claim if stored.fits(span.end) { succeeds }
+  claim if succeeds {
+    moves == old moves + stored.moves(span, span.start, atoms.size)
+  }
+
+  proof rows_begin_as_numbers(stored)
+  for i, atom in atoms {
+    invariant moves == old moves + stored.moves(span, span.start, i)
+
+    if rows[i] != atom { moves.push(move_of(atom, rows[i])) }
   }
 }
 

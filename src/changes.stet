@@ -32,6 +32,16 @@ pub proof fn entry_follows(differences: [Int], row_size: Int, at: Int) {
     == wrapped(entry_at(differences, row_size, at - row_size) + difference_at(differences, at))
 }
 
+pub proof fn row_follows(differences: [Int], row_size: Int, start: Int) {
+  require row_size > 0, start >= 0
+  claim every at in start..start + row_size {
+    entry_at(differences, row_size, at)
+      == wrapped(entry_at(differences, row_size, at - row_size) + difference_at(differences, at))
+  } by {
+    entry_follows(differences, row_size, at)
+  }
+}
+
 // Differences wrap around in 64 bits.
 pub spec fn wrapped(number: Int) -> Int { (number + (1 << 63)).floor_mod(1 << 64) - (1 << 63) }
 
@@ -153,13 +163,14 @@ pub proof fn table_reads_back(writer: Writer, rest: [u8], size: Int) {
 pub data Change { at: Size, difference: Int }
 
 // Reads a table's changes in order. `done` of them have been read, which cover the entries before
-// `next`, and the lists have been unpacked up to the `unpacked`th.
+// `next`, and no other is before `passed`. The lists have been unpacked up to the `unpacked`th.
 pub type Reader {
   pub readonly bytes: ProofOnly<List<u8>>,
   pub readonly size: Size,
-  pub readonly count: Size,
-  pub readonly done: Size = 0,
-  pub readonly next: Size = 0,
+  pub readonly passed: Size = 0,
+  count: Size,
+  done: Size = 0,
+  next: Size = 0,
   unpacked: Size = 0,
   gap_input: Cursor,
   low_input: Cursor,
@@ -168,7 +179,8 @@ pub type Reader {
   lows: [u32; block_size] = [0; block_size],
   highs: [u32; block_size] = [0; block_size],
 }
-  claim has_lists(@bytes) and @count == count_in(@bytes) and @next <= @size
+  claim has_lists(@bytes) and @count == count_in(@bytes) and @next <= @passed <= @size
+  claim @done >= @count or @passed <= @next + codes_in(@bytes, 0)[@done]
   claim @done <= @count and @next == first_changes(@bytes, @done).size
   claim @unpacked % block_size == 0 and @done <= @unpacked <= @done + block_size
   claim is_unpacked(@bytes, 0, @gap_input.rest, @gaps, @unpacked)
@@ -177,6 +189,10 @@ pub type Reader {
 
 pub spec fn Reader.differences(self) -> [Int] { differences_in(@bytes) }
 
+pub spec fn Reader.is_still(self, before: Reader) -> Bool {
+  @bytes == before.bytes and @size == before.size
+}
+
 // Moves past a table of `size` entries.
 pub inline fn Reader.open(edit input: Cursor, size: Size) -> Reader {
   claim if is_table(old input.rest, size) { succeeds }
@@ -184,9 +200,7 @@ pub inline fn Reader.open(edit input: Cursor, size: Size) -> Reader {
     result.bytes == old input.rest and input.rest == after_table(old input.rest)
   }
 
-  claim if succeeds {
-    result.size == size and result.done == 0 and result.next == 0
-  }
+  claim if succeeds { result.size == size and result.passed == 0 }
 
   spec bytes = input.rest
   proof changes_are_first(bytes, 0)
@@ -213,40 +227,53 @@ inline fn skip_list(edit input: Cursor, count: Size) -> Cursor {
   list
 }
 
-// Returns the next change, or none after the last.
-pub inline fn Reader.read(edit self) -> Change? {
-  claim @bytes == old @bytes and @size == old @size
-  claim if is_table(@bytes, @size) { succeeds }
-  claim if succeeds {
-    if result is some(change) {
-      old @next <= change.at < @size
-        and @next == change.at + 1
-        and difference_at(@differences(), change.at) == change.difference
-        and every at in old @next..change.at { difference_at(@differences(), at) == 0 }
-    } else {
-      @next == old @next and @differences().size == @next and is_table(@bytes, @size)
+// Returns the next change, if it's to an entry before `end`.
+pub inline fn Reader.read_before(edit self, end: Size) -> Change? {
+  require @passed <= end <= @size
+  claim @is_still(old self)
+  claim if result is some(change) {
+    old @passed <= change.at < end
+      and @passed == change.at + 1
+      and difference_at(@differences(), change.at) == change.difference
+      and every at in old @passed..change.at { difference_at(@differences(), at) == 0 }
+  } else {
+    @passed == end and every at in old @passed..end { difference_at(@differences(), at) == 0 }
+  }
+
+  claim if result is none and end == @size { (@done == @count) == is_table(@bytes, @size) }
+
+  proof changes_are_first(@bytes, @done)
+  if @done < @count {
+    if @done == @unpacked { @unpack_block() }
+    i = @done % block_size
+    prove @gaps[i] == codes_in(@bytes, 0)[@done]
+      and @lows[i] == codes_in(@bytes, 1)[@done]
+      and @highs[i] == codes_in(@bytes, 2)[@done]
+    proof next_change_is(@bytes, @done)
+    if @gaps[i] < end - @next {
+      @next += Int(@gaps[i]) + 1
+      (@done, @passed) = (@done + 1, @next)
+      return Change { at: @next - 1, difference: difference_of(@lows[i], @highs[i]) }
     }
   }
 
-  proof changes_are_first(@bytes, @done)
-  if @done == @count { return none }
-  if @done == @unpacked { @unpack_block() }
-  i = @done % block_size
-  prove @gaps[i] == codes_in(@bytes, 0)[@done]
-    and @lows[i] == codes_in(@bytes, 1)[@done]
-    and @highs[i] == codes_in(@bytes, 2)[@done]
-  proof next_change_is(@bytes, @done)
-  if @gaps[i] >= @size - @next { fail Malformed {} }
-  @next += Int(@gaps[i]) + 1
-  @done += 1
-  Change { at: @next - 1, difference: difference_of(@lows[i], @highs[i]) }
+  @passed = end
+  none
+}
+
+// Checks that the changes that are left are all inside the table.
+pub inline fn Reader.finish(edit self) {
+  claim succeeds == is_table((old self).bytes, (old self).size)
+
+  while @read_before(@size) is not none {}
+  if @done < @count { fail Malformed {} }
 }
 
 inline fn Reader.unpack_block(edit self) {
   require @unpacked == @done < @count
-  claim succeeds and @unpacked == old @unpacked + block_size
+  claim @unpacked == old @unpacked + block_size
   claim @bytes == old @bytes and @size == old @size and @count == old @count
-  claim @done == old @done and @next == old @next
+  claim @done == old @done and @next == old @next and @passed == old @passed
 
   unpack_next(@bytes, 0, edit @gap_input, @count, @unpacked, edit @gaps)
   unpack_next(@bytes, 1, edit @low_input, @count, @unpacked, edit @lows)
@@ -265,9 +292,13 @@ inline fn unpack_next(
   require start < count
   proved require 0 <= list < 3, has_lists(bytes), count == count_in(bytes), start % block_size == 0
   proved require is_unpacked(bytes, list, input.rest, codes, start)
-  claim succeeds and is_unpacked(bytes, list, input.rest, codes, start + block_size)
+  claim is_unpacked(bytes, list, input.rest, codes, start + block_size)
 
-  bitpack.next_block(edit input, proof_only(list_in(bytes, list)), count, start).unpack(edit codes)
+  block = bitpack.next_block(edit input, proof_only(list_in(bytes, list)), count, start) catch _ {
+    panic("the list was whole when it was skipped")
+  }
+
+  block.unpack(edit codes)
 }
 
 inline fn difference_of(low: u32, high: u32) -> Int {
@@ -277,5 +308,6 @@ inline fn difference_of(low: u32, high: u32) -> Int {
 // Visits the changes in a table of `size` entries, in order, with each one's place and difference.
 pub inline fn visit_each(edit input: Cursor, size: Size, visit: fn(Size, Int) fails Malformed) {
   var reader = Reader.open(edit input, size)
-  while reader.read() is some(change) { visit(change.at, change.difference) }
+  while reader.read_before(size) is some(change) { visit(change.at, change.difference) }
+  reader.finish()
 }

@@ -9,17 +9,17 @@
 //
 // `stored_in` says what any bytes hold. This file writes chunks, and band.stet reads them.
 
-part band, proofs/chunk
+part band, proofs/band, proofs/chunk
 
-import cursor { Cursor }
+import cursor
 import masks
 import ./bitpack { Malformed }
-import ./changes { Change, after_table, difference_at, differences_in, entry_at, is_table, wrapped }
+import ./changes { Reader, after_table, difference_at, differences_in, entry_at, is_table, wrapped }
 import ./coordinates { Coordinate, Coordinates, box_mask, cell_mask, from_word, spilled }
 import ./frames { Frame, Heading }
 import ./grid { Axis, Cell, CellCount, Snapped }
 import ./layout { Bundle, max_bundle_size }
-import ./predict { Coding, Recent, cell_at }
+import ./predict { Codes, Coding, Recent, cell_at }
 
 // The last three are tables' differences.
 spec data Stored {

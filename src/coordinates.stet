@@ -40,6 +40,9 @@ pub inline fn Coordinates.get(self, at: Size) -> Coordinate {
 }
 
 pub inline fn Coordinates.set(edit self, at: Size, coordinate: Coordinate) {
+  claim @words.size == (old @words).size and @at(at) == coordinate
+  claim every other in 0..@words.size { other == at or @at(other) == (old self).at(other) }
+
   word = coordinate.word()
   @words[at] = word
   if word == spilled {

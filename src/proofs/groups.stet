@@ -67,7 +67,7 @@ spec fn Coding.has_groups(self) -> Bool {
   Groups { free: @free.group, bonded: @bonded.group }.are_valid()
 }
 
-proof fn place_is_in_row(row: Int, i: Int, row_count: Int, size: Int) {
+pub proof fn place_is_in_row(row: Int, i: Int, row_count: Int, size: Int) {
   require 0 <= row < row_count, 0 <= i < size
   claim 0 <= row * size + i < row_count * size and (row * size + i) / size == row
 }
