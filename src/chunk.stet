@@ -9,7 +9,7 @@
 //
 // `stored_in` says what any bytes hold. This file writes chunks, and band.stet reads them.
 
-part band, proofs/band, proofs/chunk
+part band, proofs/band, proofs/chunk, proofs/round_trip
 
 import cursor
 import masks

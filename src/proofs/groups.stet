@@ -72,7 +72,7 @@ pub proof fn place_is_in_row(row: Int, i: Int, row_count: Int, size: Int) {
   claim 0 <= row * size + i < row_count * size and (row * size + i) / size == row
 }
 
-proof fn place_has_row(at: Int, row_count: Int, size: Int) {
+pub proof fn place_has_row(at: Int, row_count: Int, size: Int) {
   require size >= 0, row_count >= 0, 0 <= at < row_count * size
   claim size > 0
     and 0 <= at / size < row_count
