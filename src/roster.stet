@@ -227,26 +227,60 @@ pub fn Roster.add(edit self, words: [[u8]]) {
 // Returns a roster of just these atoms. They may be anywhere, so they're all found before any is
 // copied, which lets the waits for memory overlap.
 pub simd fn Roster.only(self, atoms: [u32]) -> Roster {
+  claim every i, atom in atoms { result.has_labels_of(i, self, atom) }
+
   var starts = List<Size>.filled(atoms.size, 0), bounds = List<Size>.filled(atoms.size + 1, 0)
   var size: Size = 0
   for i, atom in atoms {
+    invariant starts.size == atoms.size and bounds.size == atoms.size + 1 and size == bounds[i]
+    invariant every k in 0..i {
+      @bounds.get(atoms[k]) == starts[k]
+        and @bounds.get(atoms[k] + 1) == starts[k] + bounds[k + 1] - bounds[k]
+        and bounds[k] <= bounds[k + 1] <= size
+    }
+
     starts[i] = @bounds[atom]
-    size += @bounds[atom + 1] - @bounds[atom]
+    size += Size(@bounds[atom + 1] - @bounds[atom])
     bounds[i + 1] = size
   }
 
   var labels = List.filled(size + 16, u8(0))
   for i, start in starts {
+    invariant labels.size == size + 16
+    invariant every k in 0..i {
+      bounds[k + 1] <= bounds[i]
+        and starts[k] + bounds[k + 1] - bounds[k] <= @labels.size
+        and labels[bounds[k]..bounds[k + 1]]
+          == @labels[starts[k]..starts[k] + bounds[k + 1] - bounds[k]]
+    }
+
     (at, end) = (bounds[i], bounds[i + 1])
+    spec before = labels
     if end - at <= 16 and start + 16 <= @labels.size {
       labels[at..at + 16].copy_from(@labels[start..start + 16])
     } else {
       labels[at..end].copy_from(@labels[start..start + end - at])
     }
+
+    prove every k in 0..i {
+      labels[bounds[k]..bounds[k + 1]] == before[bounds[k]..bounds[k + 1]]
+    }
+
+    prove labels[at..end] == @labels[start..start + end - at]
   }
 
   labels.truncate(size)
   Roster { columns: @columns, labels, bounds }
+}
+
+// Whether an atom here has the same labels as one in another roster.
+pub spec fn Roster.has_labels_of(self, atom: Int, other: Roster, other_atom: Int) -> Bool {
+  @labels_at(atom) is some(labels) and other.labels_at(other_atom) == labels
+}
+
+spec fn Roster.labels_at(self, atom: Int) -> [u8]? {
+  (start, end) = (try @bounds.get(atom), try @bounds.get(atom + 1))
+  if start <= end <= @labels.size { @labels[start..end] } else { none }
 }
 
 pub inline fn Roster.labels_of(self, atom: Size) -> [u8] {

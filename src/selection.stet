@@ -1,6 +1,7 @@
 // Works out which chunks have the atoms that were asked for, and where those will be once decoded.
 
 import ./archive { Range }
+import ./chunk { Move }
 import ./layout { Bundle }
 import ./roster { Roster }
 import ./sections { Manifest }
@@ -85,6 +86,30 @@ pub inline fn Selection.member_of(self, atom: u32) -> Size? {
   if @atoms is some(atoms) { position_of(atom, atoms) } else { Int(atom) }
 }
 
+// Gives each member that has moved its new row. `rows` has one for each member.
+pub inline fn Selection.move_members(self, moves: [Move], edit rows: [u32]) {
+  claim every member in 0..rows.size {
+    rows[member] == @row_after(moves, member, (old rows)[member])
+  }
+
+  for i, move in moves {
+    invariant every member in 0..rows.size {
+      rows[member] == @row_after(moves[..i], member, (old rows)[member])
+    }
+
+    if @member_of(move.atom) is some(member) { rows[member] = move.row }
+  }
+}
+
+spec fn Selection.row_after(self, moves: [Move], member: Int, row: u32) -> u32 {
+  last = moves.last() else return row
+  if @member_of(last.atom) == member {
+    last.row
+  } else {
+    @row_after(moves[..moves.size - 1], member, row)
+  }
+}
+
 inline fn position_of(atom: u32, atoms: [u32]) -> Size? {
   at = atoms.partition_point(other => other < atom)
   if atoms.get(at) == atom { at } else { none }
@@ -97,5 +122,11 @@ pub fn Selection.first_rows(self) -> List<u32> {
 
 // Copies these members' lines, so that each frame that has them in this order reads them in order.
 pub fn Selection.lines_of(self, members: [u32]) -> Lines {
+  claim result.slots.size == members.size
+  claim every i, member in members {
+    result.slots[i] == @lines.slots[member]
+      and result.roster.has_labels_of(i, @lines.roster, member)
+  }
+
   Lines { roster: @lines.roster.only(members), slots: members.map(member => @lines.slots[member]) }
 }
