@@ -51,6 +51,29 @@ pub inline fn Coordinates.set(edit self, at: Size, coordinate: Coordinate) {
   }
 }
 
+// Gives image flags to coordinates that have none.
+pub fn Coordinates.set_images(edit self, images: [i32]) {
+  claim every at in 0..images.size {
+    before = (old self).at(at)
+    if before.image == 0 { @at(at) == Coordinate { ..before, image: images[at] } }
+  }
+
+  for at, image in images {
+    invariant @words.size == (old @words).size
+    invariant every k in 0..images.size {
+      before = (old self).at(k)
+      @at(k)
+        == if k < at and images[k] != 0 {
+          Coordinate { ..before, image: images[k] }
+        } else {
+          before
+        }
+    }
+
+    if image != 0 { @set(at, Coordinate { ..@get(at), image }) }
+  }
+}
+
 pub inline fn Coordinate.word(self) -> u32 {
   claim result == spilled or from_word(result) == self
 

@@ -9,33 +9,145 @@ import ./grid { Axis, Length }
 
 pub data TooMany {}
 
+// A frame, as a counter was given it.
+pub spec data Sample { positions: List<Length>, axes: [Axis; 3], is_periodic: [Bool; 3] }
+
 // Has each coordinate's position and image flag in the latest frame, and is empty at first.
-pub type Counter { positions: List<Length> = [], pub readonly images: List<i32> = [] }
+pub type Counter {
+  positions: List<Length> = [],
+  pub readonly images: List<i32> = [],
+  pub readonly run: ProofOnly<List<Sample>> = proof_only([]),
+}
+  // Each flag is the total of the crossings in the whole run so far.
+  claim @images.size == @positions.size
+  claim @images.is_empty() or (@run.last() is some(last) and last.positions == @positions)
+  claim every at in 0..@images.size { @images[at] == crossings_in(@run, at) }
+
+spec fn crossings_in(run: [Sample], at: Int) -> Int {
+  if run.size < 2 { return 0 }
+  crossings_in(run[..run.size - 1], at)
+    + crossings_from(run[run.size - 2].positions, run[run.size - 1], at)
+}
+
+spec fn crossings_from(positions: [Length], next: Sample, at: Int) -> Int {
+  before = positions.get(at) else return 0
+  after = next.positions.get(at) else return 0
+  if next.is_periodic[at % 3] { between(before, after, next.axes[at % 3].width) } else { 0 }
+}
 
 pub fn Counter.new() -> Counter { Counter {} }
 
 // Moves on to a frame, which has x, y and z for each atom. The flags start at 0, and stay there
-// along an axis with no wrapping.
+// along an axis with no wrapping. A failure leaves the counter empty.
 pub fn Counter.count(
   edit self,
   take positions: List<Length>,
   axes: [Axis; 3],
   is_periodic: [Bool; 3],
 ) {
-  if @positions.size != positions.size or @images.size != positions.size {
-    (@positions, @images) = (positions, List.filled(positions.size, 0))
+  spec sample = Sample { positions: old positions, axes, is_periodic }
+  spec run = if (old @images).size == sample.positions.size {
+    old @run + [sample]
+  } else {
+    [sample]
   }
 
-  for atom in 0..positions.size / 3 {
-    for axis in 0..3 {
-      if not is_periodic[axis] { continue }
-      at = 3 * atom + axis
-      crossed = between(@positions[at], positions[at], axes[axis].width)
-      @images[at] = i32.of(@images[at] + crossed) else fail TooMany {}
+  require positions.size % 3 == 0
+  claim if succeeds {
+    identical(@run, run) and @images.size == sample.positions.size
+  }
+
+  claim succeeds
+    == every at in 0..sample.positions.size { -(1 << 31) <= crossings_in(run, at) < 1 << 31 }
+
+  var (lasts, images) = (@positions.take(), @images.take())
+  if lasts.size != positions.size {
+    (lasts, images) = (positions, List.filled(positions.size, 0))
+  }
+
+  prove every at in 0..images.size {
+    crossings_in(run, at) == images[at] + crossings_from(lasts, sample, at)
+  }
+
+  add_crossings(lasts, positions, axes, is_periodic, edit images)
+  (@positions, @images, @run) = (positions, images, proof_only(run))
+}
+
+inline fn add_crossings(
+  lasts: [Length],
+  positions: [Length],
+  axes: [Axis; 3],
+  is_periodic: [Bool; 3],
+  edit images: [i32],
+) {
+  require lasts.size == positions.size, images.size == positions.size
+  proved require positions.size % 3 == 0
+
+  spec sample = Sample { positions, axes, is_periodic }
+  claim succeeds == every at in 0..images.size {
+    -(1 << 31) <= (old images)[at] + crossings_from(lasts, sample, at) < 1 << 31
+  }
+
+  claim if succeeds {
+    every at in 0..images.size {
+      images[at] == (old images)[at] + crossings_from(lasts, sample, at)
     }
   }
 
-  @positions = positions
+  for atom in 0..positions.size / 3 {
+    invariant every at in 0..images.size {
+      images[at]
+        == (old images)[at] + if at < 3 * atom { crossings_from(lasts, sample, at) } else { 0 }
+    }
+
+    for axis in 0..3 {
+      invariant every at in 0..images.size {
+        images[at]
+          == (old images)[at]
+            + if at < 3 * atom + axis { crossings_from(lasts, sample, at) } else { 0 }
+      }
+
+      at = 3 * atom + axis
+      prove at % 3 == axis
+      if not is_periodic[axis] { continue }
+      crossed = between(lasts[at], positions[at], axes[axis].width)
+      prove crossed == crossings_from(lasts, sample, at)
+      images[at] = i32.of(images[at] + crossed) else fail TooMany {}
+    }
+  }
+}
+
+// Say that a coordinate had really crossed `truth[time]` times by each frame, and never moved as
+// far as half the box between two. Then that's the count, however long the run.
+pub proof fn no_crossing_is_gained_or_lost(run: [Sample], at: Int, truth: [Int]) {
+  require run.size > 0, truth.size == run.size, truth[0] == 0, at >= 0
+  require every sample in run { at < sample.positions.size and sample.is_periodic[at % 3] }
+  require every time in 1..run.size {
+    width = run[time].axes[at % 3].width
+    moved = run[time].positions[at]
+      + (truth[time] - truth[time - 1]) * width
+      - run[time - 1].positions[at]
+    2 * moved.abs() < width
+  }
+
+  decreases run.size
+  claim crossings_in(run, at) == truth[run.size - 1]
+
+  if run.size > 1 {
+    last = run.size - 1
+    no_crossing_is_gained_or_lost(run[..last], at, truth[..last])
+    only_one_way_is_short(
+      run[last - 1].positions[at],
+      run[last].positions[at],
+      run[last].axes[at % 3].width,
+      truth[last] - truth[last - 1],
+    )
+  }
+}
+
+proof fn only_one_way_is_short(before: Length, after: Length, width: Length, crossed: Int) {
+  require 2 * (after + crossed * width - before).abs() < width
+  claim between(before, after, width) == crossed
 }
 
 // Returns how many times an atom left by the high wall, less how many by the low one, if it went

@@ -3,7 +3,6 @@
 import io
 import ./archive { StretchSize }
 import ./bonds
-import ./coordinates { Coordinate }
 import ./crossings
 import ./dump
 import ./frames { Frame }
@@ -75,10 +74,6 @@ fn count_crossings(edit counter: crossings.Counter, edit batch: [Frame], done: S
       fail BadFrame { number: done + i + 1, problem }
     }
 
-    for at, image in counter.images {
-      if image != 0 {
-        frame.coordinates.set(at, Coordinate { ..frame.coordinates.get(at), image })
-      }
-    }
+    frame.coordinates.set_images(counter.images)
   }
 }
