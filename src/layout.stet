@@ -18,6 +18,8 @@ pub data Layout { molecules: List<Int>, bundles: List<Bundle> }
 
 // Returns none if those don't make a bundle.
 pub fn Bundle.of(take atoms: List<u32>, take partners: List<u8>) -> Bundle? {
+  claim if result is some(bundle) { bundle.atoms == old atoms }
+
   free_count = atoms.size - partners.size
   if free_count < 1 or atoms.size > max_bundle_size { return none }
   if not (every i in 0..partners.size { partners[i] < free_count + i }) { return none }
@@ -32,26 +34,47 @@ pub fn Bundle.groups(self) -> Groups {
   Groups { free, bonded: Group { start: free.size, size: u8(@partners.size), partners: @partners } }
 }
 
+// How many times an atom is in some bundles.
+pub spec fn times_in(bundles: [Bundle], atom: u32) -> Int {
+  bundles.sum(bundle => bundle.atoms.count_of(atom))
+}
+
 // A molecule is only split if it's larger than a bundle, so reading one touches few bundles.
 pub fn plan(take molecules: List<Int>, bonds: [Bond]) -> Layout {
+  // Every atom is in exactly one bundle, and nothing else is in any.
+  claim every atom: u32 {
+    times_in(result.bundles, atom) == Int(atom < (old molecules).size)
+  }
+
   // Molecules go in the order of their first atoms.
   var first_atoms = Map<Int, u32>()
   ranks =
     List.filled_by(molecules.size, atom => first_atoms.get_or_insert(molecules[atom], u32(atom)))
   var by_molecule = List.filled_by(molecules.size, atom => u32(atom))
+  prove every atom: u32 { atom >= molecules.size or by_molecule.has(atom) } by {
+    prove atom >= molecules.size or by_molecule[atom] == atom
+  }
+
   by_molecule.sort_by_int(atom => ranks[atom])
+  prove every atom: u32 { atom >= molecules.size or by_molecule.has(atom) }
 
   inner_bonds = bonds.filter(bond => molecules[bond.first] == molecules[bond.second])
   var walker = Walker.new(molecules.size, inner_bonds)
-  var bundles = List<Bundle>(), visits = List<Visit>()
-  for atoms in by_molecule.chunks_by(atom => ranks[atom]) {
-    if visits.size + atoms.size > max_bundle_size { finish_bundle(edit visits, edit bundles) }
-    for start in atoms {
-      walker.walk(start, visit => {
-        if visits.size == max_bundle_size { finish_bundle(edit visits, edit bundles) }
-        visits.push(visit)
-      })
+  var bundles = List<Bundle>(), visits = List<Visit>(), found = List<Visit>(), end: Size = 0
+  for i, start in by_molecule {
+    invariant walker.is_visited.size == molecules.size
+    invariant every k in 0..i { walker.has_visited(by_molecule[k]) }
+    invariant every atom: u32 {
+      times_in(bundles, atom) + visits_to(visits, atom) == Int(walker.has_visited(atom))
     }
+
+    if i == end {
+      while end < by_molecule.size and ranks[by_molecule[end]] == ranks[start] { end += 1 }
+      if visits.size + end - i > max_bundle_size { finish_bundle(edit visits, edit bundles) }
+    }
+
+    walker.walk(start, edit found)
+    add_visits(found, edit visits, edit bundles)
   }
 
   finish_bundle(edit visits, edit bundles)
@@ -62,22 +85,51 @@ pub fn plan(take molecules: List<Int>, bonds: [Bond]) -> Layout {
 // one molecule, and molecules are numbered from 1, in the order of their first atoms.
 pub fn molecules_from_bonds(atom_count: Size, bonds: [Bond]) -> List<Int> {
   var molecules = List.filled(atom_count, 0), walker = Walker.new(atom_count, bonds), count = 0
+  var found = List<Visit>()
   for start in 0..atom_count {
-    walker.walk(u32(start), visit => {
-      if visit.from is none { count += 1 }
-      molecules[visit.atom] = count
-    })
+    walker.walk(u32(start), edit found)
+    if not found.is_empty() { count += 1 }
+    for visit in found { molecules[visit.atom] = count }
   }
 
   molecules
 }
 
+spec fn visits_to(visits: [Visit], atom: u32) -> Int { visits.count(visit => visit.atom == atom) }
+
+// `visits` has the atoms that are waiting to be made into a bundle.
+inline fn add_visits(found: [Visit], edit visits: List<Visit>, edit bundles: List<Bundle>) {
+  claim every atom: u32 {
+    times_in(bundles, atom) + visits_to(visits, atom)
+      == times_in(old bundles, atom) + visits_to(old visits, atom) + visits_to(found, atom)
+  }
+
+  for i, visit in found {
+    invariant every atom: u32 {
+      times_in(bundles, atom) + visits_to(visits, atom)
+        == times_in(old bundles, atom) + visits_to(old visits, atom) + visits_to(found[..i], atom)
+    }
+
+    if visits.size == max_bundle_size { finish_bundle(edit visits, edit bundles) }
+    visits.push(visit)
+  }
+}
+
 // Moves the visited atoms into a bundle. One that was reached from another bundle has no partner.
 fn finish_bundle(edit visits: List<Visit>, edit bundles: List<Bundle>) {
+  claim visits.is_empty()
+  claim every atom: u32 {
+    times_in(bundles, atom) == times_in(old bundles, atom) + visits_to(old visits, atom)
+  }
+
   if visits.is_empty() { return }
 
   var free = List<u32>(), bonded = List<u32>(), partners = List<u32>()
-  for visit in visits {
+  for i, visit in visits {
+    invariant every atom: u32 {
+      free.count_of(atom) + bonded.count_of(atom) == visits_to(visits[..i], atom)
+    }
+
     if visit.from is some(partner) and (bonded.has(partner) or free.has(partner)) {
       bonded.push(visit.atom)
       partners.push(partner)
@@ -104,6 +156,8 @@ type Walker {
 }
 
 fn Walker.new(atom_count: Size, bonds: [Bond]) -> Walker {
+  claim result.is_visited.size == atom_count and every atom: u32 { not result.has_visited(atom) }
+
   // Each of these is first the end of an atom's neighbors, and they're filled in from the back.
   var starts = List<Size>.filled(atom_count + 1, 0), neighbors = List.filled(2 * bonds.size, u32(0))
   for bond in bonds {
@@ -122,20 +176,36 @@ fn Walker.new(atom_count: Size, bonds: [Bond]) -> Walker {
   Walker { starts, neighbors, is_visited: List.filled(atom_count, false) }
 }
 
-// Visits the atoms that bonds connect to `start`, unless it's been visited. All of an atom's
-// neighbors come together, and then the walk goes deeper, which keeps most atoms near their
-// partners.
-fn Walker.walk(edit self, start: u32, visit: fn(Visit)) {
+spec fn Walker.has_visited(self, atom: u32) -> Bool { @is_visited.get(atom) else false }
+
+// Whether `found` has each atom that's been visited since `before`, once.
+spec fn Walker.has_found(self, before: Walker, found: [Visit]) -> Bool {
+  @is_visited.size == before.is_visited.size and every atom: u32 {
+    Int(@has_visited(atom)) == Int(before.has_visited(atom)) + visits_to(found, atom)
+  }
+}
+
+// Replaces `found` with the atoms that bonds connect to `start`, unless it's been visited. All of
+// an atom's neighbors come together, and then the walk goes deeper, which keeps most atoms near
+// their partners.
+fn Walker.walk(edit self, start: u32, edit found: List<Visit>) {
+  claim @has_visited(start) and @has_found(old self, found)
+
+  found.clear()
   if @is_visited[start] { return }
   @is_visited[start] = true
-  visit(Visit { atom: start, from: none })
+  found.push(Visit { atom: start, from: none })
 
   @waiting.push(start)
   while @waiting.pop() is some(from) {
+    invariant @has_visited(start) and @has_found(old self, found)
+
     for atom in @neighbors[@starts[from]..@starts[Int(from) + 1]] {
+      invariant @has_visited(start) and @has_found(old self, found)
+
       if @is_visited[atom] { continue }
       @is_visited[atom] = true
-      visit(Visit { atom, from })
+      found.push(Visit { atom, from })
       @waiting.push(atom)
     }
   }

@@ -36,14 +36,14 @@ pub type Manifest {
 // Each part of a frame is written as a difference from the frame before.
 pub data Directory { headings: List<Heading>, chunk_sizes: List<Size> }
 
-pub fn Manifest.new(step: Step, roster: Roster, take layout: Layout) -> Manifest {
+pub fn Manifest.new(step: Step, roster: Roster, take planned: Layout) -> Manifest {
   var molecules = List<u8>()
-  changes.write(layout.molecules, 1, edit molecules)
+  changes.write(planned.molecules, 1, edit molecules)
   Manifest {
     step,
     columns: roster.columns.without_dropped(),
     atom_count: roster.atom_count(),
-    bundles: take layout.bundles,
+    bundles: take planned.bundles,
     labels: roster.labels,
     molecules,
   }
@@ -66,6 +66,12 @@ pub fn Manifest.encode(self) -> List<u8> {
 
 // The labels are most of the bytes, so they stay in that memory.
 pub simd fn Manifest.decode(take bytes: List<u8>) -> Manifest {
+  claim if succeeds {
+    every atom: u32 {
+      layout.times_in(result.bundles, atom) == Int(atom < result.atom_count)
+    }
+  }
+
   var input = cursor.new(bytes)
   step = Step.of(input.varint_size()) else fail Malformed {}
   names = input.length_prefixed().words().map(name => name.utf8_lossy())
@@ -84,29 +90,91 @@ pub simd fn Manifest.decode(take bytes: List<u8>) -> Manifest {
 }
 
 simd fn read_bundles(edit input: Cursor, atom_count: Size) -> List<Bundle> {
-  // If every atom is seen, each came once, and so each place after the first had a change.
-  var atoms = List.filled(atom_count, u32(0)), is_seen = List.filled(atom_count, false)
-  var last = 0
-  changes.visit_each(edit input, atom_count, (at, difference) => {
-    last = last +% difference
-    if not (0 <= last < atom_count) { fail Malformed {} }
-    atoms[at] = u32.wrap(last)
-    is_seen[last] = true
-  })
+  // An archive is refused unless every atom is in exactly one bundle.
+  claim if succeeds {
+    every atom: u32 { layout.times_in(result, atom) == Int(atom < atom_count) }
+  }
 
-  if atoms.first() is some(first) { is_seen[first] = true }
-  if is_seen.has(false) { fail Malformed {} }
-
+  atoms = read_atoms(edit input, atom_count)
   var bundles = List<Bundle>(), start = 0
   while start < atoms.size {
+    invariant 0 <= start <= atoms.size
+    invariant every atom: u32 {
+      layout.times_in(bundles, atom) == atoms[..start].count_of(atom)
+    }
+
     end = start + input.u8()
     partners = input.length_prefixed()
     if end > atoms.size { fail Malformed {} }
+    prove atoms[..end] == atoms[..start] + atoms[start..end]
     bundles.push(Bundle.of(copy atoms[start..end], partners) else fail Malformed {})
     start = end
   }
 
   bundles
+}
+
+// If every atom is seen, each came once, and so each place after the first had a change.
+inline fn read_atoms(edit input: Cursor, atom_count: Size) -> List<u32> {
+  claim if succeeds {
+    every atom: u32 { result.count_of(atom) == Int(atom < atom_count) }
+  }
+
+  if atom_count >= 1 << 32 { fail Malformed {} }
+  var atoms = List.filled(atom_count, u32(0)), is_seen = List.filled(atom_count, false)
+  var reader = changes.Reader.open(edit input, atom_count), last = 0
+  while reader.read_before(atom_count) is some(change) {
+    invariant atoms.size == atom_count and is_seen.size == atom_count and reader.size == atom_count
+    invariant every atom in 0..atom_count {
+      if is_seen[atom] {
+        any at in 0..reader.passed { atoms[at] == atom }
+      }
+    }
+
+    last = last +% change.difference
+    if not (0 <= last < atom_count) { fail Malformed {} }
+    atoms[change.at] = u32.wrap(last)
+    is_seen[last] = true
+  }
+
+  reader.finish()
+  if atoms.first() is some(first) { is_seen[first] = true }
+  if is_seen.has(false) { fail Malformed {} }
+  prove every atom in 0..atom_count { atoms.has(u32(atom)) } by { prove is_seen[atom] }
+  prove every atom: u32 { atoms.count_of(atom) == Int(atom < atom_count) } by {
+    each_comes_once(atoms, atom)
+  }
+
+  atoms
+}
+
+// A list that has every number below its size has room for nothing else.
+proof fn each_comes_once(atoms: [u32], atom: u32) {
+  require atoms.size < 1 << 32, every wanted in 0..atoms.size { atoms.has(u32(wanted)) }
+  claim atoms.count_of(atom) == Int(atom < atoms.size)
+
+  some_come_once(atoms, atoms.size, atom)
+  if atom >= atoms.size { counts_are_apart(atoms, atoms.size, atom) }
+}
+
+proof fn some_come_once(atoms: [u32], end: Int, atom: u32) {
+  require 0 <= end < 1 << 32, every wanted in 0..end { atoms.has(u32(wanted)) }
+  decreases end
+  claim count_below(atoms, end) >= end + if atom < end { atoms.count_of(atom) - 1 } else { 0 }
+  claim count_below(atoms, end) <= atoms.size and (atom >= end or atoms.count_of(atom) >= 1)
+
+  if end > 0 {
+    some_come_once(atoms, end - 1, atom)
+    counts_are_apart(atoms, end - 1, u32(end - 1))
+    count_of_positive(atoms, u32(end - 1))
+  }
+}
+
+spec fn count_below(atoms: [u32], end: Int) -> Int { atoms.count(atom => atom < end) }
+
+proof fn counts_are_apart(atoms: [u32], end: Int, atom: u32) {
+  require atom >= end
+  claim count_below(atoms, end) + atoms.count_of(atom) <= count_below(atoms, atom + 1)
 }
 
 // Visits each run of atoms start..end that are in one molecule.
