@@ -16,7 +16,8 @@ import ./coordinates { Coordinate, Coordinates }
 import ./decimal
 import ./frames { Frame, Heading }
 import ./grid { Axis, Length, Step }
-import ./roster { Columns, Roster, next_label }
+import ./roster { Columns, Roster, are_usual, next_label }
+import ./usual
 
 const count_title = "ITEM: NUMBER OF ATOMS"
 const box_title = "ITEM: BOX BOUNDS"
@@ -40,6 +41,14 @@ pub type Parser {
   id_column: Size,
   leading_label_count: Size?,
   step: Step,
+}
+  claim @leading_label_count == @roster.columns.leading_label_count()
+
+// Whether the dump has the usual columns.
+pub spec fn Parser.is_usual(self, has_images: Bool) -> Bool {
+  @leading_label_count is some(count)
+    and count <= @roster.columns.roles.size
+    and are_usual(@roster.columns.roles[count..], has_images)
 }
 
 pub fn may_begin_frame(text: [u8]) -> Bool { text.starts_with("ITEM:") }
@@ -111,6 +120,23 @@ pub data Partial {
   positions: List<Length>,
 }
 
+// Whether a slot has this row, and the numbers of the usual line whose labels end at `at`.
+pub spec fn Partial.has_line(
+  self,
+  slot: Int,
+  row: Int,
+  text: [u8],
+  at: Int,
+  has_images: Bool,
+) -> Bool {
+  @rows.get(slot) is some(stored) and stored == row and every axis in 0..3 {
+    @coordinates.at(3 * slot + axis)
+        == usual.coordinate_in(text, at, axis, has_images, @heading.axes[axis])
+      and (@positions.is_empty()
+        or @positions.get(3 * slot + axis) == usual.position_in(text, at, axis))
+  }
+}
+
 pub fn Partial.into_frame(take self) -> Frame {
   Partial { heading, coordinates: snapped, rows, positions } = take self
   Frame { heading, coordinates: snapped, rows: Frozen.of(rows), positions }
@@ -161,27 +187,82 @@ pub simd fn Parser.read_row(
   edit frame: Partial,
 ) {
   // Usually the line begins just as it did in the first frame, and only its numbers are left.
-  var at: Size = line_start, atom: Size = row, first_column: Size = 0
-  labels = @roster.labels_of(row)
-  if @leading_label_count is some(count) and text[at..].starts_with(labels) {
-    at += labels.size
-    first_column = count
-  } else {
-    atom = @identify(text, at, row)
+  var atom: Size = row, has_labels = @has_labels(text, line_start, row)
+  if not has_labels {
+    atom = @identify(text, line_start, row)
+    has_labels = @has_labels(text, line_start, atom)
   }
 
-  slot = Int(@slots[atom])
+  @read_atom(text, edit line_start, atom, has_labels, row, edit frame)
+}
+
+// Whether the labels lead, and the line begins with this atom's.
+inline fn Parser.has_labels(self, text: [u8], start: Size, atom: Size) -> Bool {
+  claim result
+    == (@leading_label_count is not none and @roster.labels_end(atom, text, start) is not none)
+
+  @leading_label_count is not none and text[start..].starts_with(@roster.labels_of(atom))
+}
+
+inline fn Parser.read_atom(
+  self,
+  text: [u8],
+  edit line_start: Size,
+  atom: Size,
+  has_labels: Bool,
+  row: Size,
+  edit frame: Partial,
+) {
+  proved require has_labels
+    == (@leading_label_count is not none and @roster.labels_end(atom, text, line_start) is not none)
+
+  // A usual line is accepted, unless its atom has come already, and is stored as it's written.
+  claim every has_images: Bool {
+    every end: Int {
+      if @is_usual(has_images)
+          and @roster.labels_end(atom, text, old line_start) is some(at)
+          and usual.has_numbers(text, at, end, has_images)
+          and (old frame.rows).get(@slots[atom]) == unseen {
+        succeeds and line_start == end and frame.has_line(@slots[atom], row, text, at, has_images)
+      }
+    }
+  }
+
+  (slot, labels) = (Int(@slots[atom]), @roster.labels_of(atom))
   if frame.rows[slot] != unseen { fail in_row(row, "atom {@ids[atom]} is listed twice") }
   frame.rows[slot] = u32(row)
-  place = @read_columns(text, edit at, row, first_column, @roster.labels_of(atom))
-  for axis, position in place.position {
-    snapped = frame.heading.axes[axis].snap(position)
-    coordinate = Coordinate { cell: snapped.cell, image: place.image[axis], box: snapped.box }
-    frame.coordinates.set(3 * slot + axis, coordinate)
-    if not frame.positions.is_empty() { frame.positions[3 * slot + axis] = position }
+  var at: Size = line_start, first_column: Size = 0
+  if has_labels and @leading_label_count is some(count) {
+    (at, first_column) = (at + labels.size, count)
   }
 
+  place = @read_columns(text, edit at, row, first_column, labels)
+  frame.store(slot, place)
   line_start = at
+}
+
+inline fn Partial.store(edit self, slot: Size, place: Place) {
+  claim @rows == old @rows and @heading == old @heading
+  claim every axis in 0..3 { @has_place(slot, place, axis) }
+
+  for axis, position in place.position {
+    invariant every done in 0..axis {
+      @has_place(slot, place, done) and 3 * slot + done < @coordinates.words.size
+    }
+
+    snapped = @heading.axes[axis].snap(position)
+    coordinate = Coordinate { cell: snapped.cell, image: place.image[axis], box: snapped.box }
+    @coordinates.set(3 * slot + axis, coordinate)
+    if not @positions.is_empty() { @positions[3 * slot + axis] = position }
+  }
+}
+
+spec fn Partial.has_place(self, slot: Int, place: Place, axis: Int) -> Bool {
+  if not (0 <= axis < 3) { return false }
+  snapped = @heading.axes[axis].snap(place.position[axis])
+  @coordinates.at(3 * slot + axis)
+      == Coordinate { cell: snapped.cell, image: place.image[axis], box: snapped.box }
+    and (@positions.is_empty() or @positions.get(3 * slot + axis) == place.position[axis])
 }
 
 // Returns the number of the atom whose line begins at `start`.
@@ -200,6 +281,29 @@ inline fn Parser.identify(self, body: [u8], start: Size, row: Size) -> Size {
 
 data Place { position: [Length; 3] = [0; 3], image: [i32; 3] = [0; 3] }
 
+// Whether the first fields of a usual line are here, with zeros for the rest.
+spec fn Place.has_fields(self, text: [u8], at: Int, count: Int) -> Bool {
+  every axis in 0..3 {
+    (axis >= count or @position[axis] == usual.position_in(text, at, axis))
+      and @image[axis] == usual.image_in(text, at, axis, 3 + axis < count)
+  }
+}
+
+// Whether the columns from `first_column` on are the numbers of a usual line.
+spec fn Parser.is_at_numbers(
+  self,
+  text: [u8],
+  at: Int,
+  end: Int,
+  first_column: Int,
+  has_images: Bool,
+) -> Bool {
+  @is_usual(has_images)
+    and @leading_label_count is some(count)
+    and count == first_column
+    and usual.has_numbers(text, at, end, has_images)
+}
+
 inline fn Parser.read_columns(
   self,
   body: [u8],
@@ -208,10 +312,33 @@ inline fn Parser.read_columns(
   first_column: Size,
   labels: [u8],
 ) -> Place {
+  spec has_images = @roster.columns.roles.size - first_column == 6
+  claim every end: Int {
+    if @is_at_numbers(body, old at, end, first_column, has_images) {
+      succeeds and at == end and result.has_fields(body, old at, usual.field_count(has_images))
+    }
+  }
+
   roles = @roster.columns.roles
   var place = Place {}, label_at: Size = 0
+  spec is_usual = any end: Int { @is_at_numbers(body, old at, end, first_column, has_images) }
   for column in first_column..roles.size {
+    invariant if is_usual {
+      place.has_fields(body, old at, column - first_column)
+        and at
+          == usual.field_start(body, old at, column - first_column) - Int(column > first_column)
+    }
+
+    spec (k, start) =
+      (column - first_column, usual.field_start(body, old at, column - first_column))
+    prove if is_usual {
+      usual.is_number(body, old at, k) and 0 <= start < body.size and body[start] > ' '
+    }
+
+    prove if is_usual { k == 0 or body[start - 1] == ' ' }
+    prove if is_usual { roles[column] == roles[first_column..][k] }
     skip_blanks(body, edit at)
+    prove if is_usual { at == start }
     if decimal.is_gap(body[at]) { fail in_row(row, "there are too few columns") }
     match roles[column] {
       :position(axis) => place.position[axis] = decimal.read(body, edit at)
@@ -230,11 +357,19 @@ inline fn Parser.read_columns(
 }
 
 inline fn read_image(body: [u8], edit at: Size) -> i32? {
+  claim decimal.is_word(body, old at, at)
+  claim if parsed_int(body[old at..at]) is some(image) and -(1 << 31) <= image < 1 << 31 {
+    result == i32(image)
+  }
+
   i32.of(try decimal.read_whole(body, edit at))
 }
 
 // A frame's body ends with a newline, so these two never pass its end.
 inline fn skip_blanks(body: [u8], edit at: Size) {
+  claim old at <= at < body.size and body[at] is not ' ' | '\t' | '\r'
+  claim every k in old at..at { body[k] is ' ' | '\t' | '\r' }
+
   while body[at] is ' ' | '\t' | '\r' { at += 1 }
 }
 

@@ -278,7 +278,13 @@ pub spec fn Roster.has_labels_of(self, atom: Int, other: Roster, other_atom: Int
   @labels_at(atom) is some(labels) and other.labels_at(other_atom) == labels
 }
 
-spec fn Roster.labels_at(self, atom: Int) -> [u8]? {
+// If the text has an atom's labels at `start`, returns where they end.
+pub spec fn Roster.labels_end(self, atom: Int, text: [u8], start: Int) -> Int? {
+  labels = try @labels_at(atom)
+  if appears_at(text, labels, start) { start + labels.size } else { none }
+}
+
+pub spec fn Roster.labels_at(self, atom: Int) -> [u8]? {
   (start, end) = (try @bounds.get(atom), try @bounds.get(atom + 1))
   if start <= end <= @labels.size { @labels[start..end] } else { none }
 }
