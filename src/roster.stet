@@ -1,6 +1,8 @@
 // What stays the same throughout a dump: its columns, and each atom's labels. A label is any column
 // that isn't a coordinate or an image flag, such as the id or the type.
 
+part proofs/roster
+
 import masks
 import ./decimal
 
@@ -130,36 +132,63 @@ fn Columns.label_count(self) -> Size { @roles.count(role => role is :label) }
 
 // Returns none unless `labels` is a whole number of atoms' labels.
 pub simd fn count_atoms(columns: Columns, labels: [u8]) -> Size? {
+  claim never panics
+  claim if result is some(count) {
+    spaces_in(labels) == count * columns.label_count()
+      and count <= labels.size
+      and columns.label_count() > 0
+  }
+
+  label_count = columns.label_count()
+  if label_count == 0 { return none }
   if labels.is_empty() { return 0 }
   if labels[0] <= ' ' or labels[labels.size - 1] != ' ' { return none }
-  var word_count = 0, faults = u8(0)
+  var word_count: Size = 0, faults = u8(0)
   for start in 1..labels.size by 128 {
+    invariant word_count == spaces_in(labels[..min(start, labels.size)])
+
     size = min(labels.size - start, 128)
     (bytes, before) = (labels[start..][..size], labels[start - 1..][..size])
     var spaces = u8(0)
     for i in 0..size {
+      invariant spaces == spaces_in(bytes[..i])
+
       spaces +%= u8(bytes[i] == ' ')
       faults |= u8((bytes[i] < ' ') | ((bytes[i] == ' ') & (before[i] == ' ')))
     }
 
+    prove labels[..start + size] == labels[..start] + bytes
     word_count += spaces
   }
 
-  if faults != 0 or word_count % columns.label_count() != 0 { return none }
-  word_count / columns.label_count()
+  if faults != 0 or word_count % label_count != 0 { return none }
+  word_count / label_count
 }
 
-// These two take labels that `count_atoms` has accepted.
 pub simd fn Roster.of_all(
   take columns: Columns,
   take labels: List<u8>,
   atom_count: Size,
 ) -> Roster {
+  require count_atoms(columns, labels) == atom_count
+  claim never panics
+
   label_count = columns.label_count()
   var bounds = List<Size>.filled(atom_count + 1, 0), next = 1, words_left = label_count
   for start in 0..labels.size by 64 {
+    invariant bounds.size == atom_count + 1 and next > 0 and 0 < words_left <= label_count
+    invariant spaces_in(labels[min(start, labels.size)..])
+      == (atom_count - next) * label_count + words_left
+
     var spaces = spaces_at(labels, start), found = spaces.count_ones()
+    spec later = spaces_in(labels[min(start + 64, labels.size)..])
     while found >= words_left {
+      invariant bounds.size == atom_count + 1
+        and next > 0
+        and 0 < words_left <= label_count
+        and 0 <= found <= 64
+      invariant found + later == (atom_count - next) * label_count + words_left
+
       for _ in 1..words_left { spaces = masks.clear_first_set_bit(spaces) }
       bounds[next] = start + masks.first_set_bit(spaces) + 1
       spaces = masks.clear_first_set_bit(spaces)
@@ -172,11 +201,19 @@ pub simd fn Roster.of_all(
   Roster { columns, labels, bounds }
 }
 
-// `atoms` are in order.
 pub simd fn Roster.of_some(take columns: Columns, labels: [u8], atoms: [u32]) -> Roster {
+  require count_atoms(columns, labels) is some(count) and atoms.all(atom => atom < count)
+  require every i in 1..atoms.size { atoms[i - 1] < atoms[i] }
+  claim never panics
+
   label_count = columns.label_count()
   var roster = Roster.new(columns), at: Size = 0, next_atom = 0
-  for atom in atoms {
+  for i, atom in atoms {
+    invariant at <= labels.size
+      and roster.labels.size <= at
+      and next_atom == if i == 0 { 0 } else { atoms[i - 1] + 1 }
+    invariant spaces_in(labels[at..]) == spaces_in(labels) - next_atom * label_count
+
     start = skip_words(labels, at, (atom - next_atom) * label_count)
     (at, next_atom) = (skip_words(labels, start, label_count), Int(atom) + 1)
     roster.labels.extend(labels[start..at])
@@ -187,25 +224,56 @@ pub simd fn Roster.of_some(take columns: Columns, labels: [u8], atoms: [u32]) ->
 }
 
 inline fn skip_words(labels: [u8], start: Size, count: Int) -> Size {
+  require start <= labels.size
+  proved require 0 <= count <= spaces_in(labels[start..])
+  claim never panics
+  claim start <= result <= labels.size
+    and spaces_in(labels[result..]) == spaces_in(labels[start..]) - count
+
+  spec later = spaces_in(labels[start..]) - count
   var at: Size = start, left = count
   while left > 64 {
+    invariant start <= at <= labels.size and left >= 0 and spaces_in(labels[at..]) == later + left
+
     left -= spaces_at(labels, at).count_ones()
     at += 64
   }
 
-  for _ in 0..left { at += labels[at..].find_or_end(' ') + 1 }
+  for done in 0..left {
+    invariant start <= at <= labels.size and spaces_in(labels[at..]) == later + left - done
+
+    size = labels[at..].find_or_end(' ')
+    proof word_has_one_space(labels[at..], size)
+    at += size + 1
+  }
+
   at
 }
 
 // Returns a bit for each of the next 64 bytes, which is set if it's a space.
 inline fn spaces_at(labels: [u8], start: Size) -> u64 {
-  if start + 64 <= labels.size {
-    bytes = labels[start..][..64]
-    return masks.bitmask_x64(k => bytes[k] == ' ')
-  }
+  require start <= labels.size
+  claim never panics
+  claim result.count_ones()
+    == spaces_in(labels[start..]) - spaces_in(labels[min(start + 64, labels.size)..])
 
   var spaces = u64(0)
-  for k, byte in labels[start..] { spaces |= u64(byte == ' ') << k }
+  if start + 64 <= labels.size {
+    bytes = labels[start..][..64]
+    spaces = masks.bitmask_x64(k => bytes[k] == ' ')
+  } else {
+    bytes = labels[start..]
+    for k, byte in bytes {
+      invariant are_spaces(spaces, bytes, k)
+
+      proof one_more_bit(spaces, k, byte == ' ')
+      spaces |= u64(byte == ' ') << k
+    }
+  }
+
+  spec end = min(start + 64, labels.size)
+  proof a_bit_for_each_space(spaces, labels[start..end], end - start)
+  prove labels[start..] == labels[start..end] + labels[end..]
   spaces
 }
 

@@ -12,7 +12,7 @@ import ./dump { Parser, Partial }
 import ./frames { Frame }
 import ./grid { Axis, Length }
 import ./numbers { Fields, lot_size }
-import ./roster { UsualColumns }
+import ./roster { UsualColumns, one_more_bit, spaces_in }
 import ./ruler { Ruler, word_for }
 import ./usual
 

@@ -9,13 +9,6 @@ proof fn one_bit_fewer(mask: u64) {
   claim (mask.count_ones() == 0) == (mask == 0) by bits
 }
 
-proof fn one_more_bit(mask: u64, at: Int, is_set: Bool) {
-  require 0 <= at < 64
-  claim every k in 0..64 {
-    has_bit(mask | (u64(is_set) << at), k) == (has_bit(mask, k) or (is_set and k == at))
-  } by bits
-}
-
 proof fn lines_are_the_rest(others: u64, count: Int) {
   require 0 < count <= 64
   claim every k in 0..64 {
@@ -28,8 +21,6 @@ spec fn is_rest(left: u64, lines: u64, done: Int) -> Bool {
 }
 
 // ## Cards
-
-spec fn spaces_in(text: [u8]) -> Int { text.count(byte => byte == ' ') }
 
 spec fn is_card_of(card: [u8], parser: Parser, label_count: Int, atom: Int) -> Bool {
   card.size >= 4
