@@ -43,6 +43,7 @@ pub type Parser {
   step: Step,
 }
   claim @leading_label_count == @roster.columns.leading_label_count()
+  claim every slot in @slots { slot < @slots.size }
 
 // Whether the dump has the usual columns.
 pub spec fn Parser.is_usual(self, has_images: Bool) -> Bool {
@@ -118,6 +119,12 @@ pub data Partial {
   coordinates: Coordinates,
   rows: List<u32>,
   positions: List<Length>,
+}
+
+pub inline fn Partial.has_room_for(self, atom_count: Size) -> Bool {
+  @rows.size == atom_count
+    and @coordinates.words.size == 3 * atom_count
+    and (@positions.is_empty() or @positions.size == 3 * atom_count)
 }
 
 // Whether a slot has this row, and the numbers of the usual line whose labels end at `at`.

@@ -125,6 +125,7 @@ pub type Roster {
   pub readonly labels: List<u8> = [],
   pub readonly bounds: List<Size> = [0],
 }
+  claim are_bounds(@bounds, @bounds.size, @labels.size)
 
 pub fn Roster.new(take columns: Columns) -> Roster { Roster { columns } }
 
@@ -176,6 +177,7 @@ pub simd fn Roster.of_all(
   label_count = columns.label_count()
   var bounds = List<Size>.filled(atom_count + 1, 0), next = 1, words_left = label_count
   for start in 0..labels.size by 64 {
+    invariant are_bounds(bounds, next, min(start, labels.size))
     invariant bounds.size == atom_count + 1 and next > 0 and 0 < words_left <= label_count
     invariant spaces_in(labels[min(start, labels.size)..])
       == (atom_count - next) * label_count + words_left
@@ -183,13 +185,24 @@ pub simd fn Roster.of_all(
     var spaces = spaces_at(labels, start), found = spaces.count_ones()
     spec later = spaces_in(labels[min(start + 64, labels.size)..])
     while found >= words_left {
+      invariant are_bounds(bounds, next, min(start + 64, labels.size))
+        and found == spaces.count_ones()
+      invariant is_within(spaces, bounds[next - 1] - start, labels.size - start)
       invariant bounds.size == atom_count + 1
         and next > 0
         and 0 < words_left <= label_count
         and 0 <= found <= 64
       invariant found + later == (atom_count - next) * label_count + words_left
 
-      for _ in 1..words_left { spaces = masks.clear_first_set_bit(spaces) }
+      for word in 1..words_left {
+        invariant spaces.count_ones() == found + 1 - word
+          and is_within(spaces, bounds[next - 1] - start, labels.size - start)
+
+        proof one_bit_fewer(spaces)
+        spaces = masks.clear_first_set_bit(spaces)
+      }
+
+      proof one_bit_fewer(spaces)
       bounds[next] = start + masks.first_set_bit(spaces) + 1
       spaces = masks.clear_first_set_bit(spaces)
       (next, found, words_left) = (next + 1, found - words_left, label_count)
@@ -254,6 +267,7 @@ inline fn skip_words(labels: [u8], start: Size, count: Int) -> Size {
 inline fn spaces_at(labels: [u8], start: Size) -> u64 {
   require start <= labels.size
   claim never panics
+  claim is_within(result, 0, labels.size - start)
   claim result.count_ones()
     == spaces_in(labels[start..]) - spaces_in(labels[min(start + 64, labels.size)..])
 
@@ -295,6 +309,7 @@ pub fn Roster.add(edit self, words: [[u8]]) {
 // Returns a roster of just these atoms. They may be anywhere, so they're all found before any is
 // copied, which lets the waits for memory overlap.
 pub simd fn Roster.only(self, atoms: [u32]) -> Roster {
+  require atoms.all(atom => atom < @atom_count())
   claim every i, atom in atoms { result.has_labels_of(i, self, atom) }
 
   var starts = List<Size>.filled(atoms.size, 0), bounds = List<Size>.filled(atoms.size + 1, 0)
@@ -358,10 +373,15 @@ pub spec fn Roster.labels_at(self, atom: Int) -> [u8]? {
 }
 
 pub inline fn Roster.labels_of(self, atom: Size) -> [u8] {
+  require atom < @atom_count()
+  claim never panics
+
   @labels[@bounds[atom]..@bounds[atom + 1]]
 }
 
 pub inline fn next_label(labels: [u8], edit at: Size) -> [u8] {
+  require at <= labels.size
+
   label = decimal.read_word(labels, edit at)
   at += 1
   label

@@ -12,7 +12,7 @@ import ./dump { Parser, Partial }
 import ./frames { Frame }
 import ./grid { Axis, Length }
 import ./numbers { Fields, lot_size }
-import ./roster { UsualColumns, one_more_bit, spaces_in }
+import ./roster { UsualColumns, one_bit_fewer, one_more_bit, spaces_in }
 import ./ruler { Ruler, word_for }
 import ./usual
 
@@ -47,6 +47,9 @@ pub fn Scanner.new(take parser: Parser) -> Scanner {
 }
 
 fn make_cards(parser: Parser, label_count: Size) -> (List<u8>, u8, u32) {
+  require parser.ids.size == parser.slots.size == parser.roster.atom_count(),
+    parser.ids.size < 1 << 32
+  claim never panics
   claim 4 <= result.1 <= 4 + label_room
     and are_cards(result.0, result.2 + 1, result.1, parser, label_count)
 
@@ -110,6 +113,7 @@ pub fn Draft.finish(take self) -> Frame? {
 // Reads the lines from `start` on, which have to be whole. Returns false to give up on the frame.
 pub fn Scanner.add_lines(self, text: [u8], start: Size, edit draft: Draft) -> Bool {
   require margin <= start <= text.size, start == text.size or text.ends_with("\n")
+  require draft.frame.has_room_for(@parser.ids.size), draft.row_count <= @parser.ids.size
 
   axes = draft.frame.heading.axes
   var at: Size = start
@@ -276,8 +280,10 @@ inline fn Scanner.add_usual_lines(
   edit lot: Lot,
   edit frame: Partial,
 ) -> u64 {
+  require frame.has_room_for(@parser.slots.size)
   proved require not @cards.is_empty(), count > 0, lot.has_lines(text, margin, count)
   proved require every axis in 0..3 { rulers[axis].axis == frame.heading.axes[axis] }
+  claim never panics
   claim lot.starts == old lot.starts and frame.heading == old frame.heading
 
   // Each line that's taken is a usual one that begins with an atom's labels, and that atom gets
@@ -662,6 +668,8 @@ inline fn matching_size(line: [u8], labels: [u8]) -> u8 {
 
 // `lines` has a bit for each one to store.
 simd fn Lot.store(self, lines: u64, first_row: Size, edit frame: Partial) {
+  proved require frame.has_room_for(frame.rows.size), @are_slots_under(lines, frame.rows.size)
+  claim never panics
   claim frame.heading == old frame.heading
   claim @are_stored(lines, lot_size, first_row, frame.coordinates.words, frame.rows)
   claim frame.positions.is_empty() or @are_kept(lines, lot_size, frame.positions)
@@ -671,6 +679,7 @@ simd fn Lot.store(self, lines: u64, first_row: Size, edit frame: Partial) {
 }
 
 inline fn Lot.store_words(self, lines: u64, first_row: Size, edit words: [u32], edit rows: [u32]) {
+  proved require words.size == 3 * rows.size, @are_slots_under(lines, rows.size)
   claim @are_stored(lines, lot_size, first_row, words, rows)
 
   var left = lines
@@ -691,6 +700,7 @@ inline fn Lot.store_words(self, lines: u64, first_row: Size, edit words: [u32], 
 }
 
 inline fn Lot.store_lengths(self, lines: u64, edit positions: [Length]) {
+  proved require @are_slots_under(lines, positions.size / 3)
   claim @are_kept(lines, lot_size, positions)
 
   var left = lines

@@ -4,6 +4,24 @@ part of roster
 
 pub spec fn spaces_in(text: [u8]) -> Int { text.count(byte => byte == ' ') }
 
+// The first `count` of them are in order, and within the labels.
+spec fn are_bounds(bounds: [Size], count: Int, size: Int) -> Bool {
+  0 < count <= bounds.size
+    and bounds[count - 1] <= size
+    and every i in 1..count { bounds[i - 1] <= bounds[i] <= size }
+}
+
+spec fn is_within(mask: u64, from: Int, to: Int) -> Bool {
+  every k in 0..64 {
+    if has_bit(mask, k) { from <= k < to }
+  }
+}
+
+pub proof fn one_bit_fewer(mask: u64) {
+  claim masks.clear_first_set_bit(mask).count_ones() == max(mask.count_ones() - 1, 0) by bits
+  claim (mask.count_ones() == 0) == (mask == 0) by bits
+}
+
 // The mask has the spaces among the first `count` bytes.
 spec fn are_spaces(mask: u64, bytes: [u8], count: Int) -> Bool {
   0 <= count <= min(bytes.size, 64)

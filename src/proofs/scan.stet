@@ -4,11 +4,6 @@ part of scan
 
 // ## Masks
 
-proof fn one_bit_fewer(mask: u64) {
-  claim masks.clear_first_set_bit(mask).count_ones() == max(mask.count_ones() - 1, 0) by bits
-  claim (mask.count_ones() == 0) == (mask == 0) by bits
-}
-
 proof fn lines_are_the_rest(others: u64, count: Int) {
   require 0 < count <= 64
   claim every k in 0..64 {
@@ -562,6 +557,12 @@ proof fn line_is_read(
 }
 
 // ## Storing
+
+spec fn Lot.are_slots_under(self, lines: u64, count: Int) -> Bool {
+  every i in 0..lot_size {
+    if has_bit(lines, i) { @slots[i] < count }
+  }
+}
 
 // Whether the ith line is the last to be stored in its slot, of the first `count`.
 spec fn Lot.is_last(self, lines: u64, count: Int, i: Int) -> Bool {
