@@ -66,13 +66,19 @@ fn make_cards(parser: Parser, label_count: Size) -> (List<u8>, u8, u32) {
 
     labels = roster.labels_of(atom)
     if labels.size > size - 4 or not are_whole(labels, label_count) { continue }
-    number = Int(u32(numbers.guess_for(labels.cut(' ').0)) & id_mask)
+    number = card_number(u32(numbers.guess_for(labels.cut(' ').0)), id_mask)
     spec before = cards
     fill_card(parser.slots[atom], labels, edit cards[number * size..][..size])
     proof one_more_card(before, cards, id_mask + 1, size, parser, label_count, number, atom)
   }
 
   (cards, u8(size), id_mask)
+}
+
+inline fn card_number(id: u32, id_mask: u32) -> Size {
+  claim result <= id_mask
+
+  Int(id & id_mask)
 }
 
 // Each label has a space after it.
@@ -614,11 +620,11 @@ simd fn Scanner.fetch_cards(self, ids: [i32; lot_size], edit starts: [Size; lot_
   claim every i in 0..lot_size { @has_card_at(starts[i]) }
 
   for i in 0..lot_size {
-    starts[i] = Int(u32.wrap(ids[i]) & @id_mask) * Int(@card_size)
+    starts[i] = card_number(u32.wrap(ids[i]), @id_mask) * Int(@card_size)
   }
 
   prove every i in 0..lot_size { @has_card_at(starts[i]) } by {
-    card_is_there(self, u32.wrap(ids[i]) & @id_mask)
+    card_is_there(self, card_number(u32.wrap(ids[i]), @id_mask))
   }
 
   for start in starts { @cards.prefetch(start + 8) }
