@@ -215,23 +215,13 @@ inline fn read_coordinates(
 
   var recent = Recent.new(), windings = Windings {}
   for time in 0..span.end {
-    invariant recent.is_before(time, codes.coding) and windings.is_sound()
-    invariant boxes.is_still(old boxes) and boxes.passed == 3 * time * size
-    invariant images.is_still(old images) and images.passed == 3 * time * size
-    invariant windings.has_boxes(stored.boxes, 3 * time * size, 3 * size, 0)
-    invariant windings.has_images(stored.images, 3 * time * size, 3 * size, 0)
     invariant every earlier in span.start..time {
       stored.has_positions(earlier, headings[earlier].axes)
     }
 
-    invariant stored.is_in(band, atom_count, first, span, time)
-      and keeps_atoms(band, old band, atom_count, first, span)
-
     recent.advance_all(time, codes, counts[3 * time..][..3])
-    prove 3 * time * size + 3 * size <= 3 * span.end * size <= counts.size * size
     windings.add_boxes(edit boxes, 3 * time * size, 3 * size)
     windings.add_images(edit images, 3 * time * size, 3 * size)
-    prove 3 * (time + 1) * size == 3 * time * size + 3 * size
     if time < span.start { continue }
 
     axes = headings[time].axes
@@ -282,11 +272,8 @@ inline fn check_positions(
     }
 
     if windings.furthest <= walls.safe_distance() {
-      prove every i in 0..size { walls.restore(stored.snapped(time, axis, i)) is not none } by {
-        predict.place_is_in_row(axis, i, 3, size)
-        prove stored.snapped(time, axis, i).cell < walls.cell_count
-      }
-
+      // In boxes this near, every cell has a position.
+      prove every i in 0..size { walls.restore(stored.snapped(time, axis, i)) is not none }
       continue
     }
 
@@ -332,9 +319,6 @@ inline fn store_frame(
         band.at(start + 3 * i + axis) == windings.coordinate(recent, time, size, axis, i)
       }
     } by {
-      predict.place_is_in_row(axis, i, 3, size)
-      prove band.words[start..][..3 * size][3 * i + axis]
-        == u32(recent.row(time, axis)[i]) | windings.words[axis * size + i]
       cell_joins_word(windings.whole[axis * size + i], recent.row(time, axis)[i])
     }
   }
@@ -351,8 +335,6 @@ inline fn join_words(recent: Recent, time: Size, winding_words: [u32], edit word
   (x_winding, y_winding, z_winding) =
     (winding_words[..size], winding_words[size..][..size], winding_words[2 * size..][..size])
   for i in 0..size {
-    invariant are_joined(words, recent, time, winding_words, i)
-
     words[3 * i] = u32(x[i]) | x_winding[i]
     words[3 * i + 1] = u32(y[i]) | y_winding[i]
     words[3 * i + 2] = u32(z[i]) | z_winding[i]
@@ -405,9 +387,7 @@ inline fn Windings.add_boxes(edit self, edit boxes: Reader, start: Size, size: S
   spec differences = boxes.differences()
   proof changes.row_follows(differences, size, start)
   while boxes.read_before(start + size) is some(change) {
-    invariant @is_sound() and boxes.is_still(old boxes) and start <= boxes.passed <= start + size
     invariant @has_boxes(differences, start, size, boxes.passed - start)
-    invariant every at in 0..3 * max_bundle_size { @whole[at].image == (old self).whole[at].image }
 
     last = @whole[change.at - start]
     @set(change.at - start, Coordinate { ..last, box: last.box +% change.difference })
@@ -440,7 +420,6 @@ inline fn Windings.add_images(edit self, edit images: Reader, start: Size, size:
   while images.read_before(start + size) is some(change) {
     invariant @is_sound() and images.is_still(old images) and start <= images.passed <= start + size
     invariant @has_images(differences, start, size, images.passed - start)
-    invariant every at in 0..3 * max_bundle_size { @whole[at].box == (old self).whole[at].box }
 
     last = @whole[change.at - start]
     prove Int(last.image) +% change.difference == entry_at(differences, size, change.at)
@@ -495,12 +474,7 @@ inline fn read_moves(
   claim if succeeds { stored.are_moves(moves, old moves, span, span.end) }
 
   var rows = atoms.map(atom => Int(atom))
-  proof rows_begin_as_numbers(stored)
   for time in 0..span.end {
-    invariant shifts.is_still(old shifts) and shifts.passed == time * atoms.size
-    invariant stored.has_rows(rows, time, 0) and stored.are_moves(moves, old moves, span, time)
-
-    prove (time + 1) * atoms.size <= span.end * atoms.size
     if time > span.start {
       shift_rows(edit shifts, atoms, span, time, edit rows, edit moves[time - span.start], stored)
     } else {
@@ -550,7 +524,6 @@ inline fn shift_rows(
 
     i = change.at - start
     proof if time > span.start { nothing_moves(stored, span, time, done, i) }
-    prove rows[i] +% change.difference == stored.row(time, i) and rows[i] == stored.row(time - 1, i)
     rows[i] = rows[i] +% change.difference
     if time > span.start and change.difference != 0 { moves.push(move_of(atoms[i], rows[i])) }
     spec done = i + 1
@@ -574,10 +547,7 @@ inline fn add_first_moves(
     moves == old moves + stored.moves(span, span.start, atoms.size)
   }
 
-  proof rows_begin_as_numbers(stored)
   for i, atom in atoms {
-    invariant moves == old moves + stored.moves(span, span.start, i)
-
     if rows[i] != atom { moves.push(move_of(atom, rows[i])) }
   }
 }

@@ -117,13 +117,9 @@ pub simd fn pack(codes: [u32], edit output: List<u8>) {
     invariant at <= output.size
       and output[..at] == old output + blocks_bytes(codes, block_count(start))
 
-    spec done = output[..at]
     if output.size - at <= padded_size { output.grow_by(8 * padded_size, 0) }
     block = block_at(codes, start)
     size = pack_block(block, edit output[at..][..1 + padded_size])
-    prove output[..at + size] == done + block_bytes(block)
-    prove blocks_bytes(codes, block_count(start + block.size))
-      == blocks_bytes(codes, block_count(start)) + block_bytes(block)
     at += size
     start += block.size
   }
@@ -157,20 +153,14 @@ inline fn pack_singly(block: [u32], width: Width, edit body: [u8]) {
   claim body_has(body, block, width, block.size * width)
 
   var pending = u64(0)
-  proof zero_has_no_bits()
   for i, code in block {
     invariant body_has(body, block, width, i * width)
     invariant word_has(pending, block, width, i * width / 8 * 8, i * width % 8)
 
     first_bit = i * width
-    spec (before, first, count) = (body, first_bit / 8 * 8, first_bit % 8 + width)
     proof code_is_word(block, width, i)
-    proof words_join(pending, code, block, width, first, first_bit % 8, width)
     pending |= u64(code) <<% (first_bit % 8)
     body.store_le64(first_bit / 8, pending)
-    proof word_is_stored(before, body, first_bit / 8, pending, block, width, first_bit, count)
-    proof word_shifts(pending, block, width, first, count, count / 8 * 8)
-    prove (i + 1) * width == first + count
     pending >>= (first_bit % 8 + width) / 8 * 8
   }
 }
@@ -194,8 +184,6 @@ inline fn pack_by_eights(block: [u32], width: Width, edit body: [u8]) {
   }
 
   for k in 0..4 {
-    invariant body_has(body, block, width, 8 * k * width)
-
     store_eight(fours[2 * k], fours[2 * k + 1], proof_only(block), width, k * width, edit body)
   }
 }
@@ -215,17 +203,9 @@ inline fn store_eight(
   claim body_has(body, block, width, 8 * at + 8 * width)
 
   (first, rest) = (low | (high <<% (4 * width)), high >> (64 - 4 * width))
-  proof words_join(low, high, block, width, 8 * at, 4 * width, 4 * width)
-  proof word_shifts(high, block, width, 8 * at + 4 * width, 4 * width, 64 - 4 * width)
   body.store_le64(at, first)
   proof word_is_stored(old body, body, at, first, block, width, 8 * at, 8 * width)
-  spec half_done = body
   body.store_le64(at + 8, rest)
-  proof if width >= 8 {
-    word_is_stored(half_done, body, at + 8, rest, block, width, 8 * at + 64, 8 * width - 64)
-  } else {
-    prove every bit in 0..8 * at + 64 { bit_in(body, bit) == bit_in(half_done, bit) }
-  }
 }
 
 // How many bytes the blocks from `start` on take.
@@ -273,21 +253,9 @@ pub inline fn next_block(
     every i in 0..block_size { result.code(i) == code_in(list, count, start + i) }
   }
 
-  spec number = start / block_size
-  prove block_count(min(start, count)) == number
-    and block_count(min(start + block_size, count)) == number + 1
-  prove if has_list(list, count) { has_block(list, count, number) }
   width = Width.of(input.u8()) else fail Malformed {}
   bytes = input.rest
-  prove list[block_start(list, count, number)] == width
-    and bytes == list[block_start(list, count, number) + 1..]
   _ = input.bytes(body_size(min(count - start, block_size), width))
-  prove has_block(list, count, number)
-  prove every i in 0..block_size {
-    number_in(bytes, i * width, width) == code_in(list, count, start + i)
-  } by {
-    prove (start + i) / block_size == number and (start + i) % block_size == i
-  }
 
   Block { width, bytes }
 }
@@ -297,11 +265,7 @@ pub fn skip(edit input: Cursor, count: Size) {
   claim if succeeds { is_at(input.rest, old input.rest, count, count) }
 
   spec list = input.rest
-  for start in 0..count by block_size {
-    invariant is_at(input.rest, list, count, start)
-
-    _ = next_block(edit input, proof_only(list), count, start)
-  }
+  for start in 0..count by block_size { _ = next_block(edit input, proof_only(list), count, start) }
 }
 
 // After a short block's last code, there may be anything.
@@ -313,9 +277,6 @@ pub inline fn Block.unpack(self, edit codes: [u32]) {
   var padded = [u8(0); padded_size]
   padded[..@bytes.size].copy_from(@bytes)
   unpack_padded(padded, @width, edit codes)
-  prove every i in 0..block_size { codes[i] == @code(i) } by {
-    padding_changes_nothing(@bytes, padded, i * @width, @width)
-  }
 }
 
 // Eight codes take `width` bytes, and each one is in at most two of their 32-bit words.
@@ -327,8 +288,6 @@ inline fn unpack_padded(body: [u8], width: Width, edit codes: [u32]) {
   var first_bits = [u32(0); 8]
   for k in 0..8 { first_bits[k] = u32(k) * u32(width) }
   for eight in 0..4 {
-    invariant every i in 0..8 * eight { codes[i] == number_in(body, i * width, width) }
-
     var words = [u32(0); 8], unpacked = [u32(0); 8]
     for k in 0..8 { words[k] = body.load_le32(eight * width + 4 * k) }
     for k in 0..8 {
@@ -340,11 +299,7 @@ inline fn unpack_padded(body: [u8], width: Width, edit codes: [u32]) {
       unpacked[k] = field(words, first_bits[k], mask)
     }
 
-    spec before = codes
     for k in 0..8 { codes[8 * eight + k] = unpacked[k] }
-    prove every i in 0..8 * eight + 8 { codes[i] == number_in(body, i * width, width) } by {
-      prove codes[i] == if i < 8 * eight { before[i] } else { unpacked[i - 8 * eight] }
-    }
   }
 }
 
@@ -364,8 +319,6 @@ pub simd fn unpack_list(edit input: Cursor, count: Size) -> List<u32> {
   spec list = input.rest
   var codes = List.filled(count + block_size, u32(0))
   for start in 0..count by block_size {
-    invariant is_at(input.rest, list, count, start)
-
     next_block(edit input, proof_only(list), count, start)
       .unpack(edit codes[start..start + block_size])
   }
@@ -392,10 +345,6 @@ inline fn width_needed(block: [u32]) -> Width {
 
       all_bits |= code
     }
-  }
-
-  prove every i in 0..block.size { fits(block[i], u64(all_bits).bit_width()) } by {
-    width_has_room(block[i], all_bits)
   }
 
   u64(all_bits).bit_width()

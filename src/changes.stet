@@ -26,19 +26,11 @@ pub spec fn entry_at(differences: [Int], row_size: Int, at: Int) -> Int {
   wrapped(entry_at(differences, row_size, max(at - row_size, -1)) + difference_at(differences, at))
 }
 
-pub proof fn entry_follows(differences: [Int], row_size: Int, at: Int) {
-  require row_size > 0, at >= 0
-  claim entry_at(differences, row_size, at)
-    == wrapped(entry_at(differences, row_size, at - row_size) + difference_at(differences, at))
-}
-
 pub proof fn row_follows(differences: [Int], row_size: Int, start: Int) {
   require row_size > 0, start >= 0
   claim every at in start..start + row_size {
     entry_at(differences, row_size, at)
       == wrapped(entry_at(differences, row_size, at - row_size) + difference_at(differences, at))
-  } by {
-    entry_follows(differences, row_size, at)
   }
 }
 
@@ -80,8 +72,6 @@ pub inline fn Writer.add(edit self, at: Size, value: Int, above: Int) {
   code = leb128.zigzag(value -% above)
   (gap, low, high) = (u32(at - @next), u32.wrap(code), u32(code >> 32))
   prove (u64(high) << 32) | u64(low) == code
-  prove difference_of(low, high) == wrapped(value - above)
-  proof one_more_change(@gaps, @lows, @highs, gap, low, high)
   @gaps.push(gap)
   @lows.push(low)
   @highs.push(high)
@@ -111,8 +101,8 @@ pub fn write(table: [Int], row_size: Size, edit output: List<u8>) {
 
   var writer = Writer.new()
   for at, value in table {
-    invariant writer.differences().size <= at
-    invariant every k in 0..at {
+    // Each entry so far is held as its difference from the one in the row above.
+    invariant writer.differences().size <= at and every k in 0..at {
       difference_at(writer.differences(), k)
         == wrapped(table[k] - if k < row_size { 0 } else { table[k - row_size] })
     }
@@ -121,7 +111,6 @@ pub fn write(table: [Int], row_size: Size, edit output: List<u8>) {
   }
 
   writer.finish(edit output)
-  prove output[(old output).size..] == writer.bytes()
   prove every at in 0..table.size { entry_at(writer.differences(), row_size, at) == table[at] } by {
     differences_add_up(writer.differences(), table, row_size, at)
   }
@@ -203,14 +192,10 @@ pub inline fn Reader.open(edit input: Cursor, size: Size) -> Reader {
   claim if succeeds { result.size == size and result.passed == 0 }
 
   spec bytes = input.rest
-  proof changes_are_first(bytes, 0)
   count = input.varint_size()
   if count > size { fail Malformed {} }
-  prove input.rest == list_in(bytes, 0)
   gap_input = skip_list(edit input, count)
-  prove input.rest == list_in(bytes, 1)
   low_input = skip_list(edit input, count)
-  prove input.rest == list_in(bytes, 2)
   high_input = skip_list(edit input, count)
   Reader { bytes: proof_only(bytes), size, count, gap_input, low_input, high_input }
 }

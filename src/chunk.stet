@@ -100,17 +100,13 @@ pub simd fn encode(bundle: Bundle, first: Size, stretch: [Frame], counts: [CellC
     for axis in 0..3 {
       invariant tables.has_rows(stretch, first, size, 3 * time + axis)
 
-      spec before = tables
       tables.add_row(stretch, time, axis, first, size, words[axis], last_words[axis])
-      proof one_more_row(before, tables, stretch, time, axis, first, size)
     }
 
     last_words = words
     own_rows = frame.rows[first..][..size]
     last_rows = if time == 0 { bundle.atoms[..] } else { stretch[time - 1].rows[first..][..size] }
-    spec shifts = rows.differences()
     add_shifts(own_rows, last_rows, time * size, edit rows)
-    proof more_shifts(shifts, rows.differences(), stretch, bundle.atoms, first, time)
   }
 
   var output = bundle.groups().write(tables.cells, counts)
@@ -134,12 +130,6 @@ inline fn deal_words(own: [u32], edit words: [[u32; max_bundle_size]; 3]) {
   }
 
   for i in 0..own.size / 3 {
-    invariant every axis in 0..3 {
-      every k in 0..max_bundle_size {
-        words[axis][k] == if k < i { own[3 * k + axis] } else { (old words)[axis][k] }
-      }
-    }
-
     words[0][i] = own[3 * i]
     words[1][i] = own[3 * i + 1]
     words[2][i] = own[3 * i + 2]
@@ -210,9 +200,6 @@ inline fn Tables.add_row(
 
       i = 64 * half + masks.first_set_bit(unusual)
       prove is_unusual(words[i], last_words[i]) and done <= i < size
-      prove every k in done..i { not is_unusual(words[k], last_words[k]) } by {
-        prove not has_bit(unusual, k - 64 * half)
-      }
 
       proof usual_words_are_done(
         self,
@@ -228,15 +215,9 @@ inline fn Tables.add_row(
         words,
         last_words,
       )
-      spec before = self
       @add(row_start + i, stretch, time, 3 * (first + i) + axis)
-      proof one_more_word(self, before, old self, start, i, stretch, time, axis, first, size, words)
       spec done = i + 1
       unusual = masks.clear_first_set_bit(unusual)
-    }
-
-    prove every k in done..64 * half + 64 { not is_unusual(words[k], last_words[k]) } by {
-      prove not has_bit(unusual, k - 64 * half)
     }
 
     proof usual_words_are_done(
@@ -291,18 +272,7 @@ inline fn add_shifts(rows: [u32], last_rows: [u32], start: Size, edit shifts: ch
   )
 
   if rows == last_rows { return }
-  for i, row in rows {
-    invariant are_shifted(
-      shifts.differences(),
-      (old shifts).differences(),
-      rows,
-      last_rows,
-      start,
-      i,
-    )
-
-    shifts.add(start + i, row, last_rows[i])
-  }
+  for i, row in rows { shifts.add(start + i, row, last_rows[i]) }
 }
 
 // Returns how many cells go around the box, for each axis of each frame.

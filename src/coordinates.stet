@@ -59,7 +59,6 @@ pub fn Coordinates.set_images(edit self, images: [i32]) {
   }
 
   for at, image in images {
-    invariant @words.size == (old @words).size
     invariant every k in 0..images.size {
       before = (old self).at(k)
       @at(k)

@@ -65,10 +65,6 @@ pub fn Counter.count(
     (lasts, images) = (positions, List.filled(positions.size, 0))
   }
 
-  prove every at in 0..images.size {
-    crossings_in(run, at) == images[at] + crossings_from(lasts, sample, at)
-  }
-
   add_crossings(lasts, positions, axes, is_periodic, edit images)
   (@positions, @images, @run) = (positions, images, proof_only(run))
 }
@@ -95,11 +91,6 @@ inline fn add_crossings(
   }
 
   for atom in 0..positions.size / 3 {
-    invariant every at in 0..images.size {
-      images[at]
-        == (old images)[at] + if at < 3 * atom { crossings_from(lasts, sample, at) } else { 0 }
-    }
-
     for axis in 0..3 {
       invariant every at in 0..images.size {
         images[at]
@@ -108,10 +99,8 @@ inline fn add_crossings(
       }
 
       at = 3 * atom + axis
-      prove at % 3 == axis
       if not is_periodic[axis] { continue }
       crossed = between(lasts[at], positions[at], axes[axis].width)
-      prove crossed == crossings_from(lasts, sample, at)
       images[at] = i32.of(images[at] + crossed) else fail TooMany {}
     }
   }
@@ -136,6 +125,8 @@ pub proof fn no_crossing_is_gained_or_lost(run: [Sample], at: Int, truth: [Int])
   if run.size > 1 {
     last = run.size - 1
     no_crossing_is_gained_or_lost(run[..last], at, truth[..last])
+
+    // The last jump's true crossings make a path of under half a box, so they're the ones counted.
     only_one_way_is_short(
       run[last - 1].positions[at],
       run[last].positions[at],

@@ -94,14 +94,10 @@ inline fn cut_digits(whole: [u8], fraction: [u8], count: Int) -> (Length, Length
   var value = 0, has_more = false
   for i in 0..size {
     invariant 0 <= value < grid.input_limit and value == first_digits(digits, min(i, count))
-    invariant every k in 0..i { '0' <= digits[k] <= '9' }
-    invariant has_more == any k in 0..i { k >= count and digits[k] != '0' }
 
     character = if i < whole.size { whole[i] } else { fraction[i - whole.size] }
-    prove character == digits[i]
     if not character.is_digit() { return none }
     if i < count {
-      proof digits_only_add(digits, i + 1, count)
       value = try append_digit(value, character - '0')
     } else if character != '0' {
       has_more = true
@@ -111,8 +107,6 @@ inline fn cut_digits(whole: [u8], fraction: [u8], count: Int) -> (Length, Length
   for i in size..count {
     invariant 0 <= value < grid.input_limit and value == first_digits(digits, min(i, count))
 
-    proof digits_only_add(digits, i + 1, count)
-    proof if value == 0 { zeros_add_nothing(digits, i, count) }
     if value == 0 { break }
     value = try append_digit(value, 0)
   }
@@ -149,10 +143,6 @@ pub inline fn read(text: [u8], edit at: Size) -> Length? {
     end = point + 1 + places
     if text[point] == '.' and whole_size > 0 and is_gap(text[end]) {
       proof plain_number_at(text, at, start, point, end)
-      prove 10 * powers_of_ten[8 - places] == ten_to(9 - places) by {
-        powers_are_known()
-        cases places
-      }
 
       at = end
       magnitude = whole * grid.one + fraction * 10 * powers_of_ten[8 - places]
@@ -175,14 +165,12 @@ pub inline fn read_whole(text: [u8], edit at: Size) -> Int? {
 
     // Most image flags have one digit.
     if text[start].is_digit() and is_gap(text[start + 1]) {
-      proof whole_number_at(text, at, start, start + 1)
       at = start + 1
       return Int(text[start] - '0') * (1 - 2 * Int(is_negative))
     }
 
     (magnitude, size) = leading_digits(text, start)
     if size > 0 and is_gap(text[start + size]) {
-      proof whole_number_at(text, at, start, start + size)
       at = start + size
       return if is_negative { -magnitude } else { magnitude }
     }
@@ -229,9 +217,7 @@ inline fn count_digits(values: u64) -> DigitCount {
 
 // Each multiplication joins neighbors: digits into pairs, pairs into fours, and then the fours.
 inline fn join_digits(digits: u64) -> Size {
-  claim if every k in 0..8 { byte_of(digits, k) <= 9 } { result == first_bytes(digits, 8) } by {
-    unfold first_bytes(digits, 8) 9
-  }
+  claim if every k in 0..8 { byte_of(digits, k) <= 9 } { result == first_bytes(digits, 8) }
 
   pairs = ((digits *% (1 + (10 << 8))) >> 8) & 0x00ff_00ff_00ff_00ff
   fours = ((pairs *% (1 + (100 << 16))) >> 16) & 0x0000_ffff_0000_ffff
@@ -327,7 +313,6 @@ inline fn write_unsigned(number: u32, edit text: [u8], at: Size) -> Size {
 
   if number >= 100_000_000 {
     digits = "{number}"
-    proof has_at_most_ten_digits(number)
     text[at..at + digits.size].copy_from(digits)
     return at + digits.size
   }

@@ -253,10 +253,6 @@ inline fn Partial.store(edit self, slot: Size, place: Place) {
   claim every axis in 0..3 { @has_place(slot, place, axis) }
 
   for axis, position in place.position {
-    invariant every done in 0..axis {
-      @has_place(slot, place, done) and 3 * slot + done < @coordinates.words.size
-    }
-
     snapped = @heading.axes[axis].snap(position)
     coordinate = Coordinate { cell: snapped.cell, image: place.image[axis], box: snapped.box }
     @coordinates.set(3 * slot + axis, coordinate)

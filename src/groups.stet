@@ -37,7 +37,6 @@ pub inline fn Groups.write(self, cells: [Cell], cell_counts: [CellCount]) -> Lis
       and @after(output + rest, cell_counts) == rest
       and @coding_in(output + rest, cell_counts).gives(cells)
   } by {
-    prove output + rest == first + output[first.size..] + rest
     groups_read_back(self, first, output[first.size..], rest, cells, cell_counts)
   }
 
@@ -206,8 +205,6 @@ pub fn Recent.advance_all(edit self, time: Size, codes: Codes, cell_counts: [Cel
   if codes.bonded is some(remainders) {
     @advance_group(time, codes.groups.bonded, remainders, cell_counts, codes.coding)
   }
-
-  prove @has_frame(time, codes.coding, codes.coding.size())
 }
 
 inline fn Recent.advance_group(
@@ -226,10 +223,7 @@ inline fn Recent.advance_group(
   claim @is_before(time, coding) and @has_frame(time, coding, group.start + group.size)
 
   codes = remainders.codes[3 * time * group.size..]
-  proof codes_are_the_frames(remainders, coded, coding.cell_counts, time)
-  prove every axis in 0..3 { cell_counts[axis] == coding.cell_counts[3 * time + axis] }
   @advance(remainders.predictor, time, group, codes, cell_counts)
-  prove @is_before(time, coding) and @has_frame(time, coding, group.start)
   prove every axis in 0..3 {
     every atom in 0..group.start + group.size {
       @cell(time, axis, atom) == coding.cell(time, axis, atom)

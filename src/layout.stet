@@ -51,18 +51,13 @@ pub fn plan(take molecules: List<Int>, bonds: [Bond]) -> Layout {
   ranks =
     List.filled_by(molecules.size, atom => first_atoms.get_or_insert(molecules[atom], u32(atom)))
   var by_molecule = List.filled_by(molecules.size, atom => u32(atom))
-  prove every atom: u32 { atom >= molecules.size or by_molecule.has(atom) } by {
-    prove atom >= molecules.size or by_molecule[atom] == atom
-  }
 
   by_molecule.sort_by_int(atom => ranks[atom])
-  prove every atom: u32 { atom >= molecules.size or by_molecule.has(atom) }
 
   inner_bonds = bonds.filter(bond => molecules[bond.first] == molecules[bond.second])
   var walker = Walker.new(molecules.size, inner_bonds)
   var bundles = List<Bundle>(), visits = List<Visit>(), found = List<Visit>(), end: Size = 0
   for i, start in by_molecule {
-    invariant walker.is_visited.size == molecules.size
     invariant every k in 0..i { walker.has_visited(by_molecule[k]) }
     invariant every atom: u32 {
       times_in(bundles, atom) + visits_to(visits, atom) == Int(walker.has_visited(atom))
@@ -104,12 +99,7 @@ inline fn add_visits(found: [Visit], edit visits: List<Visit>, edit bundles: Lis
       == times_in(old bundles, atom) + visits_to(old visits, atom) + visits_to(found, atom)
   }
 
-  for i, visit in found {
-    invariant every atom: u32 {
-      times_in(bundles, atom) + visits_to(visits, atom)
-        == times_in(old bundles, atom) + visits_to(old visits, atom) + visits_to(found[..i], atom)
-    }
-
+  for visit in found {
     if visits.size == max_bundle_size { finish_bundle(edit visits, edit bundles) }
     visits.push(visit)
   }
@@ -201,8 +191,6 @@ fn Walker.walk(edit self, start: u32, edit found: List<Visit>) {
     invariant @has_visited(start) and @has_found(old self, found)
 
     for atom in @neighbors[@starts[from]..@starts[Int(from) + 1]] {
-      invariant @has_visited(start) and @has_found(old self, found)
-
       if @is_visited[atom] { continue }
       @is_visited[atom] = true
       found.push(Visit { atom, from })

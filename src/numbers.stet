@@ -83,10 +83,6 @@ pub simd fn Fields.read_lengths(self, axis: Size, edit lengths: [Length; lot_siz
   spec planes = digits
   var has_point = [u8(0); lot_size], places = [u8(0); lot_size], largest = [u8(0); lot_size]
   for j in reverse 0..8 {
-    invariant every lane in 0..lot_size {
-      is_moved(planes, digits, has_point[lane], places[lane], largest[lane], lane, j)
-    }
-
     for i in 0..lot_size {
       invariant every lane in 0..lot_size {
         is_moved(
@@ -123,8 +119,6 @@ pub simd fn Fields.read_lengths(self, axis: Size, edit lengths: [Length; lot_siz
   prove every i in 0..lot_size {
     if not has_bit(others, i) { @has_length(axis, i, lengths[i]) }
   } by {
-    prove is_moved(planes, digits, has_point[i], places[i], largest[i], i, 0)
-    prove magnitudes[i] == first_planes(digits, i, 8)
     lane_is_read(
       self,
       axis,

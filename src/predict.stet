@@ -59,13 +59,10 @@ simd fn Track.of(group: Group, cells: [Cell], row_size: Size, cell_counts: [Cell
   var counts = List<CellCount>.filled(code_count + lanes, 1)
   var own = List<Cell>.filled(frame_size + code_count + lanes, 0)
   for number, cell_count in cell_counts {
-    invariant counts.size == code_count + lanes and own.size == frame_size + code_count + lanes
     invariant begins_with_zeros(own, frame_size)
     invariant has_counts(counts, size, cell_counts, number)
-    invariant has_cells(own, frame_size, size, cells, row_size, group.start, number)
 
     at = number * size
-    proof rows_are_apart(number, size)
     spread(
       cell_count,
       cells[number * row_size + group.start..],
@@ -75,7 +72,6 @@ simd fn Track.of(group: Group, cells: [Cell], row_size: Size, cell_counts: [Cell
     )
   }
 
-  proof rows_are_apart(cell_counts.size, size)
   counts.truncate(code_count)
   own.truncate(frame_size + code_count)
   partner_cells = partners_cells(group.partners, cells, row_size, cell_counts.size / 3)
@@ -95,10 +91,6 @@ inline fn spread(
   }
 
   for first in 0..size by lanes {
-    invariant every i in 0..min(first, size) {
-      counts.get(i) == cell_count and i < row.size and own.get(i) == row[i]
-    }
-
     counts[first..first + lanes].copy_from([cell_count; lanes])
     own[first..first + lanes].copy_from(row[first..first + lanes])
   }
@@ -118,17 +110,12 @@ inline fn partners_cells(
   var found = List<Cell>.filled((frame_count + 1) * frame_size, 0)
   if partners.is_empty() { return found }
   for time in 0..frame_count {
-    invariant found.size == (frame_count + 1) * frame_size and begins_with_zeros(found, frame_size)
-    invariant has_partners(found, cells, row_size, partners, 3 * time)
-
-    spec before = found
     gather(
       cells[3 * time * row_size..],
       row_size,
       partners,
       edit found[(time + 1) * frame_size..][..frame_size],
     )
-    proof frame_is_gathered(before, found, cells, row_size, partners, time)
   }
 
   found
@@ -142,8 +129,6 @@ inline fn gather(rows: [Cell], row_size: Size, partners: [u8], edit found: [Cell
   size = partners.size
   (x, y, z) = (rows[..row_room], rows[row_size..][..row_room], rows[2 * row_size..][..row_room])
   for i, partner in partners {
-    invariant is_gathered(found, rows, row_size, partners, i)
-
     found[i] = x[partner]
     found[size + i] = y[partner]
     found[2 * size + i] = z[partner]
@@ -201,12 +186,9 @@ simd fn read_group(
   var codes = List.filled(wanted + block_size, u32(0)), suspects = [u32(0); block_size]
   spec list = input.rest
   prove list == body_of(old input.rest) and wanted <= count
-  prove every at in 0..count { count_for(cell_counts, group.size, at) >= fewest_cells } by {
-    place_has_row(at, cell_counts.size, group.size)
-  }
+  prove every at in 0..count { count_for(cell_counts, group.size, at) >= fewest_cells }
 
   for start in 0..count by block_size {
-    invariant bitpack.is_at(input.rest, list, count, start) and codes.size == wanted + block_size
     invariant every at in 0..min(start, wanted) { codes[at] == coded.codes[at] }
     invariant every at in 0..min(start, count) {
       coded.codes[at] < count_for(cell_counts, group.size, at)
@@ -269,7 +251,6 @@ inline fn codes_for(predictor: Predictor, track: Track) -> List<u32> {
       // Until two frames have been seen there's no speed.
       moving_from = min(2 * track.frame_size, count)
       put_codes(:last_position, track, 0, moving_from, edit codes)
-      prove track.has_codes(:steady_motion, codes)
       put_codes(:steady_motion, track, moving_from, count, edit codes)
     }
     :partner_motion => put_codes(:partner_motion, track, 0, count, edit codes)
@@ -310,8 +291,6 @@ inline fn put_codes(
       partner_last: partner_last[i],
     }
 
-    prove prediction(predictor, clues, counts[i])
-      == prediction(predictor, track.clues(start + i), counts[i])
     codes.push(to_code(now[i], prediction(predictor, clues, counts[i]), counts[i]))
   }
 }

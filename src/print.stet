@@ -142,7 +142,6 @@ simd fn order_of(rows: [u32]) -> List<u32> {
   nobody: u32 = 0xffff_ffff
   var order = List.filled(rows.size, nobody)
   for member, row in rows {
-    invariant order.size == rows.size
     invariant every k in 0..order.size { order[k] == nobody or rows.get(order[k]) == u32(k) }
 
     if row >= order.size { break }
@@ -264,13 +263,7 @@ fn write_rows(
   if end - start >= lot_size / 8 and style.speller is some(speller) {
     spell_rows(speller, lines, start, end, time, contents, style, edit buffer)
   } else {
-    for line in start..end {
-      invariant if style.speller is not none and (old buffer).has(before) {
-        buffer.has(before + rows_text(lines, start, line, time, contents, style.has_images))
-      }
-
-      write_row(lines, line, time, contents, style, edit buffer)
-    }
+    for line in start..end { write_row(lines, line, time, contents, style, edit buffer) }
   }
 }
 
@@ -368,16 +361,6 @@ inline fn Lot.split(edit self, speller: Speller, reaches: [Reach; 3], labels_siz
   })
 
   for axis, reach in reaches {
-    invariant @words == old @words
-      and @label_starts == old @label_starts
-      and @label_sizes == old @label_sizes
-    invariant every done in 0..axis {
-      every i in 0..lot_size {
-        (@wholes[done][i], @fractions[done][i]) == speller.split(reaches[done], @words[done][i])
-          and if has_bit(usual, i) { reaches[done].has(@words[done][i]) }
-      }
-    }
-
     usual &= split_all(speller, reach, @words[axis], edit @wholes[axis], edit @fractions[axis])
   }
 
@@ -395,8 +378,6 @@ inline fn split_all(
   claim every i in 0..lot_size { has_bit(result, i) == reach.has(words[i]) }
 
   for i in 0..lot_size {
-    invariant every k in 0..i { (wholes[k], fractions[k]) == speller.split(reach, words[k]) }
-
     (whole, fraction) = speller.split(reach, words[i])
     wholes[i] = whole
     fractions[i] = fraction
@@ -459,10 +440,6 @@ simd fn Lot.spell(
 
   var line_start: Size = start
   for i in first..end {
-    invariant line_start <= text.size
-    invariant text[..line_start]
-      == (old text)[..start] + @lines_text(first, i, speller, labels, has_images)
-
     line_start += @spell_line(i, speller, labels, has_images, edit text[line_start..][..line_room])
   }
 

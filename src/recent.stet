@@ -154,18 +154,11 @@ inline fn Recent.advance_alone(
   claim @keeps(old self, time, group.start)
 
   for axis, cell_count in cell_counts {
-    invariant @keeps(old self, time, group.start)
     invariant every done in 0..axis {
       @follows(predictor, time, done, group, codes, cell_counts[done], group.size)
     }
 
-    spec before = self
     @advance_row(predictor, time, axis, group, codes, cell_count)
-    prove every done in 0..axis {
-      @follows(predictor, time, done, group, codes, cell_counts[done], group.size)
-    } by {
-      other_row_follows(self, before, predictor, time, axis, done, group, codes, cell_counts[done])
-    }
   }
 }
 
@@ -272,7 +265,6 @@ inline fn Recent.advance_by_sums(
   (now, last) = (place_of(time), place_of(time - 1))
   last_mask: i32 = if predictor is :partner_motion { -1 } else { 0 }
   for axis in 0..3 {
-    invariant @frames == old @frames
     invariant every done in 0..axis {
       are_begun(@sums[done], @frames[now][done], @frames[last][done], last_mask, group, codes, done)
     }
@@ -294,7 +286,6 @@ inline fn Recent.advance_by_sums(
   end = Int(group.start) + group.size
   var doubts = [i32(0); lanes]
   for axis, cell_count in cell_counts {
-    invariant @sums == added
     invariant every place in 0..3 { place == now or @frames[place] == (old self).frames[place] }
     invariant every done in 0..axis {
       are_wrapped(
@@ -318,7 +309,6 @@ inline fn Recent.advance_by_sums(
     any_doubt |= doubts[k]
   }
 
-  prove if any_doubt == 0 { doubts == [0; lanes] }
   prove every axis in 0..3 {
     (every atom in 0..Int(group.start) {
       @cell(time, axis, atom) == (old self).cell(time, axis, atom)
@@ -370,7 +360,6 @@ inline fn begin_sums(
   }
 
   for first in 0..Int(group.size) by lanes {
-    invariant every atom in 0..start { sums[atom] == nows[atom] - (lasts[atom] & last_mask) }
     invariant every i in 0..min(first, group.size) {
       sums[start + i] == remainder_of(codes.get(axis * group.size + i) else 0)
     }
@@ -390,8 +379,6 @@ inline fn add_partners(group: Group, edit sums: [Sums; 3]) {
 
   for i, partner in group.partners {
     invariant are_added(sums[0], (old sums)[0], group, i)
-    invariant are_added(sums[1], (old sums)[1], group, i)
-    invariant are_added(sums[2], (old sums)[2], group, i)
 
     (atom, from) = (Int(group.start + u8(i)), Int(partner))
     sums[0][atom] = sums[0][atom] +% sums[0][from]
@@ -430,23 +417,6 @@ inline fn Recent.wrap_sums(
   )
 
   for first in 0..end by lanes {
-    invariant @sums == old @sums
-      and every place in 0..3 { place == now or @frames[place] == (old self).frames[place] }
-    invariant every other in 0..3 {
-      other == axis or @frames[now][other] == (old self).frames[now][other]
-    }
-
-    invariant if doubts == [0; lanes] { old doubts == [0; lanes] }
-    invariant are_wrapped(
-      @frames[now][axis],
-      @frames[last][axis],
-      last_mask,
-      @sums[axis],
-      cell_count,
-      min(first, end),
-      doubts == [0; lanes],
-    )
-
     cells = wrap_lanes(
       @frames[last][axis][first..][..lanes],
       last_mask,
@@ -480,10 +450,6 @@ inline fn wrap_lanes(
 
   var cells: [Cell; lanes] = [0; lanes]
   for k in 0..lanes {
-    invariant every i in 0..k {
-      cells[i] == summed_cell(lasts[i] & last_mask, sums[i], cell_count)
-    }
-
     invariant every i in 0..lanes {
       if doubts[i] == 0 {
         (old doubts)[i] == 0
@@ -520,18 +486,11 @@ fn Recent.advance_in_turn(
   claim @keeps(old self, time, group.start)
 
   for axis, cell_count in cell_counts {
-    invariant @keeps(old self, time, group.start)
     invariant every done in 0..axis {
       @follows(predictor, time, done, group, codes, cell_counts[done], group.size)
     }
 
-    spec before = self
     @follow_partners(predictor, time, axis, group, codes, cell_count)
-    prove every done in 0..axis {
-      @follows(predictor, time, done, group, codes, cell_counts[done], group.size)
-    } by {
-      other_row_follows(self, before, predictor, time, axis, done, group, codes, cell_counts[done])
-    }
   }
 }
 
@@ -550,7 +509,6 @@ inline fn Recent.follow_partners(
 
   (now, last) = (place_of(time), place_of(time - 1))
   for i, partner in group.partners {
-    invariant @differs_in_row(old self, time, axis, group.start)
     invariant @follows(predictor, time, axis, group, codes, cell_count, i)
 
     atom = group.start + i
@@ -562,8 +520,6 @@ inline fn Recent.follow_partners(
     }
 
     predicted = prediction(predictor, clues, cell_count)
-    spec before = self
     @frames[now][axis][atom] = from_code(codes[axis * group.size + i], predicted, cell_count)
-    proof one_more_follows(self, before, predictor, time, axis, group, codes, cell_count, i)
   }
 }

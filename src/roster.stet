@@ -158,7 +158,6 @@ pub simd fn count_atoms(columns: Columns, labels: [u8]) -> Size? {
       faults |= u8((bytes[i] < ' ') | ((bytes[i] == ' ') & (before[i] == ' ')))
     }
 
-    prove labels[..start + size] == labels[..start] + bytes
     word_count += spaces
   }
 
@@ -277,17 +276,11 @@ inline fn spaces_at(labels: [u8], start: Size) -> u64 {
     spaces = masks.bitmask_x64(k => bytes[k] == ' ')
   } else {
     bytes = labels[start..]
-    for k, byte in bytes {
-      invariant are_spaces(spaces, bytes, k)
-
-      proof one_more_bit(spaces, k, byte == ' ')
-      spaces |= u64(byte == ' ') << k
-    }
+    for k, byte in bytes { spaces |= u64(byte == ' ') << k }
   }
 
   spec end = min(start + 64, labels.size)
   proof a_bit_for_each_space(spaces, labels[start..end], end - start)
-  prove labels[start..] == labels[start..end] + labels[end..]
   spaces
 }
 
@@ -329,7 +322,6 @@ pub simd fn Roster.only(self, atoms: [u32]) -> Roster {
 
   var labels = List.filled(size + 16, u8(0))
   for i, start in starts {
-    invariant labels.size == size + 16
     invariant every k in 0..i {
       bounds[k + 1] <= bounds[i]
         and starts[k] + bounds[k + 1] - bounds[k] <= @labels.size
@@ -338,18 +330,11 @@ pub simd fn Roster.only(self, atoms: [u32]) -> Roster {
     }
 
     (at, end) = (bounds[i], bounds[i + 1])
-    spec before = labels
     if end - at <= 16 and start + 16 <= @labels.size {
       labels[at..at + 16].copy_from(@labels[start..start + 16])
     } else {
       labels[at..end].copy_from(@labels[start..start + end - at])
     }
-
-    prove every k in 0..i {
-      labels[bounds[k]..bounds[k + 1]] == before[bounds[k]..bounds[k + 1]]
-    }
-
-    prove labels[at..end] == @labels[start..start + end - at]
   }
 
   labels.truncate(size)

@@ -18,11 +18,7 @@ fn Divider.new(step: Step) -> Divider {
   claim result.step == step
 
   var shift: Shift = 0
-  while step > 1024 << shift {
-    invariant 10 * (1 << shift) <= step
-
-    shift += 1
-  }
+  while step > 1024 << shift { shift += 1 }
 
   Divider { step, shift, reciprocal: u32((i128(1 << shift) * (1 << 35)) / step) }
 }
@@ -70,6 +66,7 @@ pub proof fn a_word_comes_back_within_half_a_step(axis: Axis, position: Length) 
     and grid.is_in_box(axis, stored.box, position)
     and grid.is_in_box(axis, stored.box, restored)
 
+  // A word holds what the grid snaps to, so the grid's two theorems carry over.
   grid.comes_back_within_half_a_step(axis, position)
   grid.never_passes_through_a_wall(axis, position, axis.snap(position).box)
 }
@@ -114,8 +111,6 @@ proof fn is_the_cell(ruler: Ruler, position: Length, box: Int, cell: u32) {
   offset = position - ruler.edges[box + 3]
   prove snapped.cell * step <= offset < (snapped.cell + 1) * step
   prove 0 <= offset < cell_limit * step
-  prove position -% ruler.edges[box + 3] == offset
-  prove cell * step <= offset < (cell + 1) * step
 }
 
 // Sets the words for some lengths, and returns the lines for which there's none.

@@ -12,7 +12,7 @@ import ./dump { Parser, Partial }
 import ./frames { Frame }
 import ./grid { Axis, Length }
 import ./numbers { Fields, lot_size }
-import ./roster { UsualColumns, one_bit_fewer, one_more_bit, spaces_in }
+import ./roster { UsualColumns, one_bit_fewer, spaces_in }
 import ./ruler { Ruler, word_for }
 import ./usual
 
@@ -129,10 +129,6 @@ pub fn Scanner.add_lines(self, text: [u8], start: Size, edit draft: Draft) -> Bo
       and Ruler.of(axes[2]) is some(z) {
     var lot = Lot {}
     loop {
-      invariant x.axis == draft.frame.heading.axes[0]
-        and y.axis == draft.frame.heading.axes[1]
-        and z.axis == draft.frame.heading.axes[2]
-
       count = min(lot.find_lines(text, at), draft.frame.rows.size - draft.row_count)
       if count == 0 { break }
       if not @add_lot(text[at - margin..], count, [x, y, z], edit lot, edit draft) { return false }
@@ -192,7 +188,6 @@ simd fn Lot.find_lines(edit self, text: [u8], at: Size) -> Size {
     bytes = window[block..][..64]
     var ends = masks.bitmask_x64(k => bytes[k] == '\n')
     found = ends.count_ones()
-    prove is_noting(@starts, window, block, ends, count, count + found)
 
     // How many lines end in a block is hard to predict, so the first two take no branch.
     note_end(
@@ -225,7 +220,6 @@ simd fn Lot.find_lines(edit self, text: [u8], at: Size) -> Size {
     }
 
     count += found
-    prove are_starts(@starts, window, count, block + 64)
     if count >= lot_size { return lot_size }
   }
 
@@ -353,7 +347,6 @@ fn Scanner.read_lot(
   unread = lot.fields.read_lengths(0, edit lot.lengths[0])
     | lot.fields.read_lengths(1, edit lot.lengths[1])
     | lot.fields.read_lengths(2, edit lot.lengths[2])
-  prove every i in 0..count { has_bit(unread, i) or lot.has_lengths(i) }
 
   // Unsorted atoms are all over memory, so there's other work between each fetch and its use.
   unknown = @find_slots(text, count, edit lot)
@@ -367,15 +360,10 @@ fn Scanner.read_lot(
   unfit = make_words(lot.fields, 0, rulers[0], @has_images, lot.lengths[0], edit lot.words[0])
     | make_words(lot.fields, 1, rulers[1], @has_images, lot.lengths[1], edit lot.words[1])
     | make_words(lot.fields, 2, rulers[2], @has_images, lot.lengths[2], edit lot.words[2])
-  prove every i in 0..count { has_bit(unfit, i) or lot.has_words(i, rulers, @has_images) }
   others = uncut | unread | unknown | unfit
   prove every i in 0..count {
     if not has_bit(others, i) { @has_read(lot, text, i, rulers) }
   } by {
-    prove not has_bit(uncut, i)
-      and not has_bit(unread, i)
-      and not has_bit(unknown, i)
-      and not has_bit(unfit, i)
     line_is_read(self, lot, text, count, i, rulers)
   }
 
@@ -439,7 +427,6 @@ simd fn Lot.cut_fields(
       }
 
       is_other = text[margin + Int(@starts[i + 1]) - 2] != trailer
-      proof one_more_bit(others, i, is_other)
       others |= u64(is_other) << i
     }
   }
@@ -454,7 +441,6 @@ simd fn Lot.cut_fields(
       or ends_line(text, margin + @starts[i] + last_ends[i], margin + @starts[i + 1])
   } by {
     prove sizes[i] == @starts[i + 1] - @starts[i]
-    prove has_bit(others, i) or last_ends[i] == sizes[i] - 1 - Int(has_trailer)
   }
 
   @fields.ends[last_field(has_images)] = last_ends
@@ -491,26 +477,9 @@ inline fn cut_lines(
 
   for i in 0..count {
     invariant fields.ends[last_field(has_images)] == (old fields).ends[last_field(has_images)]
-    invariant every done in 0..i {
-      is_cut(fields, done, text, starts[done], label_count, has_images)
-    }
 
     start = Int(starts[i])
-    spec before = fields
     cut_line(edit fields, i, text[start..start + margin + line_room + 2], label_count, has_images)
-    prove every done in 0..i {
-      is_cut(fields, done, text, starts[done], label_count, has_images)
-    } by {
-      lane_is_kept(
-        fields,
-        before,
-        done,
-        i,
-        text[starts[done]..starts[done] + margin + line_room + 2],
-        label_count,
-        has_images,
-      )
-    }
   }
 }
 
@@ -529,7 +498,6 @@ inline fn cut_line(edit fields: Fields, i: Size, line: [u8], label_count: Size, 
   var end: Size = masks.first_set_bit(spaces)
   fields.ends[1][i] = u8(end)
   for axis in 0..3 {
-    invariant fields.ends[last_field(has_images)] == (old fields).ends[last_field(has_images)]
     invariant are_spaces(spaces, line) and end == fields.ends[1 + axis][i]
     invariant keeps_lanes(fields, old fields, i)
       and has_cuts(fields, i, line, label_count, has_images, 1 + axis)
@@ -546,7 +514,6 @@ inline fn cut_line(edit fields: Fields, i: Size, line: [u8], label_count: Size, 
 
   if not has_images { return }
   for axis in 0..3 {
-    invariant fields.ends[7] == (old fields).ends[7] and are_spaces(spaces, line)
     invariant keeps_lanes(fields, old fields, i)
       and has_cuts(fields, i, line, label_count, true, 4 + axis)
 
@@ -561,7 +528,6 @@ inline fn skip_labels(edit spaces: u64, label_count: Size, line: ProofOnly<List<
     every k in 0..64 { has_bit(spaces, k) == (line[margin + k] == ' ') }
   claim are_spaces(spaces, line) and has_passed(spaces, line, max(label_count - 1, 0))
 
-  proof no_space_is_passed(spaces, line)
   pass_space(edit spaces, label_count > 1, line, proof_only(0))
   pass_space(edit spaces, label_count > 2, line, proof_only(Int(label_count > 1)))
   for passed in 2..label_count - 1 {
@@ -623,10 +589,6 @@ simd fn Scanner.fetch_cards(self, ids: [i32; lot_size], edit starts: [Size; lot_
     starts[i] = card_number(u32.wrap(ids[i]), @id_mask) * Int(@card_size)
   }
 
-  prove every i in 0..lot_size { @has_card_at(starts[i]) } by {
-    card_is_there(self, card_number(u32.wrap(ids[i]), @id_mask))
-  }
-
   for start in starts { @cards.prefetch(start + 8) }
 }
 
@@ -641,14 +603,6 @@ simd fn Scanner.find_slots(self, text: [u8], count: Size, edit lot: Lot) -> u64 
   var matched = [u8(0); lot_size]
   cards = @cards[..]
   for i in 0..count {
-    invariant identical(lot, Lot { ..old lot, slots: lot.slots })
-    invariant every done in 0..i {
-      lot.slots[done] == cards.load_le32(lot.card_starts[done])
-        and every k in 0..min(matched[done], label_room) {
-          text[margin + lot.starts[done] + k] == cards[lot.card_starts[done] + 4 + k]
-        }
-    }
-
     (card_start, start) = (lot.card_starts[i], margin + Int(lot.starts[i]))
     (card, line) = (cards[card_start..card_start + 4 + label_room], text[start..start + label_room])
     matched[i] = matching_size(line, card[4..])

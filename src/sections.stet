@@ -98,7 +98,6 @@ simd fn read_bundles(edit input: Cursor, atom_count: Size) -> List<Bundle> {
   atoms = read_atoms(edit input, atom_count)
   var bundles = List<Bundle>(), start = 0
   while start < atoms.size {
-    invariant 0 <= start <= atoms.size
     invariant every atom: u32 {
       layout.times_in(bundles, atom) == atoms[..start].count_of(atom)
     }
@@ -106,7 +105,6 @@ simd fn read_bundles(edit input: Cursor, atom_count: Size) -> List<Bundle> {
     end = start + input.u8()
     partners = input.length_prefixed()
     if end > atoms.size { fail Malformed {} }
-    prove atoms[..end] == atoms[..start] + atoms[start..end]
     bundles.push(Bundle.of(copy atoms[start..end], partners) else fail Malformed {})
     start = end
   }
@@ -124,7 +122,6 @@ inline fn read_atoms(edit input: Cursor, atom_count: Size) -> List<u32> {
   var atoms = List.filled(atom_count, u32(0)), is_seen = List.filled(atom_count, false)
   var reader = changes.Reader.open(edit input, atom_count), last = 0
   while reader.read_before(atom_count) is some(change) {
-    invariant atoms.size == atom_count and is_seen.size == atom_count and reader.size == atom_count
     invariant every atom in 0..atom_count {
       if is_seen[atom] {
         any at in 0..reader.passed { atoms[at] == atom }
@@ -154,7 +151,6 @@ proof fn each_comes_once(atoms: [u32], atom: u32) {
   claim atoms.count_of(atom) == Int(atom < atoms.size)
 
   some_come_once(atoms, atoms.size, atom)
-  if atom >= atoms.size { counts_are_apart(atoms, atoms.size, atom) }
 }
 
 proof fn some_come_once(atoms: [u32], end: Int, atom: u32) {
@@ -163,19 +159,10 @@ proof fn some_come_once(atoms: [u32], end: Int, atom: u32) {
   claim count_below(atoms, end) >= end + if atom < end { atoms.count_of(atom) - 1 } else { 0 }
   claim count_below(atoms, end) <= atoms.size and (atom >= end or atoms.count_of(atom) >= 1)
 
-  if end > 0 {
-    some_come_once(atoms, end - 1, atom)
-    counts_are_apart(atoms, end - 1, u32(end - 1))
-    count_of_positive(atoms, u32(end - 1))
-  }
+  if end > 0 { some_come_once(atoms, end - 1, atom) }
 }
 
 spec fn count_below(atoms: [u32], end: Int) -> Int { atoms.count(atom => atom < end) }
-
-proof fn counts_are_apart(atoms: [u32], end: Int, atom: u32) {
-  require atom >= end
-  claim count_below(atoms, end) + atoms.count_of(atom) <= count_below(atoms, atom + 1)
-}
 
 // Visits each run of atoms start..end that are in one molecule.
 inline fn Manifest.each_molecule_run(self, visit: fn(Size, Size, Int)) {

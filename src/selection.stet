@@ -92,11 +92,7 @@ pub inline fn Selection.move_members(self, moves: [Move], edit rows: [u32]) {
     rows[member] == @row_after(moves, member, (old rows)[member])
   }
 
-  for i, move in moves {
-    invariant every member in 0..rows.size {
-      rows[member] == @row_after(moves[..i], member, (old rows)[member])
-    }
-
+  for move in moves {
     if @member_of(move.atom) is some(member) { rows[member] = move.row }
   }
 }

@@ -31,8 +31,6 @@ const images: [Snippet; 128] = image_snippets()
 fn Wholes.new() -> Wholes {
   var snippets: [Snippet; 2 * limit] = [0; 2 * limit]
   for i in 0..2 * limit {
-    invariant every k in 0..i { text_in(snippets[k]) == whole_part(k % 2 == 1, k / 2) }
-
     snippets[i] = snippet(if i % 2 == 1 { "-{i / 2}" } else { "{i / 2}" })
   }
 
@@ -89,12 +87,7 @@ pub fn Speller.of(step: Step) -> Speller? {
   count = try counts.first_where(each_count => step % (grid.one / each_count) == 0)
   (unit, shift) = (grid.one / count, 30 + u64(count).bit_width())
   var fractions = List<Snippet>()
-  for units in 0..Int(count) {
-    invariant fractions.size == units
-    invariant every k in 0..units { text_in(fractions[k]) == fraction_part(k * unit) + [' '] }
-
-    fractions.push(fraction_snippet(units * unit))
-  }
+  for units in 0..Int(count) { fractions.push(fraction_snippet(units * unit)) }
 
   Speller {
     step,
@@ -223,9 +216,6 @@ inline fn put(piece: Snippet, edit text: [u8], edit at: Size) {
   claim text[..at] == (old text)[..old at] + text_in(piece)
 
   text.store_le64(at, piece)
-  prove every k in 0..8 { text[at + k] == byte_of(piece, k) } by {
-    decimal.stored_byte(text, at, piece, k)
-  }
 
   at += Int(piece >> 56)
 }

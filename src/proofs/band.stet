@@ -119,20 +119,6 @@ proof fn frame_is_ready(
   }
 
   claim stored.is_ready(recent, windings, time, axes)
-
-  prove every axis in 0..3 {
-    every i in 0..size {
-      stored.has(time, axis, i, joined(recent, windings, time, size, axis, i))
-    }
-  } by {
-    predict.place_is_in_row(axis, i, 3, size)
-    prove (3 * time + axis) * size + i == 3 * time * size + (axis * size + i)
-  }
-}
-
-proof fn frames_are_apart(frame: Int, other: Int, atom_count: Size) {
-  claim if frame < other { frame * atom_count + atom_count <= other * atom_count }
-  claim if other < frame { other * atom_count + atom_count <= frame * atom_count }
 }
 
 proof fn one_more_frame(
@@ -168,10 +154,6 @@ proof fn one_more_frame(
           == coordinate_in(before, atom_count, frame, atom, axis)
       }
     }
-  } by {
-    frames_are_apart(frame, time - span.start, atom_count)
-    prove coordinate_in(band, atom_count, frame, atom, axis)
-      == coordinate_in(last, atom_count, frame, atom, axis)
   }
 
   prove every done in span.start..time + 1 {
@@ -185,14 +167,6 @@ proof fn one_more_frame(
         )
       }
     }
-  } by {
-    if done < time {
-      frames_are_apart(done - span.start, time - span.start, atom_count)
-      prove coordinate_in(band, atom_count, done - span.start, first + i, axis)
-        == coordinate_in(last, atom_count, done - span.start, first + i, axis)
-    } else {
-      prove band.at(start + 3 * i + axis) == joined(recent, windings, time, size, axis, i)
-    }
   }
 }
 
@@ -203,18 +177,11 @@ spec fn Stored.has_rows(self, rows: [Int], time: Int, done: Int) -> Bool {
   }
 }
 
-proof fn rows_begin_as_numbers(stored: Stored) {
-  claim every i in 0..stored.atoms.size { stored.row(-1, i) == stored.atoms[i] }
-}
-
 proof fn rows_follow(stored: Stored, time: Size) {
   spec size = stored.atoms.size
   claim every i in 0..size {
     stored.row(time, i)
       == wrapped(stored.row(time - 1, i) + difference_at(stored.rows, time * size + i))
-  } by {
-    changes.entry_follows(stored.rows, size, time * size + i)
-    prove (time - 1) * size + i == time * size + i - size
   }
 }
 

@@ -23,35 +23,11 @@ spec fn fits(code: u32, width: Int) -> Bool {
 proof fn bit_is_of_code(block: [u32], width: Int, i: Int, k: Int) {
   require 0 <= i < block.size, 0 <= k < width
   claim code_bit(block, width, i * width + k) == has_bit(block[i], k)
-
-  prove (i * width + k) / width == i and (i * width + k) % width == k
-  prove i * width + k < block.size * width
 }
 
 proof fn same_bits(a: u32, b: u32) {
   require every k in 0..32 { has_bit(a, k) == has_bit(b, k) }
   claim a == b by bits
-}
-
-proof fn same_byte_bits(a: u8, b: u8) {
-  require every k in 0..8 { has_bit(a, k) == has_bit(b, k) }
-  claim a == b by bits
-}
-
-proof fn bit_of_or(a: u64, b: u64, k: Int) {
-  require 0 <= k < 64
-  claim has_bit(a | b, k) == (has_bit(a, k) or has_bit(b, k)) by bits
-}
-
-proof fn bit_of_shifts(word: u64, shift: Int, k: Int) {
-  require 0 <= shift < 64, 0 <= k < 64
-  claim has_bit(word <<% shift, k) == has_bit(word, k - shift) by bits
-  claim has_bit(word >> shift, k) == has_bit(word, k + shift) by bits
-}
-
-proof fn bit_of_byte(word: u64, k: Int) {
-  require 0 <= k < 64
-  claim has_bit(byte_of(word, k / 8), k % 8) == has_bit(word, k) by bits
 }
 
 // ## Writing
@@ -105,12 +81,6 @@ spec fn body_has(body: [u8], block: [u32], width: Int, count: Int) -> Bool {
 proof fn code_is_word(block: [u32], width: Int, i: Int) {
   require 0 <= i < block.size, fits(block[i], width)
   claim word_has(block[i], block, width, i * width, width)
-
-  prove every k in 0..64 {
-    has_bit(block[i], k) == (k < width and code_bit(block, width, i * width + k))
-  } by {
-    if k < width { bit_is_of_code(block, width, i, k) }
-  }
 }
 
 proof fn words_join(
@@ -125,26 +95,6 @@ proof fn words_join(
   require 0 <= count < 64, more >= 0, word_has(low, block, width, first, count)
   require word_has(high, block, width, first + count, more)
   claim word_has(low | (high <<% count), block, width, first, count + more)
-
-  prove every k in 0..64 {
-    has_bit(low | (high <<% count), k) == (k < count + more and code_bit(block, width, first + k))
-  } by {
-    bit_of_or(low, high <<% count, k)
-    bit_of_shifts(high, count, k)
-    prove has_bit(high, k - count)
-      == (count <= k < count + more and code_bit(block, width, first + k))
-  }
-}
-
-proof fn word_shifts(word: u64, block: [u32], width: Int, first: Int, count: Int, shift: Int) {
-  require 0 <= shift < 64, count <= 64, word_has(word, block, width, first, count)
-  claim word_has(word >> shift, block, width, first + shift, count - shift)
-
-  prove every k in 0..64 {
-    has_bit(word >> shift, k) == (k < count - shift and code_bit(block, width, first + shift + k))
-  } by {
-    bit_of_shifts(word, shift, k)
-  }
 }
 
 proof fn word_is_stored(
@@ -163,20 +113,6 @@ proof fn word_is_stored(
 
   spec end = 8 * at + min(count, 64)
   claim body_has(body, block, width, end)
-
-  prove every bit in 0..(end + 7) / 8 * 8 {
-    bit_in(body, bit) == (bit < end and code_bit(block, width, bit))
-  } by {
-    if bit < 8 * at {
-      prove body[bit / 8] == before[bit / 8]
-      prove bit_in(before, bit) == code_bit(block, width, bit)
-    } else {
-      k = bit - 8 * at
-      byte = k / 8
-      prove body[at + byte] == byte_of(word, byte) by { cases byte }
-      bit_of_byte(word, k)
-    }
-  }
 }
 
 proof fn body_is_whole(body: [u8], block: [u32], width: Int) {
@@ -190,12 +126,8 @@ proof fn body_is_whole(body: [u8], block: [u32], width: Int) {
     prove every k in 0..8 {
       has_bit(body[at], k) == has_bit(body_byte(block, width, at), k)
     } by {
-      prove bit_in(body, 8 * at + k) == code_bit(block, width, 8 * at + k) by {
-        unfold code_bit(block, width, 8 * at + k)
-      }
+      prove bit_in(body, 8 * at + k) == code_bit(block, width, 8 * at + k)
     }
-
-    same_byte_bits(body[at], body_byte(block, width, at))
   }
 }
 
@@ -209,21 +141,6 @@ proof fn pair_is_word(block: [u32], width: Int, k: Int) {
     2 * k * width,
     2 * width,
   )
-
-  code_is_word(block, width, 2 * k)
-  code_is_word(block, width, 2 * k + 1)
-  pair_is_narrow(block[2 * k], block[2 * k + 1], width)
-  words_join(block[2 * k], block[2 * k + 1], block, width, 2 * k * width, width, width)
-}
-
-proof fn pair_is_narrow(low: u32, high: u32, width: Int) {
-  require 0 < width < 16, fits(high, width)
-  claim u64(low | (high <<% width)) == u64(low) | (u64(high) <<% width) by bits
-}
-
-proof fn width_has_room(code: u32, all_bits: u32) {
-  require code | all_bits == all_bits
-  claim fits(code, u64(all_bits).bit_width()) by bits
 }
 
 // ## Reading
@@ -266,31 +183,7 @@ proof fn loaded_bit(body: [u8], at: Int, k: Int) {
   claim has_bit(body.load_le32(at), k) == bit_in(body, 8 * at + k)
 
   (word, byte) = (body.load_le32(at), k / 8)
-  prove byte_of(word, byte) == body[at + byte] by { cases byte }
-  bit_of_byte(word, k)
-}
-
-proof fn bit_of_field(low: u32, high: u32, shift: Int, width: Int, k: Int) {
-  require 0 <= shift < 32, 0 <= width <= 32, 0 <= k < 32
-
-  spec both = (low >> shift) | ((high <<% 1) <<% (31 - shift))
-  claim has_bit(both & mask_of(width), k)
-    == (k < width
-      and if shift + k < 32 { has_bit(low, shift + k) } else { has_bit(high, shift + k - 32) })
-
-  prove has_bit(both & mask_of(width), k) == (k < width and has_bit(both, k)) by {
-    bit_of_mask(both, width, k)
-  }
-
-  prove has_bit(both, k)
-      == if shift + k < 32 { has_bit(low, shift + k) } else { has_bit(high, shift + k - 32) } by {
-    cases shift
-  }
-}
-
-proof fn bit_of_mask(word: u32, width: Int, k: Int) {
-  require 0 <= width <= 32, 0 <= k < 32
-  claim has_bit(word & mask_of(width), k) == (k < width and has_bit(word, k)) by bits
+  prove byte_of(word, byte) == body[at + byte]
 }
 
 proof fn field_is_number(words: [u32; 8], body: [u8], at: Int, first_bit: u32, width: Int) {
@@ -301,10 +194,7 @@ proof fn field_is_number(words: [u32; 8], body: [u8], at: Int, first_bit: u32, w
   (word, shift) = (Int(first_bit) / 32, Int(first_bit) % 32)
   (found, wanted) =
     (field(words, first_bit, mask_of(width)), number_in(body, 8 * at + first_bit, width))
-  (low, high) = (words[word], words[(word + 1) % 8])
-  prove found == ((low >> shift) | ((high <<% 1) <<% (31 - shift))) & mask_of(width)
   prove every k in 0..32 { has_bit(found, k) == has_bit(wanted, k) } by {
-    bit_of_field(low, high, shift, width, k)
     if shift + k < 32 {
       loaded_bit(body, at + 4 * word, shift + k)
     } else if k < width {
@@ -313,19 +203,6 @@ proof fn field_is_number(words: [u32; 8], body: [u8], at: Int, first_bit: u32, w
   }
 
   same_bits(found, wanted)
-}
-
-proof fn padding_changes_nothing(bytes: [u8], padded: [u8], first: Int, count: Int) {
-  require bytes.is_prefix_of(padded), every at in bytes.size..padded.size { padded[at] == 0 }
-  claim number_in(padded, first, count) == number_in(bytes, first, count)
-
-  prove every k in 0..32 {
-    has_bit(number_in(padded, first, count), k) == has_bit(number_in(bytes, first, count), k)
-  } by {
-    prove bit_in(padded, first + k) == bit_in(bytes, first + k)
-  }
-
-  same_bits(number_in(padded, first, count), number_in(bytes, first, count))
 }
 
 // ## Both
@@ -343,13 +220,9 @@ proof fn code_reads_back(bytes: [u8], block: [u32], width: Int, i: Int) {
     if k < width {
       at = i * width + k
       bit_is_of_code(block, width, i, k)
-      prove 0 <= at < block.size * width
       prove bytes[at / 8] == body_bytes(block, width)[at / 8]
-      prove has_bit(body_byte(block, width, at / 8), at % 8) == code_bit(block, width, at)
     }
   }
-
-  same_bits(number_in(bytes, i * width, width), block[i])
 }
 
 proof fn blocks_read_back(bytes: [u8], codes: [u32], count: Int) {
@@ -366,13 +239,11 @@ proof fn blocks_read_back(bytes: [u8], codes: [u32], count: Int) {
     block = codes[first..min(first + block_size, codes.size)]
     width = width_needed(block)
     prove blocks_bytes(codes, count) == before + block_bytes(block)
-    prove before.is_prefix_of(bytes) and block_bytes(block).is_prefix_of(bytes[before.size..])
     blocks_read_back(bytes, codes, count - 1)
     prove bytes[before.size] == width
       and body_bytes(block, width).is_prefix_of(bytes[before.size + 1..])
     prove every i in first..first + block.size { code_in(bytes, codes.size, i) == codes[i] } by {
       code_reads_back(bytes[before.size + 1..], block, width, i - first)
-      prove i / block_size == count - 1 and i % block_size == i - first
     }
   }
 }

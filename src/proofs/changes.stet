@@ -20,12 +20,6 @@ spec fn expanded(gaps: [u32], lows: [u32], highs: [u32]) -> [Int] {
     + [difference_of(lows[last], highs[last])]
 }
 
-proof fn one_more_change(gaps: [u32], lows: [u32], highs: [u32], gap: u32, low: u32, high: u32) {
-  require lows.size == gaps.size, highs.size == gaps.size
-  claim expanded(gaps + [gap], lows + [low], highs + [high])
-    == expanded(gaps, lows, highs) + zeros(gap) + [difference_of(low, high)]
-}
-
 proof fn differences_add_up(differences: [Int], table: [Int], row_size: Int, at: Int) {
   require row_size > 0, 0 <= at < table.size
   require every k in 0..table.size {
@@ -115,12 +109,7 @@ proof fn changes_are_first(bytes: [u8], done: Int) {
   claim done < count_in(bytes) or first_changes(bytes, done) == differences_in(bytes)
   claim differences_in(bytes).size >= count_in(bytes)
 
-  if done < count_in(bytes) {
-    changes_are_first(bytes, done + 1)
-    prove first_changes(bytes, done).is_prefix_of(first_changes(bytes, done + 1))
-  } else {
-    unfold differences_in(bytes)
-  }
+  if done < count_in(bytes) { changes_are_first(bytes, done + 1) }
 }
 
 proof fn list_reads_back(bytes: [u8], number: Int, codes: [u32], rest: [u8]) {
@@ -137,11 +126,7 @@ proof fn lists_read_back(bytes: [u8], gaps: [u32], lows: [u32], highs: [u32], re
   claim has_lists(bytes) and after_table(bytes) == rest
   claim differences_in(bytes) == expanded(gaps, lows, highs)
 
-  prove bytes.starts_with(leb128.encoding(gaps.size))
-  prove count_in(bytes) == gaps.size and leb128.end(bytes, 0) == leb128.encoding(gaps.size).size
-
   list_reads_back(bytes, 0, gaps, packed(lows) + packed(highs) + rest)
   list_reads_back(bytes, 1, lows, packed(highs) + rest)
   list_reads_back(bytes, 2, highs, rest)
-  unfold differences_in(bytes)
 }

@@ -94,11 +94,6 @@ proof fn usual_word_has_only_moved(word: u32, last_word: u32) {
     and from_word(word).image == from_word(last_word).image
 }
 
-proof fn word_is_coordinate(stretch: [Frame], time: Int, at: Int) {
-  require word_at(stretch, time, at) != spilled
-  claim coordinate_at(stretch, time, at) == from_word(word_at(stretch, time, at))
-}
-
 proof fn usual_words_are_done(
   tables: Tables,
   before: Tables,
@@ -122,70 +117,6 @@ proof fn usual_words_are_done(
 
   prove every i in done..end { tables.has(start + i, stretch, time, 3 * (first + i) + axis) } by {
     usual_word_has_only_moved(words[i], last_words[i])
-    word_is_coordinate(stretch, time, 3 * (first + i) + axis)
-    word_is_coordinate(stretch, time - 1, 3 * (first + i) + axis)
-  }
-}
-
-proof fn one_more_word(
-  tables: Tables,
-  last: Tables,
-  before: Tables,
-  start: Int,
-  i: Int,
-  stretch: [Frame],
-  time: Int,
-  axis: Int,
-  first: Int,
-  size: Int,
-  words: [u32; max_bundle_size],
-) {
-  require start >= 0,
-    i < size,
-    last.has_begun_row(before, start, i, stretch, time, axis, first, size, words)
-  require tables.has(start + i, stretch, time, 3 * (first + i) + axis),
-    tables.extends(last, start + i),
-    tables.end() <= start + i + 1
-  require every other in start + i + 1..tables.cells.size {
-    tables.cells[other] == last.cells[other]
-  }
-
-  claim tables.has_begun_row(before, start, i + 1, stretch, time, axis, first, size, words)
-}
-
-proof fn one_more_row(
-  before: Tables,
-  tables: Tables,
-  stretch: [Frame],
-  time: Size,
-  axis: Size,
-  first: Int,
-  size: Size,
-) {
-  spec count = 3 * time + axis
-
-  require axis < 3,
-    before.has_rows(stretch, first, size, count),
-    tables.extends(before, count * size),
-    tables.end() <= count * size + size
-  require every i in 0..size {
-    tables.has(count * size + i, stretch, time, 3 * (first + i) + axis)
-  }
-
-  claim tables.has_rows(stretch, first, size, count + 1)
-
-  predict.rows_are_apart(count, size)
-  prove every row in 0..count + 1 {
-    every i in 0..size {
-      tables.has(row * size + i, stretch, row / 3, 3 * (first + i) + row % 3)
-    }
-  } by {
-    if row < count {
-      prove 0 <= row * size + i < count * size
-      prove before.has(row * size + i, stretch, row / 3, 3 * (first + i) + row % 3)
-    } else {
-      prove row / 3 == time and row % 3 == axis
-    }
   }
 }
 
@@ -221,31 +152,6 @@ spec fn are_shifted(
     }
 }
 
-proof fn more_shifts(
-  before: [Int],
-  shifts: [Int],
-  stretch: [Frame],
-  atoms: [u32],
-  first: Int,
-  time: Size,
-) {
-  spec size = atoms.size
-
-  require has_shifts(before, stretch, atoms, first, time), shifts.size <= time * size + size
-  require every place in 0..time * size {
-    difference_at(shifts, place) == difference_at(before, place)
-  }
-
-  require every i in 0..size {
-    difference_at(shifts, time * size + i)
-      == row_at(stretch, atoms, first, time, i) - row_at(stretch, atoms, first, time - 1, i)
-  }
-
-  claim has_shifts(shifts, stretch, atoms, first, time + 1)
-
-  predict.rows_are_apart(time, size)
-}
-
 proof fn shifts_add_up(
   shifts: [Int],
   stretch: [Frame],
@@ -261,10 +167,7 @@ proof fn shifts_add_up(
   claim entry_at(shifts, atoms.size, time * atoms.size + i)
     == row_at(stretch, atoms, first, time, i) - atoms[i]
 
-  if time >= 0 {
-    shifts_add_up(shifts, stretch, atoms, first, time - 1, i)
-    changes.entry_follows(shifts, atoms.size, time * atoms.size + i)
-  }
+  if time >= 0 { shifts_add_up(shifts, stretch, atoms, first, time - 1, i) }
 }
 
 proof fn windings_add_up(
@@ -292,13 +195,6 @@ proof fn windings_add_up(
     windings_add_up(tables, stretch, first, size, time - 1, axis, i)
     row = 3 * time + axis
     prove tables.has(row * size + i, stretch, row / 3, 3 * (first + i) + row % 3)
-    prove row / 3 == time
-      and row % 3 == axis
-      and place - 3 * size == (3 * (time - 1) + axis) * size + i
-    changes.entry_follows(tables.boxes.differences(), 3 * size, place)
-    changes.entry_follows(tables.images.differences(), 3 * size, place)
-  } else {
-    prove place < 0
   }
 }
 
@@ -325,7 +221,6 @@ proof fn chunk_is_whole(
     stored_in(bytes, bundle, counts).has_frame(time, stretch[time], first)
   }
 
-  prove groups.after(bytes, counts) == tables.boxes.bytes() + (tables.images.bytes() + rows.bytes())
   changes.table_reads_back(tables.boxes, tables.images.bytes() + rows.bytes(), counts.size * size)
   changes.table_reads_back(tables.images, rows.bytes(), counts.size * size)
   changes.table_reads_back(rows, [], stretch.size * size)
@@ -349,6 +244,5 @@ proof fn chunk_is_whole(
     }
   } by {
     windings_add_up(tables, stretch, first, size, time, axis, i)
-    prove stored.coding.cell(time, axis, i) == cell_at(tables.cells, size, 3 * time + axis, i)
   }
 }

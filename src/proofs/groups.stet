@@ -67,47 +67,6 @@ spec fn Coding.has_groups(self) -> Bool {
   Groups { free: @free.group, bonded: @bonded.group }.are_valid()
 }
 
-pub proof fn place_is_in_row(row: Int, i: Int, row_count: Int, size: Int) {
-  require 0 <= row < row_count, 0 <= i < size
-  claim 0 <= row * size + i < row_count * size and (row * size + i) / size == row
-}
-
-pub proof fn place_has_row(at: Int, row_count: Int, size: Int) {
-  require size >= 0, row_count >= 0, 0 <= at < row_count * size
-  claim size > 0
-    and 0 <= at / size < row_count
-    and 0 <= at % size < size
-    and at == at / size * size + at % size
-}
-
-proof fn codes_are_the_frames(
-  remainders: Remainders,
-  coded: Coded,
-  cell_counts: [CellCount],
-  time: Int,
-) {
-  spec size = Int(coded.group.size)
-
-  require 0 <= time,
-    3 * time + 3 <= cell_counts.size,
-    remainders.are_from(coded, cell_counts, time + 1)
-  require 3 * time * size <= remainders.codes.size
-
-  claim every axis in 0..3 {
-    every i in 0..size {
-      (remainders.codes[3 * time * size..].get(axis * size + i) else 0)
-          == coded.code(3 * time + axis, i)
-        and coded.code(3 * time + axis, i) < cell_counts[3 * time + axis]
-    }
-  } by {
-    at = (3 * time + axis) * size + i
-    place_is_in_row(3 * time + axis, i, 3 * time + 3, size)
-    place_is_in_row(3 * time + axis, i, cell_counts.size, size)
-    prove remainders.codes.get(at) == coded.codes[at]
-    prove at == 3 * time * size + (axis * size + i) and axis * size >= 0
-  }
-}
-
 proof fn decoded_is_stored(
   recent: Recent,
   coding: Coding,
@@ -143,24 +102,6 @@ proof fn decoded_is_stored(
 
   if count > 0 {
     decoded_is_stored(recent, coding, coded, time, axis, codes, count - 1)
-    (i, atom) = (count - 1, group.start + count - 1)
-    partner = group.partner(i)
-    prove 0 <= partner <= atom < coding.size()
-    prove recent.cell(time - 1, axis, atom) == coding.cell(time - 1, axis, atom)
-    prove recent.cell(second_last(time), axis, atom) == coding.cell(second_last(time), axis, atom)
-    prove recent.cell(time - 1, axis, partner) == coding.cell(time - 1, axis, partner)
-    prove recent.cell(time, axis, atom) == recent.decoded(
-      coded.predictor,
-      time,
-      axis,
-      atom,
-      partner,
-      coded.code(3 * time + axis, i),
-      coding.cell_counts[3 * time + axis],
-    )
-    prove recent.cell(time, axis, atom) == coding.cell(time, axis, atom) by {
-      unfold coding.cell(time, axis, atom)
-    }
   }
 }
 
@@ -259,59 +200,6 @@ spec fn is_gathered(
   }
 }
 
-pub proof fn rows_are_apart(row_count: Int, size: Int) {
-  require size >= 0, row_count >= 0
-  claim row_count * size >= 0
-  claim every row in 0..row_count { 0 <= row * size and row * size + size <= row_count * size }
-}
-
-proof fn frame_is_gathered(
-  before: [Cell],
-  after: [Cell],
-  cells: [Cell],
-  row_size: Size,
-  partners: [u8],
-  time: Size,
-) {
-  spec (size, start) = (partners.size, (time + 1) * (3 * partners.size))
-
-  require before.size == after.size,
-    0 <= start,
-    start + 3 * size <= after.size,
-    after[..start] == before[..start]
-  require has_partners(before, cells, row_size, partners, 3 * time),
-    3 * time * row_size <= cells.size
-  require is_gathered(
-    after[start..][..3 * size],
-    cells[3 * time * row_size..],
-    row_size,
-    partners,
-    size,
-  )
-
-  claim has_partners(after, cells, row_size, partners, 3 * time + 3)
-
-  prove every row in 0..3 * time + 3 {
-    every i in 0..size {
-      after.get((row + 3) * size + i) == cell_at(cells, row_size, row, partners[i])
-    }
-  } by {
-    if row < 3 * time {
-      place_is_in_row(row + 3, i, 3 * time + 3, size)
-      prove before.get((row + 3) * size + i) == cell_at(cells, row_size, row, partners[i])
-    } else {
-      axis = row - 3 * time
-      prove after[start..][..3 * size].get(axis * size + i)
-          == (cells[3 * time * row_size..].get(axis * row_size + partners[i]) else 0) by {
-        cases axis
-      }
-
-      prove (row + 3) * size == start + axis * size
-        and row * row_size == 3 * time * row_size + axis * row_size
-    }
-  }
-}
-
 // The bytes are an offered predictor and its codes for the track.
 spec fn Track.is_in(self, bytes: [u8]) -> Bool {
   is_packed(bytes, @cell_counts.size)
@@ -366,32 +254,6 @@ proof fn packing_reads_back(bytes: [u8], predictor: Predictor, codes: [u32], res
   bitpack.codes_read_back(body_of(bytes), codes)
 }
 
-proof fn track_has_cell(
-  track: Track,
-  group: Group,
-  cells: [Cell],
-  row_size: Int,
-  cell_counts: [CellCount],
-  row: Int,
-  i: Int,
-) {
-  require track.is_of(group, cells, row_size, cell_counts),
-    -3 <= row < cell_counts.size,
-    0 <= i < group.size
-  claim track.cells.get((row + 3) * group.size + i)
-    == cell_at(cells, row_size, row, group.start + i)
-  claim group.partners.is_empty()
-    or track.partner_cells.get((row + 3) * group.size + i)
-      == cell_at(cells, row_size, row, group.partner(i))
-
-  if row < 0 {
-    place_is_in_row(row + 3, i, 3, group.size)
-  } else {
-    prove track.cells.get(3 * Int(group.size) + row * group.size + i)
-      == cell_at(cells, row_size, row, group.start + i)
-  }
-}
-
 proof fn code_gives_cell(
   coded: Coded,
   track: Track,
@@ -413,27 +275,8 @@ proof fn code_gives_cell(
     and coded.code(row, i) < cell_counts[row]
 
   at = row * size + i
-  place_is_in_row(row, i, cell_counts.size, size)
   prove track.has_code(coded.predictor, at, coded.code(row, i))
   prove track.cell_counts[at] == cell_counts[row]
-  track_has_cell(track, group, cells, row_size, cell_counts, row, i)
-  track_has_cell(track, group, cells, row_size, cell_counts, row - 3, i)
-  if row < 6 {
-    place_is_in_row(row, i, 6, size)
-  } else {
-    track_has_cell(track, group, cells, row_size, cell_counts, row - 6, i)
-  }
-
-  prove (at < 2 * track.frame_size) == (row < 6)
-  (own, wanted) =
-    (track.clues(at), clues_at(cells, row_size, row, group.start + i, group.partner(i)))
-  prove own.last == wanted.last and own.second_last == wanted.second_last
-  prove if coded.predictor.needs_partner {
-    own.partner_now == wanted.partner_now and own.partner_last == wanted.partner_last
-  }
-
-  prove prediction(coded.predictor, own, cell_counts[row])
-    == prediction(coded.predictor, wanted, cell_counts[row])
 }
 
 proof fn track_is_coded(
@@ -449,10 +292,6 @@ proof fn track_is_coded(
   claim coded_in(bytes, group, cell_counts).gives(cells, row_size, cell_counts)
 
   (coded, size) = (coded_in(bytes, group, cell_counts), Int(group.size))
-  prove every at in 0..coded.codes.size { coded.codes[at] < count_for(cell_counts, size, at) } by {
-    place_has_row(at, cell_counts.size, size)
-    code_gives_cell(coded, track, cells, row_size, cell_counts, at / size, at % size)
-  }
 
   prove every row in 0..cell_counts.size {
     every i in 0..size { coded.gives_one(cells, row_size, cell_counts[row], row, i) }
@@ -491,13 +330,10 @@ proof fn stored_is_given(coding: Coding, cells: [Cell], time: Int, axis: Int, at
     coded = if atom < coding.bonded.group.start { coding.free } else { coding.bonded }
     (row, i) = (3 * time + axis, atom - coded.group.start)
     partner = coded.group.partner(i)
-    prove 0 <= partner <= atom
     stored_is_given(coding, cells, time - 1, axis, atom)
     stored_is_given(coding, cells, time - 1, axis, partner)
     if time >= 2 { stored_is_given(coding, cells, time - 2, axis, atom) }
     if partner < atom { stored_is_given(coding, cells, time, axis, partner) }
-    prove coded.gives_one(cells, coding.size(), coding.cell_counts[row], row, i)
-    unfold coding.cell(time, axis, atom)
   }
 }
 
@@ -522,12 +358,9 @@ proof fn groups_read_back(
   claim groups.are_in(bytes, cell_counts) and groups.after(bytes, cell_counts) == rest
   claim groups.coding_in(bytes, cell_counts).gives(cells)
 
-  prove bytes == first + (second + rest)
   group_reads_back(first, second + rest, groups.free, cell_counts)
   if groups.bonded.size > 0 { group_reads_back(second, rest, groups.bonded, cell_counts) }
   coding = groups.coding_in(bytes, cell_counts)
-  prove coding.free.gives(cells, coding.size(), cell_counts)
-    and coding.bonded.gives(cells, coding.size(), cell_counts)
   prove every time in 0..cell_counts.size / 3 {
     every axis in 0..3 {
       every atom in 0..coding.size() {

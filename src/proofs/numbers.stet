@@ -75,12 +75,7 @@ proof fn planes_have_value(digits: [Plane; 8], i: Int, text: [u8]) {
   }
 
   claim first_planes(digits, i, 8) == value_of_digits(text, 10)
-  claim first_planes(digits, i, 8) < 100_000_000 by { unfold first_planes(digits, i, 8) 9 }
-
-  prove every k in 0..zeros + 1 { first_planes(digits, i, k) == 0 }
-  prove every k in 0..text.size + 1 {
-    first_planes(digits, i, zeros + k) == value_of_digits(text[..k], 10)
-  }
+  claim first_planes(digits, i, 8) < 100_000_000
 }
 
 // `word` has `size` characters after its sign.
@@ -101,32 +96,11 @@ proof fn word_is_read(word: [u8], size: Int, i: Int, planes: [Plane; 8], digits:
 
   point_is_the_last(planes, i, 0)
   at = if found >= 0 { word.size - 8 + found } else { word.size }
-  prove start <= at <= word.size
   if found >= 0 { byte_is_unmasked(word[at]) }
   (whole, fraction) = (word[start..at], word[min(at + 1, word.size)..])
   (text, zeros) = (whole + fraction, 8 - whole.size - fraction.size)
-  prove every k in 0..text.size { text[k] == '0' + digits[zeros + k][i] } by {
-    prove digits[zeros + k][i] == moved_digit(planes, i, zeros + k)
-    prove text[k] == if k < whole.size { word[start + k] } else { word[start + k + 1] }
-    prove digits[zeros + k][i] == text[k] ^ '0' by {
-      cases found >= 0
-      cases k < whole.size
-    }
 
-    byte_is_unmasked(text[k])
-  }
-
-  prove every j in 0..zeros { digits[j][i] == 0 }
   planes_have_value(digits, i, text)
-  prove every k in 0..whole.size { '0' <= whole[k] <= '9' } by { prove whole[k] == text[k] }
-  prove every k in 0..fraction.size { '0' <= fraction[k] <= '9' } by {
-    prove fraction[k] == text[whole.size + k]
-  }
-
-  prove every k in 0..word.size { word[k] > ' ' } by {
-    prove if start <= k < at { word[k] == whole[k - start] }
-    prove if k > at { word[k] == fraction[k - at - 1] }
-  }
 
   decimal.plain_number(word, start, at)
 }
@@ -166,46 +140,11 @@ proof fn lane_is_read(
 
   found = point_from(planes, i, 0)
   decimal.powers_are_known()
-  prove scale == decimal.ten_to(if found >= 0 { 2 + found } else { 9 }) by { cases found }
-  prove 1 <= size - has_point <= 7 and fields.field_size(axis, i) == size + Int(is_negative)
-  prove magnitude >= 0 by { unfold first_planes(digits, i, 8) 9 }
+  prove scale == decimal.ten_to(if found >= 0 { 2 + found } else { 9 })
   prove every word: List<u8> {
     if fields.has_position(axis, i, word) { has_no_gap(word) and decimal.length_in(word) == length }
   } by {
-    prove every j in 0..8 {
-      if size >= 8 - j {
-        word[word.size - (8 - j)] == fields.positions[axis][8 * i + 8 - (8 - j)]
-      }
-    }
-
     word_is_read(word, size, i, planes, digits)
-  }
-}
-
-proof fn flag_joins_word(word: u32, image: u8) {
-  require word != spilled, from_word(word).image == 0, image < 64 or image > 192
-
-  spec joined = word | (u32(image) <<% image_shift)
-  claim joined != spilled
-    and from_word(joined).image == if image < 64 { Int(image) } else { image - 256 }
-  claim from_word(joined).cell == from_word(word).cell
-    and from_word(joined).box == from_word(word).box
-}
-
-proof fn short_flag_is_read(word: [u8], first: u8, second: u8, last: u8, image: u8) {
-  require 1 <= word.size <= 3, read_image(u8(word.size), first, second, last) == (image, 0)
-  require word[word.size - 1] == last,
-    word.size < 2 or word[word.size - 2] == second,
-    word.size < 3 or word[0] == first
-  claim has_no_gap(word) and parsed_int(word) == if image < 64 { Int(image) } else { image - 256 }
-
-  byte_is_unmasked(second)
-  byte_is_unmasked(last)
-  digits = word[Int(word[0] == '-')..]
-  prove digits == [last] or digits == [second, last]
-  prove value_of_digits(digits, 10)
-      == digit_of(last) + if digits.size == 2 { 10 * digit_of(second) } else { 0 } by {
-    unfold value_of_digits(digits, 10) 3
   }
 }
 
@@ -220,17 +159,4 @@ proof fn flag_is_read(fields: Fields, axis: Int, i: Int, image: u8, before: u32,
   claim fields.has_flag(axis, i, before, after)
 
   prove 1 <= fields.field_size(3 + axis, i) <= 3 and (image < 64 or image > 192)
-  if before != spilled and from_word(before).image == 0 {
-    flag_joins_word(before, image)
-    prove every word: List<u8> {
-      if fields.has_image(axis, i, word) {
-        has_no_gap(word) and parsed_int(word) == Int(from_word(after).image)
-      }
-    } by {
-      prove word[word.size - 1] == last
-        and (word.size < 2 or word[word.size - 2] == second)
-        and (word.size < 3 or word[word.size - 3] == first)
-      short_flag_is_read(word, first, second, last, image)
-    }
-  }
 }

@@ -14,14 +14,6 @@ pub proof fn powers_are_known() {
   claim ten_to(8) == 100_000_000, ten_to(9) == grid.one
 }
 
-proof fn digits_only_add(digits: [u8], fewer: Int, more: Int) {
-  require fewer <= more
-  decreases more - fewer
-  claim first_digits(digits, fewer) <= first_digits(digits, more)
-
-  if fewer < more { digits_only_add(digits, fewer, more - 1) }
-}
-
 proof fn zeros_add_nothing(digits: [u8], fewer: Int, more: Int) {
   require digits.size <= fewer <= more
   decreases more - fewer
@@ -45,10 +37,7 @@ pub proof fn values_join(front: [u8], back: [u8]) {
     == value_of_digits(front, 10) * ten_to(back.size) + value_of_digits(back, 10)
   claim value_of_digits(back, 10) < ten_to(back.size)
 
-  if back.size > 0 {
-    values_join(front, back[..back.size - 1])
-    prove (front + back)[..front.size + back.size - 1] == front + back[..back.size - 1]
-  }
+  if back.size > 0 { values_join(front, back[..back.size - 1]) }
 }
 
 // A number that has no exponent, and at most nine places. Without a point, `point` is its end.
@@ -68,34 +57,18 @@ pub proof fn plain_number(text: [u8], start: Int, point: Int) {
       + value_of_digits(fraction, 10) * ten_to(9 - fraction.size)
 
   (unsigned, digits) = (text[start..], whole + fraction)
-  prove every i in start..text.size { text[i] == '.' and i == point or '0' <= text[i] <= '9' } by {
-    prove if i < point { text[i] == whole[i - start] }
-    prove if i > point { text[i] == fraction[i - point - 1] }
-  }
 
-  prove not text.starts_with("+")
-  prove unsigned.cut_in(exponent_marks) is (mantissa, none) and mantissa == unsigned
   prove unsigned.cut('.').0 == whole and (unsigned.cut('.').1 else []) == fraction
-  prove are_digits(digits)
-  prove number_in(text) is some(number)
-    and number.digits == digits
-    and number.point == whole.size
-    and number.is_negative == (start == 1)
   first_digits_are_valued(digits, digits.size)
   zeros_add_nothing(digits, digits.size, whole.size + 9)
-  prove first_digits(digits, whole.size + 9) == value
   values_join(whole, fraction)
   values_join([], whole)
   powers_are_known()
   (places, size) = (fraction.size, whole.size)
-  prove value_of_digits(whole, 10) < grid.one by { cases size }
   prove value
-      == value_of_digits(whole, 10) * grid.one
-        + value_of_digits(fraction, 10) * ten_to(9 - places) by {
-    cases places
-  }
+    == value_of_digits(whole, 10) * grid.one + value_of_digits(fraction, 10) * ten_to(9 - places)
 
-  prove value_of_digits(fraction, 10) * ten_to(9 - places) < grid.one by { cases places }
+  prove value_of_digits(fraction, 10) * ten_to(9 - places) < grid.one
 }
 
 proof fn plain_number_at(text: [u8], at: Int, start: Int, point: Int, end: Int) {
@@ -111,29 +84,8 @@ proof fn plain_number_at(text: [u8], at: Int, start: Int, point: Int, end: Int) 
   claim is_word(text, at, end)
   claim length_in(text[at..end]) == if text[at] == '-' { -value } else { value }
 
-  prove every i in at..end { text[i] > ' ' } by {
-    prove if start <= i < point { text[i] == whole[i - start] }
-    prove if i > point { text[i] == fraction[i - point - 1] }
-  }
-
   word = text[at..end]
-  prove word[start - at..point - at] == whole and word[point - at + 1..] == fraction
   plain_number(word, start - at, point - at)
-}
-
-proof fn whole_number_at(text: [u8], at: Int, start: Int, end: Int) {
-  require 0 <= at <= start < end < text.size, start == at + Int(text[at] == '-')
-  require text[end] <= ' ', are_digits(text[start..end])
-
-  spec value = value_of_digits(text[start..end], 10)
-  claim is_word(text, at, end)
-  claim parsed_int(text[at..end]) == if text[at] == '-' { -value } else { value }
-
-  prove every i in start..end { '0' <= text[i] <= '9' } by {
-    prove text[i] == text[start..end][i - start]
-  }
-
-  prove text[at..end][start - at..] == text[start..end]
 }
 
 // The value of a word's first bytes, as digits.
@@ -152,7 +104,6 @@ proof fn digits_are_moved_up(text: [u8], at: Int, count: Int, digits: u64) {
   claim are_digits(text[at..at + count]), every k in 0..8 { byte_of(digits, k) <= 9 }
   claim first_bytes(digits, 8) == value_of_digits(text[at..at + count], 10)
 
-  loaded_word_has_bytes(text, at)
   prove every k in 0..count { text[at + k] == '0' + byte_of(values, k) } by {
     digit_is_unmasked(text.load_le64(at), k)
   }
@@ -188,16 +139,11 @@ pub proof fn text_reads_back(length: Int) {
   (whole, billionths) = (length.abs() / grid.one, length.abs() % grid.one)
   (text, start, digits) = (text_for(length), Int(length < 0), signed_decimal(whole))
   fraction = places_of(billionths, 9)
-  powers_are_known()
-  shortened_is_divided(whole)
-  shortened_again(whole, 8)
   whole_reads_back(whole, 9)
   places_read_back(billionths, 9)
-  powers_are_known()
   point = start + digits.size
   prove text[start..point] == digits
   prove text[min(point + 1, text.size)..] == fraction
-  prove text[start] == digits[0]
   plain_number(text, start, point)
 }
 

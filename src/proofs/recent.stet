@@ -80,19 +80,7 @@ proof fn sum_follows(
   prove -cell_count <= 2 * remainder < cell_count
   prove -2 * cell_count < sum < 2 * cell_count
   prove partner_before +% sum == partner_before + sum
-  prove remainder +% sum == remainder + sum
   prove before +% (remainder +% sum) == before + remainder + sum
-}
-
-proof fn earlier_cell_is_kept(
-  now: Cell,
-  last: Cell,
-  last_mask: i32,
-  sum: i32,
-  cell_count: CellCount,
-) {
-  require last_mask is 0 | -1, now < cell_count, sum == now - (last & last_mask)
-  claim summed_cell(last & last_mask, sum, cell_count) == now
 }
 
 proof fn sums_follow(
@@ -141,14 +129,6 @@ proof fn sums_follow(
 
   claim every atom in 0..Int(group.start) {
     after.cell(time, axis, atom) == before.cell(time, axis, atom)
-  } by {
-    earlier_cell_is_kept(
-      before.cell(time, axis, atom),
-      lasts[atom],
-      last_mask,
-      added[atom],
-      cell_count,
-    )
   }
 
   claim if has_no_doubt {
@@ -176,63 +156,7 @@ proof fn sums_follow(
         partner_last: lasts[partner],
       }
 
-      prove added[atom] == remainder_of(code) +% added[partner]
       sum_follows(predictor, clues, code, cell_count, added[partner])
     }
-  }
-}
-
-proof fn other_row_follows(
-  after: Recent,
-  before: Recent,
-  predictor: Predictor,
-  time: Size,
-  axis: Int,
-  other: Int,
-  group: Group,
-  codes: [u32],
-  cell_count: CellCount,
-) {
-  require 0 <= other < 3, other != axis, after.differs_in_row(before, time, axis, group.start)
-  require before.follows(predictor, time, other, group, codes, cell_count, group.size)
-  claim after.follows(predictor, time, other, group, codes, cell_count, group.size)
-
-  prove every place in 0..3 { after.frames[place][other] == before.frames[place][other] }
-}
-
-proof fn one_more_follows(
-  after: Recent,
-  before: Recent,
-  predictor: Predictor,
-  time: Size,
-  axis: Int,
-  group: Group,
-  codes: [u32],
-  cell_count: CellCount,
-  i: Int,
-) {
-  require 0 <= axis < 3, group.is_in_order(), 0 <= i < group.partners.size
-
-  spec (now, atom) = (time.floor_mod(3), group.start + i)
-
-  require before.follows(predictor, time, axis, group, codes, cell_count, i)
-  require every place in 0..3 { place == now or after.frames[place] == before.frames[place] }
-  require every k in 0..atom { after.frames[now][axis][k] == before.frames[now][axis][k] }
-  require after.cell(time, axis, atom) == before.decoded(
-    predictor,
-    time,
-    axis,
-    atom,
-    group.partner(i),
-    codes.get(axis * group.size + i) else 0,
-    cell_count,
-  )
-
-  claim after.follows(predictor, time, axis, group, codes, cell_count, i + 1)
-
-  prove every k in 0..i + 1 {
-    code = codes.get(axis * group.size + k) else 0
-    after.decoded(predictor, time, axis, group.start + k, group.partner(k), code, cell_count)
-      == before.decoded(predictor, time, axis, group.start + k, group.partner(k), code, cell_count)
   }
 }

@@ -28,13 +28,6 @@ spec fn are_spaces(mask: u64, bytes: [u8], count: Int) -> Bool {
     and every k in 0..64 { has_bit(mask, k) == (k < count and bytes[k] == ' ') }
 }
 
-pub proof fn one_more_bit(mask: u64, at: Int, is_set: Bool) {
-  require 0 <= at < 64
-  claim every k in 0..64 {
-    has_bit(mask | (u64(is_set) << at), k) == (has_bit(mask, k) or (is_set and k == at))
-  } by bits
-}
-
 proof fn without_a_bit(mask: u64, at: Int) {
   require 0 <= at < 64
   claim every k in 0..64 {
@@ -49,9 +42,7 @@ proof fn a_bit_for_each_space(mask: u64, bytes: [u8], count: Int) {
   decreases count
   claim mask.count_ones() == spaces_in(bytes[..count])
 
-  if count == 0 {
-    prove masks.first_set_bit(mask) == 64
-  } else {
+  if count > 0 {
     without_a_bit(mask, count - 1)
     a_bit_for_each_space(mask & ~(u64(1) << (count - 1)), bytes, count - 1)
   }
@@ -60,7 +51,4 @@ proof fn a_bit_for_each_space(mask: u64, bytes: [u8], count: Int) {
 proof fn word_has_one_space(text: [u8], size: Int) {
   require spaces_in(text) > 0, size == text.find_or_end(' ')
   claim size < text.size and spaces_in(text[size + 1..]) == spaces_in(text) - 1
-
-  prove spaces_in(text[..size]) == 0
-  prove text == text[..size] + [' '] + text[size + 1..]
 }

@@ -70,23 +70,6 @@ pub fn round_trip(bundle: Bundle, first: Size, stretch: [Frame], span: Span) -> 
     moves_are_the_frames(stored, stretch, first, span, time)
   }
 
-  prove every time in span.start..span.end {
-    every i in 0..bundle.atoms.size {
-      every axis in 0..3 {
-        coordinate_in(band.coordinates, band.atom_count, time - span.start, i, axis)
-          == stretch[time].coordinates.at(3 * (first + i) + axis)
-      }
-    }
-  } by {
-    prove stored.has_frame(time, stretch[time], first)
-    prove stored.has(
-      time,
-      axis,
-      i,
-      coordinate_in(band.coordinates, band.atom_count, time - span.start, i, axis),
-    )
-  }
-
   band
 }
 
@@ -130,17 +113,8 @@ proof fn frames_fit(stored: Stored, stretch: [Frame], first: Int, end: Size) {
   prove every place in 0..3 * end * size {
     -(1 << 31) <= entry_at(stored.images, 3 * size, place) < 1 << 31
   } by {
-    predict.place_has_row(place, 3 * end, size)
     (time, axis, i) = (place / size / 3, place / size % 3, place % size)
-    prove stored.has_frame(time, stretch[time], first)
     prove stored.has(time, axis, i, stretch[time].coordinates.at(3 * (first + i) + axis))
-    prove 3 * time + axis == place / size
-  }
-
-  prove every time in 0..end {
-    every i in 0..size { 0 <= stored.row(time, i) < 1 << 32 }
-  } by {
-    prove stored.has_frame(time, stretch[time], first)
   }
 }
 
@@ -179,12 +153,5 @@ proof fn moves_are_the_frames(stored: Stored, stretch: [Frame], first: Int, span
     time,
   )
 
-  rows_begin_as_numbers(stored)
   moves_are_listed(stored, span, time, size)
-  prove stored.has_frame(time, stretch[time], first)
-  prove last_time < 0 or stored.has_frame(last_time, stretch[last_time], first)
-  prove every i in 0..size {
-    stored.row(time, i) == row_at(stretch, stored.atoms, first, time, i)
-      and stored.row(last_time, i) == row_at(stretch, stored.atoms, first, last_time, i)
-  }
 }

@@ -49,23 +49,11 @@ spec fn Scanner.has_card_at(self, start: Int) -> Bool {
   is_card_at(@cards, start, @card_size, @parser, @label_count)
 }
 
-proof fn card_is_there(scanner: Scanner, number: Int) {
-  require not scanner.cards.is_empty(), 0 <= number <= scanner.id_mask
-  claim scanner.has_card_at(number * scanner.card_size)
-}
-
 proof fn blank_cards(cards: [u8], count: Int, size: Int, parser: Parser, label_count: Int) {
   require 0 <= size <= 4 + label_room,
     cards.size == count * size + 4 + label_room,
     every byte in cards { byte == 0 }
   claim are_cards(cards, count, size, parser, label_count)
-
-  prove every number in 0..count {
-    is_card_at(cards, number * size, size, parser, label_count)
-  } by {
-    prove 0 <= number * size <= count * size
-    unfold is_card(cards[number * size..number * size + size], parser, label_count)
-  }
 }
 
 proof fn one_more_card(
@@ -88,17 +76,6 @@ proof fn one_more_card(
   require is_card_of(cards[start..start + size], parser, label_count, atom)
 
   claim are_cards(cards, count, size, parser, label_count)
-
-  prove every other in 0..count { is_card_at(cards, other * size, size, parser, label_count) } by {
-    if other == number {
-      unfold is_card(cards[start..start + size], parser, label_count)
-    } else {
-      at = other * size
-      prove is_card_at(before, at, size, parser, label_count)
-      prove if other < number { at + size <= start } else { start + size <= at }
-      prove cards[at..at + size] == before[at..at + size]
-    }
-  }
 }
 
 // The ith line has its card's bytes, up to the space after its labels.
@@ -115,10 +92,6 @@ spec fn Scanner.is_on_card(self, lot: Lot, text: [u8], i: Int) -> Bool {
 proof fn no_longer_labels(short: [u8], long: [u8]) {
   require short.is_prefix_of(long), long.last() == ' ', spaces_in(short) == spaces_in(long)
   claim short == long
-
-  prove long == short + long[short.size..]
-  prove spaces_in(long[short.size..]) == 0
-  prove short.size == long.size or long[short.size..][long.size - short.size - 1] == ' '
 }
 
 proof fn labels_are_the_cards(own: [u8], card: [u8], parser: Parser, label_count: Int, atom: Int) {
@@ -127,7 +100,6 @@ proof fn labels_are_the_cards(own: [u8], card: [u8], parser: Parser, label_count
   claim parser.roster.labels_at(atom) == own
 
   labels = parser.roster.labels_at(atom) else []
-  prove labels == labels[..labels.size - 1] + [' '] and label_count >= 1
   if own.size <= labels.size {
     no_longer_labels(own, labels)
   } else {
@@ -186,15 +158,6 @@ spec fn has_passed(spaces: u64, line: [u8], count: Int) -> Bool {
     and every k in first..64 { has_bit(spaces, k) == (line[margin + k] == ' ') }
 }
 
-proof fn no_space_is_passed(spaces: u64, line: [u8]) {
-  require line.size > margin + line_room,
-    every k in 0..64 { has_bit(spaces, k) == (line[margin + k] == ' ') }
-  claim has_passed(spaces, line, 0)
-
-  before = line[margin..margin + masks.first_set_bit(spaces)]
-  prove every k in 0..before.size { before[k] != ' ' } by { prove not has_bit(spaces, k) }
-}
-
 proof fn one_more_space(spaces: u64, line: [u8], count: Int) {
   require has_passed(spaces, line, count)
   claim has_passed(spaces & (spaces -% 1), line, count + 1)
@@ -205,9 +168,7 @@ proof fn one_more_space(spaces: u64, line: [u8], count: Int) {
   if next < 64 {
     prove first < next and has_bit(spaces, first)
     between = line[margin + first + 1..margin + next]
-    prove every k in 0..between.size { between[k] != ' ' } by {
-      prove not has_bit(rest, first + 1 + k)
-    }
+    prove every k in 0..between.size { between[k] != ' ' }
 
     prove line[margin..margin + next] == line[margin..margin + first] + [' '] + between
   }
@@ -275,21 +236,6 @@ spec fn keeps_lanes(fields: Fields, before: Fields, count: Int) -> Bool {
         and (every at in 0..8 * count { fields.positions[axis][at] == before.positions[axis][at] })
         and every at in 0..4 * count { fields.images[axis][at] == before.images[axis][at] }
     }
-}
-
-proof fn lane_is_kept(
-  fields: Fields,
-  before: Fields,
-  i: Int,
-  count: Int,
-  line: [u8],
-  label_count: Int,
-  has_images: Bool,
-) {
-  require i < count,
-    keeps_lanes(fields, before, count),
-    has_cuts(before, i, line, label_count, has_images, last_field(has_images))
-  claim has_cuts(fields, i, line, label_count, has_images, last_field(has_images))
 }
 
 // ## Numbers
@@ -403,19 +349,7 @@ proof fn field_is_read(
   prove every n in 0..usual.field_count(has_images) {
     fields.ends[n + 1][i] + 1 < fields.ends[n + 2][i] <= 64
   } by {
-    prove fields.ends[n + 1][i] <= 64 and fields.ends[n + 2][i] <= 64
-    if n < 3 {
-      prove fields.has_length(n, i, lot.lengths[n][i])
-    } else {
-      prove fields.has_flag(
-        n - 3,
-        i,
-        word_for(rulers[n - 3].axis, lot.lengths[n - 3][i]),
-        lot.words[n - 3][i],
-      )
-    }
-
-    prove 1 <= fields.field_size(n, i) <= 9
+    if n < 3 { prove fields.has_length(n, i, lot.lengths[n][i]) }
   }
 
   prove fields.ends[k + 1][i] + 1 < fields.ends[k + 2][i] <= 64
@@ -423,7 +357,6 @@ proof fn field_is_read(
   prove text[end] <= ' ' by {
     if k + 1 < usual.field_count(has_images) {
       prove fields.ends[k + 2][i] + 1 < fields.ends[k + 3][i] <= 64
-      prove line[margin + fields.ends[k + 2][i]] == ' '
     }
   }
 
@@ -432,17 +365,11 @@ proof fn field_is_read(
   if k < 3 {
     prove every n in 1..min(word.size, 8) + 1 {
       word[word.size - n] == fields.positions[k][8 * i + 8 - n]
-    } by {
-      prove fields.positions[k][8 * i + (8 - n)] == line.get(fields.ends[2 + k][i] + (8 - n))
     }
-
-    prove fields.has_position(k, i, word) and fields.has_length(k, i, lot.lengths[k][i])
   } else {
     axis = k - 3
     prove every n in 1..min(word.size, 4) + 1 {
       word[word.size - n] == fields.images[axis][4 * i + 4 - n]
-    } by {
-      prove fields.images[axis][4 * i + (4 - n)] == line.get(fields.ends[5 + axis][i] + 4 + (4 - n))
     }
 
     prove is_word_for(
@@ -454,12 +381,7 @@ proof fn field_is_read(
       lot.lengths[axis][i],
       true,
     )
-    bare_word_is_snapped(rulers[axis].axis, lot.lengths[axis][i])
-    prove fields.has_image(axis, i, word)
   }
-
-  prove numbers.has_no_gap(word)
-  prove every at in start..end { text[at] > ' ' } by { prove word[at - start] > ' ' }
 }
 
 proof fn numbers_are_read(

@@ -22,12 +22,7 @@ proof fn reciprocal_divides(speller: Speller, magnitude: u32) {
 
   require magnitude < limit * count
 
-  claim (u64(magnitude) * u64(speller.reciprocal)) >> speller.shift == magnitude / count by {
-    cases count == 1
-    cases count == 10
-    cases count == 100
-    cases count == 1000
-  }
+  claim (u64(magnitude) * u64(speller.reciprocal)) >> speller.shift == magnitude / count
 }
 
 proof fn units_are_spelled(speller: Speller, units: i32) {
@@ -40,15 +35,10 @@ proof fn units_are_spelled(speller: Speller, units: i32) {
 
   (count, magnitude) = (Int(speller.units_per_one), Int(units).abs())
   prove whole < 2 * limit
-      and fraction < count
-      and whole / 2 == (units * unit).abs() / grid.one
-      and fraction * unit == (units * unit).abs() % grid.one
-      and (whole % 2 == 1) == (units * unit < 0) by {
-    cases count == 1
-    cases count == 10
-    cases count == 100
-    cases count == 1000
-  }
+    and fraction < count
+    and whole / 2 == (units * unit).abs() / grid.one
+    and fraction * unit == (units * unit).abs() % grid.one
+    and (whole % 2 == 1) == (units * unit < 0)
 }
 
 // The reach is the grid points `low` to `high`.
@@ -78,16 +68,7 @@ proof fn word_is_spelled(
   prove units * unit == point * axis.step
   prove -limit * grid.one < units * unit < limit * grid.one
   count = speller.units_per_one
-  prove units.abs() < limit * count and Int(reach.units).abs() < limit * count by {
-    prove reach.units * unit == low * axis.step
-    cases count == 1
-    cases count == 10
-    cases count == 100
-    cases count == 1000
-  }
+  prove units.abs() < limit * count and Int(reach.units).abs() < limit * count
 
-  prove offset * speller.units_per_step == units - reach.units
-  prove i32(offset) *% speller.units_per_step == units - reach.units
-  prove speller.split(reach, word) == speller.split_units(i32(units))
   units_are_spelled(speller, i32(units))
 }

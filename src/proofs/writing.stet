@@ -18,15 +18,6 @@ proof fn shortened_is_divided(n: Int) {
   claim shortened(n, 3) == n / 1000, shortened(n, 4) == n / 10_000, shortened(n, 5) == n / 100_000
   claim shortened(n, 6) == n / 1_000_000, shortened(n, 7) == n / 10_000_000
   claim shortened(n, 8) == n / 100_000_000
-
-  prove every k in 0..8 { shortened(n, k + 1) == shortened(n, k) / 10 } by { shortened_again(n, k) }
-}
-
-proof fn shortened_again(n: Int, count: Int) {
-  require count >= 0
-  claim shortened(n, count + 1) == shortened(n, count) / 10
-
-  if count > 0 { shortened_again(n / 10, count - 1) }
 }
 
 proof fn last_digits_are(n: Int, count: Int) {
@@ -50,7 +41,6 @@ proof fn zeros_are_left_off(n: Int, count: Int, zeros: Int) {
   claim places_of(n, count) == last_digits(n, count)[..count - zeros]
 
   if zeros > 0 {
-    prove digit_at(n, 0) == 0
     prove every place in 0..zeros - 1 { digit_at(n / 10, place) == 0 } by {
       prove digit_at(n, place + 1) == 0
     }
@@ -88,33 +78,11 @@ proof fn fours_are_divided(a: u64, b: u64, fours: u64, hundreds: u64) {
   claim hundreds | ((fours -% hundreds *% 100) <<% 16)
     == a / 100 + a % 100 * (1 << 16) + b / 100 * (1 << 32) + b % 100 * (1 << 48)
 
-  prove fours == a + b * (1 << 32)
-
-  product = fours *% 10_486
   (x, y) = (a * 10_486, b * 10_486)
-  prove product == x + y * (1 << 32)
-  prove hundreds == (x >> 20) + (y >> 20) * (1 << 32) by { high_parts(x, y, product) }
+  prove hundreds == (x >> 20) + (y >> 20) * (1 << 32)
   prove x >> 20 == a / 100 and y >> 20 == b / 100
   rest = fours -% hundreds *% 100
   prove rest == a % 100 + b % 100 * (1 << 32)
-  prove hundreds & 0xffff_0000_ffff_0000 == 0 by bits
-  halves(a % 100, b % 100, rest)
-  prove hundreds | (rest <<% 16) == hundreds + rest * (1 << 16) by { joined(hundreds, rest) }
-}
-
-proof fn high_parts(x: u64, y: u64, both: u64) {
-  require x < 1 << 27, y < 1 << 27, both == x + y * (1 << 32)
-  claim (both >> 20) & 0x0000_007f_0000_007f == (x >> 20) + (y >> 20) * (1 << 32) by bits
-}
-
-proof fn halves(x: u64, y: u64, both: u64) {
-  require x < 100, y < 100, both == x + y * (1 << 32)
-  claim both & 0xffff_0000_ffff_0000 == 0 by bits
-}
-
-proof fn joined(low: u64, high: u64) {
-  require low & 0xffff_0000_ffff_0000 == 0, high & 0xffff_0000_ffff_0000 == 0
-  claim low | (high <<% 16) == low + high * (1 << 16) by bits
 }
 
 proof fn pairs_are_divided(a: u64, b: u64, c: u64, d: u64, pairs: u64, tens: u64) {
@@ -139,19 +107,6 @@ proof fn lanes_are_divided(number: u64, fours: u64, hundreds: u64, pairs: u64, t
   (a, b) = (number / 10_000, number % 10_000)
   fours_are_divided(a, b, fours, hundreds)
   pairs_are_divided(a / 100, a % 100, b / 100, b % 100, pairs, tens)
-  shortened_is_divided(Int(number))
-  digits = tens | ((pairs -% tens *% 10) <<% 8)
-  prove every k in 0..8 { byte_of(digits, k) == digit_at(Int(number), 7 - k) } by { cases k }
-}
-
-proof fn has_at_most_ten_digits(number: u32) {
-  require number >= 100_000_000
-  claim signed_decimal(number).size <= 10
-
-  shortened_is_divided(number)
-  shortened_again(number, 8)
-  shortened_again(number, 9)
-  decimal_is_last_digits(number, if number < grid.one { 9 } else { 10 })
 }
 
 proof fn number_is_written(number: Int, digits: u64, text: [u8], at: Int) {
@@ -167,10 +122,7 @@ proof fn number_is_written(number: Int, digits: u64, text: [u8], at: Int) {
   shortened_is_divided(number)
   digits_as_text(digits)
   prove every k in 0..zero_count + 1 { shortened(number, 8 - k) == 0 } by {
-    if k > 0 {
-      shortened_again(number, 8 - k)
-      prove byte_of(digits, k - 1) == 0
-    }
+    if k > 0 { prove byte_of(digits, k - 1) == 0 }
   }
 
   decimal_is_last_digits(number, count)
@@ -183,7 +135,7 @@ proof fn number_is_written(number: Int, digits: u64, text: [u8], at: Int) {
 
 pub proof fn stored_byte(text: [u8], at: Int, word: u64, k: Int) {
   require has_le64(text, at, word), 0 <= k < 8
-  claim text[at + k] == byte_of(word, k) by { cases k }
+  claim text[at + k] == byte_of(word, k)
 }
 
 proof fn fraction_is_written(n: Int, rest: u64, text: [u8], point: Int) {
@@ -195,18 +147,16 @@ proof fn fraction_is_written(n: Int, rest: u64, text: [u8], point: Int) {
   zero_count = rest.leading_zeros() / 8
   shortened_is_divided(n)
   shortened_is_divided(n % 100_000_000)
-  prove every k in 0..8 { digit_at(n, k) == digit_at(n % 100_000_000, k) } by { cases k }
+  prove every k in 0..8 { digit_at(n, k) == digit_at(n % 100_000_000, k) }
   digits_as_text(rest)
   last_digits_are(n, 9)
   prove every k in 0..9 { text[point + 1 + k] == last_digits(n, 9)[k] } by {
     if k > 0 { stored_byte(text, point + 2, rest | eight_zeros, k - 1) }
   }
 
-  prove text[point + 1..point + 10] == last_digits(n, 9)
   prove every place in 0..zero_count { digit_at(n, place) == 0 } by {
     prove byte_of(rest, 7 - place) == 0
   }
 
-  prove digit_at(n, zero_count) != 0 by { cases zero_count == 8 }
   zeros_are_left_off(n, 9, zero_count)
 }
