@@ -44,22 +44,31 @@ beyond 63, atoms more than three boxes away and boxes over four million steps wi
 about three times the memory.
 
 ## What's proved
-These are about the plain arithmetic for one coordinate or one group. Carrying them from text to
-archive and back is only tested, and so are the faster versions that most coordinates go through.
-- A coordinate that's snapped and restored is within half a grid step of where it was, and on the same
-  side of every wall. One that was on the grid doesn't move. Ordinary lines are snapped by vector code
-  and printed from tables instead. That those agree with this arithmetic is only tested.
-- A remainder gives back its grid cell exactly, and goes the shorter way around the box. The quicker
-  way that bonded atoms' remainders are usually added up is only tested.
-- A group takes no more bytes than any offered predictor's remainders would pack into. That the
-  predictors are the ones described here is only tested, against a plain model.
-- The crossings that are counted between two positions are those of the shortest path. Adding them
-  up over a run is only tested.
+Each stage from text to archive and back has its own proof, which covers its fast code too. Most are
+about calls that return, so they don't rule out a panic. Handing data from one stage to the next is
+only tested. A *usual line* has its labels, then `x y z` and any image flags, with single spaces. A
+*bundle* is up to 128 atoms that are stored together, and a *chunk* is one bundle over one stretch.
+
+| Stage | Proved | Where the proof stops |
+|-|-|-|
+| Numbers | A coordinate's text is read exactly, rounded down at nine places. What's written reads back as the same number, if it's under a billion. | |
+| Lines | A usual line that the fast scanner takes gives its atom the same row, snapped coordinates and flags as the general parser does. | Other lines, how the parser finds an atom by its id, and noticing a missing or repeated atom. |
+| The grid | A coordinate that's snapped and restored is within half a step of where it was, and on the same side of every wall. One that was on the grid doesn't move. The vector code snaps to the same cells. | Reading the box from a heading. |
+| Crossings | For a run of any length, the count is the true one, if the atom never moved as far as half the box between frames. A count that doesn't fit in 32 bits is refused. | Giving the counter each frame in turn. |
+| Bundles | Every atom is in exactly one, and an archive in which that isn't so is refused. | That partners are bonded, that molecules stay together, and which place in a frame belongs to which atom. |
+| Predictors | A group takes no more bytes than any offered predictor's remainders would pack into. The remainders are from the predictors described here, and go the shorter way around the box. | Which atoms form a group. It's assumed that working out each predictor's remainders returns. |
+| Chunks | Any span of frames decodes to exactly the cells, copies of the box, image flags and rows that were encoded, so no error can build up. That covers the bit-packing and bonded atoms' sums. A chunk is refused if any of its atoms has an impossible position in those frames, and one that was encoded from possible positions is accepted. | The file around the chunks: its index, headings, labels and checksums, and choosing which chunks to read. |
+| Order | Decoded changes of row are applied exactly. Atoms are sorted by their rows, and keep their own labels. | Calling those steps for each frame, and sharing its lines among cores. |
+| Printing | A row is its atom's labels, restored coordinates and image flags, whether or not it comes from the tables. | Rows with other columns or another order of them, and grids with more than four decimal places. Their numbers are written by the proved code. |
+
+The scanner's vector stages, and the code that divides an archive's labels among its atoms, are also
+proved not to panic. Their preconditions are proved, or checked on every call.
 
 ## What's only tested
-- Atom order and image flags come back exactly, and errors don't grow over 40,000 frames.
+- The jobs in the last column above, and the whole way from a dump to an archive and back: atom
+  order and image flags come back exactly, and errors don't grow over 40,000 frames.
 - Archives and dumps are byte for byte those of a slow, plain version (src/plain.tests).
-- Reading and writing numbers, and bit-packing, agree with plain versions.
+- The scanner reads a whole frame as the parser does, and usual lines do take the fast paths.
 - A frame or a molecule matches that part of the whole run, and needs only its own chunks.
 - A dump that's cut short within a frame, or is inconsistent, is refused. So is an archive that's cut
   short or has a changed byte: each part's checksum is checked whenever that part is read.

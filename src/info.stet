@@ -1,4 +1,4 @@
-// Describes an archive. It reads every chunk, so it also finds any damage.
+// Describes an archive. It reads every chunk, so it also finds any changed byte.
 
 import ./archive
 import ./chunk { Span }
