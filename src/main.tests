@@ -102,6 +102,14 @@ test "a refused command leaves every file as it was" with scenarios {
   })
 }
 
+test "a run that was restarted after dying within a heading is refused" with scenarios {
+  with_tool(() => {
+    input = sample + "ITEM: TIMESTEP\n30\nITEM: NUMBER OF ATOMS\n2\n" + sample
+    expect run_command("pack - -o b --grid 0.1", input: input)
+      == refusal(1, "frame 4: its heading runs into another")
+  })
+}
+
 test "an archive with any byte changed, or cut short anywhere, is refused" with scenarios {
   set_time_limit(120s)
   with_tool(() => {
