@@ -46,6 +46,31 @@ test "frames may change size, and a frame that's wrong is refused in the same wo
   for frames in dumps { expect_same_in_pieces(frames.join(""), run.step) }
 }
 
+// With 70 atoms, the frames are read in pieces.
+test "a dump that's cut and then goes on is only accepted if the cut is between frames" {
+  run = plain.any_run(1, each(1, 70), 1)
+  items = each("", "ITEM: UNITS\nreal\nITEM: TIME\n0.5\n", "ITEM: NOTE\nsame\nsame\n")
+  frame = items + run.frame(0).replace("é", "e")
+  for size in 0..=frame.size {
+    (frames, problem) = read_all(frame + frame[..size] + frame, run.step, 1024)
+    if size % frame.size == 0 {
+      expect frames.size == 2 + size / frame.size
+    } else {
+      expect problem != ""
+    }
+  }
+}
+
+test "a frame that has lost any one line after its time step is refused" {
+  run = plain.any_run(1, 2, 1)
+  frame = run.frame(0)
+  for lost in 2..frame.lines().size {
+    var lines = frame.lines()
+    _ = lines.remove(lost)
+    expect read_all(frame + lines.join("\n") + "\n" + frame, run.step, 1024).1 != ""
+  }
+}
+
 test "small frames may follow a large one" {
   run = plain.any_run(1, 1, 2)
   text = run.frame(0) + "\n".repeat(100_000) + run.frame(1).repeat(each(1, 3, 20))
