@@ -26,6 +26,8 @@
   doesn't wrap. Tilted boxes and scaled coordinates (`xs ys zs`) are refused.
 - Every frame has to have the first frame's atoms and columns. A dump's last line has to end with a
   newline, since otherwise its last number may have been cut short.
+- A heading may begin with any items, such as `ITEM: UNITS`. One that has an item twice, or in the
+  middle of a line, is refused, since that's what a restart leaves after a frame that was cut short.
 - Coordinates are never rewrapped: one that was outside the box comes back outside it.
 - If a dump has neither image flags nor unwrapped coordinates, an atom is taken to have gone the
   shortest way between frames. A jump of exactly half the box isn't a crossing.

@@ -19,6 +19,7 @@ import ./grid { Axis, Length, Step }
 import ./roster { Columns, Roster, are_usual, next_label }
 import ./usual
 
+const item_mark = "ITEM:"
 const count_title = "ITEM: NUMBER OF ATOMS"
 const box_title = "ITEM: BOX BOUNDS"
 const atoms_title = "ITEM: ATOMS"
@@ -52,7 +53,7 @@ pub spec fn Parser.is_usual(self, has_images: Bool) -> Bool {
     and are_usual(@roster.columns.roles[count..], has_images)
 }
 
-pub fn may_begin_frame(text: [u8]) -> Bool { text.starts_with("ITEM:") }
+pub fn may_begin_frame(text: [u8]) -> Bool { text.starts_with(item_mark) }
 
 // Returns the size of the frame that the text begins with, once the next one has begun too.
 pub fn frame_size(text: [u8]) -> Size? {
@@ -405,6 +406,7 @@ fn split(text: [u8], step: Step) -> Parts {
     text[atoms_at + atoms_title.size..].cut('\n') else panic("the text ends with a newline")
 
   lines = text[..atoms_at].lines()
+  if not is_one_heading(lines) { fail Invalid { reason: "its heading runs into another" } }
   count_at = lines.size - 6
   if count_at < 0
       or lines[count_at].trim() != count_title.bytes
@@ -427,6 +429,13 @@ fn split(text: [u8], step: Step) -> Parts {
   }
 
   Parts { heading, atom_count: u32(count), names: names.words().map(w => w.utf8_lossy()), body }
+}
+
+// A heading may have items of any kind, but each begins a line and comes only once.
+fn is_one_heading(lines: [[u8]]) -> Bool {
+  titles = lines.filter(line => line.contains(item_mark)).sorted()
+  titles.all(title => not title[1..].contains(item_mark))
+    and every i in 1..titles.size { titles[i - 1] != titles[i] }
 }
 
 fn join_lines(lines: [[u8]]) -> List<u8> { lines.flat_map(line => concat([line, "\n"])) }
