@@ -277,6 +277,14 @@ test "crossings are counted before snapping, if the dump has no image flags" wit
   })
 }
 
+test "a box that's marked p p p wraps around" with scenarios {
+  with_tool(() => {
+    input = path_text(["1 9 1 4", "1 1 9 -4"], "id x y z").replace("pp pp pp", "p p p")
+    expect run_command("pack - -o a --grid 0.1", input: input) == CommandResult {}
+    expect run_command("unpack a --images").stdout.lines().last() == "1 1 9 -4 1 -1 1"
+  })
+}
+
 test "a dump that has its own crossings keeps them" with scenarios {
   with_tool(() => {
     expect run_command("unpack a --images").stdout == snapped_frames.join("")
