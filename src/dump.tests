@@ -128,6 +128,18 @@ test "a box may be flat along an axis that doesn't wrap" {
   expect problems(first.replace("pp pp pp", "pp ss pp").replace("-5.0e+00", "5")) == ("", "")
 }
 
+test "an axis only has solid walls if its word says so, and an unknown word is refused" {
+  word = "{each("p", "f", "s", "m", "P", "x", "0")}{each("", "p", "f", "s", "m", "P", "y", "ff")}"
+  axis = each(0..3)
+  words = List.filled_by(3, i => if i == axis { word } else { "pp" })
+  found = some(periodic_axes("{box_title} {words.join(" ")}")[axis]) catch _ { none }
+  expect found == match word {
+    "p" | "pp" => some(true)
+    "f" | "s" | "m" | "ff" | "fs" | "fm" | "sf" | "ss" | "sm" | "mf" | "ms" | "mm" => some(false)
+    else => none
+  }
+}
+
 test "molecules come from the mol column" {
   expect Parser.new(first, step, []).molecules is none
   with_molecules = first.replace("type", "mol").replace(" O ", " 12 ")
