@@ -24,6 +24,8 @@
 - Coordinates and walls have to be between -1e9 and 1e9. A wall's place is taken to nine decimals.
 - The box has to be from one to about a billion grid steps wide. It may be flatter along an axis that
   doesn't wrap. Tilted boxes and scaled coordinates (`xs ys zs`) are refused.
+- An axis wraps if its boundary is `pp` or `p`, or the box names none. It doesn't if its boundary is
+  made of `f`, `s` and `m`. Any other boundary is refused.
 - Every frame has to have the first frame's atoms and columns. A dump's last line has to end with a
   newline, since otherwise its last number may have been cut short.
 - A heading may begin with any items, such as `ITEM: UNITS`. One that has an item twice, or in the

@@ -444,8 +444,17 @@ fn join_lines(lines: [[u8]]) -> List<u8> { lines.flat_map(line => concat([line, 
 pub fn periodic_axes(box_text: [u8]) -> [Bool; 3] {
   match box_text.cut('\n').0[box_title.size..].words().list() {
     [] => [true; 3]
-    [x, y, z] if x != "xy".bytes => [x == "pp".bytes, y == "pp".bytes, z == "pp".bytes]
+    [x, y, z] if x != "xy".bytes => [wraps_around(x), wraps_around(y), wraps_around(z)]
     else => fail Invalid { reason: "the box isn't rectangular" }
+  }
+}
+
+// A boundary has a letter for each wall, or one for both.
+fn wraps_around(boundary: [u8]) -> Bool {
+  match boundary {
+    ['p'] | ['p', 'p'] => true
+    ['f' | 's' | 'm'] | ['f' | 's' | 'm', 'f' | 's' | 'm'] => false
+    else => fail Invalid { reason: "a boundary of the box isn't pp, or made of f, s and m" }
   }
 }
 
