@@ -295,6 +295,20 @@ test "a dump that has its own crossings keeps them" with scenarios {
   })
 }
 
+test "a dump with both kinds of coordinate can keep the ones that have its crossings"
+    with scenarios {
+  with_tool(() => {
+    write_file("in", path_text(["1 1 1 1 21 1 1", "1 2 1 1 32 1 1"], "id x y z xu yu zu"))
+    expect run_command("pack in -o a --grid 1 --drop x --drop y --drop z") == CommandResult {}
+    expect run_command("unpack a --images").stdout
+      == path_text(["1 21 1 1", "1 32 1 1"], "id xu yu zu")
+
+    advice = "to keep the crossings, --drop each of x, y and z"
+    expect run_command("pack in -o a --grid 1")
+      == refusal(1, "frame 2, row 1: xu has changed since the first frame ({advice})")
+  })
+}
+
 test "more crossings than can be counted are refused" with scenarios {
   with_tool(() => {
     input = path_text(["1 0 0 0", "1 9e8 0 0"], "id x y z").replace("1.0e+01", "0.1")
