@@ -40,3 +40,17 @@ test "an atom far into the labels" {
   labels = List.filled_by(500, atom => "{atom} H ").join("")
   expect Roster.of_some(columns, labels, [0, 33, 34, 499]).labels == "0 H 33 H 34 H 499 H ".bytes
 }
+
+test "any coordinates can be dropped that leave a whole set, and a reader finds the same set" {
+  names: List<Text> = ["id", "x", "y", "z", "xu", "yu", "zu"]
+  dropped = names[1..].filter(_ => each(false, true))
+  has_a_set =
+    [["x", "y", "z"], ["xu", "yu", "zu"]].any(set => set.all(name => not dropped.has(name)))
+  if has_a_set {
+    kept = Columns.of(names, dropped).without_dropped()
+    expect kept.names == names.filter(name => not dropped.has(name))
+    expect Columns.of(kept.names) == kept
+  } else {
+    expect Columns.of(names, dropped) fails :not_droppable(_)
+  }
+}
