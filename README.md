@@ -15,7 +15,8 @@ remains. One frame or molecule can be had without reading the rest.
 
 Make a dump with `dump 1 all custom 100 run.dump id mol type x y z ix iy iz`, for example. It needs
 `id`, and either `x y z` or `xu yu zu`. The box is rectangular, and may change size. The atoms may
-come in a new order in each frame. Other columns are stored once, so they can't change.
+come in a new order in each frame. Other columns are stored once, so they can't change. If a
+dump has both kinds of coordinate and no image flags, drop `x`, `y` and `z` to keep its crossings.
 
 | Option | |
 |-|-|

@@ -350,7 +350,7 @@ inline fn Parser.read_columns(
       :image(axis) => place.image[axis] = read_image(body, edit at)
         else fail @in_column(row, column, "isn't a whole number that fits in 32 bits")
       :label => if decimal.read_word(body, edit at) != next_label(labels, edit label_at) {
-        fail @in_column(row, column, "has changed since the first frame (--drop leaves it out)")
+        fail @changed_label(row, column)
       }
       :dropped => _ = decimal.read_word(body, edit at)
     }
@@ -387,6 +387,16 @@ fn in_row(row: Size, reason: Str) -> Invalid { Invalid { row: row + 1, reason } 
 
 fn Parser.in_column(self, row: Size, column: Size, reason: Str) -> Invalid {
   in_row(row, "{@roster.columns.names[column]} {reason}")
+}
+
+fn Parser.changed_label(self, row: Size, column: Size) -> Invalid {
+  advice = if @roster.columns.hides_crossings(column) {
+    "to keep the crossings, --drop each of x, y and z"
+  } else {
+    "--drop leaves it out"
+  }
+
+  @in_column(row, column, "has changed since the first frame ({advice})")
 }
 
 fn too_few_atoms(count: Size) -> Invalid {

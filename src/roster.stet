@@ -37,7 +37,10 @@ pub fn Columns.of(take names: List<Text>, dropped: [Text] = []) -> Columns {
     seen.add(name)
   }
 
-  is_wrapped = wrapped_names.all(name => seen.has(name))
+  // A dump that has both kinds of coordinate uses the wrapped ones, unless any of them is dropped.
+  has_unwrapped = unwrapped_names.all(name => seen.has(name))
+  is_wrapped =
+    wrapped_names.all(name => seen.has(name) and not (has_unwrapped and dropped.has(name)))
   position_names = if is_wrapped { wrapped_names } else { unwrapped_names }
   if not seen.has("id") { fail ColumnError.no_id }
   if not position_names.all(name => seen.has(name)) { fail ColumnError.no_positions }
@@ -67,6 +70,14 @@ pub fn Columns.find(self, name: Str) -> Size? { @names.find_where(each_name => e
 // Whether the dump doesn't say when atoms cross, either by image flags or by unwrapped coordinates.
 pub fn Columns.lacks_crossings(self) -> Bool {
   @find("ix") is none and @find("x") is some(column) and @roles[column] is :position(_)
+}
+
+// Whether a column is an unwrapped coordinate that isn't used, though nothing else has the
+// crossings.
+pub fn Columns.hides_crossings(self, column: Size) -> Bool {
+  @lacks_crossings()
+    and unwrapped_names.has(@names[column])
+    and unwrapped_names.all(name => @find(name) is not none)
 }
 
 pub fn Columns.with_crossings(self) -> Columns {
