@@ -129,6 +129,22 @@ test "whatever fails, the output is the old file or the new one" with scenarios 
   with_tool(() => check_all_or_nothing(command))
 }
 
+fn file_names() -> List<Text> {
+  scenarios.main_host().edit_disk(disk => disk.files.keys().sorted())
+}
+
+test "Ctrl-C leaves no unfinished archive behind" with scenarios {
+  with_tool(() => {
+    (names, before) = (file_names(), bytes_of("a"))
+    process = scenarios.start_command("pack - -o a --grid 0.1")
+    process.type_text(sample)
+    expect scenarios.becomes_true(1s, () => file_names() != names)
+    process.signal(:int)
+    expect process.wait_for_exit(1s) == 130 and process.stderr() == ""
+    expect file_names() == names and bytes_of("a") == before
+  })
+}
+
 // Twenty pairs of atoms, each of which jumps about as one.
 const pairs = List
   .filled_by(8, time => {
