@@ -40,6 +40,8 @@
 - Bonds to atoms that aren't in the dump are ignored, and bonds between molecules give no partner.
 - Frames and rows are counted from 1. A frame's number isn't its time step.
 - An output replaces a file of the same name, unless that's one of the inputs.
+- Ctrl-C, SIGTERM and SIGHUP remove an unfinished output. SIGKILL or a power loss can leave it as a
+  hidden file, `.NAME.*.saving~`, which the next run with the same output removes.
 - `unpack` to standard output stops at the first damaged part, after printing the stretches before it.
 - `unpack` refuses a chunk in which any atom has an impossible position in the frames that were asked
   for, even with `--molecule` for another atom. `info` checks every checksum, but not the positions.

@@ -74,3 +74,4 @@ proved not to panic. Their preconditions are proved, or checked on every call.
 - A dump that's cut short within a frame, or is inconsistent, is refused. So is an archive that's cut
   short or has a changed byte: each part's checksum is checked whenever that part is read.
 - After a kill, a power loss or a failing disk, the output is the old file or the whole new one.
+  Ctrl-C, SIGTERM and SIGHUP stop the work soon, and leave no unfinished file.

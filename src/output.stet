@@ -5,6 +5,7 @@
 
 import file_changes { Writer }
 import io
+import sockets
 import tasks
 
 // A file comes with how much of it has been synced.
@@ -21,7 +22,7 @@ pub fn save_or_print<E>(
   }
 
   var has_begun = false
-  file_changes.save_by_writer(target, (edit writer) => {
+  save_until_signal(target, (edit writer) => {
     has_begun = true
     var output = Output.file(writer.take(), 0)
     fill(edit output, _ => panic("nothing is held"))
@@ -37,6 +38,22 @@ pub fn save_or_print<E>(
   }
 }
 
+// A signal would leave the unfinished file behind, using up quota. So it first cancels the save,
+// which removes that file, and only then ends the program.
+fn save_until_signal<E>(path: Path, fill: fn(edit Writer) fails E | io.Error) {
+  (failure, received) = sockets.until_signal([:int, :term, :hup], 30s, () => {
+    file_changes.save_by_writer(path, fill) catch io.Error(e) { return some(e) }
+    none
+  })
+
+  if received is some(signal) {
+    Signals.exit_with_signal(signal)
+    tasks.quit(signal.exit_code())
+  }
+
+  if failure is some(e) { fail e }
+}
+
 // Moves the output out, as for a fold to add to. It has to be put back.
 pub fn Output.take(edit self) -> Output { replace(edit self, :held([])) }
 
@@ -48,8 +65,13 @@ pub fn Output.add(edit self, bytes: [u8]) {
   }
 }
 
-// Fails if anything that was printed has been lost, so that the work can stop early.
+// Fails if a signal has canceled the save, or anything that was printed has been lost. Long work
+// has to call this often, since nothing else makes it stop early.
 pub fn Output.check(self) {
+  if self is :file(writer, _) and not tasks.yield_now() {
+    fail io.Error { path: writer.name, reason: :canceled }
+  }
+
   if self is :standard and Stdout.flush() is :failed(reason) {
     fail io.Error { path: "standard output", reason }
   }

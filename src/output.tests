@@ -1,7 +1,8 @@
 import sim
-import system { FakeDisk }
+import system { FakeDisk, FakeStdout }
 
 with Fs, Disk, FileInfo, FileControl = FakeDisk.new()
+with Signals = sockets.FakeSignals.new(), Stdout = FakeStdout.new()
 
 type Refused {}
 

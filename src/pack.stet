@@ -34,6 +34,7 @@ pub fn run(
   scanner = Scanner.new(parser)
   var counter = crossings.Counter.new(), stretch = List<Frame>()
   loop {
+    output.check()
     done = input.frame_count
     var batch =
       output.sync_during(() => input.next(scanner, settings.stretch_size - stretch.size)) else break

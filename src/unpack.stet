@@ -77,6 +77,9 @@ fn print_in_turn(
   }
 }
 
+// This many batches, or small stretches, are printed between checks of the output.
+const batches_per_check = 64
+
 // With few atoms, a stretch is too little work to share, so each core takes whole ones.
 fn print_by_stretches(
   reader: archive.Reader,
@@ -85,17 +88,21 @@ fn print_by_stretches(
   style: Style,
   edit output: Output,
 ) {
-  output = cores.fold(
-    parts,
-    :in_order,
-    output.take(),
-    part => {
-      contents = reader.read(part.stretch, part.span, chosen.ranges)
-      var printer = Printer.new(contents, chosen, style)
-      printer.all_text()
-    },
-    (edit out, take text) => out.add(text),
-  )
+  for round in parts.chunks(batches_per_check) {
+    output = cores.fold(
+      round,
+      :in_order,
+      output.take(),
+      part => {
+        contents = reader.read(part.stretch, part.span, chosen.ranges)
+        var printer = Printer.new(contents, chosen, style)
+        printer.all_text()
+      },
+      (edit out, take text) => out.add(text),
+    )
+
+    output.check()
+  }
 }
 
 // Writing takes as long as printing on all the other cores, so the two go on at once.
@@ -110,13 +117,16 @@ fn print_while_writing(
   for part in parts {
     contents = reader.read(part.stretch, part.span, chosen.ranges)
     var printer = Printer.new(contents, chosen, style)
-    _ = batches.pipeline(
-      Int.max_value(),
-      (_, edit batch) => printer.fill(edit batch),
-      (_, edit batch) => batch.each_text(text => output.add(text)),
-    )
+    loop {
+      count = batches.pipeline(
+        batches_per_check,
+        (_, edit batch) => printer.fill(edit batch),
+        (_, edit batch) => batch.each_text(text => output.add(text)),
+      )
 
-    output.check()
+      output.check()
+      if count < batches_per_check { break }
+    }
   }
 }
 

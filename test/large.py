@@ -67,3 +67,12 @@ check_run(40_000, 2, "0.001", most_bits=34)
 
 # Errors mustn't add up in a long run. With so few atoms, the changing box is most of the archive.
 check_run(2, 40_000, "0.01", most_bits=80)
+
+# One stretch has more rows than are printed between two checks of the output.
+heading = "ITEM: NUMBER OF ATOMS\n4000\nITEM: BOX BOUNDS\n" + "0 10\n" * 3 + "ITEM: ATOMS id x y z\n"
+still = heading + "".join(f"{atom} 1 2 3\n" for atom in range(4000))
+text = "".join(f"ITEM: TIMESTEP\n{time}\n{still}" for time in range(1024))
+with open("still.dump", "w") as file:
+    file.write(text)
+ptq("pack still.dump -o still.ptq --grid 1 --stretch 1024")
+assert ptq("unpack still.ptq") == text

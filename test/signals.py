@@ -32,8 +32,8 @@ def expect_end(process, number):
     assert process.stderr.read() == b""
 
 
-def pause_early(command):
-    """Returns a job that's paused soon after it began to write, so it can't outrun a signal."""
+def pause_early(command, whole_size):
+    """Returns a job that's paused, so that it can't outrun a signal, and its unfinished file."""
     for _ in range(20):
         with open("out", "w") as file:
             file.write("old")
@@ -43,9 +43,11 @@ def pause_early(command):
             time.sleep(0.001)
         time.sleep(0.005)
         process.send_signal(signal.SIGSTOP)
-        early_size = 50_000_000 if command.startswith("unpack") else 1_000_000
-        if any(os.path.getsize(name) < early_size for name in set(os.listdir()) - names):
-            return process
+        if process.returncode is None:
+            os.waitid(os.P_PID, process.pid, os.WSTOPPED | os.WEXITED | os.WNOWAIT)
+        for name in set(os.listdir()) - names:
+            if os.path.getsize(name) < whole_size / 3:
+                return process, open(name)
         process.send_signal(signal.SIGCONT)
         process.communicate()
     raise AssertionError(f"couldn't pause {command}")
@@ -54,14 +56,19 @@ def pause_early(command):
 write_dump("wide", 20_000)
 write_dump("long", 100)
 expected_names = {*os.listdir(), "out"}
-packs = [f"pack {name} --grid 1" for name in ["-", "wide", "long"]]
+jobs = [("pack - --grid 1", 1)]  # Each has about the size of its whole output.
+for dump in ["wide", "long"]:
+    jobs.append((f"pack {dump} --grid 1", os.path.getsize(f"{dump}.ptq")))
+    jobs.append((f"unpack {dump}.ptq", os.path.getsize(dump)))
 
 for number in SIGNALS:
-    for command in packs + ["unpack wide.ptq", "unpack long.ptq"]:
-        with pause_early(command) as job:
+    for command, size in jobs:
+        job, unfinished = pause_early(command, size)
+        with job, unfinished:
             job.send_signal(number)
             job.send_signal(signal.SIGCONT)
             expect_end(job, number)
+            assert os.fstat(unfinished.fileno()).st_size < 0.75 * size, f"{command} went on"
         assert set(os.listdir()) == expected_names, (command, set(os.listdir()) - expected_names)
         assert os.path.getsize("out") == 3, (command, number)
 
