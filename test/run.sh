@@ -17,6 +17,15 @@ if "$PROGRAM" pack - -o expected --grid 0.001 < expected 2> err; then exit 1; fi
 grep -q 'one of the inputs' err
 "$PROGRAM" unpack again.ptq | diff expected -
 
+# Nor can one that's open for writing too, or that has been partly read.
+{ echo 'a title'; cat expected; } > titled
+if "$PROGRAM" pack - -o expected --grid 0.001 <> expected 2> err; then exit 1; fi
+grep -q 'one of the inputs' err
+if { read -r _; "$PROGRAM" pack - -o titled --grid 0.001; } < titled 2> err; then exit 1; fi
+grep -q 'one of the inputs' err
+{ read -r _; "$PROGRAM" pack - -o again.ptq --grid 0.001; } < titled
+"$PROGRAM" unpack again.ptq | diff expected -
+
 # An output that isn't a regular file is written in order, and isn't replaced.
 mkfifo pipe
 cat pipe > piped.ptq &
