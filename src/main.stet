@@ -82,8 +82,8 @@ fn open_dump(dump: Path?, out: Path) -> Source {
     }
   }
 
+  if io.stat(out)?.kind == :file { check_apart("/dev/stdin", out) }
   file = io.open_stdin() else return Source.of_stream(io.stdin())
-  if io.stat(out) is some(stat) and stat.is_same_file(file.stat()) { fail OutputIsInput {} }
   Source.of_file(file)
 }
 
