@@ -237,17 +237,20 @@ fn first_chunk_offset(bytes: [u8]) -> Int {
 }
 
 // Returns an archive of two molecules in one chunk, with the second one's y in that copy of the
-// box.
-fn forged_archive(box: Int, high_wall: Int) -> List<u8> {
+// box. The frame that's forged comes after `time` sound ones.
+fn forged_archive(box: Int, high_wall: Int, rows: [u32] = [0, 1], time: Size = 0) -> List<u8> {
   text = frame_text(0, ["1 1 1 1 1", "2 2 2 2 2"], "id mol x y z").replace("pp pp pp", "ff ff ff")
   parser = dump.Parser.new(text, 1000 * grid.one, []) catch _ { panic("it's a dump") }
   var frame = parser.parse(text) catch _ { panic("it's a dump") }
   frame.heading.axes[1] = grid.Axis.of(0, high_wall, 1000 * grid.one) else panic("it fits")
+  sound_frames = List.filled(time, frame)
   frame.coordinates.set(4, Coordinate { box })
+  frame.rows = Frozen.of(copy rows)
 
   manifest = Manifest.new(1000 * grid.one, parser.roster, layout.plan([1, 2], []))
   var out = output.Output.held([]), writer = archive.Writer.start(manifest, edit out)
-  writer.add_stretch([frame], manifest.bundles, edit out)
+  frames = sound_frames + [frame]
+  for stretch in frames.chunks(2) { writer.add_stretch(stretch, manifest.bundles, edit out) }
   writer.finish(edit out)
   :held(bytes) = take out else panic("it's still held")
   bytes
@@ -270,6 +273,20 @@ test "a molecule is refused if another atom in its chunk has an impossible posit
           == refusal(1, "the archive is damaged or cut short")
       }
     }
+  })
+}
+
+test "info refuses an archive that has an impossible position" with scenarios {
+  with_tool(() => {
+    write_file("b", forged_archive(Int.max_value(), 1000 * grid.one))
+    expect run_command("info b") == refusal(1, "the archive is damaged or cut short")
+  })
+}
+
+test "two atoms in one row are refused" with scenarios {
+  with_tool(() => {
+    write_file("b", forged_archive(0, 1000 * grid.one, rows: [1, 1]))
+    expect run_command("unpack b") == refusal(1, "the archive is damaged or cut short")
   })
 }
 
