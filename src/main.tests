@@ -290,6 +290,20 @@ test "two atoms in one row are refused" with scenarios {
   })
 }
 
+test "info and unpack accept just the archives in which each atom has a row and a position"
+    with scenarios {
+  set_time_limit(120s)
+  rows = [each(u32(0), 1, 2), each(u32(0), 1, 0xffff_ffff)]
+  (box, time) = (each(5, Int.max_value()), each(0..3))
+  expected = if rows.sorted() == [0, 1] and box == 5 { 0 } else { 1 }
+  with_tool(() => {
+    write_file("b", forged_archive(box, 1000 * grid.one, rows, time))
+    for command in ["info b", "unpack b", "unpack b --frame {time + 1}"] {
+      expect run_command(command).exit_code == expected
+    }
+  })
+}
+
 fn path_text(rows: [Str], columns: Str) -> Text {
   List.filled_by(rows.size, time => frame_text(time, [rows[time]], columns)).join("")
 }
