@@ -44,4 +44,5 @@
   hidden file, `.NAME.*.saving~`, which the next run with the same output removes.
 - `unpack` to standard output stops at the first damaged part, after printing the stretches before it.
 - `unpack` refuses a chunk in which any atom has an impossible position in the frames that were asked
-  for, even with `--molecule` for another atom. `info` checks every checksum, but not the positions.
+  for, even with `--molecule` for another atom. It also refuses a frame in which the atoms that were
+  asked for don't each have a row. `info` refuses whatever `unpack` would.

@@ -33,7 +33,7 @@ On four cores, with 100,000 atoms and 1,000 frames (a 4.4 GB dump that's in the 
 | | In order of id | Shuffled every few frames | Memory |
 |-|-|-|-|
 | `pack` | 1.6 s | 2.1 s | 90 MB |
-| `info` | 0.05 s | 0.07 s | 15 MB |
+| `info` | 0.2 s | 0.3 s | 70 MB |
 | `unpack -o`, which mostly waits for the disk | 2.2 s | 2.5 s | 85 MB |
 | One frame | 12 ms | 17 ms | 25 MB |
 | One molecule | 5 ms | 6 ms | 15 MB |
@@ -59,7 +59,7 @@ only tested. A *usual line* has its labels, then `x y z` and any image flags, wi
 | Bundles | Every atom is in exactly one, and an archive in which that isn't so is refused. | That partners are bonded, that molecules stay together, and which place in a frame belongs to which atom. |
 | Predictors | A group takes no more bytes than any offered predictor's remainders would pack into. The remainders are from the predictors described here, and go the shorter way around the box. | Which atoms form a group. It's assumed that working out each predictor's remainders returns. |
 | Chunks | Any span of frames decodes to exactly the cells, copies of the box, image flags and rows that were encoded, so no error can build up. That covers the bit-packing and bonded atoms' sums. A chunk is refused if any of its atoms has an impossible position in those frames, and one that was encoded from possible positions is accepted. | The file around the chunks: its index, headings, labels and checksums, and choosing which chunks to read. |
-| Order | Decoded changes of row are applied exactly. Atoms are sorted by their rows, and keep their own labels. | Calling those steps for each frame, and sharing its lines among cores. |
+| Order | Decoded changes of row are applied exactly. Atoms are sorted by their rows, and keep their own labels. They're refused unless each has a row of the frame to itself. | Calling those steps for each frame, and sharing its lines among cores. |
 | Printing | A row is its atom's labels, restored coordinates and image flags, whether or not it comes from the tables. | Rows with other columns or another order of them, and grids with more than four decimal places. Their numbers are written by the proved code. |
 
 The scanner's vector stages, and the code that divides an archive's labels among its atoms, are also

@@ -1,4 +1,4 @@
-// Describes an archive. It reads every chunk, so it also finds any changed byte.
+// Describes an archive. It decodes every frame, so it also finds any damage that unpack would.
 
 import ./archive
 import ./chunk { Span }
@@ -6,12 +6,15 @@ import ./decimal
 import ./predict { Predictor }
 import ./selection
 
-pub fn report(reader: archive.Reader) -> Text {
+pub fn report(take reader: archive.Reader) -> Text {
+  chosen = selection.all(edit reader.manifest)
   manifest = reader.manifest
-  ranges = selection.all_ranges(manifest)
   var group_counts = List.filled(Predictor.all.size, 0)
   for stretch in reader.stretches {
-    for band in reader.read(stretch, Span { start: 0, end: 0 }, ranges).bands {
+    bands = reader.read(stretch, Span { start: 0, end: stretch.frame_count }, chosen.ranges).bands
+    var rows = List<u32>()
+    for time in 0..stretch.frame_count { _ = chosen.reorder(bands, time, edit rows) }
+    for band in bands {
       for predictor, count in band.group_counts { group_counts[predictor] += count }
     }
   }

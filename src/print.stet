@@ -119,41 +119,11 @@ fn Printer.next_page(edit self) -> Page {
 }
 
 fn Printer.apply_moves(edit self) {
-  if @contents.bands.all(band => band.moves[@time].is_empty()) { return }
-  if @rows.is_empty() { @rows = @selection.first_rows() }
-  for band in @contents.bands { @selection.move_members(band.moves[@time], edit @rows) }
-  (selection, order) = (@selection, order_of(@rows))
+  selection = @selection
+  order = selection.reorder(@contents.bands, @time, edit @rows) else return
   @moved_lines.clear()
   lines = parallel.map(order.chunks(page_rows).list(), members => selection.lines_of(members))
   for page_lines in take lines { @moved_lines.push(Frozen.of(page_lines)) }
-}
-
-// Returns the members in the order of their rows. A whole frame has one in each, and needs no sort.
-simd fn order_of(rows: [u32]) -> List<u32> {
-  require rows.size < 1 << 32
-
-  // Each member comes once, and after all that have earlier rows.
-  claim result.size == rows.size and every member in result { member < rows.size }
-  claim every k in 1..result.size {
-    (last, member) = (result[k - 1], result[k])
-    rows[last] < rows[member] or (rows[last] == rows[member] and last < member)
-  }
-
-  nobody: u32 = 0xffff_ffff
-  var order = List.filled(rows.size, nobody)
-  for member, row in rows {
-    invariant every k in 0..order.size { order[k] == nobody or rows.get(order[k]) == u32(k) }
-
-    if row >= order.size { break }
-    order[row] = u32(member)
-  }
-
-  if order.has(nobody) {
-    order = List.filled_by(rows.size, member => u32(member))
-    order.sort_by_int(member => rows[member])
-  }
-
-  order
 }
 
 fn Page.write(self, contents: Contents, selection: Selection, style: Style, edit buffer: Buffer) {

@@ -1,7 +1,7 @@
 // Works out which chunks have the atoms that were asked for, and where those will be once decoded.
 
-import ./archive { Range }
-import ./chunk { Move }
+import ./archive { Range, Unreadable }
+import ./chunk { Band, Move }
 import ./layout { Bundle }
 import ./roster { Roster }
 import ./sections { Manifest }
@@ -16,10 +16,12 @@ pub data Lines { roster: Roster, slots: List<Size> }
 // The chosen atoms are its members, which are numbered in the order of the first frame's rows.
 // - `ranges`: the bundles of each band.
 // - `atoms`: the members' numbers as atoms, unless all the atoms were chosen.
+// - `row_count`: how many rows a whole frame has.
 pub type Selection {
   pub readonly ranges: List<Range>,
   pub readonly lines: Lines,
   atoms: List<u32>?,
+  row_count: Size,
 }
 
 // Chooses every atom, and takes the manifest's labels.
@@ -33,7 +35,8 @@ pub fn all(edit manifest: Manifest) -> Selection {
     },
   )
 
-  Selection { ranges, lines: Lines { roster: manifest.take_roster(), slots }, atoms: none }
+  lines = Lines { roster: manifest.take_roster(), slots }
+  Selection { ranges, lines, atoms: none, row_count: manifest.atom_count }
 }
 
 // Chooses some atoms, which are in order.
@@ -50,12 +53,8 @@ pub simd fn some_of(manifest: Manifest, take atoms: List<u32>) -> Selection {
     },
   )
 
-  Selection { ranges, lines: Lines { roster: manifest.roster_of(atoms), slots }, atoms }
-}
-
-// Returns bands that cover all the bundles.
-pub fn all_ranges(manifest: Manifest) -> List<Range> {
-  plan_bands(manifest.bundles, _ => true, (_, _) => {})
+  lines = Lines { roster: manifest.roster_of(atoms), slots }
+  Selection { ranges, lines, atoms, row_count: manifest.atom_count }
 }
 
 // Gathers the wanted bundles into bands, and passes each to `place` with its first atom's slot.
@@ -86,8 +85,60 @@ pub inline fn Selection.member_of(self, atom: u32) -> Size? {
   if @atoms is some(atoms) { position_of(atom, atoms) } else { Int(atom) }
 }
 
+// Moves on to one of the bands' frames. Returns the members in its order, or none if no atom moved.
+// `rows` is empty at first, and then has each member's row.
+pub fn Selection.reorder(self, bands: [Band], time: Size, edit rows: List<u32>) -> List<u32>? {
+  if bands.all(band => band.moves[time].is_empty()) { return none }
+  if rows.is_empty() { rows = @first_rows() }
+  for band in bands { @move_members(band.moves[time], edit rows) }
+  order_of(rows, @row_count)
+}
+
+// Returns the members in the order of their rows. A whole frame has one in each, and needs no sort.
+simd fn order_of(rows: [u32], row_count: Size) -> List<u32> {
+  require rows.size <= row_count < 1 << 32
+
+  // It's refused unless each member has a row of the frame to itself.
+  claim succeeds == every i in 0..rows.size {
+    rows[i] < row_count and every other in 0..i { rows[other] != rows[i] }
+  }
+
+  // Each member comes once, and after all that have earlier rows.
+  claim if succeeds {
+    result.size == rows.size and every member in result { member < rows.size }
+  }
+
+  claim if succeeds {
+    every k in 1..result.size { rows[result[k - 1]] < rows[result[k]] }
+  }
+
+  nobody: u32 = 0xffff_ffff
+  var order = List.filled(rows.size, nobody)
+  for member, row in rows {
+    invariant every k in 0..order.size { order[k] == nobody or rows.get(order[k]) == u32(k) }
+
+    // Only members that each get a place of their own can fill them all.
+    invariant order.count_of(nobody) >= rows.size - member
+    invariant if order.count_of(nobody) == rows.size - member {
+      every k in 0..member { order.get(rows[k]) == u32(k) }
+    }
+
+    if row >= order.size { break }
+    order[row] = u32(member)
+  }
+
+  if order.has(nobody) {
+    order = List.filled_by(rows.size, member => u32(member))
+    order.sort_by_int(member => rows[member])
+    is_shared = any k in 1..order.size { rows[order[k - 1]] == rows[order[k]] }
+    if is_shared or rows.any(row => row >= row_count) { fail Unreadable.damaged }
+  }
+
+  order
+}
+
 // Gives each member that has moved its new row. `rows` has one for each member.
-pub inline fn Selection.move_members(self, moves: [Move], edit rows: [u32]) {
+inline fn Selection.move_members(self, moves: [Move], edit rows: [u32]) {
   claim every member in 0..rows.size {
     rows[member] == @row_after(moves, member, (old rows)[member])
   }
@@ -112,7 +163,7 @@ inline fn position_of(atom: u32, atoms: [u32]) -> Size? {
 }
 
 // Returns each member's row in the first frame.
-pub fn Selection.first_rows(self) -> List<u32> {
+fn Selection.first_rows(self) -> List<u32> {
   @atoms else List.filled_by(@size(), atom => u32(atom))
 }
 
