@@ -356,6 +356,16 @@ test "a dump with both kinds of coordinate can keep the ones that have its cross
   })
 }
 
+test "an atom that's on a wall stays on its side, however many digits they have" with scenarios {
+  with_tool(() => {
+    wall = "8.3979809569125372"
+    input = frame_text(0, ["1 1 1 -{wall}", "2 1 1 {wall}"], "id xu yu zu")
+      .replace("-5 5", "-{wall}e+00 {wall}e+00")
+    expect run_command("pack - -o a --grid 0.001", input: input) == CommandResult {}
+    expect run_command("unpack a").stdout.lines().last_items(2) == ["1 1 1 -8.3975", "2 1 1 8.398"]
+  })
+}
+
 test "more crossings than can be counted are refused" with scenarios {
   with_tool(() => {
     input = path_text(["1 0 0 0", "1 9e8 0 0"], "id x y z").replace("1.0e+01", "0.1")
