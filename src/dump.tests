@@ -140,6 +140,33 @@ test "an axis only has solid walls if its word says so, and an unknown word is r
   }
 }
 
+// The numbers here are counted in trillionths. The walls are near a grid point, a cell's edge or
+// neither, and the atom is near one of them.
+test "an atom keeps its side of each wall and stays within half a step, to any number of places" {
+  half_step = 500 * step
+  low = each(-8000, 0, 3000) * 2 * half_step + each(0, half_step, 123_000) + each(-1001, -50, 0, 50)
+  high = low + 16_000 * half_step + each(0, 7)
+  walls = "{box_title}\n" + "{low}e-12 {high}e-12\n".repeat(3)
+  for wall in [low, high] {
+    for offset in [-2000, -51, -1, 0, 1, 49, 50, 2000] {
+      (x, axis) = (wall + offset, offset.floor_mod(3))
+      words = List.filled_by(3, i => if i == axis { "{x}0e-13" } else { "1" })
+      text = frame_text("1 {words.join(" ")}\n2 1 1 1\n", "id x y z", walls)
+
+      // No cell is for what's between a wall and a cell's edge less than a billionth above it.
+      edge = (wall - half_step).ceil_div(2 * half_step) * 2 * half_step + half_step
+      if wall <= x < edge < wall + 1000 {
+        expect problems(text).0.ends_with("is too near a wall to keep (another --grid would do)")
+        continue
+      }
+
+      restored = 1000 * places(Parser.new(text, step, []).parse(text))[0].position[axis]
+      expect (restored < low, restored < high) == (x < low, x < high)
+      expect (restored - x).abs() <= half_step
+    }
+  }
+}
+
 test "molecules come from the mol column" {
   expect Parser.new(first, step, []).molecules is none
   with_molecules = first.replace("type", "mol").replace(" O ", " 12 ")
