@@ -21,7 +21,9 @@
 ## Other rules
 - The grid's points are the multiples of its step, and a tie goes up. A step is from 0.00000001 to
   1000, with at most eight decimal places.
-- Coordinates and walls have to be between -1e9 and 1e9. A wall's place is taken to nine decimals.
+- Coordinates and walls have to be between -1e9 and 1e9. An atom keeps its side of the box's own
+  walls, however many places they have. If a wall is less than a billionth below the midpoint of two
+  grid points, an atom in that sliver can't be kept, and the dump needs another grid.
 - The box has to be from one to about a billion grid steps wide. It may be flatter along an axis that
   doesn't wrap. Tilted boxes and scaled coordinates (`xs ys zs`) are refused.
 - An axis wraps if its boundary is `pp` or `p`, or the box names none. It doesn't if its boundary is

@@ -47,14 +47,15 @@ about three times the memory.
 ## What's proved
 Each stage from text to archive and back has its own proof, which covers its fast code too. Most are
 about calls that return, so they don't rule out a panic. Handing data from one stage to the next is
-only tested. A *usual line* has its labels, then `x y z` and any image flags, with single spaces. A
-*bundle* is up to 128 atoms that are stored together, and a *chunk* is one bundle over one stretch.
+only tested. A *usual line* has its labels, then `x y z` and any image flags, with single spaces and
+at most nine places. A *bundle* is up to 128 atoms that are stored together, and a *chunk* is one
+bundle over one stretch.
 
 | Stage | Proved | Where the proof stops |
 |-|-|-|
 | Numbers | A coordinate's text is read exactly, rounded down at nine places. What's written reads back as the same number, if it's under a billion. | |
 | Lines | A usual line that the fast scanner takes gives its atom the same row, snapped coordinates and flags as the general parser does. | Other lines, how the parser finds an atom by its id, and noticing a missing or repeated atom. |
-| The grid | A coordinate that's snapped and restored is within half a step of where it was, and on the same side of every wall. One that was on the grid doesn't move. The vector code snaps to the same cells. | Reading the box from a heading. |
+| The grid | A coordinate that's snapped and restored is within half a step of where it was, and on the same side of every wall. One that was on the grid doesn't move. The vector code snaps to the same cells. | Reading the box from a heading, and comparing an atom with a wall past the ninth place. The walls here are rounded up at nine places, and the other copies of the box are measured from those, so theirs may be a little off (see NOTES.md). |
 | Crossings | For a run of any length, the count is the true one, if the atom never moved as far as half the box between frames. A count that doesn't fit in 32 bits is refused. | Giving the counter each frame in turn. |
 | Bundles | Every atom is in exactly one, and an archive in which that isn't so is refused. | That partners are bonded, that molecules stay together, and which place in a frame belongs to which atom. |
 | Predictors | A group takes no more bytes than any offered predictor's remainders would pack into. The remainders are from the predictors described here, and go the shorter way around the box. | Which atoms form a group. It's assumed that working out each predictor's remainders returns. |

@@ -54,6 +54,11 @@ spec fn bounds_of(text: [u8]) -> (Int, Int)? {
 // What a coordinate's text stands for.
 pub spec fn length_in(text: [u8]) -> Int? { (try bounds_of(text)).0 }
 
+// Whether a number has at most nine places.
+pub spec fn is_exact(text: [u8]) -> Bool {
+  bounds_of(text) is some((floor, ceiling)) and floor == ceiling
+}
+
 // Reads a number such as 12, -.5 or 1.25e+01. Returns none if it isn't one, or is a billion or
 // more.
 pub fn parse(text: [u8]) -> Bracket? {
@@ -64,12 +69,7 @@ pub fn parse(text: [u8]) -> Bracket? {
       and bracket.ceiling == ceiling
   }
 
-  is_negative = text.starts_with("-")
-  unsigned = if is_negative or text.starts_with("+") { text[1..] } else { text }
-  (mantissa, exponent_text) = unsigned.cut_in(exponent_marks)
-  (whole, after_point) = mantissa.cut('.')
-  fraction = after_point else []
-  exponent = if exponent_text is some(digits) { try i32.of(try digits.to_int()) } else { 0 }
+  Parts { is_negative, whole, fraction, exponent } = try parts_of(text)
   if whole.is_empty() and fraction.is_empty() { return none }
 
   (inner, outer) = try cut_digits(whole, fraction, whole.size + exponent + grid.places)
@@ -78,6 +78,34 @@ pub fn parse(text: [u8]) -> Bracket? {
   } else {
     Bracket { floor: inner, ceiling: outer }
   }
+}
+
+data Parts { is_negative: Bool, whole: [u8], fraction: [u8], exponent: i32 }
+
+inline fn parts_of(text: [u8]) -> Parts? {
+  is_negative = text.starts_with("-")
+  unsigned = if is_negative or text.starts_with("+") { text[1..] } else { text }
+  (mantissa, exponent_text) = unsigned.cut_in(exponent_marks)
+  (whole, after_point) = mantissa.cut('.')
+  exponent = if exponent_text is some(digits) { try i32.of(try digits.to_int()) } else { 0 }
+  Parts { is_negative, whole, fraction: after_point else [], exponent }
+}
+
+// Whether a number is at or past a mark, though both are strictly between the same two Lengths.
+pub fn barely_reaches(number: [u8], mark: [u8]) -> Bool {
+  claim if is_exact(number) { not result }
+
+  bracket = parse(number) else return false
+  if bracket.floor == bracket.ceiling or parse(mark) != bracket { return false }
+  (own, other) = (magnitude_of(number), magnitude_of(mark))
+  if bracket.floor < 0 { own <= other } else { own >= other }
+}
+
+// For a number that isn't 0, returns its power of ten and its significant digits.
+fn magnitude_of(number: [u8]) -> (Int, List<u8>) {
+  parts = parts_of(number) else panic("it was parsed")
+  digits = parts.whole + parts.fraction
+  (parts.whole.size + parts.exponent - digits.skip(0, "0"), copy digits.trim_chars("0"))
 }
 
 // Returns the value of the first digits, and that rounded up by the rest.

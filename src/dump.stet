@@ -16,7 +16,7 @@ import ./coordinates { Coordinate, Coordinates }
 import ./decimal
 import ./frames { Frame, Heading }
 import ./grid { Axis, Length, Step }
-import ./roster { Columns, Roster, are_usual, next_label }
+import ./roster { AxisNumber, Columns, Roster, are_usual, next_label }
 import ./usual
 
 const item_mark = "ITEM:"
@@ -244,7 +244,7 @@ inline fn Parser.read_atom(
     (at, first_column) = (at + labels.size, count)
   }
 
-  place = @read_columns(text, edit at, row, first_column, labels)
+  place = @read_columns(text, edit at, row, first_column, labels, frame.heading)
   frame.store(slot, place)
   line_start = at
 }
@@ -315,6 +315,7 @@ inline fn Parser.read_columns(
   row: Size,
   first_column: Size,
   labels: [u8],
+  heading: Heading,
 ) -> Place {
   spec has_images = @roster.columns.roles.size - first_column == 6
   claim every end: Int {
@@ -345,8 +346,8 @@ inline fn Parser.read_columns(
     prove if is_usual { at == start }
     if decimal.is_gap(body[at]) { fail in_row(row, "there are too few columns") }
     match roles[column] {
-      :position(axis) => place.position[axis] = decimal.read(body, edit at)
-        else fail @in_column(row, column, "isn't a number between -1e9 and 1e9")
+      :position(axis) =>
+        place.position[axis] = @read_position(body, edit at, row, column, heading, axis)
       :image(axis) => place.image[axis] = read_image(body, edit at)
         else fail @in_column(row, column, "isn't a whole number that fits in 32 bits")
       :label => if decimal.read_word(body, edit at) != next_label(labels, edit label_at) {
@@ -358,6 +359,43 @@ inline fn Parser.read_columns(
 
   if not end_line(body, edit at) { fail in_row(row, "there are too many columns") }
   place
+}
+
+// A coordinate is rounded down to nine places, unless that would take it back through a wall.
+inline fn Parser.read_position(
+  self,
+  body: [u8],
+  edit at: Size,
+  row: Size,
+  column: Size,
+  heading: Heading,
+  axis: AxisNumber,
+) -> Length {
+  claim decimal.is_word(body, old at, at)
+  claim if decimal.is_exact(body[old at..at]) {
+    succeeds and decimal.length_in(body[old at..at]) == result
+  }
+
+  claim if succeeds {
+    decimal.length_in(body[old at..at]) is some(floor)
+      and (result == floor or heading.axes[axis].round_up(floor) == result)
+  }
+
+  (start, walls) = (at, heading.axes[axis])
+  position = decimal.read(body, edit at)
+    else fail @in_column(row, column, "isn't a number between -1e9 and 1e9")
+  if walls.has_wall_at(position + 1) and barely_reaches_wall(body[start..at], heading, axis) {
+    return walls.round_up(position)
+      else fail @in_column(row, column, "is too near a wall to keep (another --grid would do)")
+  }
+
+  position
+}
+
+fn barely_reaches_wall(number: [u8], heading: Heading, axis: AxisNumber) -> Bool {
+  claim if decimal.is_exact(number) { not result }
+
+  heading.box_text.lines()[1 + axis].words().any(wall => decimal.barely_reaches(number, wall))
 }
 
 inline fn read_image(body: [u8], edit at: Size) -> i32? {

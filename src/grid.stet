@@ -73,6 +73,21 @@ pub inline fn Axis.snap(self, position: Length) -> Snapped {
   Snapped { box, cell: i32(point - nearest_point(@low + box * @width, @step)) }
 }
 
+pub inline fn Axis.has_wall_at(self, position: Int) -> Bool {
+  position == @low or position == @low + @width
+}
+
+// Returns the next Length, to stand for a number that's between the two. There's none if that would
+// take the number into the next cell.
+pub fn Axis.round_up(self, position: Length) -> Length? {
+  claim if result is some(next) and @restore(@snap(next)) is some(restored) {
+    next == position + 1 and 2 * (restored - position) <= @step and 2 * (next - restored) <= @step
+  }
+
+  next = try Length.of(position + 1)
+  if nearest_point(next, @step) == nearest_point(position, @step) { next } else { none }
+}
+
 // Where cell 0 begins in a copy of the box. It's at or before the wall.
 pub fn Axis.first_edge(self, box: Int) -> Int {
   require -3 <= box <= 3

@@ -141,7 +141,9 @@ pub simd fn Fields.read_lengths(self, axis: Size, edit lengths: [Length; lot_siz
 // The ith line's coordinate is short, and stands for this length.
 pub spec fn Fields.has_length(self, axis: Int, i: Int, length: Int) -> Bool {
   1 <= @field_size(axis, i) <= 9 and every word: List<u8> {
-    if @has_position(axis, i, word) { has_no_gap(word) and decimal.length_in(word) == length }
+    if @has_position(axis, i, word) {
+      has_no_gap(word) and decimal.is_exact(word) and decimal.length_in(word) == length
+    }
   }
 }
 

@@ -1,10 +1,10 @@
 // What the numbers in a usual line say. The parser and the scanner both claim to read just this.
 //
 // After its labels, which end at `at`, such a line has x y z and perhaps ix iy iz, with one space
-// between them. It may have a space or a CR before its newline.
+// between them. It may have a space or a CR before its newline. No coordinate has over nine places.
 
 import ./coordinates { Coordinate }
-import ./decimal { is_word, length_in }
+import ./decimal { is_exact, is_word, length_in }
 import ./grid { Axis, Length }
 
 pub spec fn word_end(text: [u8], at: Int) -> Int {
@@ -35,7 +35,7 @@ pub spec fn is_number(text: [u8], at: Int, k: Int) -> Bool {
   word = field(text, at, k)
   word.size > 0
     and if k < 3 {
-      length_in(word) is some(length) and -(1 << 60) <= length <= 1 << 60
+      length_in(word) is some(length) and -(1 << 60) <= length <= 1 << 60 and is_exact(word)
     } else {
       parsed_int(word) is some(image) and -(1 << 31) <= image < 1 << 31
     }

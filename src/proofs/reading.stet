@@ -51,7 +51,7 @@ pub proof fn plain_number(text: [u8], start: Int, point: Int) {
   require are_digits(whole), are_digits(fraction), whole.size + fraction.size > 0
   require whole.size <= 9, fraction.size <= 9
 
-  claim length_in(text) == if start == 1 { -value } else { value }
+  claim is_exact(text) and length_in(text) == if start == 1 { -value } else { value }
   claim value
     == value_of_digits(whole, 10) * grid.one
       + value_of_digits(fraction, 10) * ten_to(9 - fraction.size)

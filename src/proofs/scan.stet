@@ -340,7 +340,7 @@ proof fn field_is_read(
   spec (start, end) = (lot.field_start(i, k), lot.field_start(i, k + 1) - 1)
   claim start < end and decimal.is_word(text, start, end) and text[start - 1] == ' '
   claim if k < 3 {
-    decimal.length_in(text[start..end]) == lot.lengths[k][i]
+    decimal.is_exact(text[start..end]) and decimal.length_in(text[start..end]) == lot.lengths[k][i]
   } else {
     parsed_int(text[start..end]) == Int(from_word(lot.words[k - 3][i]).image)
   }
