@@ -76,6 +76,11 @@ pub fn Coordinates.set_images(edit self, images: [i32]) {
 pub inline fn Coordinate.word(self) -> u32 {
   claim result == spilled or from_word(result) == self
 
+  // Only what no word can hold is spilled.
+  claim every word: u32 {
+    word & box_mask == spilled or from_word(word) != self or result != spilled
+  }
+
   if @cell >= cell_limit or not (-3 <= @box <= 3) or not (-64 <= @image <= 63) { return spilled }
   u32(@cell) | (u32(@box & 7) << 22) | (u32.wrap(@image) <<% image_shift)
 }

@@ -146,9 +146,10 @@ fn Group.offers(self, predictor: Predictor) -> Bool {
 fn write_group(track: Track, edit output: List<u8>) {
   claim (old output).is_prefix_of(output) and track.is_in(output[(old output).size..])
 
-  // It writes as few bytes as any offered predictor would need.
+  // It writes as few bytes as any offered predictor would need. This says which those are, so that
+  // a slip in `offers` can't excuse itself.
   claim every other: Predictor {
-    if track.offers(other) {
+    if other is :last_position | :steady_motion or not track.partner_cells.is_empty() {
       output.size <= (old output).size + 1 + bitpack.packed_size(codes_for(other, track))
     }
   }
