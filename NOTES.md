@@ -8,6 +8,22 @@
   happened. Such an atom comes back half a step short of the grid point, on its own side of the wall.
 - **Which predictors are offered?** Every group is offered its last position and steady motion. A
   group whose atoms all have a bonded partner is also offered the partner's position and its motion.
+- **Where is a wall that has more than nine places?** This limits rule 3. The program takes the
+  digits literally, rounds them up at nine places, and measures the box's other copies from that.
+  Image flags, counted crossings and the half step aren't affected, but an atom can come back on a
+  grid point that's all but on a wall, and a reader may find it on the other side:
+  - In the box `0 3.1100000000000001e+01`, 31.0997 comes back as 31.1 on a grid of 0.001. That's
+    inside, but as floats the two are equal. Reading walls as floats would mend that, and move the
+    trouble to readers that are exact.
+  - In the box `0 2.9899999999999999e+01`, an `xu` of -29.8997 comes back as -29.9. To an exact
+    reader, that's one copy further out. A copy's walls can be off by a billionth for each box that
+    it's away. Exact ones would need a new version of the format.
+- **Should a mix of two archives be noticed?** This limits rule 6. A checksum covers a section's bytes
+  and offset, but not which archive it's from. If a copy over an older archive stops at a section's
+  edge, and their sections have the same sizes, the result is accepted. An identity in each checksum
+  would catch that, in a new version of the format.
+- **Should a bonds file be checked against its own count of bonds?** It isn't, so that a bare or
+  trimmed Bonds section will do. One that's cut short gives smaller molecules, if there's no `mol`.
 
 ## Rules that must always hold
 1. Every coordinate comes back within half a grid step of where it was, however long the run.
@@ -25,7 +41,8 @@
   walls, however many places they have. If a wall is less than a billionth below the midpoint of two
   grid points, an atom in that sliver can't be kept, and the dump needs another grid.
 - The box has to be from one to about a billion grid steps wide. It may be flatter along an axis that
-  doesn't wrap. Tilted boxes and scaled coordinates (`xs ys zs`) are refused.
+  doesn't wrap, and is then taken to be one step wide, so its atoms may come back past its high wall.
+  Tilted boxes and scaled coordinates (`xs ys zs`) are refused.
 - An axis wraps if its boundary is `pp` or `p`, or the box names none. It doesn't if its boundary is
   made of `f`, `s` and `m`. Any other boundary is refused.
 - Every frame has to have the first frame's atoms and columns. A dump's last line has to end with a
@@ -37,8 +54,8 @@
   shortest way between frames. A jump of exactly half the box isn't a crossing.
 - Labels, time steps and the box's lines come back as they were written. Coordinates come back with no
   exponent or trailing zeros, with one space between columns, and lines end with LF.
-- A molecule is a value of the `mol` column. Without that column, it's the atoms that bonds connect,
-  and molecules are numbered from 1 in the order of their first atoms.
+- A molecule is a value of the `mol` column, even if that's dropped. Without that column, it's the
+  atoms that bonds connect, and molecules are numbered from 1 in the order of their first atoms.
 - Bonds to atoms that aren't in the dump are ignored, and bonds between molecules give no partner.
 - Frames and rows are counted from 1. A frame's number isn't its time step.
 - An output replaces a file of the same name, unless that's one of the inputs.

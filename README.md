@@ -72,7 +72,8 @@ proved not to panic. Their preconditions are proved, or checked on every call.
 - Archives and dumps are byte for byte those of a slow, plain version (src/plain.tests).
 - The scanner reads a whole frame as the parser does, and usual lines do take the fast paths.
 - A frame or a molecule matches that part of the whole run, and needs only its own chunks.
-- A dump that's cut short within a frame, or is inconsistent, is refused. So is an archive that's cut
-  short or has a changed byte: each part's checksum is checked whenever that part is read.
+- A dump that's inconsistent, or is cut short within a frame, is refused, even if more frames follow.
+  So is an archive that's cut short or has a changed byte: each part's checksum is checked whenever
+  that part is read.
 - After a kill, a power loss or a failing disk, the output is the old file or the whole new one.
   Ctrl-C, SIGTERM and SIGHUP stop the work soon, and leave no unfinished file.
