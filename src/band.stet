@@ -215,6 +215,7 @@ inline fn read_coordinates(
 
   var recent = Recent.new(), windings = Windings {}
   for time in 0..span.end {
+    // Each wanted frame is checked before it's stored.
     invariant every earlier in span.start..time {
       stored.has_positions(earlier, headings[earlier].axes)
     }
@@ -422,7 +423,6 @@ inline fn Windings.add_images(edit self, edit images: Reader, start: Size, size:
     invariant @has_images(differences, start, size, images.passed - start)
 
     last = @whole[change.at - start]
-    prove Int(last.image) +% change.difference == entry_at(differences, size, change.at)
     image = i32.of(Int(last.image) +% change.difference) else fail Malformed {}
     @set(change.at - start, Coordinate { ..last, image })
   }

@@ -334,11 +334,7 @@ inline fn width_needed(block: [u32]) -> Width {
   var all_bits = u32(0)
   if block.size == block_size {
     // A fixed count lets this be a few vector instructions.
-    for i in 0..block_size {
-      invariant every k in 0..i { block[k] | all_bits == all_bits }
-
-      all_bits |= block[i]
-    }
+    for i in 0..block_size { all_bits |= block[i] }
   } else {
     for i, code in block {
       invariant every k in 0..i { block[k] | all_bits == all_bits }

@@ -71,7 +71,6 @@ pub inline fn Writer.add(edit self, at: Size, value: Int, above: Int) {
   if value == above { return }
   code = leb128.zigzag(value -% above)
   (gap, low, high) = (u32(at - @next), u32.wrap(code), u32(code >> 32))
-  prove (u64(high) << 32) | u64(low) == code
   @gaps.push(gap)
   @lows.push(low)
   @highs.push(high)

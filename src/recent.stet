@@ -378,8 +378,6 @@ inline fn add_partners(group: Group, edit sums: [Sums; 3]) {
   }
 
   for i, partner in group.partners {
-    invariant are_added(sums[0], (old sums)[0], group, i)
-
     (atom, from) = (Int(group.start + u8(i)), Int(partner))
     sums[0][atom] = sums[0][atom] +% sums[0][from]
     sums[1][atom] = sums[1][atom] +% sums[1][from]

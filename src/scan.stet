@@ -439,8 +439,6 @@ simd fn Lot.cut_fields(
   prove every i in 0..count {
     has_bit(others, i)
       or ends_line(text, margin + @starts[i] + last_ends[i], margin + @starts[i + 1])
-  } by {
-    prove sizes[i] == @starts[i + 1] - @starts[i]
   }
 
   @fields.ends[last_field(has_images)] = last_ends
@@ -476,8 +474,6 @@ inline fn cut_lines(
   claim every i in 0..count { is_cut(fields, i, text, starts[i], label_count, has_images) }
 
   for i in 0..count {
-    invariant fields.ends[last_field(has_images)] == (old fields).ends[last_field(has_images)]
-
     start = Int(starts[i])
     cut_line(edit fields, i, text[start..start + margin + line_room + 2], label_count, has_images)
   }

@@ -155,19 +155,6 @@ proof fn one_more_frame(
       }
     }
   }
-
-  prove every done in span.start..time + 1 {
-    every i in 0..size {
-      every axis in 0..3 {
-        stored.has(
-          done,
-          axis,
-          i,
-          coordinate_in(band, atom_count, done - span.start, first + i, axis),
-        )
-      }
-    }
-  }
 }
 
 // The first `done` atoms have their rows in a frame, and the rest have those in the frame before.

@@ -122,13 +122,7 @@ proof fn body_is_whole(body: [u8], block: [u32], width: Int) {
 
   claim body[..size] == body_bytes(block, width)
 
-  prove every at in 0..size { body[at] == body_byte(block, width, at) } by {
-    prove every k in 0..8 {
-      has_bit(body[at], k) == has_bit(body_byte(block, width, at), k)
-    } by {
-      prove bit_in(body, 8 * at + k) == code_bit(block, width, 8 * at + k)
-    }
-  }
+  prove every at in 0..size { body[at] == body_byte(block, width, at) }
 }
 
 proof fn pair_is_word(block: [u32], width: Int, k: Int) {

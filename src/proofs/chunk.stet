@@ -225,9 +225,6 @@ proof fn chunk_is_whole(
   changes.table_reads_back(tables.images, rows.bytes(), counts.size * size)
   changes.table_reads_back(rows, [], stretch.size * size)
   stored = stored_in(bytes, bundle, counts)
-  prove stored.boxes == tables.boxes.differences()
-    and stored.images == tables.images.differences()
-    and stored.rows == rows.differences()
   prove every time in 0..stretch.size {
     every i in 0..size {
       stored.row(time, i) == (stretch[time].rows.get(first + i) else 0)

@@ -276,7 +276,6 @@ proof fn code_gives_cell(
 
   at = row * size + i
   prove track.has_code(coded.predictor, at, coded.code(row, i))
-  prove track.cell_counts[at] == cell_counts[row]
 }
 
 proof fn track_is_coded(

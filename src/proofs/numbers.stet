@@ -51,16 +51,6 @@ spec fn first_planes(digits: [Plane; 8], i: Int, count: Int) -> Int {
   }
 }
 
-proof fn point_is_the_last(planes: [Plane; 8], i: Int, j: Int) {
-  require 0 <= j <= 8, 0 <= i < lot_size
-  decreases 8 - j
-  claim every k in j..8 {
-    (point_from(planes, i, k) >= 0) == (k <= point_from(planes, i, j))
-  }
-
-  if j < 8 { point_is_the_last(planes, i, j + 1) }
-}
-
 proof fn byte_is_unmasked(byte: u8) {
   claim if byte ^ '0' <= 9 { byte == '0' + (byte ^ '0') } by bits
   claim (byte ^ '0' == point) == (byte == '.') by bits
@@ -96,7 +86,6 @@ proof fn word_is_read(word: [u8], size: Int, i: Int, planes: [Plane; 8], digits:
     and decimal.is_exact(word)
     and decimal.length_in(word) == if start == 1 { -value } else { value }
 
-  point_is_the_last(planes, i, 0)
   at = if found >= 0 { word.size - 8 + found } else { word.size }
   if found >= 0 { byte_is_unmasked(word[at]) }
   (whole, fraction) = (word[start..at], word[min(at + 1, word.size)..])

@@ -348,17 +348,10 @@ proof fn field_is_read(
   (fields, line) = (lot.fields, text[lot.starts[i]..lot.starts[i] + margin + line_room + 2])
   prove every n in 0..usual.field_count(has_images) {
     fields.ends[n + 1][i] + 1 < fields.ends[n + 2][i] <= 64
-  } by {
-    if n < 3 { prove fields.has_length(n, i, lot.lengths[n][i]) }
   }
 
-  prove fields.ends[k + 1][i] + 1 < fields.ends[k + 2][i] <= 64
   prove line[margin + fields.ends[k + 1][i]] == ' '
-  prove text[end] <= ' ' by {
-    if k + 1 < usual.field_count(has_images) {
-      prove fields.ends[k + 2][i] + 1 < fields.ends[k + 3][i] <= 64
-    }
-  }
+  prove text[end] <= ' '
 
   word = text[start..end]
   prove word.size == fields.field_size(k, i)
