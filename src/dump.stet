@@ -490,6 +490,8 @@ fn join_lines(lines: [[u8]]) -> List<u8> { lines.flat_map(line => concat([line, 
 
 // Reads the first line of a box. Old dumps don't say which axes wrap around, and then all do.
 pub fn periodic_axes(box_text: [u8]) -> [Bool; 3] {
+  require box_text.starts_with(box_title)
+
   match box_text.cut('\n').0[box_title.size..].words().list() {
     [] => [true; 3]
     [x, y, z] if x != "xy".bytes => [wraps_around(x), wraps_around(y), wraps_around(z)]
