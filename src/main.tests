@@ -1,4 +1,5 @@
 // These tests run the real main on a simulated machine.
+import codec
 import leb128
 import server/scenarios { CommandResult, check_all_or_nothing, read_file, read_file_bytes }
 import server/scenarios { run_command, write_file }
@@ -363,6 +364,29 @@ test "an atom that's on a wall stays on its side, however many digits they have"
       .replace("-5 5", "-{wall}e+00 {wall}e+00")
     expect run_command("pack - -o a --grid 0.001", input: input) == CommandResult {}
     expect run_command("unpack a").stdout.lines().last_items(2) == ["1 1 1 -8.3975", "2 1 1 8.398"]
+  })
+}
+
+// Returns a frame in the box that has these three lines.
+fn frame_in(box: [Str], rows: [Str], columns: Str = "id x y z") -> Text {
+  frame_text(0, rows, columns).replace("0.0e+00 1.0e+01\n0 10\n-5 5", box.join("\n"))
+}
+
+// This was packed when walls were taken literally, from 31.098, -12.344 and 62.1959.
+const older_archive = """
+  UFRRAYCt4gQLaWQgeHUgeXUgenUEMSAyIAIAAgoAAQEBAgIAAgCghC5RAAoDDBDAyOijDwIBAQIGAAAAzEEysQAA
+  EUlURU06IFRJTUVTVEVQCjAKAABSSVRFTTogQk9YIEJPVU5EUyBwcCBwcCBwcAowIDMuMTEwMDAwMDAwMDAwMDAw
+  MWUrMDEKLTEuMjM0Mzk5OTk5OTk5OTk5OWUrMDEgNQotNSA1CgCC3KLb5wH995P8W/6/w5yBAf/Hr6AlgJDfwEoW
+  ca37OSYBFooBOGKk7QkAAAAAAAAA
+  """
+
+test "an archive gives what it always gave, however its box's lines would be read now"
+    with scenarios {
+  with_tool(() => {
+    write_file("b", codec.from_base64(older_archive) else panic("it's base64"))
+    box = ["0 3.1100000000000001e+01", "-1.2343999999999999e+01 5", "-5 5"]
+    expect run_command("unpack b")
+      == CommandResult { stdout: frame_in(box, ["1 31.1 -12.345 0", "2 62.2 1 0"], "id xu yu zu") }
   })
 }
 
