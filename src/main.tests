@@ -372,6 +372,45 @@ fn frame_in(box: [Str], rows: [Str], columns: Str = "id x y z") -> Text {
   frame_text(0, rows, columns).replace("0.0e+00 1.0e+01\n0 10\n-5 5", box.join("\n"))
 }
 
+fn expect_restored(step: Str, box: [Str], columns: Str, rows: [Str], restored: [Str]) {
+  input = frame_in(box, rows, columns)
+  expect run_command("pack - -o a --grid {step}", input: input) == CommandResult {}
+  expect run_command("unpack a") == CommandResult { stdout: frame_in(box, restored, columns) }
+}
+
+test "atoms keep their sides of walls as LAMMPS writes them" with scenarios {
+  box = [
+    "0.0000000000000000e+00 3.1100000000000001e+01",
+    "-1.2343999999999999e+01 1.2343999999999999e+01",
+    "0.0000000000000000e+00 2.9899999999999999e+01",
+  ]
+  rows = ["1 1 31.098 -12.344 29.898", "2 1 31.1 0.004 29.9", "3 1 31.102 -12.3441 15.005"]
+  restored = ["1 1 31.095 -12.34 29.895", "2 1 31.1 0 29.9", "3 1 31.1 -12.345 15.01"]
+  with_tool(() => expect_restored("0.01", box, "id type x y z", rows, restored))
+}
+
+test "atoms stay in their copies of a box as LAMMPS writes it" with scenarios {
+  box = [
+    "0.0000000000000000e+00 3.1100000000000001e+01",
+    "-8.0999999999999996e+00 8.3000000000000007e+00",
+    "0.0000000000000000e+00 1.0000000000000000e+01",
+  ]
+  rows = ["1 62.1959 24.6978 1", "2 62.2 -8.10031 1", "3 -31.098 -8.1 1"]
+  restored = ["1 62.195 24.695 1", "2 62.2 -8.105 1", "3 -31.1 -8.1 1"]
+  with_tool(() => expect_restored("0.01", box, "id xu yu zu", rows, restored))
+}
+
+test "an atom that's the same float as a wall is on that wall" with scenarios {
+  box = [
+    "-1.5550000000000001e+01 1.5550000000000001e+01",
+    "-8.3000000000000007e+00 8.3000000000000007e+00",
+    "-8.3979809569125372e+00 8.3979809569125372e+00",
+  ]
+  rows = ["1 -15.550000000000001 -8.3000000000000007 -8.3979809569125372", "2 -15.55 8.27 0"]
+  restored = ["1 -15.5 -8.3 -8.35", "2 -15.5 8.25 0"]
+  with_tool(() => expect_restored("0.1", box, "id x y z", rows, restored))
+}
+
 // This was packed when walls were taken literally, from 31.098, -12.344 and 62.1959.
 const older_archive = """
   UFRRAYCt4gQLaWQgeHUgeXUgenUEMSAyIAIAAgoAAQEBAgIAAgCghC5RAAoDDBDAyOijDwIBAQIGAAAAzEEysQAA
