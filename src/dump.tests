@@ -1,4 +1,6 @@
+import random
 import ./grid { Snapped }
+import ./plain { float_of, long_text }
 
 const step = 1_000_000
 const box = "ITEM: BOX BOUNDS pp pp pp\n0 10\n-5.0e+00 4.9999999999999993e+00\n0 10\n"
@@ -163,6 +165,71 @@ test "an atom keeps its side of each wall and stays within half a step, to any n
       restored = 1000 * places(Parser.new(text, step, []).parse(text))[0].position[axis]
       expect (restored < low, restored < high) == (x < low, x < high)
       expect (restored - x).abs() <= half_step
+    }
+  }
+}
+
+// Returns where a coordinate comes back, along one axis of a box.
+fn round_trip(word: Str, low: Str, high: Str, axis: Size, boundary: Str = "pp") -> Length {
+  lines = List.filled_by(3, i => if i == axis { "{low} {high}\n" } else { "0 10\n" })
+  words = List.filled_by(3, i => if i == axis { word } else { "1" })
+  box_text = "{box_title} {"{boundary} ".repeat(3)}\n{lines.join("")}"
+  text = frame_text("1 {words.join(" ")}\n2 1 1 1\n", "id x y z", box_text)
+  frame = Parser.new(text, step, []).parse(text) catch e { panic("{e.reason}: {word} in {text}") }
+  places(frame)[0].position[axis]
+}
+
+// From ten million up, LAMMPS writes at most nine places, and those are taken as they are.
+fn spellings(number: F64) -> List<Text> {
+  var texts: List<Text> = [number.without_exponent(), number.to_fixed(30)]
+  if number.abs() < 1e7 { texts.push(long_text(number)) }
+  texts
+}
+
+const distances = [0, 0, 30, -1000, 9_000_000, -999_000_000]
+
+// The walls are on grid points, on cells' edges or between them.
+test "an atom stays in its copy of the box, however the walls are written" (seed: u32) {
+  var rng = random.new(seed)
+  low = distances[rng.below(distances.size)] * grid.one + (rng.below(80_000) - 40_000) * step / 4
+  width = (4 + rng.below(160_000)) * step / 4
+  (lows, highs) = (spellings(float_of(low)), spellings(float_of(low + width)))
+  axis = rng.below(3)
+  for copy_number in -2..=3 {
+    for offset in [-step / 5, -1, 0, 1, step / 5] {
+      x = low + copy_number * width + offset
+      restored = round_trip(decimal.text_of(x), lows[0], highs[0], axis)
+      expect (restored - low).floor_div(width) == (x - low).floor_div(width)
+      expect 2 * (restored - x).abs() <= step
+      for i, low_text in lows {
+        expect round_trip(decimal.text_of(x), low_text, highs[i], axis) == restored
+      }
+    }
+  }
+}
+
+// A seventh has more than nine places however it's written. A box that doesn't wrap may be flat.
+test "an atom on a wall, or one float from it, keeps its side however each is written" (seed: u32) {
+  var rng = random.new(seed)
+  start = distances[rng.below(distances.size)] * grid.one + (rng.below(80_000) - 40_000) * step / 4
+  (boundary, quarters) = if rng.chance(0.7) { ("pp", 5 + rng.below(9000)) } else { ("ff", 2) }
+  shift = if start.abs() < 10_000 * grid.one and rng.chance(0.3) { 1.0 / 7.0 } else { 0.0 }
+  (low, high) = (float_of(start) + shift, float_of(start + quarters * step / 4) + shift)
+  axis = rng.below(3)
+  for wall in [low, high] {
+    on_wall = round_trip("{wall}", "{low}", "{high}", axis, boundary)
+    for low_text in spellings(low) {
+      for high_text in spellings(high) {
+        for word in spellings(wall) {
+          expect round_trip(word, low_text, high_text, axis, boundary) == on_wall
+        }
+
+        for x in [wall.nextafter(-1e9), wall, wall.nextafter(1e9)] {
+          restored = float_of(round_trip("{x}", low_text, high_text, axis, boundary))
+          expect (restored < low) == (x < low)
+          expect boundary == "ff" or (restored < high) == (x < high)
+        }
+      }
     }
   }
 }

@@ -505,3 +505,8 @@ test "runs of several bundles give the plain version's archives and dumps" with 
   set_time_limit(120s)
   expect_plain_answers(plain.any_run(each(0..24), 300, 5), 4)
 }
+
+test "runs with long walls give the plain version's archives and dumps" (seed: u32) with scenarios {
+  set_time_limit(120s)
+  expect_plain_answers(plain.any_run(seed, 90, 3).with_long_walls(), 2)
+}

@@ -23,6 +23,7 @@ pub data Run {
   is_chain: Bool,
   line_end: Str,
   frames: List<Snapshot>,
+  has_long_walls: Bool = false,
 }
 
 const column_sets = [
@@ -99,6 +100,37 @@ fn any_row(atom: Int, path: [Int], low: Int, high: Int, edit rng: Rng) -> Row {
   row
 }
 
+// The same run, with its walls and the atoms that are on them written as LAMMPS writes walls.
+pub fn Run.with_long_walls(self) -> Run {
+  var run = Run { ..self, has_long_walls: true }
+  for edit frame in run.frames {
+    for wall in [frame.low, frame.high] {
+      for edit row in frame.rows {
+        for edit word in row.words {
+          if word == decimal.text_of(wall) { word = long_text(float_of(wall)) }
+        }
+      }
+    }
+  }
+
+  run
+}
+
+pub fn float_of(length: Int) -> F64 { F64.from_decimal(length, -grid.places) }
+
+// A number as LAMMPS writes a wall, with 17 digits.
+pub fn long_text(number: F64) -> Text {
+  if number == 0.0 { return "0.0000000000000000e+00" }
+  fixed = number.abs().to_fixed(50).replace(".", "")
+  exponent = fixed.size - fixed.bytes.skip(0, "0") - 51
+  digits = number.abs().to_fixed(16 - exponent).replace(".", "").last_bytes(17)
+  "{if number < 0.0 { "-" } else { "" }}{digits[..1]}.{digits[1..]}"
+    + "e{if exponent < 0 { "-" } else { "+" }}{exponent.abs().zero_pad(2)}"
+}
+
+expect [31.1, -12.344, 0.07].map(number => long_text(number))
+  == ["3.1100000000000001e+01", "-1.2343999999999999e+01", "7.0000000000000007e-02"]
+
 pub fn Run.atom_count(self) -> Int { @frames[0].rows.size }
 pub fn Run.molecule_of(self, atom: Int) -> Int { atom / @molecule_size + 1 }
 fn Run.id_of(self, atom: Int) -> Int { @first_id + atom * @id_gap }
@@ -125,14 +157,23 @@ pub fn Run.restored(self, time: Int, molecule: Int? = none) -> Text {
     @frames[time].rows.filter(row => molecule is none or @molecule_of(row.atom) == molecule)
   for edit row in rows {
     for edit word in row.words {
-      word = decimal.text_of(axis.restore(axis.snap(length_of(word))) else panic("it's in range"))
+      snapped = axis.snap(@length_of(word, time))
+      word = decimal.text_of(axis.restore(snapped) else panic("it's in range"))
     }
   }
 
   @frame_text(time, rows, "\n")
 }
 
-fn length_of(word: Str) -> Int { decimal.parse(word)?.floor else panic("it's a number") }
+// A coordinate with more than nine places stands for a wall, if they're the same float.
+fn Run.length_of(self, word: Str, time: Int) -> Int {
+  written = decimal.parse(word) else panic("it's a number")
+  for wall in [@frames[time].low, @frames[time].high] {
+    if written.floor != written.ceiling and word.to_float() == float_of(wall) { return wall }
+  }
+
+  written.floor
+}
 
 fn Run.axis(self, time: Int) -> Axis {
   Axis.of(@frames[time].low, @frames[time].high, @step) else panic("the box fits the grid")
@@ -141,8 +182,11 @@ fn Run.axis(self, time: Int) -> Axis {
 fn preamble(time: Int) -> Text { "ITEM: TIMESTEP\n{50 * time}\n" }
 
 fn Run.box_text(self, time: Int) -> Text {
-  "ITEM: BOX BOUNDS pp pp pp\n"
-    + "{decimal.text_of(@frames[time].low)} {decimal.text_of(@frames[time].high)}\n".repeat(3)
+  walls = [@frames[time].low, @frames[time].high].map(wall => {
+    if @has_long_walls { long_text(float_of(wall)) } else { decimal.text_of(wall) }
+  })
+
+  "ITEM: BOX BOUNDS pp pp pp\n" + "{walls.join(" ")}\n".repeat(3)
 }
 
 fn Run.frame_text(self, time: Int, rows: [Row], line_end: Str) -> Text {
@@ -243,7 +287,7 @@ fn Run.chunk(self, bundle: Bundle, times: [Int]) -> List<u8> {
     row_numbers = Map.of_pairs(List.filled_by(rows.size, number => (rows[number].atom, number)))
     own = bundle.atoms.map(atom => row_numbers.get(Int(atom)) else panic("every atom has a row"))
     for axis in 0..3 {
-      snapped = own.map(number => @axis(time).snap(length_of(rows[number].words[axis])))
+      snapped = own.map(number => @axis(time).snap(@length_of(rows[number].words[axis], time)))
       cells.push(snapped.map(coordinate => Int(coordinate.cell)))
       counts.push(@axis(time).cell_count)
       boxes.append(snapped.map(coordinate => coordinate.box))
@@ -268,7 +312,8 @@ fn Run.image(self, atom: Int, row: Int, time: Int, axis: Int) -> Int {
   if @columns.has("ix") { return now.images[axis] }
   if time == 0 or @columns.has("xu") { return 0 }
   last_row = @frames[time - 1].rows.find_where(other => other.atom == atom) else panic("it's there")
-  jump = length_of(@frames[time - 1].rows[last_row].words[axis]) - length_of(now.words[axis])
+  jump = @length_of(@frames[time - 1].rows[last_row].words[axis], time - 1)
+    - @length_of(now.words[axis], time)
   width = @axis(time).width
   @image(atom, last_row, time - 1, axis)
     + if 2 * jump.abs() <= width { 0 } else { (2 * jump + width).floor_div(2 * width) }
