@@ -1,6 +1,9 @@
 # Notes
 
 ## Open questions about the spec
+- **Should a wall from ten million up be read as a float too?** There, LAMMPS's 17 digits have at most
+  nine places, so they're taken literally. 23456789.1 is written as `2.3456789100000001e+07`, which
+  is a billionth higher, so an atom at that wall can come back on its other side.
 - **Which file format?** The spec names none. The program reads and writes LAMMPS text dumps, since
   they have the box, the molecules and the boundary crossings in them, and takes bonds from a LAMMPS
   data file. The box has to be rectangular.
@@ -8,16 +11,6 @@
   happened. Such an atom comes back half a step short of the grid point, on its own side of the wall.
 - **Which predictors are offered?** Every group is offered its last position and steady motion. A
   group whose atoms all have a bonded partner is also offered the partner's position and its motion.
-- **Where is a wall that has more than nine places?** This limits rule 3. The program takes the
-  digits literally, rounds them up at nine places, and measures the box's other copies from that.
-  Image flags, counted crossings and the half step aren't affected, but an atom can come back on a
-  grid point that's all but on a wall, and a reader may find it on the other side:
-  - In the box `0 3.1100000000000001e+01`, 31.0997 comes back as 31.1 on a grid of 0.001. That's
-    inside, but as floats the two are equal. Reading walls as floats would mend that, and move the
-    trouble to readers that are exact.
-  - In the box `0 2.9899999999999999e+01`, an `xu` of -29.8997 comes back as -29.9. To an exact
-    reader, that's one copy further out. A copy's walls can be off by a billionth for each box that
-    it's away. Exact ones would need a new version of the format.
 - **Should a mix of two archives be noticed?** This limits rule 6. A checksum covers a section's bytes
   and offset, but not which archive it's from. If a copy over an older archive stops at a section's
   edge, and their sections have the same sizes, the result is accepted. An identity in each checksum
@@ -26,20 +19,23 @@
   trimmed Bonds section will do. One that's cut short gives smaller molecules, if there's no `mol`.
 
 ## Rules that must always hold
-1. Every coordinate comes back within half a grid step of where it was, however long the run.
+1. Every coordinate comes back within half a grid step of where it was, however long the run. For one
+   that stands for a wall (see README.md), that's measured from the wall.
 2. My atoms come back in the order that I gave them, in every frame.
 3. No boundary crossing is gained or lost.
 4. Each group uses whichever offered predictor takes the fewest bits.
 5. One frame or one molecule is exactly that part of the whole run, and comes without reading it all.
 6. A damaged archive, or a dump that can't be kept faithfully, is refused. It's never turned into
    wrong positions, and never costs me a file that I already had.
+7. My atoms come back the same whether a wall such as 31.1 is written short or as LAMMPS writes it,
+   and none changes sides.
+8. Archives that I already have still open, and give exactly what they gave.
 
 ## Other rules
 - The grid's points are the multiples of its step, and a tie goes up. A step is from 0.00000001 to
   1000, with at most eight decimal places.
-- Coordinates and walls have to be between -1e9 and 1e9. An atom keeps its side of the box's own
-  walls, however many places they have. If a wall is less than a billionth below the midpoint of two
-  grid points, an atom in that sliver can't be kept, and the dump needs another grid.
+- Coordinates and walls have to be between -1e9 and 1e9, and so does the number that a wall stands for.
+  Zeros at a number's end don't count as places. A coordinate only stands for a wall of its own axis.
 - The box has to be from one to about a billion grid steps wide. It may be flatter along an axis that
   doesn't wrap, and is then taken to be one step wide, so its atoms may come back past its high wall.
   Tilted boxes and scaled coordinates (`xs ys zs`) are refused.

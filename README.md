@@ -44,6 +44,20 @@ seven digits, and then any image flags. Other lines take several times as long. 
 beyond 63, atoms more than three boxes away and boxes over four million steps wide, which also take
 about three times the memory.
 
+## Walls
+An atom comes back on its own side of each wall. A low wall is inside its box, and a high one is outside.
+- A wall with more than nine decimal places stands for the shortest decimal that reads as the same
+  64-bit float, so LAMMPS's `3.1100000000000001e+01` is 31.1. The box's other copies are measured from that.
+- A coordinate with more than nine places that reads as the same float as one of the box's own walls
+  stands for that wall's number.
+
+## Limits
+- A wall may still have more than nine places, as 8.397980956912537 does. Atoms keep their sides of it,
+  but the box's other copies are measured from it rounded up at nine, so their walls can be off by a
+  billionth for each box that they're away. And if it's less than a billionth below the midpoint of two
+  grid points, an atom in that sliver can't be kept: the dump is refused, and needs another grid.
+- From ten million up, a wall as LAMMPS writes it has at most nine places, and is taken literally.
+
 ## What's proved
 Each stage from text to archive and back has its own proof, which covers its fast code too. Most are
 about calls that return, so they don't rule out a panic. Handing data from one stage to the next is
@@ -55,7 +69,8 @@ bundle over one stretch.
 |-|-|-|
 | Numbers | A coordinate's text is read exactly, rounded down at nine places. What's written reads back as the same number, if it's under a billion. | |
 | Lines | A usual line that the fast scanner takes gives its atom the same row, snapped coordinates and flags as the general parser does. | Other lines, how the parser finds an atom by its id, and noticing a missing or repeated atom. |
-| The grid | A coordinate that's snapped and restored is within half a step of where it was, and on the same side of every wall. One that was on the grid doesn't move. The vector code snaps to the same cells. | Reading the box from a heading, and comparing an atom with a wall past the ninth place. The walls here are rounded up at nine places, and the other copies of the box are measured from those, so theirs may be a little off (see NOTES.md). |
+| Walls | A wall or a coordinate with at most nine places is taken as it's written. The parser takes a longer coordinate for itself or for a wall that's the same float, rounded to nine places. | Finding a wall's shortest decimal, noticing that a coordinate is the same float, and choosing which way to round it. |
+| The grid | A coordinate that's snapped and restored is within half a step of where it was, and on the same side of every wall. One that was on the grid doesn't move. The vector code snaps to the same cells. | Reading the box from a heading. The walls here are rounded up at nine places (see Limits). |
 | Crossings | For a run of any length, the count is the true one, if the atom never moved as far as half the box between frames. A count that doesn't fit in 32 bits is refused. | Giving the counter each frame in turn. |
 | Bundles | Every atom is in exactly one, and an archive in which that isn't so is refused. | That partners are bonded, that molecules stay together, and which place in a frame belongs to which atom. |
 | Predictors | A group takes no more bytes than any offered predictor's remainders would pack into. The remainders are from the predictors described here, and go the shorter way around the box. | Which atoms form a group. It's assumed that working out each predictor's remainders returns. |
@@ -70,6 +85,8 @@ proved not to panic. Their preconditions are proved, or checked on every call.
 - The jobs in the last column above, and the whole way from a dump to an archive and back: atom
   order and image flags come back exactly, and errors don't grow over 40,000 frames.
 - Archives and dumps are byte for byte those of a slow, plain version (src/plain.tests).
+- Atoms keep their sides and come back the same, however the walls are written. An archive from when
+  long walls were taken literally still gives what it gave.
 - The scanner reads a whole frame as the parser does, and usual lines do take the fast paths.
 - A frame or a molecule matches that part of the whole run, and needs only its own chunks.
 - A dump that's inconsistent, or is cut short within a frame, is refused, even if more frames follow.

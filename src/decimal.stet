@@ -10,6 +10,8 @@ const powers_of_ten = [1, 10, 100, 1000, 10_000, 100_000, 1_000_000, 10_000_000,
 // The Lengths on each side of a number, which are equal if it has at most nine places.
 pub data Bracket { floor: Length, ceiling: Length }
 
+pub inline fn Bracket.is_exact(self) -> Bool { @floor == @ceiling }
+
 // A number as it's written. `point` counts the digits before its point, once any exponent has moved
 // that, so it may be past either end of them.
 spec data Number { is_negative: Bool, digits: List<u8>, point: Int }
@@ -89,23 +91,6 @@ inline fn parts_of(text: [u8]) -> Parts? {
   (whole, after_point) = mantissa.cut('.')
   exponent = if exponent_text is some(digits) { try i32.of(try digits.to_int()) } else { 0 }
   Parts { is_negative, whole, fraction: after_point else [], exponent }
-}
-
-// Whether a number is at or past a mark, though both are strictly between the same two Lengths.
-pub fn barely_reaches(number: [u8], mark: [u8]) -> Bool {
-  claim if is_exact(number) { not result }
-
-  bracket = parse(number) else return false
-  if bracket.floor == bracket.ceiling or parse(mark) != bracket { return false }
-  (own, other) = (magnitude_of(number), magnitude_of(mark))
-  if bracket.floor < 0 { own <= other } else { own >= other }
-}
-
-// For a number that isn't 0, returns its power of ten and its significant digits.
-fn magnitude_of(number: [u8]) -> (Int, List<u8>) {
-  parts = parts_of(number) else panic("it was parsed")
-  digits = parts.whole + parts.fraction
-  (parts.whole.size + parts.exponent - digits.skip(0, "0"), copy digits.trim_chars("0"))
 }
 
 // Returns the value of the first digits, and that rounded up by the rest.

@@ -16,20 +16,6 @@ test "digits past the ninth place are bracketed" {
   expect parse("-1e-2000000000") == Bracket { floor: -1, ceiling: 0 }
 }
 
-test "numbers within one billionth are compared by all their digits" {
-  rising = ["1e-2000000000", "9e-11", "0.0000000001", ".000000000100000000000000000001", "+2E-10"]
-  for i, number in rising {
-    for k, mark in rising {
-      expect barely_reaches(number, mark) == (i >= k)
-      expect barely_reaches("-{number.trim_prefix("+")}", "-{mark.trim_prefix("+")}") == (i <= k)
-    }
-  }
-
-  (plain, padded) = ("12.0000000005", "0.0120000000005000e+03")
-  expect barely_reaches(plain, padded) and barely_reaches(padded, plain)
-  expect not barely_reaches("1", "1") and not barely_reaches(plain, "11.0000000005")
-}
-
 test "what isn't a number, or is too large, is refused" {
   for text in ["", "-", ".", "nan", "-inf", "1.2.3", "1e", "e5", "1,5", "--1", "1e9", "1e99999"] {
     expect parse(text) is none

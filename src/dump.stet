@@ -18,6 +18,7 @@ import ./frames { Frame, Heading }
 import ./grid { Axis, Length, Step }
 import ./roster { AxisNumber, Columns, Roster, are_usual, next_label }
 import ./usual
+import ./walls { Wall, Walls }
 
 const item_mark = "ITEM:"
 const count_title = "ITEM: NUMBER OF ATOMS"
@@ -117,6 +118,7 @@ pub fn Parser.arrange(edit self, atoms: [u32]) {
 // A frame that's being read. An atom's row is `unseen` until its line comes.
 pub data Partial {
   heading: Heading,
+  walls: [Walls; 3],
   coordinates: Coordinates,
   rows: List<u32>,
   positions: List<Length>,
@@ -146,7 +148,7 @@ pub spec fn Partial.has_line(
 }
 
 pub fn Partial.into_frame(take self) -> Frame {
-  Partial { heading, coordinates: snapped, rows, positions } = take self
+  Partial { heading, coordinates: snapped, rows, positions, .. } = take self
   Frame { heading, coordinates: snapped, rows: Frozen.of(rows), positions }
 }
 
@@ -177,6 +179,7 @@ pub fn Parser.begin(self, text: [u8]) -> (Partial, Size) {
 
   frame = Partial {
     heading: parts.heading,
+    walls: parts.walls,
     coordinates: Coordinates.new(3 * @ids.size),
     rows: List.filled(@ids.size, unseen),
     positions: List.filled(if @roster.columns.lacks_crossings() { 3 * @ids.size } else { 0 }, 0),
@@ -244,7 +247,7 @@ inline fn Parser.read_atom(
     (at, first_column) = (at + labels.size, count)
   }
 
-  place = @read_columns(text, edit at, row, first_column, labels, frame.heading)
+  place = @read_columns(text, edit at, row, first_column, labels, frame)
   frame.store(slot, place)
   line_start = at
 }
@@ -315,7 +318,7 @@ inline fn Parser.read_columns(
   row: Size,
   first_column: Size,
   labels: [u8],
-  heading: Heading,
+  frame: Partial,
 ) -> Place {
   spec has_images = @roster.columns.roles.size - first_column == 6
   claim every end: Int {
@@ -347,7 +350,7 @@ inline fn Parser.read_columns(
     if decimal.is_gap(body[at]) { fail in_row(row, "there are too few columns") }
     match roles[column] {
       :position(axis) =>
-        place.position[axis] = @read_position(body, edit at, row, column, heading, axis)
+        place.position[axis] = @read_position(body, edit at, row, column, frame, axis)
       :image(axis) => place.image[axis] = read_image(body, edit at)
         else fail @in_column(row, column, "isn't a whole number that fits in 32 bits")
       :label => if decimal.read_word(body, edit at) != next_label(labels, edit label_at) {
@@ -361,14 +364,14 @@ inline fn Parser.read_columns(
   place
 }
 
-// A coordinate is rounded down to nine places, unless that would take it back through a wall.
+// A coordinate is rounded down to nine places, unless it's all but on a wall.
 inline fn Parser.read_position(
   self,
   body: [u8],
   edit at: Size,
   row: Size,
   column: Size,
-  heading: Heading,
+  frame: Partial,
   axis: AxisNumber,
 ) -> Length {
   claim decimal.is_word(body, old at, at)
@@ -377,25 +380,15 @@ inline fn Parser.read_position(
   }
 
   claim if succeeds {
-    decimal.length_in(body[old at..at]) is some(floor)
-      and (result == floor or heading.axes[axis].round_up(floor) == result)
+    frame.walls[axis].allow(body[old at..at], frame.heading.axes[axis], result)
   }
 
-  (start, walls) = (at, heading.axes[axis])
-  position = decimal.read(body, edit at)
+  start = at
+  floor = decimal.read(body, edit at)
     else fail @in_column(row, column, "isn't a number between -1e9 and 1e9")
-  if walls.has_wall_at(position + 1) and barely_reaches_wall(body[start..at], heading, axis) {
-    return walls.round_up(position)
-      else fail @in_column(row, column, "is too near a wall to keep (another --grid would do)")
-  }
-
-  position
-}
-
-fn barely_reaches_wall(number: [u8], heading: Heading, axis: AxisNumber) -> Bool {
-  claim if decimal.is_exact(number) { not result }
-
-  heading.box_text.lines()[1 + axis].words().any(wall => decimal.barely_reaches(number, wall))
+  if not frame.walls[axis].are_near(floor) { return floor }
+  frame.walls[axis].position_of(body[start..at], frame.heading.axes[axis])
+    else fail @in_column(row, column, "is too near a wall to keep (another --grid would do)")
 }
 
 inline fn read_image(body: [u8], edit at: Size) -> i32? {
@@ -442,7 +435,7 @@ fn too_few_atoms(count: Size) -> Invalid {
 }
 
 // `body` has the atoms' lines.
-type Parts { heading: Heading, atom_count: u32, names: List<Text>, body: [u8] }
+type Parts { heading: Heading, walls: [Walls; 3], atom_count: u32, names: List<Text>, body: [u8] }
 
 fn split(text: [u8], step: Step) -> Parts {
   if not may_begin_frame(text) { fail Invalid { reason: "this isn't a LAMMPS text dump" } }
@@ -466,17 +459,22 @@ fn split(text: [u8], step: Step) -> Parts {
     else fail Invalid { reason: "the number of atoms isn't a count that fits in 32 bits" }
   box_lines = lines[count_at + 2..]
   is_periodic = periodic_axes(box_lines[0])
+  (x_walls, x_axis) = read_axis(box_lines[1], is_periodic[0], step)
+  (y_walls, y_axis) = read_axis(box_lines[2], is_periodic[1], step)
+  (z_walls, z_axis) = read_axis(box_lines[3], is_periodic[2], step)
   heading = Heading {
     preamble: join_lines(lines[..count_at]),
     box_text: join_lines(box_lines),
-    axes: [
-      read_axis(box_lines[1], is_periodic[0], step),
-      read_axis(box_lines[2], is_periodic[1], step),
-      read_axis(box_lines[3], is_periodic[2], step),
-    ],
+    axes: [x_axis, y_axis, z_axis],
   }
 
-  Parts { heading, atom_count: u32(count), names: names.words().map(w => w.utf8_lossy()), body }
+  Parts {
+    heading,
+    walls: [x_walls, y_walls, z_walls],
+    atom_count: u32(count),
+    names: names.words().map(w => w.utf8_lossy()),
+    body,
+  }
 }
 
 // A heading may have items of any kind, but each begins a line and comes only once.
@@ -508,15 +506,16 @@ fn wraps_around(boundary: [u8]) -> Bool {
   }
 }
 
-fn read_axis(line: [u8], is_periodic: Bool, step: Step) -> Axis {
-  [some(low), some(high)] = line.words().map(word => decimal.parse(word))
+fn read_axis(line: [u8], is_periodic: Bool, step: Step) -> (Walls, Axis) {
+  [some(low), some(high)] = line.words().map(word => Wall.read(word))
     else fail Invalid { reason: "a line of the box isn't two numbers between -1e9 and 1e9" }
 
   // With the walls rounded up, a Length is inside them exactly when it's inside the real ones.
   // Nothing crosses a wall that doesn't wrap, so a box that's flat that way can be given some room.
-  end = if is_periodic { high.ceiling } else { max(high.ceiling, low.ceiling + step) }
-  Axis.of(low.ceiling, end, step)
+  (start, end) = (low.number.ceiling, high.number.ceiling)
+  axis = Axis.of(start, if is_periodic { end } else { max(end, start + step) }, step)
     else fail Invalid { reason: "the box has to be from 1 to {grid.max_cells - 1} grid steps wide" }
+  (Walls { low, high }, axis)
 }
 
 // A heading is its preamble, these lines, its box's text and then the line with the columns' names.

@@ -56,7 +56,7 @@ Grid is FromText {
 
   fn read(text: Str) -> Grid? {
     bracket = try decimal.parse(text)
-    if bracket.floor != bracket.ceiling { return none }
+    if not bracket.is_exact() { return none }
     Grid { step: try Step.of(bracket.floor) }
   }
 }
