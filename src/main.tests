@@ -176,6 +176,40 @@ test "bonds make an archive smaller, and change nothing that comes back" with sc
   })
 }
 
+const two_waters =
+  "Two waters\n\n6 atoms\n4 bonds\n1 bond types\n\nBonds\n\n1 1 1 2\n2 1 1 3\n3 1 4 5\n"
+
+test "a bonds file that's cut short is refused, and no archive is written" with scenarios {
+  (bonds_text, message) = each(
+    (two_waters, "the bonds file says that it has 4 bonds, but it has 3"),
+    (two_waters + "4 1 4 6", "the bonds file's last bond has no newline, so it may be cut short"),
+  )
+  columns = each("id type x y z", "id mol x y z")
+  with_tool(() => {
+    rows = ["1 1 1 1 1", "2 1 2 1 1", "3 1 3 1 1", "4 2 4 1 1", "5 2 5 1 1", "6 2 6 1 1"]
+    write_file("in", frame_text(0, rows, columns))
+    write_file("bonds", bonds_text)
+    (names, before) = (file_names(), bytes_of("a"))
+    for out in ["a", "b"] {
+      expect run_command("pack in -o {out} --grid 0.01 --bonds bonds") == refusal(1, message)
+    }
+
+    expect file_names() == names and bytes_of("a") == before
+  })
+}
+
+test "bonds to atoms that aren't in the dump count toward a file's total" with scenarios {
+  with_tool(() => {
+    input = frame_text(0, ["1 1 1 1", "2 2 1 1", "3 3 1 1"], "id x y z")
+    write_file(
+      "bonds",
+      two_waters.replace("4 bonds", "4 bonds # two each") + "4 1 4 6\n\nAngles\n\n1 1 2 1 3\n",
+    )
+    expect run_command("pack - -o a --grid 0.01 --bonds bonds", input: input) == CommandResult {}
+    expect run_command("unpack a --molecule 1").stdout == input
+  })
+}
+
 test "each frame can be had by itself" with scenarios {
   with_tool(() => {
     for i, expected in snapped_frames {
