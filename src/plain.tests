@@ -144,7 +144,8 @@ fn Run.bonds(self) -> List<Bond> {
 }
 
 pub fn Run.bonds_text(self) -> Text {
-  "Bonds\n\n" + @bonds().map(bond => "1 1 {@id_of(bond.first)} {@id_of(bond.second)}\n").join("")
+  "{@bonds().size} bonds\n\nBonds\n\n"
+    + @bonds().map(bond => "1 1 {@id_of(bond.first)} {@id_of(bond.second)}\n").join("")
 }
 
 pub fn Run.frame(self, time: Int) -> Text { @frame_text(time, @frames[time].rows, @line_end) }
