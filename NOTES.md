@@ -15,8 +15,6 @@
   and offset, but not which archive it's from. If a copy over an older archive stops at a section's
   edge, and their sections have the same sizes, the result is accepted. An identity in each checksum
   would catch that, in a new version of the format.
-- **Should a bonds file be checked against its own count of bonds?** It isn't, so that a bare or
-  trimmed Bonds section will do. One that's cut short gives smaller molecules, if there's no `mol`.
 
 ## Rules that must always hold
 1. Every coordinate comes back within half a grid step of where it was, however long the run. For one
@@ -30,6 +28,7 @@
 7. My atoms come back the same whether a wall such as 31.1 is written short or as LAMMPS writes it,
    and none changes sides.
 8. Archives that I already have still open, and give exactly what they gave.
+9. A bonds file that gives its count and is cut short anywhere within its bonds is refused.
 
 ## Other rules
 - The grid's points are the multiples of its step, and a tie goes up. A step is from 0.00000001 to
@@ -52,7 +51,11 @@
   exponent or trailing zeros, with one space between columns, and lines end with LF.
 - A molecule is a value of the `mol` column, even if that's dropped. Without that column, it's the
   atoms that bonds connect, and molecules are numbered from 1 in the order of their first atoms.
-- Bonds to atoms that aren't in the dump are ignored, and bonds between molecules give no partner.
+- Bonds to atoms that aren't in the dump only count toward the file's total, and bonds between
+  molecules give no partner.
+- A bonds file's count may be on any line before its Bonds section, even the title, and may have a
+  sign. If there are several, each has to be right. A file that has the wrong count and also lacks its
+  last newline gets one message that says both, in which the unfinished line counts as a bond.
 - Frames and rows are counted from 1. A frame's number isn't its time step.
 - An output replaces a file of the same name, unless that's one of the inputs.
 - Ctrl-C, SIGTERM and SIGHUP remove an unfinished output. SIGKILL or a power loss can leave it as a

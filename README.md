@@ -25,6 +25,10 @@ dump has both kinds of coordinate and no image flags, drop `x`, `y` and `z` to k
 | `pack --stretch N` | Stores N frames together, and not 32. Fewer take less memory and more disk. |
 | `unpack --images` | Adds the crossings as `ix iy iz`, if the dump had only `x y z`. |
 
+A bare Bonds section will do for `--bonds`. But if a line before it gives a count, such as `4 bonds`, it
+has to have exactly that many, including those to atoms that aren't in the dump. A file that ends on a
+bond's line with no newline is refused too, since its last id may be cut short.
+
 `pack -` reads standard input. The exit code is 1 for a bad dump, bonds file or archive, 2 for a bad
 command line, and 3 if a file can't be read or written. src/archive.stet describes the format.
 
@@ -92,5 +96,6 @@ proved not to panic. Their preconditions are proved, or checked on every call.
 - A dump that's inconsistent, or is cut short within a frame, is refused, even if more frames follow.
   So is an archive that's cut short or has a changed byte: each part's checksum is checked whenever
   that part is read.
+- A bonds file that's cut within a bond's line is refused, and so is one that doesn't match its count.
 - After a kill, a power loss or a failing disk, the output is the old file or the whole new one.
   Ctrl-C, SIGTERM and SIGHUP stop the work soon, and leave no unfinished file.
