@@ -4,17 +4,6 @@
 - **Should a wall from ten million up be read as a float too?** There, LAMMPS's 17 digits have at most
   nine places, so they're taken literally. 23456789.1 is written as `2.3456789100000001e+07`, which
   is a billionth higher, so an atom at that wall can come back on its other side.
-- **Which file format?** The spec names none. The program reads and writes LAMMPS text dumps, since
-  they have the box, the molecules and the boundary crossings in them, and takes bonds from a LAMMPS
-  data file. The box has to be rectangular.
-- **What if snapping would carry an atom through a wall?** That would add a crossing that never
-  happened. Such an atom comes back half a step short of the grid point, on its own side of the wall.
-- **Which predictors are offered?** Every group is offered its last position and steady motion. A
-  group whose atoms all have a bonded partner is also offered the partner's position and its motion.
-- **Should a mix of two archives be noticed?** This limits rule 6. A checksum covers a section's bytes
-  and offset, but not which archive it's from. If a copy over an older archive stops at a section's
-  edge, and their sections have the same sizes, the result is accepted. An identity in each checksum
-  would catch that, in a new version of the format.
 
 ## Rules that must always hold
 1. Every coordinate comes back within half a grid step of where it was, however long the run. For one
@@ -24,7 +13,8 @@
 4. Each group uses whichever offered predictor takes the fewest bits.
 5. One frame or one molecule is exactly that part of the whole run, and comes without reading it all.
 6. A damaged archive, or a dump that can't be kept faithfully, is refused. It's never turned into
-   wrong positions, and never costs me a file that I already had.
+   wrong positions, and never costs me a file that I already had. (README.md has one limit, on a mix of
+   two archives.)
 7. My atoms come back the same whether a wall such as 31.1 is written short or as LAMMPS writes it,
    and none changes sides.
 8. Archives that I already have still open, and give exactly what they gave.
@@ -33,6 +23,8 @@
 ## Other rules
 - The grid's points are the multiples of its step, and a tie goes up. A step is from 0.00000001 to
   1000, with at most eight decimal places.
+- Every group is offered its last position and steady motion. A group whose atoms all have a bonded
+  partner is also offered the partner's position and its motion.
 - Coordinates and walls have to be between -1e9 and 1e9, and so does the number that a wall stands for.
   Zeros at a number's end don't count as places. A coordinate only stands for a wall of its own axis.
 - The box has to be from one to about a billion grid steps wide. It may be flatter along an axis that

@@ -50,6 +50,7 @@ about three times the memory.
 
 ## Walls
 An atom comes back on its own side of each wall. A low wall is inside its box, and a high one is outside.
+- If the nearest grid point is through a wall, the atom comes back half a step short of it.
 - A wall with more than nine decimal places stands for the shortest decimal that reads as the same
   64-bit float, so LAMMPS's `3.1100000000000001e+01` is 31.1. The box's other copies are measured from that.
 - A coordinate with more than nine places that reads as the same float as one of the box's own walls
@@ -61,6 +62,9 @@ An atom comes back on its own side of each wall. A low wall is inside its box, a
   billionth for each box that they're away. And if it's less than a billionth below the midpoint of two
   grid points, an atom in that sliver can't be kept: the dump is refused, and needs another grid.
 - From ten million up, a wall as LAMMPS writes it has at most nine places, and is taken literally.
+- A mix of two archives isn't noticed if they meet exactly at a section's edge and their sections have
+  the same sizes, as when a copy over an older archive stops there. A checksum covers a section's bytes
+  and offset, but not which archive it's from.
 
 ## What's proved
 Each stage from text to archive and back has its own proof, which covers its fast code too. Most are
