@@ -17,6 +17,7 @@ pub data Walls { low: Wall, high: Wall }
 // A wall with more than nine places stands for the shortest decimal that reads as the same float.
 // Returns none if the word isn't a number, or stands for a billion or more.
 pub fn Wall.read(word: [u8]) -> Wall? {
+  claim if result is some(wall) { word.to_float() == wall.float }
   claim if decimal.is_exact(word) {
     result is some(wall) and wall.number.is_exact() and decimal.length_in(word) == wall.number.floor
   }
@@ -63,6 +64,7 @@ spec fn is_rounded(number: Bracket, axis: Axis, position: Length) -> Bool {
 // Returns a coordinate's number, which is rounded down unless that would take it back through a
 // wall. Returns none if it can't be rounded up either.
 pub fn Walls.position_of(self, word: [u8], axis: Axis) -> Length? {
+  proved require decimal.length_in(word) is not none
   claim if decimal.is_exact(word) {
     result is some(position) and decimal.length_in(word) == position
   }
