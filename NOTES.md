@@ -3,7 +3,7 @@
 ## Open questions about the spec
 - **Should a wall from ten million up be read as a float too?** There, LAMMPS's 17 digits have at most
   nine places, so they're taken literally. 23456789.1 is written as `2.3456789100000001e+07`, which
-  is a billionth higher, so an atom at that wall can come back on its other side.
+  is a billionth higher, so an atom beside that wall can come back on its other side.
 
 ## Rules that must always hold
 1. Every coordinate comes back within half a grid step of where it was, however long the run. For one
@@ -28,8 +28,7 @@
 - Coordinates and walls have to be between -1e9 and 1e9, and so does the number that a wall stands for.
   Zeros at a number's end don't count as places. A coordinate only stands for a wall of its own axis.
 - The box has to be from one to about a billion grid steps wide. It may be flatter along an axis that
-  doesn't wrap, and is then taken to be one step wide, so its atoms may come back past its high wall.
-  Tilted boxes and scaled coordinates (`xs ys zs`) are refused.
+  doesn't wrap. Tilted boxes and scaled coordinates (`xs ys zs`) are refused.
 - An axis wraps if its boundary is `pp` or `p`, or the box names none. It doesn't if its boundary is
   made of `f`, `s` and `m`. Any other boundary is refused.
 - Every frame has to have the first frame's atoms and columns. A dump's last line has to end with a

@@ -61,6 +61,8 @@ An atom comes back on its own side of each wall. A low wall is inside its box, a
   but the box's other copies are measured from it rounded up at nine, so their walls can be off by a
   billionth for each box that they're away. And if it's less than a billionth below the midpoint of two
   grid points, an atom in that sliver can't be kept: the dump is refused, and needs another grid.
+- A box that's flatter than a step, along an axis that doesn't wrap, is taken to be one step wide, so
+  its atoms may come back past its high wall.
 - From ten million up, a wall as LAMMPS writes it has at most nine places, and is taken literally.
 - A mix of two archives isn't noticed if they meet exactly at a section's edge and their sections have
   the same sizes, as when a copy over an older archive stops there. A checksum covers a section's bytes
