@@ -1,15 +1,13 @@
 # Notes
 
 ## Open questions about the spec
-- **Should a wall from ten million up be read as a float too?** There, LAMMPS's 17 digits have at most
-  nine places, so they're taken literally. 23456789.1 is written as `2.3456789100000001e+07`, which
-  is a billionth higher, so an atom beside that wall can come back on its other side.
+None.
 
 ## Rules that must always hold
 1. Every coordinate comes back within half a grid step of where it was, however long the run. For one
    that stands for a wall (see README.md), that's measured from the wall.
 2. My atoms come back in the order that I gave them, in every frame.
-3. No boundary crossing is gained or lost.
+3. No boundary crossing is gained or lost. (README.md has one limit, on the jump between two jobs.)
 4. Each group uses whichever offered predictor takes the fewest bits.
 5. One frame or one molecule is exactly that part of the whole run, and comes without reading it all.
 6. A damaged archive, or a dump that can't be kept faithfully, is refused. It's never turned into
@@ -19,6 +17,11 @@
    and none changes sides.
 8. Archives that I already have still open, and give exactly what they gave.
 9. A bonds file that gives its count and is cut short anywhere within its bonds is refused.
+10. A run that's stored job by job unpacks exactly as if the frames that were kept had been packed in
+    one go, apart from that limit on one jump.
+11. If an append is refused, fails or is killed, my archive is either just as it was or has the whole
+    append.
+12. Salvage keeps every whole frame, and nothing of an unfinished one.
 
 ## Other rules
 - The grid's points are the multiples of its step, and a tie goes up. A step is from 0.00000001 to
@@ -33,6 +36,17 @@
   made of `f`, `s` and `m`. Any other boundary is refused.
 - Every frame has to have the first frame's atoms and columns. A dump's last line has to end with a
   newline, since otherwise its last number may have been cut short.
+- For `--salvage`, a last frame is unfinished if it ends before the newline of the last row that its
+  own heading promises. It's left out whatever else is wrong with it, unless it runs into another
+  heading. Anything after a whole frame that can't be the start of a heading is still refused.
+- A time step is what follows `ITEM: TIMESTEP`. It may have a sign, and has to fit in 64 bits, as
+  LAMMPS's do. `append` needs the dump's first and the archive's last. `--restart` also needs those of
+  the frames that it takes off, the last that it keeps and the last that it adds, even with no overlap.
+- An appended dump has the archive's columns in the archive's order. A `mol` column that's dropped
+  isn't read.
+- `append` checks every checksum, even in frames that it takes off, but only decodes the stretch that
+  it goes on from. Earlier stretches keep their sizes, whatever `--stretch` is.
+- Appends to one archive take turns, unless its disk has no locks.
 - A heading may begin with any items, such as `ITEM: UNITS`. One that has an item twice, or in the
   middle of a line, is refused, since that's what a restart leaves after a frame that was cut short.
 - Coordinates are never rewrapped: one that was outside the box comes back outside it.
@@ -48,7 +62,8 @@
   sign. If there are several, each has to be right. A file that has the wrong count and also lacks its
   last newline gets one message that says both, in which the unfinished line counts as a bond.
 - Frames and rows are counted from 1. A frame's number isn't its time step.
-- An output replaces a file of the same name, unless that's one of the inputs.
+- An output replaces a file of the same name, unless that's one of the inputs. `append` replaces its
+  archive too, so other hard links keep the old one, and the dump can't be the archive.
 - Ctrl-C, SIGTERM and SIGHUP remove an unfinished output. SIGKILL or a power loss can leave it as a
   hidden file, `.NAME.*.saving~`, which the next run with the same output removes.
 - `unpack` to standard output stops at the first damaged part, after printing the stretches before it.
