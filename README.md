@@ -23,6 +23,7 @@ dump has both kinds of coordinate and no image flags, drop `x`, `y` and `z` to k
 | `pack --bonds FILE` | A LAMMPS data file. Without its bonds, no atom has a partner. |
 | `pack --drop COLUMN` | Leaves out a column that changes, such as `vx`. |
 | `pack --stretch N` | Stores N frames together, and not 32. Fewer take less memory and more disk. |
+| `pack --salvage` | If the dump ends partway through a frame, leaves that out and says so. There has to be a whole one. |
 | `unpack --images` | Adds the crossings as `ix iy iz`, if the dump had only `x y z`. |
 
 A bare Bonds section will do for `--bonds`. But if a line before it gives a count, such as `4 bonds`, it
@@ -99,6 +100,7 @@ proved not to panic. Their preconditions are proved, or checked on every call.
   long walls were taken literally still gives what it gave.
 - The scanner reads a whole frame as the parser does, and usual lines do take the fast paths.
 - A frame or a molecule matches that part of the whole run, and needs only its own chunks.
+- Wherever a dump is cut, `--salvage` keeps just its whole frames, and it refuses earlier faults.
 - A dump that's inconsistent, or is cut short within a frame, is refused, even if more frames follow.
   So is an archive that's cut short or has a changed byte: each part's checksum is checked whenever
   that part is read.

@@ -65,6 +65,57 @@ pub fn frame_size(text: [u8]) -> Size? {
 // Returns where the last line of a frame's heading begins.
 pub fn find_atoms(text: [u8]) -> Size? { text.find_bytes(atoms_title) }
 
+// Takes a dump's text from its last heading on, and returns how much is left without an unfinished
+// frame. A frame that's wrong in some other way is left for the parser to refuse.
+pub fn salvaged_size(text: [u8]) -> Size {
+  lines_end = if text.find_last('\n') is some(at) { at + 1 } else { 0 }
+  (lines, cut_line) = (text[..lines_end], text[lines_end..])
+  atoms_at = find_atoms(lines) else {
+    return if may_begin_heading(lines.lines(), cut_line) { 0 } else { text.size }
+  }
+
+  (heading, rest) = (lines[..atoms_at].lines(), text[atoms_at + atoms_title.size..])
+  if not is_one_heading(heading) or rest.contains(item_mark) { return text.size }
+  count_at = find_count(heading) else return text.size
+  atom_count = atom_count_in(heading[count_at + 1]) else return text.size
+  (names, some(rows)) = rest[..rest.size - cut_line.size].cut('\n') else panic("it's a whole line")
+  may_be_heading = not cut_line.is_empty() and item_mark.starts_with(cut_line)
+  if rows.lines().count(row => not row.trim().is_empty()) >= atom_count {
+    return if may_be_heading { lines_end } else { text.size }
+  }
+
+  // "I" may also begin a row, as iodine's does, but not one that begins with a number.
+  begins_with_number = number_names.any(name => names.words().first() == name.bytes)
+  if may_be_heading and begins_with_number { text.size } else { 0 }
+}
+
+const number_names = ["id", "mol", "x", "y", "z", "xu", "yu", "zu", "ix", "iy", "iz"]
+
+// Whether these whole lines, and a part of the next, can be the start of a single heading. That
+// part may look like an earlier line, as ITEM: TIMESTEP does when it's cut to ITEM: TIME.
+fn may_begin_heading(lines: [[u8]], cut_line: [u8]) -> Bool {
+  first = lines.first() else return not cut_line.is_empty() and may_be_title(cut_line, item_mark)
+  if not may_begin_frame(first) or not is_one_heading(lines) { return false }
+  count_at = lines.find_where(line => line.trim() == count_title.bytes)
+    else return not cut_line.contains(item_mark) or may_be_title(cut_line, item_mark)
+
+  // From here on, each item has its own place.
+  every i in count_at + 1..=lines.size {
+    line = lines.get(i) else cut_line
+    match i - count_at {
+      2 => may_be_title(line, box_title)
+      6 => may_be_title(line, atoms_title)
+      1 | 3..=5 => not line.contains(item_mark)
+      else => false
+    }
+  }
+}
+
+// Whether a line, which may be cut short, has this title and no other.
+fn may_be_title(line: [u8], title: [u8]) -> Bool {
+  title.starts_with(line) or (line.starts_with(title) and not line[1..].contains(item_mark))
+}
+
 pub fn Parser.new(first_frame: [u8], step: Step, dropped: [Text]) -> Parser {
   parts = split(first_frame, step)
   columns = Columns.of(parts.names, dropped) catch e { fail Invalid { reason: "{e}" } }
@@ -448,14 +499,11 @@ fn split(text: [u8], step: Step) -> Parts {
 
   lines = text[..atoms_at].lines()
   if not is_one_heading(lines) { fail Invalid { reason: "its heading runs into another" } }
-  count_at = lines.size - 6
-  if count_at < 0
-      or lines[count_at].trim() != count_title.bytes
-      or not lines[count_at + 2].starts_with(box_title) {
-    fail Invalid { reason: "expected {count_title}, {box_title} and {atoms_title}, in that order" }
+  count_at = find_count(lines) else fail Invalid {
+    reason: "expected {count_title}, {box_title} and {atoms_title}, in that order",
   }
 
-  count = lines[count_at + 1].trim().parse_digits_max(10, Int(unseen))
+  count = atom_count_in(lines[count_at + 1])
     else fail Invalid { reason: "the number of atoms isn't a count that fits in 32 bits" }
   box_lines = lines[count_at + 2..]
   is_periodic = periodic_axes(box_lines[0])
@@ -476,6 +524,18 @@ fn split(text: [u8], step: Step) -> Parts {
     body,
   }
 }
+
+// Takes the lines before a heading's last, and returns which of them is the count's title.
+inline fn find_count(lines: [[u8]]) -> Size? {
+  at = try Size.of(lines.size - 6)
+  if lines[at].trim() == count_title.bytes and lines[at + 2].starts_with(box_title) {
+    at
+  } else {
+    none
+  }
+}
+
+inline fn atom_count_in(line: [u8]) -> Int? { line.trim().parse_digits_max(10, Int(unseen)) }
 
 // A heading may have items of any kind, but each begins a line and comes only once.
 fn is_one_heading(lines: [[u8]]) -> Bool {

@@ -28,6 +28,7 @@ data PackOptions {
   bonds: cli.File?,  // a LAMMPS data file, whose bonds let atoms be predicted from their partners
   stretch: StretchSize = 32,  // how many frames are stored together
   drop: List<Text>,  // leave out this column
+  salvage: Bool,  // leave out the last frame if it's unfinished, and store the others
 }
 
 data UnpackOptions {
@@ -96,9 +97,21 @@ fn run_pack(dump: cli.FileOrDash, options: PackOptions) {
     bonded_ids: if options.bonds is some(file) { bonds.parse(io.read(file.path())) } else { [] },
   }
 
+  var left_out: Int? = none
   output.save_or_print(options.out.path(), (edit out, add) => {
-    pack.run(open_dump(dump.path(), options.out.path()), settings, edit out, add)
+    var input = open_dump(dump.path(), options.out.path())
+    input.salvages = options.salvage
+    pack.run(edit input, settings, edit out, add)
+    left_out = input.left_out
   })
+
+  report_left_out(left_out)
+}
+
+fn report_left_out(frame: Int?) {
+  if frame is some(number) {
+    _ = report(0, "frame {number} is unfinished, so it was left out")
+  }
 }
 
 fn run_unpack(file: cli.File, options: UnpackOptions) {

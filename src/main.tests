@@ -111,6 +111,24 @@ test "a run that was restarted after dying within a heading is refused" with sce
   })
 }
 
+fn left_out(number: Int) -> CommandResult {
+  CommandResult { stderr: "ptq: frame {number} is unfinished, so it was left out\n" }
+}
+
+test "salvage says which frame it left out, and changes nothing for a whole dump" with scenarios {
+  with_tool(() => {
+    command = "pack - -o b --grid 0.1 --stretch 2 --salvage"
+    expect run_command(command, input: sample) == CommandResult {}
+      and bytes_of("b") == bytes_of("a")
+    expect run_command(command, input: sample + "IT") == left_out(4)
+      and bytes_of("b") == bytes_of("a")
+    expect run_command(command, input: sample[..sample.size - 1]) == left_out(3)
+    expect run_command(command, input: sample[..50])
+      == refusal(1, "frame 1: its last line is cut short")
+    expect run_command("unpack b").stdout == snapped_frames[..2].join("")
+  })
+}
+
 test "an archive with any byte changed, or cut short anywhere, is refused" with scenarios {
   set_time_limit(120s)
   with_tool(() => {

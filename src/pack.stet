@@ -21,7 +21,7 @@ pub data Settings {
 }
 
 pub fn run(
-  take input: Source,
+  edit input: Source,
   take settings: Settings,
   edit output: Output,
   add: fn([u8]) fails io.Error,

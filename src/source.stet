@@ -28,13 +28,16 @@ BadFrame is Shown {
 }
 
 // `file` is what `reader` reads, if that's a regular file. `frame_size` is the latest frame's.
+// If it `salvages`, an unfinished last frame isn't refused, and `left_out` gets its number.
 pub type Source {
   reader: io.Reader,
   file: io.File? = none,
   end: Size = 0,
   piece_size: Size = piece_size,
   frame_size: Size = 0,
+  pub salvages: Bool = false,
   pub readonly frame_count: Size = 0,
+  pub readonly left_out: Int? = none,
 }
 
 pub fn Source.of_stream(take reader: io.Reader) -> Source { Source { reader } }
@@ -47,7 +50,7 @@ pub fn Source.of_file(take file: io.File) -> Source {
 
 // Passes the first frame's text to `look`, and leaves it to be read again.
 pub fn Source.peek<R: Owned>(edit self, look: fn([u8]) -> R fails dump.Invalid) -> R {
-  @frame_size = buffer_frames(edit @reader, @piece_size)[1]
+  @frame_size = @buffer_frames(@piece_size)[1]
   look(@reader.buffered()[..@frame_size]) catch problem { fail BadFrame { number: 1, problem } }
 }
 
@@ -56,15 +59,20 @@ pub fn Source.next(edit self, scanner: Scanner, wanted: Size) -> List<Frame>? {
   var frames = @read_large(scanner, max(wanted, batch_frames))
   if frames.is_empty() {
     if @reader.fill(1) == 0 { return none }
-    frames = @read_buffered(scanner)
+    bounds = @buffer_frames(max(batch_bytes, batch_frames * @frame_size))
+    if bounds.size == 1 {
+      @left_out = @frame_count + 1
+      return none
+    }
+
+    frames = @read_buffered(scanner, bounds)
   }
 
   @frame_count += frames.size
   frames
 }
 
-fn Source.read_buffered(edit self, scanner: Scanner) -> List<Frame> {
-  bounds = buffer_frames(edit @reader, max(batch_bytes, batch_frames * @frame_size))
+fn Source.read_buffered(edit self, scanner: Scanner, bounds: [Size]) -> List<Frame> {
   (text, done) = (@reader.buffered(), @frame_count)
   frames = parallel.filled_by(bounds.size - 1, i => {
     scanner.parse(text[bounds[i]..bounds[i + 1]]) catch problem {
@@ -79,15 +87,22 @@ fn Source.read_buffered(edit self, scanner: Scanner) -> List<Frame> {
 
 // Buffers at least one frame, and returns 0 and then where each frame in the buffer ends. Whatever
 // is last in the input counts as a frame, so that the parser can say what's wrong with it.
-fn buffer_frames(edit input: io.Reader, least_bytes: Size) -> List<Size> {
+// Salvage leaves an unfinished one out, unless it's the first, and then there may be no frames.
+fn Source.buffer_frames(edit self, least_bytes: Size) -> List<Size> {
   var wanted = least_bytes
   loop {
-    is_last = input.fill(wanted) < wanted
-    text = input.buffered()
+    is_last = @reader.fill(wanted) < wanted
+    text = @reader.buffered()
     var bounds: List<Size> = [0], end: Size = 0
     while dump.frame_size(text[end..]) is some(size) {
       end += size
       bounds.push(end)
+    }
+
+    if is_last and @salvages {
+      size = dump.salvaged_size(text[end..])
+      if size > 0 { return bounds + [end + size] }
+      if end > 0 or @frame_count > 0 { return bounds }
     }
 
     if is_last or not dump.may_begin_frame(text) { bounds.push(text.size) }
