@@ -13,15 +13,21 @@ pub data TooMany {}
 pub spec data Sample { positions: List<Length>, axes: [Axis; 3], is_periodic: [Bool; 3] }
 
 // Has each coordinate's position and image flag in the latest frame, and is empty at first.
+// `earlier` has the flags of the run's first frame, if the counter was resumed from there.
 pub type Counter {
   positions: List<Length> = [],
   pub readonly images: List<i32> = [],
   pub readonly run: ProofOnly<List<Sample>> = proof_only([]),
+  pub readonly earlier: ProofOnly<List<i32>> = proof_only([]),
 }
   // Each flag is the total of the crossings in the whole run so far.
   claim @images.size == @positions.size
   claim @images.is_empty() or (@run.last() is some(last) and last.positions == @positions)
-  claim every at in 0..@images.size { @images[at] == crossings_in(@run, at) }
+  claim every at in 0..@images.size { @images[at] == total_of(@earlier, @run, at) }
+
+spec fn total_of(earlier: [i32], run: [Sample], at: Int) -> Int {
+  (earlier.get(at) else 0) + crossings_in(run, at)
+}
 
 spec fn crossings_in(run: [Sample], at: Int) -> Int {
   if run.size < 2 { return 0 }
@@ -37,8 +43,23 @@ spec fn crossings_from(positions: [Length], next: Sample, at: Int) -> Int {
 
 pub fn Counter.new() -> Counter { Counter {} }
 
-// Moves on to a frame, which has x, y and z for each atom. The flags start at 0, and stay there
-// along an axis with no wrapping. A failure leaves the counter empty.
+// Goes on from a frame whose crossings have been counted already.
+pub fn Counter.resume(
+  take positions: List<Length>,
+  take images: List<i32>,
+  axes: [Axis; 3],
+) -> Counter {
+  require images.size == positions.size
+  claim result.images == old images and result.earlier == old images
+  claim result.run.size == 1 and result.run[0].positions == old positions
+
+  // Nothing asks which axes wrap in a run's first frame.
+  spec run = [Sample { positions, axes, is_periodic: [false; 3] }]
+  Counter { run: proof_only(run), earlier: proof_only(images), positions, images }
+}
+
+// Moves on to a frame, which has x, y and z for each atom. A new counter's flags start at 0. Flags
+// stay as they are along an axis with no wrapping. A failure leaves the counter empty.
 pub fn Counter.count(
   edit self,
   take positions: List<Length>,
@@ -46,19 +67,17 @@ pub fn Counter.count(
   is_periodic: [Bool; 3],
 ) {
   spec sample = Sample { positions: old positions, axes, is_periodic }
-  spec run = if (old @images).size == sample.positions.size {
-    old @run + [sample]
-  } else {
-    [sample]
-  }
+  spec goes_on = (old @images).size == sample.positions.size
+  spec run = if goes_on { old @run + [sample] } else { [sample] }
+  spec earlier = if goes_on { old @earlier } else { [] }
 
   require positions.size % 3 == 0
   claim if succeeds {
-    identical(@run, run) and @images.size == sample.positions.size
+    identical(@run, run) and @earlier == earlier and @images.size == sample.positions.size
   }
 
   claim succeeds
-    == every at in 0..sample.positions.size { -(1 << 31) <= crossings_in(run, at) < 1 << 31 }
+    == every at in 0..sample.positions.size { -(1 << 31) <= total_of(earlier, run, at) < 1 << 31 }
 
   var (lasts, images) = (@positions.take(), @images.take())
   if lasts.size != positions.size {
@@ -66,7 +85,7 @@ pub fn Counter.count(
   }
 
   add_crossings(lasts, positions, axes, is_periodic, edit images)
-  (@positions, @images, @run) = (positions, images, proof_only(run))
+  (@positions, @images, @run, @earlier) = (positions, images, proof_only(run), proof_only(earlier))
 }
 
 inline fn add_crossings(
@@ -136,6 +155,28 @@ pub proof fn no_crossing_is_gained_or_lost(run: [Sample], at: Int, truth: [Int])
   }
 }
 
+// After a resume, one jump is measured from where the archive has the atom. That gives the same
+// count, unless the jump is within half a step of half the box.
+pub proof fn a_stored_position_counts_alike(
+  axis: Axis,
+  before: Length,
+  after: Length,
+  width: Length,
+) {
+  require -grid.input_limit <= before <= grid.input_limit, width > 0
+
+  spec crossed = between(before, after, width)
+
+  require 2 * (after + crossed * width - before).abs() + axis.step < width
+
+  claim axis.restore(axis.snap(before)) is some(stored) and between(stored, after, width) == crossed
+
+  grid.comes_back_within_half_a_step(axis, before)
+  if axis.restore(axis.snap(before)) is some(stored) {
+    only_one_way_is_short(stored, after, width, crossed)
+  }
+}
+
 proof fn only_one_way_is_short(before: Length, after: Length, width: Length, crossed: Int) {
   require 2 * (after + crossed * width - before).abs() < width
   claim between(before, after, width) == crossed
@@ -154,3 +195,11 @@ inline fn between(before: Length, after: Length, width: Length) -> Int {
 
 expect [(9, 1), (1, 9), (0, 5), (5, 0), (0, 31)].map(((from, to)) => between(from, to, 10))
   == [1, -1, 0, 0, -3]
+
+test "a resumed counter goes on from its flags, as far as 32 bits can count" {
+  axes = [Axis.of(0, 100, 10) else panic("it fits"); 3]
+  var counter = Counter.resume([90, 10, 90], [5, 5, 0x7fff_ffff], axes)
+  counter.count([10, 90, 90], axes, [true; 3])
+  expect counter.images == [6, 4, 0x7fff_ffff]
+  expect counter.count([10, 90, 10], axes, [true; 3]) fails TooMany {}
+}
