@@ -27,30 +27,10 @@ pub fn run(
   add: fn([u8]) fails io.Error,
 ) {
   var parser = input.peek(text => dump.Parser.new(text, settings.step, settings.dropped))
-  var (writer, bundles) =
-    begin_archive(parser, settings.step, settings.bonded_ids.take(), edit output)
-  parser.arrange(bundles.flat_map(bundle => bundle.atoms))
-  lacks_crossings = parser.roster.columns.lacks_crossings()
-  scanner = Scanner.new(parser)
-  var counter = crossings.Counter.new(), stretch = List<Frame>()
-  loop {
-    output.check()
-    done = input.frame_count
-    var batch =
-      output.sync_during(() => input.next(scanner, settings.stretch_size - stretch.size)) else break
-    if lacks_crossings { count_crossings(edit counter, edit batch, done) }
-    for frame in take batch {
-      stretch.push(frame)
-      if stretch.size == settings.stretch_size {
-        writer.add_stretch(stretch, bundles, edit output)
-        output.drain(add)
-        stretch.clear()
-      }
-    }
-  }
-
-  if not stretch.is_empty() { writer.add_stretch(stretch, bundles, edit output) }
-  writer.finish(edit output)
+  (writer, bundles) = begin_archive(parser, settings.step, settings.bonded_ids.take(), edit output)
+  var packer = Packer { writer, bundles, stretch_size: settings.stretch_size }
+  packer.add_dump(edit input, parser, edit output, add)
+  packer.finish(edit output)
 }
 
 // Of all that goes into the manifest, only the bundles are needed afterward.
@@ -65,6 +45,51 @@ fn begin_archive(
     parser.molecules else layout.molecules_from_bonds(parser.roster.atom_count(), known_bonds)
   manifest = Manifest.new(step, parser.roster, layout.plan(molecules, known_bonds))
   (archive.Writer.start(manifest, edit output), manifest.bundles)
+}
+
+// An archive that's being written. `stretch` has the frames that are waiting for more.
+pub data Packer {
+  writer: archive.Writer,
+  bundles: List<Bundle>,
+  stretch_size: StretchSize,
+  counter: crossings.Counter = crossings.Counter.new(),
+  stretch: List<Frame> = [],
+}
+
+pub fn Packer.add_dump(
+  edit self,
+  edit input: Source,
+  take parser: dump.Parser,
+  edit output: Output,
+  add: fn([u8]) fails io.Error,
+) {
+  parser.arrange(@bundles.flat_map(bundle => bundle.atoms))
+  lacks_crossings = parser.roster.columns.lacks_crossings()
+  scanner = Scanner.new(parser)
+  loop {
+    output.check()
+    (done, wanted) = (input.frame_count, @stretch_size - @stretch.size)
+    var batch = output.sync_during(() => input.next(scanner, wanted)) else break
+    if lacks_crossings { count_crossings(edit @counter, edit batch, done) }
+    @add_frames(batch, edit output)
+    output.drain(add)
+  }
+}
+
+// The frames' crossings have been counted.
+pub fn Packer.add_frames(edit self, take frames: List<Frame>, edit output: Output) {
+  for frame in take frames {
+    @stretch.push(frame)
+    if @stretch.size == @stretch_size {
+      @writer.add_stretch(@stretch, @bundles, edit output)
+      @stretch.clear()
+    }
+  }
+}
+
+pub fn Packer.finish(edit self, edit output: Output) {
+  if not @stretch.is_empty() { @writer.add_stretch(@stretch, @bundles, edit output) }
+  @writer.finish(edit output)
 }
 
 fn count_crossings(edit counter: crossings.Counter, edit batch: [Frame], done: Size) {
