@@ -49,6 +49,16 @@ seven digits, and then any image flags. Other lines take several times as long. 
 beyond 63, atoms more than three boxes away and boxes over four million steps wide, which also take
 about three times the memory.
 
+## A run of several jobs
+    ./ptq pack job1.dump -o run.ptq --grid 0.001 --salvage
+    ./ptq append run.ptq job2.dump --salvage
+
+`append` adds a dump's frames to the end of an archive, and takes `-`, `--drop`, `--stretch` and
+`--salvage` as `pack` does. The grid, bonds and molecules stay the archive's, and counted crossings go on
+from its last frame. The dump needs the archive's columns, atoms and labels, and its first time step has
+to be later than the archive's last. With the same `--stretch` throughout, the archive is the one that
+`pack` would have made in one go (but see Limits). It needs room for a second copy of the archive.
+
 ## Walls
 An atom comes back on its own side of each wall. A low wall is inside its box, and a high one is outside.
 - If the nearest grid point is through a wall, the atom comes back half a step short of it.
@@ -65,6 +75,8 @@ An atom comes back on its own side of each wall. A low wall is inside its box, a
 - A box that's flatter than a step, along an axis that doesn't wrap, is taken to be one step wide, so
   its atoms may come back past its high wall.
 - From ten million up, a wall as LAMMPS writes it has at most nine places, and is taken literally.
+- Where crossings are counted, the jump into an appended dump is measured from where the archive has the
+  atom. If that jump is within half a step of half the box, it may count differently than in one go.
 - A mix of two archives isn't noticed if they meet exactly at a section's edge and their sections have
   the same sizes, as when a copy over an older archive stops there. A checksum covers a section's bytes
   and offset, but not which archive it's from.

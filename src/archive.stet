@@ -52,6 +52,51 @@ pub fn Writer.start(manifest: Manifest, edit output: Output) -> Writer {
   writer
 }
 
+// Begins with a copy of an archive's manifest and first stretches. Every checksum is checked, even
+// in the stretches that are left out.
+pub fn Writer.resume(reader: Reader, stretch_count: Size, edit output: Output) -> Writer {
+  var input = reader.file.reader(at: signature.size)
+  var writer = Writer { offset: reader.manifest_end }
+  output.add(signature)
+  pass_section(edit input, reader.manifest_end, true, edit output)
+  put_size(reader.manifest_end - signature.size, edit writer.index)
+  for number, stretch in reader.stretches {
+    output.check()
+    is_kept = number < stretch_count
+    for end in reader.listing(stretch).bounds[1..] + [stretch.end] {
+      pass_section(edit input, end, is_kept, edit output)
+    }
+
+    if is_kept { writer.list(stretch) }
+  }
+
+  writer
+}
+
+// Checks the section that comes next, and copies it if it's kept.
+fn pass_section(edit input: io.Reader, end: Size, is_kept: Bool, edit output: Output) {
+  (start, size) = (input.position(), end - input.position())
+  if input.fill(size) < size { fail Unreadable.damaged }
+  _ = checked(input.buffered()[..size], start)
+  if is_kept { output.add(input.buffered()[..size]) }
+  input.skip(size)
+}
+
+// Adds a stretch that has been copied to the index.
+fn Writer.list(edit self, stretch: Stretch) {
+  put_entry(
+    stretch.frame_count,
+    stretch.directory_start - stretch.start,
+    stretch.end - stretch.directory_start,
+    edit @index,
+  )
+  @offset = stretch.end
+}
+
+fn put_entry(frame_count: Size, chunks_size: Size, directory_size: Size, edit index: List<u8>) {
+  for size in [frame_count, chunks_size, directory_size] { put_size(size, edit index) }
+}
+
 // One core encodes this many bundles at a time.
 const bundles_per_job = 8
 
@@ -80,9 +125,7 @@ pub fn Writer.add_stretch(edit self, stretch: [Frame], bundles: [Bundle], edit o
   (output, @offset) = (take progress.output, progress.offset)
   directory = Directory { headings, chunk_sizes: take progress.sizes }
   directory_size = add_section(directory.encode(), edit @offset, edit output)
-  for size in [stretch.size, directory.chunk_sizes.sum(), directory_size] {
-    put_size(size, edit @index)
-  }
+  put_entry(stretch.size, directory.chunk_sizes.sum(), directory_size, edit @index)
 }
 
 pub fn Writer.finish(edit self, edit output: Output) {
@@ -113,6 +156,7 @@ pub type Reader {
   file: io.File,
   pub readonly size: Size,
   pub manifest: Manifest,
+  manifest_end: Size,
   pub readonly stretches: List<Stretch>,
 }
 
@@ -135,7 +179,7 @@ pub fn Reader.open(take file: io.File) -> Reader {
   (manifest_end, stretches) = decode_index(index, index_start) catch _ { fail Unreadable.damaged }
   manifest_bytes = read_section(file, signature.size, manifest_end)
   manifest = Manifest.decode(manifest_bytes) catch _ { fail Unreadable.damaged }
-  Reader { file, size, manifest, stretches }
+  Reader { file, size, manifest, manifest_end, stretches }
 }
 
 pub fn Reader.frame_count(self) -> Size {
@@ -165,11 +209,14 @@ fn offset_after(start: Size, size: Size, limit: Size) -> Size {
   start + size
 }
 
-// Reads just the chunks in these ranges.
-pub fn Reader.read(self, stretch: Stretch, span: Span, ranges: [Range]) -> Contents {
-  bundles = @manifest.bundles
+// A stretch's headings, with where each chunk begins in the file, and where the last one ends.
+data Listing { headings: List<Heading>, bounds: List<Size> }
+
+fn Reader.listing(self, stretch: Stretch) -> Listing {
   bytes = read_section(@file, stretch.directory_start, stretch.end)
-  directory = Directory.decode(bytes, stretch.frame_count, bundles.size, @manifest.step) catch _ {
+  directory = Directory.decode(
+    bytes, stretch.frame_count, @manifest.bundles.size, @manifest.step,
+  ) catch _ {
     fail Unreadable.damaged
   }
 
@@ -182,19 +229,28 @@ pub fn Reader.read(self, stretch: Stretch, span: Span, ranges: [Range]) -> Conte
     bounds.push(end)
   }
 
-  counts = chunk.cell_counts(directory.headings)
+  Listing { headings: take directory.headings, bounds }
+}
+
+pub fn Reader.headings(self, stretch: Stretch) -> List<Heading> { @listing(stretch).headings }
+
+// Reads just the chunks in these ranges.
+pub fn Reader.read(self, stretch: Stretch, span: Span, ranges: [Range]) -> Contents {
+  bundles = @manifest.bundles
+  Listing { headings, bounds } = @listing(stretch)
+  counts = chunk.cell_counts(headings)
   bands = cores.map(ranges, range => {
     read_band(
       @file,
       bounds[range.start..range.end + 1],
       bundles[range.start..range.end],
-      directory.headings,
+      headings,
       counts,
       span,
     )
   })
 
-  Contents { headings: directory.headings[span.start..span.end], bands }
+  Contents { headings: headings[span.start..span.end], bands }
 }
 
 // `bounds` has where each bundle's chunk begins in the file, and where the last one ends.

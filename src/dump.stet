@@ -21,6 +21,7 @@ import ./usual
 import ./walls { Wall, Walls }
 
 const item_mark = "ITEM:"
+const time_step_title = "ITEM: TIMESTEP"
 const count_title = "ITEM: NUMBER OF ATOMS"
 const box_title = "ITEM: BOX BOUNDS"
 const atoms_title = "ITEM: ATOMS"
@@ -34,6 +35,7 @@ pub data Invalid { row: Int? = none, reason: Text }
 
 // Knows a dump's atoms and columns from its first frame, and holds the other frames to them.
 // `molecules` has each atom's, if there's a mol column, and `slots` has where each goes in a Frame.
+// `origin` is what messages call the frame that the atoms are known from.
 pub type Parser {
   pub readonly roster: Roster,
   pub readonly atoms_by_id: Map<Int, u32>,
@@ -43,6 +45,7 @@ pub type Parser {
   id_column: Size,
   leading_label_count: Size?,
   step: Step,
+  origin: Text = "the first frame",
 }
   claim @leading_label_count == @roster.columns.leading_label_count()
   claim every slot in @slots { slot < @slots.size }
@@ -118,7 +121,7 @@ fn may_be_title(line: [u8], title: [u8]) -> Bool {
 
 pub fn Parser.new(first_frame: [u8], step: Step, dropped: [Text]) -> Parser {
   parts = split(first_frame, step)
-  columns = Columns.of(parts.names, dropped) catch e { fail Invalid { reason: "{e}" } }
+  columns = columns_of(parts.names, dropped)
   id_column = columns.find("id") else panic("Columns has an id")
   molecule_column = columns.find("mol")
   var molecules = List<Int>()
@@ -157,6 +160,45 @@ pub fn Parser.new(first_frame: [u8], step: Step, dropped: [Text]) -> Parser {
     leading_label_count: columns.leading_label_count(),
     step,
   }
+}
+
+// Returns a parser that holds a dump to an archive's atoms, and the dump's first heading. Returns
+// none if the archive's ids aren't whole numbers that differ.
+pub fn Parser.after(
+  stored: Roster,
+  first_frame: [u8],
+  step: Step,
+  dropped: [Text],
+) -> (Parser, Heading)? {
+  parts = split(first_frame, step)
+  columns = columns_of(parts.names, dropped)
+  if columns.without_dropped() != stored.columns {
+    fail Invalid {
+      reason: "the columns differ from the archive's, which are {stored.columns.names.join(" ")}",
+    }
+  }
+
+  ids = try stored.ids()
+  var atoms_by_id = Map<Int, u32>()
+  for atom, id in ids { atoms_by_id[id] = u32(atom) }
+  if atoms_by_id.size < ids.size { return none }
+  parser = Parser {
+    roster: stored.with_columns(columns),
+    atoms_by_id,
+    molecules: none,
+    slots: List.filled_by(ids.size, atom => u32(atom)),
+    ids,
+    id_column: columns.find("id") else panic("Columns has an id"),
+    leading_label_count: columns.leading_label_count(),
+    step,
+    origin: "the archive's first frame",
+  }
+
+  (parser, parts.heading)
+}
+
+fn columns_of(names: [Text], dropped: [Text]) -> Columns {
+  Columns.of(names, dropped) catch e { fail Invalid { reason: "{e}" } }
 }
 
 // Has frames keep their atoms in this order.
@@ -225,7 +267,7 @@ pub fn Parser.begin(self, text: [u8]) -> (Partial, Size) {
   }
 
   if parts.atom_count != @ids.size {
-    fail Invalid { reason: "it has {parts.atom_count} atoms, but the first frame has {@ids.size}" }
+    fail Invalid { reason: "it has {parts.atom_count} atoms, but {@origin} has {@ids.size}" }
   }
 
   frame = Partial {
@@ -334,7 +376,7 @@ inline fn Parser.identify(self, body: [u8], start: Size, row: Size) -> Size {
   skip_blanks(body, edit at)
   id = decimal.read_whole(body, edit at) else fail in_row(row, "the id isn't a whole number")
   if id == @ids[row] { return row }
-  @atoms_by_id.get(id) else fail in_row(row, "atom {id} isn't in the first frame")
+  @atoms_by_id.get(id) else fail in_row(row, "atom {id} isn't in {@origin}")
 }
 
 data Place { position: [Length; 3] = [0; 3], image: [i32; 3] = [0; 3] }
@@ -478,7 +520,7 @@ fn Parser.changed_label(self, row: Size, column: Size) -> Invalid {
     "--drop leaves it out"
   }
 
-  @in_column(row, column, "has changed since the first frame ({advice})")
+  @in_column(row, column, "has changed since {@origin} ({advice})")
 }
 
 fn too_few_atoms(count: Size) -> Invalid {
@@ -545,6 +587,14 @@ fn is_one_heading(lines: [[u8]]) -> Bool {
 }
 
 fn join_lines(lines: [[u8]]) -> List<u8> { lines.flat_map(line => concat([line, "\n"])) }
+
+// Returns none unless a heading's first items have a time step that's just a whole number.
+pub fn time_step_in(preamble: [u8]) -> Int? {
+  lines = preamble.lines()
+  after = lines[(try lines.find_where(line => line.trim() == time_step_title.bytes)) + 1..]
+  own = after[..after.find_where(line => may_begin_frame(line)) else after.size]
+  join_lines(own).trim().to_int()
+}
 
 // Reads the first line of a box. Old dumps don't say which axes wrap around, and then all do.
 pub fn periodic_axes(box_text: [u8]) -> [Bool; 3] {

@@ -240,3 +240,19 @@ test "molecules come from the mol column" {
   expect Parser.new(with_molecules.replace(" H ", " 4 "), step, []).molecules == [12, 4]
   expect problems(with_molecules).0 == "2: mol isn't a whole number"
 }
+
+test "a time step is a whole number that's alone in its item" {
+  for (preamble, expected) in [
+    ("ITEM: UNITS\nreal\nITEM: TIME\n5\nITEM: TIMESTEP \n 007\t\nITEM: NOTE\n8\n", some(7)),
+    ("ITEM: TIMESTEP\n-3\n", some(-3)),
+    ("ITEM: TIMESTEP\n9223372036854775807\n", some(Int.max_value())),
+    ("ITEM: TIMESTEP\n9223372036854775808\n", none),
+    ("ITEM: TIMESTEP\n1.0\n", none),
+    ("ITEM: TIMESTEP\n1\n2\n", none),
+    ("ITEM: TIMESTEP\nITEM: TIME\n5\n", none),
+    ("ITEM: TIME\n5\n", none),
+    ("", none),
+  ] {
+    expect time_step_in(preamble) == expected
+  }
+}

@@ -4,6 +4,7 @@ import cli
 import cores
 import io
 import system
+import ./append
 import ./archive { StretchSize }
 import ./bonds
 import ./decimal
@@ -12,6 +13,7 @@ import ./info
 import ./output
 import ./pack
 import ./source { Source }
+import ./time_steps
 import ./unpack
 
 // Compresses the paths of atoms in a wraparound box.
@@ -19,6 +21,7 @@ data Options { command: Command }
 
 type Command =
   | pack(dump: cli.FileOrDash, PackOptions)  // compress a LAMMPS text dump, or - for standard input
+  | append(archive: cli.File, dump: cli.FileOrDash, AppendOptions)  // add a dump to an archive
   | unpack(archive: cli.File, UnpackOptions)  // turn an archive back into a dump
   | info(archive: cli.File)  // check an archive for damage, and say what's in it
 
@@ -29,6 +32,12 @@ data PackOptions {
   stretch: StretchSize = 32,  // how many frames are stored together
   drop: List<Text>,  // leave out this column
   salvage: Bool,  // leave out the last frame if it's unfinished, and store the others
+}
+
+data AppendOptions {
+  stretch: StretchSize = 32,  // how many frames are stored together
+  drop: List<Text>,           // leave out this column
+  salvage: Bool,              // leave out the last frame if it's unfinished, and store the others
 }
 
 data UnpackOptions {
@@ -44,6 +53,7 @@ PackOptions is cli.Cli {
   out as "-o --out", grid as "--grid STEP", drop as "--drop COLUMN"
 }
 
+AppendOptions is cli.Cli { drop as "--drop COLUMN" }
 UnpackOptions is cli.Cli { out as "-o --out" }
 
 type Grid { step: Step }
@@ -64,6 +74,7 @@ Grid is FromText {
 
 // The output would replace a file that's being read.
 type OutputIsInput {}
+type DumpIsArchive {}
 
 fn check_apart(input: Path?, output: Path?) {
   if input is some(from) and output is some(to) and io.is_same_file(from, to) {
@@ -108,6 +119,20 @@ fn run_pack(dump: cli.FileOrDash, options: PackOptions) {
   report_left_out(left_out)
 }
 
+fn run_append(file: cli.File, dump: cli.FileOrDash, options: AppendOptions) {
+  settings = append.Settings { stretch_size: options.stretch, dropped: options.drop }
+  var left_out: Int? = none
+  var reader = archive.Reader.open(io.open(file.path()))
+  output.save(file.path(), (edit out, add) => {
+    var input = open_dump(dump.path(), file.path()) catch OutputIsInput(_) { fail DumpIsArchive {} }
+    input.salvages = options.salvage
+    append.run(edit reader, edit input, settings, edit out, add)
+    left_out = input.left_out
+  })
+
+  report_left_out(left_out)
+}
+
 fn report_left_out(frame: Int?) {
   if frame is some(number) {
     _ = report(0, "frame {number} is unfinished, so it was left out")
@@ -132,6 +157,7 @@ fn run_unpack(file: cli.File, options: UnpackOptions) {
 fn run(command: Command) {
   match command {
     :pack(dump, options) => run_pack(dump, options)
+    :append(file, dump, options) => run_append(file, dump, options)
     :unpack(file, options) => run_unpack(file, options)
     :info(file) => io.write_stdout(info.report(archive.Reader.open(io.open(file.path()))))
   }
@@ -150,8 +176,10 @@ fn main() -> u8 {
       source.BadFrame(e) => report(1, "{e}")
       bonds.Invalid(e) => report(1, "{e}")
       archive.Unreadable(e) => report(1, "{e}")
+      time_steps.Refusal(e) => report(1, "{e}")
       unpack.Absent(e) => report(2, "{e}")
       OutputIsInput(_) => report(2, "--out is one of the inputs")
+      DumpIsArchive(_) => report(2, "the dump is the archive itself")
       io.Error(e) => report(3, "{e}")
     }
   }

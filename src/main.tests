@@ -8,6 +8,7 @@ import ./dump
 import ./layout
 import ./plain
 import ./sections { Manifest }
+import ./selection
 
 fn frame_text(timestep: Int, rows: [Str], columns: Str = "id type x y z ix iy iz") -> Text {
   """
@@ -35,6 +36,9 @@ const snapped_frames = [
   frame_text(10, ["2 H 9.1 1.1 -0.2 0 0 3", "5 O 9.95 1 0 0 0 0"]),
   frame_text(20, ["5 O 0.1 1 0 1 0 0", "2 H 9.3 1.1 -0.2 0 0 3"]),
 ]
+
+const next_job = frame_text(30, ["2 H 9.4 1 0 0 0 3", "5 O 0.2 1 0 1 0 0"])
+  + frame_text(40, ["5 O 0.3 1 0 1 0 0", "2 H 9.5 1 0 0 0 3"])
 
 // Runs a test on a machine that has the sample as `in`, and its archive as `a`.
 fn with_tool(scene: fn()) {
@@ -133,19 +137,24 @@ test "an archive with any byte changed, or cut short anywhere, is refused" with 
   set_time_limit(120s)
   with_tool(() => {
     whole = bytes_of("a")
+    write_file("next", next_job)
     for at, byte in whole {
       for damaged in [copy whole[..at], concat([whole[..at], [byte ^ 1], whole[at + 1..]])] {
         write_file("b", damaged)
         expect run_command("unpack b -o out").exit_code == 1 and read_file("out") is none
         expect run_command("info b").exit_code == 1
+        expect run_command("append b next").exit_code == 1 and bytes_of("b") == damaged
       }
     }
   })
 }
 
 test "whatever fails, the output is the old file or the new one" with scenarios {
-  command = each("pack in -o a --grid 0.01", "unpack a -o in")
-  with_tool(() => check_all_or_nothing(command))
+  command = each("pack in -o a --grid 0.01", "unpack a -o in", "append a next")
+  with_tool(() => {
+    write_file("next", next_job)
+    check_all_or_nothing(command)
+  })
 }
 
 fn file_names() -> List<Text> {
@@ -153,10 +162,11 @@ fn file_names() -> List<Text> {
 }
 
 test "Ctrl-C leaves no unfinished archive behind" with scenarios {
+  command = each("pack - -o a --grid 0.1", "append a -")
   with_tool(() => {
     (names, before) = (file_names(), bytes_of("a"))
-    process = scenarios.start_command("pack - -o a --grid 0.1")
-    process.type_text(sample)
+    process = scenarios.start_command(command)
+    process.type_text(next_job)
     expect scenarios.becomes_true(1s, () => file_names() != names)
     process.signal(:int)
     expect process.wait_for_exit(1s) == 130 and process.stderr() == ""
@@ -515,6 +525,9 @@ test "frames may have no atoms" with scenarios {
     expect run_command("pack - -o a --grid 1", input: input) == CommandResult {}
     expect run_command("unpack a").stdout == input
     expect run_command("info a").stdout.contains("frames: 2\natoms: 0\nmolecules: 0\ngroups")
+    next = frame_text(1, []).replace("\n\n", "\n")
+    expect run_command("append a -", input: next) == CommandResult {}
+    expect run_command("unpack a").stdout == input + next
   })
 }
 
@@ -561,4 +574,146 @@ test "runs of several bundles give the plain version's archives and dumps" with 
 test "runs with long walls give the plain version's archives and dumps" (seed: u32) with scenarios {
   set_time_limit(120s)
   expect_plain_answers(plain.any_run(seed, 90, 3).with_long_walls(), 2)
+}
+
+// Packs the first job, and appends each of the others.
+fn expect_plain_archive(run: plain.Run, stretch_size: Int) {
+  scenarios.run(main, autostart: false, () => {
+    write_file("bonds", run.bonds_text())
+    ends = run.seams + [run.frames.size]
+    write_file("in", run.job(0, ends[0]))
+    options = "--grid {decimal.text_of(run.step)} --bonds bonds --stretch {stretch_size}"
+    expect run_command("pack in -o a {options}") == CommandResult {}
+    for i, start in run.seams {
+      write_file("in", run.job(start, ends[i + 1]))
+      expect run_command("append a in --stretch {stretch_size}") == CommandResult {}
+    }
+
+    expect bytes_of("a") == run.archive(stretch_size)
+  })
+}
+
+test "a run that's stored job by job gives the plain version's archive" (
+  seed: u32,
+  atoms: u8,
+  begins_job: [Bool; 6],
+  stretch_size: FrameCount,
+) with scenarios {
+  set_time_limit(120s)
+  seams = List.filled_by(6, i => i + 1).filter(time => begins_job[time - 1])
+  expect_plain_archive(plain.Run { ..plain.any_run(seed, Int(atoms) + 1, 7), seams }, stretch_size)
+}
+
+test "a run of several bands can be stored a frame at a time" with scenarios {
+  set_time_limit(120s)
+  run = plain.any_run(each(0..4), selection.band_room + 200, 4)
+  expect_plain_archive(plain.Run { ..run, seams: [1, 2, 3] }, 3)
+}
+
+test "jobs may be stored with different stretches" with scenarios {
+  (packed, appended) = (each(1, 2, 3, 9), each(1, 2, 4))
+  with_tool(() => {
+    expect run_command("pack in -o a --grid 0.1 --stretch {packed}") == CommandResult {}
+    expect run_command("append a - --stretch {appended}", input: next_job) == CommandResult {}
+    expect run_command("unpack a").stdout == snapped_frames.join("") + next_job
+  })
+}
+
+// Along y, the last jump is just over half of the box, and is exactly half from the stored 9.
+test "crossings go on from where the archive has the atom" with scenarios {
+  stretch_size = each(1, 2, 3)
+  with_tool(() => {
+    input = path_text(["1 9 1 4", "1 1 9.02 -4"], "id x y z").replace("pp pp pp", "pp pp fm")
+    next = frame_text(2, ["1 4 4 4"], "id x y z").replace("pp pp pp", "pp pp fm")
+    expect run_command("pack - -o a --grid 0.1 --stretch {stretch_size}", input: input)
+      == CommandResult {}
+    expect run_command("append a - --stretch {stretch_size}", input: next) == CommandResult {}
+    expect run_command("unpack a --images").stdout.lines().last() == "1 4 4 4 1 -1 0"
+  })
+}
+
+fn expect_append_refused(arguments: Str, input: Str, expected: CommandResult) {
+  (names, before) = (file_names(), bytes_of("a"))
+  expect run_command("append {arguments}", input: input) == expected
+  expect file_names() == names and bytes_of("a") == before
+}
+
+const unknown_time_step = "its time step is missing, or isn't a whole number that fits in 64 bits"
+
+test "a dump that can't follow the archive is refused" with scenarios {
+  columns = "the columns differ from the archive's, which are id type x y z ix iy iz"
+  overlap = "but the archive ends at 20 (--restart replaces the frames that were redone)"
+  (from, to, message) = each(
+    ("\n30\n", "\n20\n", "the dump begins at time step 20, {overlap}"),
+    ("\n30\n", "\n-5\n", "the dump begins at time step -5, {overlap}"),
+    ("\n30\n", "\n30.5\n", "frame 1: {unknown_time_step}"),
+    ("TIMESTEP", "TIME", "frame 1: {unknown_time_step}"),
+    ("x y z", "y x z", "frame 1: {columns}"),
+    ("x y z", "xu yu zu", "frame 1: {columns}"),
+    ("\n2\n", "\n3\n", "frame 1: it has 3 atoms, but the archive's first frame has 2"),
+    ("5 O", "6 O", "frame 1, row 2: atom 6 isn't in the archive's first frame"),
+    ("5 O", "2 H", "frame 1, row 2: atom 2 is listed twice"),
+    (
+      "5 O",
+      "5 N",
+      "frame 1, row 2: type has changed since the archive's first frame (--drop leaves it out)",
+    ),
+    ("9.5", "nan", "frame 2, row 2: x isn't a number between -1e9 and 1e9"),
+    ("2 H 9.5 1 0 0 0 3\n", "", "frame 2: it ends after 1 atom"),
+  )
+  with_tool(() => expect_append_refused("a -", next_job.replace(from, to), refusal(1, message)))
+}
+
+test "append needs two different files, and the archive's last time step" with scenarios {
+  with_tool(() => {
+    expect_append_refused("a ./a", "", refusal(2, "the dump is the archive itself"))
+    expect_append_refused("a x", "", refusal(3, "\"x\": no such file or folder"))
+    expect_append_refused("x in", "", refusal(3, "\"x\": no such file or folder"))
+    expect_append_refused(
+      "in a",
+      "",
+      refusal(1, "this isn't an archive that this version of ptq can read"),
+    )
+    expect run_command("pack - -o a --grid 1", input: sample.replace("\n20\n", "\nlast\n"))
+      == CommandResult {}
+    expect_append_refused("a -", next_job, refusal(1, "the archive's frame 3: {unknown_time_step}"))
+  })
+}
+
+test "each job drops its own columns, and the molecules stay the archive's" with scenarios {
+  with_tool(() => {
+    input = frame_text(0, ["8 O 1 1 1 1", "9 H 2 2 2 2"], "mol type id x y z")
+    next = frame_text(1, ["0.5 H 2 ? 3 3 3", "0.6 O 1 ? 4 4 4"], "vx type id mol x y z")
+    expect run_command("pack - -o a --grid 1 --drop mol", input: input) == CommandResult {}
+    expect run_command("append a - --drop mol --drop vx", input: next) == CommandResult {}
+    expect run_command("unpack a --frame 2 --molecule 9").stdout
+      == frame_text(1, ["H 2 3 3 3"], "type id x y z")
+  })
+}
+
+test "an older archive can be added to, and its frames give what they gave" with scenarios {
+  with_tool(() => {
+    write_file("b", codec.from_base64(older_archive) else panic("it's base64"))
+    before = run_command("unpack b").stdout
+    next = frame_text(1, ["2 1 2 3", "1 40 5 6"], "id xu yu zu")
+    expect run_command("append b -", input: next) == CommandResult {}
+    expect run_command("unpack b").stdout == before + next
+  })
+}
+
+test "append salvages as pack does" with scenarios {
+  with_tool(() => {
+    expect_append_refused(
+      "a - --salvage",
+      next_job[..next_job.size / 2 - 1],
+      refusal(1, "frame 1: its last line is cut short"),
+    )
+    expect_append_refused(
+      "a - --salvage",
+      next_job[..next_job.size / 2 - 18],
+      refusal(1, "frame 1: it ends after 1 atom"),
+    )
+    expect run_command("append a - --salvage", input: next_job + "ITEM: TIMES") == left_out(3)
+    expect run_command("unpack a").stdout == snapped_frames.join("") + next_job
+  })
 }

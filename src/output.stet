@@ -22,12 +22,9 @@ pub fn save_or_print<E>(
   }
 
   var has_begun = false
-  save_until_signal(target, (edit writer) => {
+  save(target, (edit output, held) => {
     has_begun = true
-    var output = Output.file(writer.take(), 0)
-    fill(edit output, _ => panic("nothing is held"))
-    :file(used, _) = take output else panic("it's still the same file")
-    writer = used
+    fill(edit output, held)
   }) catch io.Error(e) {
     if has_begun or e.reason is not :invalid | :not_file | :denied { fail e }
     var output = Output.held([])
@@ -36,6 +33,16 @@ pub fn save_or_print<E>(
       output.drain(add)
     })
   }
+}
+
+// Replaces a regular file all at once, or else leaves it as it was.
+pub fn save<E>(path: Path, fill: fn(edit Output, fn([u8]) fails io.Error) fails E | io.Error) {
+  save_until_signal(path, (edit writer) => {
+    var output = Output.file(writer.take(), 0)
+    fill(edit output, _ => panic("nothing is held"))
+    :file(used, _) = take output else panic("it's still the same file")
+    writer = used
+  })
 }
 
 // A signal would leave the unfinished file behind, using up quota. So it first cancels the save,

@@ -14,6 +14,7 @@ pub data Row { atom: Int, words: [Text; 3], images: [Int; 3] }
 pub data Snapshot { low: Int, high: Int, rows: List<Row> }
 
 // Atom n has the id `first_id + n * id_gap`. The first frame has the atoms in that order.
+// `seams` has the frames that began a job whose dump was appended.
 pub data Run {
   step: Step,
   columns: List<Str>,
@@ -24,6 +25,7 @@ pub data Run {
   line_end: Str,
   frames: List<Snapshot>,
   has_long_walls: Bool = false,
+  seams: List<Int> = [],
 }
 
 const column_sets = [
@@ -150,6 +152,10 @@ pub fn Run.bonds_text(self) -> Text {
 
 pub fn Run.frame(self, time: Int) -> Text { @frame_text(time, @frames[time].rows, @line_end) }
 pub fn Run.text(self) -> Text { List.filled_by(@frames.size, time => @frame(time)).join("") }
+
+pub fn Run.job(self, start: Int, end: Int) -> Text {
+  List.filled_by(end - start, i => @frame(start + i)).join("")
+}
 
 // What should come back for one frame, with just the atoms of a molecule if there is one.
 pub fn Run.restored(self, time: Int, molecule: Int? = none) -> Text {
@@ -313,8 +319,12 @@ fn Run.image(self, atom: Int, row: Int, time: Int, axis: Int) -> Int {
   if @columns.has("ix") { return now.images[axis] }
   if time == 0 or @columns.has("xu") { return 0 }
   last_row = @frames[time - 1].rows.find_where(other => other.atom == atom) else panic("it's there")
-  jump = @length_of(@frames[time - 1].rows[last_row].words[axis], time - 1)
-    - @length_of(now.words[axis], time)
+  var before = @length_of(@frames[time - 1].rows[last_row].words[axis], time - 1)
+  if @seams.has(time) {
+    before = @axis(time - 1).restore(@axis(time - 1).snap(before)) else panic("it's in range")
+  }
+
+  jump = before - @length_of(now.words[axis], time)
   width = @axis(time).width
   @image(atom, last_row, time - 1, axis)
     + if 2 * jump.abs() <= width { 0 } else { (2 * jump + width).floor_div(2 * width) }

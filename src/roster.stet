@@ -297,6 +297,25 @@ inline fn spaces_at(labels: [u8], start: Size) -> u64 {
 
 pub fn Roster.atom_count(self) -> Size { @bounds.size - 1 }
 
+// The same atoms, in a dump that may have more columns to drop.
+pub fn Roster.with_columns(self, take columns: Columns) -> Roster {
+  require columns.without_dropped() == @columns
+
+  Roster { ..self, columns }
+}
+
+// Returns each atom's id, or none if one isn't a whole number.
+pub fn Roster.ids(self) -> List<Int>? {
+  column = @columns.find("id") else panic("Columns has an id")
+  place = @columns.roles[..column].count(role => role is :label)
+  var ids = List<Int>()
+  for atom in 0..@atom_count() {
+    ids.push(try (try @labels_of(atom).words().get(place)).to_int())
+  }
+
+  ids
+}
+
 // Adds an atom, given a word for each column.
 pub fn Roster.add(edit self, words: [[u8]]) {
   require words.size == @columns.roles.size

@@ -1,0 +1,113 @@
+// Adds a dump to an archive, by writing the archive that pack would have made of both.
+//
+// A section's checksum depends on its offset, which doesn't change here, so finished stretches are
+// copied as they are. One that isn't full is decoded, and is stored again with the new frames.
+
+import io
+import parallel
+import ./archive { Contents, Reader, Stretch, StretchSize, Unreadable }
+import ./chunk { Band, Span }
+import ./coordinates { Coordinates }
+import ./crossings { Counter }
+import ./dump
+import ./frames { Frame, Heading }
+import ./grid { Snapped }
+import ./output { Output }
+import ./pack { Packer }
+import ./selection { Selection }
+import ./source { Source }
+import ./time_steps
+
+pub data Settings { stretch_size: StretchSize, dropped: List<Text> }
+
+pub fn run(
+  edit reader: Reader,
+  edit input: Source,
+  settings: Settings,
+  edit output: Output,
+  add: fn([u8]) fails io.Error,
+) {
+  chosen = selection.all(edit reader.manifest)
+  (parser, first_heading) = input.peek(text => {
+    dump.Parser.after(chosen.lines.roster, text, reader.manifest.step, settings.dropped)
+  }) else fail Unreadable.damaged
+
+  first = time_steps.in_dump(first_heading, 1)
+  time_steps.check_follows(last_time_step(reader), first)
+  var packer = reopen(reader, chosen, reader.frame_count(), settings.stretch_size, edit output)
+  packer.add_dump(edit input, parser, edit output, add)
+  packer.finish(edit output)
+}
+
+fn last_time_step(reader: Reader) -> Int {
+  // pack never writes an archive with no frames.
+  stretch = reader.stretches.last() else fail Unreadable.damaged
+  time_steps.in_archive(reader.headings(stretch)[stretch.frame_count - 1], reader.frame_count())
+}
+
+// Returns a packer that has been given the archive's first frames. `chosen` has all the atoms.
+fn reopen(
+  reader: Reader,
+  chosen: Selection,
+  frame_count: Size,
+  stretch_size: StretchSize,
+  edit output: Output,
+) -> Packer {
+  require frame_count > 0
+
+  last = reader.stretches.partition_point(stretch => stretch.first_frame < frame_count) - 1
+  stretch = reader.stretches[last]
+  end = frame_count - stretch.first_frame
+  is_finished = end == stretch.frame_count and end >= stretch_size
+  writer = archive.Writer.resume(reader, last + Int(is_finished), edit output)
+  var packer = Packer { writer, bundles: reader.manifest.bundles, stretch_size }
+  frames =
+    read_frames(reader, chosen, stretch, Span { start: if is_finished { end - 1 } else { 0 }, end })
+  if reader.manifest.columns.lacks_crossings() {
+    packer.counter = counter_after(frames[frames.size - 1])
+  }
+
+  if not is_finished { packer.add_frames(frames, edit output) }
+  packer
+}
+
+// Returns frames as they were when they were stored.
+fn read_frames(reader: Reader, chosen: Selection, stretch: Stretch, span: Span) -> List<Frame> {
+  Contents { headings, bands } = reader.read(stretch, span, chosen.ranges)
+  snapped = parallel.filled_by(headings.size, time => coordinates_in(bands, time))
+
+  // Until an atom moves, its row is its number.
+  atoms = reader.manifest.bundles.flat_map(bundle => bundle.atoms)
+  var frames = List<Frame>(), rows = Frozen.of(atoms), rows_by_atom = List<u32>()
+  for time, coordinates in take snapped {
+    if chosen.reorder(bands, time, edit rows_by_atom) is not none {
+      rows = Frozen.of(atoms.map(atom => rows_by_atom[atom]))
+    }
+
+    frames.push(Frame { heading: headings[time], coordinates, rows })
+  }
+
+  frames
+}
+
+fn coordinates_in(bands: [Band], time: Size) -> Coordinates {
+  var joined = Coordinates.new(3 * bands.sum(band => band.atom_count)), start = 0
+  for band in bands {
+    size = 3 * band.atom_count
+    for i in 0..size { joined.set(start + i, band.coordinates.get(time * size + i)) }
+    start += size
+  }
+
+  joined
+}
+
+fn counter_after(frame: Frame) -> Counter {
+  (snapped, axes) = (frame.coordinates, frame.heading.axes)
+  positions = List.filled_by(snapped.words.size, at => {
+    coordinate = snapped.get(at)
+    axes[at % 3].restore(Snapped { box: coordinate.box, cell: coordinate.cell })
+      else panic("it was checked when it was decoded")
+  })
+
+  Counter.resume(positions, List.filled_by(snapped.words.size, at => snapped.get(at).image), axes)
+}
