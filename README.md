@@ -51,13 +51,17 @@ about three times the memory.
 
 ## A run of several jobs
     ./ptq pack job1.dump -o run.ptq --grid 0.001 --salvage
-    ./ptq append run.ptq job2.dump --salvage
+    ./ptq append run.ptq job2.dump --salvage --restart
 
 `append` adds a dump's frames to the end of an archive, and takes `-`, `--drop`, `--stretch` and
 `--salvage` as `pack` does. The grid, bonds and molecules stay the archive's, and counted crossings go on
 from its last frame. The dump needs the archive's columns, atoms and labels, and its first time step has
 to be later than the archive's last. With the same `--stretch` throughout, the archive is the one that
 `pack` would have made in one go (but see Limits). It needs room for a second copy of the archive.
+
+With `--restart`, frames are first taken off the archive's end for as long as their time step is at or
+after the dump's first. That's refused if no frame would be left, or if the last frame that's added has
+an earlier time step than the archive's last.
 
 ## Walls
 An atom comes back on its own side of each wall. A low wall is inside its box, and a high one is outside.

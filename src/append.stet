@@ -18,7 +18,7 @@ import ./selection { Selection }
 import ./source { Source }
 import ./time_steps
 
-pub data Settings { stretch_size: StretchSize, dropped: List<Text> }
+pub data Settings { stretch_size: StretchSize, dropped: List<Text>, restarts: Bool }
 
 pub fn run(
   edit reader: Reader,
@@ -32,11 +32,28 @@ pub fn run(
     dump.Parser.after(chosen.lines.roster, text, reader.manifest.step, settings.dropped)
   }) else fail Unreadable.damaged
 
-  first = time_steps.in_dump(first_heading, 1)
-  time_steps.check_follows(last_time_step(reader), first)
-  var packer = reopen(reader, chosen, reader.frame_count(), settings.stretch_size, edit output)
-  packer.add_dump(edit input, parser, edit output, add)
+  (first, archive_last) = (time_steps.in_dump(first_heading, 1), last_time_step(reader))
+  if not settings.restarts { time_steps.check_follows(archive_last, first) }
+  var packer =
+    reopen(reader, chosen, frames_before(reader, first), settings.stretch_size, edit output)
+  last_heading =
+    packer.add_dump(edit input, parser, edit output, add) else panic("its first frame was seen")
+  if settings.restarts {
+    time_steps.check_catches_up(archive_last, time_steps.in_dump(last_heading, input.frame_count))
+  }
+
   packer.finish(edit output)
+}
+
+// Returns how many frames are left once those that a dump has redone are taken off the end.
+fn frames_before(reader: Reader, first: Int) -> Size {
+  for stretch in reverse reader.stretches {
+    steps = reader.headings(stretch).map(heading => dump.time_step_in(heading.preamble))
+    count = time_steps.count_kept(steps, stretch.first_frame, first)
+    if count > 0 { return stretch.first_frame + count }
+  }
+
+  fail time_steps.Refusal.replaces_all(first)
 }
 
 fn last_time_step(reader: Reader) -> Int {

@@ -35,6 +35,7 @@ data PackOptions {
 }
 
 data AppendOptions {
+  restart: Bool,              // first take off the frames from the dump's first time step on
   stretch: StretchSize = 32,  // how many frames are stored together
   drop: List<Text>,           // leave out this column
   salvage: Bool,              // leave out the last frame if it's unfinished, and store the others
@@ -120,7 +121,12 @@ fn run_pack(dump: cli.FileOrDash, options: PackOptions) {
 }
 
 fn run_append(file: cli.File, dump: cli.FileOrDash, options: AppendOptions) {
-  settings = append.Settings { stretch_size: options.stretch, dropped: options.drop }
+  settings = append.Settings {
+    stretch_size: options.stretch,
+    dropped: options.drop,
+    restarts: options.restart,
+  }
+
   var left_out: Int? = none
   var reader = archive.Reader.open(io.open(file.path()))
   output.save(file.path(), (edit out, add) => {

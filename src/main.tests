@@ -1,6 +1,7 @@
 // These tests run the real main on a simulated machine.
 import codec
 import leb128
+import random
 import server/scenarios { CommandResult, check_all_or_nothing, read_file, read_file_bytes }
 import server/scenarios { run_command, write_file }
 import ./coordinates { Coordinate }
@@ -138,20 +139,25 @@ test "an archive with any byte changed, or cut short anywhere, is refused" with 
   with_tool(() => {
     whole = bytes_of("a")
     write_file("next", next_job)
+    write_file("redone", snapped_frames[1..].join(""))
     for at, byte in whole {
       for damaged in [copy whole[..at], concat([whole[..at], [byte ^ 1], whole[at + 1..]])] {
         write_file("b", damaged)
         expect run_command("unpack b -o out").exit_code == 1 and read_file("out") is none
         expect run_command("info b").exit_code == 1
-        expect run_command("append b next").exit_code == 1 and bytes_of("b") == damaged
+        for command in ["append b next", "append b redone --restart"] {
+          expect run_command(command).exit_code == 1 and bytes_of("b") == damaged
+        }
       }
     }
   })
 }
 
 test "whatever fails, the output is the old file or the new one" with scenarios {
-  command = each("pack in -o a --grid 0.01", "unpack a -o in", "append a next")
+  command =
+    each("pack in -o a --grid 0.01", "unpack a -o in", "append a next", "append a redone --restart")
   with_tool(() => {
+    write_file("redone", snapped_frames[2] + next_job)
     write_file("next", next_job)
     check_all_or_nothing(command)
   })
@@ -715,5 +721,152 @@ test "append salvages as pack does" with scenarios {
     )
     expect run_command("append a - --salvage", input: next_job + "ITEM: TIMES") == left_out(3)
     expect run_command("unpack a").stdout == snapped_frames.join("") + next_job
+  })
+}
+
+// An atom that's still, at each of these time steps.
+fn job_at(steps: Str, x: Int) -> Text {
+  steps.words()
+    .map(step => frame_text(0, ["1 {x} 1 1"], "id x y z").replace("STEP\n0", "STEP\n{step}"))
+    .join("")
+}
+
+// `expected` is how many of the archive's frames stay, or else why the dump is refused.
+type Restart = keeps(Size) | refused(Text)
+
+test "a restart takes off the frames that were redone" with scenarios {
+  stretch_size = each(1, 2, 32)
+  (stored, added, expected) = each(
+    ("0 10 20", "30", Restart.keeps(3)),
+    ("0 10 20", "20", Restart.keeps(2)),
+    ("0 10 20", "10 20", Restart.keeps(1)),
+    ("0 10 20", "1 ? 25", Restart.keeps(1)),
+    ("0 10 10 10", "10", Restart.keeps(1)),
+    ("? 50 0 10 20", "5 20", Restart.keeps(3)),
+    ("0 30 5", "20", Restart.keeps(3)),
+    (
+      "5 10",
+      "5 10",
+      Restart.refused("the dump begins at time step 5, so --restart would take off every frame"),
+    ),
+    (
+      "5 10",
+      "0 99",
+      Restart.refused("the dump begins at time step 0, so --restart would take off every frame"),
+    ),
+    (
+      "0 10 20",
+      "10 19",
+      Restart.refused("the dump ends at time step 19, which is before the archive's last, 20"),
+    ),
+    (
+      "0 10 20",
+      "30 15",
+      Restart.refused("the dump ends at time step 15, which is before the archive's last, 20"),
+    ),
+    ("0 10 20", "30 ?", Restart.refused("frame 2: {unknown_time_step}")),
+    ("0 ? 20", "20", Restart.refused("the archive's frame 2: {unknown_time_step}")),
+  )
+  with_tool(() => {
+    expect run_command("pack - -o a --grid 1 --stretch {stretch_size}", input: job_at(stored, 1))
+      == CommandResult {}
+    match expected {
+      :keeps(count) => {
+        expect run_command("append a - --restart --stretch 2", input: job_at(added, 2))
+          == CommandResult {}
+        expect run_command("unpack a").stdout
+          == job_at(stored.words().list()[..count].join(" "), 1) + job_at(added, 2)
+      }
+      :refused(message) =>
+        expect_append_refused("a - --restart", job_at(added, 2), refusal(1, message))
+    }
+  })
+}
+
+test "a frame that's left out doesn't help a restart to catch up" with scenarios {
+  with_tool(() => {
+    expect_append_refused(
+      "a - --restart --salvage",
+      snapped_frames[1] + snapped_frames[2].trim_end(),
+      refusal(1, "the dump ends at time step 10, which is before the archive's last, 20"),
+    )
+  })
+}
+
+// Each job but the last is killed while it writes, and the next one begins at the seam. What the
+// killed job wrote past that is another path, from a run with its frames in reverse.
+test "a run whose jobs were killed and restarted gives the plain version's archive" (
+  seed: u32,
+  atoms: u8,
+  begins_job: [Bool; 6],
+  stretch_size: FrameCount,
+) with scenarios {
+  set_time_limit(120s)
+  seams = List.filled_by(6, i => i + 1).filter(time => begins_job[time - 1])
+  run = plain.Run { ..plain.any_run(seed, Int(atoms) + 1, 7), seams }
+  other = plain.Run { ..run, frames: run.frames.reversed() }
+  var rng = random.new(seed)
+  scenarios.run(main, autostart: false, () => {
+    write_file("bonds", run.bonds_text())
+    ends = seams + [7]
+    var command = "pack in -o a --grid {decimal.text_of(run.step)} --bonds bonds"
+    for i, start in [0] + seams {
+      redone_end = ends[i] + rng.below((ends.get(i + 1) else 7) - ends[i] + 1)
+      unfinished = other.frame(0).bytes[..1 + rng.below(other.frame(0).size - 1)]
+      write_file("in", concat([
+        run.job(start, ends[i]),
+        other.job(ends[i], redone_end),
+        unfinished,
+      ]))
+      expect run_command("{command} --salvage --stretch {stretch_size}")
+        == left_out(redone_end - start + 1)
+      command = "append a in --restart"
+    }
+
+    expect bytes_of("a") == run.archive(stretch_size)
+  })
+}
+
+fn job_frame(time_step: Int, rows: [Str], columns: Str = "id mol type x y z") -> Text {
+  frame_text(time_step, rows, columns).replace("0.0e+00 1.0e+01\n0 10\n-5 5", "0 10\n0 10\n0 10")
+}
+
+test "a chain of killed jobs keeps its crossings" with scenarios {
+  with_tool(() => {
+    stale = job_frame(100, ["1 1 1 0.33 5 5", "2 2 2 2 0.21 5"])
+      + job_frame(200, ["1 1 1 1.26 5 5", "2 2 2 2 9.84 5"])
+    write_file(
+      "job1",
+      job_frame(0, ["1 1 1 9.04 5 5", "2 2 2 2 0.52 5"])
+        + stale
+        + job_frame(300, ["1 1 1 2.11 5 5", "2 2 2 2 9.37 5.2"]).trim_end(),
+    )
+    expect run_command("pack job1 -o a --grid 0.1 --salvage") == left_out(4)
+
+    job2 = job_frame(200, ["2 2 2 2 0.08 5 0.1", "1 1 1 1.31 5 5 0.2"], "id mol type x y z vx")
+      + job_frame(300, ["1 1 1 2.46 5 5 0.3", "2 2 2 2 9.97 5 0.4"], "id mol type x y z vx")
+    expect run_command("append a - --drop vx", input: job2).stderr.contains("--restart")
+    expect run_command("append a - --drop vx --restart", input: job2) == CommandResult {}
+    expect run_command("append a - --restart", input: stale).exit_code == 1
+    expect run_command("append a -", input: job_frame(400, [
+      "1 1 1 3.5 5 5", "2 2 1 2 9.4 5",
+    ])).exit_code == 1
+
+    job3 = job_frame(400, ["2 2 2 2.15 9.42 5", "1 1 1 3.5 5 5"]).replace("pp\n0 10", "pp\n0 10.5")
+    expect run_command(
+      "append a - --salvage",
+      input: job3 + "ITEM: TIMESTEP\n500\nITEM: NUMBER OF AT",
+    ) == left_out(2)
+
+    columns = "id mol type x y z ix iy iz"
+    expect run_command("unpack a --images").stdout
+      == job_frame(0, ["1 1 1 9 5 5 0 0 0", "2 2 2 2 0.5 5 0 0 0"], columns)
+        + job_frame(100, ["1 1 1 0.3 5 5 1 0 0", "2 2 2 2 0.2 5 0 0 0"], columns)
+        + job_frame(200, ["2 2 2 2 0.1 5 0 0 0", "1 1 1 1.3 5 5 1 0 0"], columns)
+        + job_frame(300, ["1 1 1 2.5 5 5 1 0 0", "2 2 2 2 9.95 5 0 -1 0"], columns)
+        + job_frame(400, ["2 2 2 2.2 9.4 5 0 -1 0", "1 1 1 3.5 5 5 1 0 0"], columns)
+          .replace("pp\n0 10", "pp\n0 10.5")
+    expect run_command("unpack a --frame 3 --molecule 2").stdout
+      == job_frame(200, ["2 2 2 2 0.1 5"])
   })
 }

@@ -5,7 +5,7 @@ import ./archive { StretchSize }
 import ./bonds
 import ./crossings
 import ./dump
-import ./frames { Frame }
+import ./frames { Frame, Heading }
 import ./grid { Step }
 import ./layout { Bundle }
 import ./output { Output }
@@ -29,7 +29,7 @@ pub fn run(
   var parser = input.peek(text => dump.Parser.new(text, settings.step, settings.dropped))
   (writer, bundles) = begin_archive(parser, settings.step, settings.bonded_ids.take(), edit output)
   var packer = Packer { writer, bundles, stretch_size: settings.stretch_size }
-  packer.add_dump(edit input, parser, edit output, add)
+  _ = packer.add_dump(edit input, parser, edit output, add)
   packer.finish(edit output)
 }
 
@@ -56,20 +56,23 @@ pub data Packer {
   stretch: List<Frame> = [],
 }
 
+// Returns the heading of the last frame that it added.
 pub fn Packer.add_dump(
   edit self,
   edit input: Source,
   take parser: dump.Parser,
   edit output: Output,
   add: fn([u8]) fails io.Error,
-) {
+) -> Heading? {
   parser.arrange(@bundles.flat_map(bundle => bundle.atoms))
   lacks_crossings = parser.roster.columns.lacks_crossings()
   scanner = Scanner.new(parser)
+  var last: Heading? = none
   loop {
     output.check()
     (done, wanted) = (input.frame_count, @stretch_size - @stretch.size)
-    var batch = output.sync_during(() => input.next(scanner, wanted)) else break
+    var batch = output.sync_during(() => input.next(scanner, wanted)) else return last
+    last = batch.last()?.heading
     if lacks_crossings { count_crossings(edit @counter, edit batch, done) }
     @add_frames(batch, edit output)
     output.drain(add)

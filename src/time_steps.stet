@@ -1,4 +1,5 @@
-// Decides by their time steps whether a dump's frames can follow an archive's.
+// Decides by their time steps whether a dump's frames can follow an archive's, and which they
+// replace.
 
 import ./dump
 import ./frames { Heading }
@@ -8,6 +9,8 @@ pub type Refusal =
   | unknown_in_dump(frame: Int)
   | unknown_in_archive(frame: Int)
   | not_later(archive_last: Int, first: Int)
+  | replaces_all(first: Int)
+  | ends_earlier(archive_last: Int, last: Int)
 
 const unknown = "its time step is missing, or isn't a whole number that fits in 64 bits"
 
@@ -19,6 +22,10 @@ Refusal is Shown {
       :not_later(archive_last, first) =>
         "the dump begins at time step {first}, but the archive ends at {archive_last}"
           + " (--restart replaces the frames that were redone)"
+      :replaces_all(first) =>
+        "the dump begins at time step {first}, so --restart would take off every frame"
+      :ends_earlier(archive_last, last) =>
+        "the dump ends at time step {last}, which is before the archive's last, {archive_last}"
     }
   }
 }
@@ -33,4 +40,40 @@ pub fn in_archive(heading: Heading, frame: Int) -> Int {
 
 pub fn check_follows(archive_last: Int, first: Int) {
   if first <= archive_last { fail Refusal.not_later(archive_last, first) }
+}
+
+// A restarted job has to get as far as the one before it did.
+pub fn check_catches_up(archive_last: Int, last: Int) {
+  if last < archive_last { fail Refusal.ends_earlier(archive_last, last) }
+}
+
+spec fn are_redone(steps: [Int?], start: Int, first: Int) -> Bool {
+  every i in 0..steps.size { i < start or (steps[i] is some(step) and step >= first) }
+}
+
+// Returns how many of a stretch's frames stay, when a job restarts at the time step `first`. The
+// archive has `done` frames before these.
+pub fn count_kept(steps: [Int?], done: Size, first: Int) -> Size {
+  // Frames go for as long as they were redone, and only a time step that's needed has to be known.
+  claim if succeeds {
+    result <= steps.size
+      and are_redone(steps, result, first)
+      and (result == 0 or (steps[result - 1] is some(step) and step < first))
+  }
+
+  claim fails == any i in 0..steps.size { steps[i] is none and are_redone(steps, i + 1, first) }
+
+  // Even if the time steps are out of order, no frame from before the restart is lost.
+  claim every i in 0..steps.size {
+    if succeeds and steps[i] is some(step) and step < first { i < result }
+  }
+
+  for i in reverse 0..steps.size {
+    invariant are_redone(steps, i, first)
+
+    step = steps[i] else fail Refusal.unknown_in_archive(done + i + 1)
+    if step < first { return i + 1 }
+  }
+
+  0
 }
