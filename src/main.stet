@@ -120,6 +120,16 @@ fn run_pack(dump: cli.FileOrDash, options: PackOptions) {
   report_left_out(left_out)
 }
 
+// Locks an archive until it's closed, so that one append can't undo another. The one that had the
+// lock may have put a new file in its place, and then that's the one to lock.
+fn open_in_turn(path: Path) -> io.File {
+  loop {
+    file = io.open_to_write(path, create: false)  // NFS only locks a file that's open for writing.
+    file.lock() catch io.Error { reason: :unsupported, .. } { return file }
+    if io.stat(path) is some(now) and now.is_same_file(file.stat()) { return file }
+  }
+}
+
 fn run_append(file: cli.File, dump: cli.FileOrDash, options: AppendOptions) {
   settings = append.Settings {
     stretch_size: options.stretch,
@@ -128,7 +138,7 @@ fn run_append(file: cli.File, dump: cli.FileOrDash, options: AppendOptions) {
   }
 
   var left_out: Int? = none
-  var reader = archive.Reader.open(io.open(file.path()))
+  var reader = archive.Reader.open(open_in_turn(file.path()))
   output.save(file.path(), (edit out, add) => {
     var input = open_dump(dump.path(), file.path()) catch OutputIsInput(_) { fail DumpIsArchive {} }
     input.salvages = options.salvage

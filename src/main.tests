@@ -870,3 +870,19 @@ test "a chain of killed jobs keeps its crossings" with scenarios {
       == job_frame(200, ["2 2 2 2 0.1 5"])
   })
 }
+
+test "appends to one archive take turns" with scenarios {
+  with_tool(() => {
+    write_file("next", next_job)
+    write_file("later", frame_text(50, ["5 O 0.4 1 0 1 0 0", "2 H 9.6 1 0 0 0 3"]))
+    scenarios.check_concurrent("append a next", "append a later")
+  })
+}
+
+test "an archive on a disk with no locks can be added to" with scenarios {
+  with_tool(() => {
+    scenarios.main_host().edit_disk(disk => { disk.has_flock = false })
+    expect run_command("append a -", input: next_job) == CommandResult {}
+    expect run_command("unpack a").stdout == snapped_frames.join("") + next_job
+  })
+}
