@@ -38,7 +38,8 @@ None.
   newline, since otherwise its last number may have been cut short.
 - For `--salvage`, a last frame is unfinished if it ends before the newline of the last row that its
   own heading promises. It's left out whatever else is wrong with it, unless it runs into another
-  heading. Anything after a whole frame that can't be the start of a heading is still refused.
+  heading. A last line that could belong to either counts as the unfinished frame's. Anything after a
+  whole frame that can't be the start of a heading is still refused.
 - A time step is what follows `ITEM: TIMESTEP`. It may have a sign, and has to fit in 64 bits, as
   LAMMPS's do. `append` needs the dump's first and the archive's last. `--restart` also needs those of
   the frames that it takes off, the last that it keeps and the last that it adds, even with no overlap.

@@ -57,11 +57,15 @@ about three times the memory.
 `--salvage` as `pack` does. The grid, bonds and molecules stay the archive's, and counted crossings go on
 from its last frame. The dump needs the archive's columns, atoms and labels, and its first time step has
 to be later than the archive's last. With the same `--stretch` throughout, the archive is the one that
-`pack` would have made in one go (but see Limits). It needs room for a second copy of the archive.
+`pack` would have made in one go (but see Limits).
 
 With `--restart`, frames are first taken off the archive's end for as long as their time step is at or
 after the dump's first. That's refused if no frame would be left, or if the last frame that's added has
 an earlier time step than the archive's last.
+
+`append` checks the archive as it copies it, and only replaces it once the copy is whole, so it needs
+room for both. Adding 100 frames of 100,000 atoms to a 400 MB archive takes about a second, and the
+memory that `pack` would. The index adds about 45 bytes of memory for each stretch.
 
 ## Walls
 An atom comes back on its own side of each wall. A low wall is inside its box, and a high one is outside.
@@ -98,7 +102,8 @@ bundle over one stretch.
 | Lines | A usual line that the fast scanner takes gives its atom the same row, snapped coordinates and flags as the general parser does. | Other lines, how the parser finds an atom by its id, and noticing a missing or repeated atom. |
 | Walls | A wall or a coordinate with at most nine places is taken as it's written. The parser takes a longer coordinate for itself or for a wall that's the same float, rounded to nine places. | Finding a wall's shortest decimal, noticing that a coordinate is the same float, and choosing which way to round it. |
 | The grid | A coordinate that's snapped and restored is within half a step of where it was, and on the same side of every wall. One that was on the grid doesn't move. The vector code snaps to the same cells. | Reading the box from a heading. The walls here are rounded up at nine places (see Limits). |
-| Crossings | For a run of any length, the count is the true one, if the atom never moved as far as half the box between frames. A count that doesn't fit in 32 bits is refused. | Giving the counter each frame in turn. |
+| Crossings | For a run of any length, the count is the true one, if the atom never moved as far as half the box between frames. A count that doesn't fit in 32 bits is refused. A count that's resumed goes on from the flags that it's given, and a jump from a stored position counts the same, unless it's within half a step of half the box. | Giving the counter each frame in turn, and the archive's last frame for `append`. |
+| Restarts | Frames come off a stretch's end for just as long as their time step is at or after the dump's first, so none with an earlier one is lost. That fails just when it comes to a time step that isn't known. | Reading time steps, going back from one stretch to another, the other refusals, and copying the frames that stay. |
 | Bundles | Every atom is in exactly one, and an archive in which that isn't so is refused. | That partners are bonded, that molecules stay together, and which place in a frame belongs to which atom. |
 | Predictors | A group takes no more bytes than any offered predictor's remainders would pack into. The remainders are from the predictors described here, and go the shorter way around the box. | Which atoms form a group. It's assumed that working out each predictor's remainders returns. |
 | Chunks | Any span of frames decodes to exactly the cells, copies of the box, image flags and rows that were encoded, so no error can build up. That covers the bit-packing and bonded atoms' sums. A chunk is refused if any of its atoms has an impossible position in those frames, and one that was encoded from possible positions is accepted. | The file around the chunks: its index, headings, labels and checksums, and choosing which chunks to read. |
@@ -116,10 +121,13 @@ proved not to panic. Their preconditions are proved, or checked on every call.
   long walls were taken literally still gives what it gave.
 - The scanner reads a whole frame as the parser does, and usual lines do take the fast paths.
 - A frame or a molecule matches that part of the whole run, and needs only its own chunks.
+- A run that's stored job by job, with or without restarts, gives the archive that it would in one go,
+  apart from the limit on one jump. An older archive can be added to, and two appends at once take turns.
 - Wherever a dump is cut, `--salvage` keeps just its whole frames, and it refuses earlier faults.
-- A dump that's inconsistent, or is cut short within a frame, is refused, even if more frames follow.
-  So is an archive that's cut short or has a changed byte: each part's checksum is checked whenever
-  that part is read.
+- Otherwise a dump that's inconsistent, or is cut short within a frame, is refused, even if more frames
+  follow. So is an archive that's cut short or has a changed byte: each part's checksum is checked
+  whenever that part is read, and `append` reads them all.
 - A bonds file that's cut within a bond's line is refused, and so is one that doesn't match its count.
 - After a kill, a power loss or a failing disk, the output is the old file or the whole new one.
+  That goes for `append`'s archive too, which a refusal leaves as it was.
   Ctrl-C, SIGTERM and SIGHUP stop the work soon, and leave no unfinished file.
