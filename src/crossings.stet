@@ -171,6 +171,7 @@ pub proof fn a_stored_position_counts_alike(
 
   claim axis.restore(axis.snap(before)) is some(stored) and between(stored, after, width) == crossed
 
+  // Snapping adds at most half a step to the path, so it is still the only one under half a box.
   grid.comes_back_within_half_a_step(axis, before)
   if axis.restore(axis.snap(before)) is some(stored) {
     only_one_way_is_short(stored, after, width, crossed)

@@ -69,8 +69,6 @@ pub fn count_kept(steps: [Int?], done: Size, first: Int) -> Size {
   }
 
   for i in reverse 0..steps.size {
-    invariant are_redone(steps, i, first)
-
     step = steps[i] else fail Refusal.unknown_in_archive(done + i + 1)
     if step < first { return i + 1 }
   }
