@@ -1,13 +1,18 @@
 # Notes
 
 ## Open questions about the spec
-None.
+- Should `append` refuse an archive that was thinned by `--every`, if its crossings are counted? They
+  go on from the last frame that's kept, as they always have, but now up to N - 1 frames after that one
+  may have been skipped. An atom that moved half the box or more over that gap can be miscounted.
+  Nothing in an archive says that it was thinned, so refusing would take a change of format, and would
+  stop harmless appends too. For now it's accepted, and README.md gives the limit.
 
 ## Rules that must always hold
 1. Every coordinate comes back within half a grid step of where it was, however long the run. For one
    that stands for a wall (see README.md), that's measured from the wall.
 2. My atoms come back in the order that I gave them, in every frame.
-3. No boundary crossing is gained or lost. (README.md has one limit, on the jump between two jobs.)
+3. No boundary crossing is gained or lost, even in the frames that `--every` skips between two that it
+   keeps. (README.md has one limit, on the jump between two jobs.)
 4. Each group uses whichever offered predictor takes the fewest bits.
 5. One frame or one molecule is exactly that part of the whole run, and comes without reading it all.
 6. A damaged archive, or a dump that can't be kept faithfully, is refused. It's never turned into
@@ -21,7 +26,10 @@ None.
     one go, apart from that limit on one jump.
 11. If an append is refused, fails or is killed, my archive is either just as it was or has the whole
     append.
-12. Salvage keeps every whole frame, and nothing of an unfinished one.
+12. Salvage keeps every whole frame, and nothing of an unfinished one. `--every` then chooses among them.
+13. With `--every N`, the archive has exactly the dump's frames 1, N+1, 2N+1 and so on, in their order.
+14. With `--every 1`, or without the option, the archive is byte for byte what it was before there was
+    such an option.
 
 ## Other rules
 - The grid's points are the multiples of its step, and a tie goes up. A step is from 0.00000001 to
@@ -52,7 +60,7 @@ None.
   middle of a line, is refused, since that's what a restart leaves after a frame that was cut short.
 - Coordinates are never rewrapped: one that was outside the box comes back outside it.
 - If a dump has neither image flags nor unwrapped coordinates, an atom is taken to have gone the
-  shortest way between frames. A jump of exactly half the box isn't a crossing.
+  shortest way between the dump's frames, kept or not. A jump of exactly half the box isn't a crossing.
 - Labels, time steps and the box's lines come back as they were written. Coordinates come back with no
   exponent or trailing zeros, with one space between columns, and lines end with LF.
 - A molecule is a value of the `mol` column, even if that's dropped. Without that column, it's the
