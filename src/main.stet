@@ -13,6 +13,7 @@ import ./info
 import ./output
 import ./pack
 import ./source { Source }
+import ./thinning { Stride }
 import ./time_steps
 import ./unpack
 
@@ -29,6 +30,7 @@ data PackOptions {
   out: cli.File,  // the archive to write
   grid: Grid,  // snap coordinates to multiples of this, in the dump's units
   bonds: cli.File?,  // a LAMMPS data file, whose bonds let atoms be predicted from their partners
+  stride: Stride = 1,  // keep only the dump's frames 1, N+1, 2N+1 and so on
   stretch: StretchSize = 32,  // how many frames are stored together
   drop: List<Text>,  // leave out this column
   salvage: Bool,  // leave out the last frame if it's unfinished, and store the others
@@ -51,7 +53,7 @@ data UnpackOptions {
 Options is cli.Cli { command as "COMMAND" }
 
 PackOptions is cli.Cli {
-  out as "-o --out", grid as "--grid STEP", drop as "--drop COLUMN"
+  out as "-o --out", grid as "--grid STEP", stride as "--every N", drop as "--drop COLUMN"
 }
 
 AppendOptions is cli.Cli { drop as "--drop COLUMN" }
@@ -104,6 +106,7 @@ fn run_pack(dump: cli.FileOrDash, options: PackOptions) {
   check_apart(options.bonds?.path(), options.out.path())
   settings = pack.Settings {
     step: options.grid.step,
+    stride: options.stride,
     stretch_size: options.stretch,
     dropped: options.drop,
     bonded_ids: if options.bonds is some(file) { bonds.parse(io.read(file.path())) } else { [] },

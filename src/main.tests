@@ -886,3 +886,120 @@ test "an archive on a disk with no locks can be added to" with scenarios {
     expect run_command("unpack a").stdout == snapped_frames.join("") + next_job
   })
 }
+
+fn wider(frame: Str) -> Text { frame.replace("pp\n0 10", "pp\n0 10.5") }
+
+// The time steps are uneven, and the box and the order of the atoms change on the way.
+const frequent = job_frame(50, ["1 1 1 1.04 5 5", "2 2 2 2 4.52 5"])
+  + job_frame(100, ["2 2 2 2 4.41 5", "1 1 1 1.33 5 5"])
+  + job_frame(150, ["2 2 2 2 4.27 5", "1 1 1 1.56 5 5"])
+  + wider(job_frame(225, ["1 1 1 1.85 5 5", "2 2 2 2 4.18 5"]))
+  + wider(job_frame(300, ["1 1 1 2.11 5 5", "2 2 2 2 3.96 5"]))
+  + wider(job_frame(400, ["1 1 1 2.48 5 5", "2 2 2 2 3.74 5"]))
+
+test "--every keeps frames by their place in the dump, and numbers them from 1" with scenarios {
+  first = job_frame(50, ["1 1 1 1 5 5", "2 2 2 2 4.5 5"])
+  third = job_frame(150, ["2 2 2 2 4.3 5", "1 1 1 1.6 5 5"])
+  fourth = wider(job_frame(225, ["1 1 1 1.9 5 5", "2 2 2 2 4.2 5"]))
+  fifth = wider(job_frame(300, ["1 1 1 2.1 5 5", "2 2 2 2 4 5"]))
+  sixth = wider(job_frame(400, ["1 1 1 2.5 5 5", "2 2 2 2 3.7 5"]))
+  choices: List<(Int, List<Text>)> = [
+    (2, [first, third, fifth]),
+    (3, [first, fourth]),
+    (5, [first, sixth]),
+    (6, [first]),
+    (1_000_000_000, [first]),
+  ]
+  with_tool(() => {
+    write_file("in", frequent)
+    for (stride, kept) in choices {
+      expect run_command("pack in -o a --grid 0.1 --every {stride} --stretch 2") == CommandResult {}
+      expect run_command("unpack a") == CommandResult { stdout: kept.join("") }
+      expect run_command("info a").stdout.contains("\nframes: {kept.size}\n")
+      for i, frame in kept {
+        expect run_command("unpack a --frame {i + 1}").stdout == frame
+      }
+    }
+  })
+}
+
+test "--every takes a whole number from 1 to a billion, and only for pack" with scenarios {
+  with_tool(() => {
+    before = bytes_of("a")
+    write_file("next", next_job)
+    for stride in ["0", "-1", "1000000001", "18446744073709551618", "1.5", "1e3", "ten", ""] {
+      refused = run_command("pack in -o a --grid 0.1 --every {stride}")
+      expect refused.exit_code == 2 and refused.stderr.lines()[0].contains("--every")
+    }
+
+    for command in ["append a next", "unpack a", "info a"] {
+      unknown = run_command("{command} --zzzzz 2").stderr
+      expect run_command("{command} --every 2")
+        == CommandResult { exit_code: 2, stderr: unknown.replace("zzzzz", "every") }
+    }
+
+    expect bytes_of("a") == before
+    expect run_command("pack --help").stdout.contains("--every N")
+  })
+}
+
+test "--every 1 changes nothing" with scenarios {
+  with_tool(() => {
+    expect run_command("pack in -o b --grid 0.1 --stretch 2 --every 1") == CommandResult {}
+    expect bytes_of("b") == bytes_of("a")
+  })
+}
+
+test "a fault in a frame that would be skipped is refused, by its number in the dump"
+    with scenarios {
+  (from, to, message) = each(
+    ("4.18", "oops", "frame 4, row 2: y isn't a number between -1e9 and 1e9"),
+    ("2 2 2 2 4.18", "1 1 1 2 4.18", "frame 4, row 2: atom 1 is listed twice"),
+    ("2 2 2 2 4.18 5\n", "", "frame 4: it ends after 1 atom"),
+    (
+      "1 2.48",
+      "2 2.48",
+      "frame 6, row 1: type has changed since the first frame (--drop leaves it out)",
+    ),
+    ("3.74 5\n", "3.", "frame 6: its last line is cut short"),
+  )
+  with_tool(() => {
+    before = bytes_of("a")
+    write_file("in", frequent.replace(from, to))
+    for stride in [1, 2, 1_000_000_000] {
+      expect run_command("pack in -o a --grid 0.1 --every {stride}") == refusal(1, message)
+    }
+
+    expect bytes_of("a") == before
+  })
+}
+
+test "too many crossings are refused in a frame that would be skipped" with scenarios {
+  with_tool(() => {
+    input = path_text(["1 0 0 0", "1 9e8 0 0", "1 0 0 0"], "id x y z").replace("1.0e+01", "0.1")
+    expect run_command("pack - -o a --grid 0.1 --every 2", input: input)
+      == refusal(1, "frame 2: an atom has crossed more often than 32 bits can count")
+  })
+}
+
+test "salvage reports an unfinished frame, whether or not it would have been kept" with scenarios {
+  with_tool(() => {
+    (command, input) = ("pack - -o a --grid 0.1 --salvage", frequent.trim_suffix("74 5\n"))
+    expect run_command("{command} --every 3", input: input) == left_out(6)
+    expect run_command("unpack a --frame 2 --molecule 1").stdout
+      == wider(job_frame(225, ["1 1 1 1.9 5 5"]))
+    expect run_command("{command} --every 5", input: input) == left_out(6)
+    expect run_command("unpack a").stdout == job_frame(50, ["1 1 1 1 5 5", "2 2 2 2 4.5 5"])
+  })
+}
+
+// From the two frames that are kept, it would seem that x hadn't crossed, and that y had.
+test "crossings are counted through the frames that are skipped" with scenarios {
+  with_tool(() => {
+    input = path_text(["1 1 1 0 0.1", "1 5 4 0 0.2", "1 9 7 0 0.3", "1 3 9 0 0.4"], "id x y z vx")
+    expect run_command("pack - -o a --grid 1 --every 3 --drop vx", input: input) == CommandResult {}
+    columns = "id x y z ix iy iz"
+    expect run_command("unpack a --images").stdout
+      == frame_text(0, ["1 1 1 0 0 0 0"], columns) + frame_text(3, ["1 3 9 0 1 0 0"], columns)
+  })
+}

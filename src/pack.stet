@@ -12,9 +12,11 @@ import ./output { Output }
 import ./scan { Scanner }
 import ./sections { Manifest }
 import ./source { BadFrame, Source }
+import ./thinning { Stride }
 
 pub data Settings {
   step: Step,
+  stride: Stride,
   stretch_size: StretchSize,
   dropped: List<Text>,
   bonded_ids: List<(Int, Int)>,
@@ -28,7 +30,13 @@ pub fn run(
 ) {
   var parser = input.peek(text => dump.Parser.new(text, settings.step, settings.dropped))
   (writer, bundles) = begin_archive(parser, settings.step, settings.bonded_ids.take(), edit output)
-  var packer = Packer { writer, bundles, stretch_size: settings.stretch_size }
+  var packer = Packer {
+    writer,
+    bundles,
+    stretch_size: settings.stretch_size,
+    stride: settings.stride,
+  }
+
   _ = packer.add_dump(edit input, parser, edit output, add)
   packer.finish(edit output)
 }
@@ -52,11 +60,12 @@ pub data Packer {
   writer: archive.Writer,
   bundles: List<Bundle>,
   stretch_size: StretchSize,
+  stride: Stride = 1,
   counter: crossings.Counter = crossings.Counter.new(),
   stretch: List<Frame> = [],
 }
 
-// Returns the heading of the last frame that it added.
+// Returns the heading of the last frame that it read.
 pub fn Packer.add_dump(
   edit self,
   edit input: Source,
@@ -73,8 +82,10 @@ pub fn Packer.add_dump(
     (done, wanted) = (input.frame_count, @stretch_size - @stretch.size)
     var batch = output.sync_during(() => input.next(scanner, wanted)) else return last
     last = batch.last()?.heading
+
+    // Skipped frames count too, since an atom may go any distance between two that are kept.
     if lacks_crossings { count_crossings(edit @counter, edit batch, done) }
-    @add_frames(batch, edit output)
+    @add_frames(thinning.thin(batch, done, @stride), edit output)
     output.drain(add)
   }
 }
