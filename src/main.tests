@@ -1003,3 +1003,35 @@ test "crossings are counted through the frames that are skipped" with scenarios 
       == frame_text(0, ["1 1 1 0 0 0 0"], columns) + frame_text(3, ["1 3 9 0 1 0 0"], columns)
   })
 }
+
+test "a run that's thinned gives the plain version's archive and dump" (
+  seed: u32,
+  atoms: u8,
+  stride: FrameCount,
+  stretch_size: FrameCount,
+) with scenarios {
+  set_time_limit(120s)
+  run = plain.any_run(seed, Int(atoms) + 1, 7)
+  scenarios.run(main, autostart: false, () => {
+    write_file("in", run.text())
+    write_file("bonds", run.bonds_text())
+    options = "--grid {decimal.text_of(run.step)} --bonds bonds --stretch {stretch_size}"
+    expect run_command("pack in -o a {options} --every {stride}") == CommandResult {}
+    expect bytes_of("a") == run.archive(stretch_size, stride)
+    expect run_command("unpack a").stdout
+      == run.kept_times(stride).map(time => run.restored(time)).join("")
+  })
+}
+
+// Along x, the count goes on. Along y, the atom crosses after the last frame that's kept, by going
+// over half the box, and that isn't seen. README.md gives this limit.
+test "an append goes on from the last frame that --every kept" with scenarios {
+  with_tool(() => {
+    input = path_text(["1 5 1 0", "1 9 1 0", "1 3 4 0", "1 4 8 0"], "id x y z")
+    expect run_command("pack - -o a --grid 1 --every 2", input: input) == CommandResult {}
+    expect run_command("append a -", input: frame_text(4, ["1 5 2 0"], "id x y z"))
+      == CommandResult {}
+    expect run_command("unpack a --frame 3 --images").stdout
+      == frame_text(4, ["1 5 2 0 1 0 0"], "id x y z ix iy iz")
+  })
+}

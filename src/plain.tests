@@ -221,13 +221,20 @@ fn Run.label(self, atom: Int, column: Str) -> Text? {
   }
 }
 
+// The frames that `--every` keeps.
+pub fn Run.kept_times(self, stride: Int) -> List<Int> {
+  var times = List<Int>()
+  for time in 0..@frames.size by stride { times.push(time) }
+  times
+}
+
 // The archive, byte for byte.
-pub fn Run.archive(self, stretch_size: Int) -> List<u8> {
+pub fn Run.archive(self, stretch_size: Int, stride: Int = 1) -> List<u8> {
   molecules = List.filled_by(@atom_count(), atom => @molecule_of(atom))
   bundles = layout.plan(molecules, @bonds()).bundles
   var file: List<u8> = ['P', 'T', 'Q', 1], index = List<u8>()
   put(add_section(@manifest(molecules, bundles), edit file), edit index)
-  for times in List.filled_by(@frames.size, time => time).chunks(stretch_size) {
+  for times in @kept_times(stride).chunks(stretch_size) {
     sizes = bundles.map(bundle => add_section(@chunk(bundle, times), edit file))
     directory_size = add_section(@directory(times, sizes), edit file)
     for number in [times.size, sizes.sum(), directory_size] { put(number, edit index) }
