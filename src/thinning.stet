@@ -19,6 +19,7 @@ pub fn thin<T>(take batch: List<T>, done: Size, stride: Stride) -> List<T> {
   claim if stride == 1 { identical(result, old batch) }
   claim if done == 0 and (old batch).size > 0 { result.size > 0 }
 
+  if stride == 1 { return batch }
   var kept = List<T>()
   for i, frame in take batch {
     if (done + i) % stride == 0 { kept.push(frame) }
