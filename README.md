@@ -22,6 +22,7 @@ dump has both kinds of coordinate and no image flags, drop `x`, `y` and `z` to k
 |-|-|
 | `pack --bonds FILE` | A LAMMPS data file. Without its bonds, no atom has a partner. |
 | `pack --drop COLUMN` | Leaves out a column that changes, such as `vx`. |
+| `pack --every N` | Keeps only the dump's frames 1, N+1, 2N+1 and so on. N is from 1 to 1000000000. |
 | `pack --stretch N` | Stores N frames together, and not 32. Fewer take less memory and more disk. |
 | `pack --salvage` | If the dump ends partway through a frame, leaves that out and says so. There has to be a whole one. |
 | `unpack --images` | Adds the crossings as `ix iy iz`, if the dump had only `x y z`. |
@@ -48,6 +49,19 @@ Those times are for a regular file whose lines have the id and other labels, the
 seven digits, and then any image flags. Other lines take several times as long. So do image flags
 beyond 63, atoms more than three boxes away and boxes over four million steps wide, which also take
 about three times the memory.
+
+## Keeping fewer frames
+    ./ptq pack water.dump -o water.ptq --grid 0.001 --every 10
+
+`--every` goes by a frame's place in the dump, and not by its time step, so the last frame may be
+skipped. `unpack --frame`, `info` and `--stretch` count the frames that were kept, from 1.
+
+The skipped frames are still read. A fault in one is refused, with its number in the dump, and
+`--salvage` reports an unfinished one. Crossings are counted through them, so `unpack --images` gives a
+kept frame the flags that it has in the whole run, however far its atoms have gone since the last.
+Thinning takes no longer than packing every frame, and memory doesn't grow with N.
+
+Only `pack` has the option. `append` adds every frame, even to a thinned archive (but see Limits).
 
 ## A run of several jobs
     ./ptq pack job1.dump -o run.ptq --grid 0.001 --salvage
@@ -85,6 +99,9 @@ An atom comes back on its own side of each wall. A low wall is inside its box, a
 - From ten million up, a wall as LAMMPS writes it has at most nine places, and is taken literally.
 - Where crossings are counted, the jump into an appended dump is measured from where the archive has the
   atom. If that jump is within half a step of half the box, it may count differently than in one go.
+  After `--every`, that jump is from the last frame that was kept, and the frames that were skipped after
+  it are gone. So an atom that has moved half the box or more since then can be miscounted. To avoid
+  that, dump image flags or `xu yu zu`.
 - A mix of two archives isn't noticed if they meet exactly at a section's edge and their sections have
   the same sizes, as when a copy over an older archive stops there. A checksum covers a section's bytes
   and offset, but not which archive it's from.
@@ -103,6 +120,7 @@ bundle over one stretch.
 | Walls | A wall or a coordinate with at most nine places is taken as it's written. The parser takes a longer coordinate for itself or for a wall that's the same float, rounded to nine places. | Finding a wall's shortest decimal, noticing that a coordinate is the same float, and choosing which way to round it. |
 | The grid | A coordinate that's snapped and restored is within half a step of where it was, and on the same side of every wall. One that was on the grid doesn't move. The vector code snaps to the same cells. | Reading the box from a heading. The walls here are rounded up at nine places (see Limits). |
 | Crossings | For a run of any length, the count is the true one, if the atom never moved as far as half the box between frames. A count that doesn't fit in 32 bits is refused. A count that's resumed goes on from the flags that it's given, and a jump from a stored position counts the same, unless it's within half a step of half the box. | Giving the counter each frame in turn, and the archive's last frame for `append`. |
+| Thinning | Given how many frames came before a batch, just the dump's frames 1, N+1, 2N+1 and so on are kept from it, unchanged and in order. The dump's first is always kept, and all are if N is 1. | Counting the frames before each batch, and checking the skipped ones and counting their crossings. |
 | Restarts | Frames come off a stretch's end for just as long as their time step is at or after the dump's first, so none with an earlier one is lost. That fails just when it comes to a time step that isn't known. | Reading time steps, going back from one stretch to another, the other refusals, and copying the frames that stay. |
 | Bundles | Every atom is in exactly one, and an archive in which that isn't so is refused. | That partners are bonded, that molecules stay together, and which place in a frame belongs to which atom. |
 | Predictors | A group takes no more bytes than any offered predictor's remainders would pack into. The remainders are from the predictors described here, and go the shorter way around the box. | Which atoms form a group. It's assumed that working out each predictor's remainders returns. |
@@ -123,6 +141,8 @@ proved not to panic. Their preconditions are proved, or checked on every call.
 - A frame or a molecule matches that part of the whole run, and needs only its own chunks.
 - A run that's stored job by job, with or without restarts, gives the archive that it would in one go,
   apart from the limit on one jump. An older archive can be added to, and two appends at once take turns.
+- With `--every`, the archive has just the frames that were asked for, with the whole run's crossings,
+  and a fault in a skipped frame is refused.
 - Wherever a dump is cut, `--salvage` keeps just its whole frames, and it refuses earlier faults.
 - Otherwise a dump that's inconsistent, or is cut short within a frame, is refused, even if more frames
   follow. So is an archive that's cut short or has a changed byte: each part's checksum is checked
