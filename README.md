@@ -107,29 +107,32 @@ An atom comes back on its own side of each wall. A low wall is inside its box, a
   and offset, but not which archive it's from.
 
 ## What's proved
-Each stage from text to archive and back has its own proof, which covers its fast code too. Most are
-about calls that return, so they don't rule out a panic. Handing data from one stage to the next is
-only tested. A *usual line* has its labels, then `x y z` and any image flags, with single spaces and
-at most nine places. A *bundle* is up to 128 atoms that are stored together, and a *chunk* is one
-bundle over one stretch.
+Each stage in the table has its own proof, which covers its fast code too. Handing data from one stage
+to the next is only tested, so no rule is proved all the way from a dump to an archive and back. Finding
+a dump's frames, salvage, reading bonds and saving files are also only tested. Most of the proofs say
+what a step gives if it finishes, so they don't rule out a panic.
+
+A *usual line* has its labels, then `x y z` and any image flags, with single spaces and at most nine
+places. A *bundle* is up to 128 atoms that are stored together, and a *chunk* is one bundle over one
+stretch. A chunk's atoms that have a bonded partner are one *group*, and the rest are another.
 
 | Stage | Proved | Where the proof stops |
 |-|-|-|
 | Numbers | A coordinate's text is read exactly, rounded down at nine places. What's written reads back as the same number, if it's under a billion. | |
-| Lines | A usual line that the fast scanner takes gives its atom the same row, snapped coordinates and flags as the general parser does. | Other lines, how the parser finds an atom by its id, and noticing a missing or repeated atom. |
-| Walls | A wall or a coordinate with at most nine places is taken as it's written. The parser takes a longer coordinate for itself or for a wall that's the same float, rounded to nine places. | Finding a wall's shortest decimal, noticing that a coordinate is the same float, and choosing which way to round it. |
-| The grid | A coordinate that's snapped and restored is within half a step of where it was, and on the same side of every wall. One that was on the grid doesn't move. The vector code snaps to the same cells. | Reading the box from a heading. The walls here are rounded up at nine places (see Limits). |
-| Crossings | For a run of any length, the count is the true one, if the atom never moved as far as half the box between frames. A count that doesn't fit in 32 bits is refused. A count that's resumed goes on from the flags that it's given, and a jump from a stored position counts the same, unless it's within half a step of half the box. | Giving the counter each frame in turn, and the archive's last frame for `append`. |
+| Lines | A usual line that the fast scanner takes gives its atom the same row, snapped coordinates and flags as the general parser does. | Other lines, finding an atom by its id in the parser, noticing a missing or repeated atom, and that storing a line leaves other atoms alone. |
+| Walls | A wall or a coordinate with at most nine places is taken as it's written. If a longer coordinate is accepted, it's taken as its own number or as a wall that's the same float, and is rounded to nine places. | Finding a wall's shortest decimal, noticing that a coordinate is the same float, and choosing which way to round it. |
+| The grid | A coordinate that's snapped and restored is within half a step of where it was, and on the same side of every wall. One that was on the grid doesn't move. The vector code snaps to the same cells. | Reading the box from a heading. The walls here are rounded up at nine places, and a flat box is widened (see Limits). |
+| Crossings | Where they're counted from `x y z`, the count is right for a run of any length, if the atom never moved as far as half the box between frames. Being carried by a box that shrinks or shifts counts as moving. A count that doesn't fit in 32 bits is refused. For `append`, the count goes on from the stored flags, and snapping only changes it for a jump within half a step of half the box. | Deciding which dumps need counting and which axes wrap, and giving the counter each frame in turn, starting with the archive's last for `append`. A longer move is miscounted with no warning. |
 | Thinning | Given how many frames came before a batch, just the dump's frames 1, N+1, 2N+1 and so on are kept from it, unchanged and in order. The dump's first is always kept, and all are if N is 1. | Counting the frames before each batch, and checking the skipped ones and counting their crossings. |
-| Restarts | Frames come off a stretch's end for just as long as their time step is at or after the dump's first, so none with an earlier one is lost. That fails just when it comes to a time step that isn't known. | Reading time steps, going back from one stretch to another, the other refusals, and copying the frames that stay. |
+| Restarts | Frames come off a stretch's end for just as long as their time step is at or after the dump's first, so none with an earlier one is lost. It's refused if one of the time steps that it has to compare isn't known. | Reading time steps, going back from one stretch to another, the other refusals, and copying the frames that stay. |
 | Bundles | Every atom is in exactly one, and an archive in which that isn't so is refused. | That partners are bonded, that molecules stay together, and which place in a frame belongs to which atom. |
-| Predictors | A group takes no more bytes than any offered predictor's remainders would pack into. The remainders are from the predictors described here, and go the shorter way around the box. | Which atoms form a group. It's assumed that working out each predictor's remainders returns. |
+| Predictors | A group takes no more bytes than it would with any other offered predictor. Its remainders go the shorter way around the box. | Which atoms form a group, and that each predictor's formula is what its name says. A wrong formula would cost space, but not accuracy. |
 | Chunks | Any span of frames decodes to exactly the cells, copies of the box, image flags and rows that were encoded, so no error can build up. That covers the bit-packing and bonded atoms' sums. A chunk is refused if any of its atoms has an impossible position in those frames, and one that was encoded from possible positions is accepted. | The file around the chunks: its index, headings, labels and checksums, and choosing which chunks to read. |
-| Order | Decoded changes of row are applied exactly. Atoms are sorted by their rows, and keep their own labels. They're refused unless each has a row of the frame to itself. | Calling those steps for each frame, and sharing its lines among cores. |
-| Printing | A row is its atom's labels, restored coordinates and image flags, whether or not it comes from the tables. | Rows with other columns or another order of them, and grids with more than four decimal places. Their numbers are written by the proved code. |
+| Order | An atom that changed its place in the dump gets the row that was stored for it. Atoms are sorted by their rows, and keep their own labels. A frame is refused unless each atom that was asked for has a row to itself. | Picking out a molecule's atoms, calling those steps for each frame, and sharing its lines among cores. |
+| Printing | A row is its atom's labels, restored coordinates and image flags, whether the fast code or the general code prints it. | Rows with other columns or another order of them, and grids with more than four decimal places. Their numbers are written by the proved code. |
 
 The scanner's vector stages, and the code that divides an archive's labels among its atoms, are also
-proved not to panic. Their preconditions are proved, or checked on every call.
+proved not to panic. What they need from their callers is proved, or else checked on every call.
 
 ## What's only tested
 - The jobs in the last column above, and the whole way from a dump to an archive and back: atom
