@@ -76,3 +76,71 @@ million up, and the drift and the rare refusal for a wall with over nine places.
   second append that had to wait 400 s. A dump emptied or replaced, and an archive emptied, while being read.
 
 There's still no dump from real LAMMPS here.
+
+## 2027-01-08, at 4496634
+A second review of the same code, which looked where the first didn't. It found three small bugs, none of
+which loses data or gives a wrong position. The first review's two are worse, and haven't been mended.
+The numbers go on from that review's, and water.dump is the same.
+
+### Bugs
+**3. A killed `pack` can leave a hidden file that later runs don't remove.** That takes two packs to one
+name at once, as when a job is submitted twice, with the later one killed.
+
+    (cat water.dump; sleep 2) | ptq pack - -o run.ptq --grid 0.001 &
+    sleep 1; (cat water.dump; sleep 3) | timeout -s KILL 2 ptq pack - -o run.ptq --grid 0.001
+    wait; ptq pack water.dump -o run.ptq --grid 0.001; ls -lA
+
+- Right: no hidden file is left. NOTES.md says that "the next run with the same output removes" it.
+- Seen: `.run.ptq.*-2.saving~` is still there, and stays after an `append` too. It takes 1.1 MB of quota,
+  beside a 1.3 MB archive. Three larger packs that were killed together left 330 MB after two more runs.
+
+**4. A very wide box is refused, for a reason that isn't true.** Few users will have such a box.
+
+    head -n 3009 water.dump | sed '6c -6e8 6e8' | ptq pack - -o wide.ptq --grid 10
+
+- Right: it's packed. Its walls are between -1e9 and 1e9 and it's 120 million steps wide, so it's within
+  both of NOTES.md's limits.
+- Seen: exit 1, with "the box has to be from 1 to 1073741823 grid steps wide". `--grid 1000` doesn't help.
+  Walls at ±5.7e8 are accepted, and ±5.8e8 aren't.
+
+**5. `ITEM: ATOMS` is accepted in the middle of a line.** I found no way for this to do harm.
+
+    head -n 3009 water.dump | sed '8{N;s/\n//}' | ptq pack - -o joined.ptq --grid 0.1
+
+- Right: exit 1. NOTES.md says that a heading with an item "in the middle of a line, is refused".
+- Seen: exit 0. `unpack` puts the missing newline back.
+
+### For the owner to decide
+Each of these was seen. The grid is 0.1, and the box is 0 to 10, unless it says otherwise.
+
+8. **Should `--restart` refuse to take off frames later than any that it adds?** It only compares the
+   archive's last time step, which isn't the greatest after a `reset_timestep`. Pack steps 0, 100 … 1000
+   and then 100, 200, 300, and append steps 100 to 400 with `--restart`. The archive is left with 0 to 400,
+   so ten frames from before the reset are lost as well, without a word. That follows README.md.
+9. **Should `unpack` and `info` refuse to print into their own archive?** `unpack run.ptq >> run.ptq` exits
+   with 0, and the archive is then refused as damaged until the added text is cut off. So it is with `info`.
+10. **Should the advice to `--drop` a column warn when that column has the crossings?** It does for all of
+    `xu yu zu`, but not for `xu` alone or for `xsu ysu zsu`. With `x` going from 1 to 2 and `xu` from 1 to 12,
+    the refusal says "--drop leaves it out". After that, `ix` is 0, though the dump showed a crossing.
+11. **Should `append` warn of a gap in the time steps, where crossings are counted?** An atom starts at 1
+    and moves 2 in each step. Pack steps 0 to 2, forget the job with 3 to 5, and append step 6. Its `ix` is 0,
+    and should be 1. The forgotten job is then refused, even with `--restart`.
+12. **Should repacking on the same grid leave every atom where it is?** With the low wall at 0.01, an `x` of
+    0.02 comes back as 0.05. After `unpack | pack -` it's 0.1, which is 0.8 of a step from where it began.
+    Each pack keeps its own half step.
+13. **Should a second Bonds section be refused?** If two bare sections are joined, as by `cat`, the second is
+    ignored without a word. With no `mol` column, `--molecule` then gives one atom of a bonded pair.
+14. **Should a dump with only `ix iy` be usable,** as a slab's might be? It's refused even if both are dropped.
+
+### Tried, with nothing found
+- 11,503 random runs at the limits, checked in exact numbers: odd grids from 1e-8 to 1000, boxes from one step
+  to a billion, walls near 1e9, atoms on walls and many boxes away, 64-bit ids and molecules, and 32-bit flags.
+- 45,228 archives with changed bytes and mended checksums. Nothing panicked, and `info` agreed with `unpack`.
+- A 5 GB archive, which was appended to and came back byte for byte, as did three million frames with
+  `--stretch 1`. On 2,000 frames of 100,000 atoms, neither time nor memory grew with `--every`.
+- Builds from before tuning (0e4e523) and before `--every` (85af69a), which gave the same archives and dumps.
+- Ctrl-C, SIGTERM and SIGHUP sent to a whole pipeline, 270 times. The old archive always stayed.
+- Appends with failing system calls: a quota that's full at a write, a sync or the rename, failed reads, and
+  no locks. The archive was always the old one or the whole new one.
+- A dump that's still being written, closed and non-blocking standard streams, sockets, one core, odd file
+  names, options in any order, and two archives joined by `cat`.
