@@ -1035,3 +1035,48 @@ test "an append goes on from the last frame that --every kept" with scenarios {
       == frame_text(4, ["1 5 2 0 1 0 0"], "id x y z ix iy iz")
   })
 }
+
+// The time steps start..end of an atom that begins at x = 1, and moves 2 in each.
+fn drift(start: Int, end: Int) -> Text {
+  List
+    .filled_by(
+      end - start,
+      i => job_frame(start + i, ["1 1 {(1 + 2 * (start + i)) % 10} 5 5"], "id type x y z"),
+    )
+    .join("")
+}
+
+// That atom at these time steps, with the crossings that it has really made.
+fn drift_with_images(steps: [Int]) -> Text {
+  steps
+    .map(step => {
+      x = 1 + 2 * step
+      job_frame(step, ["1 1 {x % 10} 5 5 {x / 10} 0 0"], "id type x y z ix iy iz")
+    })
+    .join("")
+}
+
+fn after_gap(frame: Int) -> CommandResult {
+  refusal(
+    1,
+    "--every skipped what came after the archive's frame {frame},"
+      + " so crossings can't be counted on from there",
+  )
+}
+
+test "an append can't go on from a frame if --every skipped the next" with scenarios {
+  with_tool(() => {
+    expect run_command("pack - -o a --grid 0.1 --every 5", input: drift(0, 10)) == CommandResult {}
+    expect_append_refused("a -", drift(10, 11), after_gap(2))
+    expect_append_refused("a - --restart", drift(5, 11), after_gap(1))
+
+    // It would be no help to advise --restart.
+    expect_append_refused("a -", drift(5, 11), after_gap(2))
+
+    expect run_command("pack - -o a --grid 0.1 --every 5", input: drift(0, 11)) == CommandResult {}
+    expect run_command("append a -", input: drift(11, 16)) == CommandResult {}
+    expect_append_refused("a - --restart", drift(5, 17), after_gap(1))
+    expect run_command("unpack a --images").stdout
+      == drift_with_images([0, 5, 10, 11, 12, 13, 14, 15])
+  })
+}
