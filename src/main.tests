@@ -1036,24 +1036,19 @@ test "an append goes on from the last frame that --every kept" with scenarios {
   })
 }
 
-// The time steps start..end of an atom that begins at x = 1, and moves 2 in each.
-fn drift(start: Int, end: Int) -> Text {
-  List
-    .filled_by(
-      end - start,
-      i => job_frame(start + i, ["1 1 {(1 + 2 * (start + i)) % 10} 5 5"], "id type x y z"),
-    )
-    .join("")
-}
-
-// That atom at these time steps, with the crossings that it has really made.
-fn drift_with_images(steps: [Int]) -> Text {
+// An atom that begins at x = 1, and moves 2 in each time step. Its flags are the true crossings.
+fn drift_dump(steps: [Int], has_flags: Bool) -> Text {
   steps
     .map(step => {
       x = 1 + 2 * step
-      job_frame(step, ["1 1 {x % 10} 5 5 {x / 10} 0 0"], "id type x y z ix iy iz")
+      (flags, names) = if has_flags { (" {x / 10} 0 0", " ix iy iz") } else { ("", "") }
+      job_frame(step, ["1 1 {x % 10} 5 5{flags}"], "id type x y z{names}")
     })
     .join("")
+}
+
+fn drift(start: Int, end: Int) -> Text {
+  drift_dump(List.filled_by(end - start, i => start + i), false)
 }
 
 fn after_gap(frame: Int) -> CommandResult {
@@ -1077,6 +1072,51 @@ test "an append can't go on from a frame if --every skipped the next" with scena
     expect run_command("append a -", input: drift(11, 16)) == CommandResult {}
     expect_append_refused("a - --restart", drift(5, 17), after_gap(1))
     expect run_command("unpack a --images").stdout
-      == drift_with_images([0, 5, 10, 11, 12, 13, 14, 15])
+      == drift_dump([0, 5, 10, 11, 12, 13, 14, 15], true)
   })
+}
+
+type Few = Int where 1 <= it <= 3
+
+// A job that redoes some of the time steps before it, and then goes further.
+data Job { redone: Few?, added: Few, stretch_size: Few }
+
+test "however a thinned run goes on, its crossings are the true ones" (
+  frame_count: FrameCount,
+  stride: Few,
+  stretch_size: Few,
+  is_cut: Bool,
+  jobs: [Job; 4],
+) with scenarios {
+  set_time_limit(120s)
+  scenarios.run(
+    main,
+    autostart: false,
+    () => for has_flags in [false, true] {
+      var steps = List.filled_by(frame_count, step => step)
+      write_file("in", drift_dump(steps, has_flags) + if is_cut { "ITEM: TIMESTEP\n" } else { "" })
+      options = "--grid 0.1 --salvage --every {stride} --stretch {stretch_size}"
+      expect run_command("pack in -o a {options}").exit_code == 0
+      skipped = steps.filter(step => step % stride != 0)
+      steps.retain(step => not skipped.has(step))
+
+      var end: Int = frame_count
+      for job in jobs {
+        start = max(1, end - (job.redone else 0))
+        staying = steps.filter(step => step < start)
+        added = List.filled_by(end + job.added - start, i => start + i)
+        restart = if job.redone is none { "" } else { " --restart" }
+        (arguments, input) =
+          ("a - --stretch {job.stretch_size}{restart}", drift_dump(added, has_flags))
+        if not has_flags and skipped.has(staying[staying.size - 1] + 1) {
+          expect_append_refused(arguments, input, after_gap(staying.size))
+        } else {
+          expect run_command("append {arguments}", input: input) == CommandResult {}
+          (steps, end) = (staying + added, end + job.added)
+        }
+
+        expect run_command("unpack a --images").stdout == drift_dump(steps, true)
+      }
+    },
+  )
 }
