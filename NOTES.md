@@ -1,18 +1,14 @@
 # Notes
 
 ## Open questions about the spec
-- Should `append` refuse an archive that was thinned by `--every`, if its crossings are counted? They
-  go on from the last frame that's kept, as they always have, but now up to N - 1 frames after that one
-  may have been skipped. An atom that moved half the box or more over that gap can be miscounted.
-  Nothing in an archive says that it was thinned, so refusing would take a change of format, and would
-  stop harmless appends too. For now it's accepted, and README.md gives the limit.
+None.
 
 ## Rules that must always hold
 1. Every coordinate comes back within half a grid step of where it was, however long the run. For one
    that stands for a wall (see README.md), that's measured from the wall.
 2. My atoms come back in the order that I gave them, in every frame.
-3. No boundary crossing is gained or lost, even in the frames that `--every` skips between two that it
-   keeps. (README.md has one limit, on the jump between two jobs.)
+3. No boundary crossing is gained or lost, even in the frames that `--every` skips, and even if I append
+   later. (README.md has two limits, on the jump between two jobs and on older thinned archives.)
 4. Each group uses whichever offered predictor takes the fewest bits.
 5. One frame or one molecule is exactly that part of the whole run, and comes without reading it all.
 6. A damaged archive, or a dump that can't be kept faithfully, is refused. It's never turned into
@@ -29,7 +25,7 @@
 12. Salvage keeps every whole frame, and nothing of an unfinished one. `--every` then chooses among them.
 13. With `--every N`, the archive has exactly the dump's frames 1, N+1, 2N+1 and so on, in their order.
 14. With `--every 1`, or without the option, the archive is byte for byte what it was before there was
-    such an option.
+    such an option. Only an archive with counted crossings and a skipped frame has a mark for that.
 
 ## Other rules
 - The grid's points are the multiples of its step, and a tie goes up. A step is from 0.00000001 to
@@ -55,6 +51,8 @@
   isn't read.
 - `append` checks every checksum, even in frames that it takes off, but only decodes the stretch that
   it goes on from. Earlier stretches keep their sizes, whatever `--stretch` is.
+- For `append` after `--every`, crossings are counted whenever the archive has just `x y z`, even if
+  its box doesn't wrap, since a later frame's may. A frame that `--salvage` left out wasn't skipped.
 - Appends to one archive take turns, unless its disk has no locks.
 - A heading may begin with any items, such as `ITEM: UNITS`. One that has an item twice, or in the
   middle of a line, is refused, since that's what a restart leaves after a frame that was cut short.

@@ -61,7 +61,10 @@ The skipped frames are still read. A fault in one is refused, with its number in
 kept frame the flags that it has in the whole run, however far its atoms have gone since the last.
 Thinning takes no longer than packing every frame, and memory doesn't grow with N.
 
-Only `pack` has the option. `append` adds every frame, even to a thinned archive (but see Limits).
+Only `pack` has the option. `append` adds every frame, even to a thinned archive. But where crossings
+are counted, it refuses to go on from a frame if the next was skipped, with or without `--restart`. So
+to append later, dump image flags or `xu yu zu`, or choose an N that keeps the dump's last frame. The
+archive has a mark for such frames, and a ptq from before there were marks takes it to be damaged.
 
 ## A run of several jobs
     ./ptq pack job1.dump -o run.ptq --grid 0.001 --salvage
@@ -99,9 +102,9 @@ An atom comes back on its own side of each wall. A low wall is inside its box, a
 - From ten million up, a wall as LAMMPS writes it has at most nine places, and is taken literally.
 - Where crossings are counted, the jump into an appended dump is measured from where the archive has the
   atom. If that jump is within half a step of half the box, it may count differently than in one go.
-  After `--every`, that jump is from the last frame that was kept, and the frames that were skipped after
-  it are gone. So an atom that has moved half the box or more since then can be miscounted. To avoid
-  that, dump image flags or `xu yu zu`.
+- An older thinned archive has no mark, so `append` goes on from any of its frames, though the ones
+  that were skipped after it are gone. An atom that has moved half the box or more since that frame can
+  be miscounted.
 - A mix of two archives isn't noticed if they meet exactly at a section's edge and their sections have
   the same sizes, as when a copy over an older archive stops there. A checksum covers a section's bytes
   and offset, but not which archive it's from.

@@ -20,6 +20,16 @@ import ./time_steps
 
 pub data Settings { stretch_size: StretchSize, dropped: List<Text>, restarts: Bool }
 
+// An atom may have gone any distance in the frames that were skipped. `frame` is counted from 1.
+pub type AfterGap { frame: Size }
+
+AfterGap is Shown {
+  fn text(self) -> Text {
+    "--every skipped what came after the archive's frame {@frame},"
+      + " so crossings can't be counted on from there"
+  }
+}
+
 pub fn run(
   edit reader: Reader,
   edit input: Source,
@@ -33,9 +43,10 @@ pub fn run(
   }) else fail Unreadable.damaged
 
   (first, archive_last) = (time_steps.in_dump(first_heading, 1), last_time_step(reader))
+  kept = if settings.restarts { frames_before(reader, first) } else { reader.frame_count() }
+  if kept <= reader.gap_count { fail AfterGap { frame: kept } }
   if not settings.restarts { time_steps.check_follows(archive_last, first) }
-  var packer =
-    reopen(reader, chosen, frames_before(reader, first), settings.stretch_size, edit output)
+  var packer = reopen(reader, chosen, kept, settings.stretch_size, edit output)
   last_heading =
     packer.add_dump(edit input, parser, edit output, add) else panic("its first frame was seen")
   if settings.restarts {
@@ -70,7 +81,8 @@ fn reopen(
   stretch_size: StretchSize,
   edit output: Output,
 ) -> Packer {
-  require frame_count > 0
+  // Crossings are never counted on over a gap.
+  proved require frame_count > reader.gap_count
 
   last = reader.stretches.partition_point(stretch => stretch.first_frame < frame_count) - 1
   stretch = reader.stretches[last]

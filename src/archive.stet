@@ -6,11 +6,15 @@
 //     section    for each bundle, its chunk (chunk.stet)
 //     section    the stretch's directory (sections.stet)
 //   section    the index: the manifest's size, and then for each stretch, its count of frames, the
-//              size of all its chunks and the size of its directory, as varints
+//              size of all its chunks and the size of its directory, as varints. If there are gaps,
+//              a 0 and their count come last.
 //   8 bytes    the index's size, lowest byte first
 //
 // A section ends with a CRC-32C, which its size includes. The checksum starts from the section's
 // offset, so a section that's in the wrong place is noticed too.
+//
+// A frame has a gap after it if crossings are counted, and --every skipped the dump's next frame.
+// Only pack skips any, so those are the archive's first frames, and a count says which they are.
 
 import cores
 import crc
@@ -42,7 +46,7 @@ Unreadable is Shown {
 }
 
 // `offset` is how much has been written.
-pub type Writer { offset: Size, index: List<u8> = [] }
+pub type Writer { offset: Size, index: List<u8> = [], pub gap_count: Size = 0 }
 
 pub fn Writer.start(manifest: Manifest, edit output: Output) -> Writer {
   output.add(signature)
@@ -56,7 +60,7 @@ pub fn Writer.start(manifest: Manifest, edit output: Output) -> Writer {
 // in the stretches that are left out.
 pub fn Writer.resume(reader: Reader, stretch_count: Size, edit output: Output) -> Writer {
   var input = reader.file.reader(at: signature.size)
-  var writer = Writer { offset: reader.manifest_end }
+  var writer = Writer { offset: reader.manifest_end, gap_count: reader.gap_count }
   output.add(signature)
   pass_section(edit input, reader.manifest_end, true, edit output)
   put_size(reader.manifest_end - signature.size, edit writer.index)
@@ -129,6 +133,10 @@ pub fn Writer.add_stretch(edit self, stretch: [Frame], bundles: [Bundle], edit o
 }
 
 pub fn Writer.finish(edit self, edit output: Output) {
+  if @gap_count > 0 {
+    for number in [0, @gap_count] { put_size(number, edit @index) }
+  }
+
   size = add_section(@index, edit @offset, edit output)
   output.add(u64(size).le_bytes())
 }
@@ -158,6 +166,7 @@ pub type Reader {
   pub manifest: Manifest,
   manifest_end: Size,
   pub readonly stretches: List<Stretch>,
+  pub readonly gap_count: Size,
 }
 
 // The bundles start..end of the layout, whose chunks are read and decoded together as a Band.
@@ -176,23 +185,34 @@ pub fn Reader.open(take file: io.File) -> Reader {
   index_start = index_end - Int(trailer.load_le64(0))
 
   index = read_section(file, index_start, index_end)
-  (manifest_end, stretches) = decode_index(index, index_start) catch _ { fail Unreadable.damaged }
+  (manifest_end, stretches, gap_count) = decode_index(index, index_start) catch _ {
+    fail Unreadable.damaged
+  }
+
   manifest_bytes = read_section(file, signature.size, manifest_end)
   manifest = Manifest.decode(manifest_bytes) catch _ { fail Unreadable.damaged }
-  Reader { file, size, manifest, manifest_end, stretches }
+  Reader { file, size, manifest, manifest_end, stretches, gap_count }
 }
 
 pub fn Reader.frame_count(self) -> Size {
   if @stretches.last() is some(last) { last.first_frame + last.frame_count } else { 0 }
 }
 
-// Returns where the manifest ends, and the stretches, which have to fill the file up to the index.
-fn decode_index(index: [u8], index_start: Size) -> (Size, List<Stretch>) {
+// Returns where the manifest ends, the stretches, which have to fill the file up to the index, and
+// the count of gaps.
+fn decode_index(index: [u8], index_start: Size) -> (Size, List<Stretch>, Size) {
   var input = cursor.new(index), stretches = List<Stretch>(), first_frame = 0
   manifest_end = offset_after(signature.size, input.varint_size(), index_start)
-  var start = manifest_end
+  var start = manifest_end, gap_count: Size = 0
   while not input.is_at_end() {
-    frame_count = StretchSize.of(input.varint_size()) else fail Malformed {}
+    count = input.varint_size()
+    if count == 0 {
+      gap_count = input.varint_size()
+      if not (1 <= gap_count <= first_frame and input.is_at_end()) { fail Malformed {} }
+      break
+    }
+
+    frame_count = StretchSize.of(count) else fail Malformed {}
     directory_start = offset_after(start, input.varint_size(), index_start)
     end = offset_after(directory_start, input.varint_size(), index_start)
     stretches.push(Stretch { first_frame, frame_count, start, directory_start, end })
@@ -201,7 +221,7 @@ fn decode_index(index: [u8], index_start: Size) -> (Size, List<Stretch>) {
   }
 
   if start != index_start { fail Malformed {} }
-  (manifest_end, stretches)
+  (manifest_end, stretches, gap_count)
 }
 
 fn offset_after(start: Size, size: Size, limit: Size) -> Size {

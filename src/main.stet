@@ -196,6 +196,7 @@ fn main() -> u8 {
       bonds.Invalid(e) => report(1, "{e}")
       archive.Unreadable(e) => report(1, "{e}")
       time_steps.Refusal(e) => report(1, "{e}")
+      append.AfterGap(e) => report(1, "{e}")
       unpack.Absent(e) => report(2, "{e}")
       OutputIsInput(_) => report(2, "--out is one of the inputs")
       DumpIsArchive(_) => report(2, "the dump is the archive itself")

@@ -1,5 +1,6 @@
 // These tests run the real main on a simulated machine.
 import codec
+import crc
 import leb128
 import random
 import server/scenarios { CommandResult, check_all_or_nothing, read_file, read_file_bytes }
@@ -164,7 +165,7 @@ test "whatever fails, the output is the old file or the new one" with scenarios 
 }
 
 fn file_names() -> List<Text> {
-  scenarios.main_host().edit_disk(disk => disk.files.keys().sorted())
+  scenarios.main_host().run_function(() => io.list_names(".") catch _ { panic("it's a folder") })
 }
 
 test "Ctrl-C leaves no unfinished archive behind" with scenarios {
@@ -1023,16 +1024,21 @@ test "a run that's thinned gives the plain version's archive and dump" (
   })
 }
 
-// Along x, the count goes on. Along y, the atom crosses after the last frame that's kept, by going
-// over half the box, and that isn't seen. README.md gives this limit.
-test "an append goes on from the last frame that --every kept" with scenarios {
+// This was packed from drift(0, 10) with --every 5, when archives didn't record their gaps.
+const older_thinned_archive = """
+  UFRRAYDC1y8NaWQgdHlwZSB4IHkgegQxIDEgAQACAgAAAQAgkAv0AAcUMhkAAAAAAQIDAgIAAOiZTkYAABFJVEVN
+  OiBUSU1FU1RFUAowCgAAKUlURU06IEJPWCBCT1VORFMgcHAgcHAgcHAKMCAxMAowIDEwCjAgMTAKAICQ38BKAICQ
+  38BKAICQ38BKDwEBNSkAAAAAAAAAABRQqPFVIwIUZHaznDEIAAAAAAAAAA==
+  """
+
+// The atom crosses again after the last frame that's kept, and that isn't seen. README.md gives
+// this limit.
+test "an append to an older archive goes on from the last frame that --every kept" with scenarios {
   with_tool(() => {
-    input = path_text(["1 5 1 0", "1 9 1 0", "1 3 4 0", "1 4 8 0"], "id x y z")
-    expect run_command("pack - -o a --grid 1 --every 2", input: input) == CommandResult {}
-    expect run_command("append a -", input: frame_text(4, ["1 5 2 0"], "id x y z"))
-      == CommandResult {}
-    expect run_command("unpack a --frame 3 --images").stdout
-      == frame_text(4, ["1 5 2 0 1 0 0"], "id x y z ix iy iz")
+    write_file("a", codec.from_base64(older_thinned_archive) else panic("it's base64"))
+    expect run_command("append a -", input: drift(10, 11)) == CommandResult {}
+    expect run_command("unpack a --images").stdout
+      == drift_dump([0, 5, 10], true).replace(" 2 0 0", " 1 0 0")
   })
 }
 
@@ -1119,4 +1125,24 @@ test "however a thinned run goes on, its crossings are the true ones" (
       }
     },
   )
+}
+
+test "an index whose gaps can't be the archive's is refused" with scenarios {
+  with_tool(() => {
+    whole = bytes_of("a")
+    start = whole.size - 8 - Int(whole.load_le64(whole.size - 8))
+    marks: List<(List<u8>, Int)> = [
+      ([0, 3], 0),
+      ([0], 1),
+      ([0, 0], 1),
+      ([0, 4], 1),
+      ([0, 1, 0, 1], 1),
+    ]
+    for (mark, exit_code) in marks {
+      var index = concat([whole[start..whole.size - 12], mark])
+      index.put_le32(crc.crc32c(u32(start), index))
+      write_file("b", concat([whole[..start], index, u64(index.size).le_bytes()]))
+      expect run_command("info b").exit_code == exit_code
+    }
+  })
 }

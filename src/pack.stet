@@ -37,7 +37,12 @@ pub fn run(
     stride: settings.stride,
   }
 
+  lacks_crossings = parser.roster.columns.lacks_crossings()
   _ = packer.add_dump(edit input, parser, edit output, add)
+  if lacks_crossings {
+    packer.writer.gap_count = thinning.gap_count(input.frame_count, settings.stride)
+  }
+
   packer.finish(edit output)
 }
 

@@ -240,6 +240,12 @@ pub fn Run.archive(self, stretch_size: Int, stride: Int = 1) -> List<u8> {
     for number in [times.size, sizes.sum(), directory_size] { put(number, edit index) }
   }
 
+  kept = @kept_times(stride)
+  gap_count = kept.count(time => time + 1 < @frames.size and not kept.has(time + 1))
+  if gap_count > 0 and not @columns.has("ix") and not @columns.has("xu") {
+    for number in [0, gap_count] { put(number, edit index) }
+  }
+
   index_size = add_section(index, edit file)
   file.put_le64(u64(index_size))
   file

@@ -31,3 +31,13 @@ pub fn thin<T>(take batch: List<T>, done: Size, stride: Stride) -> List<T> {
 expect thin([0, 1, 2, 3], 0, 3) == [0, 3]
 expect thin([4, 5], 4, 3) == []
 expect thin([5, 6, 7, 8, 9, 10], 5, 3) == [6, 9]
+
+// Returns how many of the frames that are kept from a dump have a skipped one just after them.
+pub fn gap_count(frame_count: Size, stride: Stride) -> Size {
+  // They're the first ones that are kept.
+  claim every k: Size {
+    (k < result) == (k * stride + 1 < frame_count and (k * stride + 1) % stride != 0)
+  }
+
+  if stride == 1 { 0 } else { (frame_count + stride - 2) / stride }
+}
