@@ -1146,3 +1146,26 @@ test "an index whose gaps can't be the archive's is refused" with scenarios {
     }
   })
 }
+
+const incomplete = "ERROR: this dump is incomplete, since ptq couldn't read all of its archive\n"
+
+fn after_incomplete(frame: Int) -> CommandResult {
+  refusal(1, "frame {frame}: the dump is incomplete, since unpack couldn't read all of its archive")
+}
+
+test "repacking a damaged archive changes nothing" with scenarios {
+  with_tool(() => {
+    expect run_command("pack in -o a --grid 0.1 --stretch 1") == CommandResult {}
+    var bytes = bytes_of("a")
+    bytes[bytes.size / 2] ^= 1
+    write_file("a", bytes)
+    unpacked = run_command("unpack a")
+    expect run_command("pack - -o a --grid 0.1 --every 2", input: unpacked.stdout)
+      == after_incomplete(1)
+    expect bytes_of("a") == bytes and run_command("unpack a --frame 3").stdout == snapped_frames[2]
+    expect unpacked == CommandResult {
+      ..refusal(1, "the archive is damaged or cut short"),
+      stdout: snapped_frames[0] + incomplete,
+    }
+  })
+}
