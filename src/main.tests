@@ -1169,3 +1169,52 @@ test "repacking a damaged archive changes nothing" with scenarios {
     }
   })
 }
+
+// Takes what unpack did with an archive of the sample, and returns how many frames it printed.
+fn expect_whole_or_refused(unpacked: CommandResult) -> Size {
+  count = unpacked.stdout.count("ITEM: TIMESTEP")
+  if unpacked.exit_code == 0 {
+    expect unpacked.stdout == snapped_frames.join("")
+  } else if count == 0 {
+    expect unpacked.stdout == ""
+  } else {
+    expect unpacked.stdout == snapped_frames[..count].join("") + incomplete
+    before = bytes_of("a")
+    for command in ["pack - -o a --grid 1 --every 2", "append a -", "append a - --restart"] {
+      for option in ["", " --salvage"] {
+        expect run_command(command + option, input: unpacked.stdout) == after_incomplete(count)
+      }
+    }
+
+    expect bytes_of("a") == before
+  }
+
+  count
+}
+
+test "wherever unpack has to stop, what it printed can't be taken for a whole dump" with scenarios {
+  set_time_limit(120s)
+  is_damaged = each(true, false)
+  with_tool(() => {
+    earlier = snapped_frames[0].replace("STEP\n0", "STEP\n-1")
+    expect run_command("pack - -o a --grid 0.1", input: earlier) == CommandResult {}
+    expect run_command("pack in -o b --grid 0.1 --stretch 1") == CommandResult {}
+    whole = bytes_of("b")
+    var counts = Set<Size>()
+    for at, byte in whole {
+      if is_damaged {
+        write_file("b", concat([whole[..at], [byte ^ 1], whole[at + 1..]]))
+      } else {
+        scenarios.main_host().edit_disk(disk => { disk.failing_calls = [at] })
+      }
+
+      unpacked = run_command("unpack b")
+      scenarios.main_host().edit_disk(disk => { disk.failing_calls = [] })
+      counts.add(expect_whole_or_refused(unpacked))
+      if unpacked.exit_code == 0 and not is_damaged { break }
+      expect unpacked.exit_code == if is_damaged { 1 } else { 3 }
+    }
+
+    expect counts.has_all(Set.of([0, 1, 2]))
+  })
+}

@@ -164,3 +164,16 @@ test "an unfinished frame is left out whatever is in it" {
     expect read_all(text, grid.one, 1024, salvages: true).1 == "left out 2"
   }
 }
+
+test "a dump that says that it's incomplete is refused, wherever that line is" {
+  line = "ERROR: this dump is incomplete, since ptq couldn't read all of its archive\n"
+  run = plain.any_run(1, each(2, 70), 1)
+  (frame, whole_count, salvages) = (run.frame(0), each(0, 2), each(false, true))
+  for line_count in 1..=frame.lines().size {
+    for after in ["", "I", "ITEM: TIMESTEP\n", frame] {
+      text = frame.repeat(whole_count) + frame.lines()[..line_count].join("\n") + "\n{line}{after}"
+      expect read_all(text, run.step, 1024, salvages).1
+        .starts_with("frame {whole_count + 1}: the dump is incomplete")
+    }
+  }
+}
