@@ -12,8 +12,8 @@ None.
 4. Each group uses whichever offered predictor takes the fewest bits.
 5. One frame or one molecule is exactly that part of the whole run, and comes without reading it all.
 6. A damaged archive, or a dump that can't be kept faithfully, is refused. It's never turned into
-   wrong positions, and never costs me a file that I already had. (README.md has one limit, on a mix of
-   two archives.)
+   wrong positions, and never costs me a file that I already had. (README.md has two limits, on a mix of
+   two archives and on an `unpack` that's killed.)
 7. My atoms come back the same whether a wall such as 31.1 is written short or as LAMMPS writes it,
    and none changes sides.
 8. Archives that I already have still open, and give exactly what they gave.
@@ -74,6 +74,8 @@ None.
 - Ctrl-C, SIGTERM and SIGHUP remove an unfinished output. SIGKILL or a power loss can leave it as a
   hidden file, `.NAME.*.saving~`, which the next run with the same output removes.
 - `unpack` to standard output stops at the first damaged part, after printing the stretches before it.
+  Its line about an incomplete dump goes to a pipe or a device that `-o` names too. `pack` and `append`
+  refuse that line even if more frames follow it.
 - `unpack` refuses a chunk in which any atom has an impossible position in the frames that were asked
   for, even with `--molecule` for another atom. It also refuses a frame in which the atoms that were
   asked for don't each have a row. `info` refuses whatever `unpack` would.

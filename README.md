@@ -34,6 +34,11 @@ bond's line with no newline is refused too, since its last id may be cut short.
 `pack -` reads standard input. The exit code is 1 for a bad dump, bonds file or archive, 2 for a bad
 command line, and 3 if a file can't be read or written. src/archive.stet describes the format.
 
+If `unpack` has printed frames, and then finds damage or can't read on, it ends with the line below.
+`pack` and `append` refuse such a dump, even with `--salvage`.
+
+    ERROR: this dump is incomplete, since ptq couldn't read all of its archive
+
 On four cores, with 100,000 atoms and 1,000 frames (a 4.4 GB dump that's in the system's cache):
 
 | | In order of id | Shuffled every few frames | Memory |
@@ -105,6 +110,8 @@ An atom comes back on its own side of each wall. A low wall is inside its box, a
 - An older thinned archive has no mark, so `append` goes on from any of its frames, though the ones
   that were skipped after it are gone. An atom that has moved half the box or more since that frame can
   be miscounted.
+- An `unpack` that's killed or runs out of memory can't say that its dump is incomplete. If that ends
+  between frames, or with `--salvage`, it's accepted. So it's safest to repack to another name.
 - A mix of two archives isn't noticed if they meet exactly at a section's edge and their sections have
   the same sizes, as when a copy over an older archive stops there. A checksum covers a section's bytes
   and offset, but not which archive it's from.

@@ -27,6 +27,10 @@ const box_title = "ITEM: BOX BOUNDS"
 const atoms_title = "ITEM: ATOMS"
 pub const heading_mark = "\nITEM:"
 
+// The last line of what unpack has printed, if it couldn't go on. No frame can have such a line.
+pub const incomplete_line =
+  "ERROR: this dump is incomplete, since ptq couldn't read all of its archive"
+
 // No atom has this row, so it marks one that hasn't been seen yet.
 pub const unseen: u32 = 0xffff_ffff
 
@@ -71,6 +75,7 @@ pub fn find_atoms(text: [u8]) -> Size? { text.find_bytes(atoms_title) }
 // Takes a dump's text from its last heading on, and returns how much is left without an unfinished
 // frame. A frame that's wrong in some other way is left for the parser to refuse.
 pub fn salvaged_size(text: [u8]) -> Size {
+  if text.contains(incomplete_line) { return text.size }
   lines_end = if text.find_last('\n') is some(at) { at + 1 } else { 0 }
   (lines, cut_line) = (text[..lines_end], text[lines_end..])
   atoms_at = find_atoms(lines) else {

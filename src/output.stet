@@ -28,11 +28,24 @@ pub fn save_or_print<E>(
   }) catch io.Error(e) {
     if has_begun or e.reason is not :invalid | :not_file | :denied { fail e }
     var output = Output.held([])
-    io.save_or_print(target, add => {
+    write_in_order(target, add => {
       fill(edit output, add)
       output.drain(add)
     })
   }
+}
+
+// If `io.save_or_print` saw a failure, it would drop the last of what was added to a pipe, a device
+// or a descriptor's empty file. It does have to see one for anything that it might replace.
+fn write_in_order<E>(path: Path, fill: fn(fn([u8]) fails io.Error) fails E) {
+  is_stream = io.stat(path) is some(found) and (found.kind != :file or found.size == 0)
+  var failure: E? = none
+  io.save_or_print(path, add => fill(add) catch e {
+    if not is_stream { fail e }
+    failure = e
+  })
+
+  if take failure is some(e) { fail e }
 }
 
 // Replaces a regular file all at once, or else leaves it as it was.

@@ -27,6 +27,14 @@ BadFrame is Shown {
   }
 }
 
+// The parser refuses unpack's last line as it would any other stray one, so it's only looked for
+// in a frame that went wrong.
+fn bad_frame(number: Int, text: [u8], take problem: dump.Invalid) -> BadFrame {
+  if not text.contains(dump.incomplete_line) { return BadFrame { number, problem } }
+  reason = "the dump is incomplete, since unpack couldn't read all of its archive"
+  BadFrame { number, problem: dump.Invalid { reason } }
+}
+
 // `file` is what `reader` reads, if that's a regular file. `frame_size` is the latest frame's.
 // If it `salvages`, an unfinished last frame isn't refused, and `left_out` gets its number.
 pub type Source {
@@ -51,7 +59,8 @@ pub fn Source.of_file(take file: io.File) -> Source {
 // Passes the first frame's text to `look`, and leaves it to be read again.
 pub fn Source.peek<R: Owned>(edit self, look: fn([u8]) -> R fails dump.Invalid) -> R {
   @frame_size = @buffer_frames(@piece_size)[1]
-  look(@reader.buffered()[..@frame_size]) catch problem { fail BadFrame { number: 1, problem } }
+  text = @reader.buffered()[..@frame_size]
+  look(text) catch problem { fail bad_frame(1, text, problem) }
 }
 
 // Returns the next frames, or none at the end. There are `wanted` of them, if that's convenient.
@@ -75,9 +84,8 @@ pub fn Source.next(edit self, scanner: Scanner, wanted: Size) -> List<Frame>? {
 fn Source.read_buffered(edit self, scanner: Scanner, bounds: [Size]) -> List<Frame> {
   (text, done) = (@reader.buffered(), @frame_count)
   frames = parallel.filled_by(bounds.size - 1, i => {
-    scanner.parse(text[bounds[i]..bounds[i + 1]]) catch problem {
-      fail BadFrame { number: done + i + 1, problem }
-    }
+    own = text[bounds[i]..bounds[i + 1]]
+    scanner.parse(own) catch problem { fail bad_frame(done + i + 1, own, problem) }
   })
 
   @frame_size = bounds[frames.size] - bounds[frames.size - 1]

@@ -4,6 +4,7 @@ import cores
 import io
 import ./archive
 import ./chunk { Span }
+import ./dump
 import ./output { Output }
 import ./print { Batch, Printer, Style }
 import ./selection { Selection }
@@ -48,13 +49,24 @@ pub fn run(
     span: try wanted_span(stretch, request.frame),
   })
 
-  if output is :held(_) {
-    print_in_turn(reader, parts, chosen, style, add)
-  } else if chosen.ranges.size <= 1
-      and parts.all(part => part.row_count(chosen) <= print.batch_rows) {
-    print_by_stretches(reader, parts, chosen, style, edit output)
-  } else {
-    print_while_writing(reader, parts, chosen, style, edit output)
+  is_saved = output is :file(_, _)
+  var has_printed = false
+  {
+    if output is :held(_) {
+      print_in_turn(reader, parts, chosen, style, add, edit has_printed)
+    } else if chosen.ranges.size <= 1
+        and parts.all(part => part.row_count(chosen) <= print.batch_rows) {
+      print_by_stretches(reader, parts, chosen, style, edit output, edit has_printed)
+    } else {
+      print_while_writing(reader, parts, chosen, style, edit output, edit has_printed)
+    }
+  } catch failure {
+    // A file is only saved if it's whole, but whoever reads a pipe doesn't see the exit code.
+    if has_printed and not is_saved {
+      add("{dump.incomplete_line}\n") catch _ {}
+    }
+
+    fail failure
   }
 }
 
@@ -68,12 +80,16 @@ fn print_in_turn(
   chosen: Selection,
   style: Style,
   add: fn([u8]) fails io.Error,
+  edit has_printed: Bool,
 ) {
   var batch = Batch.new()
   for part in parts {
     contents = reader.read(part.stretch, part.span, chosen.ranges)
     var printer = Printer.new(contents, chosen, style)
-    while printer.fill(edit batch) { batch.each_text(add) }
+    while printer.fill(edit batch) {
+      batch.each_text(add)
+      has_printed = true
+    }
   }
 }
 
@@ -87,8 +103,12 @@ fn print_by_stretches(
   chosen: Selection,
   style: Style,
   edit output: Output,
+  edit has_printed: Bool,
 ) {
-  for round in parts.chunks(batches_per_check) {
+  var done: Size = 0
+  while done < parts.size {
+    // A fold that fails doesn't say how far it got, so the first stretch has a round to itself.
+    round = parts[done..].first_items(if has_printed { batches_per_check } else { 1 })
     output = cores.fold(
       round,
       :in_order,
@@ -101,6 +121,7 @@ fn print_by_stretches(
       (edit out, take text) => out.add(text),
     )
 
+    (done, has_printed) = (done + round.size, true)
     output.check()
   }
 }
@@ -112,6 +133,7 @@ fn print_while_writing(
   chosen: Selection,
   style: Style,
   edit output: Output,
+  edit has_printed: Bool,
 ) {
   var batches = List.filled(2, Batch.new())
   for part in parts {
@@ -121,7 +143,10 @@ fn print_while_writing(
       count = batches.pipeline(
         batches_per_check,
         (_, edit batch) => printer.fill(edit batch),
-        (_, edit batch) => batch.each_text(text => output.add(text)),
+        (_, edit batch) => {
+          batch.each_text(text => output.add(text))
+          has_printed = true
+        },
       )
 
       output.check()
