@@ -1218,3 +1218,28 @@ test "wherever unpack has to stop, what it printed can't be taken for a whole du
     expect counts.has_all(Set.of([0, 1, 2]))
   })
 }
+
+const replaced = "the archive was replaced, changed or removed meanwhile, so nothing was appended"
+
+// Starts a command that then waits for its input.
+fn start_waiting(command: Str) -> scenarios.HostProcess {
+  process = scenarios.start_command(command)
+  expect process.wait_for_exit(100ms) is none
+  process
+}
+
+fn finish(process: scenarios.HostProcess, input: Str) -> CommandResult {
+  process.type_text(input)
+  process.close_input()
+  exit_code = process.wait_for_exit(5s) else panic("it should have ended")
+  CommandResult { exit_code, stdout: process.stdout(), stderr: process.stderr() }
+}
+
+test "an append leaves alone an archive that was packed while it ran" with scenarios {
+  with_tool(() => {
+    appending = start_waiting("append a -")
+    expect run_command("pack - -o a --grid 0.1", input: drift(0, 3)) == CommandResult {}
+    expect finish(appending, next_job) == refusal(1, replaced)
+    expect run_command("unpack a").stdout == drift(0, 3)
+  })
+}
