@@ -1,6 +1,7 @@
 // These tests run the real main on a simulated machine.
 import codec
 import crc
+import file_changes
 import leb128
 import random
 import server/scenarios { CommandResult, check_all_or_nothing, read_file, read_file_bytes }
@@ -1241,5 +1242,63 @@ test "an append leaves alone an archive that was packed while it ran" with scena
     expect run_command("pack - -o a --grid 0.1", input: drift(0, 3)) == CommandResult {}
     expect finish(appending, next_job) == refusal(1, replaced)
     expect run_command("unpack a").stdout == drift(0, 3)
+  })
+}
+
+test "an append beside any command that replaces its archive is as if they took turns"
+    with scenarios {
+  set_time_limit(120s)
+  other = each("pack in -o a --grid 0.01", "unpack b -o a")
+  with_tool(() => {
+    write_file("next", next_job)
+    write_file("b", bytes_of("a"))
+    (first, second) = each(("append a next", other), (other, "append a next"))
+    scenarios.check_concurrent(first, second, busy: ["meanwhile"])
+  })
+}
+
+// What a program that takes no locks does to the archive `a`, with another archive, `b`.
+type Meddling = mv | cp | rm
+
+fn meddle(how: Meddling) {
+  scenarios.main_host()
+    .run_function(
+      () => {
+        match how {
+          :mv => io.rename("b", "a")
+          :cp => file_changes.create("a").add(io.read("b"))
+          :rm => io.remove("a")
+        }
+      } catch _ {
+        panic("the disk works")
+      }
+    )
+}
+
+test "no append touches a name that has changed, whether it's at work or waiting for its turn"
+    with scenarios {
+  (how, count) = (each(Meddling.all), each(1..=3))
+  with_tool(() => {
+    // The dump could follow this archive too.
+    expect run_command("pack in -o b --grid 0.01") == CommandResult {}
+    var names = file_names()
+    appends = List.filled_by(count, _ => start_waiting("append a - --restart"))
+    meddle(how)
+    after = read_file_bytes("a")
+    for process in appends { expect finish(process, next_job) == refusal(1, replaced) }
+    names.retain(name => not (how == :mv and name == "b") and not (how == :rm and name == "a"))
+    expect read_file_bytes("a") == after and file_names() == names
+  })
+}
+
+test "appends that have waited each go on from the one before" with scenarios {
+  with_tool(() => {
+    write_file("next", next_job)
+    first = start_waiting("append a -")
+    others = List.filled_by(3, _ => start_waiting("append a next --restart"))
+    between = snapped_frames[2].replace("STEP\n20", "STEP\n25")
+    expect finish(first, between) == CommandResult {}
+    for process in others { expect process.wait_for_exit(5s) == 0 }
+    expect run_command("unpack a").stdout == snapped_frames.join("") + between + next_job
   })
 }
