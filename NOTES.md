@@ -26,6 +26,7 @@ None.
 13. With `--every N`, the archive has exactly the dump's frames 1, N+1, 2N+1 and so on, in their order.
 14. With `--every 1`, or without the option, the archive is byte for byte what it was before there was
     such an option. Only an archive with counted crossings and a skipped frame has a mark for that.
+15. Within README.md's limits, no command loses frames that I didn't ask it to replace.
 
 ## Other rules
 - The grid's points are the multiples of its step, and a tie goes up. A step is from 0.00000001 to
@@ -53,7 +54,8 @@ None.
   it goes on from. Earlier stretches keep their sizes, whatever `--stretch` is.
 - For `append` after `--every`, crossings are counted whenever the archive has just `x y z`, even if
   its box doesn't wrap, since a later frame's may. A frame that `--salvage` left out wasn't skipped.
-- Appends to one archive take turns, unless its disk has no locks.
+- `append` takes its archive to have changed if it has another size or modification time, as after
+  `cp` or `touch`. A run that has waited ten seconds for a lock says so, and goes on waiting.
 - A heading may begin with any items, such as `ITEM: UNITS`. One that has an item twice, or in the
   middle of a line, is refused, since that's what a restart leaves after a frame that was cut short.
 - Coordinates are never rewrapped: one that was outside the box comes back outside it.

@@ -89,6 +89,9 @@ an earlier time step than the archive's last.
 room for both. Adding 100 frames of 100,000 atoms to a 400 MB archive takes about a second, and the
 memory that `pack` would. The index adds about 45 bytes of memory for each stretch.
 
+Appends to one archive take turns. If anything else replaces, changes or removes the archive while an
+append is at work or waiting for its turn, the append exits with 1 and leaves that name alone.
+
 ## Walls
 An atom comes back on its own side of each wall. A low wall is inside its box, and a high one is outside.
 - If the nearest grid point is through a wall, the atom comes back half a step short of it.
@@ -112,6 +115,11 @@ An atom comes back on its own side of each wall. A low wall is inside its box, a
   be miscounted.
 - An `unpack` that's killed or runs out of memory can't say that its dump is incomplete. If that ends
   between frames, or with `--salvage`, it's accepted. So it's safest to repack to another name.
+- `append` last looks at its archive just before it replaces it, and a `mv` or `rm` in that instant is
+  undone. On a disk without locks, so is another ptq's save. There appends don't take turns either, so
+  the later to finish is refused. An older ptq takes other locks, so don't run it beside this one.
+- An append that's waiting for its turn misses a replacement that comes just as the turn passes to it,
+  or while it's suspended. It then goes on as if it had been started after that.
 - A mix of two archives isn't noticed if they meet exactly at a section's edge and their sections have
   the same sizes, as when a copy over an older archive stops there. A checksum covers a section's bytes
   and offset, but not which archive it's from.

@@ -15,6 +15,7 @@ import ./pack
 import ./source { Source }
 import ./thinning { Stride }
 import ./time_steps
+import ./turns
 import ./unpack
 
 // Compresses the paths of atoms in a wraparound box.
@@ -123,16 +124,6 @@ fn run_pack(dump: cli.FileOrDash, options: PackOptions) {
   report_left_out(left_out)
 }
 
-// Locks an archive until it's closed, so that one append can't undo another. The one that had the
-// lock may have put a new file in its place, and then that's the one to lock.
-fn open_in_turn(path: Path) -> io.File {
-  loop {
-    file = io.open_to_write(path, create: false)  // NFS only locks a file that's open for writing.
-    file.lock() catch io.Error { reason: :unsupported, .. } { return file }
-    if io.stat(path) is some(now) and now.is_same_file(file.stat()) { return file }
-  }
-}
-
 fn run_append(file: cli.File, dump: cli.FileOrDash, options: AppendOptions) {
   settings = append.Settings {
     stretch_size: options.stretch,
@@ -141,8 +132,9 @@ fn run_append(file: cli.File, dump: cli.FileOrDash, options: AppendOptions) {
   }
 
   var left_out: Int? = none
-  var reader = archive.Reader.open(open_in_turn(file.path()))
-  output.save(file.path(), (edit out, add) => {
+  turn = turns.wait_for_turn(file.path())
+  var reader = archive.Reader.open(io.open(file.path()))
+  output.save(file.path(), turn, (edit out, add) => {
     var input = open_dump(dump.path(), file.path()) catch OutputIsInput(_) { fail DumpIsArchive {} }
     input.salvages = options.salvage
     append.run(edit reader, edit input, settings, edit out, add)
@@ -197,6 +189,7 @@ fn main() -> u8 {
       archive.Unreadable(e) => report(1, "{e}")
       time_steps.Refusal(e) => report(1, "{e}")
       append.AfterGap(e) => report(1, "{e}")
+      turns.Replaced(e) => report(1, "{e}")
       unpack.Absent(e) => report(2, "{e}")
       OutputIsInput(_) => report(2, "--out is one of the inputs")
       DumpIsArchive(_) => report(2, "the dump is the archive itself")

@@ -881,7 +881,7 @@ test "appends to one archive take turns" with scenarios {
   })
 }
 
-test "an archive on a disk with no locks can be added to" with scenarios {
+test "an archive on a disk with no flock can be added to" with scenarios {
   with_tool(() => {
     scenarios.main_host().edit_disk(disk => { disk.has_flock = false })
     expect run_command("append a -", input: next_job) == CommandResult {}

@@ -7,6 +7,7 @@ import file_changes { Writer }
 import io
 import sockets
 import tasks
+import ./turns { Turn }
 
 // A file comes with how much of it has been synced.
 pub type Output = file(Writer, Size) | standard | held(List<u8>)
@@ -22,7 +23,7 @@ pub fn save_or_print<E>(
   }
 
   var has_begun = false
-  save(target, (edit output, held) => {
+  save(target, none, (edit output, held) => {
     has_begun = true
     fill(edit output, held)
   }) catch io.Error(e) {
@@ -48,14 +49,31 @@ fn write_in_order<E>(path: Path, fill: fn(fn([u8]) fails io.Error) fails E) {
   if take failure is some(e) { fail e }
 }
 
-// Replaces a regular file all at once, or else leaves it as it was.
-pub fn save<E>(path: Path, fill: fn(edit Output, fn([u8]) fails io.Error) fails E | io.Error) {
+// Replaces a regular file all at once, or else leaves it as it was. With a turn, it has to be the
+// file that the turn began with.
+pub fn save<E>(
+  path: Path,
+  turn: read Turn?,
+  fill: fn(edit Output, fn([u8]) fails io.Error) fails E | io.Error,
+) {
+  var name_lock: io.File? = none
   save_until_signal(path, (edit writer) => {
-    var output = Output.file(writer.take(), 0)
-    fill(edit output, _ => panic("nothing is held"))
-    :file(used, _) = take output else panic("it's still the same file")
-    writer = used
+    {
+      var output = Output.file(writer.take(), 0)
+      fill(edit output, _ => panic("nothing is held"))
+      :file(used, _) = take output else panic("it's still the same file")
+      writer = used
+      writer.sync()  // So that little time passes between the last look and the rename.
+    } catch failure {
+      // An archive that was overwritten would otherwise be called damaged.
+      if turn is some(own) { own.check_unchanged(path) }
+      fail failure
+    }
+
+    if turn is some(own) { own.hold_name(path) } else { name_lock = turns.hold_name(path) }
   })
+
+  _ = take name_lock
 }
 
 // A signal would leave the unfinished file behind, using up quota. So it first cancels the save,

@@ -28,7 +28,7 @@ test "a file that's synced early is only saved if the work beside the sync succe
   expect Fs.files.keys() == ["out"] and io.read("out") == "old".bytes
 
   save_with_early_sync(false)
-  expect Fs.files.keys() == ["out"] and is_whole(io.read("out"))
+  expect io.list_names(".") == ["out"] and Fs.open_count() == 0 and is_whole(io.read("out"))
 }
 
 test "whatever fails around an early sync, the file is the old one or the whole new one" {
@@ -43,4 +43,17 @@ test "whatever fails around an early sync, the file is the old one or the whole 
   Disk.restart(Sim.below(9))
   bytes = io.read("out")
   expect is_whole(bytes) or (not is_saved and bytes == "old".bytes)
+}
+
+test "on a disk with no locks, a save goes ahead, and an append still sees a change" {
+  io.save("out", "old")
+  for _ in 0..8 { Disk.lock.answer_next(:failed(:unsupported)) }
+  (first, second) = (turns.wait_for_turn("out"), turns.wait_for_turn("out"))
+  save("out", first, (edit output, _) => output.add("first"))
+  expect save("out", second, (edit output, _) => output.add("second")) fails turns.Replaced {}
+  expect io.read("out") == "first".bytes
+
+  Disk.lock.answer_next(:failed(:unsupported))
+  save("out", none, (edit output, _) => output.add("packed"))
+  expect io.read("out") == "packed".bytes
 }
