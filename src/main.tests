@@ -1302,3 +1302,20 @@ test "appends that have waited each go on from the one before" with scenarios {
     expect run_command("unpack a").stdout == snapped_frames.join("") + between + next_job
   })
 }
+
+fn kill(process: scenarios.HostProcess) {
+  process.signal(:kill)
+  expect process.wait_for_exit(1s) == 137
+}
+
+test "the next pack removes the hidden file of a killed one that had overlapped another"
+    with scenarios {
+  with_tool(() => {
+    (names, command) = (file_names(), "pack - -o a --grid 0.1")
+    (first, later) = (start_waiting(command), start_waiting(command))
+    expect finish(first, sample) == CommandResult {}
+    kill(later)
+    expect file_names().size == names.size + 1
+    expect run_command(command, input: sample) == CommandResult {} and file_names() == names
+  })
+}
