@@ -1319,3 +1319,31 @@ test "the next pack removes the hidden file of a killed one that had overlapped 
     expect run_command(command, input: sample) == CommandResult {} and file_names() == names
   })
 }
+
+type Fate = finishes | is_killed | goes_on
+
+test "whatever became of the runs before it, a save leaves just the files of those that go on" (
+  fates: [Fate; 5],
+  choice: Few,
+) with scenarios {
+  set_time_limit(120s)
+  command = ["pack in -o a --grid 0.1", "append a next", "unpack b -o a"][choice - 1]
+  with_tool(() => {
+    write_file("next", next_job)
+    write_file("b", bytes_of("a"))
+    names = file_names()
+    runs = fates.map(fate => (fate, start_waiting("pack - -o a --grid 0.1")))
+    for (fate, process) in runs {
+      if fate == :finishes { expect finish(process, sample) == CommandResult {} }
+      if fate == :is_killed { kill(process) }
+    }
+
+    expect run_command(command) == CommandResult {}
+    expect file_names().size == names.size + fates.count(fate => fate == :goes_on)
+    for (fate, process) in runs {
+      if fate == :goes_on { expect finish(process, sample) == CommandResult {} }
+    }
+
+    expect file_names() == names
+  })
+}
