@@ -74,7 +74,8 @@ None.
 - An output replaces a file of the same name, unless that's one of the inputs. `append` replaces its
   archive too, so other hard links keep the old one, and the dump can't be the archive.
 - Ctrl-C, SIGTERM and SIGHUP remove an unfinished output. SIGKILL or a power loss can leave it as a
-  hidden file, `.NAME.*.saving~`, which the next run with the same output removes.
+  hidden file, `.NAME.*.saving~`, and the next run that writes that output first removes all such
+  files that no run is using. That takes a disk with locks, and a folder that can be listed.
 - `unpack` to standard output stops at the first damaged part, after printing the stretches before it.
   Its line about an incomplete dump goes to a pipe or a device that `-o` names too. `pack` and `append`
   refuse that line even if more frames follow it.

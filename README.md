@@ -120,6 +120,8 @@ An atom comes back on its own side of each wall. A low wall is inside its box, a
   the later to finish is refused. An older ptq takes other locks, so don't run it beside this one.
 - An append that's waiting for its turn misses a replacement that comes just as the turn passes to it,
   or while it's suspended. It then goes on as if it had been started after that.
+- A run that's killed leaves a hidden file, `.NAME.*.saving~`. The next run that writes NAME removes
+  all of those, but they may stay on a disk without locks, or in a folder that you can't list.
 - A mix of two archives isn't noticed if they meet exactly at a section's edge and their sections have
   the same sizes, as when a copy over an older archive stops there. A checksum covers a section's bytes
   and offset, but not which archive it's from.

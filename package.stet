@@ -1,6 +1,7 @@
 stet 55 sha384:26ddffcae810c9e652173bd82c143449b901fbec22662ef3d37be99e9c436ea6b13803723d2f2c6d0cbd96cded67af8a
 
 // All that this program may access. If its code needs more, stet check says what to add.
+// It lists an output's folder for what killed runs left, and only `anything` covers that folder.
 limits src/main.stet
-  may read args, /dev/stdin
+  may read anything
   may edit $--out, $1

@@ -1347,3 +1347,7 @@ test "whatever became of the runs before it, a save leaves just the files of tho
     expect file_names() == names
   })
 }
+
+test "a pack never loses its hidden file to another, whenever that one starts" with scenarios {
+  with_tool(() => scenarios.check_concurrent("pack in -o a --grid 1", "pack in -o a --grid 0.01"))
+}

@@ -7,6 +7,7 @@ import file_changes { Writer }
 import io
 import sockets
 import tasks
+import ./leftovers
 import ./turns { Turn }
 
 // A file comes with how much of it has been synced.
@@ -56,6 +57,7 @@ pub fn save<E>(
   turn: read Turn?,
   fill: fn(edit Output, fn([u8]) fails io.Error) fails E | io.Error,
 ) {
+  leftovers.remove(path)
   var name_lock: io.File? = none
   save_until_signal(path, (edit writer) => {
     {
