@@ -1351,3 +1351,21 @@ test "whatever became of the runs before it, a save leaves just the files of tho
 test "a pack never loses its hidden file to another, whenever that one starts" with scenarios {
   with_tool(() => scenarios.check_concurrent("pack in -o a --grid 1", "pack in -o a --grid 0.01"))
 }
+
+fn over_reset(from: Int, to: Int) -> CommandResult {
+  refusal(
+    1,
+    "the archive's time step goes back from {from} to {to},"
+      + " so --restart could take off frames that weren't redone",
+  )
+}
+
+test "a restart can't reach back over a reset of the time step" with scenarios {
+  with_tool(() => {
+    stored = job_at("0 100 200 300 400 500 600 700 800 900 1000", 1) + job_at("100 200 300", 2)
+    expect run_command("pack - -o a --grid 0.1 --stretch 4", input: stored) == CommandResult {}
+    for added in ["100 200 300 400", "100", "100 2000", "0 2000"] {
+      expect_append_refused("a - --restart", job_at(added, 3), over_reset(1000, 100))
+    }
+  })
+}
