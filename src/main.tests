@@ -1369,3 +1369,30 @@ test "a restart can't reach back over a reset of the time step" with scenarios {
     }
   })
 }
+
+test "whatever the time steps, a restart only takes off frames that never went back" (
+  stored: [FrameCount; 7],
+  stretch_size: Few,
+) with scenarios {
+  set_time_limit(120s)
+  frames = stored.map(step => job_at("{step}", 1))
+  scenarios.run(
+    main,
+    autostart: false,
+    () => for first in 1..=8 {
+      expect run_command(
+        "pack - -o a --grid 1 --stretch {stretch_size}",
+        input: job_at("0", 1) + frames.join(""),
+      ) == CommandResult {}
+      kept = (stored.find_last_where(step => step < first) else -1) + 1
+      resets = List.filled_by(6, i => i).filter(i => i >= kept and stored[i] > stored[i + 1])
+      added = job_at("{first} 9", 2)
+      if resets.last() is some(i) {
+        expect_append_refused("a - --restart", added, over_reset(stored[i], stored[i + 1]))
+      } else {
+        expect run_command("append a - --restart", input: added) == CommandResult {}
+        expect run_command("unpack a").stdout == job_at("0", 1) + frames[..kept].join("") + added
+      }
+    },
+  )
+}

@@ -68,6 +68,13 @@ pub fn count_kept(steps: [Int?], done: Size, first: Int) -> Size {
     if succeeds and steps[i] is some(step) and step < first { i < result }
   }
 
+  // Nor is any frame from before a reset.
+  claim every i in 1..steps.size {
+    if succeeds and steps[i - 1] is some(from) and steps[i] is some(to) and from > to {
+      i <= result
+    }
+  }
+
   for i in reverse 0..steps.size {
     step = steps[i] else fail Refusal.unknown_in_archive(done + i + 1)
     if step < first { return i + 1 }
