@@ -83,7 +83,9 @@ to be later than the archive's last. With the same `--stretch` throughout, the a
 
 With `--restart`, frames are first taken off the archive's end for as long as their time step is at or
 after the dump's first. That's refused if no frame would be left, or if the last frame that's added has
-an earlier time step than the archive's last.
+an earlier time step than the archive's last. It's also refused if a frame that would come off has a
+later time step than the archive's next frame, as after a `reset_timestep`. A reset can't be told from
+an old overlap of two jobs, so both are refused. Equal time steps are fine.
 
 `append` checks the archive as it copies it, and only replaces it once the copy is whole, so it needs
 room for both. Adding 100 frames of 100,000 atoms to a 400 MB archive takes about a second, and the

@@ -58,8 +58,11 @@ pub fn run(
 
 // Returns how many frames are left once those that a dump has redone are taken off the end.
 fn frames_before(reader: Reader, first: Int) -> Size {
+  var steps = List<Int?>()
   for stretch in reverse reader.stretches {
-    steps = reader.headings(stretch).map(heading => dump.time_step_in(heading.preamble))
+    // The next stretch's first frame comes again, since there may be a reset between the two.
+    own = reader.headings(stretch).map(heading => dump.time_step_in(heading.preamble))
+    steps = own + steps.first_items(1)
     count = time_steps.count_kept(steps, stretch.first_frame, first)
     if count > 0 { return stretch.first_frame + count }
   }
