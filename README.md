@@ -145,8 +145,8 @@ stretch. A chunk's atoms that have a bonded partner are one *group*, and the res
 | Walls | A wall or a coordinate with at most nine places is taken as it's written. If a longer coordinate is accepted, it's taken as its own number or as a wall that's the same float, and is rounded to nine places. | Finding a wall's shortest decimal, noticing that a coordinate is the same float, and choosing which way to round it. |
 | The grid | A coordinate that's snapped and restored is within half a step of where it was, and on the same side of every wall. One that was on the grid doesn't move. The vector code snaps to the same cells. | Reading the box from a heading. The walls here are rounded up at nine places, and a flat box is widened (see Limits). |
 | Crossings | Where they're counted from `x y z`, the count is right for a run of any length, if the atom never moved as far as half the box between frames. Being carried by a box that shrinks or shifts counts as moving. A count that doesn't fit in 32 bits is refused. For `append`, the count goes on from the stored flags, and snapping only changes it for a jump within half a step of half the box. | Deciding which dumps need counting and which axes wrap, and giving the counter each frame in turn, starting with the archive's last for `append`. A longer move is miscounted with no warning. |
-| Thinning | Given how many frames came before a batch, just the dump's frames 1, N+1, 2N+1 and so on are kept from it, unchanged and in order. The dump's first is always kept, and all are if N is 1. | Counting the frames before each batch, and checking the skipped ones and counting their crossings. |
-| Restarts | Frames come off a stretch's end for just as long as their time step is at or after the dump's first, so none with an earlier one is lost. It's refused if one of the time steps that it has to compare isn't known. | Reading time steps, going back from one stretch to another, the other refusals, and copying the frames that stay. |
+| Thinning | Given how many frames came before a batch, just the dump's frames 1, N+1, 2N+1 and so on are kept from it, unchanged and in order. The dump's first is always kept, and all are if N is 1. The count of kept frames that have a skipped one after them is exact, and `append` only goes on from a frame beyond the count that it read. | Counting the frames before each batch, checking the skipped ones and counting their crossings, and keeping that count in the archive. |
+| Restarts | Frames come off a stretch's end for just as long as their time step is at or after the dump's first, so none with an earlier one is lost, nor any from before a reset in that stretch. It's refused just if it would go back over such a reset, or one of the time steps that it has to compare isn't known. | Reading time steps, going back from one stretch to another, the other refusals, and copying the frames that stay. |
 | Bundles | Every atom is in exactly one, and an archive in which that isn't so is refused. | That partners are bonded, that molecules stay together, and which place in a frame belongs to which atom. |
 | Predictors | A group takes no more bytes than it would with any other offered predictor. Its remainders go the shorter way around the box. | Which atoms form a group, and that each predictor's formula is what its name says. A wrong formula would cost space, but not accuracy. |
 | Chunks | Any span of frames decodes to exactly the cells, copies of the box, image flags and rows that were encoded, so no error can build up. That covers the bit-packing and bonded atoms' sums. A chunk is refused if any of its atoms has an impossible position in those frames, and one that was encoded from possible positions is accepted. | The file around the chunks: its index, headings, labels and checksums, and choosing which chunks to read. |
@@ -165,14 +165,17 @@ proved not to panic. What they need from their callers is proved, or else checke
 - The scanner reads a whole frame as the parser does, and usual lines do take the fast paths.
 - A frame or a molecule matches that part of the whole run, and needs only its own chunks.
 - A run that's stored job by job, with or without restarts, gives the archive that it would in one go,
-  apart from the limit on one jump. An older archive can be added to, and two appends at once take turns.
+  apart from the limit on one jump. An older archive can be added to.
+- Appends take turns, and leave alone a name that `pack`, `unpack -o`, `mv`, `cp` or `rm` has changed.
 - With `--every`, the archive has just the frames that were asked for, with the whole run's crossings,
-  and a fault in a skipped frame is refused.
+  and a fault in a skipped frame is refused. Later appends and restarts keep those crossings or are refused.
 - Wherever a dump is cut, `--salvage` keeps just its whole frames, and it refuses earlier faults.
 - Otherwise a dump that's inconsistent, or is cut short within a frame, is refused, even if more frames
   follow. So is an archive that's cut short or has a changed byte: each part's checksum is checked
   whenever that part is read, and `append` reads them all.
+- What `unpack` prints before it finds damage or a read fails is refused by `pack` and `append`.
 - A bonds file that's cut within a bond's line is refused, and so is one that doesn't match its count.
 - After a kill, a power loss or a failing disk, the output is the old file or the whole new one.
   That goes for `append`'s archive too, which a refusal leaves as it was.
-  Ctrl-C, SIGTERM and SIGHUP stop the work soon, and leave no unfinished file.
+  Ctrl-C, SIGTERM and SIGHUP stop the work soon, and leave no unfinished file. What killed runs left
+  for an output is removed by the next, and no other file is.
