@@ -156,6 +156,7 @@ test "an archive with any byte changed, or cut short anywhere, is refused" with 
 }
 
 test "whatever fails, the output is the old file or the new one" with scenarios {
+  set_time_limit(120s)
   command =
     each("pack in -o a --grid 0.01", "unpack a -o in", "append a next", "append a redone --restart")
   with_tool(() => {

@@ -4,7 +4,8 @@ import os
 import subprocess
 from pathlib import Path
 
-DUMP = b"ITEM: NUMBER OF ATOMS\n1\nITEM: BOX BOUNDS\n" + b"0 9\n" * 3 + b"ITEM: ATOMS id x y z\n1 1 2 3\n"
+DUMP = b"ITEM: NUMBER OF ATOMS\n1\nITEM: BOX BOUNDS\n" + b"0 9\n" * 3
+DUMP += b"ITEM: ATOMS id x y z\n1 1 2 3\n"
 folder = Path("scratch")
 
 
