@@ -13,19 +13,33 @@ import ./plain
 import ./sections { Manifest }
 import ./selection
 
-fn frame_text(timestep: Int, rows: [Str], columns: Str = "id type x y z ix iy iz") -> Text {
+// A box's boundaries, and the line that has its walls for each axis.
+data Bounds {
+  boundaries: Text = "pp pp pp",
+  walls: [Text; 3] = ["0.0e+00 1.0e+01", "0 10", "-5 5"],
+}
+
+const slab = Bounds { boundaries: "pp pp fm" }
+const narrow = Bounds { walls: ["0.0e+00 0.1", "0 10", "-5 5"] }
+const cube = Bounds { walls: ["0 10", "0 10", "0 10"] }
+const wider_cube = Bounds { walls: ["0 10.5", "0 10", "0 10"] }
+
+// The time step can be any text, since some tests need one that isn't a number.
+fn frame_text<T: Shown>(
+  time_step: T,
+  rows: [Str],
+  columns: Str = "id type x y z ix iy iz",
+  box: Bounds = Bounds {},
+) -> Text {
   """
     ITEM: TIMESTEP
-    {timestep}
+    {time_step}
     ITEM: NUMBER OF ATOMS
     {rows.size}
-    ITEM: BOX BOUNDS pp pp pp
-    0.0e+00 1.0e+01
-    0 10
-    -5 5
+    ITEM: BOX BOUNDS {box.boundaries}
+    {box.walls.join("\n")}
     ITEM: ATOMS {columns}
-    {rows.join("\n")}
-
+    {rows.map(row => "{row}\n").join("")}
     """
 }
 
@@ -311,7 +325,8 @@ fn first_chunk_offset(bytes: [u8]) -> Int {
 // Returns an archive of two molecules in one chunk, with the second one's y in that copy of the
 // box. The frame that's forged comes after `time` sound ones.
 fn forged_archive(box: Int, high_wall: Int, rows: [u32] = [0, 1], time: Size = 0) -> List<u8> {
-  text = frame_text(0, ["1 1 1 1 1", "2 2 2 2 2"], "id mol x y z").replace("pp pp pp", "ff ff ff")
+  closed = Bounds { boundaries: "ff ff ff" }
+  text = frame_text(0, ["1 1 1 1 1", "2 2 2 2 2"], "id mol x y z", closed)
   parser = dump.Parser.new(text, 1000 * grid.one, []) catch _ { panic("it's a dump") }
   var frame = parser.parse(text) catch _ { panic("it's a dump") }
   frame.heading.axes[1] = grid.Axis.of(0, high_wall, 1000 * grid.one) else panic("it fits")
@@ -376,29 +391,28 @@ test "info and unpack accept just the archives in which each atom has a row and 
   })
 }
 
-fn path_text(rows: [Str], columns: Str) -> Text {
-  List.filled_by(rows.size, time => frame_text(time, [rows[time]], columns)).join("")
+fn path_text(rows: [Str], columns: Str, box: Bounds = Bounds {}) -> Text {
+  List.filled_by(rows.size, time => frame_text(time, [rows[time]], columns, box)).join("")
 }
 
 // The last jump along x is just over half of the box, and is exactly half once it's snapped.
 test "crossings are counted before snapping, if the dump has no image flags" with scenarios {
   with_tool(() => {
-    input = path_text(["1 9 1 4", "1 1 9 -4", "1 5 5 0", "1 9.02 1 4", "1 3.99 9 4"], "id x y z")
-      .replace("pp pp pp", "pp pp fm")
+    input =
+      path_text(["1 9 1 4", "1 1 9 -4", "1 5 5 0", "1 9.02 1 4", "1 3.99 9 4"], "id x y z", slab)
     expect run_command("pack - -o a --grid 0.1 --stretch 2", input: input) == CommandResult {}
     expect run_command("unpack a").stdout == input.replace("9.02", "9").replace("3.99", "4")
 
     rows = [
       "1 9 1 4 0 0 0", "1 1 9 -4 1 -1 0", "1 5 5 0 1 -1 0", "1 9 1 4 1 -1 0", "1 4 9 4 2 -2 0",
     ]
-    expect run_command("unpack a --images").stdout
-      == path_text(rows, "id x y z ix iy iz").replace("pp pp pp", "pp pp fm")
+    expect run_command("unpack a --images").stdout == path_text(rows, "id x y z ix iy iz", slab)
   })
 }
 
 test "a box that's marked p p p wraps around" with scenarios {
   with_tool(() => {
-    input = path_text(["1 9 1 4", "1 1 9 -4"], "id x y z").replace("pp pp pp", "p p p")
+    input = path_text(["1 9 1 4", "1 1 9 -4"], "id x y z", Bounds { boundaries: "p p p" })
     expect run_command("pack - -o a --grid 0.1", input: input) == CommandResult {}
     expect run_command("unpack a --images").stdout.lines().last() == "1 1 9 -4 1 -1 1"
   })
@@ -431,52 +445,56 @@ test "a dump with both kinds of coordinate can keep the ones that have its cross
 test "an atom that's on a wall stays on its side, however many digits they have" with scenarios {
   with_tool(() => {
     wall = "8.3979809569125372"
-    input = frame_text(0, ["1 1 1 -{wall}", "2 1 1 {wall}"], "id xu yu zu")
-      .replace("-5 5", "-{wall}e+00 {wall}e+00")
+    box = Bounds { walls: ["0.0e+00 1.0e+01", "0 10", "-{wall}e+00 {wall}e+00"] }
+    input = frame_text(0, ["1 1 1 -{wall}", "2 1 1 {wall}"], "id xu yu zu", box)
     expect run_command("pack - -o a --grid 0.001", input: input) == CommandResult {}
     expect run_command("unpack a").stdout.lines().last_items(2) == ["1 1 1 -8.3975", "2 1 1 8.398"]
   })
 }
 
-// Returns a frame in the box that has these three lines.
-fn frame_in(box: [Str], rows: [Str], columns: Str = "id x y z") -> Text {
-  frame_text(0, rows, columns).replace("0.0e+00 1.0e+01\n0 10\n-5 5", box.join("\n"))
-}
-
-fn expect_restored(step: Str, box: [Str], columns: Str, rows: [Str], restored: [Str]) {
-  input = frame_in(box, rows, columns)
+fn expect_restored(step: Str, box: Bounds, columns: Str, rows: [Str], restored: [Str]) {
+  input = frame_text(0, rows, columns, box)
   expect run_command("pack - -o a --grid {step}", input: input) == CommandResult {}
-  expect run_command("unpack a") == CommandResult { stdout: frame_in(box, restored, columns) }
+  expect run_command("unpack a") == CommandResult { stdout: frame_text(0, restored, columns, box) }
 }
 
 test "atoms keep their sides of walls as LAMMPS writes them" with scenarios {
-  box = [
-    "0.0000000000000000e+00 3.1100000000000001e+01",
-    "-1.2343999999999999e+01 1.2343999999999999e+01",
-    "0.0000000000000000e+00 2.9899999999999999e+01",
-  ]
+  box = Bounds {
+    walls: [
+      "0.0000000000000000e+00 3.1100000000000001e+01",
+      "-1.2343999999999999e+01 1.2343999999999999e+01",
+      "0.0000000000000000e+00 2.9899999999999999e+01",
+    ],
+  }
+
   rows = ["1 1 31.098 -12.344 29.898", "2 1 31.1 0.004 29.9", "3 1 31.102 -12.3441 15.005"]
   restored = ["1 1 31.095 -12.34 29.895", "2 1 31.1 0 29.9", "3 1 31.1 -12.345 15.01"]
   with_tool(() => expect_restored("0.01", box, "id type x y z", rows, restored))
 }
 
 test "atoms stay in their copies of a box as LAMMPS writes it" with scenarios {
-  box = [
-    "0.0000000000000000e+00 3.1100000000000001e+01",
-    "-8.0999999999999996e+00 8.3000000000000007e+00",
-    "0.0000000000000000e+00 1.0000000000000000e+01",
-  ]
+  box = Bounds {
+    walls: [
+      "0.0000000000000000e+00 3.1100000000000001e+01",
+      "-8.0999999999999996e+00 8.3000000000000007e+00",
+      "0.0000000000000000e+00 1.0000000000000000e+01",
+    ],
+  }
+
   rows = ["1 62.1959 24.6978 1", "2 62.2 -8.10031 1", "3 -31.098 -8.1 1"]
   restored = ["1 62.195 24.695 1", "2 62.2 -8.105 1", "3 -31.1 -8.1 1"]
   with_tool(() => expect_restored("0.01", box, "id xu yu zu", rows, restored))
 }
 
 test "an atom that's the same float as a wall is on that wall" with scenarios {
-  box = [
-    "-1.5550000000000001e+01 1.5550000000000001e+01",
-    "-8.3000000000000007e+00 8.3000000000000007e+00",
-    "-8.3979809569125372e+00 8.3979809569125372e+00",
-  ]
+  box = Bounds {
+    walls: [
+      "-1.5550000000000001e+01 1.5550000000000001e+01",
+      "-8.3000000000000007e+00 8.3000000000000007e+00",
+      "-8.3979809569125372e+00 8.3979809569125372e+00",
+    ],
+  }
+
   rows = ["1 -15.550000000000001 -8.3000000000000007 -8.3979809569125372", "2 -15.55 8.27 0"]
   restored = ["1 -15.5 -8.3 -8.35", "2 -15.5 8.25 0"]
   with_tool(() => expect_restored("0.1", box, "id x y z", rows, restored))
@@ -494,15 +512,16 @@ test "an archive gives what it always gave, however its box's lines would be rea
     with scenarios {
   with_tool(() => {
     write_file("b", codec.from_base64(older_archive) else panic("it's base64"))
-    box = ["0 3.1100000000000001e+01", "-1.2343999999999999e+01 5", "-5 5"]
-    expect run_command("unpack b")
-      == CommandResult { stdout: frame_in(box, ["1 31.1 -12.345 0", "2 62.2 1 0"], "id xu yu zu") }
+    box = Bounds { walls: ["0 3.1100000000000001e+01", "-1.2343999999999999e+01 5", "-5 5"] }
+    expect run_command("unpack b") == CommandResult {
+      stdout: frame_text(0, ["1 31.1 -12.345 0", "2 62.2 1 0"], "id xu yu zu", box),
+    }
   })
 }
 
 test "more crossings than can be counted are refused" with scenarios {
   with_tool(() => {
-    input = path_text(["1 0 0 0", "1 9e8 0 0"], "id x y z").replace("1.0e+01", "0.1")
+    input = path_text(["1 0 0 0", "1 9e8 0 0"], "id x y z", narrow)
     expect run_command("pack - -o a --grid 0.1", input: input)
       == refusal(1, "frame 2: an atom has crossed more often than 32 bits can count")
   })
@@ -530,11 +549,11 @@ test "info says what's in an archive" with scenarios {
 
 test "frames may have no atoms" with scenarios {
   with_tool(() => {
-    input = frame_text(0, []).replace("\n\n", "\n").repeat(2)
+    input = frame_text(0, []).repeat(2)
     expect run_command("pack - -o a --grid 1", input: input) == CommandResult {}
     expect run_command("unpack a").stdout == input
     expect run_command("info a").stdout.contains("frames: 2\natoms: 0\nmolecules: 0\ngroups")
-    next = frame_text(1, []).replace("\n\n", "\n")
+    next = frame_text(1, [])
     expect run_command("append a -", input: next) == CommandResult {}
     expect run_command("unpack a").stdout == input + next
   })
@@ -632,8 +651,8 @@ test "jobs may be stored with different stretches" with scenarios {
 test "crossings go on from where the archive has the atom" with scenarios {
   stretch_size = each(1, 2, 3)
   with_tool(() => {
-    input = path_text(["1 9 1 4", "1 1 9.02 -4"], "id x y z").replace("pp pp pp", "pp pp fm")
-    next = frame_text(2, ["1 4 4 4"], "id x y z").replace("pp pp pp", "pp pp fm")
+    input = path_text(["1 9 1 4", "1 1 9.02 -4"], "id x y z", slab)
+    next = frame_text(2, ["1 4 4 4"], "id x y z", slab)
     expect run_command("pack - -o a --grid 0.1 --stretch {stretch_size}", input: input)
       == CommandResult {}
     expect run_command("append a - --stretch {stretch_size}", input: next) == CommandResult {}
@@ -729,9 +748,7 @@ test "append salvages as pack does" with scenarios {
 
 // An atom that's still, at each of these time steps.
 fn job_at(steps: Str, x: Int) -> Text {
-  steps.words()
-    .map(step => frame_text(0, ["1 {x} 1 1"], "id x y z").replace("STEP\n0", "STEP\n{step}"))
-    .join("")
+  steps.words().map(step => frame_text(step, ["1 {x} 1 1"], "id x y z")).join("")
 }
 
 // `expected` is how many of the archive's frames stay, or else why the dump is refused.
@@ -830,8 +847,13 @@ test "a run whose jobs were killed and restarted gives the plain version's archi
   })
 }
 
-fn job_frame(time_step: Int, rows: [Str], columns: Str = "id mol type x y z") -> Text {
-  frame_text(time_step, rows, columns).replace("0.0e+00 1.0e+01\n0 10\n-5 5", "0 10\n0 10\n0 10")
+fn job_frame(
+  time_step: Int,
+  rows: [Str],
+  columns: Str = "id mol type x y z",
+  box: Bounds = cube,
+) -> Text {
+  frame_text(time_step, rows, columns, box)
 }
 
 test "a chain of killed jobs keeps its crossings" with scenarios {
@@ -855,7 +877,7 @@ test "a chain of killed jobs keeps its crossings" with scenarios {
       "1 1 1 3.5 5 5", "2 2 1 2 9.4 5",
     ])).exit_code == 1
 
-    job3 = job_frame(400, ["2 2 2 2.15 9.42 5", "1 1 1 3.5 5 5"]).replace("pp\n0 10", "pp\n0 10.5")
+    job3 = job_frame(400, ["2 2 2 2.15 9.42 5", "1 1 1 3.5 5 5"], box: wider_cube)
     expect run_command(
       "append a - --salvage",
       input: job3 + "ITEM: TIMESTEP\n500\nITEM: NUMBER OF AT",
@@ -867,8 +889,7 @@ test "a chain of killed jobs keeps its crossings" with scenarios {
         + job_frame(100, ["1 1 1 0.3 5 5 1 0 0", "2 2 2 2 0.2 5 0 0 0"], columns)
         + job_frame(200, ["2 2 2 2 0.1 5 0 0 0", "1 1 1 1.3 5 5 1 0 0"], columns)
         + job_frame(300, ["1 1 1 2.5 5 5 1 0 0", "2 2 2 2 9.95 5 0 -1 0"], columns)
-        + job_frame(400, ["2 2 2 2.2 9.4 5 0 -1 0", "1 1 1 3.5 5 5 1 0 0"], columns)
-          .replace("pp\n0 10", "pp\n0 10.5")
+        + job_frame(400, ["2 2 2 2.2 9.4 5 0 -1 0", "1 1 1 3.5 5 5 1 0 0"], columns, wider_cube)
     expect run_command("unpack a --frame 3 --molecule 2").stdout
       == job_frame(200, ["2 2 2 2 0.1 5"])
   })
@@ -890,22 +911,20 @@ test "an archive on a disk with no flock can be added to" with scenarios {
   })
 }
 
-fn wider(frame: Str) -> Text { frame.replace("pp\n0 10", "pp\n0 10.5") }
-
 // The time steps are uneven, and the box and the order of the atoms change on the way.
 const frequent = job_frame(50, ["1 1 1 1.04 5 5", "2 2 2 2 4.52 5"])
   + job_frame(100, ["2 2 2 2 4.41 5", "1 1 1 1.33 5 5"])
   + job_frame(150, ["2 2 2 2 4.27 5", "1 1 1 1.56 5 5"])
-  + wider(job_frame(225, ["1 1 1 1.85 5 5", "2 2 2 2 4.18 5"]))
-  + wider(job_frame(300, ["1 1 1 2.11 5 5", "2 2 2 2 3.96 5"]))
-  + wider(job_frame(400, ["1 1 1 2.48 5 5", "2 2 2 2 3.74 5"]))
+  + job_frame(225, ["1 1 1 1.85 5 5", "2 2 2 2 4.18 5"], box: wider_cube)
+  + job_frame(300, ["1 1 1 2.11 5 5", "2 2 2 2 3.96 5"], box: wider_cube)
+  + job_frame(400, ["1 1 1 2.48 5 5", "2 2 2 2 3.74 5"], box: wider_cube)
 
 test "--every keeps frames by their place in the dump, and numbers them from 1" with scenarios {
   first = job_frame(50, ["1 1 1 1 5 5", "2 2 2 2 4.5 5"])
   third = job_frame(150, ["2 2 2 2 4.3 5", "1 1 1 1.6 5 5"])
-  fourth = wider(job_frame(225, ["1 1 1 1.9 5 5", "2 2 2 2 4.2 5"]))
-  fifth = wider(job_frame(300, ["1 1 1 2.1 5 5", "2 2 2 2 4 5"]))
-  sixth = wider(job_frame(400, ["1 1 1 2.5 5 5", "2 2 2 2 3.7 5"]))
+  fourth = job_frame(225, ["1 1 1 1.9 5 5", "2 2 2 2 4.2 5"], box: wider_cube)
+  fifth = job_frame(300, ["1 1 1 2.1 5 5", "2 2 2 2 4 5"], box: wider_cube)
+  sixth = job_frame(400, ["1 1 1 2.5 5 5", "2 2 2 2 3.7 5"], box: wider_cube)
   choices: List<(Int, List<Text>)> = [
     (2, [first, third, fifth]),
     (3, [first, fourth]),
@@ -979,7 +998,7 @@ test "a fault in a frame that would be skipped is refused, by its number in the 
 
 test "too many crossings are refused in a frame that would be skipped" with scenarios {
   with_tool(() => {
-    input = path_text(["1 0 0 0", "1 9e8 0 0", "1 0 0 0"], "id x y z").replace("1.0e+01", "0.1")
+    input = path_text(["1 0 0 0", "1 9e8 0 0", "1 0 0 0"], "id x y z", narrow)
     expect run_command("pack - -o a --grid 0.1 --every 2", input: input)
       == refusal(1, "frame 2: an atom has crossed more often than 32 bits can count")
   })
@@ -990,7 +1009,7 @@ test "salvage reports an unfinished frame, whether or not it would have been kep
     (command, input) = ("pack - -o a --grid 0.1 --salvage", frequent.trim_suffix("74 5\n"))
     expect run_command("{command} --every 3", input: input) == left_out(6)
     expect run_command("unpack a --frame 2 --molecule 1").stdout
-      == wider(job_frame(225, ["1 1 1 1.9 5 5"]))
+      == job_frame(225, ["1 1 1 1.9 5 5"], box: wider_cube)
     expect run_command("{command} --every 5", input: input) == left_out(6)
     expect run_command("unpack a").stdout == job_frame(50, ["1 1 1 1 5 5", "2 2 2 2 4.5 5"])
   })
@@ -1198,7 +1217,7 @@ test "wherever unpack has to stop, what it printed can't be taken for a whole du
   set_time_limit(120s)
   is_damaged = each(true, false)
   with_tool(() => {
-    earlier = snapped_frames[0].replace("STEP\n0", "STEP\n-1")
+    earlier = frame_text(-1, ["5 O 9.9 1 0 0 0 0", "2 H 9 1 -0.3 0 0 3"])
     expect run_command("pack - -o a --grid 0.1", input: earlier) == CommandResult {}
     expect run_command("pack in -o b --grid 0.1 --stretch 1") == CommandResult {}
     whole = bytes_of("b")
@@ -1297,7 +1316,7 @@ test "appends that have waited each go on from the one before" with scenarios {
     write_file("next", next_job)
     first = start_waiting("append a -")
     others = List.filled_by(3, _ => start_waiting("append a next --restart"))
-    between = snapped_frames[2].replace("STEP\n20", "STEP\n25")
+    between = frame_text(25, ["5 O 0.1 1 0 1 0 0", "2 H 9.3 1.1 -0.2 0 0 3"])
     expect finish(first, between) == CommandResult {}
     for process in others { expect process.wait_for_exit(5s) == 0 }
     expect run_command("unpack a").stdout == snapped_frames.join("") + between + next_job
