@@ -559,12 +559,19 @@ test "frames may have no atoms" with scenarios {
   })
 }
 
-fn expect_plain_answers(run: plain.Run, stretch_size: Int) {
+// Runs a test on a machine that has a run's bonds. The test gets the command that packs `in` as
+// `a`, with those bonds and the run's grid.
+fn with_run(run: plain.Run, stretch_size: Int, scene: fn(Str)) {
   scenarios.run(main, autostart: false, () => {
-    write_file("in", run.text())
     write_file("bonds", run.bonds_text())
-    options = "--grid {decimal.text_of(run.step)} --bonds bonds --stretch {stretch_size}"
-    expect run_command("pack in -o a {options}") == CommandResult {}
+    scene("pack in -o a --grid {decimal.text_of(run.step)} --bonds bonds --stretch {stretch_size}")
+  })
+}
+
+fn expect_plain_answers(run: plain.Run, stretch_size: Int) {
+  with_run(run, stretch_size, packing => {
+    write_file("in", run.text())
+    expect run_command(packing) == CommandResult {}
     expect bytes_of("a") == run.archive(stretch_size)
 
     frames = List.filled_by(run.frames.size, time => run.restored(time))
@@ -604,14 +611,18 @@ test "runs with long walls give the plain version's archives and dumps" (seed: u
   expect_plain_answers(plain.any_run(seed, 90, 3).with_long_walls(), 2)
 }
 
+// A run of seven frames. `begins_job` says which of those after the first begin a new job.
+fn run_of_jobs(seed: u32, atoms: u8, begins_job: [Bool; 6]) -> plain.Run {
+  seams = List.filled_by(6, i => i + 1).filter(time => begins_job[time - 1])
+  plain.Run { ..plain.any_run(seed, Int(atoms) + 1, 7), seams }
+}
+
 // Packs the first job, and appends each of the others.
 fn expect_plain_archive(run: plain.Run, stretch_size: Int) {
-  scenarios.run(main, autostart: false, () => {
-    write_file("bonds", run.bonds_text())
+  with_run(run, stretch_size, packing => {
     ends = run.seams + [run.frames.size]
     write_file("in", run.job(0, ends[0]))
-    options = "--grid {decimal.text_of(run.step)} --bonds bonds --stretch {stretch_size}"
-    expect run_command("pack in -o a {options}") == CommandResult {}
+    expect run_command(packing) == CommandResult {}
     for i, start in run.seams {
       write_file("in", run.job(start, ends[i + 1]))
       expect run_command("append a in --stretch {stretch_size}") == CommandResult {}
@@ -628,8 +639,7 @@ test "a run that's stored job by job gives the plain version's archive" (
   stretch_size: FrameCount,
 ) with scenarios {
   set_time_limit(120s)
-  seams = List.filled_by(6, i => i + 1).filter(time => begins_job[time - 1])
-  expect_plain_archive(plain.Run { ..plain.any_run(seed, Int(atoms) + 1, 7), seams }, stretch_size)
+  expect_plain_archive(run_of_jobs(seed, atoms, begins_job), stretch_size)
 }
 
 test "a run of several bands can be stored a frame at a time" with scenarios {
@@ -822,15 +832,13 @@ test "a run whose jobs were killed and restarted gives the plain version's archi
   stretch_size: FrameCount,
 ) with scenarios {
   set_time_limit(120s)
-  seams = List.filled_by(6, i => i + 1).filter(time => begins_job[time - 1])
-  run = plain.Run { ..plain.any_run(seed, Int(atoms) + 1, 7), seams }
+  run = run_of_jobs(seed, atoms, begins_job)
   other = plain.Run { ..run, frames: run.frames.reversed() }
   var rng = random.new(seed)
-  scenarios.run(main, autostart: false, () => {
-    write_file("bonds", run.bonds_text())
-    ends = seams + [7]
-    var command = "pack in -o a --grid {decimal.text_of(run.step)} --bonds bonds"
-    for i, start in [0] + seams {
+  with_run(run, stretch_size, packing => {
+    ends = run.seams + [7]
+    var command: Text = packing
+    for i, start in [0] + run.seams {
       redone_end = ends[i] + rng.below((ends.get(i + 1) else 7) - ends[i] + 1)
       unfinished = other.frame(0).bytes[..1 + rng.below(other.frame(0).size - 1)]
       write_file("in", concat([
@@ -838,9 +846,8 @@ test "a run whose jobs were killed and restarted gives the plain version's archi
         other.job(ends[i], redone_end),
         unfinished,
       ]))
-      expect run_command("{command} --salvage --stretch {stretch_size}")
-        == left_out(redone_end - start + 1)
-      command = "append a in --restart"
+      expect run_command("{command} --salvage") == left_out(redone_end - start + 1)
+      command = "append a in --restart --stretch {stretch_size}"
     }
 
     expect bytes_of("a") == run.archive(stretch_size)
@@ -1034,11 +1041,9 @@ test "a run that's thinned gives the plain version's archive and dump" (
 ) with scenarios {
   set_time_limit(120s)
   run = plain.any_run(seed, Int(atoms) + 1, 7)
-  scenarios.run(main, autostart: false, () => {
+  with_run(run, stretch_size, packing => {
     write_file("in", run.text())
-    write_file("bonds", run.bonds_text())
-    options = "--grid {decimal.text_of(run.step)} --bonds bonds --stretch {stretch_size}"
-    expect run_command("pack in -o a {options} --every {stride}") == CommandResult {}
+    expect run_command("{packing} --every {stride}") == CommandResult {}
     expect bytes_of("a") == run.archive(stretch_size, stride)
     expect run_command("unpack a").stdout
       == run.kept_times(stride).map(time => run.restored(time)).join("")
