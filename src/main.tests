@@ -69,6 +69,8 @@ fn refusal(exit_code: Int, message: Str) -> CommandResult {
   CommandResult { exit_code, stderr: "ptq: {message}\n" }
 }
 
+fn as_damaged() -> CommandResult { refusal(1, "the archive is damaged or cut short") }
+
 fn bytes_of(path: Str) -> List<u8> { read_file_bytes(path) else panic("the test wrote it") }
 
 test "a dump comes back snapped to the grid" with scenarios {
@@ -310,7 +312,7 @@ test "a molecule keeps its atoms' order, and is read without the others" with sc
     var bytes = bytes_of("a")
     bytes[first_chunk_offset(bytes)] ^= 1
     write_file("a", bytes)
-    expect run_command("unpack a --molecule 7") == refusal(1, "the archive is damaged or cut short")
+    expect run_command("unpack a --molecule 7") == as_damaged()
     expect run_command("unpack a --molecule 8 --frame 1").stdout == mixed_frame(0, 8)
     expect run_command("unpack a --frame 3").stdout == mixed_frame(2)
   })
@@ -356,24 +358,9 @@ test "a molecule is refused if another atom in its chunk has an impossible posit
     for box in [last_box + 1, -last_box - 1, Int.max_value(), Int.min_value()] {
       write_file("b", forged_archive(box, high_wall))
       for options in ["", "--molecule 1", "--molecule 2", "--molecule 1 --frame 1"] {
-        expect run_command("unpack b {options}")
-          == refusal(1, "the archive is damaged or cut short")
+        expect run_command("unpack b {options}") == as_damaged()
       }
     }
-  })
-}
-
-test "info refuses an archive that has an impossible position" with scenarios {
-  with_tool(() => {
-    write_file("b", forged_archive(Int.max_value(), 1000 * grid.one))
-    expect run_command("info b") == refusal(1, "the archive is damaged or cut short")
-  })
-}
-
-test "two atoms in one row are refused" with scenarios {
-  with_tool(() => {
-    write_file("b", forged_archive(0, 1000 * grid.one, rows: [1, 1]))
-    expect run_command("unpack b") == refusal(1, "the archive is damaged or cut short")
   })
 }
 
@@ -381,12 +368,21 @@ test "info and unpack accept just the archives in which each atom has a row and 
     with scenarios {
   set_time_limit(120s)
   rows = [each(u32(0), 1, 2), each(u32(0), 1, 0xffff_ffff)]
-  (box, time) = (each(5, Int.max_value()), each(0..3))
-  expected = if rows.sorted() == [0, 1] and box == 5 { 0 } else { 1 }
+  (box, time) = (each(0, 5, Int.max_value()), each(0..3))
+  is_sound = rows.sorted() == [0, 1] and box != Int.max_value()
   with_tool(() => {
     write_file("b", forged_archive(box, 1000 * grid.one, rows, time))
     for command in ["info b", "unpack b", "unpack b --frame {time + 1}"] {
-      expect run_command(command).exit_code == expected
+      done = run_command(command)
+      if is_sound {
+        expect done.exit_code == 0
+      } else if command == "unpack b" and time == 2 {
+        // The first stretch is sound, so it's printed.
+        expect done == CommandResult { ..as_damaged(), stdout: done.stdout }
+          and done.stdout.ends_with(incomplete)
+      } else {
+        expect done == as_damaged()
+      }
     }
   })
 }
@@ -1189,10 +1185,7 @@ test "repacking a damaged archive changes nothing" with scenarios {
     expect run_command("pack - -o a --grid 0.1 --every 2", input: unpacked.stdout)
       == after_incomplete(1)
     expect bytes_of("a") == bytes and run_command("unpack a --frame 3").stdout == snapped_frames[2]
-    expect unpacked == CommandResult {
-      ..refusal(1, "the archive is damaged or cut short"),
-      stdout: snapped_frames[0] + incomplete,
-    }
+    expect unpacked == CommandResult { ..as_damaged(), stdout: snapped_frames[0] + incomplete }
   })
 }
 
