@@ -12,66 +12,12 @@ import ./layout
 import ./plain
 import ./sections { Manifest }
 import ./selection
-
-// A box's boundaries, and the line that has its walls for each axis.
-data Bounds {
-  boundaries: Text = "pp pp pp",
-  walls: [Text; 3] = ["0.0e+00 1.0e+01", "0 10", "-5 5"],
-}
-
-const slab = Bounds { boundaries: "pp pp fm" }
-const narrow = Bounds { walls: ["0.0e+00 0.1", "0 10", "-5 5"] }
-const cube = Bounds { walls: ["0 10", "0 10", "0 10"] }
-const wider_cube = Bounds { walls: ["0 10.5", "0 10", "0 10"] }
-
-// The time step can be any text, since some tests need one that isn't a number.
-fn frame_text<T: Shown>(
-  time_step: T,
-  rows: [Str],
-  columns: Str = "id type x y z ix iy iz",
-  box: Bounds = Bounds {},
-) -> Text {
-  """
-    ITEM: TIMESTEP
-    {time_step}
-    ITEM: NUMBER OF ATOMS
-    {rows.size}
-    ITEM: BOX BOUNDS {box.boundaries}
-    {box.walls.join("\n")}
-    ITEM: ATOMS {columns}
-    {rows.map(row => "{row}\n").join("")}
-    """
-}
-
-// Atom 5 nears a wall and goes through it, and the order of the atoms changes on the way.
-const sample = frame_text(0, ["5 O 9.87 1 0 0 0 0", "2 H 9.01 1.04 -0.26 0 0 3"])
-  + frame_text(10, ["2 H 9.14 1.05 -0.24 0 0 3", "5 O 9.99 1 0 0 0 0"])
-  + frame_text(20, ["5 O 0.11 1 0 1 0 0", "2 H 9.3 1.06 -0.22 0 0 3"])
-
-const snapped_frames = [
-  frame_text(0, ["5 O 9.9 1 0 0 0 0", "2 H 9 1 -0.3 0 0 3"]),
-  frame_text(10, ["2 H 9.1 1.1 -0.2 0 0 3", "5 O 9.95 1 0 0 0 0"]),
-  frame_text(20, ["5 O 0.1 1 0 1 0 0", "2 H 9.3 1.1 -0.2 0 0 3"]),
-]
-
-const next_job = frame_text(30, ["2 H 9.4 1 0 0 0 3", "5 O 0.2 1 0 1 0 0"])
-  + frame_text(40, ["5 O 0.3 1 0 1 0 0", "2 H 9.5 1 0 0 0 3"])
-
-// Runs a test on a machine that has the sample as `in`, and its archive as `a`.
-fn with_tool(scene: fn()) {
-  scenarios.run(main, autostart: false, files: [("in", sample)], () => {
-    expect run_command("pack in -o a --grid 0.1 --stretch 2") == CommandResult {}
-    scene()
-  })
-}
-
-fn refusal(exit_code: Int, message: Str) -> CommandResult {
-  CommandResult { exit_code, stderr: "ptq: {message}\n" }
-}
-
-fn as_damaged() -> CommandResult { refusal(1, "the archive is damaged or cut short") }
-
-fn bytes_of(path: Str) -> List<u8> { read_file_bytes(path) else panic("the test wrote it") }
+import ./end_to_end/harness { as_damaged, bytes_of, expect_append_refused, file_names, finish }
+import ./end_to_end/harness { left_out, refusal, start_waiting, unknown_time_step, with_machine }
+import ./end_to_end/harness { with_tool }
+import ./end_to_end/samples { Bounds, Few, FrameCount, drift, drift_dump, frame_text, job_at }
+import ./end_to_end/samples { job_frame, narrow, next_job, older_archive, path_text, sample, slab }
+import ./end_to_end/samples { snapped_frames, wider_cube }
 
 test "a dump comes back snapped to the grid" with scenarios {
   with_tool(() => {
@@ -134,10 +80,6 @@ test "a run that was restarted after dying within a heading is refused" with sce
   })
 }
 
-fn left_out(number: Int) -> CommandResult {
-  CommandResult { stderr: "ptq: frame {number} is unfinished, so it was left out\n" }
-}
-
 test "salvage says which frame it left out, and changes nothing for a whole dump" with scenarios {
   with_tool(() => {
     command = "pack - -o b --grid 0.1 --stretch 2 --salvage"
@@ -180,10 +122,6 @@ test "whatever fails, the output is the old file or the new one" with scenarios 
     write_file("next", next_job)
     check_all_or_nothing(command)
   })
-}
-
-fn file_names() -> List<Text> {
-  scenarios.main_host().run_function(() => io.list_names(".") catch _ { panic("it's a folder") })
 }
 
 test "Ctrl-C leaves no unfinished archive behind" with scenarios {
@@ -387,10 +325,6 @@ test "info and unpack accept just the archives in which each atom has a row and 
   })
 }
 
-fn path_text(rows: [Str], columns: Str, box: Bounds = Bounds {}) -> Text {
-  List.filled_by(rows.size, time => frame_text(time, [rows[time]], columns, box)).join("")
-}
-
 // The last jump along x is just over half of the box, and is exactly half once it's snapped.
 test "crossings are counted before snapping, if the dump has no image flags" with scenarios {
   with_tool(() => {
@@ -496,14 +430,6 @@ test "an atom that's the same float as a wall is on that wall" with scenarios {
   with_tool(() => expect_restored("0.1", box, "id x y z", rows, restored))
 }
 
-// This was packed when walls were taken literally, from 31.098, -12.344 and 62.1959.
-const older_archive = """
-  UFRRAYCt4gQLaWQgeHUgeXUgenUEMSAyIAIAAgoAAQEBAgIAAgCghC5RAAoDDBDAyOijDwIBAQIGAAAAzEEysQAA
-  EUlURU06IFRJTUVTVEVQCjAKAABSSVRFTTogQk9YIEJPVU5EUyBwcCBwcCBwcAowIDMuMTEwMDAwMDAwMDAwMDAw
-  MWUrMDEKLTEuMjM0Mzk5OTk5OTk5OTk5OWUrMDEgNQotNSA1CgCC3KLb5wH995P8W/6/w5yBAf/Hr6AlgJDfwEoW
-  ca37OSYBFooBOGKk7QkAAAAAAAAA
-  """
-
 test "an archive gives what it always gave, however its box's lines would be read now"
     with scenarios {
   with_tool(() => {
@@ -558,7 +484,7 @@ test "frames may have no atoms" with scenarios {
 // Runs a test on a machine that has a run's bonds. The test gets the command that packs `in` as
 // `a`, with those bonds and the run's grid.
 fn with_run(run: plain.Run, stretch_size: Int, scene: fn(Str)) {
-  scenarios.run(main, autostart: false, () => {
+  with_machine(() => {
     write_file("bonds", run.bonds_text())
     scene("pack in -o a --grid {decimal.text_of(run.step)} --bonds bonds --stretch {stretch_size}")
   })
@@ -584,8 +510,6 @@ fn expect_plain_answers(run: plain.Run, stretch_size: Int) {
     expect run_command("info a").exit_code == 0
   })
 }
-
-type FrameCount = Int where 1 <= it <= 7
 
 test "any run gives the plain version's archive and dumps" (
   seed: u32,
@@ -666,14 +590,6 @@ test "crossings go on from where the archive has the atom" with scenarios {
   })
 }
 
-fn expect_append_refused(arguments: Str, input: Str, expected: CommandResult) {
-  (names, before) = (file_names(), bytes_of("a"))
-  expect run_command("append {arguments}", input: input) == expected
-  expect file_names() == names and bytes_of("a") == before
-}
-
-const unknown_time_step = "its time step is missing, or isn't a whole number that fits in 64 bits"
-
 test "a dump that can't follow the archive is refused" with scenarios {
   columns = "the columns differ from the archive's, which are id type x y z ix iy iz"
   overlap = "but the archive ends at 20 (--restart replaces the frames that were redone)"
@@ -750,11 +666,6 @@ test "append salvages as pack does" with scenarios {
     expect run_command("append a - --salvage", input: next_job + "ITEM: TIMES") == left_out(3)
     expect run_command("unpack a").stdout == snapped_frames.join("") + next_job
   })
-}
-
-// An atom that's still, at each of these time steps.
-fn job_at(steps: Str, x: Int) -> Text {
-  steps.words().map(step => frame_text(step, ["1 {x} 1 1"], "id x y z")).join("")
 }
 
 // `expected` is how many of the archive's frames stay, or else why the dump is refused.
@@ -848,15 +759,6 @@ test "a run whose jobs were killed and restarted gives the plain version's archi
 
     expect bytes_of("a") == run.archive(stretch_size)
   })
-}
-
-fn job_frame(
-  time_step: Int,
-  rows: [Str],
-  columns: Str = "id mol type x y z",
-  box: Bounds = cube,
-) -> Text {
-  frame_text(time_step, rows, columns, box)
 }
 
 test "a chain of killed jobs keeps its crossings" with scenarios {
@@ -1064,21 +966,6 @@ test "an append to an older archive goes on from the last frame that --every kep
   })
 }
 
-// An atom that begins at x = 1, and moves 2 in each time step. Its flags are the true crossings.
-fn drift_dump(steps: [Int], has_flags: Bool) -> Text {
-  steps
-    .map(step => {
-      x = 1 + 2 * step
-      (flags, names) = if has_flags { (" {x / 10} 0 0", " ix iy iz") } else { ("", "") }
-      job_frame(step, ["1 1 {x % 10} 5 5{flags}"], "id type x y z{names}")
-    })
-    .join("")
-}
-
-fn drift(start: Int, end: Int) -> Text {
-  drift_dump(List.filled_by(end - start, i => start + i), false)
-}
-
 fn after_gap(frame: Int) -> CommandResult {
   refusal(
     1,
@@ -1104,8 +991,6 @@ test "an append can't go on from a frame if --every skipped the next" with scena
   })
 }
 
-type Few = Int where 1 <= it <= 3
-
 // A job that redoes some of the time steps before it, and then goes further.
 data Job { redone: Few?, added: Few, stretch_size: Few }
 
@@ -1117,9 +1002,7 @@ test "however a thinned run goes on, its crossings are the true ones" (
   jobs: [Job; 4],
 ) with scenarios {
   set_time_limit(120s)
-  scenarios.run(
-    main,
-    autostart: false,
+  with_machine(
     () => for has_flags in [false, true] {
       var steps = List.filled_by(frame_count, step => step)
       write_file("in", drift_dump(steps, has_flags) + if is_cut { "ITEM: TIMESTEP\n" } else { "" })
@@ -1145,7 +1028,7 @@ test "however a thinned run goes on, its crossings are the true ones" (
 
         expect run_command("unpack a --images").stdout == drift_dump(steps, true)
       }
-    },
+    }
   )
 }
 
@@ -1239,20 +1122,6 @@ test "wherever unpack has to stop, what it printed can't be taken for a whole du
 }
 
 const replaced = "the archive was replaced, changed or removed meanwhile, so nothing was appended"
-
-// Starts a command that then waits for its input.
-fn start_waiting(command: Str) -> scenarios.HostProcess {
-  process = scenarios.start_command(command)
-  expect process.wait_for_exit(100ms) is none
-  process
-}
-
-fn finish(process: scenarios.HostProcess, input: Str) -> CommandResult {
-  process.type_text(input)
-  process.close_input()
-  exit_code = process.wait_for_exit(5s) else panic("it should have ended")
-  CommandResult { exit_code, stdout: process.stdout(), stderr: process.stderr() }
-}
 
 test "an append leaves alone an archive that was packed while it ran" with scenarios {
   with_tool(() => {
@@ -1394,9 +1263,7 @@ test "whatever the time steps, a restart only takes off frames that never went b
 ) with scenarios {
   set_time_limit(120s)
   frames = stored.map(step => job_at("{step}", 1))
-  scenarios.run(
-    main,
-    autostart: false,
+  with_machine(
     () => for first in 1..=8 {
       expect run_command(
         "pack - -o a --grid 1 --stretch {stretch_size}",
@@ -1411,6 +1278,6 @@ test "whatever the time steps, a restart only takes off frames that never went b
         expect run_command("append a - --restart", input: added) == CommandResult {}
         expect run_command("unpack a").stdout == job_at("0", 1) + frames[..kept].join("") + added
       }
-    },
+    }
   )
 }
