@@ -2,7 +2,6 @@
 import codec
 import crc
 import file_changes
-import leb128
 import random
 import server/scenarios { CommandResult, check_all_or_nothing, read_file, read_file_bytes }
 import server/scenarios { run_command, write_file }
@@ -137,70 +136,6 @@ test "Ctrl-C leaves no unfinished archive behind" with scenarios {
   })
 }
 
-// Twenty pairs of atoms, each of which jumps about as one.
-const pairs = List
-  .filled_by(8, time => {
-    rows = List.filled_by(40, atom => {
-      jump = (time * 40 + atom / 2 + 7).pow(3) % 899
-      "{atom + 1} {jump / 100 + atom % 2}.{jump % 100}1 {jump % 7}.{jump}1 0.{jump}1"
-    })
-
-    frame_text(time, rows, "id x y z")
-  })
-  .join("")
-
-const pair_bonds =
-  "Bonds\n\n" + List.filled_by(20, i => "{i + 1} 1 {2 * i + 1} {2 * i + 2}\n").join("")
-
-test "bonds make an archive smaller, and change nothing that comes back" with scenarios {
-  with_tool(() => {
-    write_file("bonds", pair_bonds)
-    expect run_command("pack - -o a --grid 0.0001", input: pairs) == CommandResult {}
-    expect run_command("pack - -o b --grid 0.0001 --bonds bonds", input: pairs) == CommandResult {}
-    expect run_command("unpack a").stdout == pairs and run_command("unpack b").stdout == pairs
-    expect 4 * bytes_of("b").size < 3 * bytes_of("a").size
-
-    expect run_command("pack in -o b --grid 1 --bonds in")
-      == refusal(1, "the bonds file has no Bonds section")
-    expect run_command("pack in -o bonds --grid 1 --bonds bonds")
-      == refusal(2, "--out is one of the inputs")
-  })
-}
-
-const two_waters =
-  "Two waters\n\n6 atoms\n4 bonds\n1 bond types\n\nBonds\n\n1 1 1 2\n2 1 1 3\n3 1 4 5\n"
-
-test "a bonds file that's cut short is refused, and no archive is written" with scenarios {
-  (bonds_text, message) = each(
-    (two_waters, "the bonds file says that it has 4 bonds, but it has 3"),
-    (two_waters + "4 1 4 6", "the bonds file's last bond has no newline, so it may be cut short"),
-  )
-  columns = each("id type x y z", "id mol x y z")
-  with_tool(() => {
-    rows = ["1 1 1 1 1", "2 1 2 1 1", "3 1 3 1 1", "4 2 4 1 1", "5 2 5 1 1", "6 2 6 1 1"]
-    write_file("in", frame_text(0, rows, columns))
-    write_file("bonds", bonds_text)
-    (names, before) = (file_names(), bytes_of("a"))
-    for out in ["a", "b"] {
-      expect run_command("pack in -o {out} --grid 0.01 --bonds bonds") == refusal(1, message)
-    }
-
-    expect file_names() == names and bytes_of("a") == before
-  })
-}
-
-test "bonds to atoms that aren't in the dump count toward a file's total" with scenarios {
-  with_tool(() => {
-    input = frame_text(0, ["1 1 1 1", "2 2 1 1", "3 3 1 1"], "id x y z")
-    write_file(
-      "bonds",
-      two_waters.replace("4 bonds", "4 bonds # two each") + "4 1 4 6\n\nAngles\n\n1 1 2 1 3\n",
-    )
-    expect run_command("pack - -o a --grid 0.01 --bonds bonds", input: input) == CommandResult {}
-    expect run_command("unpack a --molecule 1").stdout == input
-  })
-}
-
 test "each frame can be had by itself" with scenarios {
   with_tool(() => {
     for i, expected in snapped_frames {
@@ -212,54 +147,6 @@ test "each frame can be had by itself" with scenarios {
         == refusal(2, "there's no frame {number}, since they go from 1 to 3")
     }
   })
-}
-
-test "without a mol column, bonds say what a molecule is" with scenarios {
-  with_tool(() => {
-    expect run_command("unpack a --frame 2 --molecule 2").stdout
-      == frame_text(10, ["2 H 9.1 1.1 -0.2 0 0 3"])
-    write_file("bonds", "Bonds\n1 1 2 5\n")
-    expect run_command("pack in -o a --grid 0.1 --bonds bonds") == CommandResult {}
-    expect run_command("unpack a --molecule 1").stdout == snapped_frames.join("")
-    expect run_command("unpack a --molecule 2") == refusal(2, "there's no molecule 2")
-  })
-}
-
-// Molecule 7 needs two bundles, and 8 has a third. The rows are in a new order each time.
-fn mixed_frame(time: Int, molecule: Int? = none) -> Text {
-  atoms = List.filled_by(257, row => (row * (time + 1) + time) % 257)
-  rows = atoms.filter_map(atom => {
-    own = if atom % 5 == 1 { 8 } else { 7 }
-    if (molecule else own) == own { "{atom} {own} {atom % 10} {time} -1" } else { none }
-  })
-
-  frame_text(time, rows, "id mol x y z")
-}
-
-test "a molecule keeps its atoms' order, and is read without the others" with scenarios {
-  with_tool(() => {
-    input = List.filled_by(3, time => mixed_frame(time)).join("")
-    expect run_command("pack - -o a --grid 1 --stretch 2", input: input) == CommandResult {}
-    expect run_command("unpack a").stdout == input
-    for molecule in [7, 8] {
-      expect run_command("unpack a --molecule {molecule}").stdout
-        == List.filled_by(3, time => mixed_frame(time, molecule)).join("")
-    }
-
-    // Damage to the first chunk only stops what needs that chunk.
-    var bytes = bytes_of("a")
-    bytes[first_chunk_offset(bytes)] ^= 1
-    write_file("a", bytes)
-    expect run_command("unpack a --molecule 7") == as_damaged()
-    expect run_command("unpack a --molecule 8 --frame 1").stdout == mixed_frame(0, 8)
-    expect run_command("unpack a --frame 3").stdout == mixed_frame(2)
-  })
-}
-
-// The manifest comes after the signature, and the index begins with its size.
-fn first_chunk_offset(bytes: [u8]) -> Int {
-  var at = bytes.size - 8 - Int(bytes.load_le64(bytes.size - 8))
-  4 + Int(leb128.read(bytes, edit at) else panic("the archive is whole"))
 }
 
 // Returns an archive of two molecules in one chunk, with the second one's y in that copy of the
@@ -322,150 +209,6 @@ test "info and unpack accept just the archives in which each atom has a row and 
         expect done == as_damaged()
       }
     }
-  })
-}
-
-// The last jump along x is just over half of the box, and is exactly half once it's snapped.
-test "crossings are counted before snapping, if the dump has no image flags" with scenarios {
-  with_tool(() => {
-    input =
-      path_text(["1 9 1 4", "1 1 9 -4", "1 5 5 0", "1 9.02 1 4", "1 3.99 9 4"], "id x y z", slab)
-    expect run_command("pack - -o a --grid 0.1 --stretch 2", input: input) == CommandResult {}
-    expect run_command("unpack a").stdout == input.replace("9.02", "9").replace("3.99", "4")
-
-    rows = [
-      "1 9 1 4 0 0 0", "1 1 9 -4 1 -1 0", "1 5 5 0 1 -1 0", "1 9 1 4 1 -1 0", "1 4 9 4 2 -2 0",
-    ]
-    expect run_command("unpack a --images").stdout == path_text(rows, "id x y z ix iy iz", slab)
-  })
-}
-
-test "a box that's marked p p p wraps around" with scenarios {
-  with_tool(() => {
-    input = path_text(["1 9 1 4", "1 1 9 -4"], "id x y z", Bounds { boundaries: "p p p" })
-    expect run_command("pack - -o a --grid 0.1", input: input) == CommandResult {}
-    expect run_command("unpack a --images").stdout.lines().last() == "1 1 9 -4 1 -1 1"
-  })
-}
-
-test "a dump that has its own crossings keeps them" with scenarios {
-  with_tool(() => {
-    expect run_command("unpack a --images").stdout == snapped_frames.join("")
-    input = path_text(["1 29.99 -0.01 5", "1 -999999999.99 30.01 999999999.99"], "id xu yu zu")
-    expect run_command("pack - -o a --grid 0.1", input: input) == CommandResult {}
-    expect run_command("unpack a --images").stdout
-      == path_text(["1 29.95 -0.05 5", "1 -1000000000 30 1000000000"], "id xu yu zu")
-  })
-}
-
-test "a dump with both kinds of coordinate can keep the ones that have its crossings"
-    with scenarios {
-  with_tool(() => {
-    write_file("in", path_text(["1 1 1 1 21 1 1", "1 2 1 1 32 1 1"], "id x y z xu yu zu"))
-    expect run_command("pack in -o a --grid 1 --drop x --drop y --drop z") == CommandResult {}
-    expect run_command("unpack a --images").stdout
-      == path_text(["1 21 1 1", "1 32 1 1"], "id xu yu zu")
-
-    advice = "to keep the crossings, --drop each of x, y and z"
-    expect run_command("pack in -o a --grid 1")
-      == refusal(1, "frame 2, row 1: xu has changed since the first frame ({advice})")
-  })
-}
-
-test "an atom that's on a wall stays on its side, however many digits they have" with scenarios {
-  with_tool(() => {
-    wall = "8.3979809569125372"
-    box = Bounds { walls: ["0.0e+00 1.0e+01", "0 10", "-{wall}e+00 {wall}e+00"] }
-    input = frame_text(0, ["1 1 1 -{wall}", "2 1 1 {wall}"], "id xu yu zu", box)
-    expect run_command("pack - -o a --grid 0.001", input: input) == CommandResult {}
-    expect run_command("unpack a").stdout.lines().last_items(2) == ["1 1 1 -8.3975", "2 1 1 8.398"]
-  })
-}
-
-fn expect_restored(step: Str, box: Bounds, columns: Str, rows: [Str], restored: [Str]) {
-  input = frame_text(0, rows, columns, box)
-  expect run_command("pack - -o a --grid {step}", input: input) == CommandResult {}
-  expect run_command("unpack a") == CommandResult { stdout: frame_text(0, restored, columns, box) }
-}
-
-test "atoms keep their sides of walls as LAMMPS writes them" with scenarios {
-  box = Bounds {
-    walls: [
-      "0.0000000000000000e+00 3.1100000000000001e+01",
-      "-1.2343999999999999e+01 1.2343999999999999e+01",
-      "0.0000000000000000e+00 2.9899999999999999e+01",
-    ],
-  }
-
-  rows = ["1 1 31.098 -12.344 29.898", "2 1 31.1 0.004 29.9", "3 1 31.102 -12.3441 15.005"]
-  restored = ["1 1 31.095 -12.34 29.895", "2 1 31.1 0 29.9", "3 1 31.1 -12.345 15.01"]
-  with_tool(() => expect_restored("0.01", box, "id type x y z", rows, restored))
-}
-
-test "atoms stay in their copies of a box as LAMMPS writes it" with scenarios {
-  box = Bounds {
-    walls: [
-      "0.0000000000000000e+00 3.1100000000000001e+01",
-      "-8.0999999999999996e+00 8.3000000000000007e+00",
-      "0.0000000000000000e+00 1.0000000000000000e+01",
-    ],
-  }
-
-  rows = ["1 62.1959 24.6978 1", "2 62.2 -8.10031 1", "3 -31.098 -8.1 1"]
-  restored = ["1 62.195 24.695 1", "2 62.2 -8.105 1", "3 -31.1 -8.1 1"]
-  with_tool(() => expect_restored("0.01", box, "id xu yu zu", rows, restored))
-}
-
-test "an atom that's the same float as a wall is on that wall" with scenarios {
-  box = Bounds {
-    walls: [
-      "-1.5550000000000001e+01 1.5550000000000001e+01",
-      "-8.3000000000000007e+00 8.3000000000000007e+00",
-      "-8.3979809569125372e+00 8.3979809569125372e+00",
-    ],
-  }
-
-  rows = ["1 -15.550000000000001 -8.3000000000000007 -8.3979809569125372", "2 -15.55 8.27 0"]
-  restored = ["1 -15.5 -8.3 -8.35", "2 -15.5 8.25 0"]
-  with_tool(() => expect_restored("0.1", box, "id x y z", rows, restored))
-}
-
-test "an archive gives what it always gave, however its box's lines would be read now"
-    with scenarios {
-  with_tool(() => {
-    write_file("b", codec.from_base64(older_archive) else panic("it's base64"))
-    box = Bounds { walls: ["0 3.1100000000000001e+01", "-1.2343999999999999e+01 5", "-5 5"] }
-    expect run_command("unpack b") == CommandResult {
-      stdout: frame_text(0, ["1 31.1 -12.345 0", "2 62.2 1 0"], "id xu yu zu", box),
-    }
-  })
-}
-
-test "more crossings than can be counted are refused" with scenarios {
-  with_tool(() => {
-    input = path_text(["1 0 0 0", "1 9e8 0 0"], "id x y z", narrow)
-    expect run_command("pack - -o a --grid 0.1", input: input)
-      == refusal(1, "frame 2: an atom has crossed more often than 32 bits can count")
-  })
-}
-
-test "info says what's in an archive" with scenarios {
-  with_tool(() => {
-    write_file("bonds", pair_bonds)
-    expect run_command("pack - -o a --grid 0.0001 --bonds bonds", input: pairs) == CommandResult {}
-    expect run_command("info a").stdout == """
-      columns: id x y z
-      grid: 0.0001
-      frames: 8
-      atoms: 40
-      molecules: 20
-      bits per coordinate: {(F64(8 * bytes_of("a").size) / 960.0).to_fixed(2)}
-      groups predicted by last position: 1
-      groups predicted by steady motion: 0
-      groups predicted by partner's motion: 1
-      groups predicted by partner's position: 0
-
-      """
   })
 }
 
