@@ -57,6 +57,14 @@ pub fn job_frame(
   frame_text(time_step, rows, columns, box)
 }
 
+// The time steps are uneven, and the box and the order of the atoms change on the way.
+pub const frequent = job_frame(50, ["1 1 1 1.04 5 5", "2 2 2 2 4.52 5"])
+  + job_frame(100, ["2 2 2 2 4.41 5", "1 1 1 1.33 5 5"])
+  + job_frame(150, ["2 2 2 2 4.27 5", "1 1 1 1.56 5 5"])
+  + job_frame(225, ["1 1 1 1.85 5 5", "2 2 2 2 4.18 5"], box: wider_cube)
+  + job_frame(300, ["1 1 1 2.11 5 5", "2 2 2 2 3.96 5"], box: wider_cube)
+  + job_frame(400, ["1 1 1 2.48 5 5", "2 2 2 2 3.74 5"], box: wider_cube)
+
 // An atom that's still, at each of these time steps.
 pub fn job_at(steps: Str, x: Int) -> Text {
   steps.words().map(step => frame_text(step, ["1 {x} 1 1"], "id x y z")).join("")
