@@ -1,9 +1,9 @@
-// These tests run the real main on a simulated machine.
-import file_changes
-import server/scenarios { CommandResult, check_all_or_nothing, read_file, read_file_bytes }
-import server/scenarios { run_command, write_file }
-import ./end_to_end/harness { bytes_of, file_names, finish, refusal, start_waiting, with_tool }
-import ./end_to_end/samples { Few, drift, frame_text, next_job, sample, snapped_frames }
+// Packing a dump and getting it back, by the real main on a simulated machine. Each of the other
+// topics has a file in src/end_to_end.
+
+import server/scenarios { CommandResult, read_file, run_command }
+import ./end_to_end/harness { bytes_of, refusal, with_tool }
+import ./end_to_end/samples { frame_text, sample, snapped_frames }
 
 test "a dump comes back snapped to the grid" with scenarios {
   with_tool(() => {
@@ -58,30 +58,6 @@ test "a refused command leaves every file as it was" with scenarios {
   })
 }
 
-test "whatever fails, the output is the old file or the new one" with scenarios {
-  set_time_limit(120s)
-  command =
-    each("pack in -o a --grid 0.01", "unpack a -o in", "append a next", "append a redone --restart")
-  with_tool(() => {
-    write_file("redone", snapped_frames[2] + next_job)
-    write_file("next", next_job)
-    check_all_or_nothing(command)
-  })
-}
-
-test "Ctrl-C leaves no unfinished archive behind" with scenarios {
-  command = each("pack - -o a --grid 0.1", "append a -")
-  with_tool(() => {
-    (names, before) = (file_names(), bytes_of("a"))
-    process = scenarios.start_command(command)
-    process.type_text(next_job)
-    expect scenarios.becomes_true(1s, () => file_names() != names)
-    process.signal(:int)
-    expect process.wait_for_exit(1s) == 130 and process.stderr() == ""
-    expect file_names() == names and bytes_of("a") == before
-  })
-}
-
 test "each frame can be had by itself" with scenarios {
   with_tool(() => {
     for i, expected in snapped_frames {
@@ -105,138 +81,4 @@ test "frames may have no atoms" with scenarios {
     expect run_command("append a -", input: next) == CommandResult {}
     expect run_command("unpack a").stdout == input + next
   })
-}
-
-test "appends to one archive take turns" with scenarios {
-  with_tool(() => {
-    write_file("next", next_job)
-    write_file("later", frame_text(50, ["5 O 0.4 1 0 1 0 0", "2 H 9.6 1 0 0 0 3"]))
-    scenarios.check_concurrent("append a next", "append a later")
-  })
-}
-
-test "an archive on a disk with no flock can be added to" with scenarios {
-  with_tool(() => {
-    scenarios.main_host().edit_disk(disk => { disk.has_flock = false })
-    expect run_command("append a -", input: next_job) == CommandResult {}
-    expect run_command("unpack a").stdout == snapped_frames.join("") + next_job
-  })
-}
-
-const replaced = "the archive was replaced, changed or removed meanwhile, so nothing was appended"
-
-test "an append leaves alone an archive that was packed while it ran" with scenarios {
-  with_tool(() => {
-    appending = start_waiting("append a -")
-    expect run_command("pack - -o a --grid 0.1", input: drift(0, 3)) == CommandResult {}
-    expect finish(appending, next_job) == refusal(1, replaced)
-    expect run_command("unpack a").stdout == drift(0, 3)
-  })
-}
-
-test "an append beside any command that replaces its archive is as if they took turns"
-    with scenarios {
-  set_time_limit(120s)
-  other = each("pack in -o a --grid 0.01", "unpack b -o a")
-  with_tool(() => {
-    write_file("next", next_job)
-    write_file("b", bytes_of("a"))
-    (first, second) = each(("append a next", other), (other, "append a next"))
-    scenarios.check_concurrent(first, second, busy: ["meanwhile"])
-  })
-}
-
-// What a program that takes no locks does to the archive `a`, with another archive, `b`.
-type Meddling = mv | cp | rm
-
-fn meddle(how: Meddling) {
-  scenarios.main_host()
-    .run_function(
-      () => {
-        match how {
-          :mv => io.rename("b", "a")
-          :cp => file_changes.create("a").add(io.read("b"))
-          :rm => io.remove("a")
-        }
-      } catch _ {
-        panic("the disk works")
-      }
-    )
-}
-
-test "no append touches a name that has changed, whether it's at work or waiting for its turn"
-    with scenarios {
-  (how, count) = (each(Meddling.all), each(1..=3))
-  with_tool(() => {
-    // The dump could follow this archive too.
-    expect run_command("pack in -o b --grid 0.01") == CommandResult {}
-    var names = file_names()
-    appends = List.filled_by(count, _ => start_waiting("append a - --restart"))
-    meddle(how)
-    after = read_file_bytes("a")
-    for process in appends { expect finish(process, next_job) == refusal(1, replaced) }
-    names.retain(name => not (how == :mv and name == "b") and not (how == :rm and name == "a"))
-    expect read_file_bytes("a") == after and file_names() == names
-  })
-}
-
-test "appends that have waited each go on from the one before" with scenarios {
-  with_tool(() => {
-    write_file("next", next_job)
-    first = start_waiting("append a -")
-    others = List.filled_by(3, _ => start_waiting("append a next --restart"))
-    between = frame_text(25, ["5 O 0.1 1 0 1 0 0", "2 H 9.3 1.1 -0.2 0 0 3"])
-    expect finish(first, between) == CommandResult {}
-    for process in others { expect process.wait_for_exit(5s) == 0 }
-    expect run_command("unpack a").stdout == snapped_frames.join("") + between + next_job
-  })
-}
-
-fn kill(process: scenarios.HostProcess) {
-  process.signal(:kill)
-  expect process.wait_for_exit(1s) == 137
-}
-
-test "the next pack removes the hidden file of a killed one that had overlapped another"
-    with scenarios {
-  with_tool(() => {
-    (names, command) = (file_names(), "pack - -o a --grid 0.1")
-    (first, later) = (start_waiting(command), start_waiting(command))
-    expect finish(first, sample) == CommandResult {}
-    kill(later)
-    expect file_names().size == names.size + 1
-    expect run_command(command, input: sample) == CommandResult {} and file_names() == names
-  })
-}
-
-type Fate = finishes | is_killed | goes_on
-
-test "whatever became of the runs before it, a save leaves just the files of those that go on" (
-  fates: [Fate; 5],
-  choice: Few,
-) with scenarios {
-  set_time_limit(120s)
-  command = ["pack in -o a --grid 0.1", "append a next", "unpack b -o a"][choice - 1]
-  with_tool(() => {
-    write_file("next", next_job)
-    write_file("b", bytes_of("a"))
-    names = file_names()
-    runs = fates.map(fate => (fate, start_waiting("pack - -o a --grid 0.1")))
-    for (fate, process) in runs {
-      if fate == :finishes { expect finish(process, sample) == CommandResult {} }
-      if fate == :is_killed { kill(process) }
-    }
-
-    expect run_command(command) == CommandResult {}
-    expect file_names().size == names.size + fates.count(fate => fate == :goes_on)
-    for (fate, process) in runs {
-      if fate == :goes_on { expect finish(process, sample) == CommandResult {} }
-    }
-
-    expect file_names() == names
-  })
-}
-
-test "a pack never loses its hidden file to another, whenever that one starts" with scenarios {
-  with_tool(() => scenarios.check_concurrent("pack in -o a --grid 1", "pack in -o a --grid 0.01"))
 }
