@@ -1,9 +1,9 @@
 // Packing a dump and getting it back, by the real main on a simulated machine. Each of the other
 // topics has a file in src/end_to_end.
 
-import server/scenarios { CommandResult, read_file, run_command }
+import server/scenarios { CommandResult, read_file, run_command, write_file }
 import ./end_to_end/harness { bytes_of, refusal, with_tool }
-import ./end_to_end/samples { frame_text, sample, snapped_frames }
+import ./end_to_end/samples { frame_text, pair_bonds, pairs, sample, snapped_frames }
 
 test "a dump comes back snapped to the grid" with scenarios {
   with_tool(() => {
@@ -68,6 +68,26 @@ test "each frame can be had by itself" with scenarios {
       expect run_command("unpack a --frame {number}")
         == refusal(2, "there's no frame {number}, since they go from 1 to 3")
     }
+  })
+}
+
+test "info says what's in an archive" with scenarios {
+  with_tool(() => {
+    write_file("bonds", pair_bonds)
+    expect run_command("pack - -o a --grid 0.0001 --bonds bonds", input: pairs) == CommandResult {}
+    expect run_command("info a").stdout == """
+      columns: id x y z
+      grid: 0.0001
+      frames: 8
+      atoms: 40
+      molecules: 20
+      bits per coordinate: {(F64(8 * bytes_of("a").size) / 960.0).to_fixed(2)}
+      groups predicted by last position: 1
+      groups predicted by steady motion: 0
+      groups predicted by partner's motion: 1
+      groups predicted by partner's position: 0
+
+      """
   })
 }
 

@@ -3,22 +3,7 @@
 import leb128
 import server/scenarios { CommandResult, run_command, write_file }
 import ./harness { as_damaged, bytes_of, file_names, refusal, with_tool }
-import ./samples { frame_text, snapped_frames }
-
-// Twenty pairs of atoms, each of which jumps about as one.
-const pairs = List
-  .filled_by(8, time => {
-    rows = List.filled_by(40, atom => {
-      jump = (time * 40 + atom / 2 + 7).pow(3) % 899
-      "{atom + 1} {jump / 100 + atom % 2}.{jump % 100}1 {jump % 7}.{jump}1 0.{jump}1"
-    })
-
-    frame_text(time, rows, "id x y z")
-  })
-  .join("")
-
-const pair_bonds =
-  "Bonds\n\n" + List.filled_by(20, i => "{i + 1} 1 {2 * i + 1} {2 * i + 2}\n").join("")
+import ./samples { frame_text, pair_bonds, pairs, snapped_frames }
 
 test "bonds make an archive smaller, and change nothing that comes back" with scenarios {
   with_tool(() => {
@@ -32,26 +17,6 @@ test "bonds make an archive smaller, and change nothing that comes back" with sc
       == refusal(1, "the bonds file has no Bonds section")
     expect run_command("pack in -o bonds --grid 1 --bonds bonds")
       == refusal(2, "--out is one of the inputs")
-  })
-}
-
-test "info says what's in an archive" with scenarios {
-  with_tool(() => {
-    write_file("bonds", pair_bonds)
-    expect run_command("pack - -o a --grid 0.0001 --bonds bonds", input: pairs) == CommandResult {}
-    expect run_command("info a").stdout == """
-      columns: id x y z
-      grid: 0.0001
-      frames: 8
-      atoms: 40
-      molecules: 20
-      bits per coordinate: {(F64(8 * bytes_of("a").size) / 960.0).to_fixed(2)}
-      groups predicted by last position: 1
-      groups predicted by steady motion: 0
-      groups predicted by partner's motion: 1
-      groups predicted by partner's position: 0
-
-      """
   })
 }
 

@@ -65,6 +65,21 @@ pub const frequent = job_frame(50, ["1 1 1 1.04 5 5", "2 2 2 2 4.52 5"])
   + job_frame(300, ["1 1 1 2.11 5 5", "2 2 2 2 3.96 5"], box: wider_cube)
   + job_frame(400, ["1 1 1 2.48 5 5", "2 2 2 2 3.74 5"], box: wider_cube)
 
+// Twenty pairs of atoms, each of which jumps about as one.
+pub const pairs = List
+  .filled_by(8, time => {
+    rows = List.filled_by(40, atom => {
+      jump = (time * 40 + atom / 2 + 7).pow(3) % 899
+      "{atom + 1} {jump / 100 + atom % 2}.{jump % 100}1 {jump % 7}.{jump}1 0.{jump}1"
+    })
+
+    frame_text(time, rows, "id x y z")
+  })
+  .join("")
+
+pub const pair_bonds =
+  "Bonds\n\n" + List.filled_by(20, i => "{i + 1} 1 {2 * i + 1} {2 * i + 2}\n").join("")
+
 // An atom that's still, at each of these time steps.
 pub fn job_at(steps: Str, x: Int) -> Text {
   steps.words().map(step => frame_text(step, ["1 {x} 1 1"], "id x y z")).join("")
