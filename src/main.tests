@@ -2,8 +2,9 @@
 // topics has a file in src/end_to_end.
 
 import server/scenarios { CommandResult, read_file, run_command, write_file }
-import ./end_to_end/harness { bytes_of, refusal, with_tool }
-import ./end_to_end/samples { frame_text, pair_bonds, pairs, sample, snapped_frames }
+import ./end_to_end/harness { after_incomplete, bytes_of, incomplete, refusal, with_machine }
+import ./end_to_end/harness { with_tool }
+import ./end_to_end/samples { Bounds, frame_text, pair_bonds, pairs, sample, slab, snapped_frames }
 
 test "a dump comes back snapped to the grid" with scenarios {
   with_tool(() => {
@@ -68,6 +69,49 @@ test "each frame can be had by itself" with scenarios {
       expect run_command("unpack a --frame {number}")
         == refusal(2, "there's no frame {number}, since they go from 1 to 3")
     }
+  })
+}
+
+// A frame of a hydroxide ion and a sodium ion, in a box that doesn't wrap along z.
+fn ion_frame(time_step: Int, rows: [Str], columns: Str = "id element x y z") -> Text {
+  frame_text(time_step, rows, columns, Bounds { ..slab, walls: ["0 10", "0 10", "-5 5"] })
+}
+
+const units = "ITEM: UNITS\nreal\n"
+
+test "a run with CR LF, units and bonds outlasts refused commands, and gives a molecule's crossings"
+    with scenarios {
+  start = units
+    + ion_frame(0, ["7 Na 5 5 0", "3 O 9.6 1.1 4.4", "4 H 9.9 1.375 4.9"])
+    + ion_frame(10, ["4 H 0.2 1.4 -4.6", "7 Na 5.1 5 0", "3 O 9.95 1.2 4.6"])
+  last = ion_frame(20, ["3 O 0.3 9.8 4.7", "4 H 0.6 0.1 -4.375", "7 Na 5.2 5 0"])
+  with_machine(() => {
+    write_file("in", (start + last).replace("\n", "\r\n"))
+    write_file("bonds", "Bonds\n\n1 1 3 4\n")
+    expect run_command("pack in -o a --grid 0.25 --bonds bonds --stretch 2") == CommandResult {}
+
+    expect run_command("pack - -o a --grid 1 --salvage", input: start + incomplete)
+      == after_incomplete(2)
+    expect run_command("pack in -o ./in --grid 0.25") == refusal(2, "--out is one of the inputs")
+    expect run_command("unpack a --frame 4")
+      == refusal(2, "there's no frame 4, since they go from 1 to 3")
+    expect run_command("info in")
+      == refusal(1, "this isn't an archive that this version of ptq can read")
+
+    columns = "id element x y z ix iy iz"
+    molecule = units
+      + ion_frame(0, ["3 O 9.5 1 4.5 0 0 0", "4 H 9.875 1.5 4.875 0 0 0"], columns)
+      + ion_frame(10, ["4 H 0.25 1.5 -4.5 1 0 0", "3 O 9.875 1.25 4.5 0 0 0"], columns)
+      + ion_frame(20, ["3 O 0.25 9.75 4.75 1 -1 0", "4 H 0.5 0 -4.25 1 0 0"], columns)
+    expect run_command("unpack a --molecule 2 --images") == CommandResult { stdout: molecule }
+  })
+}
+
+test "ITEM: ATOMS may be on the box's last line, and comes back on its own" with scenarios {
+  with_tool(() => {
+    input = sample.replace("\nITEM: ATOMS", "ITEM: ATOMS")
+    expect run_command("pack - -o b --grid 0.01", input: input) == CommandResult {}
+    expect run_command("unpack b").stdout == sample
   })
 }
 

@@ -2,7 +2,7 @@
 
 import server/scenarios { CommandResult, run_command, write_file }
 import ./harness { refusal, with_tool }
-import ./samples { Bounds, narrow, path_text, slab, snapped_frames }
+import ./samples { Bounds, frame_text, narrow, path_text, slab, snapped_frames }
 
 // The last jump along x is just over half of the box, and is exactly half once it's snapped.
 test "crossings are counted before snapping, if the dump has no image flags" with scenarios {
@@ -48,6 +48,20 @@ test "a dump with both kinds of coordinate can keep the ones that have its cross
     advice = "to keep the crossings, --drop each of x, y and z"
     expect run_command("pack in -o a --grid 1")
       == refusal(1, "frame 2, row 1: xu has changed since the first frame ({advice})")
+  })
+}
+
+test "unwrapped coordinates that were kept stay in their copies of the box" with scenarios {
+  box = Bounds { walls: ["0 10", "0 10", "-5 5"] }
+  with_tool(() => {
+    columns = "id x y z xu yu zu"
+    input = frame_text(0, ["1 9.04 1 0 19.04 1 0"], columns, box)
+      + frame_text(10, ["1 9.98 9.74 0 39.98 -0.26 0"], columns, box)
+    write_file("in", input)
+    expect run_command("pack in -o a --grid 0.1 --drop x --drop y --drop z") == CommandResult {}
+    expect run_command("unpack a --images").stdout
+      == frame_text(0, ["1 19 1 0"], "id xu yu zu", box)
+        + frame_text(10, ["1 39.95 -0.3 0"], "id xu yu zu", box)
   })
 }
 

@@ -9,7 +9,7 @@ import ../grid
 import ../layout
 import ../output
 import ../sections { Manifest }
-import ./harness { as_damaged, bytes_of, refusal, with_tool }
+import ./harness { after_incomplete, as_damaged, bytes_of, incomplete, with_tool }
 import ./samples { Bounds, frame_text, next_job, snapped_frames }
 
 test "an archive with any byte changed, or cut short anywhere, is refused" with scenarios {
@@ -112,12 +112,6 @@ test "info and unpack accept just the archives in which each atom has a row and 
       }
     }
   })
-}
-
-const incomplete = "ERROR: this dump is incomplete, since ptq couldn't read all of its archive\n"
-
-fn after_incomplete(frame: Int) -> CommandResult {
-  refusal(1, "frame {frame}: the dump is incomplete, since unpack couldn't read all of its archive")
 }
 
 test "repacking a damaged archive changes nothing" with scenarios {

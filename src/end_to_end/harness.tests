@@ -32,6 +32,13 @@ pub fn left_out(number: Int) -> CommandResult {
   CommandResult { stderr: "ptq: frame {number} is unfinished, so it was left out\n" }
 }
 
+pub const incomplete =
+  "ERROR: this dump is incomplete, since ptq couldn't read all of its archive\n"
+
+pub fn after_incomplete(frame: Int) -> CommandResult {
+  refusal(1, "frame {frame}: the dump is incomplete, since unpack couldn't read all of its archive")
+}
+
 pub const unknown_time_step =
   "its time step is missing, or isn't a whole number that fits in 64 bits"
 
