@@ -6,29 +6,24 @@ import sys
 from pathlib import Path
 
 sys.dont_write_bytecode = True
-sys.path.insert(0, os.path.join(os.path.dirname(os.path.abspath(__file__)), "..", "demo"))
-import water
+from support import ptq, try_ptq, water
 
 INCOMPLETE = b"ERROR: this dump is incomplete, since ptq couldn't read all of its archive\n"
 archive = Path("run.ptq")
 
 
-def ptq(command, text=b""):
-    return subprocess.run([os.environ["PROGRAM"], *command.split()], input=text, capture_output=True)
-
-
 def unpack_to(out):
     if out != "-o pipe":
-        return ptq(f"unpack {archive} {out}")
+        return try_ptq(f"unpack {archive} {out}")
     with open("piped", "wb") as piped, subprocess.Popen(["cat", "pipe"], stdout=piped):
-        done = ptq(f"unpack {archive} {out}")
+        done = try_ptq(f"unpack {archive} {out}")
     done.stdout = Path("piped").read_bytes()
     return done
 
 
 def check_run(molecule_count):
     water.write_dump("water.dump", molecule_count, 40)
-    ptq(f"pack water.dump -o {archive} --grid 0.001 --stretch 10").check_returncode()
+    ptq(f"pack water.dump -o {archive} --grid 0.001 --stretch 10")
     whole = archive.read_bytes()
     lines = ptq(f"unpack {archive}").stdout.splitlines(keepends=True)
     for stretch in range(4):
@@ -40,7 +35,8 @@ def check_run(molecule_count):
             done = unpack_to(out)
             assert (done.returncode, done.stderr) == (1, b"ptq: the archive is damaged or cut short\n")
             assert done.stdout == printed, (molecule_count, stretch, out)
-        assert ptq(f"pack - -o {archive} --grid 0.001 --every 2 --salvage", printed).returncode == 1
+        repacked = try_ptq(f"pack - -o {archive} --grid 0.001 --every 2 --salvage", printed)
+        assert repacked.returncode == 1
         assert archive.read_bytes() == damaged
 
 

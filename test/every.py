@@ -1,12 +1,10 @@
 #!/usr/bin/env python3
 """Thins runs that the built program reads in many batches, and compares them with whole ones."""
-import os
-import subprocess
+import sys
 from pathlib import Path
 
-
-def ptq(command, text=""):
-    return subprocess.check_output([os.environ["PROGRAM"], *command.split()], input=text, text=True)
+sys.dont_write_bytecode = True
+from support import ptq
 
 
 def frame(time, atom_count, has_images=False):
@@ -28,9 +26,9 @@ def check_run(atom_count, frame_count, strides):
     Path("run.dump").write_text(text)
     for stride in strides:
         kept = "".join(frame(time, atom_count, True) for time in range(0, frame_count, stride))
-        for dump, piped in [("run.dump", ""), ("-", text)]:
+        for dump, piped in [("run.dump", b""), ("-", text.encode())]:
             ptq(f"pack {dump} -o run.ptq --grid 1 --stretch 5 --every {stride}", piped)
-            assert ptq("unpack run.ptq --images") == kept, (atom_count, stride, dump)
+            assert ptq("unpack run.ptq --images").stdout.decode() == kept, (atom_count, stride, dump)
 
 
 # With the longer strides, whole batches are skipped.

@@ -9,23 +9,21 @@ import sys
 from pathlib import Path
 
 sys.dont_write_bytecode = True
-sys.path.insert(0, os.path.join(os.path.dirname(os.path.abspath(__file__)), "..", "demo"))
-import water
+from support import PROGRAM, ptq, water
 
-PROGRAM = os.environ["PROGRAM"]
 PACK = "--grid 0.001 --bonds water.data"
 archive = Path("run.ptq")
 
 
-def ptq(command, text=b""):
-    """Returns what it printed on standard error."""
-    done = subprocess.run([PROGRAM, *command.split()], input=text, capture_output=True)
-    assert (done.returncode, done.stdout) == (0, b""), (command, done.returncode, done.stderr)
+def store(command, stdin=b""):
+    """Runs a pack or an append, and returns what it printed on standard error."""
+    done = ptq(command, stdin)
+    assert done.stdout == b"", command
     return done.stderr.decode()
 
 
 def in_one_go(frames):
-    ptq(f"pack - -o whole.ptq {PACK}", b"".join(frames))
+    store(f"pack - -o whole.ptq {PACK}", b"".join(frames))
     return Path("whole.ptq").read_bytes()
 
 
@@ -49,7 +47,7 @@ def check_chain(frames, jobs):
         for start, end in jobs:
             text = b"".join(frames[start:end]) + frames[end][: rng.randrange(1, len(frames[end]))]
             Path("job.dump").write_bytes(text)
-            note = ptq(f"{command} --salvage", text if dump == "-" else b"")
+            note = store(f"{command} --salvage", text if dump == "-" else b"")
             assert note == f"ptq: frame {end - start + 1} is unfinished, so it was left out\n", note
             assert archive.read_bytes() == in_one_go(frames[:end]), (dump, start, end)
             command = f"append {archive} {dump} --restart"
@@ -80,7 +78,7 @@ def check_stops(frames):
             process.kill()
         assert archive.read_bytes() == before and len(set(os.listdir()) - names) == 1
 
-    assert ptq("append link.ptq job.dump --restart") == ""
+    assert store("append link.ptq job.dump --restart") == ""
     assert archive.read_bytes() == after and set(os.listdir()) == names
     assert archive.stat().st_mode & 0o777 == 0o640
 

@@ -1,17 +1,15 @@
 #!/usr/bin/env python3
 """Sends long and wide runs through the built program, and checks them in exact decimals."""
 import os
-import subprocess
 import sys
 from decimal import Decimal
 
 sys.dont_write_bytecode = True
-sys.path.insert(0, os.path.join(os.path.dirname(os.path.abspath(__file__)), "..", "demo"))
-import water
+from support import ptq, water
 
 
-def ptq(command):
-    return subprocess.check_output([os.environ["PROGRAM"], *command.split()], text=True)
+def unpack(arguments):
+    return ptq(f"unpack {arguments}").stdout.decode()
 
 
 def frames_of(text):
@@ -43,13 +41,13 @@ def check_run(molecule_count, frame_count, step, most_bits, shuffles=False):
 
     with open("water.dump") as file:
         originals = frames_of(file.read())
-    frames = frames_of(ptq("unpack water.ptq"))
+    frames = frames_of(unpack("water.ptq"))
     assert len(frames) == frame_count
     for original, restored in zip(originals, frames):
         check_frame(original, restored, Decimal(step))
 
-    assert frames_of(ptq(f"unpack water.ptq --frame {frame_count}")) == frames[-1:]
-    molecule = frames_of(ptq(f"unpack water.ptq --molecule {molecule_count}"))
+    assert frames_of(unpack(f"water.ptq --frame {frame_count}")) == frames[-1:]
+    molecule = frames_of(unpack(f"water.ptq --molecule {molecule_count}"))
     assert [rows for _, rows in molecule] == [
         [row for row in rows if row.split()[1] == str(molecule_count)] for _, rows in frames
     ]
@@ -75,4 +73,4 @@ text = "".join(f"ITEM: TIMESTEP\n{time}\n{still}" for time in range(1024))
 with open("still.dump", "w") as file:
     file.write(text)
 ptq("pack still.dump -o still.ptq --grid 1 --stretch 1024")
-assert ptq("unpack still.ptq") == text
+assert unpack("still.ptq") == text
