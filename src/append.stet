@@ -3,17 +3,14 @@
 // A section's checksum depends on its offset, which doesn't change here, so finished stretches are
 // copied as they are. One that isn't full is decoded, and is stored again with the new frames.
 
-import io
 import parallel
 import ./archive { Contents, Reader, Stretch, StretchSize, Unreadable }
 import ./chunk { Band, Span }
 import ./coordinates { Coordinates }
-import ./crossings { Counter }
 import ./dump
-import ./frames { Frame, Heading }
-import ./grid { Snapped }
+import ./frames { Frame }
 import ./output { Output }
-import ./pack { Packer }
+import ./packer { Packer }
 import ./selection { Selection }
 import ./source { Source }
 import ./time_steps
@@ -30,13 +27,13 @@ AfterGap is Shown {
   }
 }
 
+// Returns the number of the frame that salvage left out, if there is one.
 pub fn run(
   edit reader: Reader,
-  edit input: Source,
+  take input: Source,
   settings: Settings,
   edit output: Output,
-  add: fn([u8]) fails io.Error,
-) {
+) -> Int? {
   chosen = selection.all(edit reader.manifest)
   (parser, first_heading) = input.peek(text => {
     dump.Parser.after(chosen.lines.roster, text, reader.manifest.step, settings.dropped)
@@ -46,11 +43,12 @@ pub fn run(
   kept = if settings.restarts { frames_before(reader, first) } else { reader.frame_count() }
   if kept <= reader.gap_count { fail AfterGap { frame: kept } }
   if not settings.restarts { time_steps.check_follows(archive_last, first) }
-  var packer = reopen(reader, chosen, kept, settings.stretch_size, edit output)
-  last_heading =
-    packer.add_dump(edit input, parser, edit output, add) else panic("its first frame was seen")
+  var packer = reopen(reader, chosen, kept, input, parser, settings.stretch_size, edit output)
+  while packer.add_batch(edit output) {}
   if settings.restarts {
-    time_steps.check_catches_up(archive_last, time_steps.in_dump(last_heading, input.frame_count))
+    last_heading = packer.last_heading else panic("its first frame was seen")
+    last = time_steps.in_dump(last_heading, packer.input.frame_count)
+    time_steps.check_catches_up(archive_last, last)
   }
 
   packer.finish(edit output)
@@ -81,6 +79,8 @@ fn reopen(
   reader: Reader,
   chosen: Selection,
   frame_count: Size,
+  take input: Source,
+  take parser: dump.Parser,
   stretch_size: StretchSize,
   edit output: Output,
 ) -> Packer {
@@ -92,13 +92,10 @@ fn reopen(
   end = frame_count - stretch.first_frame
   is_finished = end == stretch.frame_count and end >= stretch_size
   writer = archive.Writer.resume(reader, last + Int(is_finished), edit output)
-  var packer = Packer { writer, bundles: reader.manifest.bundles, stretch_size }
+  var packer = Packer.new(input, parser, writer, reader.manifest.bundles, stretch_size)
   frames =
     read_frames(reader, chosen, stretch, Span { start: if is_finished { end - 1 } else { 0 }, end })
-  if reader.manifest.columns.lacks_crossings() {
-    packer.counter = counter_after(frames[frames.size - 1])
-  }
-
+  packer.count_on_from(frames[frames.size - 1])
   if not is_finished { packer.add_frames(frames, edit output) }
   packer
 }
@@ -131,15 +128,4 @@ fn coordinates_in(bands: [Band], time: Size) -> Coordinates {
   }
 
   joined
-}
-
-fn counter_after(frame: Frame) -> Counter {
-  (snapped, axes) = (frame.coordinates, frame.heading.axes)
-  positions = List.filled_by(snapped.words.size, at => {
-    coordinate = snapped.get(at)
-    axes[at % 3].restore(Snapped { box: coordinate.box, cell: coordinate.cell })
-      else panic("it was checked when it was decoded")
-  })
-
-  Counter.resume(positions, List.filled_by(snapped.words.size, at => snapped.get(at).image), axes)
 }

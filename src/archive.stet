@@ -46,7 +46,7 @@ Unreadable is Shown {
 }
 
 // `offset` is how much has been written.
-pub type Writer { offset: Size, index: List<u8> = [], pub gap_count: Size = 0 }
+pub type Writer { offset: Size, index: List<u8> = [], gap_count: Size = 0 }
 
 pub fn Writer.start(manifest: Manifest, edit output: Output) -> Writer {
   output.add(signature)
@@ -131,6 +131,9 @@ pub fn Writer.add_stretch(edit self, stretch: [Frame], bundles: [Bundle], edit o
   directory_size = add_section(directory.encode(), edit @offset, edit output)
   put_entry(stretch.size, directory.chunk_sizes.sum(), directory_size, edit @index)
 }
+
+// Marks this many more of the archive's first frames as having a gap after them.
+pub fn Writer.add_gaps(edit self, count: Size) { @gap_count += count }
 
 pub fn Writer.finish(edit self, edit output: Output) {
   if @gap_count > 0 {

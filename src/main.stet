@@ -87,20 +87,20 @@ fn check_apart(input: Path?, output: Path?) {
 }
 
 // Standard input may be a file too, as in `< dump`, and then it mustn't be the output either.
-fn open_dump(dump: Path?, out: Path) -> Source {
+fn open_dump(dump: Path?, out: Path, salvages: Bool) -> Source {
   if dump is some(path) {
     check_apart(path, out)
     is_regular = io.stat(path)?.kind == :file
     return if is_regular {
-      Source.of_file(io.open(path))
+      Source.of_file(io.open(path), salvages)
     } else {
-      Source.of_stream(io.reader(path))
+      Source.of_stream(io.reader(path), salvages)
     }
   }
 
   if io.stat(out)?.kind == :file { check_apart("/dev/stdin", out) }
-  file = io.open_stdin() else return Source.of_stream(io.stdin())
-  Source.of_file(file)
+  file = io.open_stdin() else return Source.of_stream(io.stdin(), salvages)
+  Source.of_file(file, salvages)
 }
 
 fn run_pack(dump: cli.FileOrDash, options: PackOptions) {
@@ -115,10 +115,8 @@ fn run_pack(dump: cli.FileOrDash, options: PackOptions) {
 
   var left_out: Int? = none
   output.save_or_print(options.out.path(), (edit out, add) => {
-    var input = open_dump(dump.path(), options.out.path())
-    input.salvages = options.salvage
-    pack.run(edit input, settings, edit out, add)
-    left_out = input.left_out
+    input = open_dump(dump.path(), options.out.path(), options.salvage)
+    left_out = pack.run(input, settings, edit out, add)
   })
 
   report_left_out(left_out)
@@ -134,11 +132,12 @@ fn run_append(file: cli.File, dump: cli.FileOrDash, options: AppendOptions) {
   var left_out: Int? = none
   turn = turns.wait_for_turn(file.path())
   var reader = archive.Reader.open(io.open(file.path()))
-  output.save(file.path(), turn, (edit out, add) => {
-    var input = open_dump(dump.path(), file.path()) catch OutputIsInput(_) { fail DumpIsArchive {} }
-    input.salvages = options.salvage
-    append.run(edit reader, edit input, settings, edit out, add)
-    left_out = input.left_out
+  output.save(file.path(), turn, (edit out, _) => {
+    input = open_dump(dump.path(), file.path(), options.salvage) catch OutputIsInput(_) {
+      fail DumpIsArchive {}
+    }
+
+    left_out = append.run(edit reader, input, settings, edit out)
   })
 
   report_left_out(left_out)

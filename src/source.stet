@@ -39,21 +39,23 @@ fn bad_frame(number: Int, text: [u8], take problem: dump.Invalid) -> BadFrame {
 // If it `salvages`, an unfinished last frame isn't refused, and `left_out` gets its number.
 pub type Source {
   reader: io.Reader,
+  salvages: Bool,
   file: io.File? = none,
   end: Size = 0,
   piece_size: Size = piece_size,
   frame_size: Size = 0,
-  pub salvages: Bool = false,
   pub readonly frame_count: Size = 0,
   pub readonly left_out: Int? = none,
 }
 
-pub fn Source.of_stream(take reader: io.Reader) -> Source { Source { reader } }
+pub fn Source.of_stream(take reader: io.Reader, salvages: Bool) -> Source {
+  Source { reader, salvages }
+}
 
-pub fn Source.of_file(take file: io.File) -> Source {
+pub fn Source.of_file(take file: io.File, salvages: Bool) -> Source {
   reader = file.reader()
-  end = reader.size() else return Source { reader: file.into_reader() }
-  Source { reader, file, end }
+  end = reader.size() else return Source.of_stream(file.into_reader(), salvages)
+  Source { reader, salvages, file, end }
 }
 
 // Passes the first frame's text to `look`, and leaves it to be read again.

@@ -7,8 +7,8 @@ with Fs, Disk, FileInfo, FileControl = FakeDisk.new(), Stdin = FakeStdin.new([])
 // Returns the frames and says if one was left out, or else says why they're refused.
 fn read_all(text: [u8], step: Int, piece: Size, salvages: Bool = false) -> (List<Frame>, Text) {
   Fs.files["dump"] = copy text
-  var source = Source.of_file(io.open("dump")), frames = List<Frame>()
-  (source.piece_size, source.salvages) = (piece, salvages)
+  var source = Source.of_file(io.open("dump"), salvages), frames = List<Frame>()
+  source.piece_size = piece
   {
     scanner = Scanner.new(source.peek(first => dump.Parser.new(first, step, [])))
     while source.next(scanner, 3) is some(batch) { frames.extend(batch) }
@@ -81,7 +81,7 @@ test "small frames may follow a large one" {
 test "ordinary frames are all read in pieces" {
   run = plain.any_run(1, 70, 9)
   Fs.files["dump"] = copy run.text().bytes
-  var source = Source.of_file(io.open("dump"))
+  var source = Source.of_file(io.open("dump"), false)
   source.piece_size = 1024
   scanner = Scanner.new(source.peek(first => dump.Parser.new(first, run.step, [])))
   expect source.read_large(scanner, 20).size == 9
