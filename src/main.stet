@@ -113,10 +113,9 @@ fn run_pack(dump: cli.FileOrDash, options: PackOptions) {
     bonded_ids: if options.bonds is some(file) { bonds.parse(io.read(file.path())) } else { [] },
   }
 
-  var left_out: Int? = none
-  output.save_or_print(options.out.path(), (edit out, add) => {
+  left_out = output.save_or_print(options.out.path(), (edit out, add) => {
     input = open_dump(dump.path(), options.out.path(), options.salvage)
-    left_out = pack.run(input, settings, edit out, add)
+    pack.run(input, settings, edit out, add)
   })
 
   report_left_out(left_out)
@@ -129,15 +128,14 @@ fn run_append(file: cli.File, dump: cli.FileOrDash, options: AppendOptions) {
     restarts: options.restart,
   }
 
-  var left_out: Int? = none
   turn = turns.wait_for_turn(file.path())
   var reader = archive.Reader.open(io.open(file.path()))
-  output.save(file.path(), turn, (edit out, _) => {
+  left_out = output.save_in_turn(file.path(), turn, (edit out) => {
     input = open_dump(dump.path(), file.path(), options.salvage) catch OutputIsInput(_) {
       fail DumpIsArchive {}
     }
 
-    left_out = append.run(edit reader, input, settings, edit out)
+    append.run(edit reader, input, settings, edit out)
   })
 
   report_left_out(left_out)

@@ -14,26 +14,47 @@ import ./turns { Turn }
 pub type Output = file(Writer, Size) | standard | held(List<u8>)
 
 // Bytes that are held have to be passed to `fill`'s second argument, as by `drain`.
-pub fn save_or_print<E>(
+pub fn save_or_print<R: Owned, E>(
   path: Path?,
-  fill: fn(edit Output, fn([u8]) fails io.Error) fails E | io.Error,
-) {
-  target = path else {
+  fill: fn(edit Output, fn([u8]) fails io.Error) -> R fails E | io.Error,
+) -> R {
+  var result: R? = none
+  if path is some(target) {
+    result = save_unless_stream(target, (edit output) => {
+      fill(edit output, _ => panic("nothing is held"))
+    })
+
+    if result is none {
+      var output = Output.held([])
+      write_in_order(target, add => {
+        result = fill(edit output, add)
+        output.drain(add)
+      })
+    }
+  } else {
     var output = Output.standard
-    return io.with_stdout(add => fill(edit output, add))
+    io.with_stdout(add => { result = fill(edit output, add) })
   }
 
+  take result else panic("fill has returned")
+}
+
+// Returns none if the path can't be saved to, since it may be a pipe or a device.
+//
+// A stat wouldn't tell, because /dev/stdout may lead to a regular file that mustn't be replaced.
+// But a save refuses all such paths before it calls `fill`, so that's how they're known. A file
+// that's really denied is refused in the same way, and `io.save_or_print` then refuses it again.
+fn save_unless_stream<R: Owned, E>(
+  path: Path,
+  fill: fn(edit Output) -> R fails E | io.Error,
+) -> R? {
   var has_begun = false
-  save(target, none, (edit output, held) => {
+  some(save(path, (edit output) => {
     has_begun = true
-    fill(edit output, held)
-  }) catch io.Error(e) {
+    fill(edit output)
+  })) catch io.Error(e) {
     if has_begun or e.reason is not :invalid | :not_file | :denied { fail e }
-    var output = Output.held([])
-    write_in_order(target, add => {
-      fill(edit output, add)
-      output.drain(add)
-    })
+    none
   }
 }
 
@@ -50,39 +71,59 @@ fn write_in_order<E>(path: Path, fill: fn(fn([u8]) fails io.Error) fails E) {
   if take failure is some(e) { fail e }
 }
 
-// Replaces a regular file all at once, or else leaves it as it was. With a turn, it has to be the
-// file that the turn began with.
-pub fn save<E>(
-  path: Path,
-  turn: read Turn?,
-  fill: fn(edit Output, fn([u8]) fails io.Error) fails E | io.Error,
-) {
-  leftovers.remove(path)
+// Replaces a regular file all at once, or else leaves it as it was.
+fn save<R: Owned, E>(path: Path, fill: fn(edit Output) -> R fails E | io.Error) -> R {
   var name_lock: io.File? = none
-  save_until_signal(path, (edit writer) => {
-    {
-      var output = Output.file(writer.take(), 0)
-      fill(edit output, _ => panic("nothing is held"))
-      :file(used, _) = take output else panic("it's still the same file")
-      writer = used
-      writer.sync()  // So that little time passes between the last look and the rename.
-    } catch failure {
+  result = replace_file(path, (edit writer) => {
+    filled = fill_file(edit writer, fill)
+    name_lock = turns.lock_name(path)
+    filled
+  })
+
+  _ = take name_lock  // It has to last until the rename is done.
+  result
+}
+
+// The same, but it fails unless the file is still the one that the turn began with.
+pub fn save_in_turn<R: Owned, E>(
+  path: Path,
+  turn: Turn,
+  fill: fn(edit Output) -> R fails E | io.Error,
+) -> R {
+  replace_file(path, (edit writer) => {
+    filled = fill_file(edit writer, fill) catch failure {
       // An archive that was overwritten would otherwise be called damaged.
-      if turn is some(own) { own.check_unchanged(path) }
+      turn.check_unchanged(path)
       fail failure
     }
 
-    if turn is some(own) { own.hold_name(path) } else { name_lock = turns.hold_name(path) }
+    turn.prepare_to_replace(path)
+    filled
   })
-
-  _ = take name_lock
 }
 
-// A signal would leave the unfinished file behind, using up quota. So it first cancels the save,
-// which removes that file, and only then ends the program.
-fn save_until_signal<E>(path: Path, fill: fn(edit Writer) fails E | io.Error) {
+fn fill_file<R: Owned, E>(edit writer: Writer, fill: fn(edit Output) -> R fails E | io.Error) -> R {
+  var output = Output.file(writer.take(), 0)
+  result = fill(edit output)
+  :file(used, _) = take output else panic("it's still the same file")
+  writer = used
+  writer.sync()  // So that little time passes between an append's last look and the rename.
+  result
+}
+
+// Has `fill` write a hidden file, and then renames that. A signal would leave the hidden file
+// behind, using up quota. So it first cancels the save, which removes that file, and only then ends
+// the program.
+fn replace_file<R: Owned, E>(path: Path, fill: fn(edit Writer) -> R fails E | io.Error) -> R {
+  leftovers.remove(path)
+  var result: R? = none
   (failure, received) = sockets.until_signal([:int, :term, :hup], 30s, () => {
-    file_changes.save_by_writer(path, fill) catch io.Error(e) { return some(e) }
+    file_changes.save_by_writer(path, (edit writer) => {
+      result = fill(edit writer)
+    }) catch io.Error(e) {
+      return some(e)
+    }
+
     none
   })
 
@@ -92,6 +133,7 @@ fn save_until_signal<E>(path: Path, fill: fn(edit Writer) fails E | io.Error) {
   }
 
   if failure is some(e) { fail e }
+  take result else panic("a save that succeeds has been filled")
 }
 
 // Moves the output out, as for a fold to add to. It has to be put back.

@@ -49,11 +49,11 @@ test "on a disk with no locks, a save goes ahead, and an append still sees a cha
   io.save("out", "old")
   for _ in 0..8 { Disk.lock.answer_next(:failed(:unsupported)) }
   (first, second) = (turns.wait_for_turn("out"), turns.wait_for_turn("out"))
-  save("out", first, (edit output, _) => output.add("first"))
-  expect save("out", second, (edit output, _) => output.add("second")) fails turns.Replaced {}
+  save_in_turn("out", first, (edit output) => output.add("first"))
+  expect save_in_turn("out", second, (edit output) => output.add("second")) fails turns.Replaced {}
   expect io.read("out") == "first".bytes
 
   Disk.lock.answer_next(:failed(:unsupported))
-  save("out", none, (edit output, _) => output.add("packed"))
+  save("out", (edit output) => output.add("packed"))
   expect io.read("out") == "packed".bytes
 }

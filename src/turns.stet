@@ -63,13 +63,13 @@ pub fn Turn.check_unchanged(self, path: Path) {
 }
 
 // After this, the archive may be replaced.
-pub fn Turn.hold_name(self, path: Path) {
+pub fn Turn.prepare_to_replace(self, path: Path) {
   wait_until(@file, () => try_lock(@file, name_byte))
   @check_unchanged(path)
 }
 
 // For a run that replaces whatever is there. It holds the name until the result is dropped.
-pub fn hold_name(path: Path) -> io.File? {
+pub fn lock_name(path: Path) -> io.File? {
   loop {
     file = io.open_to_write(path, create: false) catch io.Error { reason: :missing, .. } {
       return none
