@@ -113,10 +113,13 @@ fn run_pack(dump: cli.FileOrDash, options: PackOptions) {
     bonded_ids: if options.bonds is some(file) { bonds.parse(io.read(file.path())) } else { [] },
   }
 
-  left_out = output.save_or_print(options.out.path(), (edit out, add) => {
-    input = open_dump(dump.path(), options.out.path(), options.salvage)
-    pack.run(input, settings, edit out, add)
+  path = options.out.path()
+  left_out = output.save_unless_stream(path, (edit out) => {
+    pack.run(open_dump(dump.path(), path, options.salvage), settings, edit out)
   })
+    else output.write_stream(path, add => {
+      pack.stream(open_dump(dump.path(), path, options.salvage), settings, add)
+    })
 
   report_left_out(left_out)
 }
@@ -156,10 +159,10 @@ fn run_unpack(file: cli.File, options: UnpackOptions) {
     adds_images: options.images,
   }
 
-  output.save_or_print(
-    options.out?.path(),
-    (edit out, add) => unpack.run(edit reader, request, edit out, add),
-  )
+  path = options.out?.path()
+    else return output.print((edit out) => unpack.run(edit reader, request, edit out))
+  output.save_unless_stream(path, (edit out) => unpack.run(edit reader, request, edit out))
+    else output.write_stream(path, add => unpack.stream(edit reader, request, add))
 }
 
 fn run(command: Command) {

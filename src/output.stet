@@ -1,7 +1,8 @@
 // Writes where `io.save_or_print` would, in a way that lets other cores work meanwhile.
 //
-// The `add` that `save_or_print` gives can't be called beside other threads. So files and standard
-// output are written directly, and `add` is only used for the rest, such as named pipes.
+// Jobs write to an Output, which any core can add to. But std only lets us reach a *stream*, such
+// as a named pipe or a device, through a closure, which can't be stored or called beside other
+// threads. So a job gets either an Output or, for a stream, that closure.
 
 import file_changes { Writer }
 import io
@@ -10,41 +11,23 @@ import tasks
 import ./leftovers
 import ./turns { Turn }
 
-// A file comes with how much of it has been synced.
-pub type Output = file(Writer, Size) | standard | held(List<u8>)
+pub type Output =
+  | file(writer: Writer, synced: Size)
+  | standard(has_printed: Bool)
+  | memory(List<u8>)
 
-// Bytes that are held have to be passed to `fill`'s second argument, as by `drain`.
-pub fn save_or_print<R: Owned, E>(
-  path: Path?,
-  fill: fn(edit Output, fn([u8]) fails io.Error) -> R fails E | io.Error,
-) -> R {
-  var result: R? = none
-  if path is some(target) {
-    result = save_unless_stream(target, (edit output) => {
-      fill(edit output, _ => panic("nothing is held"))
-    })
-
-    if result is none {
-      var output = Output.held([])
-      write_in_order(target, add => {
-        result = fill(edit output, add)
-        output.drain(add)
-      })
-    }
-  } else {
-    var output = Output.standard
-    io.with_stdout(add => { result = fill(edit output, add) })
-  }
-
-  take result else panic("fill has returned")
+// Has `fill` write to standard output.
+pub fn print<E>(fill: fn(edit Output) fails E | io.Error) {
+  var output = Output.standard(false)
+  io.with_stdout(_ => fill(edit output))
 }
 
-// Returns none if the path can't be saved to, since it may be a pipe or a device.
+// Has `fill` write a regular file. Returns none if the path may be a stream's, for `write_stream`.
 //
 // A stat wouldn't tell, because /dev/stdout may lead to a regular file that mustn't be replaced.
 // But a save refuses all such paths before it calls `fill`, so that's how they're known. A file
-// that's really denied is refused in the same way, and `io.save_or_print` then refuses it again.
-fn save_unless_stream<R: Owned, E>(
+// that's really denied is refused in the same way, and then again by `write_stream`.
+pub fn save_unless_stream<R: Owned, E>(
   path: Path,
   fill: fn(edit Output) -> R fails E | io.Error,
 ) -> R? {
@@ -58,17 +41,22 @@ fn save_unless_stream<R: Owned, E>(
   }
 }
 
+// Gives `fill` the closure that adds to a stream. What it has added is written even if it fails.
+//
 // If `io.save_or_print` saw a failure, it would drop the last of what was added to a pipe, a device
 // or a descriptor's empty file. It does have to see one for anything that it might replace.
-fn write_in_order<E>(path: Path, fill: fn(fn([u8]) fails io.Error) fails E) {
+pub fn write_stream<R: Owned, E>(path: Path, fill: fn(fn([u8]) fails io.Error) -> R fails E) -> R {
   is_stream = io.stat(path) is some(found) and (found.kind != :file or found.size == 0)
-  var failure: E? = none
-  io.save_or_print(path, add => fill(add) catch e {
+  var result: R? = none, failure: E? = none
+  io.save_or_print(path, add => {
+    result = fill(add)
+  } catch e {
     if not is_stream { fail e }
     failure = e
   })
 
   if take failure is some(e) { fail e }
+  take result else panic("it would have failed otherwise")
 }
 
 // Replaces a regular file all at once, or else leaves it as it was.
@@ -133,19 +121,33 @@ fn replace_file<R: Owned, E>(path: Path, fill: fn(edit Writer) -> R fails E | io
   }
 
   if failure is some(e) { fail e }
-  take result else panic("a save that succeeds has been filled")
+  take result else panic("it would have failed otherwise")
 }
 
-// Moves the output out, as for a fold to add to. It has to be put back.
-pub fn Output.take(edit self) -> Output { replace(edit self, :held([])) }
+// Moves the output out, as for a fold to add to, and it has to be put back. If the fold fails,
+// what's left still leads to the same place: standard output can be added to, and a file counts as
+// closed.
+pub fn Output.take(edit self) -> Output {
+  match edit self {
+    :file(writer, synced) => :file(writer.take(), synced)
+    :standard(has_printed) => :standard(has_printed)
+    :memory(bytes) => :memory(bytes.take())
+  }
+}
 
 pub fn Output.add(edit self, bytes: [u8]) {
   match edit self {
     :file(writer, _) => writer.add(bytes)
-    :standard => Stdout.write(bytes)
-    :held(held) => held.extend(bytes)
+    :standard(has_printed) => {
+      Stdout.write(bytes)
+      has_printed = true
+    }
+    :memory(held) => held.extend(bytes)
   }
 }
+
+// Whether someone may have seen a part of the output. A file is only seen once it's whole.
+pub fn Output.has_printed(self) -> Bool { self is :standard(true) }
 
 // Fails if a signal has canceled the save, or anything that was printed has been lost. Long work
 // has to call this often, since nothing else makes it stop early.
@@ -154,13 +156,14 @@ pub fn Output.check(self) {
     fail io.Error { path: writer.name, reason: :canceled }
   }
 
-  if self is :standard and Stdout.flush() is :failed(reason) {
+  if self is :standard(_) and Stdout.flush() is :failed(reason) {
     fail io.Error { path: "standard output", reason }
   }
 }
 
+// Passes on what's in memory.
 pub fn Output.drain(edit self, add: fn([u8]) fails io.Error) {
-  if edit self is :held(bytes) {
+  if edit self is :memory(bytes) {
     add(bytes)
     bytes.clear()
   }

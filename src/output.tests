@@ -8,7 +8,7 @@ type Refused {}
 
 // Writes enough to be worth syncing, and then waits in its other work while the sync goes on.
 fn save_with_early_sync(work_fails: Bool) {
-  save_or_print("out", (edit output, _) => {
+  save("out", (edit output) => {
     output.add(List.filled(sync_size, u8('a')))
     last = output.sync_during(() => {
       _ = tasks.sleep(1ms)

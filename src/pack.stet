@@ -21,15 +21,19 @@ pub data Settings {
 }
 
 // Returns the number of the frame that salvage left out, if there is one.
-pub fn run(
-  take input: Source,
-  take settings: Settings,
-  edit output: Output,
-  add: fn([u8]) fails io.Error,
-) -> Int? {
+pub fn run(take input: Source, take settings: Settings, edit output: Output) -> Int? {
   var packer = start(input, settings, edit output)
-  while packer.add_batch(edit output) { output.drain(add) }
+  while packer.add_batch(edit output) {}
   packer.finish(edit output)
+}
+
+// The same for a stream, which is given each batch once that has been stored in memory.
+pub fn stream(take input: Source, take settings: Settings, add: fn([u8]) fails io.Error) -> Int? {
+  var memory = Output.memory([]), packer = start(input, settings, edit memory)
+  while packer.add_batch(edit memory) { memory.drain(add) }
+  left_out = packer.finish(edit memory)
+  memory.drain(add)
+  left_out
 }
 
 fn start(take input: Source, take settings: Settings, edit output: Output) -> Packer {

@@ -23,12 +23,53 @@ Absent is Shown {
   }
 }
 
-pub fn run(
-  edit reader: archive.Reader,
-  request: Request,
-  edit output: Output,
-  add: fn([u8]) fails io.Error,
-) {
+// Whoever reads a pipe doesn't see the exit code, so a dump that fails partway ends with this.
+const incomplete_ending = "{dump.incomplete_line}\n"
+
+pub fn run(edit reader: archive.Reader, request: Request, edit output: Output) {
+  plan = Plan.new(edit reader, request)
+  {
+    if plan.has_small_stretches() {
+      print_by_stretches(reader, plan, edit output)
+    } else {
+      print_while_writing(reader, plan, edit output)
+    }
+  } catch failure {
+    if output.has_printed() {
+      output.add(incomplete_ending) catch _ {}
+    }
+
+    fail failure
+  }
+}
+
+// The same for a stream, which can't be written while other cores are printing.
+pub fn stream(edit reader: archive.Reader, request: Request, add: fn([u8]) fails io.Error) {
+  plan = Plan.new(edit reader, request)
+  var batch = Batch.new(), has_printed = false
+  {
+    for part in plan.parts {
+      contents = reader.read(part.stretch, part.span, plan.chosen.ranges)
+      var printer = Printer.new(contents, plan.chosen, plan.style)
+      while printer.fill(edit batch) {
+        batch.each_text(add)
+        has_printed = true
+      }
+    }
+  } catch failure {
+    if has_printed {
+      add(incomplete_ending) catch _ {}
+    }
+
+    fail failure
+  }
+}
+
+// Which frames and atoms are printed, and how.
+data Plan { parts: List<Part>, chosen: Selection, style: Style }
+data Part { stretch: archive.Stretch, span: Span }
+
+fn Plan.new(edit reader: archive.Reader, request: Request) -> Plan {
   if request.frame is some(number) and not (1 <= number <= reader.frame_count()) {
     fail Absent.frame(number, reader.frame_count())
   }
@@ -49,66 +90,26 @@ pub fn run(
     span: try wanted_span(stretch, request.frame),
   })
 
-  is_saved = output is :file(_, _)
-  var has_printed = false
-  {
-    if output is :held(_) {
-      print_in_turn(reader, parts, chosen, style, add, edit has_printed)
-    } else if chosen.ranges.size <= 1
-        and parts.all(part => part.row_count(chosen) <= print.batch_rows) {
-      print_by_stretches(reader, parts, chosen, style, edit output, edit has_printed)
-    } else {
-      print_while_writing(reader, parts, chosen, style, edit output, edit has_printed)
-    }
-  } catch failure {
-    // A file is only saved if it's whole, but whoever reads a pipe doesn't see the exit code.
-    if has_printed and not is_saved {
-      add("{dump.incomplete_line}\n") catch _ {}
-    }
-
-    fail failure
-  }
+  Plan { parts, chosen, style }
 }
 
-data Part { stretch: archive.Stretch, span: Span }
-
-fn Part.row_count(self, chosen: Selection) -> Int { (@span.end - @span.start) * chosen.size() }
-
-fn print_in_turn(
-  reader: archive.Reader,
-  parts: [Part],
-  chosen: Selection,
-  style: Style,
-  add: fn([u8]) fails io.Error,
-  edit has_printed: Bool,
-) {
-  var batch = Batch.new()
-  for part in parts {
-    contents = reader.read(part.stretch, part.span, chosen.ranges)
-    var printer = Printer.new(contents, chosen, style)
-    while printer.fill(edit batch) {
-      batch.each_text(add)
-      has_printed = true
-    }
-  }
+// Whether each part is in one band, and fits in one batch.
+fn Plan.has_small_stretches(self) -> Bool {
+  @chosen.ranges.size <= 1
+    and @parts.all(part => (part.span.end - part.span.start) * @chosen.size() <= print.batch_rows)
 }
 
 // This many batches, or small stretches, are printed between checks of the output.
 const batches_per_check = 64
 
 // With few atoms, a stretch is too little work to share, so each core takes whole ones.
-fn print_by_stretches(
-  reader: archive.Reader,
-  parts: [Part],
-  chosen: Selection,
-  style: Style,
-  edit output: Output,
-  edit has_printed: Bool,
-) {
+fn print_by_stretches(reader: archive.Reader, plan: Plan, edit output: Output) {
+  Plan { parts, chosen, style } = plan
   var done: Size = 0
   while done < parts.size {
     // A fold that fails doesn't say how far it got, so the first stretch has a round to itself.
-    round = parts[done..].first_items(if has_printed { batches_per_check } else { 1 })
+    // The output then knows whether anything was printed.
+    round = parts[done..].first_items(if done == 0 { 1 } else { batches_per_check })
     output = cores.fold(
       round,
       :in_order,
@@ -121,20 +122,14 @@ fn print_by_stretches(
       (edit out, take text) => out.add(text),
     )
 
-    (done, has_printed) = (done + round.size, true)
+    done += round.size
     output.check()
   }
 }
 
 // Writing takes as long as printing on all the other cores, so the two go on at once.
-fn print_while_writing(
-  reader: archive.Reader,
-  parts: [Part],
-  chosen: Selection,
-  style: Style,
-  edit output: Output,
-  edit has_printed: Bool,
-) {
+fn print_while_writing(reader: archive.Reader, plan: Plan, edit output: Output) {
+  Plan { parts, chosen, style } = plan
   var batches = List.filled(2, Batch.new())
   for part in parts {
     contents = reader.read(part.stretch, part.span, chosen.ranges)
@@ -143,10 +138,7 @@ fn print_while_writing(
       count = batches.pipeline(
         batches_per_check,
         (_, edit batch) => printer.fill(edit batch),
-        (_, edit batch) => {
-          batch.each_text(text => output.add(text))
-          has_printed = true
-        },
+        (_, edit batch) => batch.each_text(text => output.add(text)),
       )
 
       output.check()

@@ -64,11 +64,11 @@ fn forged_archive(box: Int, high_wall: Int, rows: [u32] = [0, 1], time: Size = 0
   frame.rows = Frozen.of(copy rows)
 
   manifest = Manifest.new(1000 * grid.one, parser.roster, layout.plan([1, 2], []))
-  var out = output.Output.held([]), writer = archive.Writer.start(manifest, edit out)
+  var out = output.Output.memory([]), writer = archive.Writer.start(manifest, edit out)
   frames = sound_frames + [frame]
   for stretch in frames.chunks(2) { writer.add_stretch(stretch, manifest.bundles, edit out) }
   writer.finish(edit out)
-  :held(bytes) = take out else panic("it's still held")
+  :memory(bytes) = take out else panic("it's still in memory")
   bytes
 }
 
