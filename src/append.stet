@@ -13,7 +13,7 @@ import ./output { Output }
 import ./packer { Packer }
 import ./selection { Selection }
 import ./source { Source }
-import ./time_steps
+import ./time_steps { Seam }
 
 pub data Settings { stretch_size: StretchSize, dropped: List<Text>, restarts: Bool }
 
@@ -39,39 +39,17 @@ pub fn run(
     dump.Parser.after(chosen.lines.roster, text, reader.manifest.step, settings.dropped)
   }) else fail Unreadable.damaged
 
-  (first, archive_last) = (time_steps.in_dump(first_heading, 1), last_time_step(reader))
-  kept = if settings.restarts { frames_before(reader, first) } else { reader.frame_count() }
-  if kept <= reader.gap_count { fail AfterGap { frame: kept } }
-  if not settings.restarts { time_steps.check_follows(archive_last, first) }
-  var packer = reopen(reader, chosen, kept, input, parser, settings.stretch_size, edit output)
+  seam = Seam.find(reader, first_heading, settings.restarts)
+
+  // This is checked first, since it would be no help to advise --restart.
+  if seam.kept <= reader.gap_count { fail AfterGap { frame: seam.kept } }
+  seam.check_start()
+
+  var packer = reopen(reader, chosen, seam.kept, input, parser, settings.stretch_size, edit output)
   while packer.add_batch(edit output) {}
-  if settings.restarts {
-    last_heading = packer.last_heading else panic("its first frame was seen")
-    last = time_steps.in_dump(last_heading, packer.input.frame_count)
-    time_steps.check_catches_up(archive_last, last)
-  }
-
+  last_heading = packer.last_heading else panic("its first frame was seen")
+  seam.check_end(last_heading, packer.input.frame_count)
   packer.finish(edit output)
-}
-
-// Returns how many frames are left once those that a dump has redone are taken off the end.
-fn frames_before(reader: Reader, first: Int) -> Size {
-  var steps = List<Int?>()
-  for stretch in reverse reader.stretches {
-    // The next stretch's first frame comes again, since there may be a reset between the two.
-    own = reader.headings(stretch).map(heading => dump.time_step_in(heading.preamble))
-    steps = own + steps.first_items(1)
-    count = time_steps.count_kept(steps, stretch.first_frame, first)
-    if count > 0 { return stretch.first_frame + count }
-  }
-
-  fail time_steps.Refusal.replaces_all(first)
-}
-
-fn last_time_step(reader: Reader) -> Int {
-  // pack never writes an archive with no frames.
-  stretch = reader.stretches.last() else fail Unreadable.damaged
-  time_steps.in_archive(reader.headings(stretch)[stretch.frame_count - 1], reader.frame_count())
 }
 
 // Returns a packer that has been given the archive's first frames. `chosen` has all the atoms.

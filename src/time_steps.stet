@@ -1,6 +1,7 @@
 // Decides by their time steps whether a dump's frames can follow an archive's, and which they
 // replace.
 
+import ./archive { Reader, Unreadable }
 import ./dump
 import ./frames { Heading }
 
@@ -33,21 +34,54 @@ Refusal is Shown {
   }
 }
 
-pub fn in_dump(heading: Heading, frame: Int) -> Int {
+// Where a dump meets an archive. `kept` of the archive's frames stay, and the dump's come after
+// them.
+pub type Seam { pub readonly kept: Size, archive_last: Int, first: Int, restarts: Bool }
+
+// A restart takes off the frames that the dump has redone. Otherwise they all stay.
+pub fn Seam.find(reader: Reader, first_heading: Heading, restarts: Bool) -> Seam {
+  (first, archive_last) = (in_dump(first_heading, 1), last_in_archive(reader))
+  kept = if restarts { frames_before(reader, first) } else { reader.frame_count() }
+  Seam { kept, archive_last, first, restarts }
+}
+
+// Without a restart, the dump has to begin after the archive ends.
+pub fn Seam.check_start(self) {
+  if not @restarts and @first <= @archive_last { fail Refusal.not_later(@archive_last, @first) }
+}
+
+// A restarted job has to get as far as the one before it did. This takes its last frame's heading
+// and number.
+pub fn Seam.check_end(self, heading: Heading, frame: Int) {
+  if not @restarts { return }
+  last = in_dump(heading, frame)
+  if last < @archive_last { fail Refusal.ends_earlier(@archive_last, last) }
+}
+
+fn in_dump(heading: Heading, frame: Int) -> Int {
   dump.time_step_in(heading.preamble) else fail Refusal.unknown_in_dump(frame)
 }
 
-pub fn in_archive(heading: Heading, frame: Int) -> Int {
-  dump.time_step_in(heading.preamble) else fail Refusal.unknown_in_archive(frame)
+fn last_in_archive(reader: Reader) -> Int {
+  // pack never writes an archive with no frames.
+  stretch = reader.stretches.last() else fail Unreadable.damaged
+  dump.time_step_in(reader.headings(stretch)[stretch.frame_count - 1].preamble)
+    else fail Refusal.unknown_in_archive(reader.frame_count())
 }
 
-pub fn check_follows(archive_last: Int, first: Int) {
-  if first <= archive_last { fail Refusal.not_later(archive_last, first) }
-}
+// Returns how many frames are left once those that a dump has redone are taken off the end.
+fn frames_before(reader: Reader, first: Int) -> Size {
+  var steps = List<Int?>()
+  for stretch in reverse reader.stretches {
+    // The next stretch's first frame comes again, since there may be a reset between the two. It
+    // was redone, so it's never among those that stay.
+    own = reader.headings(stretch).map(heading => dump.time_step_in(heading.preamble))
+    steps = own + steps.first_items(1)
+    count = count_kept(steps, stretch.first_frame, first)
+    if count > 0 { return stretch.first_frame + count }
+  }
 
-// A restarted job has to get as far as the one before it did.
-pub fn check_catches_up(archive_last: Int, last: Int) {
-  if last < archive_last { fail Refusal.ends_earlier(archive_last, last) }
+  fail Refusal.replaces_all(first)
 }
 
 spec fn are_redone(steps: [Int?], start: Int, first: Int) -> Bool {
@@ -58,9 +92,10 @@ spec fn goes_back_after(steps: [Int?], i: Int) -> Bool {
   0 <= i < steps.size - 1 and steps[i] is some(from) and steps[i + 1] is some(to) and from > to
 }
 
-// Returns how many of a stretch's frames stay, when a job restarts at the time step `first`. The
-// archive has `done` frames before these.
-pub fn count_kept(steps: [Int?], done: Size, first: Int) -> Size {
+// Takes the time steps of any consecutive frames, and returns how many of those stay when a job
+// restarts at the time step `first`. The archive has `done` frames before these, and any after them
+// were redone.
+fn count_kept(steps: [Int?], done: Size, first: Int) -> Size {
   // Frames go for as long as they were redone, and only a time step that's needed has to be known.
   claim if succeeds {
     result <= steps.size
