@@ -17,6 +17,10 @@ const name_byte = turn_byte + 1
 const pause = 20ms
 const quiet_tries = 500
 
+// An append that finds its archive changed keeps its turn for this long, so that the appends that
+// are waiting see the change too. They look once in each pause, and this allows for a busy machine.
+const time_to_notice = pause * 10
+
 pub data Replaced {}
 
 Replaced is Shown {
@@ -32,37 +36,58 @@ pub fn wait_for_turn(path: Path) -> Turn {
   var file = io.open_to_write(path, create: false)
   loop {
     was = file.stat()
-    wait_until(
-      file,
-      () => Disk.is_locked(file.handle, turn_byte, 1) is not :locked or io.stat(path) != was,
-    )
-    wait_until(file, () => try_lock(file, name_byte))
-    has_turn = try_lock(file, turn_byte)
-    is_unchanged = io.stat(path) == was
-    if has_turn and is_unchanged {
-      _ = try_lock(file, name_byte, :unlock)
-      return Turn { file, was }
-    }
+    match try_for_turn(file, path, was) {
+      :won => return Turn { file, was }
+      :replaced_by_other => fail Replaced {}
 
-    // An append that replaces the archive lets go of both locks at once. So if the turn is still
-    // taken, the change was someone else's.
-    if not has_turn and not is_unchanged { fail Replaced {} }
-    file = io.open_to_write(path, create: false) catch io.Error { reason: :missing, .. } {
-      fail Replaced {}
+      // Either way, there's a new turn to wait for, on whichever file has the name now. Closing the
+      // old one lets go of its locks.
+      :lost | :replaced_by_append => file = open_again(path)
     }
   }
+}
+
+// How a try for the turn ends. It's `lost` if another append that was waiting got there first.
+type Outcome = won | lost | replaced_by_append | replaced_by_other
+
+// Waits until the turn is free or the archive has changed, and then tries once to take the turn.
+fn try_for_turn(file: io.File, path: Path, was: io.Stat) -> Outcome {
+  wait_until(
+    file,
+    () => Disk.is_locked(file.handle, turn_byte, 1) is not :locked or io.stat(path) != was,
+  )
+
+  // While the name is held, no run is partway through replacing the archive.
+  wait_until(file, () => try_lock(file, name_byte))
+  outcome = outcome_of(try_lock(file, turn_byte), io.stat(path) == was)
+  if outcome == :won { _ = try_lock(file, name_byte, :unlock) }
+  outcome
+}
+
+// An append that replaces the archive lets go of both locks at once. So if the archive has changed
+// and the turn is still taken, the change was someone else's.
+table outcome_of(has_turn: Bool, is_unchanged: Bool) -> Outcome {
+  true  | true  => :won
+  false | true  => :lost
+  true  | false => :replaced_by_append
+  false | false => :replaced_by_other
+}
+
+fn open_again(path: Path) -> io.File {
+  io.open_to_write(path, create: false) catch io.Error { reason: :missing, .. } { fail Replaced {} }
 }
 
 pub fn Turn.check_unchanged(self, path: Path) {
   if io.stat(path) == @was { return }
 
-  // Appends that are waiting have to see the change before this turn ends.
+  // Appends that are waiting need the name's lock to see the change.
   _ = Disk.lock(@file.handle, name_byte, 1, :unlock)
-  _ = tasks.sleep(pause * 10)
+  _ = tasks.sleep(time_to_notice)
   fail Replaced {}
 }
 
-// After this, the archive may be replaced.
+// Holds the name until the turn ends, and takes a last look. After this, the archive may be
+// replaced.
 pub fn Turn.prepare_to_replace(self, path: Path) {
   wait_until(@file, () => try_lock(@file, name_byte))
   @check_unchanged(path)
@@ -75,6 +100,7 @@ pub fn lock_name(path: Path) -> io.File? {
       return none
     }
 
+    // If another run replaced the file meanwhile, it's the new one's lock that counts.
     wait_until(file, () => try_lock(file, name_byte))
     if io.stat(path) is some(now) and now.is_same_file(file.stat()) { return file }
   }
