@@ -1,4 +1,4 @@
-// Reads LAMMPS text dumps, and writes their headings. A dump is a series of frames like this one:
+// Reads LAMMPS text dumps. A dump is a series of frames like this one:
 //
 //   ITEM: TIMESTEP
 //   100
@@ -15,16 +15,14 @@
 import ./coordinates { Coordinate, Coordinates }
 import ./decimal
 import ./frames { Frame, Heading }
-import ./grid { Axis, Length, Step }
+import ./grid { Length, Step }
+import ./headings { Layout, Line }
 import ./roster { AxisNumber, Columns, Roster, are_usual, next_label }
 import ./usual
-import ./walls { Wall, Walls }
+import ./walls { Walls }
 
-const item_mark = "ITEM:"
-const time_step_title = "ITEM: TIMESTEP"
-const count_title = "ITEM: NUMBER OF ATOMS"
-const box_title = "ITEM: BOX BOUNDS"
-const atoms_title = "ITEM: ATOMS"
+pub const item_mark = "ITEM:"
+pub const atoms_title = "ITEM: ATOMS"
 pub const heading_mark = "\nITEM:"
 
 // The last line of what unpack has printed, if it couldn't go on. No frame can have such a line.
@@ -83,9 +81,8 @@ pub fn salvaged_size(text: [u8]) -> Size {
   }
 
   (heading, rest) = (lines[..atoms_at].lines(), text[atoms_at + atoms_title.size..])
-  if not is_one_heading(heading) or rest.contains(item_mark) { return text.size }
-  count_at = find_count(heading) else return text.size
-  atom_count = atom_count_in(heading[count_at + 1]) else return text.size
+  if not headings.is_one_heading(heading) or rest.contains(item_mark) { return text.size }
+  atom_count = Layout.of(heading)?.atom_count() else return text.size
   (names, some(rows)) = rest[..rest.size - cut_line.size].cut('\n') else panic("it's a whole line")
   may_be_heading = not cut_line.is_empty() and item_mark.starts_with(cut_line)
   if rows.lines().count(row => not row.trim().is_empty()) >= atom_count {
@@ -103,19 +100,21 @@ const number_names = ["id", "mol", "x", "y", "z", "xu", "yu", "zu", "ix", "iy", 
 // part may look like an earlier line, as ITEM: TIMESTEP does when it's cut to ITEM: TIME.
 fn may_begin_heading(lines: [[u8]], cut_line: [u8]) -> Bool {
   first = lines.first() else return not cut_line.is_empty() and may_be_title(cut_line, item_mark)
-  if not may_begin_frame(first) or not is_one_heading(lines) { return false }
-  count_at = lines.find_where(line => line.trim() == count_title.bytes)
+  if not may_begin_frame(first) or not headings.is_one_heading(lines) { return false }
+  count_at = lines.find_where(line => headings.is_count_title(line))
     else return not cut_line.contains(item_mark) or may_be_title(cut_line, item_mark)
 
-  // From here on, each item has its own place.
-  every i in count_at + 1..=lines.size {
-    line = lines.get(i) else cut_line
-    match i - count_at {
-      2 => may_be_title(line, box_title)
-      6 => may_be_title(line, atoms_title)
-      1 | 3..=5 => not line.contains(item_mark)
-      else => false
-    }
+  // From here on, each line has its own place.
+  every i in count_at + 1..=lines.size { may_be_line(lines.get(i) else cut_line, i - count_at) }
+}
+
+// Whether a line, which may be cut short, can be at this place among those that end a heading.
+fn may_be_line(line: [u8], place: Int) -> Bool {
+  expected = Line.all.get(place) else return false
+  if expected.title is some(title) {
+    may_be_title(line, title)
+  } else {
+    not line.contains(item_mark)
   }
 }
 
@@ -125,7 +124,7 @@ fn may_be_title(line: [u8], title: [u8]) -> Bool {
 }
 
 pub fn Parser.new(first_frame: [u8], step: Step, dropped: [Text]) -> Parser {
-  parts = split(first_frame, step)
+  parts = headings.split(first_frame, step)
   columns = columns_of(parts.names, dropped)
   id_column = columns.find("id") else panic("Columns has an id")
   molecule_column = columns.find("mol")
@@ -175,7 +174,7 @@ pub fn Parser.after(
   step: Step,
   dropped: [Text],
 ) -> (Parser, Heading)? {
-  parts = split(first_frame, step)
+  parts = headings.split(first_frame, step)
   columns = columns_of(parts.names, dropped)
   if columns.without_dropped() != stored.columns {
     fail Invalid {
@@ -266,7 +265,7 @@ pub fn Parser.parse(self, text: [u8]) -> Frame {
 
 // Reads a heading. Returns a frame whose atoms are all unseen, and where their lines begin.
 pub fn Parser.begin(self, text: [u8]) -> (Partial, Size) {
-  parts = split(text, @step)
+  parts = headings.split(text, @step)
   if parts.names != @roster.columns.names {
     fail Invalid { reason: "the columns differ from the first frame's" }
   }
@@ -531,108 +530,3 @@ fn Parser.changed_label(self, row: Size, column: Size) -> Invalid {
 fn too_few_atoms(count: Size) -> Invalid {
   Invalid { reason: "it ends after {count.with_noun("atom", "atoms")}" }
 }
-
-// `body` has the atoms' lines.
-type Parts { heading: Heading, walls: [Walls; 3], atom_count: u32, names: List<Text>, body: [u8] }
-
-fn split(text: [u8], step: Step) -> Parts {
-  if not may_begin_frame(text) { fail Invalid { reason: "this isn't a LAMMPS text dump" } }
-
-  // A number that lost its last digits would still look like a number.
-  if not text.ends_with("\n") { fail Invalid { reason: "its last line is cut short" } }
-  atoms_at = text.find_bytes(atoms_title) else fail Invalid { reason: "it has no {atoms_title}" }
-  (names, some(body)) =
-    text[atoms_at + atoms_title.size..].cut('\n') else panic("the text ends with a newline")
-
-  lines = text[..atoms_at].lines()
-  if not is_one_heading(lines) { fail Invalid { reason: "its heading runs into another" } }
-  count_at = find_count(lines) else fail Invalid {
-    reason: "expected {count_title}, {box_title} and {atoms_title}, in that order",
-  }
-
-  count = atom_count_in(lines[count_at + 1])
-    else fail Invalid { reason: "the number of atoms isn't a count that fits in 32 bits" }
-  box_lines = lines[count_at + 2..]
-  is_periodic = periodic_axes(box_lines[0])
-  (x_walls, x_axis) = read_axis(box_lines[1], is_periodic[0], step)
-  (y_walls, y_axis) = read_axis(box_lines[2], is_periodic[1], step)
-  (z_walls, z_axis) = read_axis(box_lines[3], is_periodic[2], step)
-  heading = Heading {
-    preamble: join_lines(lines[..count_at]),
-    box_text: join_lines(box_lines),
-    axes: [x_axis, y_axis, z_axis],
-  }
-
-  Parts {
-    heading,
-    walls: [x_walls, y_walls, z_walls],
-    atom_count: u32(count),
-    names: names.words().map(w => w.utf8_lossy()),
-    body,
-  }
-}
-
-// Takes the lines before a heading's last, and returns which of them is the count's title.
-inline fn find_count(lines: [[u8]]) -> Size? {
-  at = try Size.of(lines.size - 6)
-  if lines[at].trim() == count_title.bytes and lines[at + 2].starts_with(box_title) {
-    at
-  } else {
-    none
-  }
-}
-
-inline fn atom_count_in(line: [u8]) -> Int? { line.trim().parse_digits_max(10, Int(unseen)) }
-
-// A heading may have items of any kind, but each begins a line and comes only once.
-fn is_one_heading(lines: [[u8]]) -> Bool {
-  titles = lines.filter(line => line.contains(item_mark)).sorted()
-  titles.all(title => not title[1..].contains(item_mark))
-    and every i in 1..titles.size { titles[i - 1] != titles[i] }
-}
-
-fn join_lines(lines: [[u8]]) -> List<u8> { lines.flat_map(line => concat([line, "\n"])) }
-
-// Returns none unless a heading's first items have a time step that's just a whole number.
-pub fn time_step_in(preamble: [u8]) -> Int? {
-  lines = preamble.lines()
-  after = lines[(try lines.find_where(line => line.trim() == time_step_title.bytes)) + 1..]
-  own = after[..after.find_where(line => may_begin_frame(line)) else after.size]
-  join_lines(own).trim().to_int()
-}
-
-// Reads the first line of a box. Old dumps don't say which axes wrap around, and then all do.
-pub fn periodic_axes(box_text: [u8]) -> [Bool; 3] {
-  require box_text.starts_with(box_title)
-
-  match box_text.cut('\n').0[box_title.size..].words().list() {
-    [] => [true; 3]
-    [x, y, z] if x != "xy".bytes => [wraps_around(x), wraps_around(y), wraps_around(z)]
-    else => fail Invalid { reason: "the box isn't rectangular" }
-  }
-}
-
-// A boundary has a letter for each wall, or one for both.
-fn wraps_around(boundary: [u8]) -> Bool {
-  match boundary {
-    ['p'] | ['p', 'p'] => true
-    ['f' | 's' | 'm'] | ['f' | 's' | 'm', 'f' | 's' | 'm'] => false
-    else => fail Invalid { reason: "a boundary of the box isn't pp, or made of f, s and m" }
-  }
-}
-
-fn read_axis(line: [u8], is_periodic: Bool, step: Step) -> (Walls, Axis) {
-  [some(low), some(high)] = line.words().map(word => Wall.read(word))
-    else fail Invalid { reason: "a line of the box isn't two numbers between -1e9 and 1e9" }
-
-  // With the walls rounded up, a Length is inside them exactly when it's inside the real ones.
-  // Nothing crosses a wall that doesn't wrap, so a box that's flat that way can be given some room.
-  (start, end) = (low.number.ceiling, high.number.ceiling)
-  axis = Axis.of(start, if is_periodic { end } else { max(end, start + step) }, step)
-    else fail Invalid { reason: "the box has to be from 1 to {grid.max_cells - 1} grid steps wide" }
-  (Walls { low, high }, axis)
-}
-
-// A heading is its preamble, these lines, its box's text and then the line with the columns' names.
-pub fn count_lines(atom_count: Size) -> Text { "{count_title}\n{atom_count}\n" }
-pub fn names_line(columns: Columns) -> Text { "{atoms_title} {columns.names.join(" ")}\n" }

@@ -1,5 +1,5 @@
 import random
-import ./grid { Snapped }
+import ./grid { Axis, Snapped }
 import ./plain { float_of, long_text }
 
 const step = 1_000_000
@@ -130,25 +130,13 @@ test "a box may be flat along an axis that doesn't wrap" {
   expect problems(first.replace("pp pp pp", "pp ss pp").replace("-5.0e+00", "5")) == ("", "")
 }
 
-test "an axis only has solid walls if its word says so, and an unknown word is refused" {
-  word = "{each("p", "f", "s", "m", "P", "x", "0")}{each("", "p", "f", "s", "m", "P", "y", "ff")}"
-  axis = each(0..3)
-  words = List.filled_by(3, i => if i == axis { word } else { "pp" })
-  found = some(periodic_axes("{box_title} {words.join(" ")}")[axis]) catch _ { none }
-  expect found == match word {
-    "p" | "pp" => some(true)
-    "f" | "s" | "m" | "ff" | "fs" | "fm" | "sf" | "ss" | "sm" | "mf" | "ms" | "mm" => some(false)
-    else => none
-  }
-}
-
 // The numbers here are counted in trillionths. The walls are near a grid point, a cell's edge or
 // neither, and the atom is near one of them.
 test "an atom keeps its side of each wall and stays within half a step, to any number of places" {
   half_step = 500 * step
   low = each(-8000, 0, 3000) * 2 * half_step + each(0, half_step, 123_000) + each(-1001, -50, 0, 50)
   high = low + 16_000 * half_step + each(0, 7)
-  walls = "{box_title}\n" + "{low}e-12 {high}e-12\n".repeat(3)
+  walls = "ITEM: BOX BOUNDS\n" + "{low}e-12 {high}e-12\n".repeat(3)
   for wall in [low, high] {
     for offset in [-2000, -51, -1, 0, 1, 49, 50, 2000] {
       (x, axis) = (wall + offset, offset.floor_mod(3))
@@ -173,7 +161,7 @@ test "an atom keeps its side of each wall and stays within half a step, to any n
 fn round_trip(word: Str, low: Str, high: Str, axis: Size, boundary: Str = "pp") -> Length {
   lines = List.filled_by(3, i => if i == axis { "{low} {high}\n" } else { "0 10\n" })
   words = List.filled_by(3, i => if i == axis { word } else { "1" })
-  box_text = "{box_title} {"{boundary} ".repeat(3)}\n{lines.join("")}"
+  box_text = "ITEM: BOX BOUNDS {"{boundary} ".repeat(3)}\n{lines.join("")}"
   text = frame_text("1 {words.join(" ")}\n2 1 1 1\n", "id x y z", box_text)
   frame = Parser.new(text, step, []).parse(text) catch e { panic("{e.reason}: {word} in {text}") }
   places(frame)[0].position[axis]
@@ -239,20 +227,4 @@ test "molecules come from the mol column" {
   with_molecules = first.replace("type", "mol").replace(" O ", " 12 ")
   expect Parser.new(with_molecules.replace(" H ", " 4 "), step, []).molecules == [12, 4]
   expect problems(with_molecules).0 == "2: mol isn't a whole number"
-}
-
-test "a time step is a whole number that's alone in its item" {
-  for (preamble, expected) in [
-    ("ITEM: UNITS\nreal\nITEM: TIME\n5\nITEM: TIMESTEP \n 007\t\nITEM: NOTE\n8\n", some(7)),
-    ("ITEM: TIMESTEP\n-3\n", some(-3)),
-    ("ITEM: TIMESTEP\n9223372036854775807\n", some(Int.max_value())),
-    ("ITEM: TIMESTEP\n9223372036854775808\n", none),
-    ("ITEM: TIMESTEP\n1.0\n", none),
-    ("ITEM: TIMESTEP\n1\n2\n", none),
-    ("ITEM: TIMESTEP\nITEM: TIME\n5\n", none),
-    ("ITEM: TIME\n5\n", none),
-    ("", none),
-  ] {
-    expect time_step_in(preamble) == expected
-  }
 }

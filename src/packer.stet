@@ -6,6 +6,7 @@ import ./crossings { Counter }
 import ./dump
 import ./frames { Frame, Heading }
 import ./grid { Snapped }
+import ./headings
 import ./layout { Bundle }
 import ./output { Output }
 import ./scan { Scanner }
@@ -82,7 +83,7 @@ pub fn Packer.finish(edit self, edit output: Output) -> Int? {
 
 fn count_crossings(edit counter: Counter, edit batch: [Frame], done: Size) {
   for i, edit frame in batch {
-    is_periodic = dump.periodic_axes(frame.heading.box_text) catch _ { panic("it was parsed") }
+    is_periodic = headings.periodic_axes(frame.heading.box_text) catch _ { panic("it was parsed") }
     counter.count(frame.positions.take(), frame.heading.axes, is_periodic) catch _ {
       problem = dump.Invalid { reason: "an atom has crossed more often than 32 bits can count" }
       fail BadFrame { number: done + i + 1, problem }

@@ -8,8 +8,8 @@ import parallel
 import ./archive { Contents, Unreadable }
 import ./coordinates { Coordinate, Coordinates, from_word, spilled }
 import ./decimal
-import ./dump
 import ./grid { Axis, Snapped, Step }
+import ./headings
 import ./roster { Columns, Role, next_label }
 import ./selection { Lines, Selection, band_room }
 import ./spelling { Reach, Speller, position_text }
@@ -35,8 +35,8 @@ pub type Style {
 pub fn Style.new(columns: Columns, atom_count: Size, step: Step) -> Style {
   (label_count, usual) = (columns.leading_label_count(), columns.usual())
   Style {
-    count_lines: dump.count_lines(atom_count),
-    names_line: dump.names_line(columns),
+    count_lines: headings.count_lines(atom_count),
+    names_line: headings.names_line(columns),
     labels_lead: label_count is not none,
     roles: copy columns.roles[(label_count else 0)..],
     speller: if usual is none { none } else { Speller.of(step) },

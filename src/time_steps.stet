@@ -2,8 +2,8 @@
 // replace.
 
 import ./archive { Reader, Unreadable }
-import ./dump
 import ./frames { Heading }
+import ./headings
 
 // Frames are counted from 1.
 pub type Refusal =
@@ -59,13 +59,13 @@ pub fn Seam.check_end(self, heading: Heading, frame: Int) {
 }
 
 fn in_dump(heading: Heading, frame: Int) -> Int {
-  dump.time_step_in(heading.preamble) else fail Refusal.unknown_in_dump(frame)
+  headings.time_step_in(heading.preamble) else fail Refusal.unknown_in_dump(frame)
 }
 
 fn last_in_archive(reader: Reader) -> Int {
   // pack never writes an archive with no frames.
   stretch = reader.stretches.last() else fail Unreadable.damaged
-  dump.time_step_in(reader.headings(stretch)[stretch.frame_count - 1].preamble)
+  headings.time_step_in(reader.headings(stretch)[stretch.frame_count - 1].preamble)
     else fail Refusal.unknown_in_archive(reader.frame_count())
 }
 
@@ -75,7 +75,7 @@ fn frames_before(reader: Reader, first: Int) -> Size {
   for stretch in reverse reader.stretches {
     // The next stretch's first frame comes again, since there may be a reset between the two. It
     // was redone, so it's never among those that stay.
-    own = reader.headings(stretch).map(heading => dump.time_step_in(heading.preamble))
+    own = reader.headings(stretch).map(heading => headings.time_step_in(heading.preamble))
     steps = own + steps.first_items(1)
     count = count_kept(steps, stretch.first_frame, first)
     if count > 0 { return stretch.first_frame + count }
