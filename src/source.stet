@@ -8,6 +8,7 @@ import io
 import parallel
 import ./dump
 import ./frames { Frame }
+import ./salvage
 import ./scan { Scanner, margin }
 
 // Enough is read at once to keep the cores busy: this many bytes, or frames if that's more.
@@ -110,7 +111,7 @@ fn Source.buffer_frames(edit self, least_bytes: Size) -> List<Size> {
     }
 
     if is_last and @salvages {
-      size = dump.salvaged_size(text[end..])
+      size = salvage.kept_size(text[end..])
       if size > 0 { return bounds + [end + size] }
       if end > 0 or @frame_count > 0 { return bounds }
     }
