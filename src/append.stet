@@ -7,10 +7,10 @@ import parallel
 import ./archive { Contents, Reader, Stretch, StretchSize, Unreadable }
 import ./chunk { Band, Span }
 import ./coordinates { Coordinates }
-import ./dump
 import ./frames { Frame }
 import ./output { Output }
 import ./packer { Packer }
+import ./parser { Parser }
 import ./selection { Selection }
 import ./source { Source }
 import ./time_steps { Seam }
@@ -36,7 +36,7 @@ pub fn run(
 ) -> Int? {
   chosen = selection.all(edit reader.manifest)
   (parser, first_heading) = input.peek(text => {
-    dump.Parser.after(chosen.lines.roster, text, reader.manifest.step, settings.dropped)
+    Parser.after(chosen.lines.roster, text, reader.manifest.step, settings.dropped)
   }) else fail Unreadable.damaged
 
   seam = Seam.find(reader, first_heading, settings.restarts)
@@ -58,7 +58,7 @@ fn reopen(
   chosen: Selection,
   frame_count: Size,
   take input: Source,
-  take parser: dump.Parser,
+  take parser: Parser,
   stretch_size: StretchSize,
   edit output: Output,
 ) -> Packer {

@@ -3,11 +3,11 @@
 import io
 import ./archive { StretchSize }
 import ./bonds
-import ./dump
 import ./grid { Step }
 import ./layout { Bundle }
 import ./output { Output }
 import ./packer { Packer }
+import ./parser { Parser }
 import ./sections { Manifest }
 import ./source { Source }
 import ./thinning { Stride }
@@ -37,14 +37,14 @@ pub fn stream(take input: Source, take settings: Settings, add: fn([u8]) fails i
 }
 
 fn start(take input: Source, take settings: Settings, edit output: Output) -> Packer {
-  parser = input.peek(text => dump.Parser.new(text, settings.step, settings.dropped))
+  parser = input.peek(text => Parser.new(text, settings.step, settings.dropped))
   (writer, bundles) = begin_archive(parser, settings.step, settings.bonded_ids.take(), edit output)
   Packer.new(input, parser, writer, bundles, settings.stretch_size, settings.stride)
 }
 
 // Of all that goes into the manifest, only the bundles are needed afterward.
 fn begin_archive(
-  parser: dump.Parser,
+  parser: Parser,
   step: Step,
   take bonded_ids: List<(Int, Int)>,
   edit output: Output,

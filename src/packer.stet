@@ -9,6 +9,7 @@ import ./grid { Snapped }
 import ./headings
 import ./layout { Bundle }
 import ./output { Output }
+import ./parser { Parser }
 import ./scan { Scanner }
 import ./source { BadFrame, Source }
 import ./thinning { Stride }
@@ -30,7 +31,7 @@ pub type Packer {
 // The writer has been given the manifest that has these bundles.
 pub fn Packer.new(
   take input: Source,
-  take parser: dump.Parser,
+  take parser: Parser,
   take writer: archive.Writer,
   take bundles: List<Bundle>,
   stretch_size: StretchSize,

@@ -8,10 +8,11 @@ part proofs/scan
 import masks
 import ./coordinates { from_word, spilled }
 import ./decimal
-import ./dump { Parser, Partial }
+import ./dump
 import ./frames { Frame }
 import ./grid { Axis, Length }
 import ./numbers { Fields, lot_size }
+import ./parser { Parser, Partial, unseen }
 import ./roster { UsualColumns, one_bit_fewer, spaces_in }
 import ./ruler { Ruler, word_for }
 import ./usual
@@ -112,7 +113,7 @@ pub fn Scanner.begin(self, text: [u8]) -> (Draft, Size)? {
 
 // There were as many lines as atoms, so if no atom is missing, none came twice.
 pub fn Draft.finish(take self) -> Frame? {
-  if @row_count < @frame.rows.size or @frame.rows.has(dump.unseen) { return none }
+  if @row_count < @frame.rows.size or @frame.rows.has(unseen) { return none }
   (take @frame).into_frame()
 }
 

@@ -1,6 +1,7 @@
 import system { FakeDisk, FakeStdin }
-import ./plain
 import ./grid
+import ./parser { Parser }
+import ./plain
 
 with Fs, Disk, FileInfo, FileControl = FakeDisk.new(), Stdin = FakeStdin.new([])
 
@@ -10,7 +11,7 @@ fn read_all(text: [u8], step: Int, piece: Size, salvages: Bool = false) -> (List
   var source = Source.of_file(io.open("dump"), salvages), frames = List<Frame>()
   source.piece_size = piece
   {
-    scanner = Scanner.new(source.peek(first => dump.Parser.new(first, step, [])))
+    scanner = Scanner.new(source.peek(first => Parser.new(first, step, [])))
     while source.next(scanner, 3) is some(batch) { frames.extend(batch) }
   } catch BadFrame(problem) {
     return ([], "{problem}")
@@ -83,7 +84,7 @@ test "ordinary frames are all read in pieces" {
   Fs.files["dump"] = copy run.text().bytes
   var source = Source.of_file(io.open("dump"), false)
   source.piece_size = 1024
-  scanner = Scanner.new(source.peek(first => dump.Parser.new(first, run.step, [])))
+  scanner = Scanner.new(source.peek(first => Parser.new(first, run.step, [])))
   expect source.read_large(scanner, 20).size == 9
 }
 

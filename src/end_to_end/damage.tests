@@ -4,10 +4,10 @@ import crc
 import server/scenarios { CommandResult, read_file, run_command, write_file }
 import ../archive
 import ../coordinates { Coordinate }
-import ../dump
 import ../grid
 import ../layout
 import ../output
+import ../parser { Parser }
 import ../sections { Manifest }
 import ./harness { after_incomplete, as_damaged, bytes_of, incomplete, with_tool }
 import ./samples { Bounds, frame_text, next_job, snapped_frames }
@@ -56,7 +56,7 @@ test "an index whose gaps can't be the archive's is refused" with scenarios {
 fn forged_archive(box: Int, high_wall: Int, rows: [u32] = [0, 1], time: Size = 0) -> List<u8> {
   closed = Bounds { boundaries: "ff ff ff" }
   text = frame_text(0, ["1 1 1 1 1", "2 2 2 2 2"], "id mol x y z", closed)
-  parser = dump.Parser.new(text, 1000 * grid.one, []) catch _ { panic("it's a dump") }
+  parser = Parser.new(text, 1000 * grid.one, []) catch _ { panic("it's a dump") }
   var frame = parser.parse(text) catch _ { panic("it's a dump") }
   frame.heading.axes[1] = grid.Axis.of(0, high_wall, 1000 * grid.one) else panic("it fits")
   sound_frames = List.filled(time, frame)
