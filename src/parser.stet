@@ -26,7 +26,7 @@ pub type Parser {
   id_column: Size,
   leading_label_count: Size?,
   step: Step,
-  origin: Text = "the first frame",
+  origin: Text,
 }
   claim @leading_label_count == @roster.columns.leading_label_count()
   claim every slot in @slots { slot < @slots.size }
@@ -41,7 +41,7 @@ pub spec fn Parser.is_usual(self, has_images: Bool) -> Bool {
 pub fn Parser.new(first_frame: [u8], step: Step, dropped: [Text]) -> Parser {
   parts = headings.split(first_frame, step)
   columns = columns_of(parts.names, dropped)
-  id_column = columns.find("id") else panic("Columns has an id")
+  id_column = find_id(columns)
   molecule_column = columns.find("mol")
   var molecules = List<Int>()
   var roster = Roster.new(columns), ids = List<Int>(), atoms_by_id = Map<Int, u32>()
@@ -69,16 +69,7 @@ pub fn Parser.new(first_frame: [u8], step: Step, dropped: [Text]) -> Parser {
   }
 
   named_molecules = if molecule_column is none { none } else { some(molecules) }
-  Parser {
-    roster,
-    atoms_by_id,
-    molecules: named_molecules,
-    slots: List.filled_by(ids.size, atom => u32(atom)),
-    ids,
-    id_column,
-    leading_label_count: columns.leading_label_count(),
-    step,
-  }
+  Parser.of(roster, ids, atoms_by_id, named_molecules, step, "the first frame")
 }
 
 // Returns a parser that holds a dump to an archive's atoms, and the dump's first heading. Returns
@@ -101,20 +92,33 @@ pub fn Parser.after(
   var atoms_by_id = Map<Int, u32>()
   for atom, id in ids { atoms_by_id[id] = u32(atom) }
   if atoms_by_id.size < ids.size { return none }
-  parser = Parser {
-    roster: stored.with_columns(columns),
-    atoms_by_id,
-    molecules: none,
-    slots: List.filled_by(ids.size, atom => u32(atom)),
-    ids,
-    id_column: columns.find("id") else panic("Columns has an id"),
-    leading_label_count: columns.leading_label_count(),
-    step,
-    origin: "the archive's first frame",
-  }
-
-  (parser, parts.heading)
+  roster = stored.with_columns(columns)
+  (Parser.of(roster, ids, atoms_by_id, none, step, "the archive's first frame"), parts.heading)
 }
+
+// Until the parser is arranged, each atom's slot is its number.
+fn Parser.of(
+  take roster: Roster,
+  take ids: List<Int>,
+  take atoms_by_id: Map<Int, u32>,
+  take molecules: List<Int>?,
+  step: Step,
+  take origin: Text,
+) -> Parser {
+  Parser {
+    id_column: find_id(roster.columns),
+    leading_label_count: roster.columns.leading_label_count(),
+    slots: List.filled_by(ids.size, atom => u32(atom)),
+    roster,
+    ids,
+    atoms_by_id,
+    molecules,
+    step,
+    origin,
+  }
+}
+
+fn find_id(columns: Columns) -> Size { columns.find("id") else panic("Columns has an id") }
 
 fn columns_of(names: [Text], dropped: [Text]) -> Columns {
   Columns.of(names, dropped) catch e { fail Invalid { reason: "{e}" } }
