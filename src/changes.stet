@@ -39,18 +39,18 @@ pub spec fn wrapped(number: Int) -> Int { (number + (1 << 63)).floor_mod(1 << 64
 
 // Collects a table's changes, which have to come in order.
 pub type Writer {
-  gaps: List<u32> = [],
+  skips: List<u32> = [],
   lows: List<u32> = [],
   highs: List<u32> = [],
   next: Size = 0,
 }
-  claim @lows.size == @gaps.size and @highs.size == @gaps.size
-  claim @next == expanded(@gaps, @lows, @highs).size
+  claim @lows.size == @skips.size and @highs.size == @skips.size
+  claim @next == expanded(@skips, @lows, @highs).size
 
-pub spec fn Writer.differences(self) -> [Int] { expanded(@gaps, @lows, @highs) }
+pub spec fn Writer.differences(self) -> [Int] { expanded(@skips, @lows, @highs) }
 
 pub spec fn Writer.bytes(self) -> [u8] {
-  leb128.encoding(@gaps.size) + packed(@gaps) + packed(@lows) + packed(@highs)
+  leb128.encoding(@skips.size) + packed(@skips) + packed(@lows) + packed(@highs)
 }
 
 pub fn Writer.new() -> Writer {
@@ -70,8 +70,8 @@ pub inline fn Writer.add(edit self, at: Size, value: Int, above: Int) {
 
   if value == above { return }
   code = leb128.zigzag(value -% above)
-  (gap, low, high) = (u32(at - @next), u32.wrap(code), u32(code >> 32))
-  @gaps.push(gap)
+  (skip, low, high) = (u32(at - @next), u32.wrap(code), u32(code >> 32))
+  @skips.push(skip)
   @lows.push(low)
   @highs.push(high)
   @next = at + 1
@@ -80,8 +80,8 @@ pub inline fn Writer.add(edit self, at: Size, value: Int, above: Int) {
 pub fn Writer.finish(self, edit output: List<u8>) {
   claim output == old output + @bytes()
 
-  leb128.put(edit output, u64(@gaps.size))
-  bitpack.pack(@gaps, edit output)
+  leb128.put(edit output, u64(@skips.size))
+  bitpack.pack(@skips, edit output)
   bitpack.pack(@lows, edit output)
   bitpack.pack(@highs, edit output)
 }
@@ -145,7 +145,7 @@ pub proof fn table_reads_back(writer: Writer, rest: [u8], size: Int) {
   claim is_table(bytes, size) and after_table(bytes) == rest
   claim differences_in(bytes) == writer.differences()
 
-  lists_read_back(bytes, writer.gaps, writer.lows, writer.highs, rest)
+  lists_read_back(bytes, writer.skips, writer.lows, writer.highs, rest)
 }
 
 pub data Change { at: Size, difference: Int }
@@ -160,10 +160,10 @@ pub type Reader {
   done: Size = 0,
   next: Size = 0,
   unpacked: Size = 0,
-  gap_input: Cursor,
+  skip_input: Cursor,
   low_input: Cursor,
   high_input: Cursor,
-  gaps: [u32; block_size] = [0; block_size],
+  skips: [u32; block_size] = [0; block_size],
   lows: [u32; block_size] = [0; block_size],
   highs: [u32; block_size] = [0; block_size],
 }
@@ -171,7 +171,7 @@ pub type Reader {
   claim @done >= @count or @passed <= @next + codes_in(@bytes, 0)[@done]
   claim @done <= @count and @next == first_changes(@bytes, @done).size
   claim @unpacked % block_size == 0 and @done <= @unpacked <= @done + block_size
-  claim is_unpacked(@bytes, 0, @gap_input.rest, @gaps, @unpacked)
+  claim is_unpacked(@bytes, 0, @skip_input.rest, @skips, @unpacked)
   claim is_unpacked(@bytes, 1, @low_input.rest, @lows, @unpacked)
   claim is_unpacked(@bytes, 2, @high_input.rest, @highs, @unpacked)
 
@@ -193,10 +193,10 @@ pub inline fn Reader.open(edit input: Cursor, size: Size) -> Reader {
   spec bytes = input.rest
   count = input.varint_size()
   if count > size { fail Malformed {} }
-  gap_input = skip_list(edit input, count)
+  skip_input = skip_list(edit input, count)
   low_input = skip_list(edit input, count)
   high_input = skip_list(edit input, count)
-  Reader { bytes: proof_only(bytes), size, count, gap_input, low_input, high_input }
+  Reader { bytes: proof_only(bytes), size, count, skip_input, low_input, high_input }
 }
 
 // Returns a cursor at the list that was skipped.
@@ -230,12 +230,12 @@ pub inline fn Reader.read_before(edit self, end: Size) -> Change? {
   if @done < @count {
     if @done == @unpacked { @unpack_block() }
     i = @done % block_size
-    prove @gaps[i] == codes_in(@bytes, 0)[@done]
+    prove @skips[i] == codes_in(@bytes, 0)[@done]
       and @lows[i] == codes_in(@bytes, 1)[@done]
       and @highs[i] == codes_in(@bytes, 2)[@done]
     proof next_change_is(@bytes, @done)
-    if @gaps[i] < end - @next {
-      @next += Int(@gaps[i]) + 1
+    if @skips[i] < end - @next {
+      @next += Int(@skips[i]) + 1
       (@done, @passed) = (@done + 1, @next)
       return Change { at: @next - 1, difference: difference_of(@lows[i], @highs[i]) }
     }
@@ -259,7 +259,7 @@ inline fn Reader.unpack_block(edit self) {
   claim @bytes == old @bytes and @size == old @size and @count == old @count
   claim @done == old @done and @next == old @next and @passed == old @passed
 
-  unpack_next(@bytes, 0, edit @gap_input, @count, @unpacked, edit @gaps)
+  unpack_next(@bytes, 0, edit @skip_input, @count, @unpacked, edit @skips)
   unpack_next(@bytes, 1, edit @low_input, @count, @unpacked, edit @lows)
   unpack_next(@bytes, 2, edit @high_input, @count, @unpacked, edit @highs)
   @unpacked += block_size

@@ -13,13 +13,13 @@ import ./layout { Bond, Bundle }
 pub data Row { atom: Int, words: [Text; 3], images: [Int; 3] }
 pub data Snapshot { low: Int, high: Int, rows: List<Row> }
 
-// Atom n has the id `first_id + n * id_gap`. The first frame has the atoms in that order.
+// Atom n has the id `first_id + n * id_spacing`. The first frame has the atoms in that order.
 // `seams` has the frames that began a job whose dump was appended.
 pub data Run {
   step: Step,
   columns: List<Str>,
   first_id: Int,
-  id_gap: Int,
+  id_spacing: Int,
   molecule_size: Int,
   is_chain: Bool,
   line_end: Str,
@@ -66,12 +66,12 @@ pub fn any_run(seed: Int, atom_count: Int, frame_count: Int) -> Run {
     frames.push(Snapshot { low, high, rows })
   }
 
-  (first_id, id_gap) = pick(edit rng, [(1, 1), (1, 1), (99_999_990, 64), (-5, 3)])
+  (first_id, id_spacing) = pick(edit rng, [(1, 1), (1, 1), (99_999_990, 64), (-5, 3)])
   Run {
     step,
     columns: pick(edit rng, column_sets).words().list(),
     first_id,
-    id_gap,
+    id_spacing,
     molecule_size,
     is_chain: rng.chance(0.5),
     line_end: pick(edit rng, ["\n", "\n", " \n", "\r\n"]),
@@ -135,7 +135,7 @@ expect [31.1, -12.344, 0.07].map(number => long_text(number))
 
 pub fn Run.atom_count(self) -> Int { @frames[0].rows.size }
 pub fn Run.molecule_of(self, atom: Int) -> Int { atom / @molecule_size + 1 }
-fn Run.id_of(self, atom: Int) -> Int { @first_id + atom * @id_gap }
+fn Run.id_of(self, atom: Int) -> Int { @first_id + atom * @id_spacing }
 
 fn Run.bonds(self) -> List<Bond> {
   List.filled_by(@atom_count(), atom => atom).filter_map(atom => {
@@ -376,19 +376,19 @@ fn cell_at(cells: [List<Int>], row: Int, atom: Int) -> Int {
 }
 
 pub fn changes(table: [Int], row_size: Int) -> List<u8> {
-  var gaps = List<u32>(), codes = List<u64>(), next = 0
+  var skips = List<u32>(), codes = List<u64>(), next = 0
   for at, value in table {
     above = if at < row_size { 0 } else { table[at - row_size] }
     if value == above { continue }
-    gaps.push(u32(at - next))
+    skips.push(u32(at - next))
     codes.push(leb128.zigzag(value -% above))
     next = at + 1
   }
 
   var output = List<u8>()
-  put(gaps.size, edit output)
+  put(skips.size, edit output)
   lows = codes.map(code => u32.wrap(code))
-  concat([output, packed(gaps), packed(lows), packed(codes.map(code => u32(code >> 32)))])
+  concat([output, packed(skips), packed(lows), packed(codes.map(code => u32(code >> 32)))])
 }
 
 // Follows the format one bit at a time.

@@ -18,7 +18,7 @@ fn plain_bounds(labels: [u8]) -> List<Size>? {
 test "labels are checked and divided as a plain version does it" (
   sizes: List<u8>,
   stray: (u16, u8)?,
-  gap: u8,
+  left_out: u8,
 ) {
   words = sizes.map(size => "é".repeat(1 + Int(size) % 40) + " ")
   var labels = concat(["a b ".repeat(sizes.size), words.join("")])
@@ -29,8 +29,9 @@ test "labels are checked and divided as a plain version does it" (
   bounds = expected else return
   all = Roster.of_all(columns, labels, bounds.size - 1)
   expect all.bounds == bounds
-  atoms =
-    List.filled_by(bounds.size - 1, atom => u32(atom)).filter(atom => atom % (u32(gap) + 1) == gap)
+  atoms = List
+    .filled_by(bounds.size - 1, atom => u32(atom))
+    .filter(atom => atom % (u32(left_out) + 1) == left_out)
   chosen = Roster.of_some(columns, labels, atoms)
   expect chosen == all.only(atoms)
   for i, atom in atoms { expect chosen.labels_of(i) == all.labels_of(atom) }

@@ -151,11 +151,11 @@ fn Source.read_large(edit self, scanner: Scanner, count: Size) -> List<Frame> {
   frames
 }
 
-type Scanned { frames: List<Frame> = [], has_gap: Bool = false }
+type Scanned { frames: List<Frame> = [], has_given_up: Bool = false }
 
 fn Scanned.add(edit self, take found: Frame?) {
-  @has_gap = @has_gap or found is none
-  if @has_gap { return }
+  @has_given_up = @has_given_up or found is none
+  if @has_given_up { return }
   var frame = take found else return
   if @frames.last() is some(last) and last.rows == frame.rows { frame.rows = last.rows }
   @frames.push(frame)

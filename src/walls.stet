@@ -7,7 +7,7 @@ import ./decimal { Bracket }
 import ./grid { Axis, Length }
 
 // Floats under a billion are at most 2^-23 apart, which is less than this many billionths.
-const float_gap = 120
+const float_spacing = 120
 
 pub type Wall { pub readonly number: Bracket, float: F64 }
 
@@ -33,7 +33,8 @@ fn float_in(number: [u8]) -> F64 {
 
 // A coordinate that's further from both walls than this is just rounded down.
 pub inline fn Walls.are_near(self, floor: Length) -> Bool {
-  (floor - @low.number.floor).abs() <= float_gap or (floor - @high.number.floor).abs() <= float_gap
+  (floor - @low.number.floor).abs() <= float_spacing
+    or (floor - @high.number.floor).abs() <= float_spacing
 }
 
 // A coordinate with more than nine places stands for a wall, if it reads as the same float.

@@ -9,14 +9,14 @@ spec fn zeros(count: Int) -> [Int] {
 }
 
 // The differences that three lists stand for.
-spec fn expanded(gaps: [u32], lows: [u32], highs: [u32]) -> [Int] {
-  decreases gaps.size
-  claim lows.size != gaps.size or highs.size != gaps.size or result.size >= gaps.size
+spec fn expanded(skips: [u32], lows: [u32], highs: [u32]) -> [Int] {
+  decreases skips.size
+  claim lows.size != skips.size or highs.size != skips.size or result.size >= skips.size
 
-  last = gaps.size - 1
-  if last < 0 or lows.size != gaps.size or highs.size != gaps.size { return [] }
-  expanded(gaps[..last], lows[..last], highs[..last])
-    + zeros(gaps[last])
+  last = skips.size - 1
+  if last < 0 or lows.size != skips.size or highs.size != skips.size { return [] }
+  expanded(skips[..last], lows[..last], highs[..last])
+    + zeros(skips[last])
     + [difference_of(lows[last], highs[last])]
 }
 
@@ -94,9 +94,9 @@ spec fn first_changes(bytes: [u8], count: Int) -> [Int] {
 proof fn next_change_is(bytes: [u8], done: Int) {
   require 0 <= done < count_in(bytes)
 
-  spec (gaps, lows, highs) = (codes_in(bytes, 0), codes_in(bytes, 1), codes_in(bytes, 2))
+  spec (skips, lows, highs) = (codes_in(bytes, 0), codes_in(bytes, 1), codes_in(bytes, 2))
   claim first_changes(bytes, done + 1)
-    == first_changes(bytes, done) + zeros(gaps[done]) + [difference_of(lows[done], highs[done])]
+    == first_changes(bytes, done) + zeros(skips[done]) + [difference_of(lows[done], highs[done])]
   claim first_changes(bytes, done + 1).is_prefix_of(differences_in(bytes))
 
   changes_are_first(bytes, done + 1)
@@ -120,13 +120,13 @@ proof fn list_reads_back(bytes: [u8], number: Int, codes: [u32], rest: [u8]) {
   bitpack.codes_read_back(list_in(bytes, number), codes)
 }
 
-proof fn lists_read_back(bytes: [u8], gaps: [u32], lows: [u32], highs: [u32], rest: [u8]) {
-  require lows.size == gaps.size, highs.size == gaps.size, gaps.size <= 1 << 56
-  require bytes == leb128.encoding(gaps.size) + packed(gaps) + packed(lows) + packed(highs) + rest
+proof fn lists_read_back(bytes: [u8], skips: [u32], lows: [u32], highs: [u32], rest: [u8]) {
+  require lows.size == skips.size, highs.size == skips.size, skips.size <= 1 << 56
+  require bytes == leb128.encoding(skips.size) + packed(skips) + packed(lows) + packed(highs) + rest
   claim has_lists(bytes) and after_table(bytes) == rest
-  claim differences_in(bytes) == expanded(gaps, lows, highs)
+  claim differences_in(bytes) == expanded(skips, lows, highs)
 
-  list_reads_back(bytes, 0, gaps, packed(lows) + packed(highs) + rest)
+  list_reads_back(bytes, 0, skips, packed(lows) + packed(highs) + rest)
   list_reads_back(bytes, 1, lows, packed(highs) + rest)
   list_reads_back(bytes, 2, highs, rest)
 }
