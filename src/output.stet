@@ -173,16 +173,16 @@ pub fn Output.drain(edit self, add: fn([u8]) fails io.Error) {
 const sync_size = 1 << 22
 
 // Passes the writer to another task.
-type Slot { writer: Writer? }
-shared port Handover = Slot { take_writer }
+type LentWriter { writer: Writer? }
+shared port Handover = LentWriter { take_writer }
 
-fn Slot.take_writer(edit self) -> Writer { @writer.take() else panic("it's only taken once") }
+fn LentWriter.take_writer(edit self) -> Writer { @writer.take() else panic("it's only taken once") }
 
 // Has the disk catch up while `work` runs, so that the save has little to wait for at its end.
 pub fn Output.sync_during<R, E>(edit self, work: fn() -> R fails E) -> R {
   if edit self is :file(writer, synced) and writer.position() - synced >= sync_size {
     synced = writer.position()
-    (result, returned) = with Handover = Slot { writer: writer.take() } {
+    (result, returned) = with Handover = LentWriter { writer: writer.take() } {
       tasks.all(
         () => work(),
         () => {

@@ -136,7 +136,7 @@ fn Page.write(self, contents: Contents, selection: Selection, style: Style, edit
   }
 
   if @moved_lines is some(lines) {
-    write_rows(lines, 0, lines.slots.size, @time, contents, style, edit buffer)
+    write_rows(lines, 0, lines.addresses.size, @time, contents, style, edit buffer)
   } else {
     write_rows(selection.lines, @start, @end, @time, contents, style, edit buffer)
   }
@@ -209,9 +209,9 @@ spec fn coordinate_of(
   time: Int,
   contents: Contents,
 ) -> Coordinate {
-  slot = lines.slots.get(line) else return Coordinate {}
-  band = contents.bands.get(slot / band_room) else return Coordinate {}
-  band.coordinates.at(3 * (time * band.atom_count + slot % band_room) + axis)
+  address = lines.addresses.get(line) else return Coordinate {}
+  band = contents.bands.get(address / band_room) else return Coordinate {}
+  band.coordinates.at(3 * (time * band.atom_count + address % band_room) + axis)
 }
 
 // Writes the lines start..end for one frame.
@@ -286,7 +286,7 @@ simd fn spell_rows(
 
     var others = ~usual, done = 0
     if usual == 0 {
-      prefetch_spills(lines.slots[first..first + count], time, contents)
+      prefetch_spills(lines.addresses[first..first + count], time, contents)
     }
 
     while done < count {
@@ -356,10 +356,10 @@ inline fn split_all(
   masks.bitmask_x64(i => reach.has(words[i]))
 }
 
-fn prefetch_spills(slots: [Size], time: Size, contents: Contents) {
-  for slot in slots {
-    band = contents.bands[slot / band_room]
-    band.coordinates.spills.prefetch(3 * (time * band.atom_count + slot % band_room))
+fn prefetch_spills(addresses: [Size], time: Size, contents: Contents) {
+  for address in addresses {
+    band = contents.bands[address / band_room]
+    band.coordinates.spills.prefetch(3 * (time * band.atom_count + address % band_room))
   }
 }
 
@@ -372,9 +372,11 @@ inline fn Lot.look_up(edit self, lines: Lines, first: Size, count: Size, bands: 
   }
 
   claim every i in 0..count {
-    lines.slots.get(first + i) is some(slot)
-      and bands.get(slot / band_room) is some(words)
-      and every axis in 0..3 { words.get(3 * (slot % band_room) + axis) == @words[axis][i] }
+    lines.addresses.get(first + i) is some(address)
+      and bands.get(address / band_room) is some(words)
+      and every axis in 0..3 {
+        words.get(3 * (address % band_room) + axis) == @words[axis][i]
+      }
   }
 
   bounds = lines.roster.bounds[first..][..count + 1]
@@ -383,13 +385,13 @@ inline fn Lot.look_up(edit self, lines: Lines, first: Size, count: Size, bands: 
     @label_sizes[i] = bounds[i + 1] - bounds[i]
   }
 
-  for i, slot in lines.slots[first..][..count] {
-    words = bands[slot / band_room].chunk(slot % band_room, 3)
+  for i, address in lines.addresses[first..][..count] {
+    words = bands[address / band_room].chunk(address % band_room, 3)
     for axis in 0..3 { @words[axis][i] = words[axis] }
   }
 
-  for slot in lines.slots[first + count..].first_items(lot_size) {
-    bands[slot / band_room].prefetch(3 * (slot % band_room))
+  for address in lines.addresses[first + count..].first_items(lot_size) {
+    bands[address / band_room].prefetch(3 * (address % band_room))
   }
 }
 
@@ -470,9 +472,9 @@ fn write_row(
     buffer.has(before + row_text(lines, line, time, contents, style.has_images))
   }
 
-  (labels, slot) = (lines.roster.labels_of(line), lines.slots[line])
-  band = contents.bands[slot / band_room]
-  first = 3 * (time * band.atom_count + slot % band_room)
+  (labels, address) = (lines.roster.labels_of(line), lines.addresses[line])
+  band = contents.bands[address / band_room]
+  first = 3 * (time * band.atom_count + address % band_room)
   axes = contents.headings[time].axes
   buffer.make_room(labels.size + style.roles.size * decimal.write_room)
   spec is_usual = style.speller is not none and (old buffer).has(before)

@@ -9,9 +9,9 @@ import ./sections { Manifest }
 // A band has at most this many atoms, which is enough work to be worth giving to a core.
 pub const band_room = 1 << 11
 
-// Some atoms in the order of their lines in a frame: their labels, and their slots. A slot is a
-// band's number times `band_room`, plus a position in that band.
-pub data Lines { roster: Roster, slots: List<Size> }
+// Some atoms in the order of their lines in a frame: their labels, and their addresses. An address
+// is a band's number times `band_room`, plus a position in that band.
+pub data Lines { roster: Roster, addresses: List<Size> }
 
 // The chosen atoms are its members, which are numbered in the order of the first frame's rows.
 // - `ranges`: the bundles of each band.
@@ -26,38 +26,39 @@ pub type Selection {
 
 // Chooses every atom, and takes the manifest's labels.
 pub fn all(edit manifest: Manifest) -> Selection {
-  var slots = List<Size>.filled(manifest.atom_count, 0)
+  var addresses = List<Size>.filled(manifest.atom_count, 0)
   ranges = plan_bands(
     manifest.bundles,
     _ => true,
-    (bundle, first_slot) => {
-      for i, atom in bundle.atoms { slots[atom] = first_slot + i }
+    (bundle, first_address) => {
+      for i, atom in bundle.atoms { addresses[atom] = first_address + i }
     },
   )
 
-  lines = Lines { roster: manifest.take_roster(), slots }
+  lines = Lines { roster: manifest.take_roster(), addresses }
   Selection { ranges, lines, atoms: none, row_count: manifest.atom_count }
 }
 
 // Chooses some atoms, which are in order.
 pub simd fn some_of(manifest: Manifest, take atoms: List<u32>) -> Selection {
-  var is_chosen = List.filled(manifest.atom_count, u8(0)), slots = List<Size>.filled(atoms.size, 0)
+  var is_chosen = List.filled(manifest.atom_count, u8(0))
+  var addresses = List<Size>.filled(atoms.size, 0)
   for atom in atoms { is_chosen[atom] = 1 }
   ranges = plan_bands(
     manifest.bundles,
     bundle => bundle.atoms.any(atom => is_chosen[atom] != 0),
-    (bundle, first_slot) => {
+    (bundle, first_address) => {
       for i, atom in bundle.atoms {
-        if position_of(atom, atoms) is some(member) { slots[member] = first_slot + i }
+        if position_of(atom, atoms) is some(member) { addresses[member] = first_address + i }
       }
     },
   )
 
-  lines = Lines { roster: manifest.roster_of(atoms), slots }
+  lines = Lines { roster: manifest.roster_of(atoms), addresses }
   Selection { ranges, lines, atoms, row_count: manifest.atom_count }
 }
 
-// Gathers the wanted bundles into bands, and passes each to `place` with its first atom's slot.
+// Gathers the wanted bundles into bands, and passes each to `place` with its first atom's address.
 inline fn plan_bands(
   bundles: [Bundle],
   is_wanted: fn(Bundle) -> Bool,
@@ -79,7 +80,7 @@ inline fn plan_bands(
   ranges
 }
 
-pub fn Selection.size(self) -> Size { @lines.slots.size }
+pub fn Selection.size(self) -> Size { @lines.addresses.size }
 
 pub inline fn Selection.member_of(self, atom: u32) -> Size? {
   if @atoms is some(atoms) { position_of(atom, atoms) } else { Int(atom) }
@@ -169,11 +170,14 @@ fn Selection.first_rows(self) -> List<u32> {
 
 // Copies these members' lines, so that each frame that has them in this order reads them in order.
 pub fn Selection.lines_of(self, members: [u32]) -> Lines {
-  claim result.slots.size == members.size
+  claim result.addresses.size == members.size
   claim every i, member in members {
-    result.slots[i] == @lines.slots[member]
+    result.addresses[i] == @lines.addresses[member]
       and result.roster.has_labels_of(i, @lines.roster, member)
   }
 
-  Lines { roster: @lines.roster.only(members), slots: members.map(member => @lines.slots[member]) }
+  Lines {
+    roster: @lines.roster.only(members),
+    addresses: members.map(member => @lines.addresses[member]),
+  }
 }
