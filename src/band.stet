@@ -261,27 +261,27 @@ inline fn check_positions(
     stored.is_ready(recent, windings, time, axes)
   claim succeeds == stored.has_positions(time, axes)
 
-  for axis, walls in axes {
-    invariant every done in 0..axis {
+  for number, axis in axes {
+    invariant every done in 0..number {
       every i in 0..size {
         axes[done].restore(stored.snapped(time, done, i)) is not none
       }
     }
 
     prove every i in 0..size {
-      stored.snapped(time, axis, i) == windings.snapped(recent, time, size, axis, i)
+      stored.snapped(time, number, i) == windings.snapped(recent, time, size, number, i)
     }
 
-    if windings.furthest <= walls.safe_distance() {
+    if windings.furthest <= axis.safe_distance() {
       // In boxes this near, every cell has a position.
-      prove every i in 0..size { walls.restore(stored.snapped(time, axis, i)) is not none }
+      prove every i in 0..size { axis.restore(stored.snapped(time, number, i)) is not none }
       continue
     }
 
     for i in 0..size {
-      invariant every k in 0..i { walls.restore(stored.snapped(time, axis, k)) is not none }
+      invariant every k in 0..i { axis.restore(stored.snapped(time, number, k)) is not none }
 
-      if walls.restore(windings.snapped(recent, time, size, axis, i)) is none { fail Malformed {} }
+      if axis.restore(windings.snapped(recent, time, size, number, i)) is none { fail Malformed {} }
     }
   }
 }

@@ -65,12 +65,16 @@ pub spec fn image_in(text: [u8], at: Int, axis: Int, has_images: Bool) -> i32 {
 pub spec fn coordinate_in(
   text: [u8],
   at: Int,
-  axis: Int,
+  axis_number: Int,
   has_images: Bool,
-  walls: Axis,
+  axis: Axis,
 ) -> Coordinate {
-  snapped = walls.snap(position_in(text, at, axis))
-  Coordinate { cell: snapped.cell, image: image_in(text, at, axis, has_images), box: snapped.box }
+  snapped = axis.snap(position_in(text, at, axis_number))
+  Coordinate {
+    cell: snapped.cell,
+    image: image_in(text, at, axis_number, has_images),
+    box: snapped.box,
+  }
 }
 
 pub proof fn word_has_one_end(text: [u8], start: Int, end: Int) {

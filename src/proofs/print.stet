@@ -44,12 +44,12 @@ spec fn Lot.has_line(self, i: Int, lines: Lines, line: Int, time: Int, contents:
 }
 
 // The tables have the ith coordinate along an axis.
-spec fn Lot.has_text(self, i: Int, axis: Int, speller: Speller, walls: Axis) -> Bool {
+spec fn Lot.has_text(self, i: Int, axis_number: Int, speller: Speller, axis: Axis) -> Bool {
   0 <= i < lot_size
-    and 0 <= axis < 3
-    and @words[axis][i] != spilled
-    and speller.text_at(@wholes[axis][i], @fractions[axis][i])
-      == position_text(walls, from_word(@words[axis][i])) + [' ']
+    and 0 <= axis_number < 3
+    and @words[axis_number][i] != spilled
+    and speller.text_at(@wholes[axis_number][i], @fractions[axis_number][i])
+      == position_text(axis, from_word(@words[axis_number][i])) + [' ']
 }
 
 proof fn line_is_row(

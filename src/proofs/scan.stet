@@ -247,14 +247,15 @@ spec fn Lot.has_lengths(self, i: Int) -> Bool {
 spec fn is_word_for(
   word: u32,
   fields: Fields,
-  axis: Int,
+  axis_number: Int,
   i: Int,
-  walls: Axis,
+  axis: Axis,
   length: Length,
   has_images: Bool,
 ) -> Bool {
-  bare = word_for(walls, length)
-  bare != spilled and if has_images { fields.has_flag(axis, i, bare, word) } else { word == bare }
+  bare = word_for(axis, length)
+  bare != spilled
+    and if has_images { fields.has_flag(axis_number, i, bare, word) } else { word == bare }
 }
 
 spec fn Lot.has_words(self, i: Int, rulers: [Ruler; 3], has_images: Bool) -> Bool {
@@ -315,13 +316,13 @@ spec fn Lot.is_accepted(
     and @has_words(i, rulers, has_images)
 }
 
-proof fn bare_word_is_snapped(walls: Axis, length: Length) {
-  require word_for(walls, length) != spilled
+proof fn bare_word_is_snapped(axis: Axis, length: Length) {
+  require word_for(axis, length) != spilled
 
-  spec found = from_word(word_for(walls, length))
+  spec found = from_word(word_for(axis, length))
   claim found.image == 0
-    and found.cell == walls.snap(length).cell
-    and found.box == walls.snap(length).box
+    and found.cell == axis.snap(length).cell
+    and found.box == axis.snap(length).box
 }
 
 // The kth field is a word between its two cuts, and has the value that was read.
