@@ -370,8 +370,7 @@ inline fn Windings.snapped(
   axis: Size,
   i: Size,
 ) -> Snapped {
-  coordinate = @coordinate(recent, time, size, axis, i)
-  Snapped { box: coordinate.box, cell: coordinate.cell }
+  @coordinate(recent, time, size, axis, i).snapped()
 }
 
 // These two apply the changes in a table's next row, which is start..start + size.

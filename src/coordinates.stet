@@ -6,7 +6,7 @@
 //
 // Any other has the word `spilled`, and is kept in a second list.
 
-import ./grid { Cell }
+import ./grid { Cell, Snapped }
 
 pub const cell_limit = 1 << 22
 pub const cell_mask: u32 = cell_limit - 1
@@ -18,6 +18,9 @@ pub const spilled: u32 = 4 << 22
 
 // `image` counts the atom's crossings along this axis.
 pub data Coordinate { cell: Cell = 0, image: i32 = 0, box: Int = 0 }
+
+// Where the atom is, without its image flag.
+pub inline fn Coordinate.snapped(self) -> Snapped { Snapped { box: @box, cell: @cell } }
 
 // Each atom has three in a row: x, y and z. `spills` is empty until it's needed.
 pub data Coordinates { words: List<u32>, spills: List<Coordinate> = [] }

@@ -5,7 +5,6 @@ import ./archive { StretchSize }
 import ./crossings { Counter }
 import ./dump
 import ./frames { Frame, Heading }
-import ./grid { Snapped }
 import ./headings
 import ./layout { Bundle }
 import ./output { Output }
@@ -95,12 +94,10 @@ fn count_crossings(edit counter: Counter, edit batch: [Frame], done: Size) {
 }
 
 fn counter_after(frame: Frame) -> Counter {
-  (snapped, axes) = (frame.coordinates, frame.heading.axes)
-  positions = List.filled_by(snapped.words.size, at => {
-    coordinate = snapped.get(at)
-    axes[at % 3].restore(Snapped { box: coordinate.box, cell: coordinate.cell })
-      else panic("it was checked when it was decoded")
+  (stored, axes) = (frame.coordinates, frame.heading.axes)
+  positions = List.filled_by(stored.words.size, at => {
+    axes[at % 3].restore(stored.get(at).snapped()) else panic("it was checked when it was decoded")
   })
 
-  Counter.resume(positions, List.filled_by(snapped.words.size, at => snapped.get(at).image), axes)
+  Counter.resume(positions, List.filled_by(stored.words.size, at => stored.get(at).image), axes)
 }

@@ -8,7 +8,7 @@ import parallel
 import ./archive { Contents, Unreadable }
 import ./coordinates { Coordinate, Coordinates, from_word, spilled }
 import ./decimal
-import ./grid { Axis, Snapped, Step }
+import ./grid { Axis, Step }
 import ./headings
 import ./roster { Columns, Role, next_label }
 import ./selection { Lines, Selection, band_room }
@@ -490,8 +490,7 @@ fn write_row(
     spec done = text[..at]
     at = match role {
       :position(axis) => {
-        coordinate = band.coordinates.get(first + axis)
-        snapped = Snapped { box: coordinate.box, cell: coordinate.cell }
+        snapped = band.coordinates.get(first + axis).snapped()
         decimal.write(axes[axis].restore(snapped) else fail Unreadable.damaged, edit text, at)
       }
       :image(axis) => decimal.write_whole(band.coordinates.get(first + axis).image, edit text, at)

@@ -3,7 +3,7 @@
 
 import masks
 import ./coordinates { Coordinate, cell_limit, spilled }
-import ./grid { Axis, Length, Snapped, Step }
+import ./grid { Axis, Length, Step }
 import ./numbers { lot_size }
 
 type Shift = Int where 0 <= it <= 30
@@ -61,7 +61,7 @@ pub proof fn a_word_comes_back_within_half_a_step(axis: Axis, position: Length) 
   require -grid.input_limit <= position <= grid.input_limit, word_for(axis, position) != spilled
 
   spec stored = coordinates.from_word(word_for(axis, position))
-  claim axis.restore(Snapped { box: stored.box, cell: stored.cell }) is some(restored)
+  claim axis.restore(stored.snapped()) is some(restored)
     and 2 * (restored - position).abs() <= axis.step
     and grid.is_in_box(axis, stored.box, position)
     and grid.is_in_box(axis, stored.box, restored)

@@ -4,7 +4,7 @@ part proofs/spelling
 
 import ./coordinates { Coordinate, box_mask, cell_mask }
 import ./decimal { fraction_part, whole_part }
-import ./grid { Axis, Snapped, Step }
+import ./grid { Axis, Step }
 
 // The tables cover four digits on each side of the point.
 const limit = 10_000
@@ -115,7 +115,7 @@ pub type Reach { first: u32 = 0, count: u32 = 0, units: i32 = 0 }
 
 // What the general code prints for a coordinate, or nothing if it has no position.
 pub spec fn position_text(axis: Axis, coordinate: Coordinate) -> [u8] {
-  position = axis.restore(Snapped { box: coordinate.box, cell: coordinate.cell }) else return []
+  position = axis.restore(coordinate.snapped()) else return []
   decimal.text_for(position)
 }
 

@@ -9,7 +9,7 @@ fn expect_plain_text(speller: Speller, axis: Axis, cell: Int) -> Bool {
   (reach, word) = (speller.reach(axis), Coordinate { cell: i32(cell) }.word())
   if not reach.has(word) { return false }
   (whole, fraction) = speller.split(reach, word)
-  position = axis.restore(Snapped { box: 0, cell: i32(cell) }) else panic("it's in range")
+  position = axis.restore(grid.Snapped { box: 0, cell: i32(cell) }) else panic("it's in range")
   expect text_of([wholes.snippets[whole], speller.fractions[fraction]])
     == "{decimal.text_of(position)} "
   true

@@ -77,8 +77,7 @@ spec fn has_positions(frame: Frame, first: Int, size: Int) -> Bool {
   every axis in 0..3 {
     every i in 0..size {
       coordinate = frame.coordinates.at(3 * (first + i) + axis)
-      frame.heading.axes[axis].restore(Snapped { box: coordinate.box, cell: coordinate.cell })
-        is not none
+      frame.heading.axes[axis].restore(coordinate.snapped()) is not none
     }
   }
 }
