@@ -8,13 +8,15 @@
 
 import ./grid { Cell, Snapped }
 
-pub const cell_limit = 1 << 22
-pub const cell_mask: u32 = cell_limit - 1
-pub const box_mask: u32 = 7 << 22
+const box_shift = 22
 pub const image_shift = 25
 
+pub const cell_limit = 1 << box_shift
+pub const cell_mask: u32 = cell_limit - 1
+pub const box_mask: u32 = 7 << box_shift
+
 // Its box would be -4.
-pub const spilled: u32 = 4 << 22
+pub const spilled: u32 = 4 << box_shift
 
 // `image` counts the atom's crossings along this axis.
 pub data Coordinate { cell: Cell = 0, image: i32 = 0, box: Int = 0 }
@@ -85,8 +87,11 @@ pub inline fn Coordinate.word(self) -> u32 {
   }
 
   if @cell >= cell_limit or not (-3 <= @box <= 3) or not (-64 <= @image <= 63) { return spilled }
-  u32(@cell) | (u32(@box & 7) << 22) | (u32.wrap(@image) <<% image_shift)
+  u32(@cell) | box_bits(@box) | (u32.wrap(@image) <<% image_shift)
 }
+
+// The bits of a word that name a copy of the box.
+pub inline fn box_bits(box: Int) -> u32 { u32(box & 7) << box_shift }
 
 pub inline fn from_word(word: u32) -> Coordinate {
   Coordinate {

@@ -9,6 +9,7 @@ part groups, recent, proofs/groups, proofs/recent
 import cursor { Cursor }
 import ./bitpack { Malformed, block_size }
 import ./grid { Cell, CellCount }
+import ./layout { max_bundle_size }
 
 // The order is part of the format, and a tie goes to the earlier one.
 pub table Predictor | needs_partner: Bool | title: Str {
@@ -39,7 +40,7 @@ pub data Group { start: u8, size: u8, partners: List<u8> = [] }
   where partners.is_empty() or partners.size == size
 
 pub spec fn Group.is_in_order(self) -> Bool {
-  @start + @size <= 128 and every i in 0..@partners.size { @partners[i] < @start + i }
+  @start + @size <= max_bundle_size and every i in 0..@partners.size { @partners[i] < @start + i }
 }
 
 spec fn Group.partner(self, i: Int) -> Int { @partners.get(i) else 0 }

@@ -396,7 +396,7 @@ inline fn Recent.wrap_sums(
   cell_count: CellCount,
   edit doubts: [i32; lanes],
 ) {
-  proved require now < 3, last < 3, now != last, axis < 3, end <= 128
+  proved require now < 3, last < 3, now != last, axis < 3, end <= max_bundle_size
   claim @sums == old @sums,
     every place in 0..3 { place == now or @frames[place] == (old self).frames[place] }
   claim every other in 0..3 {

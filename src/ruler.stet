@@ -2,7 +2,7 @@
 // multiplies.
 
 import masks
-import ./coordinates { Coordinate, cell_limit, spilled }
+import ./coordinates { Coordinate, box_bits, cell_limit, spilled }
 import ./grid { Axis, Length, Step }
 import ./numbers { lot_size }
 
@@ -90,7 +90,7 @@ inline fn Ruler.snap(self, position: Length) -> u32 {
   spec snapped = @axis.snap(position)
   prove if is_near { snapped.box == box } else { not (-3 <= snapped.box <= 3) }
   proof if is_near { is_the_cell(self, position, box, cell) }
-  if is_near { cell | (u32(box & 7) << 22) } else { spilled }
+  if is_near { cell | box_bits(box) } else { spilled }
 }
 
 // The same, for the box itself.
