@@ -311,22 +311,6 @@ inline fn field(words: [u32; 8], first_bit: u32, mask: u32) -> u32 {
   ((words[word & 7] >> shift) | high) & mask
 }
 
-// `count` may come from the input, so it's checked against what's left before memory is allocated.
-pub simd fn unpack_list(edit input: Cursor, count: Size) -> List<u32> {
-  claim if succeeds { result.size == count }
-
-  if count / block_size > input.remaining() { fail Malformed {} }
-  spec list = input.rest
-  var codes = List.filled(count + block_size, u32(0))
-  for start in 0..count by block_size {
-    next_block(edit input, proof_only(list), count, start)
-      .unpack(edit codes[start..start + block_size])
-  }
-
-  codes.truncate(count)
-  codes
-}
-
 inline fn width_needed(block: [u32]) -> Width {
   claim never panics
   claim every i in 0..block.size { fits(block[i], result) }

@@ -6,9 +6,14 @@ fn bytes_of(codes: [u32]) -> List<u8> {
   output
 }
 
+// Reads a list a block at a time, as the program does.
 fn unpacked(bytes: [u8], count: Size) -> List<u32> {
-  var input = cursor.new(bytes)
-  codes = unpack_list(edit input, count)
+  var input = cursor.new(bytes), codes = List<u32>(), block = [u32(0); block_size]
+  for start in 0..count by block_size {
+    next_block(edit input, proof_only(bytes), count, start).unpack(edit block)
+    codes.extend(block.first_items(count - start))
+  }
+
   expect input.is_at_end()
   codes
 }
@@ -38,5 +43,5 @@ test "every width, at the edges of a block" {
 test "a block that's cut short or too wide is refused" {
   expect unpacked([3, 0], 3) fails cursor.Error { .. }
   expect unpacked([33, 0, 0, 0, 0, 0], 1) fails Malformed {}
-  expect unpacked([0, 0], 1 << 50) fails Malformed {}
+  expect unpacked([0, 0], 1 << 50) fails cursor.Error { .. }
 }
