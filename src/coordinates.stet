@@ -22,7 +22,12 @@ pub const spilled: u32 = 4 << box_shift
 pub data Coordinate { cell: Cell = 0, image: i32 = 0, box: Int = 0 }
 
 // Where the atom is, without its image flag.
-pub inline fn Coordinate.snapped(self) -> Snapped { Snapped { box: @box, cell: @cell } }
+pub inline fn Coordinate.snapped(self) -> Snapped {
+  // Other claims are stated with this, so a slip here wouldn't show in them.
+  claim result.box == @box and result.cell == @cell
+
+  Snapped { box: @box, cell: @cell }
+}
 
 // Each atom has three in a row: x, y and z. `spills` is empty until it's needed.
 pub data Coordinates { words: List<u32>, spills: List<Coordinate> = [] }
