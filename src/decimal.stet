@@ -133,7 +133,7 @@ inline fn append_digit(number: Int, digit: u8) -> Int? {
   if number >= grid.input_limit / 10 { none } else { number * 10 + digit }
 }
 
-// Whether a word is at start..end, so that a blank or the text's end comes next and no sooner.
+// Whether a word is at start..end, so that a separator or the text's end comes next and no sooner.
 pub spec fn is_word(text: [u8], start: Int, end: Int) -> Bool {
   0 <= start <= end <= text.size
     and (every i in start..end { text[i] > ' ' })
@@ -154,7 +154,7 @@ pub inline fn read(text: [u8], edit at: Size) -> Length? {
     point = start + whole_size
     (fraction, places) = leading_digits(text, point + 1)
     end = point + 1 + places
-    if text[point] == '.' and whole_size > 0 and is_blank(text[end]) {
+    if text[point] == '.' and whole_size > 0 and is_separator(text[end]) {
       proof plain_number_at(text, at, start, point, end)
 
       at = end
@@ -177,13 +177,13 @@ pub inline fn read_whole(text: [u8], edit at: Size) -> Int? {
     start = at + Int(is_negative)
 
     // Most image flags have one digit.
-    if text[start].is_digit() and is_blank(text[start + 1]) {
+    if text[start].is_digit() and is_separator(text[start + 1]) {
       at = start + 1
       return Int(text[start] - '0') * (1 - 2 * Int(is_negative))
     }
 
     (magnitude, size) = leading_digits(text, start)
-    if size > 0 and is_blank(text[start + size]) {
+    if size > 0 and is_separator(text[start + size]) {
       at = start + size
       return if is_negative { -magnitude } else { magnitude }
     }
@@ -197,12 +197,12 @@ pub inline fn read_word(text: [u8], edit at: Size) -> [u8] {
   claim is_word(text, old at, at) and result == text[old at..at]
 
   start = at
-  while at < text.size and not is_blank(text[at]) { at += 1 }
+  while at < text.size and not is_separator(text[at]) { at += 1 }
   text[start..at]
 }
 
 // Whether a byte ends a word.
-pub inline fn is_blank(byte: u8) -> Bool { byte <= ' ' }
+pub inline fn is_separator(byte: u8) -> Bool { byte <= ' ' }
 
 type DigitCount = Int where 0 <= it <= 7
 

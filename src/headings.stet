@@ -28,20 +28,22 @@ pub table Line    | title: Str? {
 pub fn is_count_title(line: [u8]) -> Bool { line.trim() == count_title.bytes }
 
 // The lines before a heading's last, which has the columns' names.
-pub type Layout { preamble: [[u8]], ending: [[u8]] }
+pub type Outline { preamble: [[u8]], ending: [[u8]] }
 
 // Returns none unless the titles are where `Line` has them.
-pub fn Layout.of(lines: [[u8]]) -> Layout? {
+pub fn Outline.of(lines: [[u8]]) -> Outline? {
   start = try Size.of(lines.size - Int(Line.column_names))
-  layout = Layout { preamble: lines[..start], ending: lines[start..] }
-  has_titles = is_count_title(layout.line(:number_of_atoms))
-    and layout.line(:box_bounds).starts_with(box_title)
-  if has_titles { layout } else { none }
+  outline = Outline { preamble: lines[..start], ending: lines[start..] }
+  has_titles = is_count_title(outline.line(:number_of_atoms))
+    and outline.line(:box_bounds).starts_with(box_title)
+  if has_titles { outline } else { none }
 }
 
-fn Layout.line(self, line: Line) -> [u8] { @ending[Int(line)] }
+fn Outline.line(self, line: Line) -> [u8] { @ending[Int(line)] }
 
-pub fn Layout.atom_count(self) -> Int? { @line(:count).trim().parse_digits_max(10, max_atom_count) }
+pub fn Outline.atom_count(self) -> Int? {
+  @line(:count).trim().parse_digits_max(10, max_atom_count)
+}
 
 // `body` has the atoms' lines.
 pub data Parts {
@@ -64,19 +66,19 @@ pub fn split(text: [u8], step: Step) -> Parts {
 
   lines = text[..atoms_at].lines()
   if not is_one_heading(lines) { fail Invalid { reason: "its heading runs into another" } }
-  layout = Layout.of(lines) else fail Invalid {
+  outline = Outline.of(lines) else fail Invalid {
     reason: "expected {count_title}, {box_title} and {atoms_title}, in that order",
   }
 
-  count = layout.atom_count()
+  count = outline.atom_count()
     else fail Invalid { reason: "the number of atoms isn't a count that fits in 32 bits" }
-  is_periodic = periodic_axes(layout.line(:box_bounds))
-  (x_walls, x_axis) = read_axis(layout.line(:x_walls), is_periodic[0], step)
-  (y_walls, y_axis) = read_axis(layout.line(:y_walls), is_periodic[1], step)
-  (z_walls, z_axis) = read_axis(layout.line(:z_walls), is_periodic[2], step)
+  is_periodic = periodic_axes(outline.line(:box_bounds))
+  (x_walls, x_axis) = read_axis(outline.line(:x_walls), is_periodic[0], step)
+  (y_walls, y_axis) = read_axis(outline.line(:y_walls), is_periodic[1], step)
+  (z_walls, z_axis) = read_axis(outline.line(:z_walls), is_periodic[2], step)
   heading = Heading {
-    preamble: join_lines(layout.preamble),
-    box_text: join_lines(layout.ending[Int(Line.box_bounds)..]),
+    preamble: join_lines(outline.preamble),
+    box_text: join_lines(outline.ending[Int(Line.box_bounds)..]),
     axes: [x_axis, y_axis, z_axis],
   }
 

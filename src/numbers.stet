@@ -61,7 +61,7 @@ pub spec fn Fields.has_image(self, axis: Int, i: Int, word: [u8]) -> Bool {
     and every k in 1..min(word.size, 4) + 1 { word[word.size - k] == @images[axis][4 * i + 4 - k] }
 }
 
-pub spec fn has_no_blank(word: [u8]) -> Bool {
+pub spec fn has_no_separator(word: [u8]) -> Bool {
   every k in 0..word.size { word[k] > ' ' }
 }
 
@@ -142,7 +142,7 @@ pub simd fn Fields.read_lengths(self, axis: Size, edit lengths: [Length; lot_siz
 pub spec fn Fields.has_length(self, axis: Int, i: Int, length: Int) -> Bool {
   1 <= @field_size(axis, i) <= 9 and every word: List<u8> {
     if @has_position(axis, i, word) {
-      has_no_blank(word) and decimal.is_exact(word) and decimal.length_in(word) == length
+      has_no_separator(word) and decimal.is_exact(word) and decimal.length_in(word) == length
     }
   }
 }
@@ -271,7 +271,7 @@ pub spec fn Fields.has_flag(self, axis: Int, i: Int, before: u32, after: u32) ->
         and from_word(after) == Coordinate { ..from_word(before), image: from_word(after).image }
         and every word: List<u8> {
           if @has_image(axis, i, word) {
-            has_no_blank(word) and parsed_int(word) == Int(from_word(after).image)
+            has_no_separator(word) and parsed_int(word) == Int(from_word(after).image)
           }
         }
     }

@@ -46,12 +46,12 @@ pub fn save_unless_stream<R: Owned, E>(
 // If `io.save_or_print` saw a failure, it would drop the last of what was added to a pipe, a device
 // or a descriptor's empty file. It does have to see one for anything that it might replace.
 pub fn write_stream<R: Owned, E>(path: Path, fill: fn(fn([u8]) fails io.Error) -> R fails E) -> R {
-  is_stream = io.stat(path) is some(found) and (found.kind != :file or found.size == 0)
+  is_written_directly = io.stat(path) is some(found) and (found.kind != :file or found.size == 0)
   var result: R? = none, failure: E? = none
   io.save_or_print(path, add => {
     result = fill(add)
   } catch e {
-    if not is_stream { fail e }
+    if not is_written_directly { fail e }
     failure = e
   })
 

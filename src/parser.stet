@@ -363,7 +363,7 @@ inline fn Parser.read_columns(
     prove if is_usual { roles[column] == roles[first_column..][k] }
     skip_blanks(body, edit at)
     prove if is_usual { at == start }
-    if decimal.is_blank(body[at]) { fail in_row(row, "there are too few columns") }
+    if decimal.is_separator(body[at]) { fail in_row(row, "there are too few columns") }
     match roles[column] {
       :position(axis) =>
         place.position[axis] = @read_position(body, edit at, row, column, frame, axis)

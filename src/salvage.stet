@@ -1,7 +1,7 @@
 // Decides whether a dump ends with an unfinished frame, which `--salvage` leaves out.
 
 import ./dump { atoms_title, item_mark }
-import ./headings { Layout, Line }
+import ./headings { Outline, Line }
 
 // Takes a dump's text from its last heading on, and returns how much is left without an unfinished
 // frame. A frame that's wrong in some other way is left for the parser to refuse.
@@ -15,7 +15,7 @@ pub fn kept_size(text: [u8]) -> Size {
 
   (heading, rest) = (lines[..atoms_at].lines(), text[atoms_at + atoms_title.size..])
   if not headings.is_one_heading(heading) or rest.contains(item_mark) { return text.size }
-  atom_count = Layout.of(heading)?.atom_count() else return text.size
+  atom_count = Outline.of(heading)?.atom_count() else return text.size
   (names, some(rows)) = rest[..rest.size - cut_line.size].cut('\n') else panic("it's a whole line")
   may_be_heading = not cut_line.is_empty() and item_mark.starts_with(cut_line)
   if rows.lines().count(row => not row.trim().is_empty()) >= atom_count {

@@ -82,7 +82,7 @@ proof fn word_is_read(word: [u8], size: Int, i: Int, planes: [Plane; 8], digits:
     digits[j][i] == moved_digit(planes, i, j) and digits[j][i] <= 9
   }
 
-  claim has_no_blank(word)
+  claim has_no_separator(word)
     and decimal.is_exact(word)
     and decimal.length_in(word) == if start == 1 { -value } else { value }
 
@@ -134,7 +134,7 @@ proof fn lane_is_read(
   prove scale == decimal.ten_to(if found >= 0 { 2 + found } else { 9 })
   prove every word: List<u8> {
     if fields.has_position(axis, i, word) {
-      has_no_blank(word) and decimal.is_exact(word) and decimal.length_in(word) == length
+      has_no_separator(word) and decimal.is_exact(word) and decimal.length_in(word) == length
     }
   } by {
     word_is_read(word, size, i, planes, digits)
